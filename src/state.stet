@@ -1,0 +1,21 @@
+// The stored data. Everyone who can sign in works for the one manufacturer, and may read all of it.
+import server/saved_state { Tx }
+import server/store
+import ./parts { Lines, PartNumber }
+
+pub type State { pub lists: store.Table<PartNumber, Lines> = store.Table() }
+pub State is store.Tables
+
+pub const database = saved_state.Database<State>.new()
+
+pub State is saved_state.Stored {
+  keeps_members = true
+
+  // This runs after every change, whichever route made it. If a rule is broken, nothing is saved.
+  fn rules(before: State, after: State, edit tx: Tx) {
+    State { lists } = after  // A new table won't compile until it's listed here.
+
+    is_kept = lists.all_changes(before.lists, (_, _, list) => list is not none)
+    tx.guard_rule("an assembly never loses its list", is_kept)
+  }
+}
