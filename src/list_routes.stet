@@ -2,6 +2,7 @@
 import json { Json }
 import server/http { Request, Response, SignedIn }
 import server/verbs { Verbs }
+import ./access { Engineer }
 import ./parts { Lines, PartNumber }
 import ./state { database }
 
@@ -18,8 +19,8 @@ type NewLists = List<NewList>
 
 data Upload is Json { lists: NewLists }
 
-fn upload(caller: SignedIn<Text>, request: Request, body: Upload) -> Response {
-  database.write(request, caller, (state, _) => {
+fn upload(engineer: Engineer, request: Request, body: Upload) -> Response {
+  database.write(request, engineer.caller, (state, _) => {
     for list in body.lists { state.lists.put(list.assembly, list.lines) }
     http.empty(204)
   })

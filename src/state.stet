@@ -1,6 +1,7 @@
 // The stored data. Everyone who can sign in works for the one manufacturer, and may read all of it.
 import server/saved_state { Tx }
 import server/store
+import ./access { Role }
 import ./parts { Lines, PartNumber }
 
 pub type State { pub lists: store.Table<PartNumber, Lines> = store.Table() }
@@ -17,5 +18,8 @@ pub State is saved_state.Stored {
 
     is_kept = lists.all_changes(before.lists, (_, _, list) => list is not none)
     tx.guard_rule("an assembly never loses its list", is_kept)
+
+    by_engineer = lists.all_changes(before.lists, (_, _, _) => tx.role == Role.engineer.number)
+    tx.guard_rule("only an engineer writes a list", by_engineer)
   }
 }
