@@ -1,14 +1,19 @@
 // The routes for parts lists.
+import error
 import json { Json }
+import time { Date }
 import server/http { Request, Response, SignedIn }
 import server/verbs { Verbs }
 import ./access { Engineer }
-import ./parts { Lines, PartNumber }
+import ./parts { Line, Lines, PartNumber }
+import ./timeline { Timeline }
 import ./state { database }
 
 pub fn add_routes(edit router: http.Router<Text>) {
   // allow(mass-assignment): the engineer is meant to set all of a line.
   router.with(http.Options { max_body: 4 << 20 }, group => group.write("POST /lists", upload))
+  router.read("GET /lists/:assembly*", show)
+  router.read("GET /lists/:assembly*/versions", show_versions)
 }
 
 data NewList is Json { assembly: PartNumber, lines: Lines }
@@ -17,11 +22,77 @@ type NewLists = List<NewList>
   where 1 <= it.size <= 5_000 and parts.are_distinct(it.map(list => list.assembly)),
     "must have 1 to 5,000 lists, each for a different assembly"
 
-data Upload is Json { lists: NewLists }
+// The lists come into force on `from`, which is today unless it's given.
+data Upload is Json { from: Date?, lists: NewLists }
 
 fn upload(engineer: Engineer, request: Request, body: Upload) -> Response {
-  database.write(request, engineer.caller, (state, _) => {
-    for list in body.lists { state.lists.put(list.assembly, list.lines) }
+  database.write(request, engineer.caller, (state, tx) => {
+    today = time.date(tx.now)
+    from = body.from else today
+    if from < today {
+      fail error.conflict("a past day's list can't change", code: "day_has_passed")
+    }
+
+    for list in body.lists {
+      if not state.lists.update(list.assembly, versions => versions.revise(from, list.lines)) {
+        state.lists.insert(list.assembly, Timeline.new(list.lines))
+      }
+    }
+
     http.empty(204)
+  })
+}
+
+// A version is in force on `from`, and no longer on `until`. The first has no start, and the last
+// has no end.
+data DatedList { from: Date?, until: Date?, lines: List<Line> }
+DatedList is Json { writes_null = true }
+
+fn list_on(versions: Timeline<Lines>, day: Date) -> DatedList {
+  at = versions.position_on(day)
+  version = versions.versions[at]
+  DatedList {
+    from: if at > 0 { version.from } else { none },
+    until: versions.end_of(at),
+    lines: version.value,
+  }
+}
+
+data OnDay is http.Query { on: Date? }
+
+fn show(
+  _: SignedIn<Text>,
+  request: Request,
+  assembly: http.WithSlashes,
+  query: OnDay,
+) -> DatedList {
+  day = query.on else time.date(Clock.now())
+  database.read(request, state => list_on(error.found(state.lists.get(assembly.text)), day))
+}
+
+const versions_per_page = 50
+
+data VersionsFrom is http.Query { from: Date = timeline.beginning }
+
+// `next` is the `from` that asks for the following page.
+data VersionsPage { versions: List<DatedList>, next: Date? }
+VersionsPage is Json { writes_null = true }
+
+fn show_versions(
+  _: SignedIn<Text>,
+  request: Request,
+  assembly: http.WithSlashes,
+  query: VersionsFrom,
+) -> VersionsPage {
+  database.read(request, state => {
+    versions = error.found(state.lists.get(assembly.text))
+    var page = VersionsPage { versions: [], next: query.from }
+    while page.next is some(day) and page.versions.size < versions_per_page {
+      list = list_on(versions, day)
+      page.next = list.until
+      page.versions.push(list)
+    }
+
+    page
   })
 }

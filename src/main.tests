@@ -1,7 +1,9 @@
 // These tests run the real server on a simulated network, disk and clock. Each begins on
 // 2027-03-01.
 import json
-import server/scenarios { TestClient, anonymous, as_user }
+import server/scenarios { TestClient, anonymous, as_user, Reply }
+import ./parts { Line }
+import ./samples
 
 fn with_server(scene: fn()) {
   scenarios.run(main, settings: ["ADMIN_NAME=root", "ADMIN_PASSWORD=root password"], scene)
@@ -63,5 +65,60 @@ test "a parts list is accepted only if it's well formed" with scenarios {
     ] {
       expect eve.post("/lists", one_list(lines)).status() == 400
     }
+  })
+}
+
+// Uploads lists that are written as in "bike: 2 wheel, 4 bolt".
+fn upload_lists(client: TestClient, lists: [Str], from: Str? = none) -> Reply {
+  var body = json.object().put("lists", lists.map(list => {
+    (assembly, lines) = samples.list(list)
+    SentList { assembly, lines }
+  }))
+
+  if from is some(day) { body = body.put("from", day) }
+  client.post("/lists", body.finish())
+}
+
+data SentList is json.Json { assembly: Text, lines: List<Line> }
+data ShownList is json.Json { from: Text?, until: Text?, lines: List<Line> }
+
+// An assembly's versions, each written as in "2027-03-05..2027-03-09: 2 wheel, 4 bolt".
+fn versions_of(client: TestClient, assembly: Str) -> List<Text> {
+  versions = client.get("/lists/{assembly}/versions").json_at("versions")
+  json.decode<List<ShownList>>(versions).map(list => {
+    "{list.from else ""}..{list.until else ""}: {samples.text_of(list.lines)}"
+  })
+}
+
+test "each version of a list is in force until the next, and the past can't change" with scenarios {
+  with_server(() => {
+    eve = add_person("eve", "engineer")
+    expect upload_lists(eve, ["bike: 4 bolt"], from: "2027-03-03").status() == 204
+    expect upload_lists(eve, ["bike: 9 bolt"], from: "2027-03-09").status() == 204
+    expect upload_lists(eve, ["bike: 6 bolt"], from: "2027-03-05").status() == 204
+    expect upload_lists(eve, ["bike: 5 bolt"], from: "2027-03-05").status() == 204
+    expect upload_lists(eve, ["bike: 1 bolt"], from: "2027-02-28").text_at("error")
+      == "day_has_passed"
+
+    expect versions_of(eve, "bike")
+      == ["..2027-03-05: 4 bolt", "2027-03-05..2027-03-09: 5 bolt", "2027-03-09..: 9 bolt"]
+    expect eve.get("/lists/bike").int_at("lines.0.quantity") == 4
+    expect eve.get("/lists/bike?on=2027-03-08").int_at("lines.0.quantity") == 5
+    expect eve.get("/lists/bike?on=2027-03-09").int_at("lines.0.quantity") == 9
+    expect eve.get("/lists/bolt").status() == 404
+  })
+}
+
+test "a long history is read in pages, even if the part number has a slash" with scenarios {
+  with_server(() => {
+    eve = add_person("eve", "engineer")
+    for year in 2030..2081 {
+      expect upload_lists(eve, ["A/1: {year} bolt"], from: "{year}-01-01").status() == 204
+    }
+
+    first = eve.get("/lists/A%2F1/versions")
+    second = eve.get("/lists/A%2F1/versions?from={first.text_at("next")}")
+    expect first.int_at("versions.size") == 50 and second.int_at("versions.size") == 1
+    expect second.int_at("versions.0.lines.0.quantity") == 2080 and second.json_at("next") == "null"
   })
 }

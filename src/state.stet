@@ -1,10 +1,12 @@
 // The stored data. Everyone who can sign in works for the one manufacturer, and may read all of it.
+import time
 import server/saved_state { Tx }
 import server/store
 import ./access { Role }
 import ./parts { Lines, PartNumber }
+import ./timeline { Timeline }
 
-pub type State { pub lists: store.Table<PartNumber, Lines> = store.Table() }
+pub type State { pub lists: store.Table<PartNumber, Timeline<Lines>> = store.Table() }
 pub State is store.Tables
 
 pub const database = saved_state.Database<State>.new()
@@ -16,8 +18,14 @@ pub State is saved_state.Stored {
   fn rules(before: State, after: State, edit tx: Tx) {
     State { lists } = after  // A new table won't compile until it's listed here.
 
-    is_kept = lists.all_changes(before.lists, (_, _, list) => list is not none)
-    tx.guard_rule("an assembly never loses its list", is_kept)
+    today = time.date(tx.now)
+    is_past_kept = lists.all_changes(before.lists, (_, earlier, later) => match (earlier, later) {
+      (_, none) => false
+      (none, some(_)) => true
+      (some(was), some(now)) => was.versions_before(today) == now.versions_before(today)
+    })
+
+    tx.guard_rule("an assembly keeps the lists of its past days", is_past_kept)
 
     by_engineer = lists.all_changes(before.lists, (_, _, _) => tx.role == Role.engineer.number)
     tx.guard_rule("only an engineer writes a list", by_engineer)

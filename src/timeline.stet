@@ -1,0 +1,61 @@
+// The dated versions of one value. Only the day on which each begins is kept, so there can be no
+// gap between two versions, and no overlap.
+import time { Date }
+import server/store
+
+// The start of the calendar, from which a first version is in force.
+pub const beginning = Date { year: 0, month: 1, day: 1 }
+
+pub data Version<T> { from: Date, value: T }
+
+pub type Timeline<T> { pub readonly versions: List<Version<T>> }
+  claim @versions.size >= 1 and @versions[0].from == beginning
+  claim every i in 1..@versions.size { @versions[i - 1].from < @versions[i].from }
+
+pub Timeline<T: store.Row> is store.Row
+
+pub fn Timeline.new<T>(take value: T) -> Timeline<T> {
+  Timeline { versions: [Version { from: beginning, value }] }
+}
+
+// A version is in force from its own first day until that of the next.
+pub spec fn Timeline.is_in_force<T>(self, at: Int, day: Date) -> Bool {
+  0 <= at < @versions.size
+    and @versions[at].from <= day
+    and (at == @versions.size - 1 or day < @versions[at + 1].from)
+}
+
+// The position of the version that's in force on a day.
+pub fn Timeline.position_on<T>(self, day: Date) -> Size {
+  // Exactly one version is in force, whatever the day.
+  claim every at: Int { @is_in_force(at, day) == (at == result) }
+  claim result < @versions.size
+
+  @versions.partition_point(version => version.from <= day) - 1
+}
+
+pub fn Timeline.on<T>(self, day: Date) -> read T { @versions[@position_on(day)].value }
+
+// The day on which the next version takes over from the one at this position.
+pub fn Timeline.end_of<T>(self, at: Size) -> Date? { @versions.get(at + 1)?.from }
+
+pub fn Timeline.versions_before<T>(self, day: Date) -> [Version<T>] {
+  @versions[..@versions.partition_point(version => version.from < day)]
+}
+
+// Puts a value in force from a day until the next version. It replaces one that begins that day.
+pub fn Timeline.revise<T>(edit self, from: Date, take value: T) {
+  claim identical(@on(from), value)
+
+  // No earlier day changes.
+  claim every day: Date {
+    if day < from { identical(@on(day), (old self).on(day)) }
+  }
+
+  at = @position_on(from)
+  if @versions[at].from == from {
+    @versions[at].value = value
+  } else {
+    @versions.insert(at + 1, Version { from, value })
+  }
+}
