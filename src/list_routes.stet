@@ -7,7 +7,9 @@ import server/verbs { Verbs }
 import ./access { Engineer }
 import ./parts { Line, Lines, PartNumber }
 import ./timeline { Timeline }
-import ./state { database }
+import ./refusals { Refusal }
+import ./saving
+import ./state { database, State }
 
 pub fn add_routes(edit router: http.Router<Text>) {
   // allow(mass-assignment): the engineer is meant to set all of a line.
@@ -26,21 +28,18 @@ type NewLists = List<NewList>
 data Upload is Json { from: Date?, lists: NewLists }
 
 fn upload(engineer: Engineer, request: Request, body: Upload) -> Response {
-  database.write(request, engineer.caller, (state, tx) => {
-    today = time.date(tx.now)
+  saving.save(request, engineer.caller, (state, today) => {
     from = body.from else today
-    if from < today {
-      fail error.conflict("a past day's list can't change", code: "day_has_passed")
-    }
-
-    for list in body.lists {
-      if not state.lists.update(list.assembly, versions => versions.revise(from, list.lines)) {
-        state.lists.insert(list.assembly, Timeline.new(list.lines))
-      }
-    }
-
-    http.empty(204)
+    if from < today { fail Refusal.day_has_passed(from) }
+    :lists(body.lists.map(list => (list.assembly, revised(state, list, from))))
   })
+}
+
+// A new assembly's first list is in force on every day, so that no day is without one.
+fn revised(state: State, list: NewList, from: Date) -> Timeline<Lines> {
+  var versions = state.lists.get(list.assembly) else return Timeline.new(list.lines)
+  versions.revise(from, list.lines)
+  versions
 }
 
 // A version is in force on `from`, and no longer on `until`. The first has no start, and the last

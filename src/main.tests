@@ -1,6 +1,7 @@
 // These tests run the real server on a simulated network, disk and clock. Each begins on
 // 2027-03-01.
 import json
+import tasks
 import server/scenarios { TestClient, anonymous, as_user, Reply }
 import ./parts { Line }
 import ./samples
@@ -120,5 +121,27 @@ test "a long history is read in pages, even if the part number has a slash" with
     second = eve.get("/lists/A%2F1/versions?from={first.text_at("next")}")
     expect first.int_at("versions.size") == 50 and second.int_at("versions.size") == 1
     expect second.int_at("versions.0.lines.0.quantity") == 2080 and second.json_at("next") == "null"
+  })
+}
+
+test "an upload that would put an assembly inside itself saves none of its lists" with scenarios {
+  with_server(() => {
+    eve = add_person("eve", "engineer")
+    expect upload_lists(eve, ["bike: 2 wheel", "wheel: 1 hub"]).status() == 204
+    refused = upload_lists(eve, ["stand: 1 bolt", "wheel: 1 bike"], from: "2027-04-01")
+    expect refused.status() == 409
+    expect refused.text_at("message")
+      == "an assembly would contain itself on 2027-04-01: wheel > bike > wheel"
+    expect eve.get("/lists/stand").status() == 404 and versions_of(eve, "wheel") == ["..: 1 hub"]
+  })
+}
+
+test "two engineers can't each add half of a loop at the same time" with scenarios {
+  with_server(() => {
+    eve = add_person("eve", "engineer")
+    lists = ["a: 1 b", "b: 1 a"]
+    statuses =
+      simulate(only: [], () => tasks.map_index(2, i => upload_lists(eve, [lists[i]]).status()))
+    expect statuses.sorted() == [204, 409]
   })
 }

@@ -1,4 +1,7 @@
 // Short ways to write the tests' data.
+import time { Date }
+import ./catalog { Catalog }
+import ./timeline { Timeline }
 import ./parts { Line, Lines, PartNumber, Quantity }
 
 fn quantity(text: Str) -> Quantity {
@@ -20,4 +23,26 @@ pub fn list(text: Str) -> (PartNumber, Lines) {
 // Writes lines as in "2 wheel, 4 bolt".
 pub fn text_of(lines: [Line]) -> Text {
   lines.map(line => "{line.quantity} {line.part}").join(", ")
+}
+
+pub fn march(day: Int) -> Date { Date.of(2027, 3, day) else panic("not a day of March") }
+
+// Reads lists as `list` does. One such as "bike@5: 2 wheel" is a later version, from March 5.
+pub fn catalog(lists: [Str]) -> Catalog {
+  var timelines = Map<Text, Timeline<Lines>>()
+  for text in lists {
+    (name, lines) = list(text)
+    match name.cut('@') {
+      (assembly, none) => timelines[assembly] = Timeline.new(lines)
+      (assembly, some(day)) => {
+        edit versions = timelines.get(assembly) else panic("the first version comes first")
+        versions.revise(march(quantity(day)), lines)
+      }
+    }
+  }
+
+  var all = Catalog()
+  for assembly, versions in timelines { all.add_list(assembly, versions) }
+
+  all
 }

@@ -3,13 +3,35 @@ import time
 import server/saved_state { Tx }
 import server/store
 import ./access { Role }
+import ./audit
+import ./catalog { Catalog }
 import ./parts { Lines, PartNumber }
 import ./timeline { Timeline }
 
-pub type State { pub lists: store.Table<PartNumber, Timeline<Lines>> = store.Table() }
+// Other modules change these only through `apply`, so that every write is audited.
+pub type State { pub readonly lists: store.Table<PartNumber, Timeline<Lines>> = store.Table() }
 pub State is store.Tables
 
 pub const database = saved_state.Database<State>.new()
+
+// The rows that one request writes.
+pub type Update = lists(List<(PartNumber, Timeline<Lines>)>)
+
+// If this fails, the caller has to abandon its change.
+pub fn State.apply(edit self, update: Update) {
+  match update {
+    :lists(lists) => for (assembly, versions) in lists { @lists.put(assembly, versions) }
+  }
+
+  audit.check(self)
+}
+
+pub fn State.catalog(self) -> Catalog {
+  var catalog = Catalog()
+  for row in @lists.all() { catalog.add_list(row.key(), row.value()) }
+
+  catalog
+}
 
 pub State is saved_state.Stored {
   keeps_members = true

@@ -43,6 +43,16 @@ pub fn Timeline.versions_before<T>(self, day: Date) -> [Version<T>] {
   @versions[..@versions.partition_point(version => version.from < day)]
 }
 
+// The same dates, with other values.
+pub fn Timeline.map<T, U>(self, convert: fn(T) -> U) -> Timeline<U> {
+  var versions = List<Version<U>>()
+  for version in @versions {
+    versions.push(Version { from: version.from, value: convert(version.value) })
+  }
+
+  Timeline { versions }
+}
+
 // Puts a value in force from a day until the next version. It replaces one that begins that day.
 pub fn Timeline.revise<T>(edit self, from: Date, take value: T) {
   claim identical(@on(from), value)

@@ -1,6 +1,6 @@
-type DayOfMarch = Int where 1 <= it <= 6
+import ./samples { march }
 
-fn march(day: DayOfMarch) -> Date { Date { year: 2027, month: 3, day } }
+type DayOfMarch = Int where 1 <= it <= 6
 
 test "each day has the latest revision of the nearest date that isn't after it" (
   revisions: List<DayOfMarch>,

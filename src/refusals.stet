@@ -1,0 +1,29 @@
+// Why a well-formed request can't be carried out. These name parts and days, so that whoever sent
+// it can see what to mend.
+import json
+import time { Date }
+import server/http { Response }
+import ./parts { PartNumber }
+import ./timeline
+
+pub type Refusal =
+  | day_has_passed(day: Date)
+  | contains_itself(day: Date, path: List<PartNumber>)
+  | over_quota(limit: Int, what: Text)
+
+fn Refusal.code_and_message(self) -> (Str, Text) {
+  match self {
+    :day_has_passed(day) => ("day_has_passed", "{day} has passed, so its lists can't change")
+    :contains_itself(day, path) => {
+      when = if day == timeline.beginning { "" } else { " on {day}" }
+      ("contains_itself", "an assembly would contain itself{when}: {path.join(" > ")}")
+    }
+    :over_quota(limit, what) => ("over_quota", "there's room for {limit.with_commas()} {what}")
+  }
+}
+
+// This has the same form as the server library's errors.
+pub fn Refusal.response(self) -> Response {
+  (code, message) = @code_and_message()
+  http.json(409, json.object().put("error", code).put("message", message).finish())
+}
