@@ -33,3 +33,13 @@ pub Engineer is verbs.Caller<Text> {
     Engineer { caller: by }
   }
 }
+
+pub check PurchasingManager { pub readonly caller: SignedIn<Text> }
+
+pub PurchasingManager is verbs.Caller<Text> {
+  checks = ["purchasing_manager"]
+  fn admit(take by: SignedIn<Text>, _given: (), edit _tx: verbs.NoDatabase) -> PurchasingManager {
+    require_role(by, :purchasing_manager)
+    PurchasingManager { caller: by }
+  }
+}

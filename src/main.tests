@@ -145,3 +145,31 @@ test "two engineers can't each add half of a loop at the same time" with scenari
     expect statuses.sorted() == [204, 409]
   })
 }
+
+fn put_plan(client: TestClient, stock: Str, builds: Str) -> Reply {
+  client.put("/plan", json.encode(samples.plan(stock, builds)))
+}
+
+test "a purchasing manager replaces the plan, which may only build assemblies" with scenarios {
+  with_server(() => {
+    (eve, pam) = (add_person("eve", "engineer"), add_person("pam", "purchasing_manager"))
+    expect pam.get("/plan").int_at("builds.size") == 0
+    expect upload_lists(eve, ["bike: 4 bolt"]).status() == 204
+    expect put_plan(eve, "9 bolt", "3 bike@5").status() == 403
+    expect put_plan(pam, "1 hub", "1 bike@2, 1 bike@3").status() == 204
+    expect put_plan(pam, "9 bolt", "3 bike@5").status() == 204
+    expect put_plan(pam, "", "3 bolt@5").text_at("error") == "no_list"
+
+    for malformed in [
+      `{"stock":{"bolt":-1},"builds":[]}`,
+      `{"stock":{"bolt":1,"bolt":2},"builds":[]}`,
+      `{"stock":{},"builds":[{"assembly":"bike","date":"2027-02-30","quantity":1}]}`,
+      `{"builds":[]}`,
+    ] {
+      expect pam.put("/plan", malformed).status() == 400
+    }
+
+    expect eve.get("/plan").body
+      == `{"stock":{"bolt":9},"builds":[{"assembly":"bike","date":"2027-03-05","quantity":3}]}`
+  })
+}

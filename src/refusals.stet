@@ -9,6 +9,7 @@ import ./timeline
 pub type Refusal =
   | day_has_passed(day: Date)
   | contains_itself(day: Date, path: List<PartNumber>)
+  | no_list(assembly: PartNumber)
   | over_quota(limit: Int, what: Text)
 
 fn Refusal.code_and_message(self) -> (Str, Text) {
@@ -18,6 +19,7 @@ fn Refusal.code_and_message(self) -> (Str, Text) {
       when = if day == timeline.beginning { "" } else { " on {day}" }
       ("contains_itself", "an assembly would contain itself{when}: {path.join(" > ")}")
     }
+    :no_list(assembly) => ("no_list", "{assembly} has no parts list, so it can't be built")
     :over_quota(limit, what) => ("over_quota", "there's room for {limit.with_commas()} {what}")
   }
 }

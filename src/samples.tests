@@ -1,6 +1,7 @@
 // Short ways to write the tests' data.
 import time { Date }
 import ./catalog { Catalog }
+import ./plans { Amount, Build, Plan }
 import ./timeline { Timeline }
 import ./parts { Line, Lines, PartNumber, Quantity }
 
@@ -8,16 +9,19 @@ fn quantity(text: Str) -> Quantity {
   Quantity.of(text.to_int() else panic("not a number")) else panic("not a quantity")
 }
 
+// Reads lines such as "2 wheel, 4 bolt".
+fn lines_in(text: Str) -> List<Line> {
+  if text.is_blank() { return [] }
+  text.split(',').map(line => {
+    [count, part] = line.words().list() else panic("a line has two words")
+    Line { part, quantity: quantity(count) }
+  })
+}
+
 // Reads a list such as "bike: 2 wheel, 4 bolt".
 pub fn list(text: Str) -> (PartNumber, Lines) {
   (assembly, some(lines)) = text.cut(':') else panic("a list has a colon")
-  (
-    assembly,
-    lines.split(',').map(line => {
-      [count, part] = line.words().list() else panic("a line has two words")
-      Line { part, quantity: quantity(count) }
-    }),
-  )
+  (assembly, lines_in(lines))
 }
 
 // Writes lines as in "2 wheel, 4 bolt".
@@ -45,4 +49,15 @@ pub fn catalog(lists: [Str]) -> Catalog {
   for assembly, versions in timelines { all.add_list(assembly, versions) }
 
   all
+}
+
+// Reads stock such as "9 bolt, 2 hub", and builds such as "3 bike@5", which is on March 5.
+pub fn plan(stock: Str, builds: Str) -> Plan {
+  Plan {
+    stock: Map.of(lines_in(stock), line => (line.part, Amount(line.quantity))),
+    builds: lines_in(builds).map(line => {
+      (assembly, some(day)) = line.part.cut('@') else panic("a build has a day")
+      Build { assembly, date: march(quantity(day)), quantity: line.quantity }
+    }),
+  }
 }

@@ -5,6 +5,8 @@ import server/http { Request, Response, SignedIn }
 import ./refusals { Refusal }
 import ./state { database, State, Update }
 
+pub const large_upload = http.Options { max_body: 32 << 20, cpu: 5s }
+
 // Asks `decide` what to write, given the data and today's date, and saves that if it passes the
 // audit.
 pub fn save(

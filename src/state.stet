@@ -6,25 +6,36 @@ import ./access { Role }
 import ./audit
 import ./catalog { Catalog }
 import ./parts { Lines, PartNumber }
+import ./plans { Plan }
 import ./timeline { Timeline }
 
 // Other modules change these only through `apply`, so that every write is audited.
-pub type State { pub readonly lists: store.Table<PartNumber, Timeline<Lines>> = store.Table() }
+pub type State {
+  pub readonly lists: store.Table<PartNumber, Timeline<Lines>> = store.Table(),
+  // This has one row at most. A plain field would be copied by every change.
+  plans: store.Table<Text, Plan> = store.Table(),
+}
+
 pub State is store.Tables
 
 pub const database = saved_state.Database<State>.new()
 
+const plan_key = "current"
+
 // The rows that one request writes.
-pub type Update = lists(List<(PartNumber, Timeline<Lines>)>)
+pub type Update = lists(List<(PartNumber, Timeline<Lines>)>) | plan(Plan)
 
 // If this fails, the caller has to abandon its change.
 pub fn State.apply(edit self, update: Update) {
   match update {
     :lists(lists) => for (assembly, versions) in lists { @lists.put(assembly, versions) }
+    :plan(plan) => @plans.put(plan_key, plan)
   }
 
   audit.check(self)
 }
+
+pub fn State.plan(self) -> Plan { @plans.get(plan_key) else plans.empty() }
 
 pub fn State.catalog(self) -> Catalog {
   var catalog = Catalog()
@@ -38,7 +49,7 @@ pub State is saved_state.Stored {
 
   // This runs after every change, whichever route made it. If a rule is broken, nothing is saved.
   fn rules(before: State, after: State, edit tx: Tx) {
-    State { lists } = after  // A new table won't compile until it's listed here.
+    State { lists, plans: plan } = after  // A new table won't compile until it's listed here.
 
     today = time.date(tx.now)
     is_past_kept = lists.all_changes(before.lists, (_, earlier, later) => match (earlier, later) {
@@ -51,5 +62,9 @@ pub State is saved_state.Stored {
 
     by_engineer = lists.all_changes(before.lists, (_, _, _) => tx.role == Role.engineer.number)
     tx.guard_rule("only an engineer writes a list", by_engineer)
+
+    by_manager =
+      plan.all_changes(before.plans, (_, _, _) => tx.role == Role.purchasing_manager.number)
+    tx.guard_rule("only a purchasing manager writes the plan", by_manager)
   }
 }

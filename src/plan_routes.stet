@@ -1,0 +1,28 @@
+// The routes for the production plan.
+import server/http { Request, Response, SignedIn }
+import server/verbs { Verbs }
+import ./access { PurchasingManager }
+import ./plans { Plan }
+import ./refusals { Refusal }
+import ./saving
+import ./state { database }
+
+pub fn add_routes(edit router: http.Router<Text>) {
+  // allow(mass-assignment): the purchasing manager is meant to set all of the plan.
+  router.with(saving.large_upload, group => group.write("PUT /plan", replace_plan))
+  router.read("GET /plan", show)
+}
+
+fn replace_plan(manager: PurchasingManager, request: Request, plan: Plan) -> Response {
+  saving.save(request, manager.caller, (state, _) => {
+    if plan.builds.first_where(build => not state.lists.has(build.assembly)) is some(build) {
+      fail Refusal.no_list(build.assembly)
+    }
+
+    :plan(plan)
+  })
+}
+
+fn show(_: SignedIn<Text>, request: Request) -> Response {
+  database.read(request, state => http.json_of(200, state.plan()))
+}
