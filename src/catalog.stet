@@ -1,18 +1,37 @@
-// All of the parts lists, with parts numbered from 0 so that a plan can be expanded through them
-// quickly. It's built from the stored rows when it's needed, and never saved.
+// All of the parts lists and changeovers, with parts numbered from 0 so that a plan can be expanded
+// through them quickly. It's built from the stored rows when it's needed, and never saved.
+//
+// A changeover isn't copied into the lists that it affects. Each list is read through the
+// changeovers whose day has come, so no list can miss one, even if it's written later.
 import time { Date }
 import ./parts { Lines, PartNumber, Quantity }
+import ./refusals { Refusal }
+import ./substitutions { Ratio, Substitution }
 import ./timeline { Timeline }
 
-// A part's position in one Catalog.
+// Positions in one Catalog.
 pub type PartId = Size
+pub type GroupId = Size
 
 pub data Use { part: PartId, quantity: Quantity }
 
-// A part that has no list is bought.
-pub data Part { number: PartNumber, list: Timeline<List<Use>>? = none }
+// What replaces an old part. The day is its group's, so it can't differ from the others in that
+// group.
+pub data Successor { part: PartId, ratio: Ratio, group: GroupId }
 
-pub type Catalog { pub readonly parts: List<Part> = [], ids: Map<PartNumber, PartId> = Map() }
+// A part that has no list is bought. `list` is as the engineers wrote it, before any changeover.
+pub data Part {
+  number: PartNumber,
+  list: Timeline<List<Use>>? = none,
+  successor: Successor? = none,
+}
+
+pub type Catalog {
+  pub readonly parts: List<Part> = [],
+  // Each group's changeover day, or none while it's still being chosen.
+  pub readonly changeovers: List<Date?> = [],
+  ids: Map<PartNumber, PartId> = Map(),
+}
 
 pub fn Catalog.new() -> Catalog { Catalog {} }
 
@@ -25,17 +44,88 @@ fn Catalog.find_or_add(edit self, number: PartNumber) -> PartId {
   @parts.size - 1
 }
 
-pub fn Catalog.add_list(edit self, assembly: PartNumber, versions: Timeline<Lines>) {
+pub fn Catalog.add_list(edit self, assembly: PartNumber, versions: Timeline<Lines>) -> PartId {
   id = @find_or_add(assembly)
   list = versions.map(lines => {
     lines.map(line => Use { part: @find_or_add(line.part), quantity: line.quantity })
   })
 
   @parts[id].list = list
+  id
 }
 
-// What goes into one of a part on a day, which is nothing if it's bought.
+// Adds substitutions that must change together.
+pub fn Catalog.add_group(edit self, together: [Substitution], changeover: Date?) -> GroupId {
+  group = @changeovers.size
+  @changeovers.push(changeover)
+  for substitution in together {
+    (from, to) = (@find_or_add(substitution.old_part), @find_or_add(substitution.new_part))
+    if @parts[from].successor is some(earlier) {
+      fail Refusal.already_replaced(substitution.old_part, @parts[earlier.part].number)
+    }
+
+    if @last_successor(to) == from { fail Refusal.replaces_itself(substitution.old_part) }
+    @parts[from].successor = Successor { part: to, ratio: substitution.ratio, group }
+  }
+
+  group
+}
+
+fn Catalog.last_successor(self, part: PartId) -> PartId {
+  var last = part
+  while @parts[last].successor is some(successor) { last = successor.part }
+
+  last
+}
+
+pub fn Catalog.changeover_of(self, part: PartId) -> Date? {
+  @changeovers[(try @parts[part].successor).group]
+}
+
+// What has replaced a part by this day.
+pub fn Catalog.successor_on(self, part: PartId, day: Date) -> Successor? {
+  if @changeover_of(part) is some(changeover) and changeover <= day {
+    @parts[part].successor
+  } else {
+    none
+  }
+}
+
+// What a line has become by this day. A new part may have been replaced in its turn, so
+// `on_replaced` is given each old part along the way, with the quantity that it would have had.
+pub fn Catalog.follow(self, line: Use, day: Date, on_replaced: fn(Use) fails Refusal) -> Use {
+  var used = line
+  while @successor_on(used.part, day) is some(successor) {
+    on_replaced(used)
+    quantity = successor.ratio.convert(used.quantity)
+      else fail Refusal.too_many(@parts[successor.part].number)
+    used = Use { part: successor.part, quantity }
+  }
+
+  used
+}
+
+// What goes into one of a part on a day, which is nothing if it's bought. A part may come twice.
 pub fn Catalog.uses_on(self, part: PartId, day: Date) -> List<Use> {
   list = @parts[part].list else return []
-  list.on(day)
+  list.on(day).map(line => @follow(line, day, _ => {}))
+}
+
+// For each old part, the assemblies whose lists would have it on or after its changeover. This
+// follows every line as far as it ever goes, so it fails if any version has too large a quantity.
+pub fn Catalog.affected_assemblies(self) -> Map<PartId, Set<PartId>> {
+  var affected = Map<PartId, Set<PartId>>()
+  for assembly, part in @parts {
+    list = part.list else continue
+    for at, version in list.versions {
+      last_day = list.last_day_of(at)
+      for line in version.value {
+        _ = @follow(line, last_day, replaced => {
+          _ = affected.get_or_insert(replaced.part, Set()).add(assembly)
+        })
+      }
+    }
+  }
+
+  affected
 }

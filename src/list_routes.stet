@@ -5,7 +5,9 @@ import time { Date }
 import server/http { Request, Response, SignedIn }
 import server/verbs { Verbs }
 import ./access { Engineer }
-import ./parts { Line, Lines, PartNumber }
+import ./catalog { Catalog, PartId }
+import ./dated_lists { DatedList }
+import ./parts { Lines, PartNumber }
 import ./timeline { Timeline }
 import ./refusals { Refusal }
 import ./saving
@@ -42,19 +44,21 @@ fn revised(state: State, list: NewList, from: Date) -> Timeline<Lines> {
   versions
 }
 
-// A version is in force on `from`, and no longer on `until`. The first has no start, and the last
-// has no end.
-data DatedList { from: Date?, until: Date?, lines: List<Line> }
-DatedList is Json { writes_null = true }
+// A catalog in which only this assembly has its list. It fails with 404 if there's no such
+// assembly.
+fn catalog_for(state: State, assembly: Str) -> (Catalog, PartId) {
+  versions = error.found(state.lists.get(assembly))
+  var catalog = Catalog()
+  id = catalog.add_list(assembly, versions)
+  (catalog, id)
+}
 
-fn list_on(versions: Timeline<Lines>, day: Date) -> DatedList {
-  at = versions.position_on(day)
-  version = versions.versions[at]
-  DatedList {
-    from: if at > 0 { version.from } else { none },
-    until: versions.end_of(at),
-    lines: version.value,
+fn list_on(catalog: Catalog, assembly: PartId, day: Date) -> DatedList {
+  list = dated_lists.in_force(catalog, assembly, day) catch _ {
+    panic("the audit has followed every line")
   }
+
+  list else panic("the assembly has a list")
 }
 
 data OnDay is http.Query { on: Date? }
@@ -66,7 +70,10 @@ fn show(
   query: OnDay,
 ) -> DatedList {
   day = query.on else time.date(Clock.now())
-  database.read(request, state => list_on(error.found(state.lists.get(assembly.text)), day))
+  database.read(request, state => {
+    (catalog, id) = catalog_for(state, assembly.text)
+    list_on(catalog, id, day)
+  })
 }
 
 const versions_per_page = 50
@@ -84,10 +91,10 @@ fn show_versions(
   query: VersionsFrom,
 ) -> VersionsPage {
   database.read(request, state => {
-    versions = error.found(state.lists.get(assembly.text))
+    (catalog, id) = catalog_for(state, assembly.text)
     var page = VersionsPage { versions: [], next: query.from }
     while page.next is some(day) and page.versions.size < versions_per_page {
-      list = list_on(versions, day)
+      list = list_on(catalog, id, day)
       page.next = list.until
       page.versions.push(list)
     }

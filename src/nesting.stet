@@ -13,9 +13,11 @@ type Level = assembly(PartId) | tangle(List<PartId>)
 // No part goes into a level that comes after its own.
 pub type Nesting { levels: List<Level> }
 
-// Has an edge from each part to everything that goes into it on any day.
-fn uses_on_any_day(catalog: Catalog) -> Graph {
+// Has an edge from each part to every line of every version of its list, and to its successor. So
+// whatever goes into a part on some day can be reached from it.
+pub fn uses_on_any_day(catalog: Catalog) -> Graph {
   Graph.of(catalog.parts, (edges, part) => {
+    if part.successor is some(successor) { edges.add(successor.part) }
     if part.list is some(list) {
       for version in list.versions {
         for used in version.value { edges.add(used.part) }
@@ -59,6 +61,7 @@ pub fn Nesting.top_down(self, catalog: Catalog, day: Date) -> List<PartId> {
 fn days_of_change(catalog: Catalog, members: [PartId]) -> List<Date> {
   var days = Set<Date>()
   for member in members {
+    if catalog.changeover_of(member) is some(day) { days.add(day) }
     if catalog.parts[member].list is some(list) {
       for version in list.versions { days.add(version.from) }
     }
@@ -67,21 +70,26 @@ fn days_of_change(catalog: Catalog, members: [PartId]) -> List<Date> {
   days.keys().sorted()
 }
 
-// Orders a tangle's parts from the top down, as they're nested on one day.
+// Orders a tangle's assemblies from the top down, as they're nested on one day.
 fn untangle(catalog: Catalog, members: [PartId], day: Date) -> List<PartId> {
   var positions = Map<PartId, Size>()
   for position, member in members { positions[member] = position }
 
-  uses = Graph.of(members, (edges, member) => {
+  var uses = Graph()
+  for member in members {
     for used in catalog.uses_on(member, day) {
-      if positions.get(used.part) is some(position) { edges.add(position) }
+      if positions.get(used.part) is some(position) { uses.add(position) }
     }
-  })
+
+    uses.end_node()
+  }
 
   bottom_up = uses.reverse_toposort() catch cycle {
     path = cycle.nodes.map(position => catalog.parts[members[position]].number)
     fail Refusal.contains_itself(day, path + [path[0]])
   }
 
-  bottom_up.reversed().map(position => members[position])
+  bottom_up.reversed()
+    .map(position => members[position])
+    .filter(part => catalog.parts[part].list is not none)
 }

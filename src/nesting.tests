@@ -24,3 +24,12 @@ test "two assemblies can trade places, but not overlap by a day" {
   overlapping = samples.catalog(["a: 1 b", "b: 1 x", "a@5: 1 x", "b@4: 1 a"])
   expect Nesting.of(overlapping) fails :contains_itself(Date { day: 4, .. }, _)
 }
+
+test "a changeover can't put an assembly inside itself" {
+  // A kit that holds the old part would hold itself, once that's replaced by the kit.
+  kit = samples.catalog(["bike: 1 hub", "kit: 1 hub, 1 spacer"], [("hub>kit", 5)])
+  expect Nesting.of(kit) fails :contains_itself(Date { day: 5, .. }, ["kit", "kit"])
+
+  in_time = samples.catalog(["bike: 1 hub", "kit: 1 hub", "kit@5: 1 axle"], [("hub>kit", 5)])
+  expect order_on(in_time, march(5)) == ["bike", "kit"]
+}

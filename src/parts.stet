@@ -11,7 +11,9 @@ fn is_part_number(text: Str) -> Bool {
   1 <= text.size <= 64 and text.bytes.all(byte => byte is ' '..='~') and text.trim() == text
 }
 
-pub type Quantity = Int where 1 <= it <= 1_000_000_000
+pub const max_quantity = 1_000_000_000
+
+pub type Quantity = Int where 1 <= it <= max_quantity
 
 // How many of a part go into one of the assembly.
 pub data Line is Json { part: PartNumber, quantity: Quantity }

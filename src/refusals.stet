@@ -10,6 +10,9 @@ pub type Refusal =
   | day_has_passed(day: Date)
   | contains_itself(day: Date, path: List<PartNumber>)
   | no_list(assembly: PartNumber)
+  | already_replaced(part: PartNumber, by: PartNumber)
+  | replaces_itself(part: PartNumber)
+  | too_many(part: PartNumber)
   | over_quota(limit: Int, what: Text)
 
 fn Refusal.code_and_message(self) -> (Str, Text) {
@@ -20,6 +23,10 @@ fn Refusal.code_and_message(self) -> (Str, Text) {
       ("contains_itself", "an assembly would contain itself{when}: {path.join(" > ")}")
     }
     :no_list(assembly) => ("no_list", "{assembly} has no parts list, so it can't be built")
+    :already_replaced(part, by) => ("already_replaced", "{part} is already replaced by {by}")
+    :replaces_itself(part) =>
+      ("replaces_itself", "{part} can't replace a part that has replaced it")
+    :too_many(part) => ("too_many", "the quantity of {part} would be too large")
     :over_quota(limit, what) => ("over_quota", "there's room for {limit.with_commas()} {what}")
   }
 }

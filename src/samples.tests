@@ -2,6 +2,7 @@
 import time { Date }
 import ./catalog { Catalog }
 import ./plans { Amount, Build, Plan }
+import ./substitutions { Ratio, Substitution }
 import ./timeline { Timeline }
 import ./parts { Line, Lines, PartNumber, Quantity }
 
@@ -32,7 +33,8 @@ pub fn text_of(lines: [Line]) -> Text {
 pub fn march(day: Int) -> Date { Date.of(2027, 3, day) else panic("not a day of March") }
 
 // Reads lists as `list` does. One such as "bike@5: 2 wheel" is a later version, from March 5.
-pub fn catalog(lists: [Str]) -> Catalog {
+// Each group comes with its changeover day.
+pub fn catalog(lists: [Str], groups: [(Str, Int)] = []) -> Catalog {
   var timelines = Map<Text, Timeline<Lines>>()
   for text in lists {
     (name, lines) = list(text)
@@ -46,7 +48,9 @@ pub fn catalog(lists: [Str]) -> Catalog {
   }
 
   var all = Catalog()
-  for assembly, versions in timelines { all.add_list(assembly, versions) }
+  for assembly, versions in timelines { _ = all.add_list(assembly, versions) }
+
+  for (together, day) in groups { _ = all.add_group(group(together), march(day)) }
 
   all
 }
@@ -60,4 +64,18 @@ pub fn plan(stock: Str, builds: Str) -> Plan {
       Build { assembly, date: march(quantity(day)), quantity: line.quantity }
     }),
   }
+}
+
+// Reads substitutions such as "bolt>screw 1:2, nut>clip", where one bolt becomes two screws.
+pub fn group(text: Str) -> List<Substitution> {
+  text.split(',').map(item => {
+    (names, units) = item.trim().cut(' ')
+    (old_part, some(new_part)) = names.cut('>') else panic("a substitution has two parts")
+    (from, some(to)) = (units else "1:1").cut(':') else panic("a ratio has two numbers")
+    Substitution {
+      old_part,
+      new_part,
+      ratio: Ratio { old_units: quantity(from), new_units: quantity(to) },
+    }
+  })
 }

@@ -39,7 +39,7 @@ pub fn State.plan(self) -> Plan { @plans.get(plan_key) else plans.empty() }
 
 pub fn State.catalog(self) -> Catalog {
   var catalog = Catalog()
-  for row in @lists.all() { catalog.add_list(row.key(), row.value()) }
+  for row in @lists.all() { _ = catalog.add_list(row.key(), row.value()) }
 
   catalog
 }

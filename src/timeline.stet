@@ -6,6 +6,8 @@ import server/store
 // The start of the calendar, from which a first version is in force.
 pub const beginning = Date { year: 0, month: 1, day: 1 }
 
+pub const end = Date { year: 9999, month: 12, day: 31 }
+
 pub data Version<T> { from: Date, value: T }
 
 pub type Timeline<T> { pub readonly versions: List<Version<T>> }
@@ -38,6 +40,11 @@ pub fn Timeline.on<T>(self, day: Date) -> read T { @versions[@position_on(day)].
 
 // The day on which the next version takes over from the one at this position.
 pub fn Timeline.end_of<T>(self, at: Size) -> Date? { @versions.get(at + 1)?.from }
+
+pub fn Timeline.last_day_of<T>(self, at: Size) -> Date {
+  next = @end_of(at) else return end
+  next.plus_days(-1) else panic("only the first version is in force from the beginning")
+}
 
 pub fn Timeline.versions_before<T>(self, day: Date) -> [Version<T>] {
   @versions[..@versions.partition_point(version => version.from < day)]
