@@ -37,6 +37,11 @@ pub fn Catalog.new() -> Catalog { Catalog {} }
 
 pub fn Catalog.find(self, number: Str) -> PartId? { @ids.get(number) }
 
+// This is for a part that the caller has added.
+pub fn Catalog.id_of(self, number: Str) -> PartId {
+  @find(number) else panic("the part was added to the catalog")
+}
+
 fn Catalog.find_or_add(edit self, number: PartNumber) -> PartId {
   if @find(number) is some(id) { return id }
   @ids[number] = @parts.size

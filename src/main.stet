@@ -11,6 +11,7 @@ import server/members
 import server/saved_state
 import ./access { Role }
 import ./accounts
+import ./change_routes
 import ./list_routes
 import ./plan_routes
 import ./state { database }
@@ -19,6 +20,7 @@ fn add_routes(edit router: http.Router<Text>) {
   accounts.add_routes(edit router)
   list_routes.add_routes(edit router)
   plan_routes.add_routes(edit router)
+  change_routes.add_routes(edit router)
   router.health("/healthz", () => true)
 }
 

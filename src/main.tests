@@ -5,6 +5,7 @@ import tasks
 import server/scenarios { TestClient, anonymous, as_user, Reply }
 import ./parts { Line }
 import ./samples
+import ./substitutions { Substitution }
 
 fn with_server(scene: fn()) {
   scenarios.run(main, settings: ["ADMIN_NAME=root", "ADMIN_PASSWORD=root password"], scene)
@@ -171,5 +172,48 @@ test "a purchasing manager replaces the plan, which may only build assemblies" w
 
     expect eve.get("/plan").body
       == `{"stock":{"bolt":9},"builds":[{"assembly":"bike","date":"2027-03-05","quantity":3}]}`
+  })
+}
+
+// Stages groups that are written as in "bolt>screw 1:2, nut>clip".
+fn stage(client: TestClient, groups: [Str]) -> Reply {
+  sent = groups.map(group => SentGroup { together: samples.group(group) })
+  client.post("/changes", json.object().put("title", "New fasteners").put("groups", sent).finish())
+}
+
+data SentGroup is json.Json { together: List<Substitution> }
+
+test "an engineer stages a change, which affects no list, and can discard it" with scenarios {
+  with_server(() => {
+    (eve, pam) = (add_person("eve", "engineer"), add_person("pam", "purchasing_manager"))
+    expect upload_lists(eve, ["bike: 4 bolt, 4 nut"]).status() == 204
+    expect stage(pam, ["bolt>screw"]).status() == 403
+    first = stage(eve, ["bolt>screw 1:2, nut>clip"]).text_at("id")
+    second = stage(eve, ["bolt>rivet"]).text_at("id")
+
+    shown = pam.get("/changes/{first}")
+    expect shown.text_at("status") == "staged" and shown.json_at("groups.0.committed") == "null"
+    expect shown.int_at("groups.0.together.0.ratio.new_units") == 2
+    expect pam.get("/changes").text_at("changes.0.id") == second
+    expect versions_of(eve, "bike") == ["..: 4 bolt, 4 nut"]
+
+    expect pam.delete("/changes/{first}").status() == 403
+    expect eve.delete("/changes/{first}").status() == 204
+    expect eve.delete("/changes/{first}").status() == 404
+    expect pam.get("/changes").int_at("changes.size") == 1
+  })
+}
+
+test "substitutions that are ambiguous or mistyped aren't staged" with scenarios {
+  with_server(() => {
+    eve = add_person("eve", "engineer")
+    expect upload_lists(eve, ["bike: 4 bolt, 4 nut"]).status() == 204
+    expect stage(eve, []).status() == 400
+    expect stage(eve, ["bolt>bolt"]).status() == 400
+    expect stage(eve, ["bolt>screw", "bolt>rivet"]).status() == 400
+    expect stage(eve, ["bolt>nut, nut>clip"]).status() == 400
+    expect stage(eve, ["bolt>screw, nutt>clip"]).text_at("error") == "not_used"
+    expect stage(eve, ["bolt>screw 1:1000000000"]).text_at("error") == "too_many"
+    expect eve.get("/changes").int_at("changes.size") == 0
   })
 }

@@ -13,6 +13,8 @@ pub type Refusal =
   | already_replaced(part: PartNumber, by: PartNumber)
   | replaces_itself(part: PartNumber)
   | too_many(part: PartNumber)
+  | not_used(part: PartNumber)
+  | is_committed
   | over_quota(limit: Int, what: Text)
 
 fn Refusal.code_and_message(self) -> (Str, Text) {
@@ -27,6 +29,8 @@ fn Refusal.code_and_message(self) -> (Str, Text) {
     :replaces_itself(part) =>
       ("replaces_itself", "{part} can't replace a part that has replaced it")
     :too_many(part) => ("too_many", "the quantity of {part} would be too large")
+    :not_used(part) => ("not_used", "no parts list uses {part} today or later")
+    :is_committed => ("is_committed", "the change has been committed")
     :over_quota(limit, what) => ("over_quota", "there's room for {limit.with_commas()} {what}")
   }
 }

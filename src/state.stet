@@ -1,17 +1,21 @@
 // The stored data. Everyone who can sign in works for the one manufacturer, and may read all of it.
+import error
 import time
 import server/saved_state { Tx }
 import server/store
 import ./access { Role }
 import ./audit
 import ./catalog { Catalog }
+import ./changes { Change }
+import ./refusals { Refusal }
 import ./parts { Lines, PartNumber }
 import ./plans { Plan }
 import ./timeline { Timeline }
 
-// Other modules change these only through `apply`, so that every write is audited.
+// Other modules change these only through the methods below, so that no write can skip the audit.
 pub type State {
   pub readonly lists: store.Table<PartNumber, Timeline<Lines>> = store.Table(),
+  pub readonly changes: store.Table<Text, Change> = store.Table(),
   // This has one row at most. A plain field would be copied by every change.
   plans: store.Table<Text, Plan> = store.Table(),
 }
@@ -35,6 +39,27 @@ pub fn State.apply(edit self, update: Update) {
   audit.check(self)
 }
 
+const max_substitutions = 100_000
+
+// A staged change affects no list, so this needs no audit.
+pub fn State.stage(edit self, id: Str, take change: Change) {
+  require change.groups.all(group => group.committed is none)
+
+  var count = change.substitutions().size
+  for row in @changes.all() {
+    count += row.value().groups.sum(group => group.together.size)
+  }
+
+  if count > max_substitutions { fail Refusal.over_quota(max_substitutions, "substitutions") }
+  @changes.insert(id, change)
+}
+
+pub fn State.discard(edit self, id: Str) {
+  change = error.found(@changes.get(id))
+  if change.groups.any(group => group.committed is not none) { fail Refusal.is_committed }
+  @changes.remove(id)
+}
+
 pub fn State.plan(self) -> Plan { @plans.get(plan_key) else plans.empty() }
 
 pub fn State.catalog(self) -> Catalog {
@@ -49,7 +74,8 @@ pub State is saved_state.Stored {
 
   // This runs after every change, whichever route made it. If a rule is broken, nothing is saved.
   fn rules(before: State, after: State, edit tx: Tx) {
-    State { lists, plans: plan } = after  // A new table won't compile until it's listed here.
+    // A new table won't compile until it's listed here.
+    State { lists, changes: _, plans: plan } = after
 
     today = time.date(tx.now)
     is_past_kept = lists.all_changes(before.lists, (_, earlier, later) => match (earlier, later) {

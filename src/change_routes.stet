@@ -1,0 +1,107 @@
+// The routes for changes.
+import error
+import json { Json }
+import time { Date }
+import server/http { Created, Reply, Request, Response, SignedIn }
+import server/verbs { Verbs }
+import ./access { Engineer }
+import ./changes { Change, Group, Status, Title, Together }
+import ./refusals { Refusal }
+import ./saving
+import ./state { database, State }
+
+pub fn add_routes(edit router: http.Router<Text>) {
+  // allow(mass-assignment): the engineer is meant to set all of a substitution.
+  router.with(saving.large_upload, group => group.write("POST /changes", stage))
+  router.read("GET /changes", list)
+  router.read("GET /changes/:id", show)
+  router.write("DELETE /changes/:id", discard)
+}
+
+data ChangeView {
+  id: Text,
+  title: Text,
+  status: Status,
+  staged_by: Text,
+  staged_at: Moment,
+  groups: List<Group>,
+}
+
+ChangeView is Json { writes_null = true }
+
+fn view(id: Str, change: Change) -> ChangeView {
+  Change { title, staged_by, staged_at, groups } = change
+  ChangeView { id, title, status: change.status(), staged_by, staged_at, groups }
+}
+
+data NewGroup is Json { together: Together }
+
+type NewGroups = List<NewGroup>
+  where are_valid(it),
+    "must have 1 to 1,000 substitutions in all, in which each old part is named only once"
+
+fn are_valid(groups: [NewGroup]) -> Bool {
+  all = groups.flat_map(group => group.together)
+  1 <= all.size <= 1_000 and changes.is_unambiguous(all)
+}
+
+data NewChange is Json { title: Title, groups: NewGroups }
+
+fn stage(engineer: Engineer, request: Request, new: NewChange) -> Response {
+  database.write(request, engineer.caller, (state, tx) => {
+    id = tx.new_id()
+    groups = new.groups.map(group => Group { together: group.together })
+    change = Change { title: new.title, staged_by: tx.user_id, staged_at: tx.now, groups }
+    {
+      check_old_parts(state, change, time.date(tx.now))
+      state.stage(id, change)
+    } catch refusal {
+      return refusal.response()
+    }
+
+    Created(view(id, change)).respond()
+  })
+}
+
+// A mistyped old part would change nothing, and leave the rest of its group to switch without it.
+fn check_old_parts(state: State, change: Change, today: Date) {
+  var catalog = state.catalog()
+  for group in change.groups { _ = catalog.add_group(group.together, today) }
+
+  affected = catalog.affected_assemblies()
+  for substitution in change.substitutions() {
+    if not affected.has(catalog.id_of(substitution.old_part)) {
+      fail Refusal.not_used(substitution.old_part)
+    }
+  }
+}
+
+data ChangeSummary is Json { id: Text, title: Text, status: Status }
+
+data ChangesPage { changes: List<ChangeSummary>, next: Text? }
+ChangesPage is Json { writes_null = true }
+
+data PageFrom is http.Query { from: Text = "" }
+
+const changes_per_page = 100
+
+fn list(_: SignedIn<Text>, request: Request, query: PageFrom) -> ChangesPage {
+  database.read(request, state => {
+    page = state.changes.all().reversed().page(query.from, changes_per_page, (id, change) => {
+      ChangeSummary { id, title: change.title, status: change.status() }
+    })
+
+    ChangesPage { changes: page.items, next: page.next }
+  })
+}
+
+fn show(_: SignedIn<Text>, request: Request, id: Str) -> ChangeView {
+  database.read(request, state => view(id, error.found(state.changes.get(id))))
+}
+
+fn discard(engineer: Engineer, request: Request, id: Str) -> Response {
+  database.write(request, engineer.caller, (state, _) => {
+    state.discard(id) catch Refusal(refusal) { return refusal.response() }
+    http.empty(204)
+  })
+}

@@ -1,0 +1,35 @@
+// A change is the substitutions that an engineer uploads at once, in groups that must switch
+// together.
+import json { Json }
+import time { Date }
+import ./substitutions { Substitution }
+
+pub type Title = Text where 1 <= it.size <= 400
+pub type Together = List<Substitution> where 1 <= it.size <= 1_000
+
+// `by` is the purchasing manager's id.
+pub data Commitment is Json { changeover: Date, by: Text, at: Moment }
+
+// A group has one changeover day, which is all that a commit stores. It has no effect until then.
+pub data Group { together: Together, committed: Commitment? = none }
+pub Group is Json { writes_null = true }
+
+pub data Change { title: Title, staged_by: Text, staged_at: Moment, groups: List<Group> }
+
+pub type Status = staged | committed
+
+// A change is staged for as long as it has a group to commit.
+pub fn Change.status(self) -> Status {
+  if @groups.all(group => group.committed is not none) { :committed } else { :staged }
+}
+
+pub fn Change.substitutions(self) -> List<Substitution> {
+  @groups.flat_map(group => group.together)
+}
+
+// Whether each old part is named just once. "A to B, and B to C" could mean that A ends up as B or
+// as C, so it takes two changes.
+pub fn is_unambiguous(all: [Substitution]) -> Bool {
+  old_parts = Set.of(all.map(substitution => substitution.old_part))
+  old_parts.size == all.size and all.all(substitution => not old_parts.has(substitution.new_part))
+}
