@@ -15,6 +15,7 @@ pub type Refusal =
   | too_many(part: PartNumber)
   | not_used(part: PartNumber)
   | is_committed
+  | old_stock_short(part: PartNumber, day: Date, missing: Int)
   | over_quota(limit: Int, what: Text)
 
 fn Refusal.code_and_message(self) -> (Str, Text) {
@@ -31,6 +32,10 @@ fn Refusal.code_and_message(self) -> (Str, Text) {
     :too_many(part) => ("too_many", "the quantity of {part} would be too large")
     :not_used(part) => ("not_used", "no parts list uses {part} today or later")
     :is_committed => ("is_committed", "the change has been committed")
+    :old_stock_short(part, day, missing) => (
+      "old_stock_short",
+      "{part} would run short on {day}, and by {missing} before its committed changeover",
+    )
     :over_quota(limit, what) => ("over_quota", "there's room for {limit.with_commas()} {what}")
   }
 }
