@@ -76,6 +76,8 @@ pub fn Catalog.add_group(edit self, together: [Substitution], changeover: Date?)
   group
 }
 
+pub fn Catalog.set_changeover(edit self, group: GroupId, day: Date) { @changeovers[group] = day }
+
 fn Catalog.last_successor(self, part: PartId) -> PartId {
   var last = part
   while @parts[last].successor is some(successor) { last = successor.part }

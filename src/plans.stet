@@ -2,11 +2,13 @@
 import json { Json }
 import time { Date }
 import ./parts { PartNumber, Quantity }
+import ./timeline
 
 // A total of one part. Any JSON reader can hold one exactly.
 pub type Amount = Int where 0 <= it <= 1_000_000_000_000_000
 
 pub data Build is Json { assembly: PartNumber, date: Date, quantity: Quantity }
+  where date < timeline.end, "must leave a day after it for a changeover"
 
 // The builds may be in any order. Expanding them takes a pass over the lists for each day.
 pub type Builds = List<Build>

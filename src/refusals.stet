@@ -16,6 +16,7 @@ pub type Refusal =
   | not_used(part: PartNumber)
   | is_committed
   | old_stock_short(part: PartNumber, day: Date, missing: Int)
+  | plan_out_of_date(part: PartNumber, day: Date)
   | over_quota(limit: Int, what: Text)
 
 fn Refusal.code_and_message(self) -> (Str, Text) {
@@ -35,6 +36,10 @@ fn Refusal.code_and_message(self) -> (Str, Text) {
     :old_stock_short(part, day, missing) => (
       "old_stock_short",
       "{part} would run short on {day}, and by {missing} before its committed changeover",
+    )
+    :plan_out_of_date(part, day) => (
+      "plan_out_of_date",
+      "by this plan {part} ran short on {day}, which has passed, so upload a current one",
     )
     :over_quota(limit, what) => ("over_quota", "there's room for {limit.with_commas()} {what}")
   }
