@@ -6,6 +6,7 @@ import server/http { Created, Reply, Request, Response, SignedIn }
 import server/verbs { Verbs }
 import ./access { Engineer }
 import ./changes { Change, Group, Status, Title, Together }
+import ./proposals { Proposal }
 import ./refusals { Refusal }
 import ./saving
 import ./state { database, State }
@@ -15,6 +16,7 @@ pub fn add_routes(edit router: http.Router<Text>) {
   router.with(saving.large_upload, group => group.write("POST /changes", stage))
   router.read("GET /changes", list)
   router.read("GET /changes/:id", show)
+  router.read("GET /changes/:id/proposal", show_proposal)
   router.write("DELETE /changes/:id", discard)
 }
 
@@ -97,6 +99,17 @@ fn list(_: SignedIn<Text>, request: Request, query: PageFrom) -> ChangesPage {
 
 fn show(_: SignedIn<Text>, request: Request, id: Str) -> ChangeView {
   database.read(request, state => view(id, error.found(state.changes.get(id))))
+}
+
+fn proposal_for(state: State, id: Str, today: Date) -> Proposal {
+  proposals.propose(id, error.found(state.changes.get(id)), state.catalog(), state.plan(), today)
+}
+
+fn show_proposal(_: SignedIn<Text>, request: Request, id: Str) -> Response {
+  today = time.date(Clock.now())
+  database.read(request, state => {
+    http.json_of(200, proposal_for(state, id, today)) catch Refusal(refusal) { refusal.response() }
+  })
 }
 
 fn discard(engineer: Engineer, request: Request, id: Str) -> Response {

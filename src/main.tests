@@ -2,7 +2,7 @@
 // 2027-03-01.
 import json
 import tasks
-import server/scenarios { TestClient, anonymous, as_user, Reply }
+import server/scenarios { TestClient, anonymous, as_user, Reply, wait }
 import ./parts { Line }
 import ./samples
 import ./substitutions { Substitution }
@@ -215,5 +215,38 @@ test "substitutions that are ambiguous or mistyped aren't staged" with scenarios
     expect stage(eve, ["bolt>screw, nutt>clip"]).text_at("error") == "not_used"
     expect stage(eve, ["bolt>screw 1:1000000000"]).text_at("error") == "too_many"
     expect eve.get("/changes").int_at("changes.size") == 0
+  })
+}
+
+data Workshop { eve: TestClient, pam: TestClient, change: Text }
+
+// Bolts and nuts change together on March 9, when the bolts run short, and seats on March 16.
+fn workshop() -> Workshop {
+  (eve, pam) = (add_person("eve", "engineer"), add_person("pam", "purchasing_manager"))
+  expect upload_lists(eve, ["bike: 2 wheel, 1 bolt, 1 seat", "wheel: 2 bolt, 1 nut"]).status()
+    == 204
+  expect put_plan(pam, usual_stock, weekly).status() == 204
+  id = stage(eve, ["bolt>screw 1:2, nut>clip", "seat>saddle"]).text_at("id")
+  Workshop { eve, pam, change: "/changes/{id}" }
+}
+
+const usual_stock = "7 bolt, 6 nut, 2 seat"
+const weekly = "1 bike@2, 1 bike@9, 1 bike@16, 1 bike@23"
+
+test "a proposal shows the days, the leftover stock and what to buy" with scenarios {
+  with_server(() => {
+    Workshop { pam, change, .. } = workshop()
+    proposal = pam.get("{change}/proposal")
+    expect proposal.text_at("groups.0.changeover") == "2027-03-09"
+    expect proposal.text_at("groups.1.changeover") == "2027-03-16"
+    expect proposal.json_at("groups.0.together.1")
+      == `{"old_part":"nut","new_part":"clip","ratio":{"old_units":1,"new_units":1},"stock":6,`
+        + `"used":2,"leftover":4,"runs_short_on":"2027-03-23","assemblies":["wheel"]}`
+    expect proposal.json_at("purchases.2")
+      == `{"part":"screw","needed":30,"stock":0,"to_buy":30,"needed_by":"2027-03-09"}`
+    expect pam.get("/changes/nothing/proposal").status() == 404
+
+    wait(9 * 24h)
+    expect log_in("pam").get("{change}/proposal").text_at("error") == "plan_out_of_date"
   })
 }

@@ -1,0 +1,125 @@
+// What a purchasing manager reviews: a change's days, its leftover stock and what to buy.
+import codec
+import json { Json }
+import sha256
+import time { Date }
+import ./catalog { Catalog, PartId }
+import ./changeovers
+import ./changes { Change }
+import ./expansion { Balance }
+import ./nesting
+import ./parts { PartNumber }
+import ./plans { Amount, Plan }
+import ./substitutions { Ratio, Substitution }
+
+pub data OldStock {
+  old_part: PartNumber,
+  new_part: PartNumber,
+  ratio: Ratio,
+  stock: Amount,
+  used: Amount,
+  leftover: Amount,
+  // When it would run short if this part alone were kept, or none if it would outlast the plan.
+  runs_short_on: Date?,
+  // The lists that get a new version.
+  assemblies: List<PartNumber>,
+}
+
+pub data ProposedGroup { changeover: Date, is_committed: Bool, together: List<OldStock> }
+
+// These are totals for the whole plan, including any use that the part had already.
+pub data Purchase {
+  part: PartNumber,
+  needed: Amount,
+  stock: Amount,
+  to_buy: Amount,
+  needed_by: Date?,
+}
+
+// A commit has to quote `fingerprint`, which is a hash of everything else here.
+pub data Proposal {
+  change: Text,
+  groups: List<ProposedGroup>,
+  purchases: List<Purchase>,
+  fingerprint: Text,
+}
+
+pub Proposal is Json { writes_null = true }
+
+// `catalog` has every committed group. Those of this change keep their days, and its others are
+// given one.
+pub fn propose(
+  id: Str,
+  change: Change,
+  take catalog: Catalog,
+  plan: Plan,
+  today: Date,
+) -> Proposal {
+  for group in change.groups {
+    if group.committed is none { _ = catalog.add_group(group.together, none) }
+  }
+
+  balances = changeovers.choose(edit catalog, plan, today).balances
+  affected = catalog.affected_assemblies()
+  groups = change.groups.map(group => ProposedGroup {
+    changeover: catalog.changeover_of(catalog.id_of(group.together[0].old_part))
+      else panic("every group has been given a day"),
+    is_committed: group.committed is not none,
+    together: group.together.map(
+      substitution => old_stock(substitution, catalog, balances, affected)
+    ),
+  })
+
+  var proposal = Proposal {
+    change: id,
+    groups,
+    purchases: purchases(change, catalog, balances),
+    fingerprint: "",
+  }
+
+  proposal.fingerprint = codec.hex(sha256.sha256(json.encode(proposal)))
+  proposal
+}
+
+fn old_stock(
+  substitution: Substitution,
+  catalog: Catalog,
+  balances: [Balance],
+  affected: Map<PartId, Set<PartId>>,
+) -> OldStock {
+  Substitution { old_part, new_part, ratio } = substitution
+  id = catalog.id_of(old_part)
+  balance = balances[id]
+  assemblies = affected.get(id)?.keys() else []
+  OldStock {
+    old_part,
+    new_part,
+    ratio,
+    stock: balance.stock,
+    used: balance.needed,
+    leftover: balance.leftover(),
+    runs_short_on: balance.short_on,
+    assemblies: assemblies.map(assembly => catalog.parts[assembly].number).sorted(),
+  }
+}
+
+// A new part that's an assembly is built, so what's bought is the parts inside it. One that has
+// been replaced in its turn is never bought, but its successor is.
+fn purchases(change: Change, catalog: Catalog, balances: [Balance]) -> List<Purchase> {
+  new_parts = change.substitutions().map(substitution => Int(catalog.id_of(substitution.new_part)))
+  is_new = nesting.uses_on_any_day(catalog).reached(new_parts)
+  var found = List<Purchase>()
+  for id, part in catalog.parts {
+    if not is_new[id] or part.list is not none or part.successor is not none { continue }
+    balance = balances[id]
+    found.push(Purchase {
+      part: part.number,
+      needed: balance.needed,
+      stock: balance.stock,
+      to_buy: balance.shortfall(),
+      needed_by: balance.short_on,
+    })
+  }
+
+  found.sorted_by(purchase => purchase.part[..])
+}

@@ -1,0 +1,52 @@
+import ./changes { Group }
+import ./samples { march }
+
+fn proposal_for(lists: [Str], groups: [Str], stock: Str, builds: Str) -> Proposal {
+  change = Change {
+    title: "a change",
+    staged_by: "eve",
+    staged_at: Moment.epoch(),
+    groups: groups.map(group => Group { together: samples.group(group) }),
+  }
+
+  propose("id", change, samples.catalog(lists), samples.plan(stock, builds), march(1))
+}
+
+fn Proposal.purchases_text(self) -> List<Text> {
+  @purchases.map(purchase => "{purchase.to_buy} of {purchase.needed} {purchase.part}")
+}
+
+const bike: List<Str> = ["bike: 2 wheel, 1 bolt", "wheel: 2 bolt, 1 nut"]
+const weekly = "1 bike@2, 1 bike@9, 1 bike@16, 1 bike@23"
+
+test "each old part has its own leftover, and the day that it would have run short" {
+  group = proposal_for(bike, ["bolt>screw 1:2, nut>clip"], "7 bolt, 6 nut", weekly).groups[0]
+  [bolt, nut] = group.together else panic("there are two")
+  expect group.changeover == march(9)
+  expect (bolt.used, bolt.leftover, bolt.runs_short_on) == (5, 2, march(9))
+  expect (nut.used, nut.leftover, nut.runs_short_on) == (2, 4, march(23))
+  expect bolt.assemblies == ["bike", "wheel"] and nut.assemblies == ["wheel"]
+}
+
+test "new stock is used before any is bought" {
+  proposal =
+    proposal_for(bike, ["bolt>screw 1:2, nut>clip"], "7 bolt, 6 nut, 12 screw, 9 clip", weekly)
+  expect proposal.purchases_text() == ["0 of 6 clip", "18 of 30 screw"]
+  expect proposal.purchases.map(purchase => purchase.needed_by) == [none, march(16)]
+}
+
+test "a new part is bought once, however many parts it replaces or lists it's already in" {
+  proposal = proposal_for(["bike: 1 a, 2 b, 4 c"], ["a>c", "b>c"], "", "1 bike@2")
+  expect proposal.purchases_text() == ["7 of 7 c"]
+}
+
+test "for a new assembly, it's the parts inside that are bought" {
+  proposal = proposal_for(bike + ["disc: 3 rivet"], ["wheel>disc"], "2 wheel, 1 disc", weekly)
+  expect proposal.purchases_text() == ["15 of 15 rivet"]
+}
+
+test "the fingerprint changes with what's shown, and with nothing else" {
+  first = proposal_for(bike, ["bolt>screw"], "7 bolt", weekly).fingerprint
+  expect proposal_for(bike, ["bolt>screw"], "8 bolt", weekly).fingerprint != first
+  expect proposal_for(bike, ["bolt>screw"], "7 bolt, 5 nut", weekly).fingerprint == first
+}
