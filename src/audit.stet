@@ -1,5 +1,8 @@
 // The rules that span many rows. They're checked on the data as each write would leave it.
+import ./catalog { Catalog }
+import ./expansion { Expansion }
 import ./nesting { Nesting }
+import ./plans { Plan }
 import ./refusals { Refusal }
 import ./state { State }
 
@@ -13,5 +16,20 @@ pub fn check(state: State) {
   }
 
   if line_count > max_lines { fail Refusal.over_quota(max_lines, "lines of parts lists") }
-  _ = Nesting.of(state.catalog())
+  catalog = state.catalog()
+  nesting = Nesting.of(catalog)
+  _ = catalog.affected_assemblies()  // This fails if a ratio makes a line too large.
+  check_old_stock(catalog, nesting, state.plan())
+}
+
+// A new plan, a new list or another change can each add to what's needed before a changeover.
+fn check_old_stock(catalog: Catalog, nesting: Nesting, plan: Plan) {
+  last_changeover = catalog.changeovers.filter_map(day => day).max() else return
+  var totals = Expansion(catalog, plan)
+  for day in expansion.days_of(plan, catalog) {
+    if day.date >= last_changeover { break }
+    totals.add_day(catalog, nesting, day)
+  }
+
+  totals.check_old_stock(catalog)
 }

@@ -4,7 +4,7 @@ import json { Json }
 import time { Date }
 import server/http { Created, Reply, Request, Response, SignedIn }
 import server/verbs { Verbs }
-import ./access { Engineer }
+import ./access { Engineer, PurchasingManager }
 import ./changes { Change, Group, Status, Title, Together }
 import ./proposals { Proposal }
 import ./refusals { Refusal }
@@ -17,6 +17,7 @@ pub fn add_routes(edit router: http.Router<Text>) {
   router.read("GET /changes", list)
   router.read("GET /changes/:id", show)
   router.read("GET /changes/:id/proposal", show_proposal)
+  router.write("POST /changes/:id/commit", commit)
   router.write("DELETE /changes/:id", discard)
 }
 
@@ -110,6 +111,22 @@ fn show_proposal(_: SignedIn<Text>, request: Request, id: Str) -> Response {
   database.read(request, state => {
     http.json_of(200, proposal_for(state, id, today)) catch Refusal(refusal) { refusal.response() }
   })
+}
+
+data Reviewed is Json { fingerprint: Text }
+
+fn commit(manager: PurchasingManager, request: Request, id: Str, reviewed: Reviewed) -> Response {
+  saving.save(request, manager.caller, (state, today) => {
+    :commit(id, reviewed_days(state, id, reviewed.fingerprint, today))
+  })
+}
+
+// The proposal is worked out again, since the plan or the lists may have changed since the review.
+fn reviewed_days(state: State, id: Str, fingerprint: Str, today: Date) -> List<Date> {
+  if error.found(state.changes.get(id)).status() is :committed { fail Refusal.is_committed }
+  proposal = proposal_for(state, id, today)
+  if proposal.fingerprint != fingerprint { fail Refusal.proposal_changed }
+  proposal.groups.map(group => group.changeover)
 }
 
 fn discard(engineer: Engineer, request: Request, id: Str) -> Response {

@@ -14,6 +14,10 @@ pub data Commitment is Json { changeover: Date, by: Text, at: Moment }
 pub data Group { together: Together, committed: Commitment? = none }
 pub Group is Json { writes_null = true }
 
+pub fn Group.has_switched_before(self, day: Date) -> Bool {
+  @committed is some(commitment) and commitment.changeover < day
+}
+
 pub data Change { title: Title, staged_by: Text, staged_at: Moment, groups: List<Group> }
 
 pub type Status = staged | committed
@@ -25,6 +29,17 @@ pub fn Change.status(self) -> Status {
 
 pub fn Change.substitutions(self) -> List<Substitution> {
   @groups.flat_map(group => group.together)
+}
+
+// Gives each group the day at its position, unless it's committed already.
+pub fn Change.commit(edit self, days: [Date], by: Str, at: Moment) {
+  require days.size == @groups.size
+
+  for position, edit group in @groups {
+    if group.committed is none {
+      group.committed = Commitment { changeover: days[position], by, at }
+    }
+  }
 }
 
 // Whether each old part is named just once. "A to B, and B to C" could mean that A ends up as B or

@@ -48,7 +48,7 @@ fn revised(state: State, list: NewList, from: Date) -> Timeline<Lines> {
 // assembly.
 fn catalog_for(state: State, assembly: Str) -> (Catalog, PartId) {
   versions = error.found(state.lists.get(assembly))
-  var catalog = Catalog()
+  var catalog = state.changeovers()
   id = catalog.add_list(assembly, versions)
   (catalog, id)
 }

@@ -250,3 +250,76 @@ test "a proposal shows the days, the leftover stock and what to buy" with scenar
     expect log_in("pam").get("{change}/proposal").text_at("error") == "plan_out_of_date"
   })
 }
+
+// The body of a commit of the proposal as it is now.
+fn review(client: TestClient, change: Str) -> Text {
+  json.object().put("fingerprint", client.get("{change}/proposal").text_at("fingerprint")).finish()
+}
+
+fn commit(client: TestClient, change: Str) -> Reply {
+  client.post("{change}/commit", review(client, change))
+}
+
+const committed_bike: List<Text> = [
+  "..2027-03-09: 2 wheel, 1 bolt, 1 seat",
+  "2027-03-09..2027-03-16: 2 wheel, 2 screw, 1 seat",
+  "2027-03-16..: 2 wheel, 2 screw, 1 saddle",
+]
+
+const committed_wheel: List<Text> = ["..2027-03-09: 2 bolt, 1 nut", "2027-03-09..: 4 screw, 1 clip"]
+
+test "a commit gives every affected list its dated versions, once" with scenarios {
+  with_server(() => {
+    Workshop { eve, pam, change } = workshop()
+    expect commit(eve, change).status() == 403 and commit(log_in("root"), change).status() == 403
+    expect commit(pam, change).status() == 204
+    expect versions_of(eve, "bike") == committed_bike
+      and versions_of(eve, "wheel") == committed_wheel
+    expect pam.get(change).text_at("status") == "committed"
+    expect pam.get("{change}/proposal").int_at("purchases.2.to_buy") == 30
+
+    expect commit(pam, change).text_at("error") == "is_committed"
+    expect eve.delete(change).text_at("error") == "is_committed"
+    expect stage(eve, ["bolt>rivet"]).text_at("error") == "already_replaced"
+    expect stage(eve, ["screw>bolt"]).text_at("error") == "replaces_itself"
+  })
+}
+
+test "a proposal that has changed since its review isn't committed" with scenarios {
+  with_server(() => {
+    Workshop { pam, change, .. } = workshop()
+    reviewed = review(pam, change)
+    expect put_plan(pam, "8 bolt, 6 nut, 2 seat", weekly).status() == 204
+    expect pam.post("{change}/commit", reviewed).text_at("error") == "proposal_changed"
+    expect pam.get(change).text_at("status") == "staged"
+  })
+}
+
+test "after a commit, no write may need more old stock than exists" with scenarios {
+  with_server(() => {
+    Workshop { eve, pam, change } = workshop()
+    expect commit(pam, change).status() == 204
+
+    expect put_plan(pam, usual_stock, "{weekly}, 1 bike@8").text_at("message")
+      == "bolt would run short on 2027-03-08, and by 3 before its committed changeover"
+    expect put_plan(pam, "4 bolt, 6 nut, 2 seat", weekly).text_at("error") == "old_stock_short"
+    expect upload_lists(eve, ["wheel: 4 bolt, 1 nut"]).text_at("error") == "old_stock_short"
+
+    expect put_plan(pam, usual_stock, "{weekly}, 9 wheel@9").status() == 204
+    expect upload_lists(eve, ["wheel: 3 bolt, 1 nut"]).status() == 204
+    expect versions_of(eve, "wheel").last() == "2027-03-09..: 6 screw, 1 clip"
+  })
+}
+
+test "a list that's written after a commit switches on the same day" with scenarios {
+  with_server(() => {
+    Workshop { eve, pam, change } = workshop()
+    expect commit(pam, change).status() == 204
+    expect upload_lists(eve, ["stand: 1 nut, 1 bolt"]).status() == 204
+    expect versions_of(eve, "stand")
+      == ["..2027-03-09: 1 nut, 1 bolt", "2027-03-09..: 1 clip, 2 screw"]
+
+    expect upload_lists(eve, ["clip: 1 nut"]).text_at("error") == "contains_itself"
+    expect upload_lists(eve, ["crate: 1000000000 bolt"]).text_at("error") == "too_many"
+  })
+}

@@ -17,6 +17,7 @@ pub type Refusal =
   | is_committed
   | old_stock_short(part: PartNumber, day: Date, missing: Int)
   | plan_out_of_date(part: PartNumber, day: Date)
+  | proposal_changed
   | over_quota(limit: Int, what: Text)
 
 fn Refusal.code_and_message(self) -> (Str, Text) {
@@ -41,6 +42,8 @@ fn Refusal.code_and_message(self) -> (Str, Text) {
       "plan_out_of_date",
       "by this plan {part} ran short on {day}, which has passed, so upload a current one",
     )
+    :proposal_changed =>
+      ("proposal_changed", "the proposal isn't what was reviewed, so review it again")
     :over_quota(limit, what) => ("over_quota", "there's room for {limit.with_commas()} {what}")
   }
 }

@@ -16,7 +16,7 @@ pub fn save(
 ) -> Response {
   database.write(request, caller, (state, tx) => {
     {
-      state.apply(decide(state, time.date(tx.now)))
+      state.apply(decide(state, time.date(tx.now)), tx.user_id, tx.now)
     } catch Refusal(refusal) {
       return refusal.response()
     }

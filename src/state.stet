@@ -1,12 +1,12 @@
 // The stored data. Everyone who can sign in works for the one manufacturer, and may read all of it.
 import error
-import time
+import time { Date }
 import server/saved_state { Tx }
 import server/store
 import ./access { Role }
 import ./audit
 import ./catalog { Catalog }
-import ./changes { Change }
+import ./changes { Change, Group }
 import ./refusals { Refusal }
 import ./parts { Lines, PartNumber }
 import ./plans { Plan }
@@ -27,16 +27,24 @@ pub const database = saved_state.Database<State>.new()
 const plan_key = "current"
 
 // The rows that one request writes.
-pub type Update = lists(List<(PartNumber, Timeline<Lines>)>) | plan(Plan)
+pub type Update =
+  | lists(List<(PartNumber, Timeline<Lines>)>)
+  | plan(Plan)
+  | commit(id: Text, days: List<Date>)
 
 // If this fails, the caller has to abandon its change.
-pub fn State.apply(edit self, update: Update) {
+pub fn State.apply(edit self, update: Update, by: Str, now: Moment) {
   match update {
     :lists(lists) => for (assembly, versions) in lists { @lists.put(assembly, versions) }
     :plan(plan) => @plans.put(plan_key, plan)
+    :commit(id, days) => @update_change(id, change => change.commit(days, by, now))
   }
 
   audit.check(self)
+}
+
+fn State.update_change(edit self, id: Str, update: fn(edit Change)) {
+  if not @changes.update(id, update) { panic("whoever decides on an update has found its change") }
 }
 
 const max_substitutions = 100_000
@@ -63,8 +71,24 @@ pub fn State.discard(edit self, id: Str) {
 pub fn State.plan(self) -> Plan { @plans.get(plan_key) else plans.empty() }
 
 pub fn State.catalog(self) -> Catalog {
-  var catalog = Catalog()
+  var catalog = @changeovers()
   for row in @lists.all() { _ = catalog.add_list(row.key(), row.value()) }
+
+  catalog
+}
+
+// A catalog with every committed group, and no lists yet.
+pub fn State.changeovers(self) -> Catalog {
+  var catalog = Catalog()
+  for row in @changes.all() {
+    for group in row.value().groups {
+      if group.committed is some(commitment) {
+        _ = catalog.add_group(group.together, commitment.changeover) catch _ {
+          panic("each commit's proposal has added its groups to the others")
+        }
+      }
+    }
+  }
 
   catalog
 }
@@ -75,7 +99,7 @@ pub State is saved_state.Stored {
   // This runs after every change, whichever route made it. If a rule is broken, nothing is saved.
   fn rules(before: State, after: State, edit tx: Tx) {
     // A new table won't compile until it's listed here.
-    State { lists, changes: _, plans: plan } = after
+    State { lists, changes: staged, plans: plan } = after
 
     today = time.date(tx.now)
     is_past_kept = lists.all_changes(before.lists, (_, earlier, later) => match (earlier, later) {
@@ -92,5 +116,22 @@ pub State is saved_state.Stored {
     by_manager =
       plan.all_changes(before.plans, (_, _, _) => tx.role == Role.purchasing_manager.number)
     tx.guard_rule("only a purchasing manager writes the plan", by_manager)
+
+    commits_by_manager = staged.all_changes(before.changes, (_, earlier, later) => {
+      tx.role == Role.purchasing_manager.number or commitments(earlier) == commitments(later)
+    })
+
+    tx.guard_rule("only a purchasing manager commits", commits_by_manager)
+
+    keeps_changeovers = staged.all_changes(before.changes, (_, earlier, later) => {
+      commitments(earlier).filter(group => group.has_switched_before(today))
+        == commitments(later).filter(group => group.has_switched_before(today))
+    })
+
+    tx.guard_rule("no changeover is put on a past day, or taken from one", keeps_changeovers)
   }
+}
+
+fn commitments(change: Change?) -> List<Group> {
+  (change else return []).groups.filter(group => group.committed is not none)
 }
