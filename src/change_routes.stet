@@ -6,6 +6,7 @@ import server/http { Created, Reply, Request, Response, SignedIn }
 import server/verbs { Verbs }
 import ./access { Engineer, PurchasingManager }
 import ./changes { Change, Group, Status, Title, Together }
+import ./parts { PartNumber }
 import ./proposals { Proposal }
 import ./refusals { Refusal }
 import ./saving
@@ -18,6 +19,7 @@ pub fn add_routes(edit router: http.Router<Text>) {
   router.read("GET /changes/:id", show)
   router.read("GET /changes/:id/proposal", show_proposal)
   router.write("POST /changes/:id/commit", commit)
+  router.write("POST /changes/:id/reopen", reopen)
   router.write("DELETE /changes/:id", discard)
 }
 
@@ -84,13 +86,15 @@ data ChangeSummary is Json { id: Text, title: Text, status: Status }
 data ChangesPage { changes: List<ChangeSummary>, next: Text? }
 ChangesPage is Json { writes_null = true }
 
-data PageFrom is http.Query { from: Text = "" }
+// `old_part` finds the change to reopen, when a write is refused for want of that part.
+data Wanted is http.Query { from: Text = "", old_part: PartNumber? }
 
 const changes_per_page = 100
 
-fn list(_: SignedIn<Text>, request: Request, query: PageFrom) -> ChangesPage {
+fn list(_: SignedIn<Text>, request: Request, query: Wanted) -> ChangesPage {
   database.read(request, state => {
     page = state.changes.all().reversed().page(query.from, changes_per_page, (id, change) => {
+      if query.old_part is some(part) and not change.replaces(part) { return none }
       ChangeSummary { id, title: change.title, status: change.status() }
     })
 
@@ -127,6 +131,13 @@ fn reviewed_days(state: State, id: Str, fingerprint: Str, today: Date) -> List<D
   proposal = proposal_for(state, id, today)
   if proposal.fingerprint != fingerprint { fail Refusal.proposal_changed }
   proposal.groups.map(group => group.changeover)
+}
+
+fn reopen(manager: PurchasingManager, request: Request, id: Str) -> Response {
+  saving.save(request, manager.caller, (state, today) => {
+    if not error.found(state.changes.get(id)).can_reopen(today) { fail Refusal.nothing_to_reopen }
+    :reopen(id)
+  })
 }
 
 fn discard(engineer: Engineer, request: Request, id: Str) -> Response {

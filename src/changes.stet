@@ -31,6 +31,10 @@ pub fn Change.substitutions(self) -> List<Substitution> {
   @groups.flat_map(group => group.together)
 }
 
+pub fn Change.replaces(self, part: Str) -> Bool {
+  @groups.any(group => group.together.any(substitution => substitution.old_part == part))
+}
+
 // Gives each group the day at its position, unless it's committed already.
 pub fn Change.commit(edit self, days: [Date], by: Str, at: Moment) {
   require days.size == @groups.size
@@ -40,6 +44,17 @@ pub fn Change.commit(edit self, days: [Date], by: Str, at: Moment) {
       group.committed = Commitment { changeover: days[position], by, at }
     }
   }
+}
+
+// Takes back the changeovers of today and later. Builds may have relied on the earlier ones.
+pub fn Change.reopen(edit self, today: Date) {
+  for edit group in @groups {
+    if not group.has_switched_before(today) { group.committed = none }
+  }
+}
+
+pub fn Change.can_reopen(self, today: Date) -> Bool {
+  @groups.any(group => group.committed is not none and not group.has_switched_before(today))
 }
 
 // Whether each old part is named just once. "A to B, and B to C" could mean that A ends up as B or

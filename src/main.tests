@@ -323,3 +323,40 @@ test "a list that's written after a commit switches on the same day" with scenar
     expect upload_lists(eve, ["crate: 1000000000 bolt"]).text_at("error") == "too_many"
   })
 }
+
+test "a change is reopened to make way for a busier plan, and committed again" with scenarios {
+  with_server(() => {
+    Workshop { eve, pam, change } = workshop()
+    expect pam.post("{change}/reopen", "").text_at("error") == "nothing_to_reopen"
+    expect commit(pam, change).status() == 204
+    expect "/changes/{pam.get("/changes?old_part=bolt").text_at("changes.0.id")}" == change
+    expect pam.get("/changes?old_part=screw").int_at("changes.size") == 0
+
+    expect eve.post("{change}/reopen", "").status() == 403
+    expect pam.post("{change}/reopen", "").status() == 204
+    expect versions_of(eve, "wheel") == ["..: 2 bolt, 1 nut"]
+    expect put_plan(pam, usual_stock, "{weekly}, 1 bike@8").status() == 204
+    expect commit(pam, change).status() == 204
+    expect versions_of(eve, "wheel")
+      == ["..2027-03-08: 2 bolt, 1 nut", "2027-03-08..: 4 screw, 1 clip"]
+  })
+}
+
+test "a changeover whose day has passed outlasts reopening and discarding" with scenarios {
+  with_server(() => {
+    Workshop { eve, pam, change } = workshop()
+    expect commit(pam, change).status() == 204
+    wait(9 * 24h)
+
+    expect pam.post("{change}/reopen", "").status() == 204
+    proposal = pam.get("{change}/proposal")
+    expect proposal.json_at("groups.0.is_committed") == "true"
+    expect proposal.json_at("groups.1.is_committed") == "false"
+
+    expect eve.delete(change).status() == 204
+    expect pam.get(change).text_at("status") == "committed"
+    expect versions_of(eve, "wheel") == committed_wheel
+    expect versions_of(eve, "bike").last() == "2027-03-09..: 2 wheel, 2 screw, 1 seat"
+    expect pam.post("{change}/reopen", "").text_at("error") == "nothing_to_reopen"
+  })
+}

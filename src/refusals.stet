@@ -18,6 +18,7 @@ pub type Refusal =
   | old_stock_short(part: PartNumber, day: Date, missing: Int)
   | plan_out_of_date(part: PartNumber, day: Date)
   | proposal_changed
+  | nothing_to_reopen
   | over_quota(limit: Int, what: Text)
 
 fn Refusal.code_and_message(self) -> (Str, Text) {
@@ -44,6 +45,8 @@ fn Refusal.code_and_message(self) -> (Str, Text) {
     )
     :proposal_changed =>
       ("proposal_changed", "the proposal isn't what was reviewed, so review it again")
+    :nothing_to_reopen =>
+      ("nothing_to_reopen", "the change has no committed changeover still to come")
     :over_quota(limit, what) => ("over_quota", "there's room for {limit.with_commas()} {what}")
   }
 }

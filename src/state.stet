@@ -31,6 +31,7 @@ pub type Update =
   | lists(List<(PartNumber, Timeline<Lines>)>)
   | plan(Plan)
   | commit(id: Text, days: List<Date>)
+  | reopen(id: Text)
 
 // If this fails, the caller has to abandon its change.
 pub fn State.apply(edit self, update: Update, by: Str, now: Moment) {
@@ -38,6 +39,7 @@ pub fn State.apply(edit self, update: Update, by: Str, now: Moment) {
     :lists(lists) => for (assembly, versions) in lists { @lists.put(assembly, versions) }
     :plan(plan) => @plans.put(plan_key, plan)
     :commit(id, days) => @update_change(id, change => change.commit(days, by, now))
+    :reopen(id) => @update_change(id, change => change.reopen(time.date(now)))
   }
 
   audit.check(self)
@@ -62,10 +64,12 @@ pub fn State.stage(edit self, id: Str, take change: Change) {
   @changes.insert(id, change)
 }
 
+// Removes a change's staged groups. It still has committed ones if it was reopened after their day.
 pub fn State.discard(edit self, id: Str) {
-  change = error.found(@changes.get(id))
-  if change.groups.any(group => group.committed is not none) { fail Refusal.is_committed }
-  @changes.remove(id)
+  var change = error.found(@changes.get(id))
+  if change.status() is :committed { fail Refusal.is_committed }
+  change.groups.retain(group => group.committed is not none)
+  if change.groups.is_empty() { @changes.remove(id) } else { @changes.put(id, change) }
 }
 
 pub fn State.plan(self) -> Plan { @plans.get(plan_key) else plans.empty() }
@@ -121,7 +125,7 @@ pub State is saved_state.Stored {
       tx.role == Role.purchasing_manager.number or commitments(earlier) == commitments(later)
     })
 
-    tx.guard_rule("only a purchasing manager commits", commits_by_manager)
+    tx.guard_rule("only a purchasing manager commits or reopens", commits_by_manager)
 
     keeps_changeovers = staged.all_changes(before.changes, (_, earlier, later) => {
       commitments(earlier).filter(group => group.has_switched_before(today))
