@@ -6,10 +6,12 @@ import ./plans { Plan }
 import ./refusals { Refusal }
 import ./state { State }
 
-// This counts the lines of every version. It keeps the expansion of a plan to a few seconds.
+// These keep the expansion of the largest plan to seconds. The lines of every version count.
+const max_assemblies = 50_000
 const max_lines = 250_000
 
 pub fn check(state: State) {
+  if state.lists.size() > max_assemblies { fail Refusal.over_quota(max_assemblies, "assemblies") }
   var line_count = 0
   for row in state.lists.all() {
     line_count += row.value().versions.sum(version => version.value.size)
@@ -28,7 +30,7 @@ fn check_old_stock(catalog: Catalog, nesting: Nesting, plan: Plan) {
   var totals = Expansion(catalog, plan)
   for day in expansion.days_of(plan, catalog) {
     if day.date >= last_changeover { break }
-    totals.add_day(catalog, nesting, day)
+    totals.add(totals.demand_of(day, catalog, nesting), catalog)
   }
 
   totals.check_old_stock(catalog)

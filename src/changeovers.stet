@@ -18,11 +18,12 @@ pub fn choose(edit catalog: Catalog, plan: Plan, today: Date) -> Expansion {
   var waiting = waiting_parts(catalog), so_far = Expansion(catalog, plan)
   for day in days {
     loop {
-      var trial = copy so_far
-      trial.add_day(catalog, nesting, day)
-      short = waiting.filter(old_part => trial.balances[old_part.part].shortfall() > 0)
+      demand = so_far.demand_of(day, catalog, nesting)
+      short = waiting.filter(
+        old_part => demand.needed[old_part.part] > so_far.balances[old_part.part].leftover()
+      )
       if short.is_empty() {
-        so_far = trial
+        so_far.add(demand, catalog)
         break
       }
 

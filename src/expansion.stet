@@ -28,65 +28,77 @@ pub data Balance {
   spared: Amount = 0,
   // The first day on which those two come to more than the stock.
   short_on: Date? = none,
-  // For an assembly, how many the plan itself asks for, and how many have been expanded.
-  planned: Amount = 0,
-  built: Int = 0,
 }
 
 pub fn Balance.shortfall(self) -> Amount { max(@needed - @stock, 0) }
 
 pub fn Balance.leftover(self) -> Amount { max(@stock - @needed, 0) }
 
-// `balances` is indexed by PartId.
-pub type Expansion { pub readonly balances: List<Balance> }
+// What one day adds to each Balance. These are plain lists of numbers, by PartId, since the inner
+// loop jumps about in them.
+pub data Demand { date: Date, needed: List<Amount>, spared: List<Amount> }
+
+// Both lists are by PartId.
+pub type Expansion { pub readonly balances: List<Balance>, is_old: List<Bool> }
 
 pub fn Expansion.new(catalog: Catalog, plan: Plan) -> Expansion {
-  // A part that the plan doesn't count has no stock.
   Expansion {
+    // A part that the plan doesn't count has no stock.
     balances: catalog.parts.map(part => Balance { stock: plan.stock.get(part.number) else 0 }),
+    is_old: catalog.parts.map(part => part.successor is not none),
   }
 }
 
-// Days have to be added in order.
-pub fn Expansion.add_day(edit self, catalog: Catalog, nesting: Nesting, day: Day) {
-  for build in day.builds { @balances[build.part].planned += build.quantity }
+// What a day's builds would need, if they came after the days so far.
+pub fn Expansion.demand_of(self, day: Day, catalog: Catalog, nesting: Nesting) -> Demand {
+  var planned = List<Amount>.filled(@balances.size, 0), needed = copy planned, spared = copy planned
+  for build in day.builds { planned[build.part] += build.quantity }
 
   // Going from the top down, all that's needed of an assembly is known by the time it's reached.
   for assembly in nesting.top_down(catalog, day.date) {
-    count = @take_builds(catalog, assembly)
+    // One that goes into others is built once its own stock is gone, unless it's an old part.
+    lacking = if @is_old[assembly] {
+      0
+    } else {
+      max(needed[assembly] - @balances[assembly].leftover(), 0)
+    }
+
+    count = planned[assembly] + lacking
     if count == 0 { continue }
     list = catalog.parts[assembly].list else panic("an assembly has a list")
     for line in list.on(day.date) {
-      used = catalog.follow(line, day.date, replaced => {
-        edit old_part = @balances[replaced.part]
-        old_part.spared = plus(old_part.spared, count, replaced, catalog)
-        old_part.note_if_short(day.date)
-      })
+      used = if @is_old[line.part] {
+        catalog.follow(line, day.date, replaced => add_use(edit spared, replaced, count, catalog))
+      } else {
+        line
+      }
 
-      edit balance = @balances[used.part]
-      balance.needed = plus(balance.needed, count, used, catalog)
-      balance.note_if_short(day.date)
+      add_use(edit needed, used, count, catalog)
     }
   }
+
+  Demand { date: day.date, needed, spared }
 }
 
-// How many more of an assembly have to be built: those that are planned, and those that go into
-// others once its own stock is gone. An old part is only ever taken from stock.
-fn Expansion.take_builds(edit self, catalog: Catalog, assembly: PartId) -> Int {
-  edit balance = @balances[assembly]
-  is_old = catalog.parts[assembly].successor is not none
-  total = balance.planned + if is_old { 0 } else { balance.shortfall() }
-  total - replace(edit balance.built, total)
+// Adds what `count` assemblies take of one line.
+fn add_use(edit totals: [Amount], used: Use, count: Int, catalog: Catalog) {
+  totals[used.part] = Amount.of(i128(totals[used.part]) + i128(count) * i128(used.quantity))
+    else fail too_many(used.part, catalog)
 }
 
-// Adds what `count` assemblies take of one line to a total.
-fn plus(total: Amount, count: Int, used: Use, catalog: Catalog) -> Amount {
-  Amount.of(i128(total) + i128(count) * i128(used.quantity))
-    else fail Refusal.too_many(catalog.parts[used.part].number)
-}
+fn too_many(part: PartId, catalog: Catalog) -> Refusal { :too_many(catalog.parts[part].number) }
 
-fn Balance.note_if_short(edit self, day: Date) {
-  if @needed + @spared > @stock and @short_on is none { @short_on = day }
+// Days have to be added in order.
+pub fn Expansion.add(edit self, demand: Demand, catalog: Catalog) {
+  for part, edit balance in @balances {
+    balance.needed =
+      Amount.of(balance.needed + demand.needed[part]) else fail too_many(part, catalog)
+    balance.spared =
+      Amount.of(balance.spared + demand.spared[part]) else fail too_many(part, catalog)
+    if balance.needed + balance.spared > balance.stock and balance.short_on is none {
+      balance.short_on = demand.date
+    }
+  }
 }
 
 // Fails if the days so far need more of any old part than there is. Once a part has been replaced

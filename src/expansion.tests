@@ -3,7 +3,9 @@ import ./samples { march }
 fn expand(catalog: Catalog, plan: Plan) -> Expansion {
   nesting = Nesting.of(catalog)
   var expansion = Expansion(catalog, plan)
-  for day in days_of(plan, catalog) { expansion.add_day(catalog, nesting, day) }
+  for day in days_of(plan, catalog) {
+    expansion.add(expansion.demand_of(day, catalog, nesting), catalog)
+  }
 
   expansion
 }
