@@ -47,9 +47,10 @@ fn revised(state: State, list: NewList, from: Date) -> Timeline<Lines> {
 // A catalog in which only this assembly has its list. It fails with 404 if there's no such
 // assembly.
 fn catalog_for(state: State, assembly: Str) -> (Catalog, PartId) {
-  versions = error.found(state.lists.get(assembly))
+  number = error.found(PartNumber.of(assembly))
+  versions = error.found(state.lists.get(number))
   var catalog = state.changeovers()
-  id = catalog.add_list(assembly, versions)
+  id = catalog.add_list(number, versions)
   (catalog, id)
 }
 

@@ -108,6 +108,7 @@ test "each version of a list is in force until the next, and the past can't chan
     expect eve.get("/lists/bike?on=2027-03-08").int_at("lines.0.quantity") == 5
     expect eve.get("/lists/bike?on=2027-03-09").int_at("lines.0.quantity") == 9
     expect eve.get("/lists/bolt").status() == 404
+    expect eve.get("/lists/bike%20").status() == 404  // This isn't a part number at all.
   })
 }
 
