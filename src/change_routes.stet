@@ -13,14 +13,16 @@ import ./saving
 import ./state { database, State }
 
 pub fn add_routes(edit router: http.Router<Text>) {
-  // allow(mass-assignment): the engineer is meant to set all of a substitution.
-  router.with(saving.large_upload, group => group.write("POST /changes", stage))
   router.read("GET /changes", list)
   router.read("GET /changes/:id", show)
-  router.read("GET /changes/:id/proposal", show_proposal)
-  router.write("POST /changes/:id/commit", commit)
-  router.write("POST /changes/:id/reopen", reopen)
   router.write("DELETE /changes/:id", discard)
+  router.with(saving.large_request, group => {
+    // allow(mass-assignment): the engineer is meant to set all of a substitution.
+    group.write("POST /changes", stage)
+    group.read("GET /changes/:id/proposal", show_proposal)
+    group.write("POST /changes/:id/commit", commit)
+    group.write("POST /changes/:id/reopen", reopen)
+  })
 }
 
 data ChangeView {

@@ -15,7 +15,7 @@ import ./state { database, State }
 
 pub fn add_routes(edit router: http.Router<Text>) {
   // allow(mass-assignment): the engineer is meant to set all of a line.
-  router.with(saving.large_upload, group => group.write("POST /lists", upload))
+  router.with(saving.large_request, group => group.write("POST /lists", upload))
   router.read("GET /lists/:assembly*", show)
   router.read("GET /lists/:assembly*/versions", show_versions)
 }

@@ -361,3 +361,59 @@ test "a changeover whose day has passed outlasts reopening and discarding" with 
     expect pam.post("{change}/reopen", "").text_at("error") == "nothing_to_reopen"
   })
 }
+
+// `simulate` runs these many times. With `only: []` there are no faults, and just the order of the
+// server's tasks changes.
+test "of a commit and a plan that would break it, only one is saved" with scenarios {
+  with_server(() => {
+    Workshop { pam, change, .. } = workshop()
+    reviewed = review(pam, change)
+    statuses = simulate(only: [], () => tasks.map_index(2, i => {
+      if i == 0 { return pam.post("{change}/commit", reviewed).status() }
+      put_plan(pam, usual_stock, "{weekly}, 1 bike@8").status()
+    }))
+
+    expect statuses.sorted() == [204, 409]
+  })
+}
+
+test "of a commit and a discard, only one is saved" with scenarios {
+  with_server(() => {
+    Workshop { eve, pam, change } = workshop()
+    reviewed = review(pam, change)
+    statuses = simulate(only: [], () => tasks.map_index(2, i => {
+      if i == 0 {
+        pam.post("{change}/commit", reviewed).status()
+      } else {
+        eve.delete(change).status()
+      }
+    }))
+
+    expect statuses == [204, 409] or statuses == [404, 204]
+  })
+}
+
+test "of two changes that replace the same part, only one is committed" with scenarios {
+  with_server(() => {
+    Workshop { eve, pam, change } = workshop()
+    both = [change, "/changes/{stage(eve, ["bolt>rivet"]).text_at("id")}"]
+    reviews = both.map(path => review(pam, path))
+    statuses = simulate(
+      only: [],
+      () => tasks.map_index(2, i => pam.post("{both[i]}/commit", reviews[i]).status()),
+    )
+    expect statuses.sorted() == [204, 409]
+  })
+}
+
+test "two versions of one list that are sent at the same time are both kept" with scenarios {
+  with_server(() => {
+    eve = add_person("eve", "engineer")
+    expect upload_lists(eve, ["bike: 1 bolt"]).status() == 204
+    statuses = simulate(only: [], () => tasks.map_index(2, i => {
+      upload_lists(eve, ["bike: {i + 2} bolt"], from: "2027-03-0{i + 2}").status()
+    }))
+
+    expect statuses == [204, 204] and versions_of(eve, "bike").size == 3
+  })
+}

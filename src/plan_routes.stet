@@ -9,7 +9,7 @@ import ./state { database }
 
 pub fn add_routes(edit router: http.Router<Text>) {
   // allow(mass-assignment): the purchasing manager is meant to set all of the plan.
-  router.with(saving.large_upload, group => group.write("PUT /plan", replace_plan))
+  router.with(saving.large_request, group => group.write("PUT /plan", replace_plan))
   router.read("GET /plan", show)
 }
 

@@ -121,5 +121,5 @@ fn purchases(change: Change, catalog: Catalog, balances: [Balance]) -> List<Purc
     })
   }
 
-  found.sorted_by(purchase => purchase.part[..])
+  found.sorted_by(purchase => purchase.part)
 }

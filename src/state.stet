@@ -18,6 +18,8 @@ pub type State {
   pub readonly changes: store.Table<Text, Change> = store.Table(),
   // This has one row at most. A plain field would be copied by every change.
   plans: store.Table<Text, Plan> = store.Table(),
+  // Counts the writes that could make a Verdict wrong.
+  revision: Int = 0,
 }
 
 pub State is store.Tables
@@ -33,16 +35,52 @@ pub type Update =
   | commit(id: Text, days: List<Date>)
   | reopen(id: Text)
 
-// If this fails, the caller has to abandon its change.
-pub fn State.apply(edit self, update: Update, by: Str, now: Moment) {
+pub type Decide = pure fn(State, Date) -> Update fails Refusal | error.Error
+
+type Outcome = passed(Update) | refused(Refusal)
+
+// What came of auditing an update, against one revision of the data and on one day.
+pub type Verdict { revision: Int, day: Date, outcome: Outcome }
+
+// Tries an update on a copy of the data.
+pub fn State.judge(self, decide: Decide, by: Str, now: Moment) -> Verdict {
+  day = time.date(now)
+  outcome: Outcome = {
+    update = decide(self, day)
+    var draft = copy self
+
+    // allow(lost-edit): this is a dry run.
+    draft.write(update, by, now)
+    audit.check(draft)
+    :passed(update)
+  } catch Refusal(refusal) {
+    :refused(refusal)
+  }
+
+  Verdict { revision: @revision, day, outcome }
+}
+
+pub fn State.is_current(self, verdict: Verdict, now: Moment) -> Bool {
+  verdict.revision == @revision and verdict.day == time.date(now)
+}
+
+pub fn State.apply(edit self, verdict: Verdict, by: Str, now: Moment) {
+  require @is_current(verdict, now)
+
+  match verdict.outcome {
+    :passed(update) => @write(update, by, now)
+    :refused(refusal) => fail refusal
+  }
+}
+
+fn State.write(edit self, update: Update, by: Str, now: Moment) {
+  @revision += 1
   match update {
     :lists(lists) => for (assembly, versions) in lists { @lists.put(assembly, versions) }
     :plan(plan) => @plans.put(plan_key, plan)
     :commit(id, days) => @update_change(id, change => change.commit(days, by, now))
     :reopen(id) => @update_change(id, change => change.reopen(time.date(now)))
   }
-
-  audit.check(self)
 }
 
 fn State.update_change(edit self, id: Str, update: fn(edit Change)) {
@@ -68,6 +106,7 @@ pub fn State.stage(edit self, id: Str, take change: Change) {
 pub fn State.discard(edit self, id: Str) {
   var change = error.found(@changes.get(id))
   if change.status() is :committed { fail Refusal.is_committed }
+  @revision += 1
   change.groups.retain(group => group.committed is not none)
   if change.groups.is_empty() { @changes.remove(id) } else { @changes.put(id, change) }
 }
@@ -103,7 +142,7 @@ pub State is saved_state.Stored {
   // This runs after every change, whichever route made it. If a rule is broken, nothing is saved.
   fn rules(before: State, after: State, edit tx: Tx) {
     // A new table won't compile until it's listed here.
-    State { lists, changes: staged, plans: plan } = after
+    State { lists, changes: staged, plans: plan, revision: _ } = after
 
     today = time.date(tx.now)
     is_past_kept = lists.all_changes(before.lists, (_, earlier, later) => match (earlier, later) {
