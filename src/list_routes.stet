@@ -33,13 +33,16 @@ fn upload(engineer: Engineer, request: Request, body: Upload) -> Response {
   saving.save(request, engineer.caller, (state, today) => {
     from = body.from else today
     if from < today { fail Refusal.day_has_passed(from) }
-    :lists(body.lists.map(list => (list.assembly, revised(state, list, from))))
+    :lists(body.lists.map(list => (list.assembly, revised(state, list, from, today))))
   })
 }
 
 // A new assembly's first list is in force on every day, so that no day is without one.
-fn revised(state: State, list: NewList, from: Date) -> Timeline<Lines> {
+fn revised(state: State, list: NewList, from: Date, today: Date) -> Timeline<Lines> {
   var versions = state.lists.get(list.assembly) else return Timeline.new(list.lines)
+
+  // A nightly upload of every list would soon fill the quota, if each made a version.
+  if from == today and versions.on(today) == list.lines { return versions }
   versions.revise(from, list.lines)
   versions
 }

@@ -112,6 +112,15 @@ test "each version of a list is in force until the next, and the past can't chan
   })
 }
 
+test "uploading the list that's already in force makes no version" with scenarios {
+  with_server(() => {
+    eve = add_person("eve", "engineer")
+    for _ in 0..2 { expect upload_lists(eve, ["bike: 4 bolt"]).status() == 204 }
+
+    expect versions_of(eve, "bike") == ["..: 4 bolt"]
+  })
+}
+
 test "a long history is read in pages, even if the part number has a slash" with scenarios {
   with_server(() => {
     eve = add_person("eve", "engineer")

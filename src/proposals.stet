@@ -107,6 +107,8 @@ fn old_stock(
 // been replaced in its turn is never bought, but its successor is.
 fn purchases(change: Change, catalog: Catalog, balances: [Balance]) -> List<Purchase> {
   new_parts = change.substitutions().map(substitution => Int(catalog.id_of(substitution.new_part)))
+
+  // allow(slow-guard): it runs once for each proposal.
   is_new = nesting.uses_on_any_day(catalog).reached(new_parts)
   var found = List<Purchase>()
   for id, part in catalog.parts {
