@@ -2,6 +2,8 @@
 // 2027-03-01.
 import json
 import tasks
+import server/access_test { Customer }
+import server/request_search
 import server/scenarios { TestClient, anonymous, as_user, Reply, wait }
 import ./parts { Line }
 import ./samples
@@ -425,4 +427,60 @@ test "two versions of one list that are sent at the same time are both kept" wit
 
     expect statuses == [204, 204] and versions_of(eve, "bike").size == 3
   })
+}
+
+// This runs many times, each with a different fault inside `simulate`: a crash, a power loss, a
+// full disk or a failed sync.
+test "whatever fails, a commit is saved whole or not at all, and can be sent again" with scenarios {
+  with_server(() => {
+    Workshop { eve, pam, change } = workshop()
+    (bike, wheel) = (versions_of(eve, "bike"), versions_of(eve, "wheel"))
+    (sender, reviewed) = (pam.with_header("idempotency-key", "commit"), review(pam, change))
+    reply = simulate(() => sender.post("{change}/commit", reviewed))
+
+    now = (versions_of(eve, "bike"), versions_of(eve, "wheel"))
+    expect now == (committed_bike, committed_wheel)
+      or (now == (bike, wheel) and reply.end is not :status(204))
+
+    expect sender.post("{change}/commit", reviewed).status() == 204
+    expect versions_of(eve, "bike") == committed_bike
+      and versions_of(eve, "wheel") == committed_wheel
+  })
+}
+
+// Everyone works for one manufacturer, so a customer here is just a person in each role, with work
+// that passes through every route.
+fn set_up_customer(name: Str) -> Customer {
+  (eve, pam) =
+    (add_person("{name}-eve", "engineer"), add_person("{name}-pam", "purchasing_manager"))
+  (root, viewer) = (log_in("root"), add_person("{name}-vic", "viewer"))
+  _ = upload_lists(eve, [
+    "{name}-bike: 2 {name}-wheel",
+    "{name}-wheel: 1 {name}-bolt, 1 {name}-nut",
+  ])
+  _ = put_plan(pam, "2 {name}-bolt", "1 {name}-bike@2, 1 {name}-bike@4")
+  _ = (viewer.get("/lists/{name}-bike"), viewer.get("/lists/{name}-wheel/versions"))
+  change =
+    "/changes/{stage(eve, ["{name}-bolt>{name}-screw", "{name}-nut>{name}-clip"]).text_at("id")}"
+  _ = (commit(pam, change), pam.post("{change}/reopen", ""), commit(pam, change))
+  _ = stage(eve, ["{name}-wheel>{name}-disc"])
+  passwords =
+    json.object().put("old_password", "{name}-sam password").put("new_password", "another one")
+  _ = add_person("{name}-sam", "viewer").post("/password", passwords.finish())
+  Customer {
+    people: [root, pam, eve, viewer],
+    refused: [(viewer, "POST PUT DELETE /* except /login /logout /password")],
+  }
+}
+
+test "a stranger can use no route, and a viewer can change nothing" with scenarios {
+  set_time_limit(5m)
+  access_test.run(with_server, set_up_customer, [:shared("/*")])
+}
+
+// This sends thousands of generated requests, and fails if one breaks a rule in state.stet, causes
+// a panic or gets a 500.
+test "no sequence of requests breaks a rule" (seed: request_search.Seed) with scenarios {
+  set_time_limit(5m)
+  request_search.run(with_server, seed, set_up_customer)
 }
