@@ -1,0 +1,120 @@
+// Takes the built server through a change at the limits of its quotas, and then kills it: 250,000
+// lines, 100,000 builds on 1,100 days, and 1,000 substitutions that each switch on a different day.
+import exec
+import json { Json }
+import settings
+import time { Date }
+import web
+
+const assembly_count = 5_000
+const lines_per_list = 50
+const old_part_count = 1_000
+const day_count = 1_100
+const build_count = 100_000
+const password = "a long password"
+
+data Line is Json { part: Text, quantity: Int }
+data PartsList is Json { assembly: Text, lines: List<Line> }
+data Build is Json { assembly: Text, date: Date, quantity: Int }
+data Plan is Json { stock: Map<Text, Int>, builds: List<Build> }
+data Substitution is Json { old_part: Text, new_part: Text }
+data Group is Json { together: List<Substitution> }
+
+data Session is Json { token: Text }
+data Staged is Json { id: Text }
+data ProposedGroup is Json { changeover: Date }
+data Proposal is Json { groups: List<ProposedGroup>, fingerprint: Text }
+data InForce is Json { from: Date, lines: List<Line> }
+
+// The assemblies are a tree under a0, with five inside each. So each old part is in five lists.
+fn list_of(assembly: Int) -> PartsList {
+  var parts: List<Text> = ["old{assembly % old_part_count}"]
+  for inner in 5 * assembly + 1..min(5 * assembly + 6, assembly_count) { parts.push("a{inner}") }
+
+  while parts.size < lines_per_list { parts.push("p{(assembly * 53 + parts.size) % 50_000}") }
+
+  PartsList { assembly: "a{assembly}", lines: parts.map(part => Line { part, quantity: 1 }) }
+}
+
+fn day_of_plan(first: Date, day: Int) -> Date { first.plus_days(day) else panic("that's a date") }
+
+// Each of the first 1,000 days has 91 builds, and old part n has enough for n of those days.
+fn plan(first: Date) -> Plan {
+  var stock = Map<Text, Int>()
+  for part in 0..old_part_count { stock["old{part}"] = 91 * 5 * part }
+
+  builds = List.filled_by(build_count, at => {
+    Build { assembly: "a0", date: day_of_plan(first, at % day_count), quantity: 1 }
+  })
+
+  Plan { stock, builds }
+}
+
+// Starts the server, and waits until it says that it's ready.
+fn start() -> exec.Child {
+  program = settings.program("PROGRAM") else panic("PROGRAM isn't set")
+  options = exec.Start {
+    output: :pipe,
+    error: :inherit,
+    overrides: exec.any_environment(),
+    settings: [
+      exec.EnvVar { name: "ADMIN_NAME", value: "root" },
+      exec.EnvVar { name: "ADMIN_PASSWORD", value: password },
+    ],
+  }
+
+  :started(server) = exec.start(program, options) else panic("the server didn't start")
+  if Exec.stream(server, :output)?.next() is none { panic("the server didn't start") }
+  server
+}
+
+fn log_in(name: Str) -> web.Client {
+  url = settings.url("URL") else panic("URL isn't set")
+  var api = web.Client { site: web.site(url), timeout: 200s }
+  login = json.object().put("name", name).put("password", password).finish()
+  api.auth = web.bearer_from_secret(api.post_json<Session>("/login", login).token, url)
+  api
+}
+
+fn add_person(role: Str) -> web.Client {
+  person = json.object().put("name", role).put("password", password).put("role", role)
+  _ = log_in("root").post("/people", :json(person.finish()))
+  log_in(role)
+}
+
+fn main() {
+  var server = start()
+  (engineer, manager) = (add_person("engineer"), add_person("purchasing_manager"))
+  first = day_of_plan(time.date(Clock.now()), 2)
+
+  lists = List.filled_by(assembly_count, assembly => list_of(assembly))
+  _ = engineer.post("/lists", :json(json.object().put("lists", lists).finish()))
+  _ = manager.request("/plan", web.Request { method: "PUT", body: :json(json.encode(plan(first))) })
+
+  groups = List.filled_by(old_part_count, part => {
+    Group { together: [Substitution { old_part: "old{part}", new_part: "new{part}" }] }
+  })
+
+  change = json.object().put("title", "Everything").put("groups", groups).finish()
+  id = engineer.post_json<Staged>("/changes", change).id
+  proposal = manager.get_json<Proposal>("/changes/{id}/proposal")
+  if proposal.groups.map(group => group.changeover)
+      != List.filled_by(old_part_count, part => day_of_plan(first, part)) {
+    panic("a changeover isn't on the day that its stock runs short")
+  }
+
+  _ = manager.post(
+    "/changes/{id}/commit",
+    :json(json.object().put("fingerprint", proposal.fingerprint).finish()),
+  )
+
+  // The commit is really on the disk.
+  _ = exec.stop(server, :kill, 0s)
+  server = start()
+  list = log_in("engineer").get_json<InForce>("/lists/a4999?on={day_of_plan(first, day_count)}")
+  if list.from != day_of_plan(first, 999) or list.lines[0].part != "new999" {
+    panic("the commit is lost")
+  }
+
+  if exec.stop(server, :term, 10s) is not :exited(0) { panic("the server didn't stop cleanly") }
+}
