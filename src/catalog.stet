@@ -59,11 +59,25 @@ pub fn Catalog.add_list(edit self, assembly: PartNumber, versions: Timeline<Line
   id
 }
 
+spec fn Catalog.group_of(self, number: Str) -> Int? {
+  (try (try @parts.get(try @ids.get(number))).successor).group
+}
+
 // Adds substitutions that must change together.
 pub fn Catalog.add_group(edit self, together: [Substitution], changeover: Date?) -> GroupId {
+  claim if succeeds {
+    every substitution in together { @group_of(substitution.old_part) == result }
+  }
+
+  claim if succeeds {
+    @changeovers == old @changeovers + [changeover] and result == (old @changeovers).size
+  }
+
   group = @changeovers.size
   @changeovers.push(changeover)
-  for substitution in together {
+  for at, substitution in together {
+    invariant every done in together[..at] { @group_of(done.old_part) == group }
+
     (from, to) = (@find_or_add(substitution.old_part), @find_or_add(substitution.new_part))
     if @parts[from].successor is some(earlier) {
       fail Refusal.already_replaced(substitution.old_part, @parts[earlier.part].number)
@@ -98,9 +112,31 @@ pub fn Catalog.successor_on(self, part: PartId, day: Date) -> Successor? {
   }
 }
 
+spec fn Catalog.has_switched(self, part: Int, day: Date) -> Bool {
+  @parts.get(part)?.successor is some(successor)
+    and @changeovers.get(successor.group) is some(some(changeover))
+    and day >= changeover
+}
+
+// There's no day on which a list has switched one part of a group and kept another.
+pub proof fn groups_switch_together(catalog: Catalog, a: Use, b: Use, day: Date) {
+  require a.part < catalog.parts.size and b.part < catalog.parts.size
+  require catalog.parts[a.part].successor is some(first)
+    and catalog.parts[b.part].successor is some(second)
+    and first.group == second.group
+  claim if (some(catalog.follow(a, day, _ => {})) catch _ { none }) is some(a_then)
+      and (some(catalog.follow(b, day, _ => {})) catch _ { none }) is some(b_then) {
+    (a_then.part == a.part) == (b_then.part == b.part)
+  }
+}
+
 // What a line has become by this day. A new part may have been replaced in its turn, so
 // `on_replaced` is given each old part along the way, with the quantity that it would have had.
 pub fn Catalog.follow(self, line: Use, day: Date, on_replaced: fn(Use) fails Refusal) -> Use {
+  // No line keeps an old part from its changeover on, and none loses it any sooner.
+  claim if succeeds { not @has_switched(result.part, day) }
+  claim if not @has_switched(line.part, day) { succeeds and result == line }
+
   var used = line
   while @successor_on(used.part, day) is some(successor) {
     on_replaced(used)

@@ -48,6 +48,15 @@ pub fn Change.commit(edit self, days: [Date], by: Str, at: Moment) {
 
 // Takes back the changeovers of today and later. Builds may have relied on the earlier ones.
 pub fn Change.reopen(edit self, today: Date) {
+  claim @groups.size == (old @groups).size
+  claim every at in 0..@groups.size {
+    if (old @groups)[at].committed is some(commitment) and commitment.changeover < today {
+      @groups[at] == (old @groups)[at]
+    } else {
+      @groups[at].committed is none
+    }
+  }
+
   for edit group in @groups {
     if not group.has_switched_before(today) { group.committed = none }
   }

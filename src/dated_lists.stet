@@ -16,11 +16,21 @@ pub DatedList is Json { writes_null = true }
 
 // Returns none for a part that's bought.
 pub fn in_force(catalog: Catalog, assembly: PartId, day: Date) -> DatedList? {
+  // An assembly has a version on every day, and its dates take in that day.
+  claim if succeeds { (result is none) == (catalog.parts[assembly].list is none) }
+  claim if succeeds and result is some(shown) {
+    (shown.from else timeline.beginning) <= day and (if shown.until is some(end) { day < end })
+  }
+
   list = try catalog.parts[assembly].list
   at = list.position_on(day)
   var from = list.versions[at].from, until = list.end_of(at), totals = Map<PartId, Int>()
   for line in list.versions[at].value {
+    invariant from <= day and (if until is some(end) { day < end })
+
     used = catalog.follow(line, day, replaced => {
+      invariant from <= day
+
       if catalog.changeover_of(replaced.part) is some(passed) and passed > from { from = passed }
     })
 

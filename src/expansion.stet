@@ -104,6 +104,11 @@ pub fn Expansion.add(edit self, demand: Demand, catalog: Catalog) {
 // Fails if the days so far need more of any old part than there is. Once a part has been replaced
 // nothing needs it, so all that it's needed for comes before its changeover.
 pub fn Expansion.check_old_stock(self, catalog: Catalog) {
+  require @balances.size == catalog.parts.size
+  claim succeeds == every id in 0..catalog.parts.size {
+    catalog.parts[id].successor is none or @balances[id].needed <= @balances[id].stock
+  }
+
   for id, part in catalog.parts {
     balance = @balances[id]
     if part.successor is not none and balance.needed > balance.stock {

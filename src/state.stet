@@ -44,6 +44,8 @@ pub type Verdict { revision: Int, day: Date, outcome: Outcome }
 
 // Tries an update on a copy of the data.
 pub fn State.judge(self, decide: Decide, by: Str, now: Moment) -> Verdict {
+  claim if succeeds and result.outcome is :passed(_) { audit.check returned _ }
+
   day = time.date(now)
   outcome: Outcome = {
     update = decide(self, day)

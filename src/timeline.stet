@@ -53,7 +53,9 @@ pub fn Timeline.versions_before<T>(self, day: Date) -> [Version<T>] {
 // The same dates, with other values.
 pub fn Timeline.map<T, U>(self, convert: fn(T) -> U) -> Timeline<U> {
   var versions = List<Version<U>>()
-  for version in @versions {
+  for at, version in @versions {
+    invariant versions.size == at and every i in 0..at { versions[i].from == @versions[i].from }
+
     versions.push(Version { from: version.from, value: convert(version.value) })
   }
 
