@@ -25,7 +25,7 @@ pub fn check(state: State) {
 }
 
 // A new plan, a new list or another change can each add to what's needed before a changeover.
-fn check_old_stock(catalog: Catalog, nesting: Nesting, plan: Plan) {
+pub fn check_old_stock(catalog: Catalog, nesting: Nesting, plan: Plan) {
   last_changeover = catalog.changeovers.filter_map(day => day).max() else return
   var totals = Expansion(catalog, plan)
   for day in expansion.days_of(plan, catalog) {

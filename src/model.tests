@@ -2,6 +2,9 @@
 // shares no logic with the code. The model takes parts off a shelf one at a time, and every
 // possible choice of days is tried on it.
 import random
+import ./audit
+import ./dated_lists
+import ./nesting { Nesting }
 import ./catalog { Catalog }
 import ./changeovers
 import ./parts { Line }
@@ -167,9 +170,118 @@ test "the chosen days never run out of old stock, and no group could safely be l
   }
 
   shelf = factory.run(days)
-  for id, part in chosen.parts {
-    number = part.number.to_int() else panic("the model's parts are numbers")
+  for id in 0..chosen.parts.size {
+    number = model_part(chosen, id)
     expect expansion.balances[id].leftover() == shelf.left[number]
     expect expansion.balances[id].shortfall() == shelf.missing[number]
   }
+}
+
+fn Factory.any_days(self, seed: u64) -> List<Int> {
+  var rng = random.new(~seed)
+  List.filled_by(@group_count, _ => 1 + rng.below(last_day + 1))
+}
+
+fn Factory.committed(self, days: [Int]) -> Catalog {
+  var all = @catalog()
+  for group, day in days { all.set_changeover(group, march(day)) }
+
+  all
+}
+
+test "the audit passes committed days just when the old stock lasts until them" (seed: u64) {
+  factory = any_factory(seed)
+  days = factory.any_days(seed)
+  committed = factory.committed(days)
+  if factory.has_enough_old_stock(days) {
+    audit.check_old_stock(committed, Nesting.of(committed), factory.plan())
+  } else {
+    expect audit.check_old_stock(
+      committed,
+      Nesting.of(committed),
+      factory.plan(),
+    ) fails :old_stock_short(_, _, _)
+  }
+}
+
+// The parts in one assembly on a day, which are what building it takes from a full shelf.
+fn Factory.contents(self, assembly: Int, day: Int, days: [Int]) -> List<Int> {
+  plenty = 1_000
+  var shelf = Shelf { left: List.filled(part_count, plenty), missing: List.filled(part_count, 0) }
+  @build(assembly, day, days, edit shelf)
+  shelf.left.map(left => plenty - left)
+}
+
+test "a version has what goes into its assembly, on each of the days between its dates" (
+  seed: u64,
+) {
+  factory = any_factory(seed)
+  days = factory.any_days(seed)
+  committed = factory.committed(days)
+  for assembly in factory.versions.map(version => version.assembly) {
+    versions = List.filled_by(last_day + 1, at => {
+      dated_lists.in_force(committed, committed.id_of("{assembly}"), march(at + 1))
+        else panic("it has a list")
+    })
+
+    for at, version in versions {
+      quantities = List.filled_by(part_count, part => {
+        version.lines.first_where(line => line.part == "{part}")?.quantity else 0
+      })
+
+      expect quantities == factory.contents(assembly, at + 1, days)
+      if at == 0 { continue }
+      today = march(at + 1)
+      expect version == versions[at - 1]
+        or (versions[at - 1].until == today and version.from == today)
+    }
+  }
+}
+
+// A factory in which some lists also hold a part from further up, so that there may be loops.
+fn tangled_factory(seed: u64) -> Factory {
+  var factory = any_factory(seed), rng = random.new(seed ^ 1)
+  for edit version in factory.versions {
+    version.lines.retain(((part, _)) => part == part_count - 1 or rng.below(2) == 0)
+    if rng.below(3) == 0 { version.lines.push((rng.below(version.assembly + 1), 1)) }
+  }
+
+  factory
+}
+
+// Whether `inner` is within this many levels of `outer`.
+fn Factory.holds(self, outer: Int, inner: Int, levels: Int, day: Int, days: [Int]) -> Bool {
+  if levels == 0 { return false }
+  contents = @contents(outer, day, days)
+  any part in 0..part_count {
+    contents[part] > 0 and (part == inner or @holds(part, inner, levels - 1, day, days))
+  }
+}
+
+test "lists are refused just when an assembly would hold itself on some day" (seed: u64) {
+  factory = tangled_factory(seed)
+  days = factory.any_days(seed)
+  committed = factory.committed(days)
+  has_loop = any day in 0..last_day + 2 {
+    factory.versions.any(version => factory.holds(version.assembly, version.assembly, 5, day, days))
+  }
+
+  if has_loop {
+    expect Nesting.of(committed) fails :contains_itself(_, _)
+    return
+  }
+
+  for day in 1..=last_day + 1 {
+    order =
+      Nesting.of(committed).top_down(committed, march(day)).map(id => model_part(committed, id))
+    expect order.sorted()
+      == Set.of(factory.versions.map(version => version.assembly)).keys().sorted()
+    for at, assembly in order {
+      expect not order[..at].any(above => factory.holds(assembly, above, 1, day, days))
+    }
+  }
+}
+
+fn model_part(all: Catalog, id: Int) -> Int {
+  all.parts[id].number.to_int() else panic("the model's parts are numbers")
 }
