@@ -24,3 +24,27 @@ The spec is a brief, so these were decided without the owner.
 5. No assembly contains itself on any day, at any depth.
 6. Only a purchasing manager commits a change, and what's committed is what they reviewed, all of it
    or none.
+
+## Other rules
+- All of a day's builds use the same lists, so a group switches on the first day that its stock
+  can't cover in full.
+- A subassembly is taken from stock first, and the rest are built on the day they're needed. An old
+  part is only ever taken from stock, even if it's an assembly.
+- A planned build is always built, even if that assembly is in stock or has been replaced. It adds
+  nothing to stock.
+- A build whose day has passed still uses stock, until a new plan leaves it out. If that puts a
+  changeover in the past, there's no proposal until a current plan is uploaded.
+- An assembly's first list is in force from the beginning, whatever its `from`. No list is deleted.
+- A list that's uploaded for today, and is the same as the one last written for it, makes no version.
+- A committed changeover also applies to lists that are written later.
+- Staged changes don't see each other. Once one is committed, another that replaces the same part, or
+  that would use old stock which the first relies on, has no proposal.
+- Within a change, an old part is named once, and isn't also a new part. A later change may replace
+  a new part in its turn.
+- A substitution is staged only if some list uses its old part today or later.
+- `runs_short_on` is when an old part would run short if it alone were kept.
+- What to buy covers the whole plan, for each new part or the bought parts inside it, including uses
+  that it had already.
+- A committed change's proposal keeps its days, and shows its quantities under the current plan.
+- Part numbers are 1 to 64 printable ASCII characters, and case matters. A list has 1 to 1,000 lines,
+  and an upload up to 5,000 lists. A quantity is 1 to 10^9, and a part's total at most 10^15.

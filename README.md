@@ -1,4 +1,99 @@
 # Part substitution across assemblies
 
-An HTTP service that replaces components throughout nested parts lists, on the dates that use up
-their old stock. It's being built from SPEC.md.
+An HTTP service that replaces components throughout nested parts lists. An engineer stages the
+substitutions. The service expands the production plan through the lists, and proposes for each
+group of parts the last changeover day that its old stock allows. A purchasing manager reviews the
+days, the leftover stock and what to buy, and commits, which gives every affected list a new dated
+version. NOTES.md has the rules, and the decisions that the spec left open.
+
+## Running it
+
+    stet build
+    ADMIN_NAME=root ADMIN_PASSWORD='a long password' tmp/main
+
+It listens on `HOST` and `PORT` (127.0.0.1:8080), and keeps its data in the folder `DATA` (data/).
+This session, in another shell, needs curl and python3:
+
+```sh
+field() { python3 -c "import json, sys; print(json.load(sys.stdin)['$1'])"; }
+log_in() {
+  curl -s 127.0.0.1:8080/login -d "name=$1" -d 'password=a long password' | field token
+}
+call() { token=$1 path=$2; shift 2; curl -s "127.0.0.1:8080$path" -H "Authorization: Bearer $token" "$@"; }
+
+root=$(log_in root)
+call $root /people --json '{"name": "eve", "password": "a long password", "role": "engineer"}'
+call $root /people --json '{"name": "pam", "password": "a long password", "role": "purchasing_manager"}'
+eve=$(log_in eve) pam=$(log_in pam)
+
+call $eve /lists --json '{"lists": [
+  {"assembly": "bike", "lines": [{"part": "wheel", "quantity": 2}]},
+  {"assembly": "wheel", "lines": [{"part": "bolt", "quantity": 2}, {"part": "nut", "quantity": 1}]}]}'
+
+call $pam /plan -X PUT --json '{"stock": {"bolt": 50, "nut": 90}, "builds": [
+  {"assembly": "bike", "date": "2035-03-05", "quantity": 10},
+  {"assembly": "bike", "date": "2035-03-12", "quantity": 10}]}'
+
+id=$(call $eve /changes --json '{"title": "New fasteners", "groups": [{"together": [
+  {"old_part": "bolt", "new_part": "screw", "ratio": {"old_units": 1, "new_units": 2}},
+  {"old_part": "nut", "new_part": "clip"}]}]}' | field id)
+
+# Both switch on March 12. That leaves 10 bolts and 70 nuts, and needs 80 screws and 20 clips.
+proposal=$(call $pam /changes/$id/proposal); echo "$proposal"
+call $pam /changes/$id/commit --json "{\"fingerprint\": \"$(echo "$proposal" | field fingerprint)\"}"
+call $eve /lists/wheel/versions
+```
+
+## Routes
+Anyone with an account may read everything. The role `viewer` can do only that.
+
+| Route | Who | What it does |
+|-|-|-|
+| `POST /lists` | engineer | Puts lists in force from the day `from`, or today, until their next version |
+| `GET /lists/:assembly?on=DAY` | | The list in force on a day, or today. Send a slash in a part number as %2F |
+| `GET /lists/:assembly/versions` | | Its versions. Each is in force on `from`, and no longer on `until` |
+| `PUT /plan` | purchasing manager | Replaces the builds, and the stock on hand before the first of them |
+| `GET /plan` | | Shows them |
+| `POST /changes` | engineer | Stages substitutions, in groups that must switch together |
+| `GET /changes?old_part=PART`, `GET /changes/:id` | | The changes, newest first, or one of them. The filter is optional |
+| `GET /changes/:id/proposal` | | The days, when each old part would run short, what's left, the lists affected and what to buy |
+| `POST /changes/:id/commit` | purchasing manager | Commits the proposal that has this `fingerprint` |
+| `POST /changes/:id/reopen` | purchasing manager | Takes back the changeovers of today and later, so that they can be proposed again |
+| `DELETE /changes/:id` | engineer | Discards a change's staged groups |
+| `POST /people`, `DELETE /people/:id` | admin | Adds or removes an account |
+| `GET /people`, `POST /login`, `POST /logout` | | Lists the accounts, and begins or ends a session |
+| `POST /password` | | Takes `old_password` and `new_password` |
+
+A long list has a `next`, to pass as `?from=`. A malformed request gets 400, and one that would break
+a rule gets 409 and saves nothing. Both have an `error` code and a `message`. A write can be repeated
+safely with an `idempotency-key` header.
+
+There's room for 50,000 assemblies, 250,000 lines over all their versions, and 100,000 substitutions,
+with 1,000 in a change. A plan may have 100,000 builds on 1,100 different days. With the lists, the
+plan and a change all at those limits, a proposal took 6 to 25 s, a commit up to 50 s, and the server
+under 250 MB.
+
+## How sure the rules are
+**Proved**
+- Exactly one of the versions that engineers wrote of a list is in force on any day, and a new one
+  changes no earlier day. With changeovers too, an assembly has a version to show for every day,
+  whose dates take in that day.
+- The substitutions of a group are given one day. On any day, lines for two of its old parts are both
+  replaced or both kept. No line is replaced before its changeover, or keeps an old part from then on.
+  Gathering those lines into a version is only tested.
+- A ratio gives the fewest whole new parts that do the work of the old ones.
+- Reopening a change keeps the changeovers whose day has passed, and takes back the rest.
+
+**Checked on every write,** which is refused if it fails
+- No planned build before a changeover needs more old stock than exists. The comparison of the totals
+  with the stock is proved, and working out the totals is only tested.
+- No assembly contains itself on any day.
+- Past days keep their lists, and only the right role writes a list or a plan, or commits.
+
+**Only tested**
+- The chosen days are safe and can't be later, and the leftovers and shortfalls are right. These are
+  compared with a slow model that tries every choice of days, as are the dated versions and the first
+  two checks above.
+- What's committed is what was reviewed. A commit is saved whole or not at all, through crashes, disk
+  faults and other people's writes at the same time.
+- Who may use each route, and the largest change, which test/large.stet runs on the built server.
