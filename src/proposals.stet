@@ -25,6 +25,8 @@ pub data OldStock {
   assemblies: List<PartNumber>,
 }
 
+pub OldStock is Json { writes_null = true }
+
 pub data ProposedGroup { changeover: Date, is_committed: Bool, together: List<OldStock> }
 
 // These are totals for the whole plan, including any use that the part had already.
@@ -35,6 +37,8 @@ pub data Purchase {
   to_buy: Amount,
   needed_by: Date?,
 }
+
+pub Purchase is Json { writes_null = true }
 
 // A commit has to quote `fingerprint`, which is a hash of everything else here.
 pub data Proposal {

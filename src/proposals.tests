@@ -45,6 +45,11 @@ test "for a new assembly, it's the parts inside that are bought" {
   expect proposal.purchases_text() == ["15 of 15 rivet"]
 }
 
+test "a part that never runs short has a null for its day" {
+  proposal = json.encode(proposal_for(bike, ["nut>clip"], "8 nut", weekly))
+  expect proposal.contains(`"runs_short_on":null`) and proposal.contains(`"needed_by":null`)
+}
+
 test "the fingerprint changes with what's shown, and with nothing else" {
   first = proposal_for(bike, ["bolt>screw"], "7 bolt", weekly).fingerprint
   expect proposal_for(bike, ["bolt>screw"], "8 bolt", weekly).fingerprint != first
