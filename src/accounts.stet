@@ -1,4 +1,5 @@
 // Accounts. Nobody joins by themselves, since every account can read the parts lists.
+import error
 import json { Json }
 import server/account
 import server/http { Anyone, Created, NoLimit, Reply, Request, Response, SignedIn, Staff }
@@ -51,9 +52,14 @@ fn add_person(admin: Staff<Text>, request: Request, new: NewPerson) -> Response 
   })
 }
 
+// An admin may remove another, but not themselves, so there's always one left.
 fn remove_person(admin: Staff<Text>, request: Request, id: Str) -> Response {
   database.write(request, admin, (_, tx) => {
-    members.remove_account(edit tx, id, members.as_staff(admin), database)
+    if id == tx.user_id {
+      fail error.conflict("you can't remove yourself", code: "own_account")
+    }
+
+    members.remove_account(edit tx, id, members.allowed_by_app(), database)
     http.empty(204)
   })
 }

@@ -40,6 +40,17 @@ test "only an admin adds and removes people" with scenarios {
   })
 }
 
+test "admins can remove each other, but one is always left" with scenarios {
+  with_server(() => {
+    admins = [log_in("root"), add_person("ada", "admin")]
+    paths = List.filled_by(2, i => "/people/{admins[0].get("/people").text_at("people.{i}.id")}")
+    expect admins[0].delete(paths[0]).text_at("error") == "own_account"
+    statuses =
+      simulate(only: [], () => tasks.map_index(2, i => admins[i].delete(paths[1 - i]).status()))
+    expect statuses.count(status => status == 204) == 1
+  })
+}
+
 test "a person replaces the password that the admin gave them" with scenarios {
   with_server(() => {
     eve = add_person("eve", "engineer")
