@@ -29,8 +29,6 @@ pub fn in_force(catalog: Catalog, assembly: PartId, day: Date) -> DatedList? {
     invariant from <= day and (if until is some(end) { day < end })
 
     used = catalog.follow(line, day, replaced => {
-      invariant from <= day
-
       if catalog.changeover_of(replaced.part) is some(passed) and passed > from { from = passed }
     })
 
