@@ -44,7 +44,7 @@ The spec is a brief, so these were decided without the owner.
 - A substitution is staged only if some list uses its old part today or later.
 - `runs_short_on` is when an old part would run short if it alone were kept.
 - What to buy covers the whole plan, for each new part or the bought parts inside it, including uses
-  that it had already.
+  that it had already. A part inside it in any version of its list has a row, even if none is needed.
 - A committed change's proposal keeps its days, and shows its quantities under the current plan.
 - Part numbers are 1 to 64 printable ASCII characters, and case matters. A list has 1 to 1,000 lines,
   and an upload up to 5,000 lists. A quantity is 1 to 10^9, and a part's total at most 10^15.

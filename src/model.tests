@@ -7,8 +7,10 @@ import ./dated_lists
 import ./nesting { Nesting }
 import ./catalog { Catalog }
 import ./changeovers
+import ./changes { Change, Commitment, Group }
 import ./parts { Line }
 import ./plans { Amount, Build, Plan }
+import ./proposals { Proposal }
 import ./samples { march }
 import ./substitutions { Ratio, Substitution }
 import ./timeline { Timeline }
@@ -70,11 +72,16 @@ fn any_factory(seed: u64) -> Factory {
   factory
 }
 
-// What's left on the shelf, and how many of each part were wanted when there were none.
-data Shelf { left: List<Int>, missing: List<Int> }
+// What's left on the shelf, how many of each part were wanted when there were none, and the first
+// day on which that happened.
+data Shelf {
+  left: List<Int>,
+  missing: List<Int> = List.filled(part_count, 0),
+  short_on: Map<Int, Int> = Map(),
+}
 
 fn Factory.run(self, days: [Int]) -> Shelf {
-  var shelf = Shelf { left: @stock, missing: List.filled(part_count, 0) }
+  var shelf = Shelf { left: @stock }
   for order in @orders.sorted_by(order => order.day) {
     for _ in 0..order.quantity { @build(order.assembly, order.day, days, edit shelf) }
   }
@@ -102,6 +109,7 @@ fn Factory.fit(self, part: Int, quantity: Int, day: Int, days: [Int], edit shelf
       shelf.left[part] -= 1
     } else {
       shelf.missing[part] += 1
+      if not shelf.short_on.has(part) { shelf.short_on[part] = day }
       if swap is none { @build(part, day, days, edit shelf) }
     }
   }
@@ -119,7 +127,8 @@ fn all_choices(group_count: Int) -> List<List<Int>> {
     .flat_map(days => List.filled_by(last_day + 1, day => days + [day + 1]))
 }
 
-fn Factory.catalog(self) -> Catalog {
+// A catalog with no groups yet.
+fn Factory.lists(self) -> Catalog {
   var timelines = Map<Int, Timeline<parts.Lines>>(), all = Catalog()
   for version in @versions {
     lines = version.lines.map(((part, quantity)) => Line { part: "{part}", quantity })
@@ -132,15 +141,20 @@ fn Factory.catalog(self) -> Catalog {
 
   for assembly, versions in timelines { _ = all.add_list("{assembly}", versions) }
 
-  for group in 0..@group_count {
-    together = @swaps.filter(swap => swap.group == group).map(swap => Substitution {
-      old_part: "{swap.old_part}",
-      new_part: "{swap.new_part}",
-      ratio: Ratio { old_units: swap.old_units, new_units: swap.new_units },
-    })
+  all
+}
 
-    _ = all.add_group(together, none)
-  }
+fn Factory.together(self, group: Int) -> List<Substitution> {
+  @swaps.filter(swap => swap.group == group).map(swap => Substitution {
+    old_part: "{swap.old_part}",
+    new_part: "{swap.new_part}",
+    ratio: Ratio { old_units: swap.old_units, new_units: swap.new_units },
+  })
+}
+
+fn Factory.catalog(self) -> Catalog {
+  var all = @lists()
+  for group in 0..@group_count { _ = all.add_group(@together(group), none) }
 
   all
 }
@@ -204,10 +218,131 @@ test "the audit passes committed days just when the old stock lasts until them" 
   }
 }
 
+// When a proposal is asked for. The first groups have been committed, for `committed_days`. The
+// change has the groups from `first_group` on, so it may have been reopened and kept some of those.
+data Review { today: Int, committed_days: List<Int>, first_group: Int }
+
+fn Factory.any_review(self, seed: u64) -> Review {
+  var rng = random.new(seed ^ 2)
+  committed_days = List.filled_by(rng.below(@group_count + 1), _ => 1 + rng.below(last_day))
+  Review {
+    today: 1 + rng.below(1 + rng.below(last_day + 2)),
+    committed_days,
+    first_group: rng.below(min(committed_days.size + 1, @group_count)),
+  }
+}
+
+fn Factory.propose(self, review: Review) -> Proposal {
+  var all = @lists()
+  for group, day in review.committed_days { _ = all.add_group(@together(group), march(day)) }
+
+  at = Moment.epoch()
+  groups = List.filled_by(@group_count, group => Group {
+    together: @together(group),
+    committed: review.committed_days.get(group)
+      .map(day => Commitment { changeover: march(day), by: "pam", at }),
+  })
+
+  change = Change {
+    title: "a change",
+    staged_by: "eve",
+    staged_at: at,
+    groups: groups[review.first_group..],
+  }
+
+  proposals.propose("id", change, all, @plan(), march(review.today))
+}
+
+// The days that keep the committed ones, put no other in the past, and leave no build short. It's
+// none if there are no such days, and otherwise each group is as late as it is in any of them.
+fn Factory.latest_days(self, review: Review) -> List<Int>? {
+  safe = all_choices(@group_count - review.committed_days.size)
+    .map(days => review.committed_days + days.map(day => max(day, review.today)))
+    .filter(days => @has_enough_old_stock(days))
+  if safe.is_empty() { return none }
+  List.filled_by(
+    @group_count,
+    group => safe.map(days => days[group]).max() else panic("one is safe"),
+  )
+}
+
+// When an old part would run short, if it never switched and the others did.
+fn Factory.short_if_kept(self, old_part: Int, days: [Int]) -> Int? {
+  swaps = @swaps.map(swap => {
+    if swap.old_part == old_part { Swap { ..swap, group: days.size } } else { swap }
+  })
+
+  Factory { ..self, swaps }.run(days + [last_day + 1]).short_on.get(old_part)
+}
+
+// The parts to buy for a new part: itself, or whatever replaces it or is in a list of its own.
+fn Factory.bought_for(self, part: Int) -> List<Int> {
+  inside = @versions
+    .filter(version => version.assembly == part)
+    .flat_map(version => version.lines.map(line => line.0))
+  successors = @swaps.filter(swap => swap.old_part == part).map(swap => swap.new_part)
+  if inside.is_empty() and successors.is_empty() { return [part] }
+  (inside + successors).flat_map(other => @bought_for(other))
+}
+
+// Compares all that a proposal shows with what happens in the factory, if it switches on `days`.
+fn Factory.expect_proposal(self, proposal: Proposal, review: Review, days: [Int]) {
+  expect @has_enough_old_stock(days)
+  expect proposal.groups.map(group => group.changeover)
+    == days[review.first_group..].map(day => march(day))
+
+  shelf = @run(days)
+  for at, shown in proposal.groups {
+    group = review.first_group + at
+    swaps = @swaps.filter(swap => swap.group == group)
+    expect shown.is_committed == (group < review.committed_days.size)
+    expect shown.together.map(row => (row.old_part, row.new_part, row.ratio))
+      == @together(group).map(made => (made.old_part, made.new_part, made.ratio))
+    for row_at, row in shown.together {
+      part = swaps[row_at].old_part
+      expect (row.stock, row.used, row.leftover)
+        == (@stock[part], @stock[part] - shelf.left[part], shelf.left[part])
+      expect row.runs_short_on == @short_if_kept(part, days).map(day => march(day))
+    }
+  }
+
+  bought = @swaps
+    .filter(swap => swap.group >= review.first_group)
+    .flat_map(swap => @bought_for(swap.new_part))
+  expect proposal.purchases == Set.of(bought).keys().sorted().map(part => proposals.Purchase {
+    part: "{part}",
+    needed: @stock[part] - shelf.left[part] + shelf.missing[part],
+    stock: @stock[part],
+    to_buy: shelf.missing[part],
+    needed_by: shelf.short_on.get(part).map(day => march(day)),
+  })
+}
+
+test "a proposal is what the factory would do, after earlier changes and past builds" (seed: u64) {
+  factory = any_factory(seed)
+  review = factory.any_review(seed)
+  if factory.latest_days(review) is some(days) {
+    return factory.expect_proposal(factory.propose(review), review, days)
+  }
+
+  // Switching as soon as may be doesn't help a build that's past.
+  staged_count = factory.group_count - review.committed_days.size
+  shelf = factory.run(review.committed_days + List.filled(staged_count, review.today))
+  is_too_late = factory.swaps.any(swap => {
+    swap.group >= review.committed_days.size and shelf.short_on.has(swap.old_part)
+  })
+
+  if is_too_late {
+    expect factory.propose(review) fails :plan_out_of_date(_, _)
+  } else {
+    expect factory.propose(review) fails :old_stock_short(_, _, _)
+  }
+}
+
 // The parts in one assembly on a day, which are what building it takes from a full shelf.
 fn Factory.contents(self, assembly: Int, day: Int, days: [Int]) -> List<Int> {
   plenty = 1_000
-  var shelf = Shelf { left: List.filled(part_count, plenty), missing: List.filled(part_count, 0) }
+  var shelf = Shelf { left: List.filled(part_count, plenty) }
   @build(assembly, day, days, edit shelf)
   shelf.left.map(left => plenty - left)
 }
