@@ -10,7 +10,7 @@ import ./parts { PartNumber }
 import ./proposals { Proposal }
 import ./refusals { Refusal }
 import ./saving
-import ./state { database, State }
+import ./state { database, State, Update }
 
 pub fn add_routes(edit router: http.Router<Text>) {
   router.read("GET /changes", list)
@@ -123,16 +123,33 @@ data Reviewed is Json { fingerprint: Text }
 
 fn commit(manager: PurchasingManager, request: Request, id: Str, reviewed: Reviewed) -> Response {
   saving.save(request, manager.caller, (state, today) => {
-    :commit(id, reviewed_days(state, id, reviewed.fingerprint, today))
+    reviewed_commit(state, id, reviewed.fingerprint, today)
   })
 }
 
 // The proposal is worked out again, since the plan or the lists may have changed since the review.
-fn reviewed_days(state: State, id: Str, fingerprint: Str, today: Date) -> List<Date> {
+fn reviewed_commit(state: State, id: Str, fingerprint: Str, today: Date) -> Update {
+  // The days are those of the proposal that has this fingerprint.
+  claim if succeeds {
+    proposal_for(state, id, today) returns proposal
+      and proposal.fingerprint == fingerprint
+      and result is :commit(committed, days)
+      and committed == id
+      and days == proposal.groups.map(group => group.changeover)
+  }
+
+  // Quoting it is enough, for a change that's still staged.
+  claim if proposal_for(state, id, today) returns proposal
+      and proposal.fingerprint == fingerprint
+      and state.changes.row(id) is some(change)
+      and change.groups.any(group => group.committed is none) {
+    succeeds
+  }
+
   if error.found(state.changes.get(id)).status() is :committed { fail Refusal.is_committed }
   proposal = proposal_for(state, id, today)
   if proposal.fingerprint != fingerprint { fail Refusal.proposal_changed }
-  proposal.groups.map(group => group.changeover)
+  :commit(id, proposal.groups.map(group => group.changeover))
 }
 
 fn reopen(manager: PurchasingManager, request: Request, id: Str) -> Response {

@@ -35,9 +35,20 @@ pub fn Change.replaces(self, part: Str) -> Bool {
   @groups.any(group => group.together.any(substitution => substitution.old_part == part))
 }
 
+// Whether this is the staged change with every group committed. One that had no day has the day at
+// its position.
+pub spec fn Change.is_commit_of(self, staged: Change, days: [Date]) -> Bool {
+  @groups.size == staged.groups.size == days.size and every at in 0..days.size {
+    @groups[at].together == staged.groups[at].together
+      and @groups[at].committed is some(commitment)
+      and commitment.changeover == (staged.groups[at].committed?.changeover else days[at])
+  }
+}
+
 // Gives each group the day at its position, unless it's committed already.
 pub fn Change.commit(edit self, days: [Date], by: Str, at: Moment) {
   require days.size == @groups.size
+  claim @is_commit_of(old self, days)
 
   for position, edit group in @groups {
     if group.committed is none {

@@ -50,6 +50,19 @@ pub data Proposal {
 
 pub Proposal is Json { writes_null = true }
 
+fn Proposal.hash(self) -> Text {
+  codec.hex(sha256.sha256(json.encode(Proposal { ..self, fingerprint: "" })))
+}
+
+// Whether these rows are the substitutions of a group, in their order.
+spec fn shows(rows: [OldStock], together: [Substitution]) -> Bool {
+  rows.size == together.size and every at in 0..rows.size {
+    rows[at].old_part == together[at].old_part
+      and rows[at].new_part == together[at].new_part
+      and rows[at].ratio == together[at].ratio
+  }
+}
+
 // `catalog` has every committed group. Those of this change keep their days, and its others are
 // given one.
 pub fn propose(
@@ -59,6 +72,15 @@ pub fn propose(
   plan: Plan,
   today: Date,
 ) -> Proposal {
+  // A commit gives out the days by position, so the groups have to be in the change's order.
+  claim if succeeds {
+    result.groups.size == change.groups.size and every at in 0..change.groups.size {
+      shows(result.groups[at].together, change.groups[at].together)
+    }
+  }
+
+  claim if succeeds { result.change == id and result.fingerprint == result.hash() }
+
   for group in change.groups {
     if group.committed is none { _ = catalog.add_group(group.together, none) }
   }
@@ -81,7 +103,7 @@ pub fn propose(
     fingerprint: "",
   }
 
-  proposal.fingerprint = codec.hex(sha256.sha256(json.encode(proposal)))
+  proposal.fingerprint = proposal.hash()
   proposal
 }
 

@@ -45,6 +45,9 @@ pub type Verdict { revision: Int, day: Date, outcome: Outcome }
 // Tries an update on a copy of the data.
 pub fn State.judge(self, decide: Decide, by: Str, now: Moment) -> Verdict {
   claim if succeeds and result.outcome is :passed(_) { audit.check returned _ }
+  claim if succeeds and result.outcome is :passed(update) {
+    decide(self, time.date(now)) returns decided and identical(update, decided)
+  }
 
   day = time.date(now)
   outcome: Outcome = {
@@ -68,6 +71,16 @@ pub fn State.is_current(self, verdict: Verdict, now: Moment) -> Bool {
 
 pub fn State.apply(edit self, verdict: Verdict, by: Str, now: Moment) {
   require @is_current(verdict, now)
+  claim succeeds == (verdict.outcome is :passed(_))
+  claim if fails { identical(self, old self) }
+
+  // A commit stores the days that were judged, for all of its change's groups and for no others.
+  claim if verdict.outcome is :passed(:commit(id, days)) {
+    (old @changes).row(id) is some(staged)
+      and @changes.row(id) is some(stored)
+      and stored.is_commit_of(staged, days)
+      and @changes.differs_only_at(old @changes, id)
+  }
 
   match verdict.outcome {
     :passed(update) => @write(update, by, now)
