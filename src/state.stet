@@ -157,7 +157,7 @@ pub State is saved_state.Stored {
   // This runs after every change, whichever route made it. If a rule is broken, nothing is saved.
   fn rules(before: State, after: State, edit tx: Tx) {
     // A new table won't compile until it's listed here.
-    State { lists, changes: staged, plans: plan, revision: _ } = after
+    State { lists, changes: staged, plans: plan, revision } = after
 
     today = time.date(tx.now)
     is_past_kept = lists.all_changes(before.lists, (_, earlier, later) => match (earlier, later) {
@@ -187,6 +187,18 @@ pub State is saved_state.Stored {
     })
 
     tx.guard_rule("no changeover is put on a past day, or taken from one", keeps_changeovers)
+
+    // Otherwise a Verdict from before this write would still pass for current.
+    is_counted = revision > before.revision
+      or (revision == before.revision
+        and lists.all_changes(before.lists, (_, _, _) => false)
+        and plan.all_changes(before.plans, (_, _, _) => false)
+        and staged.all_changes(before.changes, (_, earlier, later) => {
+          earlier is none and commitments(later).is_empty()
+        }))
+
+    kept_count = tx.keeps_rule("every write but staging a change makes a new revision", is_counted)
+    proved require kept_count
   }
 }
 

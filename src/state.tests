@@ -29,10 +29,9 @@ fn is_allowed(role: Role, make_edit: fn(edit State)) -> Bool {
 }
 
 fn revise_bike(edit state: State, day: Int) {
-  _ = state.lists.update(
-    "bike",
-    versions => versions.revise(march(day), samples.list("bike: 2 bolt").1),
-  )
+  var versions = state.lists.get("bike") else panic("there's a bike")
+  versions.revise(march(day), samples.list("bike: 2 bolt").1)
+  state.write(:lists([("bike", versions)]), "eve", Moment.epoch())
 }
 
 fn reopen_on(edit state: State, day: Int) {
@@ -42,18 +41,36 @@ fn reopen_on(edit state: State, day: Int) {
 test "each kind of write belongs to one role" {
   role = each(Role.all)
   expect is_allowed(role, state => revise_bike(edit state, 10)) == (role is :engineer)
-  expect is_allowed(role, state => state.plans.put(plan_key, plans.empty()))
+  expect is_allowed(role, state => state.write(:plan(plans.empty()), "pam", Moment.epoch()))
     == (role is :purchasing_manager)
   expect is_allowed(role, state => reopen_on(edit state, 10)) == (role is :purchasing_manager)
 }
 
 test "nothing changes the lists of a past day" {
   expect not is_allowed(:engineer, state => revise_bike(edit state, 9))
-  expect not is_allowed(:engineer, state => state.lists.remove("bike"))
+  expect not is_allowed(:engineer, state => {
+    state.revision += 1
+    state.lists.remove("bike")
+  })
+
   expect not is_allowed(:purchasing_manager, state => reopen_on(edit state, 5))
   expect not is_allowed(:purchasing_manager, state => {
     reopen_on(edit state, 10)
     state.write(:commit("id", [march(5), march(9)]), "pam", Moment.epoch())
+  })
+}
+
+test "a write can't leave the revision as it was" {
+  (role, update) = each(
+    (Role.engineer, Update.lists([("hub", Timeline.new(samples.list("hub: 1 bolt").1))])),
+    (Role.purchasing_manager, Update.plan(plans.empty())),
+    (Role.purchasing_manager, Update.reopen("id")),
+  )
+
+  expect is_allowed(role, state => state.write(update, "someone", march(10).start_of_day()))
+  expect not is_allowed(role, state => {
+    state.write(update, "someone", march(10).start_of_day())
+    state.revision -= 1
   })
 }
 
