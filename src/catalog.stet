@@ -4,6 +4,7 @@
 // A changeover isn't copied into the lists that it affects. Each list is read through the
 // changeovers whose day has come, so no list can miss one, even if it's written later.
 import time { Date }
+import ./meaning { has_switched, part_after, part_on, quantity_after, quantity_on }
 import ./parts { Lines, PartNumber, Quantity }
 import ./refusals { Refusal }
 import ./substitutions { Ratio, Substitution }
@@ -32,6 +33,14 @@ pub type Catalog {
   pub readonly changeovers: List<Date?> = [],
   ids: Map<PartNumber, PartId> = Map(),
 }
+  // Each part number has one position.
+  claim every id, part in @parts { @ids.get(part.number) == id }
+  claim every number, id in @ids { id < @parts.size and @parts[id].number == number }
+  claim every part in @parts {
+    if part.successor is some(successor) {
+      successor.part < @parts.size and successor.group < @changeovers.size
+    }
+  }
 
 pub fn Catalog.new() -> Catalog { Catalog {} }
 
@@ -112,12 +121,6 @@ pub fn Catalog.successor_on(self, part: PartId, day: Date) -> Successor? {
   }
 }
 
-spec fn Catalog.has_switched(self, part: Int, day: Date) -> Bool {
-  @parts.get(part)?.successor is some(successor)
-    and @changeovers.get(successor.group) is some(some(changeover))
-    and day >= changeover
-}
-
 // There's no day on which a list has switched one part of a group and kept another.
 pub proof fn groups_switch_together(catalog: Catalog, a: Use, b: Use, day: Date) {
   require a.part < catalog.parts.size and b.part < catalog.parts.size
@@ -134,18 +137,30 @@ pub proof fn groups_switch_together(catalog: Catalog, a: Use, b: Use, day: Date)
 // `on_replaced` is given each old part along the way, with the quantity that it would have had.
 pub fn Catalog.follow(self, line: Use, day: Date, on_replaced: fn(Use) fails Refusal) -> Use {
   // No line keeps an old part from its changeover on, and none loses it any sooner.
-  claim if succeeds { not @has_switched(result.part, day) }
-  claim if not @has_switched(line.part, day) { succeeds and result == line }
+  claim if succeeds { not has_switched(self, result.part, day) }
+  claim if not has_switched(self, line.part, day) { succeeds and result == line }
+  claim if succeeds {
+    result.part == part_on(self, line, day) and result.quantity == quantity_on(self, line, day)
+  }
 
   var used = line
-  while @successor_on(used.part, day) is some(successor) {
+  for steps in 0..@parts.size {
+    spec left = @parts.size - steps
+
+    invariant if not has_switched(self, line.part, day) { used == line }
+
+    invariant part_after(self, used.part, day, left) == part_on(self, line, day)
+    invariant quantity_after(self, used.part, used.quantity, day, left)
+      == quantity_on(self, line, day)
+
+    successor = @successor_on(used.part, day) else return used
     on_replaced(used)
     quantity = successor.ratio.convert(used.quantity)
       else fail Refusal.too_many(@parts[successor.part].number)
     used = Use { part: successor.part, quantity }
   }
 
-  used
+  panic("no part replaces itself")
 }
 
 // What goes into one of a part on a day, which is nothing if it's bought. A part may come twice.

@@ -3,6 +3,7 @@
 import json { Json }
 import time { Date }
 import ./catalog { Catalog, PartId }
+import ./meaning { count_in, has_switched, holds, part_on, total_in }
 import ./parts { PartNumber }
 import ./timeline
 
@@ -22,11 +23,46 @@ pub fn in_force(catalog: Catalog, assembly: PartId, day: Date) -> DatedList? {
     (shown.from else timeline.beginning) <= day and (if shown.until is some(end) { day < end })
   }
 
+  // It has one line for each part that goes into the assembly on that day, with all of its
+  // quantity. None is for an old part whose group has switched.
+  claim if succeeds and result is some(shown) {
+    every entry in shown.lines {
+      catalog.find(entry.part) is some(part)
+        and holds(catalog, assembly, part, day)
+        and entry.quantity == count_in(catalog, assembly, part, day)
+        and not has_switched(catalog, part, day)
+    }
+  }
+
+  claim if succeeds and result is some(shown) {
+    every id, part in catalog.parts {
+      if holds(catalog, assembly, id, day) { shown.lines.any(entry => entry.part == part.number) }
+    }
+  }
+
+  claim if succeeds and result is some(shown) {
+    every j in 0..shown.lines.size {
+      every i in 0..j { shown.lines[i].part != shown.lines[j].part }
+    }
+  }
+
   list = try catalog.parts[assembly].list
   at = list.position_on(day)
   var from = list.versions[at].from, until = list.end_of(at), totals = Map<PartId, Int>()
-  for line in list.versions[at].value {
+  lines = list.versions[at].value
+  for done, line in lines {
     invariant from <= day and (if until is some(end) { day < end })
+    invariant every part, _ in totals {
+      holds(catalog, assembly, part, day) and not has_switched(catalog, part, day)
+    }
+
+    invariant every part: PartId {
+      (totals.get(part) else 0) == total_in(catalog, lines[..done], part, day)
+    }
+
+    invariant every i in 0..done {
+      any part, _ in totals { part == part_on(catalog, lines[i], day) }
+    }
 
     used = catalog.follow(line, day, replaced => {
       if catalog.changeover_of(replaced.part) is some(passed) and passed > from { from = passed }
