@@ -2,8 +2,11 @@
 // one, and on each changeover that affects it.
 import json { Json }
 import time { Date }
-import ./catalog { Catalog, PartId }
-import ./meaning { count_in, has_switched, holds, part_on, total_in }
+import ./catalog { Catalog, PartId, Use }
+import ./meaning {
+  count_in, has_switched, holds, part_after, part_on, quantity_after, quantity_on, total_in,
+  written,
+}
 import ./parts { PartNumber }
 import ./timeline
 
@@ -14,6 +17,16 @@ pub data Entry is Json { part: PartNumber, quantity: Int }
 // has no end.
 pub data DatedList { from: Date?, until: Date?, lines: List<Entry> }
 pub DatedList is Json { writes_null = true }
+
+spec fn is_within(day: Date, from: Date, until: Date?) -> Bool {
+  from <= day and (if until is some(end) { day < end })
+}
+
+// Whether a line has the same part and quantity on two days.
+spec fn is_alike(catalog: Catalog, line: Use, day: Date, other: Date) -> Bool {
+  part_on(catalog, line, other) == part_on(catalog, line, day)
+    and quantity_on(catalog, line, other) == quantity_on(catalog, line, day)
+}
 
 // Returns none for a part that's bought.
 pub fn in_force(catalog: Catalog, assembly: PartId, day: Date) -> DatedList? {
@@ -46,12 +59,29 @@ pub fn in_force(catalog: Catalog, assembly: PartId, day: Date) -> DatedList? {
     }
   }
 
+  // The same goes into the assembly on every day between its dates.
+  claim if succeeds and result is some(shown) {
+    every other: Date {
+      if is_within(other, shown.from else timeline.beginning, shown.until) {
+        (every line in written(catalog, assembly, day) { is_alike(catalog, line, day, other) })
+          and written(catalog, assembly, other) == written(catalog, assembly, day)
+      }
+    }
+  }
+
   list = try catalog.parts[assembly].list
   at = list.position_on(day)
   var from = list.versions[at].from, until = list.end_of(at), totals = Map<PartId, Int>()
   lines = list.versions[at].value
   for done, line in lines {
-    invariant from <= day and (if until is some(end) { day < end })
+    invariant is_within(day, from, until)
+    invariant every other: Date {
+      if is_within(other, from, until) {
+        list.is_in_force(at, other)
+          and every i in 0..done { is_alike(catalog, lines[i], day, other) }
+      }
+    }
+
     invariant every part, _ in totals {
       holds(catalog, assembly, part, day) and not has_switched(catalog, part, day)
     }
@@ -64,10 +94,8 @@ pub fn in_force(catalog: Catalog, assembly: PartId, day: Date) -> DatedList? {
       any part, _ in totals { part == part_on(catalog, lines[i], day) }
     }
 
-    used = catalog.follow(line, day, replaced => {
-      if catalog.changeover_of(replaced.part) is some(passed) and passed > from { from = passed }
-    })
-
+    used = catalog.follow(line, day, _ => {})
+    from = later(from, last_switch(catalog, line, day))
     if catalog.changeover_of(used.part) is some(coming) { until = earlier(until, coming) }
     totals.get_or_insert(used.part, 0) += used.quantity
   }
@@ -77,6 +105,42 @@ pub fn in_force(catalog: Catalog, assembly: PartId, day: Date) -> DatedList? {
     until,
     lines: totals.map((part, quantity) => Entry { part: catalog.parts[part].number, quantity }),
   }
+}
+
+// The latest changeover that a line has been through by this day, or else the beginning.
+fn last_switch(catalog: Catalog, line: Use, day: Date) -> Date {
+  claim result <= day
+  claim every other: Date {
+    if result <= other and not has_switched(catalog, part_on(catalog, line, day), other) {
+      is_alike(catalog, line, day, other)
+    }
+  }
+
+  var part = line.part, latest = timeline.beginning
+  spec var quantity: Int = line.quantity
+  for steps in 0..catalog.parts.size {
+    spec left = catalog.parts.size - steps
+
+    invariant latest <= day
+    invariant every other: Date {
+      if latest <= other {
+        part_after(catalog, part, other, left) == part_on(catalog, line, other)
+          and quantity_after(catalog, part, quantity, other, left)
+            == quantity_on(catalog, line, other)
+      }
+    }
+
+    successor = catalog.successor_on(part, day) else break
+    if catalog.changeover_of(part) is some(passed) { latest = later(latest, passed) }
+    part = successor.part
+    spec quantity = (quantity * successor.ratio.new_units).ceil_div(successor.ratio.old_units)
+  }
+
+  latest
+}
+
+fn later(a: Date, b: Date) -> Date {
+  if a > b { a } else { b }
 }
 
 fn earlier(end: Date?, day: Date) -> Date {
