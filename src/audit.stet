@@ -1,6 +1,7 @@
 // The rules that span many rows. They're checked on the data as each write would leave it.
 import ./catalog { Catalog }
 import ./expansion { Expansion }
+import ./meaning
 import ./nesting { Nesting }
 import ./plans { Plan }
 import ./refusals { Refusal }
@@ -11,6 +12,8 @@ const max_assemblies = 50_000
 const max_lines = 250_000
 
 pub fn check(state: State) {
+  claim if succeeds { meaning.has_no_loop(state.catalog()) }
+
   if state.lists.size() > max_assemblies { fail Refusal.over_quota(max_assemblies, "assemblies") }
   var line_count = 0
   for row in state.lists.all() {
@@ -26,6 +29,8 @@ pub fn check(state: State) {
 
 // A new plan, a new list or another change can each add to what's needed before a changeover.
 pub fn check_old_stock(catalog: Catalog, nesting: Nesting, plan: Plan) {
+  proved require nesting.fits(catalog.parts)
+
   last_changeover = catalog.changeovers.filter_map(day => day).max() else return
   var totals = Expansion(catalog, plan)
   for day in expansion.days_of(plan, catalog) {

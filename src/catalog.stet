@@ -4,7 +4,7 @@
 // A changeover isn't copied into the lists that it affects. Each list is read through the
 // changeovers whose day has come, so no list can miss one, even if it's written later.
 import time { Date }
-import ./meaning { has_switched, part_after, part_on, quantity_after, quantity_on }
+import ./meaning { has_switched, holds, part_after, part_on, quantity_after, quantity_on }
 import ./parts { Lines, PartNumber, Quantity }
 import ./refusals { Refusal }
 import ./substitutions { Ratio, Substitution }
@@ -165,6 +165,12 @@ pub fn Catalog.follow(self, line: Use, day: Date, on_replaced: fn(Use) fails Ref
 
 // What goes into one of a part on a day, which is nothing if it's bought. A part may come twice.
 pub fn Catalog.uses_on(self, part: PartId, day: Date) -> List<Use> {
+  claim if succeeds {
+    every inner: PartId {
+      holds(self, part, inner, day) == result.any(used => used.part == inner)
+    }
+  }
+
   list = @parts[part].list else return []
   list.on(day).map(line => @follow(line, day, _ => {}))
 }

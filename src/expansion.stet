@@ -51,6 +51,8 @@ pub fn Expansion.new(catalog: Catalog, plan: Plan) -> Expansion {
 
 // What a day's builds would need, if they came after the days so far.
 pub fn Expansion.demand_of(self, day: Day, catalog: Catalog, nesting: Nesting) -> Demand {
+  proved require nesting.fits(catalog.parts)
+
   var planned = List<Amount>.filled(@balances.size, 0), needed = copy planned, spared = copy planned
   for build in day.builds { planned[build.part] += build.quantity }
 

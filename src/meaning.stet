@@ -1,7 +1,7 @@
 // What goes into an assembly on a day, written from the spec. Only claims use these, so they're
 // never built. Don't have the code share them, or one slip would change both.
 import time { Date }
-import ./catalog { Catalog, Successor, Use }
+import ./catalog { Catalog, PartId, Successor, Use }
 
 // What has replaced a part by this day. It depends on nothing but the day of the part's group.
 pub spec fn replacement(catalog: Catalog, part: Int, day: Date) -> Successor? {
@@ -71,4 +71,29 @@ pub spec fn total_in(catalog: Catalog, lines: [Use], part: Int, day: Date) -> In
 // How many of a part go into one of the assembly.
 pub spec fn count_in(catalog: Catalog, assembly: Int, part: Int, day: Date) -> Int {
   total_in(catalog, written(catalog, assembly, day), part, day)
+}
+
+// Whether each of these parts holds the next.
+pub spec fn is_nested(catalog: Catalog, path: [Int], day: Date) -> Bool {
+  every at in 1..path.size { holds(catalog, path[at - 1], path[at], day) }
+}
+
+pub spec fn is_loop(catalog: Catalog, path: [Int], day: Date) -> Bool {
+  path.size >= 2 and path[0] == path[path.size - 1] and is_nested(catalog, path, day)
+}
+
+// No assembly contains itself on any day, at any depth.
+pub spec fn has_no_loop(catalog: Catalog) -> Bool {
+  every day: Date {
+    every path: List<Int> { not is_loop(catalog, path, day) }
+  }
+}
+
+// No part comes twice, and none holds itself or one that comes before it.
+pub spec fn is_top_down(catalog: Catalog, order: [PartId], day: Date) -> Bool {
+  every j in 0..order.size {
+    every i in 0..j + 1 {
+      (i == j or order[i] != order[j]) and not holds(catalog, order[j], order[i], day)
+    }
+  }
 }

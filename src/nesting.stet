@@ -3,15 +3,38 @@
 // One list may contain another in March, and be contained by it in April. So the lists of all days
 // together may have a loop, which is called a tangle here, even though no single day has one. Only
 // the parts in a tangle have to be looked at a day at a time, and most catalogs have none.
+//
+// The searches come from a library. What they find is checked here, and those checks are proved to
+// leave no loop.
+part proofs/nesting
+
 import graph { Graph }
 import time { Date }
-import ./catalog { Catalog, PartId }
+import ./catalog { Catalog, Part, PartId }
+import ./meaning {
+  has_no_loop, holds, is_loop, is_nested, is_top_down, part_after, part_on, replacement, written,
+}
 import ./refusals { Refusal }
+import ./timeline
 
-type Level = assembly(PartId) | tangle(List<PartId>)
+type Level = single(PartId) | tangle(List<PartId>)
 
-// No part goes into a level that comes after its own.
-pub type Nesting { levels: List<Level> }
+fn Level.members(self) -> List<PartId> {
+  match self {
+    :single(part) => [part]
+    :tangle(members) => members
+  }
+}
+
+// No part goes into a level that comes after its own. `depths` has the position of each part's
+// level. One that has no list and no successor is below them all.
+pub type Nesting { levels: List<Level>, depths: List<Size> }
+
+// Whether this is a nesting of these parts. That doesn't depend on the changeover days.
+pub spec fn Nesting.fits(self, parts: [Part]) -> Bool {
+  @has_places_for(parts)
+    and every id in 0..parts.size { @is_above_its_parts(parts[id], @depths[id]) }
+}
 
 // Has an edge from each part to every line of every version of its list, and to its successor. So
 // whatever goes into a part on some day can be reached from it.
@@ -28,68 +51,239 @@ pub fn uses_on_any_day(catalog: Catalog) -> Graph {
 
 // Fails if an assembly contains itself on any day.
 pub fn Nesting.of(catalog: Catalog) -> Nesting {
+  claim if succeeds { has_no_loop(catalog) and result.fits(catalog.parts) }
+
+  nesting = Nesting.checked(find_levels(catalog), catalog.parts)
+    else panic("a graph's components are in order")
+  for depth, level in nesting.levels {
+    invariant every above in 0..depth { is_untangled(catalog, nesting.levels[above]) }
+
+    if level is :tangle(members) { check_tangle(catalog, members) }
+  }
+
+  proof untangled_levels_have_no_loop(catalog, nesting)
+  nesting
+}
+
+fn find_levels(catalog: Catalog) -> List<Level> {
   uses = uses_on_any_day(catalog)
   components = uses.strongly_connected_components()
   var levels = List<Level>()
   for component in reverse 0..components.count {
     members: List<PartId> = components.members(component).map(member => PartId(member))
     if uses.is_on_cycle(components, members[0]) {
-      for day in days_of_change(catalog, members) { _ = untangle(catalog, members, day) }
       levels.push(:tangle(members))
-    } else if catalog.parts[members[0]].list is not none {
-      levels.push(:assembly(members[0]))
+    } else if not is_bottom(catalog.parts[members[0]]) {
+      levels.push(:single(members[0]))
     }
   }
 
-  Nesting { levels }
+  levels
+}
+
+fn is_bottom(part: Part) -> Bool { part.list is none and part.successor is none }
+
+// Returns none unless these levels are a nesting of the parts.
+fn Nesting.checked(take levels: List<Level>, parts: [Part]) -> Nesting? {
+  claim if result is some(nesting) { nesting.fits(parts) }
+
+  depths = try depths_in(levels, parts.size)
+  nesting = Nesting { levels, depths }
+  is_right = every id in 0..parts.size {
+    (nesting.depths[id] < nesting.levels.size or is_bottom(parts[id]))
+      and nesting.is_above_its_parts(parts[id], nesting.depths[id])
+  }
+
+  if is_right { nesting } else { none }
+}
+
+// Returns none if a part comes twice.
+fn depths_in(levels: [Level], part_count: Size) -> List<Size>? {
+  claim if result is some(depths) {
+    depths.size == part_count and are_depths(depths, levels, levels.size)
+  }
+
+  var depths = List<Size>.filled(part_count, levels.size)
+  for depth, level in levels {
+    invariant depths.size == part_count and are_depths(depths, levels, depth)
+
+    spec earlier = depths
+    members = level.members()
+    for done, member in members {
+      invariant depths.size == part_count
+      invariant every i in 0..done {
+        members[i] < part_count and earlier[members[i]] == levels.size
+      }
+
+      invariant every id in 0..part_count {
+        depths[id] == if members[..done].has(id) { depth } else { earlier[id] }
+      }
+
+      if depths[member] != levels.size { return none }
+      depths[member] = depth
+    }
+  }
+
+  depths
+}
+
+// Whether a part at this depth is above its successor and all of its lines.
+fn Nesting.is_above_its_parts(self, part: Part, depth: Size) -> Bool {
+  (if part.successor is some(successor) { @is_above(depth, successor.part) } else { true })
+    and if part.list is some(list) {
+      list.versions.all(version => version.value.all(used => @is_above(depth, used.part)))
+    } else {
+      true
+    }
+}
+
+// A tangle counts as being above its own parts.
+fn Nesting.is_above(self, depth: Size, part: PartId) -> Bool {
+  @depths.get(part) is some(other)
+    and (depth < other or (depth == other and @levels.get(depth) is some(:tangle(_))))
 }
 
 // Every assembly, each before all that go into it on this day.
 pub fn Nesting.top_down(self, catalog: Catalog, day: Date) -> List<PartId> {
+  proved require @fits(catalog.parts)
+  claim if succeeds { is_top_down(catalog, result, day) }
+  claim if succeeds {
+    every id, part in catalog.parts { part.list is none or result.has(id) }
+  }
+
   var order = List<PartId>()
-  for level in @levels {
+  for depth, level in @levels {
+    invariant @orders_levels(catalog, order, depth, day)
+
+    spec above = order
     match level {
-      :assembly(part) => order.push(part)
-      :tangle(members) => order.append(untangle(catalog, members, day))
+      :single(part) => {
+        order.push(part)
+        proof next_level_is_below(catalog, self, above, [part], depth, day)
+      }
+      :tangle(members) => {
+        sorted = untangle(catalog, members, day)
+        proof next_level_is_below(catalog, self, above, sorted, depth, day)
+        order.append(sorted)
+      }
     }
   }
 
-  order
+  order.filter(part => catalog.parts[part].list is not none)
+}
+
+// Fails if the parts of a tangle make a loop on any day.
+fn check_tangle(catalog: Catalog, members: [PartId]) {
+  claim if succeeds { is_checked_on_days_of_change(catalog, members) }
+
+  days = days_of_change(catalog, members)
+  for done, day in days {
+    invariant every i in 0..done { has_no_loop_among(catalog, members, days[i]) }
+
+    order = untangle(catalog, members, day)
+    proof order_leaves_no_loop(catalog, members, order, day)
+  }
 }
 
 // The days on which any of these parts may begin to go into another of them.
 fn days_of_change(catalog: Catalog, members: [PartId]) -> List<Date> {
+  claim every member in members {
+    every day: Date {
+      if changes_on(catalog, member, day) { result.has(day) }
+    }
+  }
+
   var days = Set<Date>()
-  for member in members {
+  for done, member in members {
+    invariant every i in 0..done {
+      every day: Date {
+        if changes_on(catalog, members[i], day) { days.has(day) }
+      }
+    }
+
     if catalog.changeover_of(member) is some(day) { days.add(day) }
     if catalog.parts[member].list is some(list) {
-      for version in list.versions { days.add(version.from) }
+      days.extend(list.versions.map(version => version.from))
     }
   }
 
   days.keys().sorted()
 }
 
-// Orders a tangle's assemblies from the top down, as they're nested on one day.
+// Orders a tangle's parts from the top down, as they're nested on one day.
 fn untangle(catalog: Catalog, members: [PartId], day: Date) -> List<PartId> {
-  var positions = Map<PartId, Size>()
-  for position, member in members { positions[member] = position }
-
-  var uses = Graph()
-  for member in members {
-    for used in catalog.uses_on(member, day) {
-      if positions.get(used.part) is some(position) { uses.add(position) }
-    }
-
-    uses.end_node()
+  claim if succeeds {
+    is_top_down(catalog, result, day) and have_same_parts(result, members)
   }
 
+  edges = edges_among(catalog, members, day)
+  uses = Graph.from_edges(members.size, edges) else panic("an edge joins two members")
   bottom_up = uses.reverse_toposort() catch cycle {
     path = cycle.nodes.map(position => catalog.parts[members[position]].number)
     fail Refusal.contains_itself(day, path + [path[0]])
   }
 
-  bottom_up.reversed()
-    .map(position => members[position])
-    .filter(part => catalog.parts[part].list is not none)
+  order = bottom_up.reversed().map(position => Size(position))
+  if not follows_edges(order, members.size, edges) { panic("a toposort is in order") }
+  order.map(position => members[position])
+}
+
+// Pairs of positions in `members`, of which the first holds the second on this day.
+fn edges_among(catalog: Catalog, members: [PartId], day: Date) -> List<(Int, Int)> {
+  claim if succeeds {
+    every j in 0..members.size {
+      every i in 0..j { members[i] != members[j] }
+    }
+  }
+
+  claim if succeeds {
+    every outer in 0..members.size { has_edges_from(catalog, members, result, outer, day) }
+  }
+
+  var positions = Map<PartId, Size>()
+  for position, member in members {
+    invariant every i in 0..position { positions.get(members[i]) == i }
+
+    if positions.put(member, position) is not none { panic("a tangle has each part once") }
+  }
+
+  var edges = List<(Int, Int)>()
+  for outer, member in members {
+    invariant every done in 0..outer { has_edges_from(catalog, members, edges, done, day) }
+
+    uses = catalog.uses_on(member, day)
+    spec earlier = edges
+    for at, used in uses {
+      invariant every edge in earlier { edges.has(edge) }
+      invariant every i in 0..at {
+        if positions.get(uses[i].part) is some(inner) { edges.has((outer, inner)) }
+      }
+
+      if positions.get(used.part) is some(inner) { edges.push((outer, inner)) }
+    }
+  }
+
+  edges
+}
+
+// Whether an order has each of a graph's nodes once, and before all that its edges lead to.
+fn follows_edges(order: [Size], node_count: Size, edges: [(Int, Int)]) -> Bool {
+  claim if result {
+    every node in 0..node_count { order.has(node) }
+  }
+
+  claim if result {
+    every j in 0..order.size {
+      every i in 0..j + 1 {
+        (i == j or order[i] != order[j]) and not edges.has((order[j], order[i]))
+      }
+    }
+  }
+
+  var ranks = List<Size>.filled(node_count, 0)
+  for rank, node in order { ranks[node] = rank }
+
+  (every node, rank in ranks { order.get(rank) == node })
+    and (every rank, node in order { ranks[node] == rank })
+    and edges.all(((outer, inner)) => ranks[outer] < ranks[inner])
 }
