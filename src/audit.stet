@@ -5,6 +5,7 @@ import ./meaning
 import ./nesting { Nesting }
 import ./plans { Plan }
 import ./refusals { Refusal }
+import ./schedules
 import ./state { State }
 
 // These keep the expansion of the largest plan to seconds. The lines of every version count.
@@ -13,6 +14,7 @@ const max_lines = 250_000
 
 pub fn check(state: State) {
   claim if succeeds { meaning.has_no_loop(state.catalog()) }
+  claim if succeeds { schedules.old_stock_lasts(state.catalog(), state.plan()) }
 
   if state.lists.size() > max_assemblies { fail Refusal.over_quota(max_assemblies, "assemblies") }
   var line_count = 0
@@ -30,13 +32,25 @@ pub fn check(state: State) {
 // A new plan, a new list or another change can each add to what's needed before a changeover.
 pub fn check_old_stock(catalog: Catalog, nesting: Nesting, plan: Plan) {
   proved require nesting.fits(catalog.parts)
+  claim if succeeds { schedules.old_stock_lasts(catalog, plan) }
 
-  last_changeover = catalog.changeovers.filter_map(day => day).max() else return
+  last_changeover = catalog.changeovers.filter_map(day => day).max() else {
+    prove schedules.is_schedule(catalog, plan, [])
+      and schedules.has_enough_old_stock(catalog, plan, [])
+    return
+  }
+
   var totals = Expansion(catalog, plan)
-  for day in expansion.days_of(plan, catalog) {
+  days = expansion.days_of(plan, catalog)
+  for done, day in days {
+    invariant totals.is_of(plan, catalog) and totals.schedule.size == done
+    invariant every i in 0..done { totals.schedule[i].date == days[i].date }
+
     if day.date >= last_changeover { break }
     totals.add(totals.demand_of(day, catalog, nesting), catalog)
   }
 
   totals.check_old_stock(catalog)
+  prove schedules.reaches_changeovers(catalog, plan, totals.schedule)
+  prove schedules.has_enough_old_stock(catalog, plan, totals.schedule)
 }

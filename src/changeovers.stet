@@ -16,7 +16,10 @@ pub fn choose(edit catalog: Catalog, plan: Plan, today: Date) -> Expansion {
   days = expansion.days_of(plan, catalog)
   nesting = Nesting.of(catalog)
   var waiting = waiting_parts(catalog), so_far = Expansion(catalog, plan)
-  for day in days {
+  for done, day in days {
+    invariant so_far.schedule.size == done
+    invariant every i in 0..done { so_far.schedule[i].date == days[i].date }
+
     loop {
       demand = so_far.demand_of(day, catalog, nesting)
       short = waiting.filter(

@@ -1,17 +1,42 @@
 // Expands planned builds through the nested lists, a day at a time, to find what they need.
+part proofs/expansion
+
 import time { Date }
 import ./catalog { Catalog, PartId, Use }
+import ./meaning { count_in, holds, total_in }
 import ./nesting { Nesting }
 import ./plans { Amount, Plan }
 import ./refusals { Refusal }
+import ./schedules {
+  Workday, builds_what_is_needed, is_schedule, planned_on, stock_of, used_in, used_on,
+}
 
 // All of the builds of one day.
 pub data Day { date: Date, builds: List<Use> }
 
+// Whether this has just what the plan builds on its date.
+pub spec fn Day.is_of(self, plan: Plan, catalog: Catalog) -> Bool {
+  every part: PartId {
+    total_of(@builds, part) == planned_on(catalog, plan.builds, part, @date)
+  }
+}
+
 // The days of a plan that have builds, in order.
 pub fn days_of(plan: Plan, catalog: Catalog) -> List<Day> {
+  claim every at in 1..result.size { result[at - 1].date < result[at].date }
+  claim every build in plan.builds { result.any(day => day.date == build.date) }
+  claim every day in result { day.is_of(plan, catalog) }
+
   var builds = Map<Date, List<Use>>()
-  for build in plan.builds {
+  for done, build in plan.builds {
+    invariant every i in 0..done { builds.has(plan.builds[i].date) }
+    invariant every date: Date {
+      every part: PartId {
+        total_of(builds.get(date) else [], part)
+          == planned_on(catalog, plan.builds[..done], part, date)
+      }
+    }
+
     used = Use { part: catalog.id_of(build.assembly), quantity: build.quantity }
     builds.get_or_insert(build.date, []).push(used)
   }
@@ -36,12 +61,36 @@ pub fn Balance.leftover(self) -> Amount { max(@stock - @needed, 0) }
 
 // What one day adds to each Balance. These are plain lists of numbers, by PartId, since the inner
 // loop jumps about in them.
-pub data Demand { date: Date, needed: List<Amount>, spared: List<Amount> }
+pub data Demand { date: Date, needed: List<Amount>, spared: List<Amount>, work: ProofOnly<Workday> }
 
-// Both lists are by PartId.
-pub type Expansion { pub readonly balances: List<Balance>, is_old: List<Bool> }
+// The first two lists are by PartId.
+pub type Expansion {
+  pub readonly balances: List<Balance>,
+  is_old: List<Bool>,
+  // What's been built on the days so far.
+  pub readonly schedule: ProofOnly<List<Workday>> = proof_only([]),
+}
+
+// Whether the balances are what comes of carrying out the plan on the days so far.
+pub spec fn Expansion.is_of(self, plan: Plan, catalog: Catalog) -> Bool {
+  @marks_old_parts(catalog)
+    and is_schedule(catalog, plan, @schedule)
+    and every id in 0..catalog.parts.size {
+      @balances[id].stock == stock_of(catalog, plan, id)
+        and @balances[id].needed == used_in(catalog, @schedule, id)
+    }
+}
+
+// Whether this is what a plan needs on a day that follows the earlier ones.
+pub spec fn Demand.is_of(self, plan: Plan, catalog: Catalog, earlier: [Workday]) -> Bool {
+  @work.date == @date
+    and builds_what_is_needed(catalog, plan, earlier, @work)
+    and are_used_on(catalog, @work, @needed)
+}
 
 pub fn Expansion.new(catalog: Catalog, plan: Plan) -> Expansion {
+  claim result.is_of(plan, catalog) and result.schedule.is_empty()
+
   Expansion {
     // A part that the plan doesn't count has no stock.
     balances: catalog.parts.map(part => Balance { stock: plan.stock.get(part.number) else 0 }),
@@ -51,35 +100,100 @@ pub fn Expansion.new(catalog: Catalog, plan: Plan) -> Expansion {
 
 // What a day's builds would need, if they came after the days so far.
 pub fn Expansion.demand_of(self, day: Day, catalog: Catalog, nesting: Nesting) -> Demand {
-  proved require nesting.fits(catalog.parts)
-
-  var planned = List<Amount>.filled(@balances.size, 0), needed = copy planned, spared = copy planned
-  for build in day.builds { planned[build.part] += build.quantity }
-
-  // Going from the top down, all that's needed of an assembly is known by the time it's reached.
-  for assembly in nesting.top_down(catalog, day.date) {
-    // One that goes into others is built once its own stock is gone, unless it's an old part.
-    lacking = if @is_old[assembly] {
-      0
-    } else {
-      max(needed[assembly] - @balances[assembly].leftover(), 0)
-    }
-
-    count = planned[assembly] + lacking
-    if count == 0 { continue }
-    list = catalog.parts[assembly].list else panic("an assembly has a list")
-    for line in list.on(day.date) {
-      used = if @is_old[line.part] {
-        catalog.follow(line, day.date, replaced => add_use(edit spared, replaced, count, catalog))
-      } else {
-        line
-      }
-
-      add_use(edit needed, used, count, catalog)
+  proved require nesting.fits(catalog.parts) and @marks_old_parts(catalog)
+  claim if succeeds { result.date == day.date and result.work.date == day.date }
+  claim every plan: Plan {
+    if succeeds and @is_of(plan, catalog) and day.is_of(plan, catalog) {
+      result.is_of(plan, catalog, @schedule)
     }
   }
 
-  Demand { date: day.date, needed, spared }
+  planned = planned_counts(day.builds, @balances.size)
+  var needed = List<Amount>.filled(@balances.size, 0), spared = copy needed
+  spec var work = Workday { date: day.date, built: needed.map(_ => 0) }
+  proof nothing_built_uses_nothing(catalog, work)
+
+  // Going from the top down, all that's needed of an assembly is known by the time it's reached.
+  order = nesting.top_down(catalog, day.date)
+  for done, assembly in order {
+    invariant work.date == day.date and work.built.size == planned.size
+    invariant are_used_on(catalog, work, needed)
+    invariant every id in 0..planned.size {
+      work.built[id]
+        == if order[..done].has(id) { planned[id] + @lacking(id, needed[id]) } else { 0 }
+    }
+
+    count = planned[assembly] + @lacking(assembly, needed[assembly])
+    if count == 0 { continue }
+    list = catalog.parts[assembly].list else panic("an assembly has a list")
+    spec before = needed
+    @add_lines(edit needed, edit spared, list.on(day.date), count, catalog, day.date)
+    prove every i in 0..done + 1 { needed.get(order[i]) == before.get(order[i]) } by {
+      only_what_is_held_is_counted(catalog, assembly, order[i], day.date)
+    }
+
+    spec next = with_built(work, assembly, count)
+    prove every id in 0..needed.size { needed[id] == used_on(catalog, next, id) } by {
+      building_uses_parts(catalog, work, assembly, count, id)
+    }
+
+    spec work = next
+  }
+
+  Demand { date: day.date, needed, spared, work: proof_only(work) }
+}
+
+// How many of each part these builds are for, by PartId.
+fn planned_counts(builds: [Use], part_count: Size) -> List<Amount> {
+  claim result.size == part_count
+  claim every id in 0..part_count { result[id] == total_of(builds, id) }
+
+  var planned = List<Amount>.filled(part_count, 0)
+  for done, build in builds {
+    invariant planned.size == part_count
+    invariant every id in 0..part_count { planned[id] == total_of(builds[..done], id) }
+
+    planned[build.part] += build.quantity
+  }
+
+  planned
+}
+
+// An assembly that goes into others is built once its own stock is gone, unless it's an old part.
+fn Expansion.lacking(self, assembly: PartId, needed: Amount) -> Amount {
+  if @is_old[assembly] { 0 } else { max(needed - @balances[assembly].leftover(), 0) }
+}
+
+// Adds what `count` assemblies take of these lines on a day.
+fn Expansion.add_lines(
+  self,
+  edit needed: [Amount],
+  edit spared: [Amount],
+  lines: [Use],
+  count: Int,
+  catalog: Catalog,
+  date: Date,
+) {
+  proved require @marks_old_parts(catalog)
+  claim if succeeds {
+    every id in 0..needed.size {
+      needed[id] == (old needed)[id] + count * total_in(catalog, lines, id, date)
+    }
+  }
+
+  for done, line in lines {
+    invariant every id in 0..needed.size {
+      needed[id] == (old needed)[id] + count * total_in(catalog, lines[..done], id, date)
+    }
+
+    used = if @is_old[line.part] {
+      catalog.follow(line, date, replaced => add_use(edit spared, replaced, count, catalog))
+    } else {
+      line
+    }
+
+    add_use(edit needed, used, count, catalog)
+  }
 }
 
 // Adds what `count` assemblies take of one line.
@@ -92,6 +206,15 @@ fn too_many(part: PartId, catalog: Catalog) -> Refusal { :too_many(catalog.parts
 
 // Days have to be added in order.
 pub fn Expansion.add(edit self, demand: Demand, catalog: Catalog) {
+  proved require @schedule.is_empty() or @schedule[@schedule.size - 1].date < demand.date
+  claim if succeeds { @schedule == old @schedule + [demand.work] }
+  claim every plan: Plan {
+    if succeeds and (old self).is_of(plan, catalog) and demand.is_of(plan, catalog, old @schedule) {
+      @is_of(plan, catalog)
+    }
+  }
+
+  @schedule = proof_only(@schedule + [demand.work])
   for part, edit balance in @balances {
     balance.needed =
       Amount.of(balance.needed + demand.needed[part]) else fail too_many(part, catalog)

@@ -1,0 +1,83 @@
+// What it takes to carry out a plan, written from the spec and NOTES.md. As in meaning.stet, only
+// claims use these.
+import time { Date }
+import ./catalog { Catalog }
+import ./meaning { count_in }
+import ./plans { Build, Plan }
+
+// How many of each assembly are built on one day, by PartId.
+pub spec data Workday { date: Date, built: List<Int> }
+
+pub spec fn stock_of(catalog: Catalog, plan: Plan, id: Int) -> Int {
+  part = catalog.parts.get(id) else return 0
+  plan.stock.get(part.number) else 0
+}
+
+pub spec fn planned_on(catalog: Catalog, builds: [Build], id: Int, date: Date) -> Int {
+  builds.sum(build => {
+    if build.date == date and catalog.find(build.assembly) is some(found) and found == id {
+      build.quantity
+    } else {
+      0
+    }
+  })
+}
+
+// How many of a part go into all of one assembly that are built on a day.
+pub spec fn used_for(catalog: Catalog, day: Workday, assembly: Int, part: Int) -> Int {
+  (day.built.get(assembly) else 0) * count_in(catalog, assembly, part, day.date)
+}
+
+pub spec fn used_on(catalog: Catalog, day: Workday, part: Int) -> Int {
+  range_list(0, day.built.size).sum(assembly => used_for(catalog, day, assembly, part))
+}
+
+pub spec fn used_in(catalog: Catalog, days: [Workday], part: Int) -> Int {
+  days.sum(day => used_on(catalog, day, part))
+}
+
+// Whether a day builds what's planned, and each subassembly that's needed once its stock is gone.
+// An old part is only ever taken from stock.
+pub spec fn builds_what_is_needed(
+  catalog: Catalog,
+  plan: Plan,
+  earlier: [Workday],
+  day: Workday,
+) -> Bool {
+  day.built.size == catalog.parts.size and every id, part in catalog.parts {
+    left = max(stock_of(catalog, plan, id) - used_in(catalog, earlier, id), 0)
+    lacking = if part.successor is none { max(used_on(catalog, day, id) - left, 0) } else { 0 }
+    part.list is none or day.built[id] == planned_on(catalog, plan.builds, id, day.date) + lacking
+  }
+}
+
+pub spec fn is_schedule(catalog: Catalog, plan: Plan, days: [Workday]) -> Bool {
+  (every at in 1..days.size { days[at - 1].date < days[at].date })
+    and every at in 0..days.size { builds_what_is_needed(catalog, plan, days[..at], days[at]) }
+}
+
+// Whether these days take in every build that comes before some changeover.
+pub spec fn reaches_changeovers(catalog: Catalog, plan: Plan, days: [Workday]) -> Bool {
+  every build in plan.builds {
+    every changeover in catalog.changeovers {
+      if changeover is some(date) and build.date < date {
+        any day in days { day.date == build.date }
+      }
+    }
+  }
+}
+
+pub spec fn has_enough_old_stock(catalog: Catalog, plan: Plan, days: [Workday]) -> Bool {
+  every id, part in catalog.parts {
+    part.successor is none or used_in(catalog, days, id) <= stock_of(catalog, plan, id)
+  }
+}
+
+// No planned build before a changeover needs more old stock than exists.
+pub spec fn old_stock_lasts(catalog: Catalog, plan: Plan) -> Bool {
+  any days: List<Workday> {
+    is_schedule(catalog, plan, days)
+      and reaches_changeovers(catalog, plan, days)
+      and has_enough_old_stock(catalog, plan, days)
+  }
+}
