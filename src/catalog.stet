@@ -99,6 +99,10 @@ pub fn Catalog.add_group(edit self, together: [Substitution], changeover: Date?)
   group
 }
 
+pub spec fn Catalog.has_parts_of(self, other: Catalog) -> Bool {
+  identical(@parts, other.parts) and identical(@ids, other.ids)
+}
+
 pub fn Catalog.set_changeover(edit self, group: GroupId, day: Date) { @changeovers[group] = day }
 
 fn Catalog.last_successor(self, part: PartId) -> PartId {

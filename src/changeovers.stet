@@ -4,23 +4,50 @@
 // left. An old part is never built, so a switch can only add to what's needed of other parts, as
 // when the new part is an assembly that holds another old one. So every switch made here is forced,
 // and no group could be later, whatever was done with the others.
+part proofs/changeovers
+
 import time { Date }
 import ./catalog { Catalog, GroupId, PartId }
 import ./expansion { Day, Expansion }
+import ./meaning { count_in, has_no_loop, part_after, quantity_after, replacement }
 import ./nesting { Nesting }
 import ./plans { Plan }
 import ./refusals { Refusal }
+import ./schedules {
+  Workday, builds_what_is_needed, has_enough_old_stock, planned_on, used_in, used_on,
+}
 
 // Gives a day to each group that has none, and returns what the whole plan then needs.
 pub fn choose(edit catalog: Catalog, plan: Plan, today: Date) -> Expansion {
+  // No committed day moves, and no other is in the past.
+  claim if succeeds { only_gives_days(old catalog, catalog, today) }
+
+  // With those days, these are the totals of the whole plan, and no build is short of an old part.
+  claim if succeeds { result.is_of(plan, catalog) }
+  claim if succeeds {
+    every build in plan.builds {
+      any day in result.schedule { day.date == build.date }
+    }
+  }
+
+  claim if succeeds {
+    has_enough_old_stock(catalog, plan, result.schedule) and has_no_loop(catalog)
+  }
+
   days = expansion.days_of(plan, catalog)
   nesting = Nesting.of(catalog)
   var waiting = waiting_parts(catalog), so_far = Expansion(catalog, plan)
   for done, day in days {
-    invariant so_far.schedule.size == done
+    invariant only_gives_days(old catalog, catalog, today) and are_waiting(waiting, catalog)
+    invariant so_far.is_of(plan, catalog) and so_far.schedule.size == done
     invariant every i in 0..done { so_far.schedule[i].date == days[i].date }
 
+    prove every i in 0..done { days[i].date < day.date }
     loop {
+      invariant only_gives_days(old catalog, catalog, today) and are_waiting(waiting, catalog)
+      invariant so_far.is_of(plan, catalog)
+
+      proof day_is_the_same(old catalog, catalog, today, plan, day)
       demand = so_far.demand_of(day, catalog, nesting)
       short = waiting.filter(
         old_part => demand.needed[old_part.part] > so_far.balances[old_part.part].leftover()
@@ -34,25 +61,51 @@ pub fn choose(edit catalog: Catalog, plan: Plan, today: Date) -> Expansion {
         fail Refusal.plan_out_of_date(catalog.parts[short[0].part].number, day.date)
       }
 
-      for old_part in short { catalog.set_changeover(old_part.group, day.date) }
-
+      spec before = catalog
+      switch(edit catalog, short, day.date)
+      proof earlier_days_are_the_same(before, catalog, day.date, plan, so_far)
       waiting.retain(old_part => catalog.changeovers[old_part.group] is none)
     }
   }
 
-  for old_part in waiting {
-    catalog.set_changeover(old_part.group, day_after(days, today))
-  }
+  spec before = catalog
+  last_day = day_after(days, today)
+  switch(edit catalog, waiting, last_day)
+  prove every i in 0..days.size { days[i].date <= days[days.size - 1].date }
+  proof earlier_days_are_the_same(before, catalog, last_day, plan, so_far)
 
   _ = Nesting.of(catalog)  // The new days may close a loop on a day that has no builds.
   so_far.check_old_stock(catalog)
   so_far
 }
 
+// Whether the only difference is that some groups which had no day now have one, from `first` on.
+pub spec fn only_gives_days(before: Catalog, after: Catalog, first: Date) -> Bool {
+  after.has_parts_of(before)
+    and after.changeovers.size == before.changeovers.size
+    and every group, day in after.changeovers {
+      day == before.changeovers[group]
+        or (before.changeovers[group] is none and day is some(given) and given >= first)
+    }
+}
+
+fn switch(edit catalog: Catalog, old_parts: [Waiting], day: Date) {
+  proved require are_waiting(old_parts, catalog)
+  claim only_gives_days(old catalog, catalog, day)
+
+  for old_part in old_parts {
+    invariant only_gives_days(old catalog, catalog, day)
+
+    catalog.set_changeover(old_part.group, day)
+  }
+}
+
 // An old part whose group has no day yet.
 data Waiting { part: PartId, group: GroupId }
 
 fn waiting_parts(catalog: Catalog) -> List<Waiting> {
+  claim are_waiting(result, catalog)
+
   var waiting = List<Waiting>()
   for id, part in catalog.parts {
     if part.successor is some(successor) and catalog.changeovers[successor.group] is none {
@@ -65,6 +118,8 @@ fn waiting_parts(catalog: Catalog) -> List<Waiting> {
 
 // The day for a group whose old stock outlasts the plan.
 fn day_after(days: [Day], today: Date) -> Date {
+  claim result >= today and (if days.last() is some(last) { result > last.date })
+
   last = days.last() else return today
   next = last.date.plus_days(1) else panic("no build is on the calendar's last day")
   if next > today { next } else { today }

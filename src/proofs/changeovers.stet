@@ -1,0 +1,126 @@
+// Why the totals so far are still right after a group is given a day: they're all for earlier days.
+part of changeovers
+
+spec fn are_waiting(old_parts: [Waiting], catalog: Catalog) -> Bool {
+  every old_part in old_parts { catalog.changeovers.get(old_part.group) is some(none) }
+}
+
+proof fn day_is_the_same(before: Catalog, after: Catalog, first: Date, plan: Plan, day: Day) {
+  require only_gives_days(before, after, first) and day.is_of(plan, before)
+  claim day.is_of(plan, after)
+}
+
+proof fn line_is_the_same(
+  before: Catalog,
+  after: Catalog,
+  first: Date,
+  part: Int,
+  quantity: Int,
+  date: Date,
+  steps: Int,
+) {
+  require only_gives_days(before, after, first) and date < first
+  claim part_after(after, part, date, steps) == part_after(before, part, date, steps)
+  claim quantity_after(after, part, quantity, date, steps)
+    == quantity_after(before, part, quantity, date, steps)
+  decreases steps
+
+  prove replacement(after, part, date) == replacement(before, part, date)
+
+  if steps > 0 and replacement(before, part, date) is some(successor) {
+    converted = (quantity * successor.ratio.new_units).ceil_div(successor.ratio.old_units)
+    line_is_the_same(before, after, first, successor.part, converted, date, steps - 1)
+  }
+}
+
+proof fn list_is_the_same(
+  before: Catalog,
+  after: Catalog,
+  first: Date,
+  assembly: Int,
+  part: Int,
+  date: Date,
+) {
+  require only_gives_days(before, after, first) and date < first
+  claim count_in(after, assembly, part, date) == count_in(before, assembly, part, date)
+
+  prove every line in meaning.written(before, assembly, date) {
+    meaning.part_on(after, line, date) == meaning.part_on(before, line, date)
+      and meaning.quantity_on(after, line, date) == meaning.quantity_on(before, line, date)
+  } by {
+    line_is_the_same(before, after, first, line.part, line.quantity, date, before.parts.size)
+  }
+}
+
+proof fn use_is_the_same(before: Catalog, after: Catalog, first: Date, day: Workday, part: Int) {
+  require only_gives_days(before, after, first) and day.date < first
+  claim used_on(after, day, part) == used_on(before, day, part)
+
+  prove every assembly in 0..day.built.size {
+    count_in(after, assembly, part, day.date) == count_in(before, assembly, part, day.date)
+  } by {
+    list_is_the_same(before, after, first, assembly, part, day.date)
+  }
+}
+
+proof fn total_is_the_same(
+  before: Catalog,
+  after: Catalog,
+  first: Date,
+  days: [Workday],
+  part: Int,
+) {
+  require only_gives_days(before, after, first) and every day in days { day.date < first }
+  claim used_in(after, days, part) == used_in(before, days, part)
+
+  prove every day in days { used_on(after, day, part) == used_on(before, day, part) } by {
+    use_is_the_same(before, after, first, day, part)
+  }
+}
+
+proof fn builds_are_the_same(
+  before: Catalog,
+  after: Catalog,
+  first: Date,
+  plan: Plan,
+  earlier: [Workday],
+  day: Workday,
+) {
+  require only_gives_days(before, after, first)
+    and builds_what_is_needed(before, plan, earlier, day)
+  require day.date < first and every other in earlier { other.date < first }
+  claim builds_what_is_needed(after, plan, earlier, day)
+
+  prove every id in 0..after.parts.size {
+    used_in(after, earlier, id) == used_in(before, earlier, id)
+      and used_on(after, day, id) == used_on(before, day, id)
+      and planned_on(after, plan.builds, id, day.date)
+        == planned_on(before, plan.builds, id, day.date)
+  } by {
+    total_is_the_same(before, after, first, earlier, id)
+    use_is_the_same(before, after, first, day, id)
+  }
+}
+
+proof fn earlier_days_are_the_same(
+  before: Catalog,
+  after: Catalog,
+  first: Date,
+  plan: Plan,
+  so_far: Expansion,
+) {
+  require only_gives_days(before, after, first) and so_far.is_of(plan, before)
+  require every day in so_far.schedule { day.date < first }
+  claim so_far.is_of(plan, after)
+
+  days = so_far.schedule
+  prove every at in 0..days.size { builds_what_is_needed(after, plan, days[..at], days[at]) } by {
+    builds_are_the_same(before, after, first, plan, days[..at], days[at])
+  }
+
+  prove every id in 0..after.parts.size {
+    used_in(after, days, id) == used_in(before, days, id)
+  } by {
+    total_is_the_same(before, after, first, days, id)
+  }
+}
