@@ -3,9 +3,11 @@
 //
 // A changeover isn't copied into the lists that it affects. Each list is read through the
 // changeovers whose day has come, so no list can miss one, even if it's written later.
+part proofs/catalog
+
 import time { Date }
 import ./meaning { has_switched, holds, part_after, part_on, quantity_after, quantity_on }
-import ./parts { Lines, PartNumber, Quantity }
+import ./parts { Line, Lines, PartNumber, Quantity }
 import ./refusals { Refusal }
 import ./substitutions { Ratio, Substitution }
 import ./timeline { Timeline }
@@ -52,20 +54,92 @@ pub fn Catalog.id_of(self, number: Str) -> PartId {
 }
 
 fn Catalog.find_or_add(edit self, number: PartNumber) -> PartId {
+  claim @only_adds_parts(old self) and @find(number) == result
+
   if @find(number) is some(id) { return id }
   @ids[number] = @parts.size
   @parts.push(Part { number })
   @parts.size - 1
 }
 
-pub fn Catalog.add_list(edit self, assembly: PartNumber, versions: Timeline<Lines>) -> PartId {
-  id = @find_or_add(assembly)
-  list = versions.map(lines => {
-    lines.map(line => Use { part: @find_or_add(line.part), quantity: line.quantity })
-  })
+// Whether an assembly has just these versions of its list.
+pub spec fn Catalog.has_list(self, assembly: Str, versions: Timeline<Lines>) -> Bool {
+  @find(assembly) is some(id)
+    and @parts[id].list is some(list)
+    and list.versions.size == versions.versions.size
+    and every at, version in versions.versions {
+      list.versions[at].from == version.from
+        and @are_uses_of(list.versions[at].value, version.value)
+    }
+}
 
-  @parts[id].list = list
+pub spec fn Catalog.is_assembly(self, number: Str) -> Bool {
+  @find(number) is some(id) and @parts[id].list is not none
+}
+
+// Whether this substitution is made on this day.
+pub spec fn Catalog.has_substitution(self, substitution: Substitution, day: Date?) -> Bool {
+  @find(substitution.old_part) is some(id)
+    and @parts[id].successor is some(successor)
+    and @parts[successor.part].number == substitution.new_part
+    and successor.ratio == substitution.ratio
+    and @changeovers[successor.group] == day
+}
+
+pub spec fn Catalog.is_old(self, number: Str) -> Bool {
+  @find(number) is some(id) and @parts[id].successor is not none
+}
+
+// Whether this has every substitution that an earlier catalog had.
+pub spec fn Catalog.keeps_substitutions_of(self, earlier: Catalog) -> Bool {
+  every substitution: Substitution {
+    every day: Date? {
+      if earlier.has_substitution(substitution, day) { @has_substitution(substitution, day) }
+    }
+  }
+}
+
+pub fn Catalog.add_list(edit self, assembly: PartNumber, versions: Timeline<Lines>) -> PartId {
+  claim @find(assembly) == result and @has_list(assembly, versions)
+
+  // Nothing else changes.
+  claim every other: PartNumber {
+    every list: Timeline<Lines> {
+      if other != assembly and (old self).has_list(other, list) { @has_list(other, list) }
+    }
+  }
+
+  claim every other: PartNumber {
+    @is_assembly(other) == (other == assembly or (old self).is_assembly(other))
+      and @is_old(other) == (old self).is_old(other)
+  }
+
+  claim @keeps_substitutions_of(old self)
+
+  id = @find_or_add(assembly)
+  var lists = List<List<Use>>()
+  for done, version in versions.versions {
+    invariant @only_adds_parts(old self) and @find(assembly) == id and lists.size == done
+    invariant every i in 0..done { @are_uses_of(lists[i], versions.versions[i].value) }
+
+    lists.push(@uses_of(version.value))
+  }
+
+  @parts[id].list = versions.with_values(lists)
   id
+}
+
+fn Catalog.uses_of(edit self, lines: [Line]) -> List<Use> {
+  claim @only_adds_parts(old self) and @are_uses_of(result, lines)
+
+  var uses = List<Use>()
+  for done, line in lines {
+    invariant @only_adds_parts(old self) and @are_uses_of(uses, lines[..done])
+
+    uses.push(Use { part: @find_or_add(line.part), quantity: line.quantity })
+  }
+
+  uses
 }
 
 spec fn Catalog.group_of(self, number: Str) -> Int? {
@@ -82,10 +156,30 @@ pub fn Catalog.add_group(edit self, together: [Substitution], changeover: Date?)
     @changeovers == old @changeovers + [changeover] and result == (old @changeovers).size
   }
 
+  claim if succeeds {
+    every substitution in together { @has_substitution(substitution, changeover) }
+  }
+
+  // Nothing else changes.
+  claim if succeeds { @keeps_substitutions_of(old self) }
+  claim every other: PartNumber {
+    if succeeds {
+      @is_assembly(other) == (old self).is_assembly(other)
+        and @is_old(other) == ((old self).is_old(other) or together.any(it => it.old_part == other))
+    }
+  }
+
   group = @changeovers.size
   @changeovers.push(changeover)
   for at, substitution in together {
     invariant every done in together[..at] { @group_of(done.old_part) == group }
+    invariant every i in 0..at { @has_substitution(together[i], changeover) }
+    invariant @keeps_substitutions_of(old self)
+    invariant every other: PartNumber {
+      @is_assembly(other) == (old self).is_assembly(other)
+        and @is_old(other)
+          == ((old self).is_old(other) or together[..at].any(it => it.old_part == other))
+    }
 
     (from, to) = (@find_or_add(substitution.old_part), @find_or_add(substitution.new_part))
     if @parts[from].successor is some(earlier) {

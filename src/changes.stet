@@ -2,6 +2,7 @@
 // together.
 import json { Json }
 import time { Date }
+import ./catalog { Catalog }
 import ./substitutions { Substitution }
 
 pub type Title = Text where 1 <= it.size <= 400
@@ -16,6 +17,21 @@ pub Group is Json { writes_null = true }
 
 pub fn Group.has_switched_before(self, day: Date) -> Bool {
   @committed is some(commitment) and commitment.changeover < day
+}
+
+// Whether a catalog makes each of these substitutions on the committed day, if there is one.
+pub spec fn Group.is_in(self, catalog: Catalog) -> Bool {
+  if @committed is some(commitment) {
+    every substitution in @together {
+      catalog.has_substitution(substitution, commitment.changeover)
+    }
+  } else {
+    true
+  }
+}
+
+pub spec fn Group.has_replaced(self, part: Str) -> Bool {
+  @committed is not none and @together.any(substitution => substitution.old_part == part)
 }
 
 pub data Change { title: Title, staged_by: Text, staged_at: Moment, groups: List<Group> }

@@ -51,12 +51,20 @@ pub fn Timeline.versions_before<T>(self, day: Date) -> [Version<T>] {
 }
 
 // The same dates, with other values.
-pub fn Timeline.map<T, U>(self, convert: fn(T) -> U) -> Timeline<U> {
-  var versions = List<Version<U>>()
-  for at, version in @versions {
-    invariant versions.size == at and every i in 0..at { versions[i].from == @versions[i].from }
+pub fn Timeline.with_values<T, U>(self, take values: List<U>) -> Timeline<U> {
+  require values.size == @versions.size
+  claim result.versions.size == @versions.size
+  claim every at, version in result.versions {
+    version.from == @versions[at].from and identical(version.value, (old values)[at])
+  }
 
-    versions.push(Version { from: version.from, value: convert(version.value) })
+  var versions = List<Version<U>>()
+  for at, value in take values {
+    invariant versions.size == at and every i in 0..at {
+      versions[i].from == @versions[i].from and identical(versions[i].value, (old values)[i])
+    }
+
+    versions.push(Version { from: @versions[at].from, value })
   }
 
   Timeline { versions }

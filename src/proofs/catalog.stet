@@ -1,0 +1,23 @@
+// Terms for the proofs that adding to a catalog leaves the rest of it alone.
+part of catalog
+
+// Whether the only difference from an earlier catalog is some more bought parts.
+spec fn Catalog.only_adds_parts(self, earlier: Catalog) -> Bool {
+  @changeovers == earlier.changeovers
+    and @parts.size >= earlier.parts.size
+    and every id, part in @parts {
+      if id < earlier.parts.size {
+        identical(part, earlier.parts[id])
+      } else {
+        part.list is none and part.successor is none
+      }
+    }
+}
+
+spec fn Catalog.are_uses_of(self, uses: [Use], lines: [Line]) -> Bool {
+  uses.size == lines.size and every at, used in uses {
+    @parts.get(used.part) is some(part)
+      and part.number == lines[at].part
+      and used.quantity == lines[at].quantity
+  }
+}
