@@ -12,9 +12,13 @@ import ./state { State }
 const max_assemblies = 50_000
 const max_lines = 250_000
 
+// No assembly contains itself, and no build before a changeover is short of an old part.
+pub spec fn keeps_rules(catalog: Catalog, plan: Plan) -> Bool {
+  meaning.has_no_loop(catalog) and schedules.old_stock_lasts(catalog, plan)
+}
+
 pub fn check(state: State) {
-  claim if succeeds { meaning.has_no_loop(state.catalog()) }
-  claim if succeeds { schedules.old_stock_lasts(state.catalog(), state.plan()) }
+  claim if succeeds { keeps_rules(state.catalog(), state.plan()) }
 
   if state.lists.size() > max_assemblies { fail Refusal.over_quota(max_assemblies, "assemblies") }
   var line_count = 0

@@ -50,6 +50,14 @@ fn revised(state: State, list: NewList, from: Date, today: Date) -> Timeline<Lin
 // A catalog in which only this assembly has its list. It fails with 404 if there's no such
 // assembly.
 fn catalog_for(state: State, assembly: Str) -> (Catalog, PartId) {
+  claim if succeeds {
+    state.has_changeovers_of(result.0)
+      and result.0.find(assembly) == result.1
+      and PartNumber.of(assembly) is some(number)
+      and state.lists.row(number) is some(versions)
+      and result.0.has_list(assembly, versions)
+  }
+
   number = error.found(PartNumber.of(assembly))
   versions = error.found(state.lists.get(number))
   var catalog = state.changeovers()

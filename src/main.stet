@@ -14,7 +14,10 @@ import ./accounts
 import ./change_routes
 import ./list_routes
 import ./plan_routes
-import ./state { database }
+import ./state { database, State }
+
+// An Update is written only by applying a Verdict, or to try it on a copy.
+claim never uses State.write except [State.apply, State.judge]
 
 fn add_routes(edit router: http.Router<Text>) {
   accounts.add_routes(edit router)

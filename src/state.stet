@@ -44,25 +44,36 @@ pub type Verdict { revision: Int, day: Date, outcome: Outcome }
 
 // Tries an update on a copy of the data.
 pub fn State.judge(self, decide: Decide, by: Str, now: Moment) -> Verdict {
-  claim if succeeds and result.outcome is :passed(_) { audit.check returned _ }
   claim if succeeds and result.outcome is :passed(update) {
     decide(self, time.date(now)) returns decided and identical(update, decided)
+  }
+
+  // An update passes only if the data that it leaves keeps the rules.
+  claim if succeeds and result.outcome is :passed(update) {
+    draft = @after(update, by, now)
+    audit.keeps_rules(draft.catalog(), draft.plan())
+  }
+
+  claim if succeeds {
+    result.revision == @revision and result.day == time.date(now)
   }
 
   day = time.date(now)
   outcome: Outcome = {
     update = decide(self, day)
-    var draft = copy self
-
-    // allow(lost-edit): this is a dry run.
-    draft.write(update, by, now)
-    audit.check(draft)
+    audit.check(@after(update, by, now))
     :passed(update)
   } catch Refusal(refusal) {
     :refused(refusal)
   }
 
   Verdict { revision: @revision, day, outcome }
+}
+
+fn State.after(self, update: Update, by: Str, now: Moment) -> State {
+  var draft = copy self
+  draft.write(update, by, now)
+  draft
 }
 
 pub fn State.is_current(self, verdict: Verdict, now: Moment) -> Bool {
@@ -73,6 +84,11 @@ pub fn State.apply(edit self, verdict: Verdict, by: Str, now: Moment) {
   require @is_current(verdict, now)
   claim succeeds == (verdict.outcome is :passed(_))
   claim if fails { identical(self, old self) }
+  claim if verdict.outcome is :passed(update) {
+    verdict.revision == old @revision
+      and verdict.day == time.date(now)
+      and identical(self, (old self).after(update, by, now))
+  }
 
   // A commit stores the days that were judged, for all of its change's groups and for no others.
   claim if verdict.outcome is :passed(:commit(id, days)) {
@@ -102,11 +118,18 @@ fn State.update_change(edit self, id: Str, update: fn(edit Change)) {
   if not @changes.update(id, update) { panic("whoever decides on an update has found its change") }
 }
 
+spec fn State.has_commitments_of(self, other: State) -> Bool {
+  every id: Text {
+    commitments(@changes.row(id)) == commitments(other.changes.row(id))
+  }
+}
+
 const max_substitutions = 100_000
 
 // A staged change affects no list, so this needs no audit.
 pub fn State.stage(edit self, id: Str, take change: Change) {
   require change.groups.all(group => group.committed is none)
+  claim @has_commitments_of(old self)
 
   var count = change.substitutions().size
   for row in @changes.all() {
@@ -119,6 +142,8 @@ pub fn State.stage(edit self, id: Str, take change: Change) {
 
 // Removes a change's staged groups. It still has committed ones if it was reopened after their day.
 pub fn State.discard(edit self, id: Str) {
+  claim @has_commitments_of(old self)
+
   var change = error.found(@changes.get(id))
   if change.status() is :committed { fail Refusal.is_committed }
   @revision += 1
@@ -129,7 +154,7 @@ pub fn State.discard(edit self, id: Str) {
 pub fn State.plan(self) -> Plan { @plans.get(plan_key) else plans.empty() }
 
 // Whether a catalog has every committed substitution, on its group's day, and no others.
-spec fn State.has_changeovers_of(self, catalog: Catalog) -> Bool {
+pub spec fn State.has_changeovers_of(self, catalog: Catalog) -> Bool {
   (every id: Text {
     if @changes.row(id) is some(change) {
       every group in change.groups { group.is_in(catalog) }
