@@ -5,8 +5,10 @@ import tasks
 import server/access_test { Customer }
 import server/request_search
 import server/scenarios { TestClient, anonymous, as_user, Reply, wait }
+import ./model { Factory, Review }
 import ./parts { Line }
-import ./samples
+import ./proposals { Proposal }
+import ./samples { march }
 import ./substitutions { Substitution }
 
 fn with_server(scene: fn()) {
@@ -381,6 +383,85 @@ test "a changeover whose day has passed outlasts reopening and discarding" with 
     expect versions_of(eve, "wheel") == committed_wheel
     expect versions_of(eve, "bike").last() == "2027-03-09..: 2 wheel, 2 screw, 1 seat"
     expect pam.post("{change}/reopen", "").text_at("error") == "nothing_to_reopen"
+  })
+}
+
+fn upload_factory(eve: TestClient, pam: TestClient, factory: Factory) {
+  for version in factory.versions {
+    lines = version.lines.map(((part, quantity)) => "{quantity} {part}").join(", ")
+    from = march(max(version.from, 1))
+    expect upload_lists(eve, ["{version.assembly}: {lines}"], from: "{from}").status() == 204
+  }
+
+  expect pam.put("/plan", json.encode(factory.plan())).status() == 204
+}
+
+// Stages and commits the factory's last group, which follows the committed ones. It returns the
+// days of them all, or none if the model refuses that group too.
+fn commit_last_group(
+  eve: TestClient,
+  pam: TestClient,
+  factory: Factory,
+  asked: Review,
+) -> List<Int>? {
+  together = factory.together(asked.first_group)
+  groups = [SentGroup { together }]
+  staged = eve.post("/changes", json.object().put("title", "A").put("groups", groups).finish())
+  swaps = factory.swaps.filter(swap => swap.group == asked.first_group)
+  if swaps.any(swap => swaps.any(other => other.new_part == swap.old_part)) {
+    expect staged.status() == 400
+    return none
+  }
+
+  at_once = asked.committed_days + [asked.today]
+  if swaps.any(swap => factory.users_of(swap.old_part, asked.today, at_once).is_empty()) {
+    expect staged.text_at("error") == "not_used"
+    return none
+  }
+
+  change = "/changes/{staged.text_at("id")}"
+  proposal = pam.get("{change}/proposal")
+  days = factory.latest_days(asked) else {
+    expect proposal.status() == 409
+    return none
+  }
+
+  factory.expect_proposal(json.decode<Proposal>(proposal.body), asked, days)
+  expect commit(pam, change).status() == 204
+  expect pam.get(change).text_at("groups.0.committed.changeover")
+    == "{march(days[asked.first_group])}"
+  days
+}
+
+// Every list is compared on every day, so a commit that changed a past one would be noticed too.
+fn expect_lists(client: TestClient, factory: Factory, days: [Int]) {
+  for assembly in factory.assemblies() {
+    for day in 1..=model.last_day + 1 {
+      shown = json.decode<ShownList>(client.get("/lists/{assembly}?on={march(day)}").body)
+      expect List.filled_by(model.part_count, part => {
+        shown.lines.filter(line => line.part == "{part}").sum(line => Int(line.quantity))
+      }) == factory.contents(assembly, day, days)
+    }
+  }
+}
+
+test "the server agrees with the model, as changes are committed on one day after another" (
+  seed: u64,
+) with scenarios {
+  set_time_limit(5m)
+  whole = model.any_factory(seed)
+  with_server(() => {
+    (eve, pam) = (add_person("eve", "engineer"), add_person("pam", "purchasing_manager"))
+    upload_factory(eve, pam, whole)
+    var days = List<Int>()
+    for group in 0..whole.group_count {
+      swaps = whole.swaps.filter(swap => swap.group <= group)
+      factory = Factory { ..whole, swaps, group_count: group + 1 }
+      asked = Review { today: 1 + group, committed_days: days, first_group: group }
+      days = commit_last_group(eve, pam, factory, asked) else return
+      expect_lists(eve, factory, days)
+      wait(24h)
+    }
   })
 }
 

@@ -17,14 +17,14 @@ import ./timeline { Timeline }
 
 // Parts are numbers, and days are days of March. A part only holds, or is replaced by, parts with
 // higher numbers, so there are no loops.
-const part_count = 8
-const last_day = 4
+pub const part_count = 8
+pub const last_day = 4
 
-data Version { assembly: Int, from: Int, lines: List<(Int, Int)> }
-data Swap { old_part: Int, new_part: Int, old_units: Int, new_units: Int, group: Int }
-data Order { assembly: Int, day: Int, quantity: Int }
+pub data Version { assembly: Int, from: Int, lines: List<(Int, Int)> }
+pub data Swap { old_part: Int, new_part: Int, old_units: Int, new_units: Int, group: Int }
+pub data Order { assembly: Int, day: Int, quantity: Int }
 
-data Factory {
+pub data Factory {
   versions: List<Version> = [],
   swaps: List<Swap> = [],
   group_count: Int = 0,
@@ -32,7 +32,7 @@ data Factory {
   orders: List<Order> = [],
 }
 
-fn any_factory(seed: u64) -> Factory {
+pub fn any_factory(seed: u64) -> Factory {
   var rng = random.new(seed), factory = Factory {}
   for assembly in 0..5 {
     if assembly > 1 and rng.below(4) == 0 { continue }
@@ -144,7 +144,7 @@ fn Factory.lists(self) -> Catalog {
   all
 }
 
-fn Factory.together(self, group: Int) -> List<Substitution> {
+pub fn Factory.together(self, group: Int) -> List<Substitution> {
   @swaps.filter(swap => swap.group == group).map(swap => Substitution {
     old_part: "{swap.old_part}",
     new_part: "{swap.new_part}",
@@ -159,7 +159,7 @@ fn Factory.catalog(self) -> Catalog {
   all
 }
 
-fn Factory.plan(self) -> Plan {
+pub fn Factory.plan(self) -> Plan {
   var stock = Map<parts.PartNumber, Amount>()
   for part, count in @stock { stock["{part}"] = count }
 
@@ -220,7 +220,7 @@ test "the audit passes committed days just when the old stock lasts until them" 
 
 // When a proposal is asked for. The first groups have been committed, for `committed_days`. The
 // change has the groups from `first_group` on, so it may have been reopened and kept some of those.
-data Review { today: Int, committed_days: List<Int>, first_group: Int }
+pub data Review { today: Int, committed_days: List<Int>, first_group: Int }
 
 fn Factory.any_review(self, seed: u64) -> Review {
   var rng = random.new(seed ^ 2)
@@ -255,7 +255,7 @@ fn Factory.propose(self, review: Review) -> Proposal {
 
 // The days that keep the committed ones, put no other in the past, and leave no build short. It's
 // none if there are no such days, and otherwise each group is as late as it is in any of them.
-fn Factory.latest_days(self, review: Review) -> List<Int>? {
+pub fn Factory.latest_days(self, review: Review) -> List<Int>? {
   safe = all_choices(@group_count - review.committed_days.size)
     .map(days => review.committed_days + days.map(day => max(day, review.today)))
     .filter(days => @has_enough_old_stock(days))
@@ -266,13 +266,33 @@ fn Factory.latest_days(self, review: Review) -> List<Int>? {
   )
 }
 
-// When an old part would run short, if it never switched and the others did.
-fn Factory.short_if_kept(self, old_part: Int, days: [Int]) -> Int? {
+// The same factory, in which one old part has a group of its own, after the others.
+fn Factory.with_part_alone(self, old_part: Int) -> Factory {
   swaps = @swaps.map(swap => {
-    if swap.old_part == old_part { Swap { ..swap, group: days.size } } else { swap }
+    if swap.old_part == old_part { Swap { ..swap, group: @group_count } } else { swap }
   })
 
-  Factory { ..self, swaps }.run(days + [last_day + 1]).short_on.get(old_part)
+  Factory { ..self, swaps, group_count: @group_count + 1 }
+}
+
+const never_day = 31
+
+// When an old part would run short, if it never switched and the others did.
+fn Factory.short_if_kept(self, old_part: Int, days: [Int]) -> Int? {
+  @with_part_alone(old_part).run(days + [never_day]).short_on.get(old_part)
+}
+
+// The assemblies that would still have an old part on some day from `from` on, if it never
+// switched.
+pub fn Factory.users_of(self, old_part: Int, from: Int, days: [Int]) -> List<Int> {
+  kept = @with_part_alone(old_part)
+  @assemblies().filter(assembly => any day in from..last_day + 3 {
+    kept.contents(assembly, day, days + [never_day])[old_part] > 0
+  })
+}
+
+pub fn Factory.assemblies(self) -> List<Int> {
+  Set.of(@versions.map(version => version.assembly)).keys().sorted()
 }
 
 // The parts to buy for a new part: itself, or whatever replaces it or is in a list of its own.
@@ -286,7 +306,7 @@ fn Factory.bought_for(self, part: Int) -> List<Int> {
 }
 
 // Compares all that a proposal shows with what happens in the factory, if it switches on `days`.
-fn Factory.expect_proposal(self, proposal: Proposal, review: Review, days: [Int]) {
+pub fn Factory.expect_proposal(self, proposal: Proposal, review: Review, days: [Int]) {
   expect @has_enough_old_stock(days)
   expect proposal.groups.map(group => group.changeover)
     == days[review.first_group..].map(day => march(day))
@@ -303,6 +323,7 @@ fn Factory.expect_proposal(self, proposal: Proposal, review: Review, days: [Int]
       expect (row.stock, row.used, row.leftover)
         == (@stock[part], @stock[part] - shelf.left[part], shelf.left[part])
       expect row.runs_short_on == @short_if_kept(part, days).map(day => march(day))
+      expect row.assemblies == @users_of(part, days[group], days).map(assembly => "{assembly}")
     }
   }
 
@@ -340,7 +361,7 @@ test "a proposal is what the factory would do, after earlier changes and past bu
 }
 
 // The parts in one assembly on a day, which are what building it takes from a full shelf.
-fn Factory.contents(self, assembly: Int, day: Int, days: [Int]) -> List<Int> {
+pub fn Factory.contents(self, assembly: Int, day: Int, days: [Int]) -> List<Int> {
   plenty = 1_000
   var shelf = Shelf { left: List.filled(part_count, plenty) }
   @build(assembly, day, days, edit shelf)
@@ -409,8 +430,7 @@ test "lists are refused just when an assembly would hold itself on some day" (se
   for day in 1..=last_day + 1 {
     order =
       Nesting.of(committed).top_down(committed, march(day)).map(id => model_part(committed, id))
-    expect order.sorted()
-      == Set.of(factory.versions.map(version => version.assembly)).keys().sorted()
+    expect order.sorted() == factory.assemblies()
     for at, assembly in order {
       expect not order[..at].any(above => factory.holds(assembly, above, 1, day, days))
     }
