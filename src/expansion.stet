@@ -165,7 +165,7 @@ fn Expansion.lacking(self, assembly: PartId, needed: Amount) -> Amount {
 }
 
 // Adds what `count` assemblies take of these lines on a day.
-fn Expansion.add_lines(
+inline fn Expansion.add_lines(
   self,
   edit needed: [Amount],
   edit spared: [Amount],
