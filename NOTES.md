@@ -9,6 +9,9 @@ The spec is a brief, so these were decided without the owner.
 - **What if a new plan needs more old stock before a committed changeover than exists?** It's
   refused, even if the cause is a lower stock count. The purchasing manager reopens the change,
   uploads the plan and commits again. The service never moves a committed date by itself.
+- **What if one group's switch would put an assembly inside itself, unless another switches too?**
+  There's no proposal, and the refusal names the loop. No day is brought forward to avoid one, so the
+  engineer has to put both substitutions in one group.
 - **Can a replaced part come back?** Not once its changeover day has passed. It needs a new part
   number, and a list that names the old number is read as naming its replacement.
 - **Are whole quantities enough?** They're assumed to be, so count cable in millimeters. Where a

@@ -55,6 +55,12 @@ test "a loop is refused even if it would come after the last build" {
   ) fails :contains_itself(_, _)
 }
 
+test "a loop is refused even if an earlier day for another group would avoid it" {
+  lists = ["bike: 1 hub", "kit: 1 axle", "axle: 1 hub"]
+  expect days_for(lists, ["hub>kit", "axle>rod"], "", weekly) fails :contains_itself(_, _)
+  expect days_for(lists, ["hub>kit, axle>rod"], "", weekly) == [2]
+}
+
 test "a change can't take the old stock that a committed changeover relies on" {
   var catalog = samples.catalog(["bike: 1 bolt, 1 pin"], [("bolt>screw", 16)])
   _ = catalog.add_group(samples.group("pin>bolt"), none)

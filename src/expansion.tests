@@ -46,4 +46,5 @@ test "a total that's too large is refused" {
   catalog = samples.catalog(["a: 1000000 b", "b: 1000000000 c"])
   expect balance_of("c", catalog, "", "1 a@1").needed == 1_000_000_000_000_000
   expect balance_of("c", catalog, "", "1000000000 a@1") fails :too_many("c")
+  expect balance_of("c", catalog, "", "1 a@1, 1 a@2") fails :too_many("c")
 }

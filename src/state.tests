@@ -1,5 +1,6 @@
 // These tests break each rule in `State.rules` on purpose. The routes never do, so nothing else
 // would notice if a rule were weakened or removed.
+import ./parts { Line }
 import ./samples { march }
 
 // A bike, and a change whose bolts were replaced on March 5 and whose nuts will be on March 15.
@@ -81,4 +82,37 @@ test "a verdict is out of date after another write, or after midnight" {
   expect state.is_current(verdict, now + 23h) and not state.is_current(verdict, now + 24h)
   state.apply(verdict, "pam", now)
   expect not state.is_current(verdict, now)
+}
+
+test "there's room for 100,000 substitutions, and no more" {
+  set_time_limit(120s)
+  together = samples.group(List.filled_by(1_000, at => "old{at}>new{at}").join(", "))
+  change = Change {
+    title: "a change",
+    staged_by: "eve",
+    staged_at: Moment.epoch(),
+    groups: [Group { together }],
+  }
+
+  var state = State {}
+  for id in 0..100 { state.stage("{id}", change) }
+
+  one_more = Change { ..change, groups: [Group { together: samples.group("a>b") }] }
+  expect state.stage("last", one_more) fails :over_quota(100_000, _)
+}
+
+// Audits this many assemblies, which have this many lines each.
+fn check_lists(count: Int, line_count: Int) {
+  lines = List.filled_by(line_count, at => Line { part: "p{at}", quantity: 1 })
+  lists = List.filled_by(count, at => (PartNumber("a{at}"), Timeline<Lines>.new(lines)))
+  var state = State {}
+  now = Moment.epoch()
+  state.apply(state.judge((_, _) => :lists(lists), "eve", now), "eve", now)
+}
+
+test "there's room for 50,000 assemblies and 250,000 lines, and no more" {
+  set_time_limit(120s)
+  expect check_lists(50_000, 5) succeeds
+  expect check_lists(50_001, 1) fails :over_quota(50_000, _)
+  expect check_lists(251, 1_000) fails :over_quota(250_000, _)
 }
