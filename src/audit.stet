@@ -56,5 +56,4 @@ pub fn check_old_stock(catalog: Catalog, nesting: Nesting, plan: Plan) {
 
   totals.check_old_stock(catalog)
   prove schedules.reaches_changeovers(catalog, plan, totals.schedule)
-  prove schedules.has_enough_old_stock(catalog, plan, totals.schedule)
 }

@@ -42,9 +42,7 @@ pub fn choose(edit catalog: Catalog, plan: Plan, today: Date) -> Expansion {
     invariant so_far.is_of(plan, catalog) and so_far.schedule.size == done
     invariant every i in 0..done { so_far.schedule[i].date == days[i].date }
 
-    prove every i in 0..done { days[i].date < day.date }
     loop {
-      invariant only_gives_days(old catalog, catalog, today) and are_waiting(waiting, catalog)
       invariant so_far.is_of(plan, catalog)
 
       proof day_is_the_same(old catalog, catalog, today, plan, day)
@@ -93,11 +91,7 @@ fn switch(edit catalog: Catalog, old_parts: [Waiting], day: Date) {
   proved require are_waiting(old_parts, catalog)
   claim only_gives_days(old catalog, catalog, day)
 
-  for old_part in old_parts {
-    invariant only_gives_days(old catalog, catalog, day)
-
-    catalog.set_changeover(old_part.group, day)
-  }
+  for old_part in old_parts { catalog.set_changeover(old_part.group, day) }
 }
 
 // An old part whose group has no day yet.

@@ -121,7 +121,6 @@ fn last_switch(catalog: Catalog, line: Use, day: Date) -> Date {
   for steps in 0..catalog.parts.size {
     spec left = catalog.parts.size - steps
 
-    invariant latest <= day
     invariant every other: Date {
       if latest <= other {
         part_after(catalog, part, other, left) == part_on(catalog, line, other)

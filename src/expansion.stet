@@ -149,12 +149,7 @@ fn planned_counts(builds: [Use], part_count: Size) -> List<Amount> {
   claim every id in 0..part_count { result[id] == total_of(builds, id) }
 
   var planned = List<Amount>.filled(part_count, 0)
-  for done, build in builds {
-    invariant planned.size == part_count
-    invariant every id in 0..part_count { planned[id] == total_of(builds[..done], id) }
-
-    planned[build.part] += build.quantity
-  }
+  for build in builds { planned[build.part] += build.quantity }
 
   planned
 }

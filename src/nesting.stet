@@ -55,9 +55,7 @@ pub fn Nesting.of(catalog: Catalog) -> Nesting {
 
   nesting = Nesting.checked(find_levels(catalog), catalog.parts)
     else panic("a graph's components are in order")
-  for depth, level in nesting.levels {
-    invariant every above in 0..depth { is_untangled(catalog, nesting.levels[above]) }
-
+  for level in nesting.levels {
     if level is :tangle(members) { check_tangle(catalog, members) }
   }
 
@@ -105,12 +103,9 @@ fn depths_in(levels: [Level], part_count: Size) -> List<Size>? {
 
   var depths = List<Size>.filled(part_count, levels.size)
   for depth, level in levels {
-    invariant depths.size == part_count and are_depths(depths, levels, depth)
-
     spec earlier = depths
     members = level.members()
     for done, member in members {
-      invariant depths.size == part_count
       invariant every i in 0..done {
         members[i] < part_count and earlier[members[i]] == levels.size
       }
@@ -153,6 +148,7 @@ pub fn Nesting.top_down(self, catalog: Catalog, day: Date) -> List<PartId> {
 
   var order = List<PartId>()
   for depth, level in @levels {
+    // The order so far is right, and has just the parts of the levels above this one.
     invariant @orders_levels(catalog, order, depth, day)
 
     spec above = order
@@ -176,10 +172,7 @@ pub fn Nesting.top_down(self, catalog: Catalog, day: Date) -> List<PartId> {
 fn check_tangle(catalog: Catalog, members: [PartId]) {
   claim if succeeds { is_checked_on_days_of_change(catalog, members) }
 
-  days = days_of_change(catalog, members)
-  for done, day in days {
-    invariant every i in 0..done { has_no_loop_among(catalog, members, days[i]) }
-
+  for day in days_of_change(catalog, members) {
     order = untangle(catalog, members, day)
     proof order_leaves_no_loop(catalog, members, order, day)
   }

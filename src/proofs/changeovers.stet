@@ -25,8 +25,6 @@ proof fn line_is_the_same(
     == quantity_after(before, part, quantity, date, steps)
   decreases steps
 
-  prove replacement(after, part, date) == replacement(before, part, date)
-
   if steps > 0 and replacement(before, part, date) is some(successor) {
     converted = (quantity * successor.ratio.new_units).ceil_div(successor.ratio.old_units)
     line_is_the_same(before, after, first, successor.part, converted, date, steps - 1)
@@ -116,11 +114,5 @@ proof fn earlier_days_are_the_same(
   days = so_far.schedule
   prove every at in 0..days.size { builds_what_is_needed(after, plan, days[..at], days[at]) } by {
     builds_are_the_same(before, after, first, plan, days[..at], days[at])
-  }
-
-  prove every id in 0..after.parts.size {
-    used_in(after, days, id) == used_in(before, days, id)
-  } by {
-    total_is_the_same(before, after, first, days, id)
   }
 }

@@ -140,7 +140,6 @@ proof fn next_level_is_below(
 
   claim nesting.orders_levels(catalog, above + level, depth + 1, day)
 
-  prove every part in level { nesting.depth_of(part) == depth }
   prove every outer in level {
     every inner in above + level {
       if holds(catalog, outer, inner, day) {
@@ -170,7 +169,6 @@ proof fn order_leaves_no_loop(catalog: Catalog, members: [PartId], order: [PartI
     }
   } by {
     prove every at in 1..path.size { rank(order, path[at - 1]) < rank(order, path[at]) }
-    prove every at in 1..path.size { rank(order, path[0]) < rank(order, path[at]) }
   }
 }
 
@@ -203,12 +201,6 @@ proof fn line_was_the_same(
 
   successors_are_below(catalog, nesting, part, day, steps)
   if steps > 0 and replacement(catalog, part, day) is some(successor) {
-    if catalog.changeovers.get(successor.group) is some(some(changeover)) {
-      prove changes_on(catalog, part, changeover)
-      prove nesting.levels[depth].has(part)
-      prove changeover <= earlier
-    }
-
     line_was_the_same(catalog, nesting, depth, members, successor.part, earlier, day, steps - 1)
   }
 }
@@ -234,12 +226,9 @@ proof fn tangle_was_the_same(
 
   if catalog.parts.get(outer)?.list is some(list) {
     at = list.position_on(day)
-    prove nesting.levels[depth].has(outer)
     prove changes_on(catalog, outer, list.versions[at].from)
-    prove list.is_in_force(at, day) and list.is_in_force(at, earlier)
   }
 
-  prove written(catalog, outer, earlier) == written(catalog, outer, day)
   if written(catalog, outer, day).first_where(line => part_on(catalog, line, day) == inner)
       is some(line) {
     prove nesting.is_above(nesting.depths[outer], line.part)
@@ -306,8 +295,6 @@ proof fn path_is_no_loop(catalog: Catalog, nesting: Nesting, path: [Int], day: D
     prove every at in 1..path.size { holds(catalog, path[at - 1], path[at], earlier) } by {
       tangle_was_the_same(catalog, nesting, depth, members, path[at - 1], path[at], earlier, day)
     }
-
-    prove is_loop(catalog, path, earlier)
   }
 }
 
