@@ -55,3 +55,12 @@ test "the fingerprint changes with what's shown, and with nothing else" {
   expect proposal_for(bike, ["bolt>screw"], "8 bolt", weekly).fingerprint != first
   expect proposal_for(bike, ["bolt>screw"], "7 bolt, 5 nut", weekly).fingerprint == first
 }
+
+test "a proposal whose only difference is its day has another fingerprint" {
+  var early = proposal_for(bike, ["nut>clip"], "8 nut", "1 bike@2")
+  late = proposal_for(bike, ["nut>clip"], "8 nut", "1 bike@3")
+  expect early.fingerprint != late.fingerprint
+
+  early.groups[0].changeover = march(4)
+  expect early.hash() == late.fingerprint
+}

@@ -90,6 +90,8 @@ pub fn State.apply(edit self, verdict: Verdict, by: Str, now: Moment) {
       and identical(self, (old self).after(update, by, now))
   }
 
+  claim if verdict.outcome is :passed(:plan(plan)) { identical(@plan(), plan) }
+
   // A commit stores the days that were judged, for all of its change's groups and for no others.
   claim if verdict.outcome is :passed(:commit(id, days)) {
     (old @changes).row(id) is some(staged)

@@ -36,7 +36,14 @@ pub fn Timeline.position_on<T>(self, day: Date) -> Size {
   @versions.partition_point(version => version.from <= day) - 1
 }
 
-pub fn Timeline.on<T>(self, day: Date) -> read T { @versions[@position_on(day)].value }
+pub fn Timeline.on<T>(self, day: Date) -> read T {
+  // The claims about lists call this too, so only this one would notice a mistake in it.
+  claim every at, version in @versions {
+    if @is_in_force(at, day) { identical(result, version.value) }
+  }
+
+  @versions[@position_on(day)].value
+}
 
 // The day on which the next version takes over from the one at this position.
 pub fn Timeline.end_of<T>(self, at: Size) -> Date? { @versions.get(at + 1)?.from }
