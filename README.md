@@ -74,26 +74,49 @@ plan and a change all at those limits, a proposal took 6 to 25 s, a commit up to
 under 250 MB.
 
 ## How sure the rules are
+src/meaning.stet says what goes into an assembly on a day, and src/schedules.stet what it takes to
+carry out a plan. The claims are stated in those terms, so read them to see just what's promised. The
+proofs are about calls that return, and take the store's word for its rows.
+
 **Proved**
 - Exactly one of the versions that engineers wrote of a list is in force on any day, and a new one
-  changes no earlier day. With changeovers too, an assembly has a version to show for every day,
-  whose dates take in that day.
-- The substitutions of a group are given one day. On any day, lines for two of its old parts are both
-  replaced or both kept. No line is replaced before its changeover, or keeps an old part from then on.
-  Gathering those lines into a version is only tested.
+  changes no earlier day.
+- The list that's shown for a day has one line for each part that goes into the assembly then, with
+  all of its quantity, and the same goes into it on every day between its dates. All of a group's old
+  parts are replaced from that group's day on, and none sooner. That a version's dates are as wide as
+  they can be is only tested.
+- Lists, proposals and audits are worked out from just the stored lists and the committed changeovers.
 - A ratio gives the fewest whole new parts that do the work of the old ones.
-- Reopening a change keeps the changeovers whose day has passed, and takes back the rest.
+- Choosing days moves no committed one, and puts no other in the past. With the chosen days, each
+  part's total is what the whole plan needs of it, no build is short of an old part, and no assembly
+  is inside itself. The last two are checked on every call, and there's no proposal if they fail.
+- A commit is decided on only for the fingerprint of the current proposal, and takes that proposal's
+  days. Saving it gives each staged group its own day, and touches no other change. That the route
+  passes one step's answer to the next, and that the fingerprint covers the days, is only tested.
+- Reopening a change keeps the changeovers whose day has passed, and takes back the rest. Staging and
+  discarding leave every committed group alone.
+
+**Checked on every write by a proved audit.** A list, a plan, a commit or a reopening passes only if,
+in the data that it would leave:
+- No planned build before a changeover needs more old stock than exists, at any depth.
+- No assembly contains itself, at any depth, on any day of the calendar. The search for loops comes
+  from a library. Its answer is checked on every call, and a wrong one would fail the request.
+
+An audit may run on a snapshot, and is then used only on the same day and at the same revision. It's
+proved that every route which writes a list, the plan or a changeover makes a new revision. That the
+audit refuses no more than it has to is only tested.
 
 **Checked on every write,** which is refused if it fails
-- No planned build before a changeover needs more old stock than exists. The comparison of the totals
-  with the stock is proved, and working out the totals is only tested.
-- No assembly contains itself on any day.
-- Past days keep their lists, and only the right role writes a list or a plan, or commits.
+- Past days keep their lists and changeovers, and only the right role writes a list or a plan, or
+  commits.
 
 **Only tested**
-- The chosen days are safe and can't be later, and the leftovers and shortfalls are right. These are
-  compared with a slow model that tries every choice of days, as are the dated versions and the first
-  two checks above.
-- What's committed is what was reviewed. A commit is saved whole or not at all, through crashes, disk
-  faults and other people's writes at the same time.
-- Who may use each route, and the largest change, which test/large.stet runs on the built server.
+- The chosen days can't be later, and there's a proposal whenever some days are safe, unless its days
+  would make a loop (NOTES.md). All that a proposal shows is right: the days, the leftovers,
+  `runs_short_on`, the lists affected, and what to buy by when. These are compared with a slow model
+  that tries every choice of days, also after earlier commits and with builds on past days. So are the
+  audit's refusals, and the whole server as it commits one change after another.
+- A commit is saved whole or not at all, through crashes, disk faults and other people's writes at the
+  same time.
+- Who may use each route, the quotas on lists and substitutions, and the largest change, which
+  test/large.stet runs on the built server.
