@@ -76,7 +76,8 @@ under 250 MB.
 ## How sure the rules are
 src/meaning.stet says what goes into an assembly on a day, and src/schedules.stet what it takes to
 carry out a plan. The claims are stated in those terms, so read them to see just what's promised. The
-proofs are about calls that return, and take the store's word for its rows.
+proofs are about calls that return, and take the store's word for its rows. They stop short of the
+routes: that a route sends the proved answer is only tested.
 
 **Proved**
 - Exactly one of the versions that engineers wrote of a list is in force on any day, and a new one
@@ -85,7 +86,8 @@ proofs are about calls that return, and take the store's word for its rows.
   all of its quantity, and the same goes into it on every day between its dates. All of a group's old
   parts are replaced from that group's day on, and none sooner. That a version's dates are as wide as
   they can be is only tested.
-- Lists, proposals and audits are worked out from just the stored lists and the committed changeovers.
+- The catalog that all of this is worked out from has just the stored lists and the committed
+  changeovers, each on its group's day.
 - A ratio gives the fewest whole new parts that do the work of the old ones.
 - Choosing days moves no committed one, and puts no other in the past. With the chosen days, each
   part's total is what the whole plan needs of it, no build is short of an old part, and no assembly
