@@ -349,6 +349,21 @@ test "a list that's written after a commit switches on the same day" with scenar
   })
 }
 
+test "a ratio applies to the whole of a line that an earlier change added to" with scenarios {
+  with_server(() => {
+    (eve, pam) = (add_person("eve", "engineer"), add_person("pam", "purchasing_manager"))
+    expect upload_lists(eve, ["bike: 1 pin, 1 bolt"]).status() == 204
+    expect put_plan(pam, "1 pin, 3 bolt", weekly).status() == 204
+    expect commit(pam, "/changes/{stage(eve, ["pin>bolt"]).text_at("id")}").status() == 204
+
+    change = "/changes/{stage(eve, ["bolt>clamp 2:1"]).text_at("id")}"
+    expect commit(pam, change).status() == 204
+    expect versions_of(eve, "bike")[1..]
+      == ["2027-03-09..2027-03-16: 2 bolt", "2027-03-16..: 1 clamp"]
+    expect pam.get("{change}/proposal").int_at("purchases.0.to_buy") == 2
+  })
+}
+
 test "a change is reopened to make way for a busier plan, and committed again" with scenarios {
   with_server(() => {
     Workshop { eve, pam, change } = workshop()
