@@ -2,6 +2,7 @@
 // never built. Don't have the code share them, or one slip would change both.
 import time { Date }
 import ./catalog { Catalog, PartId, Successor, Use }
+import ./substitutions { Ratio }
 
 // What has replaced a part by this day. It depends on nothing but the day of the part's group.
 pub spec fn replacement(catalog: Catalog, part: Int, day: Date) -> Successor? {
@@ -59,13 +60,35 @@ pub spec fn holds(catalog: Catalog, assembly: Int, part: Int, day: Date) -> Bool
   any line in written(catalog, assembly, day) { part_on(catalog, line, day) == part }
 }
 
+// How many of a part these lines name.
+pub spec fn named_in(lines: [Use], part: Int) -> Int {
+  lines.sum(line => if line.part == part { line.quantity } else { 0 })
+}
+
+// The fewest whole new parts that do the work of this many old ones.
+pub spec fn converted(ratio: Ratio, quantity: Int) -> Int {
+  (quantity * ratio.new_units).ceil_div(ratio.old_units)
+}
+
+// A part's whole line: what's written, and what comes of the whole line of each part that it has
+// replaced, going back at most this many replacements.
+pub spec fn line_of(catalog: Catalog, lines: [Use], part: Int, day: Date, steps: Int) -> Int {
+  decreases steps
+
+  if steps <= 0 { return named_in(lines, part) }
+  named_in(lines, part) + range_list(0, catalog.parts.size).sum(old_part => {
+    if replacement(catalog, old_part, day) is some(successor) and successor.part == part {
+      converted(successor.ratio, line_of(catalog, lines, old_part, day, steps - 1))
+    } else {
+      0
+    }
+  })
+}
+
 // How many of a part these lines come to.
 pub spec fn total_in(catalog: Catalog, lines: [Use], part: Int, day: Date) -> Int {
-  lines.sum(line => if part_on(catalog, line, day) == part {
-    quantity_on(catalog, line, day)
-  } else {
-    0
-  })
+  if has_switched(catalog, part, day) { return 0 }
+  line_of(catalog, lines, part, day, catalog.parts.size)
 }
 
 // How many of a part go into one of the assembly.

@@ -92,18 +92,24 @@ fn Factory.run(self, days: [Int]) -> Shelf {
 fn Factory.build(self, assembly: Int, day: Int, days: [Int], edit shelf: Shelf) {
   version = @versions.last_where(each_one => each_one.assembly == assembly and each_one.from <= day)
     else return
-  for (part, quantity) in version.lines { @fit(part, quantity, day, days, edit shelf) }
+  var quantities = List.filled(part_count, 0)
+  for (part, quantity) in version.lines { quantities[part] += quantity }
+
+  // The list is edited as an engineer would do it, so each part's line is whole when it's reached.
+  for part in 0..part_count {
+    if @swaps.first_where(swap => swap.old_part == part) is some(made) and days[made.group] <= day {
+      var enough = 0
+      while enough * made.old_units < quantities[part] * made.new_units { enough += 1 }
+
+      quantities[made.new_part] += enough
+    } else {
+      @fit(part, quantities[part], day, days, edit shelf)
+    }
+  }
 }
 
 fn Factory.fit(self, part: Int, quantity: Int, day: Int, days: [Int], edit shelf: Shelf) {
   swap = @swaps.first_where(swap => swap.old_part == part)
-  if swap is some(made) and days[made.group] <= day {
-    var enough = 0
-    while enough * made.old_units < quantity * made.new_units { enough += 1 }
-
-    return @fit(made.new_part, enough, day, days, edit shelf)
-  }
-
   for _ in 0..quantity {
     if shelf.left[part] > 0 {
       shelf.left[part] -= 1
