@@ -15,7 +15,8 @@ The spec is a brief, so these were decided without the owner.
 - **Can a replaced part come back?** Not once its changeover day has passed. It needs a new part
   number, and a list that names the old number is read as naming its replacement.
 - **Are whole quantities enough?** They're assumed to be, so count cable in millimeters. Where a
-  ratio doesn't divide a line evenly, that line is rounded up.
+  ratio doesn't divide a line evenly, that line is rounded up. Lines that have come to name the same
+  part are one line, and are rounded once.
 - **Do lead times, open orders and several sites matter?** They're assumed not to. A build needs all
   of its parts on its own day, from one stock, and days are those of UTC.
 

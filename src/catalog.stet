@@ -6,8 +6,9 @@
 part proofs/catalog
 
 import time { Date }
-import ./meaning { has_switched, holds, part_after, part_on, quantity_after, quantity_on }
+import ./meaning { has_switched, holds, part_after, part_on }
 import ./parts { Line, Lines, PartNumber, Quantity }
+import ./reading { Reading }
 import ./refusals { Refusal }
 import ./substitutions { Ratio, Substitution }
 import ./timeline { Timeline }
@@ -225,52 +226,35 @@ pub proof fn groups_switch_together(catalog: Catalog, a: Use, b: Use, day: Date)
   require catalog.parts[a.part].successor is some(first)
     and catalog.parts[b.part].successor is some(second)
     and first.group == second.group
-  claim if (some(catalog.follow(a, day, _ => {})) catch _ { none }) is some(a_then)
-      and (some(catalog.follow(b, day, _ => {})) catch _ { none }) is some(b_then) {
-    (a_then.part == a.part) == (b_then.part == b.part)
+  claim if catalog.follow(a, day) returns a_then and catalog.follow(b, day) returns b_then {
+    (a_then == a.part) == (b_then == b.part)
   }
 }
 
-// What a line has become by this day. A new part may have been replaced in its turn, so
-// `on_replaced` is given each old part along the way, with the quantity that it would have had.
-pub fn Catalog.follow(self, line: Use, day: Date, on_replaced: fn(Use) fails Refusal) -> Use {
+// The part that a line has come to name by this day.
+fn Catalog.follow(self, line: Use, day: Date) -> PartId {
   // No line keeps an old part from its changeover on, and none loses it any sooner.
-  claim if succeeds { not has_switched(self, result.part, day) }
-  claim if not has_switched(self, line.part, day) { succeeds and result == line }
-  claim if succeeds {
-    result.part == part_on(self, line, day) and result.quantity == quantity_on(self, line, day)
-  }
+  claim not has_switched(self, result, day)
+  claim if not has_switched(self, line.part, day) { result == line.part }
+  claim result == part_on(self, line, day)
 
-  var used = line
+  var part = line.part
   for steps in 0..@parts.size {
-    spec left = @parts.size - steps
+    invariant if not has_switched(self, line.part, day) { part == line.part }
+    invariant part_after(self, part, day, @parts.size - steps) == part_on(self, line, day)
 
-    invariant if not has_switched(self, line.part, day) { used == line }
-
-    invariant part_after(self, used.part, day, left) == part_on(self, line, day)
-    invariant quantity_after(self, used.part, used.quantity, day, left)
-      == quantity_on(self, line, day)
-
-    successor = @successor_on(used.part, day) else return used
-    on_replaced(used)
-    quantity = successor.ratio.convert(used.quantity)
-      else fail Refusal.too_many(@parts[successor.part].number)
-    used = Use { part: successor.part, quantity }
+    part = (@successor_on(part, day) else return part).part
   }
 
   panic("no part replaces itself")
 }
 
-// What goes into one of a part on a day, which is nothing if it's bought. A part may come twice.
-pub fn Catalog.uses_on(self, part: PartId, day: Date) -> List<Use> {
-  claim if succeeds {
-    every inner: PartId {
-      holds(self, part, inner, day) == result.any(used => used.part == inner)
-    }
-  }
+// What goes into a part on a day, which is nothing if it's bought. A part may come twice.
+pub fn Catalog.uses_on(self, part: PartId, day: Date) -> List<PartId> {
+  claim every inner: PartId { holds(self, part, inner, day) == result.has(inner) }
 
   list = @parts[part].list else return []
-  list.on(day).map(line => @follow(line, day, _ => {}))
+  list.on(day).map(line => @follow(line, day))
 }
 
 // For each old part, the assemblies whose lists would have it on or after its changeover. This
@@ -282,7 +266,9 @@ pub fn Catalog.affected_assemblies(self) -> Map<PartId, Set<PartId>> {
     for at, version in list.versions {
       last_day = list.last_day_of(at)
       for line in version.value {
-        _ = @follow(line, last_day, replaced => {
+        // A line adds the most when it's read alone, so if this passes, it does on every day.
+        var alone = Reading(self)
+        _ = alone.add(self, proof_only([]), line, last_day, replaced => {
           _ = affected.get_or_insert(replaced.part, Set()).add(assembly)
         })
       }

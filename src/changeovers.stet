@@ -7,9 +7,9 @@
 part proofs/changeovers
 
 import time { Date }
-import ./catalog { Catalog, GroupId, PartId }
+import ./catalog { Catalog, GroupId, PartId, Use }
 import ./expansion { Day, Expansion }
-import ./meaning { count_in, has_no_loop, part_after, quantity_after, replacement }
+import ./meaning { count_in, has_no_loop, line_of, replacement }
 import ./nesting { Nesting }
 import ./plans { Plan }
 import ./refusals { Refusal }

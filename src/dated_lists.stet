@@ -3,12 +3,10 @@
 import json { Json }
 import time { Date }
 import ./catalog { Catalog, PartId, Use }
-import ./meaning {
-  count_in, has_switched, holds, part_after, part_on, quantity_after, quantity_on, total_in,
-  written,
-}
+import ./meaning { count_in, has_switched, holds, part_on, total_in, written }
 import ./parts { PartNumber }
-import ./timeline
+import ./reading { Reading, totals_last }
+import ./timeline { Version }
 
 // Lines that have come to name the same part are added up, so this may be more than a Quantity.
 pub data Entry is Json { part: PartNumber, quantity: Int }
@@ -20,12 +18,6 @@ pub DatedList is Json { writes_null = true }
 
 spec fn is_within(day: Date, from: Date, until: Date?) -> Bool {
   from <= day and (if until is some(end) { day < end })
-}
-
-// Whether a line has the same part and quantity on two days.
-spec fn is_alike(catalog: Catalog, line: Use, day: Date, other: Date) -> Bool {
-  part_on(catalog, line, other) == part_on(catalog, line, day)
-    and quantity_on(catalog, line, other) == quantity_on(catalog, line, day)
 }
 
 // Returns none for a part that's bought.
@@ -63,22 +55,23 @@ pub fn in_force(catalog: Catalog, assembly: PartId, day: Date) -> DatedList? {
   claim if succeeds and result is some(shown) {
     every other: Date {
       if is_within(other, shown.from else timeline.beginning, shown.until) {
-        (every line in written(catalog, assembly, day) { is_alike(catalog, line, day, other) })
-          and written(catalog, assembly, other) == written(catalog, assembly, day)
+        (every part: Int {
+          count_in(catalog, assembly, part, other) == count_in(catalog, assembly, part, day)
+        }) and written(catalog, assembly, other) == written(catalog, assembly, day)
       }
     }
   }
 
   list = try catalog.parts[assembly].list
   at = list.position_on(day)
-  var from = list.versions[at].from, until = list.end_of(at), totals = Map<PartId, Int>()
-  lines = list.versions[at].value
+  Version { from: written_from, value: lines } = list.versions[at]
+  var so_far = Reading(catalog), until = list.end_of(at), totals = Map<PartId, Int>()
   for done, line in lines {
-    invariant is_within(day, from, until)
+    invariant is_within(day, written_from, until) and so_far.is_of(catalog, lines[..done], day)
     invariant every other: Date {
-      if is_within(other, from, until) {
+      if is_within(other, written_from, until) {
         list.is_in_force(at, other)
-          and every i in 0..done { is_alike(catalog, lines[i], day, other) }
+          and every part, _ in totals { not has_switched(catalog, part, other) }
       }
     }
 
@@ -94,48 +87,50 @@ pub fn in_force(catalog: Catalog, assembly: PartId, day: Date) -> DatedList? {
       any part, _ in totals { part == part_on(catalog, lines[i], day) }
     }
 
-    used = catalog.follow(line, day, _ => {})
-    from = later(from, last_switch(catalog, line, day))
+    prove lines[..done + 1] == lines[..done] + [line]
+    used = so_far.add(catalog, proof_only(lines[..done]), line, day, _ => {})
+    prove every part: PartId {
+      total_in(catalog, lines[..done + 1], part, day)
+        == total_in(catalog, lines[..done], part, day)
+          + if part == used.part { used.quantity } else { 0 }
+    }
+
     if catalog.changeover_of(used.part) is some(coming) { until = earlier(until, coming) }
     totals.get_or_insert(used.part, 0) += used.quantity
+  }
+
+  from = later(written_from, so_far.since)
+  prove every other: Date {
+    if is_within(other, from, until) {
+      every part: Int {
+        total_in(catalog, lines, part, other) == total_in(catalog, lines, part, day)
+      }
+    }
+  } by {
+    totals_last(so_far, catalog, lines, day, other)
   }
 
   DatedList {
     from: if from == timeline.beginning { none } else { from },
     until,
-    lines: totals.map((part, quantity) => Entry { part: catalog.parts[part].number, quantity }),
+    lines: entries(totals, catalog),
   }
 }
 
-// The latest changeover that a line has been through by this day, or else the beginning.
-fn last_switch(catalog: Catalog, line: Use, day: Date) -> Date {
-  claim result <= day
-  claim every other: Date {
-    if result <= other and not has_switched(catalog, part_on(catalog, line, day), other) {
-      is_alike(catalog, line, day, other)
-    }
+fn entries(totals: Map<PartId, Int>, catalog: Catalog) -> List<Entry> {
+  claim every entry in result {
+    catalog.find(entry.part) is some(part) and totals.get(part) == entry.quantity
   }
 
-  var part = line.part, latest = timeline.beginning
-  spec var quantity: Int = line.quantity
-  for steps in 0..catalog.parts.size {
-    spec left = catalog.parts.size - steps
-
-    invariant every other: Date {
-      if latest <= other {
-        part_after(catalog, part, other, left) == part_on(catalog, line, other)
-          and quantity_after(catalog, part, quantity, other, left)
-            == quantity_on(catalog, line, other)
-      }
-    }
-
-    successor = catalog.successor_on(part, day) else break
-    if catalog.changeover_of(part) is some(passed) { latest = later(latest, passed) }
-    part = successor.part
-    spec quantity = (quantity * successor.ratio.new_units).ceil_div(successor.ratio.old_units)
+  claim every part, _ in totals {
+    result.any(entry => entry.part == catalog.parts[part].number)
   }
 
-  latest
+  claim every j in 0..result.size {
+    every i in 0..j { result[i].part != result[j].part }
+  }
+
+  totals.map((part, quantity) => Entry { part: catalog.parts[part].number, quantity })
 }
 
 fn later(a: Date, b: Date) -> Date {

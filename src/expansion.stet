@@ -3,9 +3,10 @@ part proofs/expansion
 
 import time { Date }
 import ./catalog { Catalog, PartId, Use }
-import ./meaning { count_in, holds, total_in }
+import ./meaning { count_in, holds, part_on, total_in }
 import ./nesting { Nesting }
 import ./plans { Amount, Plan }
+import ./reading { Addition, Reading, kept_line_adds_itself }
 import ./refusals { Refusal }
 import ./schedules {
   Workday, builds_what_is_needed, is_schedule, planned_on, stock_of, used_in, used_on,
@@ -128,9 +129,7 @@ pub fn Expansion.demand_of(self, day: Day, catalog: Catalog, nesting: Nesting) -
     list = catalog.parts[assembly].list else panic("an assembly has a list")
     spec before = needed
     @add_lines(edit needed, edit spared, list.on(day.date), count, catalog, day.date)
-    prove every i in 0..done + 1 { needed.get(order[i]) == before.get(order[i]) } by {
-      only_what_is_held_is_counted(catalog, assembly, order[i], day.date)
-    }
+    prove every i in 0..done + 1 { needed.get(order[i]) == before.get(order[i]) }
 
     spec next = with_built(work, assembly, count)
     prove every id in 0..needed.size { needed[id] == used_on(catalog, next, id) } by {
@@ -176,15 +175,35 @@ inline fn Expansion.add_lines(
     }
   }
 
+  claim every id in 0..needed.size {
+    needed[id] == (old needed)[id] or any line in lines { part_on(catalog, line, date) == id }
+  }
+
+  var so_far = Reading(catalog)
   for done, line in lines {
+    invariant so_far.is_of(catalog, lines[..done], date)
     invariant every id in 0..needed.size {
       needed[id] == (old needed)[id] + count * total_in(catalog, lines[..done], id, date)
     }
 
+    invariant every id in 0..needed.size {
+      needed[id] == (old needed)[id] or any i in 0..done { part_on(catalog, lines[i], date) == id }
+    }
+
+    prove lines[..done + 1] == lines[..done] + [line]
     used = if @is_old[line.part] {
-      catalog.follow(line, date, replaced => add_use(edit spared, replaced, count, catalog))
+      so_far.add(catalog, proof_only(lines[..done]), line, date, replaced => {
+        add_use(edit spared, replaced, count, catalog)
+      })
     } else {
-      line
+      proof kept_line_adds_itself(so_far, catalog, lines[..done], line, date)
+      Addition { part: line.part, quantity: line.quantity }
+    }
+
+    prove every id in 0..needed.size {
+      count * total_in(catalog, lines[..done + 1], id, date)
+        == count * total_in(catalog, lines[..done], id, date)
+          + if id == used.part { count * used.quantity } else { 0 }
     }
 
     add_use(edit needed, used, count, catalog)
@@ -192,7 +211,7 @@ inline fn Expansion.add_lines(
 }
 
 // Adds what `count` assemblies take of one line.
-fn add_use(edit totals: [Amount], used: Use, count: Int, catalog: Catalog) {
+fn add_use(edit totals: [Amount], used: Addition, count: Int, catalog: Catalog) {
   totals[used.part] = Amount.of(i128(totals[used.part]) + i128(count) * i128(used.quantity))
     else fail too_many(used.part, catalog)
 }

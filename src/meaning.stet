@@ -24,30 +24,9 @@ pub spec fn part_after(catalog: Catalog, part: Int, day: Date, steps: Int) -> In
   part_after(catalog, successor.part, day, steps - 1)
 }
 
-// How many of that part the line then has. Each replacement rounds up.
-pub spec fn quantity_after(
-  catalog: Catalog,
-  part: Int,
-  quantity: Int,
-  day: Date,
-  steps: Int,
-) -> Int {
-  decreases steps
-  claim if quantity >= 1 { result >= 1 }
-
-  if steps <= 0 { return quantity }
-  successor = replacement(catalog, part, day) else return quantity
-  converted = (quantity * successor.ratio.new_units).ceil_div(successor.ratio.old_units)
-  quantity_after(catalog, successor.part, converted, day, steps - 1)
-}
-
 // No part replaces itself, so a line is replaced fewer times than there are parts.
 pub spec fn part_on(catalog: Catalog, line: Use, day: Date) -> Int {
   part_after(catalog, line.part, day, catalog.parts.size)
-}
-
-pub spec fn quantity_on(catalog: Catalog, line: Use, day: Date) -> Int {
-  quantity_after(catalog, line.part, line.quantity, day, catalog.parts.size)
 }
 
 // The lines that the engineers wrote for this day. A part that's bought has none.

@@ -223,15 +223,11 @@ fn untangle(catalog: Catalog, members: [PartId], day: Date) -> List<PartId> {
 
 // Pairs of positions in `members`, of which the first holds the second on this day.
 fn edges_among(catalog: Catalog, members: [PartId], day: Date) -> List<(Int, Int)> {
-  claim if succeeds {
-    every j in 0..members.size {
-      every i in 0..j { members[i] != members[j] }
-    }
+  claim every j in 0..members.size {
+    every i in 0..j { members[i] != members[j] }
   }
 
-  claim if succeeds {
-    every outer in 0..members.size { has_edges_from(catalog, members, result, outer, day) }
-  }
+  claim every outer in 0..members.size { has_edges_from(catalog, members, result, outer, day) }
 
   var positions = Map<PartId, Size>()
   for position, member in members {
@@ -249,10 +245,10 @@ fn edges_among(catalog: Catalog, members: [PartId], day: Date) -> List<(Int, Int
     for at, used in uses {
       invariant every edge in earlier { edges.has(edge) }
       invariant every i in 0..at {
-        if positions.get(uses[i].part) is some(inner) { edges.has((outer, inner)) }
+        if positions.get(uses[i]) is some(inner) { edges.has((outer, inner)) }
       }
 
-      if positions.get(used.part) is some(inner) { edges.push((outer, inner)) }
+      if positions.get(used) is some(inner) { edges.push((outer, inner)) }
     }
   }
 

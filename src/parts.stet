@@ -14,6 +14,7 @@ fn is_part_number(text: Str) -> Bool {
 pub const max_quantity = 1_000_000_000
 
 pub type Quantity = Int where 1 <= it <= max_quantity
+pub type Count = Int where 0 <= it <= max_quantity
 
 // How many of a part go into one of the assembly.
 pub data Line is Json { part: PartNumber, quantity: Quantity }

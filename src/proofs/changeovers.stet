@@ -14,20 +14,23 @@ proof fn line_is_the_same(
   before: Catalog,
   after: Catalog,
   first: Date,
+  lines: [Use],
   part: Int,
-  quantity: Int,
   date: Date,
   steps: Int,
 ) {
   require only_gives_days(before, after, first) and date < first
-  claim part_after(after, part, date, steps) == part_after(before, part, date, steps)
-  claim quantity_after(after, part, quantity, date, steps)
-    == quantity_after(before, part, quantity, date, steps)
+  claim line_of(after, lines, part, date, steps) == line_of(before, lines, part, date, steps)
   decreases steps
 
-  if steps > 0 and replacement(before, part, date) is some(successor) {
-    converted = (quantity * successor.ratio.new_units).ceil_div(successor.ratio.old_units)
-    line_is_the_same(before, after, first, successor.part, converted, date, steps - 1)
+  if steps > 0 {
+    prove every other in 0..before.parts.size {
+      replacement(after, other, date) == replacement(before, other, date)
+        and line_of(after, lines, other, date, steps - 1)
+          == line_of(before, lines, other, date, steps - 1)
+    } by {
+      line_is_the_same(before, after, first, lines, other, date, steps - 1)
+    }
   }
 }
 
@@ -42,12 +45,8 @@ proof fn list_is_the_same(
   require only_gives_days(before, after, first) and date < first
   claim count_in(after, assembly, part, date) == count_in(before, assembly, part, date)
 
-  prove every line in meaning.written(before, assembly, date) {
-    meaning.part_on(after, line, date) == meaning.part_on(before, line, date)
-      and meaning.quantity_on(after, line, date) == meaning.quantity_on(before, line, date)
-  } by {
-    line_is_the_same(before, after, first, line.part, line.quantity, date, before.parts.size)
-  }
+  lines = meaning.written(before, assembly, date)
+  line_is_the_same(before, after, first, lines, part, date, before.parts.size)
 }
 
 proof fn use_is_the_same(before: Catalog, after: Catalog, first: Date, day: Workday, part: Int) {

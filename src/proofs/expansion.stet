@@ -37,7 +37,3 @@ proof fn building_uses_parts(catalog: Catalog, day: Workday, assembly: Int, coun
     other => schedules.used_for(catalog, next, other, part),
   )
 }
-
-proof fn only_what_is_held_is_counted(catalog: Catalog, assembly: Int, part: Int, date: Date) {
-  claim holds(catalog, assembly, part, date) or count_in(catalog, assembly, part, date) == 0
-}
