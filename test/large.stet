@@ -1,30 +1,19 @@
 // Takes the built server through a change at the limits of its quotas, and then kills it: 250,000
 // lines, 100,000 builds on 1,100 days, and 1,000 substitutions that each switch on a different day.
 import exec
-import json { Json }
-import settings
+import json
 import time { Date }
 import web
+import ./service {
+  Build, Group, InForce, Line, PartsList, Plan, Proposal, Staged, Substitution, add_person,
+  day_of_plan, log_in, start,
+}
 
 const assembly_count = 5_000
 const lines_per_list = 50
 const old_part_count = 1_000
 const day_count = 1_100
 const build_count = 100_000
-const password = "a long password"
-
-data Line is Json { part: Text, quantity: Int }
-data PartsList is Json { assembly: Text, lines: List<Line> }
-data Build is Json { assembly: Text, date: Date, quantity: Int }
-data Plan is Json { stock: Map<Text, Int>, builds: List<Build> }
-data Substitution is Json { old_part: Text, new_part: Text }
-data Group is Json { together: List<Substitution> }
-
-data Session is Json { token: Text }
-data Staged is Json { id: Text }
-data ProposedGroup is Json { changeover: Date }
-data Proposal is Json { groups: List<ProposedGroup>, fingerprint: Text }
-data InForce is Json { from: Date, lines: List<Line> }
 
 // The assemblies are a tree under a0, with five inside each. So each old part is in five lists.
 fn list_of(assembly: Int) -> PartsList {
@@ -36,8 +25,6 @@ fn list_of(assembly: Int) -> PartsList {
   PartsList { assembly: "a{assembly}", lines: parts.map(part => Line { part, quantity: 1 }) }
 }
 
-fn day_of_plan(first: Date, day: Int) -> Date { first.plus_days(day) else panic("that's a date") }
-
 // Each of the first 1,000 days has 91 builds, and old part n has enough for n of those days.
 fn plan(first: Date) -> Plan {
   var stock = Map<Text, Int>()
@@ -48,38 +35,6 @@ fn plan(first: Date) -> Plan {
   })
 
   Plan { stock, builds }
-}
-
-// Starts the server, and waits until it says that it's ready.
-fn start() -> exec.Child {
-  program = settings.program("PROGRAM") else panic("PROGRAM isn't set")
-  options = exec.Start {
-    output: :pipe,
-    error: :inherit,
-    overrides: exec.any_environment(),
-    settings: [
-      exec.EnvVar { name: "ADMIN_NAME", value: "root" },
-      exec.EnvVar { name: "ADMIN_PASSWORD", value: password },
-    ],
-  }
-
-  :started(server) = exec.start(program, options) else panic("the server didn't start")
-  if Exec.stream(server, :output)?.next() is none { panic("the server didn't start") }
-  server
-}
-
-fn log_in(name: Str) -> web.Client {
-  url = settings.url("URL") else panic("URL isn't set")
-  var api = web.Client { site: web.site(url), timeout: 200s }
-  login = json.object().put("name", name).put("password", password).finish()
-  api.auth = web.bearer_from_secret(api.post_json<Session>("/login", login).token, url)
-  api
-}
-
-fn add_person(role: Str) -> web.Client {
-  person = json.object().put("name", role).put("password", password).put("role", role)
-  _ = log_in("root").post("/people", :json(person.finish()))
-  log_in(role)
 }
 
 fn main() {
