@@ -1,0 +1,68 @@
+// Takes the data that needs the most memory through the built server: as many assemblies, lines,
+// stock counts and builds as there's room for, all with the longest part numbers.
+import exec
+import json
+import time
+import web
+import ./service {
+  Build, Group, Line, PartsList, Plan, Proposal, Staged, Substitution, add_person, day_of_plan,
+}
+
+const assembly_count = 50_000
+const lines_per_list = 5
+const lists_per_upload = 5_000
+
+fn number(kind: Str, at: Int) -> Text { "{kind}{at}".pad_end(64, 'x') }
+
+fn list_of(assembly: Int) -> PartsList {
+  lines = List.filled_by(lines_per_list, at => {
+    Line { part: number("p", assembly * lines_per_list + at), quantity: 1_000 }
+  })
+
+  PartsList { assembly: number("a", assembly), lines }
+}
+
+fn longest_plan() -> Plan {
+  var stock = Map<Text, Int>()
+  for part in 0..assembly_count * lines_per_list {
+    stock[number("p", part)] = 1_000_000_000_000_000
+  }
+
+  date = day_of_plan(time.date(Clock.now()), 2)
+  builds = List.filled_by(100_000, at => {
+    Build { assembly: number("a", at % assembly_count), date, quantity: 1_000_000_000 }
+  })
+
+  Plan { stock, builds }
+}
+
+fn main() {
+  server = service.start()
+  (engineer, manager) = (add_person("engineer"), add_person("purchasing_manager"))
+  for first in 0..assembly_count by lists_per_upload {
+    lists = List.filled_by(lists_per_upload, at => list_of(first + at))
+    _ = engineer.post("/lists", :json(json.object().put("lists", lists).finish()))
+  }
+
+  plan = longest_plan()
+  put_plan = web.Request { method: "PUT", body: :json(json.encode(plan)) }
+  _ = manager.request("/plan", put_plan)
+
+  groups = List.filled_by(1_000, part => {
+    Group { together: [Substitution { old_part: number("p", part), new_part: number("q", part) }] }
+  })
+
+  change = json.object().put("title", "Everything").put("groups", groups).finish()
+  id = engineer.post_json<Staged>("/changes", change).id
+  fingerprint = manager.get_json<Proposal>("/changes/{id}/proposal").fingerprint
+  _ = manager.post(
+    "/changes/{id}/commit",
+    :json(json.object().put("fingerprint", fingerprint).finish()),
+  )
+
+  // This time there's a plan to replace, and a changeover to audit it against.
+  _ = manager.request("/plan", put_plan)
+  if manager.get_json<Plan>("/plan") != plan { panic("the plan isn't what was sent") }
+  _ = manager.post("/changes/{id}/reopen", :json("\{}"))
+  if exec.stop(server, :term, 10s) is not :exited(0) { panic("the server didn't stop cleanly") }
+}
