@@ -69,9 +69,10 @@ a rule gets 409 and saves nothing. Both have an `error` code and a `message`. A 
 safely with an `idempotency-key` header.
 
 There's room for 50,000 assemblies, 250,000 lines over all their versions, and 100,000 substitutions,
-with 1,000 in a change. A plan may have 100,000 builds on 1,100 different days. With the lists, the
-plan and a change all at those limits, a proposal took 6 to 25 s, a commit up to 50 s, and the server
-under 250 MB.
+with 1,000 in a change. A plan may have 100,000 builds on 1,100 different days, and the stock of
+250,000 parts. An upload may be 32 MiB. With the lists, the plan and a change all at those limits, a
+proposal took from 2 to 25 s, by the machine and the lists, and a commit twice that. With the longest
+part numbers too, the server took about 500 MB for one request at a time, so give it 2 GB.
 
 ## How sure the rules are
 src/meaning.stet says what goes into an assembly on a day, and src/schedules.stet what it takes to

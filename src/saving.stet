@@ -3,7 +3,12 @@ import server/http { Request, Response, SignedIn }
 import ./state { database, Decide }
 
 // For a route that may take a large body, or expand the whole plan.
-pub const large_request = http.Options { max_body: 32 << 20, cpu: 5s, time_limit: 180s }
+pub const large_request = http.Options {
+  max_body: 32 << 20,
+  memory: 768 << 20,
+  cpu: 5s,
+  time_limit: 180s,
+}
 
 // Asks `decide` what to write, given the data and today's date, and saves that if it passes the
 // audit.

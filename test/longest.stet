@@ -62,7 +62,8 @@ fn main() {
 
   // This time there's a plan to replace, and a changeover to audit it against.
   _ = manager.request("/plan", put_plan)
-  if manager.get_json<Plan>("/plan") != plan { panic("the plan isn't what was sent") }
+  stored = manager.request("/plan", web.Request { max_body: 32 << 20 })
+  if json.decode<Plan>(stored.body) != plan { panic("the plan isn't what was sent") }
   _ = manager.post("/changes/{id}/reopen", :json("\{}"))
   if exec.stop(server, :term, 10s) is not :exited(0) { panic("the server didn't stop cleanly") }
 }
