@@ -2,6 +2,7 @@
 // lines, 100,000 builds on 1,100 days, and 1,000 substitutions that each switch on a different day.
 import exec
 import json
+import tasks
 import time { Date }
 import web
 import ./service {
@@ -37,6 +38,36 @@ fn plan(first: Date) -> Plan {
   Plan { stock, builds }
 }
 
+fn time_of<E>(work: fn() fails E) -> Duration {
+  started = Clock.monotonic()
+  work()
+  Clock.monotonic() - started
+}
+
+// Once there's a changeover, even the smallest upload is audited against the whole plan.
+fn upload_again(engineer: web.Client, at: Int) {
+  lists = [list_of(at)]
+  _ = engineer.post("/lists", :json(json.object().put("lists", lists).finish()))
+}
+
+// Logs in again and again while several uploads overlap.
+fn check_that_logins_go_on(engineer: web.Client) {
+  upload_count = 4
+  audit_time = time_of(() => upload_again(engineer, upload_count))
+  tasks.each_index(upload_count + 1, at => {
+    if at < upload_count { return upload_again(engineer, at) }
+    var waited = 0s
+    for _ in 0..upload_count {
+      _ = tasks.sleep(audit_time / 2)
+      waited += time_of(() => { _ = log_in("root") })
+    }
+
+    if waited > audit_time {
+      panic("the logins waited {waited}, for other people's audits")
+    }
+  })
+}
+
 fn main() {
   var server = start()
   (engineer, manager) = (add_person("engineer"), add_person("purchasing_manager"))
@@ -62,6 +93,12 @@ fn main() {
     "/changes/{id}/commit",
     :json(json.object().put("fingerprint", proposal.fingerprint).finish()),
   )
+
+  // A year's plan is enough for an audit to take far longer than a login.
+  whole = plan(first)
+  year = Plan { ..whole, builds: whole.builds[..365] }
+  _ = manager.request("/plan", web.Request { method: "PUT", body: :json(json.encode(year)) })
+  check_that_logins_go_on(engineer)
 
   // The commit is really on the disk.
   _ = exec.stop(server, :kill, 0s)
