@@ -11,6 +11,7 @@ import server/members
 import server/saved_state
 import ./access { Role }
 import ./accounts
+import ./audit
 import ./change_routes
 import ./list_routes
 import ./plan_routes
@@ -18,6 +19,9 @@ import ./state { database, State }
 
 // An Update is written only by applying a Verdict, or to try it on a copy.
 claim never uses State.write except [State.apply, State.judge]
+
+// An audit can take many seconds. So it's only made on a snapshot, where no login waits for it.
+claim before audit.check(_) inside saved_state.Database.read { true }
 
 fn add_routes(edit router: http.Router<Text>) {
   accounts.add_routes(edit router)
