@@ -536,6 +536,25 @@ test "two versions of one list that are sent at the same time are both kept" wit
   })
 }
 
+test "a commit is audited again if another change is discarded meanwhile" with scenarios {
+  with_server(() => {
+    Workshop { eve, pam, change } = workshop()
+    other = "/changes/{stage(eve, ["bolt>rivet"]).text_at("id")}"
+    (sender, reviewed) = (pam.with_header("idempotency-key", "commit"), review(pam, change))
+
+    // The commit's first snapshot is from before the discard, which is still being saved.
+    scenarios.set_disk_fault(:slow(2s))
+    statuses = tasks.map_index(2, i => {
+      if i == 0 { return eve.delete(other).status() }
+      wait(500ms)
+      sender.post("{change}/commit", reviewed).status()
+    })
+
+    expect statuses == [204, 204] and versions_of(eve, "bike") == committed_bike
+    expect sender.post("{change}/commit", reviewed).status() == 204
+  })
+}
+
 // This runs many times, each with a different fault inside `simulate`: a crash, a power loss, a
 // full disk or a failed sync.
 test "whatever fails, a commit is saved whole or not at all, and can be sent again" with scenarios {

@@ -10,25 +10,30 @@ pub const large_request = http.Options {
   time_limit: 180s,
 }
 
+// The status with which a change gives up on a Verdict. It's never sent.
+const out_of_date = 412
+
 // Asks `decide` what to write, given the data and today's date, and saves that if it passes the
 // audit.
 //
 // Both steps can take seconds, and every other writer waits for a change, even a login. So they're
-// done first on a snapshot, and repeated inside the change only if the data or the date has moved
-// on.
+// done on a snapshot, and done again if the data or the date has moved on.
 pub fn save(request: Request, caller: SignedIn<Text>, decide: Decide) -> Response {
-  now = Clock.now()
-  early = database.read(request, state => state.judge(decide, caller.id, now))
+  loop {
+    now = Clock.now()
+    verdict = database.read(request, state => state.judge(decide, caller.id, now))
 
-  // Even a refusal goes through this, since it's what gives a repeated request its first response.
-  database.write(request, caller, (state, tx) => {
-    verdict = if state.is_current(early, tx.now) {
-      early
-    } else {
-      state.judge(decide, tx.user_id, tx.now)
-    }
+    // Even a refusal goes through this, since that gives a repeated request its first response.
+    response = database.write(request, caller, (state, tx) => {
+      if not state.is_current(verdict, tx.now) {
+        tx.rollback()  // This lets the request make another change.
+        return http.empty(out_of_date)
+      }
 
-    state.apply(verdict, tx.user_id, tx.now) catch refusal { return refusal.response() }
-    http.empty(204)
-  })
+      state.apply(verdict, tx.user_id, tx.now) catch refusal { return refusal.response() }
+      http.empty(204)
+    })
+
+    if response.status != out_of_date { return response }
+  }
 }
