@@ -2,6 +2,7 @@
 // old stock. NOTES.md lists the rules that must always hold.
 
 import cores
+import semaphore
 import settings
 import system
 import server/auth
@@ -15,6 +16,7 @@ import ./audit
 import ./change_routes
 import ./list_routes
 import ./plan_routes
+import ./saving
 import ./state { database, State }
 
 // An Update is written only by applying a Verdict, or to try it on a copy.
@@ -47,7 +49,7 @@ fn main() {
 
   // Check the settings first, since opening the data may upgrade it, and that can't be undone.
   http_config.validate(host)
-  with saved_state.Store = database.open() {
+  with saved_state.Store = database.open(), saving.Turn = semaphore.Semaphore.new(1) {
     members.add_admin_from_env("ADMIN_NAME", "ADMIN_PASSWORD", database, role: Role.admin.number)
     cores.each(config.core_count(port), _ => {
       http.serve(

@@ -1,4 +1,7 @@
 // Saves a write that has to be audited.
+import error
+import semaphore
+import tasks
 import server/http { Request, Response, SignedIn }
 import ./state { database, Decide }
 
@@ -13,12 +16,23 @@ pub const large_request = http.Options {
 // The status with which a change gives up on a Verdict. It's never sent.
 const out_of_date = 412
 
+// Audited writes take turns. Otherwise quick ones could keep outdating a long one's audit.
+pub locked port Turn = semaphore.Semaphore
+
 // Asks `decide` what to write, given the data and today's date, and saves that if it passes the
 // audit.
-//
-// Both steps can take seconds, and every other writer waits for a change, even a login. So they're
-// done on a snapshot, and done again if the data or the date has moved on.
 pub fn save(request: Request, caller: SignedIn<Text>, decide: Decide) -> Response {
+  semaphore.with_permit(
+    Turn,
+    () => judge_and_save(request, caller, decide),
+  ) catch tasks.CancelReason(_) {
+    fail error.unavailable("it gave up waiting for other writes")
+  }
+}
+
+// Judging can take seconds, and every other writer waits for a change, even a login. So it's done
+// on a snapshot, and done again if a change was discarded or the day ended meanwhile.
+fn judge_and_save(request: Request, caller: SignedIn<Text>, decide: Decide) -> Response {
   loop {
     now = Clock.now()
     verdict = database.read(request, state => state.judge(decide, caller.id, now))
