@@ -150,6 +150,17 @@ test "a long history is read in pages, even if the part number has a slash" with
   })
 }
 
+fn expect_read_back(eve: TestClient, assembly: Str) {
+  lists = [SentList { assembly, lines: [Line { part: "bolt of a test", quantity: 1 }] }]
+  expect eve.post("/lists", json.object().put("lists", lists).finish()).status() == 204
+  expect eve.get("/lists/{assembly.percent_encode()}").status() == 200
+  expect versions_of(eve, assembly.percent_encode()) == ["..: 1 bolt of a test"]
+}
+
+test "a list can be read even if its part number looks like a relative path" with scenarios {
+  with_server(() => expect_read_back(add_person("eve", "engineer"), "M6/.."))
+}
+
 test "an upload that would put an assembly inside itself saves none of its lists" with scenarios {
   with_server(() => {
     eve = add_person("eve", "engineer")
