@@ -161,6 +161,18 @@ test "a list can be read even if its part number looks like a relative path" wit
   with_server(() => expect_read_back(add_person("eve", "engineer"), "M6/.."))
 }
 
+test "a list can be read whatever its part number has, alone or beside dots" with scenarios {
+  with_server(() => {
+    eve = add_person("eve", "engineer")
+    for byte in u8('!')..=u8('~') {
+      sign = Char(byte)
+      for assembly in ["{sign}", "{sign}.", "..{sign}", "a {sign}"] {
+        expect_read_back(eve, assembly)
+      }
+    }
+  })
+}
+
 test "an upload that would put an assembly inside itself saves none of its lists" with scenarios {
   with_server(() => {
     eve = add_person("eve", "engineer")
