@@ -52,4 +52,6 @@ The spec is a brief, so these were decided without the owner.
 - A committed change's proposal keeps its days, and shows its quantities under the current plan.
 - Part numbers are 1 to 64 printable ASCII characters, and case matters. A list has 1 to 1,000 lines,
   and an upload up to 5,000 lists. A quantity is 1 to 10^9, and a part's total at most 10^15.
+- A new assembly's number can't be `.` or `..`, or have one as a piece between `/`, `\` or `;`, since
+  no URL could ask for its list.
 - An admin may remove anyone's account but their own.

@@ -39,12 +39,22 @@ fn upload(engineer: Engineer, request: Request, body: Upload) -> Response {
 
 // A new assembly's first list is in force on every day, so that no day is without one.
 fn revised(state: State, list: NewList, from: Date, today: Date) -> Timeline<Lines> {
-  var versions = state.lists.get(list.assembly) else return Timeline.new(list.lines)
+  var versions = state.lists.get(list.assembly) else {
+    if not fits_in_url(list.assembly) { fail Refusal.unusable_number(list.assembly) }
+    return Timeline.new(list.lines)
+  }
 
   // A nightly upload of every list would soon fill the quota, if each made a version.
   if from == today and versions.on(today) == list.lines { return versions }
   versions.revise(from, list.lines)
   versions
+}
+
+const separators = ascii_set(`/\;`)
+
+// The server refuses a path that has "." or ".." as a segment, even if it's escaped.
+fn fits_in_url(number: Str) -> Bool {
+  not number.split_in(separators).any(piece => piece is "." | "..")
 }
 
 // A catalog in which only this assembly has its list. It fails with 404 if there's no such

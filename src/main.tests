@@ -157,17 +157,26 @@ fn expect_read_back(eve: TestClient, assembly: Str) {
   expect versions_of(eve, assembly.percent_encode()) == ["..: 1 bolt of a test"]
 }
 
-test "a list can be read even if its part number looks like a relative path" with scenarios {
-  with_server(() => expect_read_back(add_person("eve", "engineer"), "M6/.."))
+test "an assembly's number can't look like a relative path" with scenarios {
+  with_server(() => {
+    expect upload_lists(add_person("eve", "engineer"), ["M6/..: 1 bolt"]).text_at("error")
+      == "unusable_number"
+  })
 }
 
-test "a list can be read whatever its part number has, alone or beside dots" with scenarios {
+const relative_paths: List<Text> = [".", "..", "/.", "../", `\.`, `..\`, ";.", "..;"]
+
+test "any other list can be read, whatever its number has, alone or beside dots" with scenarios {
   with_server(() => {
     eve = add_person("eve", "engineer")
     for byte in u8('!')..=u8('~') {
       sign = Char(byte)
       for assembly in ["{sign}", "{sign}.", "..{sign}", "a {sign}"] {
-        expect_read_back(eve, assembly)
+        if relative_paths.has(assembly) {
+          expect upload_lists(eve, ["{assembly}: 1 bolt"]).text_at("error") == "unusable_number"
+        } else {
+          expect_read_back(eve, assembly)
+        }
       }
     }
   })

@@ -10,6 +10,7 @@ pub type Refusal =
   | day_has_passed(day: Date)
   | contains_itself(day: Date, path: List<PartNumber>)
   | no_list(assembly: PartNumber)
+  | unusable_number(assembly: PartNumber)
   | already_replaced(part: PartNumber, by: PartNumber)
   | replaces_itself(part: PartNumber)
   | too_many(part: PartNumber)
@@ -29,6 +30,8 @@ fn Refusal.code_and_message(self) -> (Str, Text) {
       ("contains_itself", "an assembly would contain itself{when}: {path.join(" > ")}")
     }
     :no_list(assembly) => ("no_list", "{assembly} has no parts list, so it can't be built")
+    :unusable_number(assembly) =>
+      ("unusable_number", "{assembly} looks like a relative path, so its list couldn't be read")
     :already_replaced(part, by) => ("already_replaced", "{part} is already replaced by {by}")
     :replaces_itself(part) =>
       ("replaces_itself", "{part} can't replace a part that has replaced it")
