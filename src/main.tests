@@ -433,6 +433,24 @@ test "a changeover whose day has passed outlasts reopening and discarding" with 
   })
 }
 
+test "a repeated commit or reopening gets its first answer, even after a discard" with scenarios {
+  with_server(() => {
+    Workshop { eve, pam, change } = workshop()
+    reviewed = review(pam, change)
+    (first, second) =
+      (pam.with_header("idempotency-key", "1"), pam.with_header("idempotency-key", "2"))
+    expect first.post("{change}/commit", reviewed).status() == 204
+    expect second.post("{change}/reopen", "").status() == 204
+    expect eve.delete(change).status() == 204
+
+    expect first.post("{change}/commit", reviewed).status() == 204
+    expect second.post("{change}/reopen", "").status() == 204
+    for fresh in [pam.post("{change}/commit", reviewed), pam.post("{change}/reopen", "")] {
+      expect fresh.status() == 404 and fresh.body == pam.get(change).body
+    }
+  })
+}
+
 fn upload_factory(eve: TestClient, pam: TestClient, factory: Factory) {
   for version in factory.versions {
     lines = version.lines.map(((part, quantity)) => "{quantity} {part}").join(", ")
