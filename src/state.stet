@@ -35,7 +35,8 @@ pub type Update =
   | commit(id: Text, days: List<Date>)
   | reopen(id: Text)
 
-pub type Decide = pure fn(State, Date) -> Update fails Refusal | error.Error
+// Only a Refusal is kept in a Verdict. Any other failure would deny a repeat its first response.
+pub type Decide = pure fn(State, Date) -> Update fails Refusal
 
 type Outcome = passed(Update) | refused(Refusal)
 
