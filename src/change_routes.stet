@@ -108,8 +108,10 @@ fn show(_: SignedIn<Text>, request: Request, id: Str) -> ChangeView {
   database.read(request, state => view(id, error.found(state.changes.get(id))))
 }
 
+fn find(state: State, id: Str) -> Change { state.changes.get(id) else fail Refusal.no_such_change }
+
 fn proposal_for(state: State, id: Str, today: Date) -> Proposal {
-  proposals.propose(id, error.found(state.changes.get(id)), state.catalog(), state.plan(), today)
+  proposals.propose(id, find(state, id), state.catalog(), state.plan(), today)
 }
 
 fn show_proposal(_: SignedIn<Text>, request: Request, id: Str) -> Response {
@@ -146,7 +148,7 @@ fn reviewed_commit(state: State, id: Str, fingerprint: Str, today: Date) -> Upda
     succeeds
   }
 
-  if error.found(state.changes.get(id)).status() is :committed { fail Refusal.is_committed }
+  if find(state, id).status() is :committed { fail Refusal.is_committed }
   proposal = proposal_for(state, id, today)
   if proposal.fingerprint != fingerprint { fail Refusal.proposal_changed }
   :commit(id, proposal.groups.map(group => group.changeover))
@@ -154,7 +156,7 @@ fn reviewed_commit(state: State, id: Str, fingerprint: Str, today: Date) -> Upda
 
 fn reopen(manager: PurchasingManager, request: Request, id: Str) -> Response {
   saving.save(request, manager.caller, (state, today) => {
-    if not error.found(state.changes.get(id)).can_reopen(today) { fail Refusal.nothing_to_reopen }
+    if not find(state, id).can_reopen(today) { fail Refusal.nothing_to_reopen }
     :reopen(id)
   })
 }

@@ -15,6 +15,7 @@ pub type Refusal =
   | replaces_itself(part: PartNumber)
   | too_many(part: PartNumber)
   | not_used(part: PartNumber)
+  | no_such_change
   | is_committed
   | old_stock_short(part: PartNumber, day: Date, missing: Int)
   | plan_out_of_date(part: PartNumber, day: Date)
@@ -37,6 +38,7 @@ fn Refusal.code_and_message(self) -> (Str, Text) {
       ("replaces_itself", "{part} can't replace a part that has replaced it")
     :too_many(part) => ("too_many", "the quantity of {part} would be too large")
     :not_used(part) => ("not_used", "no parts list uses {part} today or later")
+    :no_such_change => ("not_found", "it wasn't found")
     :is_committed => ("is_committed", "the change has been committed")
     :old_stock_short(part, day, missing) => (
       "old_stock_short",
@@ -57,5 +59,6 @@ fn Refusal.code_and_message(self) -> (Str, Text) {
 // This has the same form as the server library's errors.
 pub fn Refusal.response(self) -> Response {
   (code, message) = @code_and_message()
-  http.json(409, json.object().put("error", code).put("message", message).finish())
+  status: u16 = if self is :no_such_change { 404 } else { 409 }
+  http.json(status, json.object().put("error", code).put("message", message).finish())
 }
