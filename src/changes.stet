@@ -80,7 +80,7 @@ pub fn Change.reopen(edit self, today: Date) {
     if (old @groups)[at].committed is some(commitment) and commitment.changeover < today {
       @groups[at] == (old @groups)[at]
     } else {
-      @groups[at].committed is none
+      @groups[at].committed is none and @groups[at].together == (old @groups)[at].together
     }
   }
 

@@ -93,6 +93,17 @@ pub fn State.apply(edit self, verdict: Verdict, by: Str, now: Moment) {
 
   claim if verdict.outcome is :passed(:plan(plan)) { identical(@plan(), plan) }
 
+  // An upload stores each of its lists, and touches no other.
+  claim if verdict.outcome is :passed(:lists(lists)) {
+    every assembly: PartNumber {
+      if lists.any(list => list.0 == assembly) {
+        lists.any(list => list.0 == assembly and identical(@lists.row(assembly), some(list.1)))
+      } else {
+        identical(@lists.row(assembly), (old @lists).row(assembly))
+      }
+    }
+  }
+
   // A commit stores the days that were judged, for all of its change's groups and for no others.
   claim if verdict.outcome is :passed(:commit(id, days)) {
     (old @changes).row(id) is some(staged)
@@ -132,7 +143,8 @@ const max_substitutions = 100_000
 // A staged change affects no list, so this needs no audit.
 pub fn State.stage(edit self, id: Str, take change: Change) {
   require change.groups.all(group => group.committed is none)
-  claim @has_commitments_of(old self)
+  claim @has_commitments_of(old self) and @changes.differs_only_at(old @changes, id)
+  claim if succeeds { @changes.row(id) == change }
 
   var count = change.substitutions().size
   for row in @changes.all() {
@@ -145,7 +157,10 @@ pub fn State.stage(edit self, id: Str, take change: Change) {
 
 // Removes a change's staged groups. It still has committed ones if it was reopened after their day.
 pub fn State.discard(edit self, id: Str) {
-  claim @has_commitments_of(old self)
+  claim @has_commitments_of(old self) and @changes.differs_only_at(old @changes, id)
+  claim if succeeds and @changes.row(id) is some(left) {
+    left.groups.all(group => group.committed is not none)
+  }
 
   var change = error.found(@changes.get(id))
   if change.status() is :committed { fail Refusal.is_committed }

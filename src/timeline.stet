@@ -86,6 +86,15 @@ pub fn Timeline.revise<T>(edit self, from: Date, take value: T) {
     if day < from { identical(@on(day), (old self).on(day)) }
   }
 
+  // A version that was written for another day is kept, and no other day begins one.
+  claim every version in old @versions {
+    version.from == from or @versions.any(kept => identical(kept, version))
+  }
+
+  claim every version in @versions {
+    version.from == from or (old @versions).any(was => identical(was, version))
+  }
+
   at = @position_on(from)
   if @versions[at].from == from {
     @versions[at].value = value
