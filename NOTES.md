@@ -3,6 +3,16 @@
 ## Open questions
 The spec is a brief, so these were decided without the owner.
 
+- **Should a group wait for an earlier change?** Say that pins become bolts on March 8, and a later
+  group turns bolts into screws and nuts into clips on March 5. A list with a pin and a nut gets its
+  clip on the 5th, and its screw only on the 8th. The alternative is to refuse that proposal.
+- **Can a bought part become an assembly on a later day?** No: a first list is in force from the
+  beginning, whatever its `from`, so that no day is without one. Earlier builds then count its old
+  parts, which can bring a changeover forward. The alternative is to buy it until `from`.
+- **Does a planned build of a subassembly supply later builds?** No, it adds nothing to stock. So a
+  plan that has both the wheels and their bikes counts the wheels' parts twice, and switches early.
+- **Should old history ever be dropped?** None is, and it all counts toward the quotas. Once 250,000
+  lines have been written, no list can be given another version.
 - **What if the old stock outlasts the plan?** The group switches on the day after the plan's last
   build, or today if that's later, and the proposal shows what would be left over. The alternative
   is to give no date until the plan is longer.
@@ -28,21 +38,22 @@ The spec is a brief, so these were decided without the owner.
 5. No assembly contains itself on any day, at any depth.
 6. Only a purchasing manager commits a change, and what's committed is what they reviewed, all of it
    or none.
+7. No audit runs inside a change to the store, where logins would wait for it.
 
 ## Other rules
 - All of a day's builds use the same lists, so a group switches on the first day that its stock
   can't cover in full.
 - A subassembly is taken from stock first, and the rest are built on the day they're needed. An old
   part is only ever taken from stock, even if it's an assembly.
-- A planned build is always built, even if that assembly is in stock or has been replaced. It adds
-  nothing to stock.
+- A planned build is always built, even if that assembly is in stock or has been replaced.
 - A build whose day has passed still uses stock, until a new plan leaves it out. If that puts a
   changeover in the past, there's no proposal until a current plan is uploaded.
-- An assembly's first list is in force from the beginning, whatever its `from`. No list is deleted.
 - A list that's uploaded for today, and is the same as the one last written for it, makes no version.
 - A committed changeover also applies to lists that are written later.
 - Staged changes don't see each other. Once one is committed, another that replaces the same part, or
   that would use old stock which the first relies on, has no proposal.
+- Reopening is refused if another committed change would then run short or make a loop. Two changes
+  that would each leave the other short can be reopened under a plan with no builds.
 - Within a change, an old part is named once, and isn't also a new part. A later change may replace
   a new part in its turn.
 - A substitution is staged only if some list uses its old part today or later.
@@ -52,6 +63,7 @@ The spec is a brief, so these were decided without the owner.
 - A committed change's proposal keeps its days, and shows its quantities under the current plan.
 - Part numbers are 1 to 64 printable ASCII characters, and case matters. A list has 1 to 1,000 lines,
   and an upload up to 5,000 lists. A quantity is 1 to 10^9, and a part's total at most 10^15.
+  That also goes for what the plan would need of an old part if it were kept.
 - A new assembly's number can't be `.` or `..`, or have one as a piece between `/`, `\` or `;`, since
   no URL could ask for its list.
 - An admin may remove anyone's account but their own.

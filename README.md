@@ -66,7 +66,8 @@ Anyone with an account may read everything. The role `viewer` can do only that.
 
 A long list has a `next`, to pass as `?from=`. A malformed request gets 400, and one that would break
 a rule gets 409 and saves nothing. Both have an `error` code and a `message`. A write can be repeated
-safely with an `idempotency-key` header.
+safely with an `idempotency-key` header. Lists, plans, commits and reopenings are saved one at a time,
+and each has 3 minutes, including its wait.
 
 There's room for 50,000 assemblies, 250,000 lines over all their versions, and 100,000 substitutions,
 with 1,000 in a change. A plan may have 100,000 builds on 1,100 different days, and the stock of
@@ -82,14 +83,15 @@ routes: that a route sends the proved answer is only tested.
 
 **Proved**
 - Exactly one of the versions that engineers wrote of a list is in force on any day, and a new one
-  changes no earlier day.
+  changes no earlier day, and keeps the versions of later ones. An upload stores just its own lists.
 - The list that's shown for a day has one line for each part that goes into the assembly then, with
   all of its quantity, and the same goes into it on every day between its dates. All of a group's old
   parts are replaced from that group's day on, and none sooner. That a version's dates are as wide as
   they can be is only tested.
 - The catalog that all of this is worked out from has just the stored lists and the committed
   changeovers, each on its group's day.
-- A ratio gives the fewest whole new parts that do the work of the old ones.
+- A ratio gives the fewest whole new parts that do the work of an old part's whole line, including
+  what other changes have added to it.
 - Choosing days moves no committed one, and puts no other in the past. With the chosen days, each
   part's total is what the whole plan needs of it, no build is short of an old part, and no assembly
   is inside itself. The last two are checked on every call, and there's no proposal if they fail.
@@ -97,7 +99,7 @@ routes: that a route sends the proved answer is only tested.
   days. Saving it gives each staged group its own day, and touches no other change. That the route
   passes one step's answer to the next, and that the fingerprint covers the days, is only tested.
 - Reopening a change keeps the changeovers whose day has passed, and takes back the rest. Staging and
-  discarding leave every committed group alone.
+  discarding leave every committed group, and every other change, alone.
 
 **Checked on every write by a proved audit.** A list, a plan, a commit or a reopening passes only if,
 in the data that it would leave:
@@ -105,9 +107,9 @@ in the data that it would leave:
 - No assembly contains itself, at any depth, on any day of the calendar. The search for loops comes
   from a library. Its answer is checked on every call, and a wrong one would fail the request.
 
-An audit may run on a snapshot, and is then used only on the same day and at the same revision. It's
-proved that every route which writes a list, the plan or a changeover makes a new revision. That the
-audit refuses no more than it has to is only tested.
+It's proved that an audit runs on a snapshot, that it's used only on the same day and at the same
+revision, and that every route which writes a list, the plan or a changeover makes a new revision.
+That the audit refuses no more than it has to is only tested.
 
 **Checked on every write,** which is refused if it fails
 - Past days keep their lists and changeovers, and only the right role writes a list or a plan, or
@@ -121,5 +123,6 @@ audit refuses no more than it has to is only tested.
   audit's refusals, and the whole server as it commits one change after another.
 - A commit is saved whole or not at all, through crashes, disk faults and other people's writes at the
   same time.
-- Who may use each route, the quotas on lists and substitutions, and the largest change, which
-  test/large.stet runs on the built server.
+- Who may use each route, and the quotas on lists and substitutions.
+- On the built server, by the scripts in test/: the largest change, logins during overlapping audits,
+  and the data that needs the most memory.

@@ -38,3 +38,14 @@ test "a new part can be replaced in its turn, before or after it comes in" {
     == ["..5: 1 a", "5..8: 2 b", "8..: 6 c"]
   expect versions(["bike: 1 a"], [("a>b 1:2", 8), ("b>c 1:3", 5)]) == ["..8: 1 a", "8..: 6 c"]
 }
+
+test "a group doesn't wait for an earlier change to bring in one of its old parts" {
+  expect versions(["bike: 1 pin, 1 nut"], [("pin>bolt", 8), ("bolt>screw, nut>clip", 5)])
+    == ["..5: 1 pin, 1 nut", "5..8: 1 pin, 1 clip", "8..: 1 screw, 1 clip"]
+}
+
+test "lines that join are rounded up once, at each replacement" {
+  groups = [("a>c", 3), ("b>c 2:1", 3), ("c>d 3:1", 5), ("d>e 2:1", 8)]
+  expect versions(["bike: 1 a, 1 b, 1 c, 1 d"], groups)[1..]
+    == ["3..5: 3 c, 1 d", "5..8: 2 d", "8..: 1 e"]
+}

@@ -414,6 +414,28 @@ test "a change is reopened to make way for a busier plan, and committed again" w
   })
 }
 
+test "two changes that rely on each other are reopened under a plan with no builds" with scenarios {
+  with_server(() => {
+    (eve, pam) = (add_person("eve", "engineer"), add_person("pam", "purchasing_manager"))
+    expect upload_lists(eve, ["bike: 1 hub, 1 seat", "hub: 1 bolt", "seat: 1 nut"]).status() == 204
+    expect put_plan(pam, "4 nut", weekly).status() == 204
+
+    // Nuts and bolts switch after the plan, so they'd be needed if seats or hubs were built again.
+    first = stage(eve, ["hub>axle", "nut>clip"])
+    second = stage(eve, ["seat>saddle", "bolt>screw"])
+    both = [first, second].map(staged => "/changes/{staged.text_at("id")}")
+    for change in both { expect commit(pam, change).status() == 204 }
+
+    expect put_plan(pam, "", weekly).status() == 204
+    for change in both {
+      expect pam.post("{change}/reopen", "").text_at("error") == "old_stock_short"
+    }
+
+    expect put_plan(pam, "", "").status() == 204
+    for change in both { expect pam.post("{change}/reopen", "").status() == 204 }
+  })
+}
+
 test "a changeover whose day has passed outlasts reopening and discarding" with scenarios {
   with_server(() => {
     Workshop { eve, pam, change } = workshop()
