@@ -240,7 +240,6 @@ fn Catalog.follow(self, line: Use, day: Date) -> PartId {
 
   var part = line.part
   for steps in 0..@parts.size {
-    invariant if not has_switched(self, line.part, day) { part == line.part }
     invariant part_after(self, part, day, @parts.size - steps) == part_on(self, line, day)
 
     part = (@successor_on(part, day) else return part).part

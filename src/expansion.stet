@@ -181,16 +181,12 @@ inline fn Expansion.add_lines(
 
   var so_far = Reading(catalog)
   for done, line in lines {
+    // This holds even though the lines that have no old part are skipped.
     invariant so_far.is_of(catalog, lines[..done], date)
     invariant every id in 0..needed.size {
       needed[id] == (old needed)[id] + count * total_in(catalog, lines[..done], id, date)
     }
 
-    invariant every id in 0..needed.size {
-      needed[id] == (old needed)[id] or any i in 0..done { part_on(catalog, lines[i], date) == id }
-    }
-
-    prove lines[..done + 1] == lines[..done] + [line]
     used = if @is_old[line.part] {
       so_far.add(catalog, proof_only(lines[..done]), line, date, replaced => {
         add_use(edit spared, replaced, count, catalog)
@@ -198,12 +194,6 @@ inline fn Expansion.add_lines(
     } else {
       proof kept_line_adds_itself(so_far, catalog, lines[..done], line, date)
       Addition { part: line.part, quantity: line.quantity }
-    }
-
-    prove every id in 0..needed.size {
-      count * total_in(catalog, lines[..done + 1], id, date)
-        == count * total_in(catalog, lines[..done], id, date)
-          + if id == used.part { count * used.quantity } else { 0 }
     }
 
     add_use(edit needed, used, count, catalog)

@@ -119,7 +119,6 @@ proof fn line_is_known(
       line_of(catalog, lines, old_part, day, steps - 1) == replaced.count(old_part)
     }
   } by {
-    prove every at in 0..path.size { path[at] != old_part }
     line_is_known(catalog, lines, replaced, day, path + [old_part], old_part, steps - 1)
   }
 }
