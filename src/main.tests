@@ -473,6 +473,70 @@ test "a repeated commit or reopening gets its first answer, even after a discard
   })
 }
 
+// Stages one group, and returns its change's path.
+fn stage_group(eve: TestClient, group: Str) -> Text {
+  "/changes/{stage(eve, [group]).text_at("id")}"
+}
+
+// Returns an engineer and a purchasing manager, who plan frames of a pin and a nut.
+fn frame_shop(stock: Str) -> (TestClient, TestClient) {
+  (eve, pam) = (add_person("eve", "engineer"), add_person("pam", "purchasing_manager"))
+  expect upload_lists(eve, ["frame: 1 pin, 1 nut"]).status() == 204
+  expect put_plan(pam, stock, frames).status() == 204
+  (eve, pam)
+}
+
+const frames = "10 frame@3, 10 frame@5, 10 frame@8, 10 frame@12"
+const fasteners = "bolt>screw, nut>clip"
+
+fn expect_refusal(reply: Reply, code: Str, message: Str) {
+  expect reply.status() == 409
+  expect reply.text_at("error") == code
+  expect reply.text_at("message") == message
+}
+
+// Expects that a change has no proposal, since the bolts' group would switch before the pins.
+fn expect_split(pam: TestClient, change: Str, group_day: Int) {
+  message = "the replacement of pin on 2027-03-08 feeds bolt, "
+    + "whose group would switch before it, on {march(group_day)}"
+  expect_refusal(pam.get("{change}/proposal"), "splits_group", message)
+  expect_refusal(pam.post("{change}/commit", `{"fingerprint":""}`), "splits_group", message)
+  expect pam.get(change).text_at("status") == "staged"
+}
+
+test "a group can't switch before a substitution that feeds it" with scenarios {
+  with_server(() => {
+    (eve, pam) = frame_shop("20 pin, 10 nut")
+    expect commit(pam, stage_group(eve, "pin>bolt")).status() == 204
+    expect_split(pam, stage_group(eve, fasteners), 5)
+    expect versions_of(eve, "frame")
+      == ["..2027-03-08: 1 pin, 1 nut", "2027-03-08..: 1 bolt, 1 nut"]
+  })
+}
+
+test "a substitution feeds a group through further replacements, on any day" with scenarios {
+  with_server(() => {
+    (eve, pam) = frame_shop("20 pin, 10 nut")
+    expect upload_lists(eve, ["rack: 1 peg"]).status() == 204
+    expect put_plan(pam, "20 pin, 10 nut", "{frames}, 1 rack@3").status() == 204
+    expect commit(pam, stage_group(eve, "pin>peg")).status() == 204
+    expect commit(pam, stage_group(eve, "peg>bolt")).status() == 204
+    expect versions_of(eve, "rack").last() == "2027-03-03..: 1 bolt"
+    expect_split(pam, stage_group(eve, fasteners), 3)
+  })
+}
+
+test "a substitution can't switch after a committed group that it feeds" with scenarios {
+  with_server(() => {
+    (eve, pam) = frame_shop("20 pin, 10 nut")
+    expect upload_lists(eve, ["rack: 1 bolt"]).status() == 204
+    expect commit(pam, stage_group(eve, fasteners)).status() == 204
+    expect_split(pam, stage_group(eve, "pin>bolt"), 5)
+    expect pam.get("{stage_group(eve, "pin>screw")}/proposal").text_at("groups.0.changeover")
+      == "2027-03-08"
+  })
+}
+
 fn upload_factory(eve: TestClient, pam: TestClient, factory: Factory) {
   for version in factory.versions {
     lines = version.lines.map(((part, quantity)) => "{quantity} {part}").join(", ")
