@@ -577,6 +577,11 @@ fn commit_last_group(
     return none
   }
 
+  if factory.newly_splits(asked, days) {
+    expect proposal.status() == 409 and proposal.text_at("error") == "splits_group"
+    return none
+  }
+
   factory.expect_proposal(json.decode<Proposal>(proposal.body), asked, days)
   expect commit(pam, change).status() == 204
   expect pam.get(change).text_at("groups.0.committed.changeover")
@@ -606,8 +611,7 @@ test "the server agrees with the model, as changes are committed on one day afte
     upload_factory(eve, pam, whole)
     var days = List<Int>()
     for group in 0..whole.group_count {
-      swaps = whole.swaps.filter(swap => swap.group <= group)
-      factory = Factory { ..whole, swaps, group_count: group + 1 }
+      factory = whole.first_groups(group + 1)
       asked = Review { today: 1 + group, committed_days: days, first_group: group }
       days = commit_last_group(eve, pam, factory, asked) else return
       expect_lists(eve, factory, days)

@@ -345,10 +345,43 @@ pub fn Factory.expect_proposal(self, proposal: Proposal, review: Review, days: [
   })
 }
 
+pub fn Factory.first_groups(self, group_count: Int) -> Factory {
+  Factory { ..self, swaps: @swaps.filter(swap => swap.group < group_count), group_count }
+}
+
+// Whether a swap feeds a group, by way of this factory's swaps.
+fn Factory.feeds(self, swap: Swap, group: Int) -> Bool {
+  next = @swaps.first_where(other => other.old_part == swap.new_part) else return false
+  if next.group == group { @together(group).size >= 2 } else { @feeds(next, group) }
+}
+
+// Each swap, and each group that it feeds and that switches before it, among the first groups.
+fn Factory.splits(self, group_count: Int, days: [Int]) -> List<(Swap, Int)> {
+  first = @first_groups(group_count)
+  var found = List<(Swap, Int)>()
+  for swap in first.swaps {
+    for group in 0..group_count {
+      if first.feeds(swap, group) and days[group] < days[swap.group] { found.push((swap, group)) }
+    }
+  }
+
+  found
+}
+
+pub fn Factory.newly_splits(self, review: Review, days: [Int]) -> Bool {
+  already = @splits(review.committed_days.size, days)
+  @splits(@group_count, days).any(split => not already.has(split))
+}
+
 test "a proposal is what the factory would do, after earlier changes and past builds" (seed: u64) {
   factory = any_factory(seed)
   review = factory.any_review(seed)
   if factory.latest_days(review) is some(days) {
+    if factory.newly_splits(review, days) {
+      expect factory.propose(review) fails :splits_group(_)
+      return
+    }
+
     return factory.expect_proposal(factory.propose(review), review, days)
   }
 
@@ -372,6 +405,37 @@ pub fn Factory.contents(self, assembly: Int, day: Int, days: [Int]) -> List<Int>
   var shelf = Shelf { left: List.filled(part_count, plenty) }
   @build(assembly, day, days, edit shelf)
   shelf.left.map(left => plenty - left)
+}
+
+// Which of a group's old parts the line for `part` has come to name by a day, if that group never
+// switched.
+fn Factory.waits_for(self, group: Int, part: Int, day: Int, days: [Int]) -> List<Int> {
+  var kept = copy days
+  kept[group] = never_day
+  alone = Factory { ..self, versions: [Version { assembly: 0, from: 0, lines: [(part, 1)] }] }
+  contents = alone.contents(0, day, kept)
+  @swaps
+    .filter(swap => swap.group == group and contents[swap.old_part] > 0)
+    .map(swap => swap.old_part)
+}
+
+// This says nothing of what feeds what, so it would notice a mistake in that rule itself.
+test "whatever is committed, no line gets its half of a group late" (seed: u64) {
+  whole = any_factory(seed)
+  var days = List<Int>()
+  for group in 0..whole.group_count {
+    factory = whole.first_groups(group + 1)
+    review = Review { today: 1, committed_days: days, first_group: group }
+    proposal = factory.propose(review) catch _ { return }
+    days.push(proposal.groups[0].changeover.day)
+    for switched, day in days {
+      if factory.together(switched).size == 1 { continue }  // It has no halves.
+      for part in 1..part_count {
+        expect factory.waits_for(switched, part, day, days)
+          == factory.waits_for(switched, part, last_day + 1, days)
+      }
+    }
+  }
 }
 
 test "a version has what goes into its assembly, on each of the days between its dates" (

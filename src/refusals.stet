@@ -6,6 +6,9 @@ import server/http { Response }
 import ./parts { PartNumber }
 import ./timeline
 
+// `part` is replaced on `day`, and comes to be `fed`, whose group switches on `group_day`.
+pub data Feed { part: PartNumber, day: Date, fed: PartNumber, group_day: Date }
+
 pub type Refusal =
   | day_has_passed(day: Date)
   | contains_itself(day: Date, path: List<PartNumber>)
@@ -19,6 +22,7 @@ pub type Refusal =
   | is_committed
   | old_stock_short(part: PartNumber, day: Date, missing: Int)
   | plan_out_of_date(part: PartNumber, day: Date)
+  | splits_group(Feed)
   | proposal_changed
   | nothing_to_reopen
   | over_quota(limit: Int, what: Text)
@@ -47,6 +51,11 @@ fn Refusal.code_and_message(self) -> (Str, Text) {
     :plan_out_of_date(part, day) => (
       "plan_out_of_date",
       "by this plan {part} ran short on {day}, which has passed, so upload a current one",
+    )
+    :splits_group(Feed { part, day, fed, group_day }) => (
+      "splits_group",
+      "the replacement of {part} on {day} feeds {fed}, "
+        + "whose group would switch before it, on {group_day}",
     )
     :proposal_changed =>
       ("proposal_changed", "the proposal isn't what was reviewed, so review it again")
