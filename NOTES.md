@@ -3,9 +3,6 @@
 ## Open questions
 The spec is a brief, so these were decided without the owner.
 
-- **Should a group wait for an earlier change?** Say that pins become bolts on March 8, and a later
-  group turns bolts into screws and nuts into clips on March 5. A list with a pin and a nut gets its
-  clip on the 5th, and its screw only on the 8th. The alternative is to refuse that proposal.
 - **Can a bought part become an assembly on a later day?** No: a first list is in force from the
   beginning, whatever its `from`, so that no day is without one. Earlier builds then count its old
   parts, which can bring a changeover forward. The alternative is to buy it until `from`.
@@ -39,6 +36,7 @@ The spec is a brief, so these were decided without the owner.
 6. Only a purchasing manager commits a change, and what's committed is what they reviewed, all of it
    or none.
 7. No audit runs inside a change to the store, where logins would wait for it.
+8. No commit lets a group switch before a substitution that feeds it.
 
 ## Other rules
 - All of a day's builds use the same lists, so a group switches on the first day that its stock
@@ -52,6 +50,14 @@ The spec is a brief, so these were decided without the owner.
 - A committed changeover also applies to lists that are written later.
 - Staged changes don't see each other. Once one is committed, another that replaces the same part, or
   that would use old stock which the first relies on, has no proposal.
+- A substitution *feeds* a group of two or more if its new part is one of that group's old parts, or
+  becomes one through further committed replacements, on any day, whichever lists use them.
+- A change has no proposal if committing it would newly leave a group switching on an earlier day than
+  a substitution that feeds it (409 `splits_group`). That goes whichever is committed first, and for a
+  change that only links the two. The same day is fine, and no day is moved to avoid it.
+- Any other reason to have no proposal comes before that one. A commit of a change that has no
+  proposal is told why, whatever fingerprint it quotes.
+- A split that's already saved stays as it is, and blocks no write that doesn't make another.
 - Reopening is refused if another committed change would then run short or make a loop. Two changes
   that would each leave the other short can be reopened under a plan with no builds.
 - Within a change, an old part is named once, and isn't also a new part. A later change may replace

@@ -7,6 +7,7 @@ import ./catalog { Catalog, PartId }
 import ./changeovers
 import ./changes { Change }
 import ./expansion { Balance }
+import ./feeding
 import ./nesting
 import ./parts { PartNumber }
 import ./plans { Amount, Plan }
@@ -81,12 +82,15 @@ pub fn propose(
 
   claim if succeeds { result.change == id and result.fingerprint == result.hash() }
 
+  committed = catalog.changeovers.size
   for group in change.groups {
     if group.committed is none { _ = catalog.add_group(group.together, none) }
   }
 
   balances = changeovers.choose(edit catalog, plan, today).balances
   affected = catalog.affected_assemblies()
+  feeding.check_proposal(catalog, committed)  // Any other refusal comes first.
+
   groups = change.groups.map(group => ProposedGroup {
     changeover: catalog.changeover_of(catalog.id_of(group.together[0].old_part))
       else panic("every group has been given a day"),

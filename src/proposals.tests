@@ -1,4 +1,4 @@
-import ./changes { Group }
+import ./changes { Commitment, Group }
 import ./samples { march }
 
 fn proposal_for(lists: [Str], groups: [Str], stock: Str, builds: Str) -> Proposal {
@@ -63,4 +63,33 @@ test "a proposal whose only difference is its day has another fingerprint" {
 
   early.groups[0].changeover = march(4)
   expect early.hash() == late.fingerprint
+}
+
+// Pins become bolts on March 8, in a catalog that has these other committed groups too.
+fn proposal_after_pins(group: Group, others: [(Str, Int)], stock: Str) -> Proposal {
+  change = Change {
+    title: "a change",
+    staged_by: "eve",
+    staged_at: Moment.epoch(),
+    groups: [group],
+  }
+
+  all = samples.catalog(["frame: 2 pin, 1 nut"], others + [("pin>bolt", 8)])
+  propose("id", change, all, samples.plan(stock, "1 frame@5"), march(1))
+}
+
+test "a proposal's other refusals come before that of a split group" {
+  group = Group { together: samples.group("bolt>screw, nut>clip") }
+  expect proposal_after_pins(group, [], "2 pin") fails :splits_group(_)
+  expect proposal_after_pins(group, [], "1 pin") fails :old_stock_short("pin", _, _)
+
+  huge = Group { together: samples.group("bolt>screw 1:1000000000, nut>clip") }
+  expect proposal_after_pins(huge, [], "2 pin") fails :too_many("screw")
+}
+
+test "a group that was saved with a split still shows its proposal" {
+  fasteners = "bolt>screw, nut>clip"
+  committed = Commitment { changeover: march(5), by: "pam", at: Moment.epoch() }
+  group = Group { together: samples.group(fasteners), committed }
+  expect proposal_after_pins(group, [(fasteners, 5)], "2 pin").groups[0].changeover == march(5)
 }
