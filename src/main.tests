@@ -537,6 +537,47 @@ test "a substitution can't switch after a committed group that it feeds" with sc
   })
 }
 
+test "a group that was committed on top of a substitution is reopened first" with scenarios {
+  with_server(() => {
+    (eve, pam) = frame_shop("20 pin, 20 nut")
+    feeder = stage_group(eve, "pin>bolt")
+    expect commit(pam, feeder).status() == 204
+    group = stage_group(eve, fasteners)
+    expect commit(pam, group).status() == 204
+
+    expect_refusal(
+      pam.post("{feeder}/reopen", ""),
+      "splits_group",
+      "the replacement of pin on 2027-03-08 feeds bolt, "
+        + "whose group switches on 2027-03-08, so reopen that group's change first",
+    )
+    expect versions_of(eve, "frame")
+      == ["..2027-03-08: 1 pin, 1 nut", "2027-03-08..: 1 screw, 1 clip"]
+
+    for change in [group, feeder] { expect pam.post("{change}/reopen", "").status() == 204 }
+
+    expect versions_of(eve, "frame") == ["..: 1 pin, 1 nut"]
+  })
+}
+
+test "a substitution that was committed after the group that it feeds can be reopened"
+    with scenarios {
+  with_server(() => {
+    (eve, pam) = frame_shop("20 pin, 30 nut, 10 bolt")
+    expect upload_lists(eve, ["rack: 1 bolt"]).status() == 204
+    expect commit(pam, stage_group(eve, fasteners)).status() == 204
+    feeder = stage_group(eve, "pin>bolt")
+    expect commit(pam, feeder).status() == 204
+    expect versions_of(eve, "frame") == [
+      "..2027-03-08: 1 pin, 1 nut",
+      "2027-03-08..2027-03-12: 1 bolt, 1 nut",
+      "2027-03-12..: 1 screw, 1 clip",
+    ]
+
+    expect pam.post("{feeder}/reopen", "").status() == 204
+  })
+}
+
 fn upload_factory(eve: TestClient, pam: TestClient, factory: Factory) {
   for version in factory.versions {
     lines = version.lines.map(((part, quantity)) => "{quantity} {part}").join(", ")
