@@ -25,6 +25,7 @@ pub type Refusal =
   | splits_group(Feed)
   | proposal_changed
   | nothing_to_reopen
+  | feeds_later_group(Feed)
   | over_quota(limit: Int, what: Text)
 
 fn Refusal.code_and_message(self) -> (Str, Text) {
@@ -61,6 +62,11 @@ fn Refusal.code_and_message(self) -> (Str, Text) {
       ("proposal_changed", "the proposal isn't what was reviewed, so review it again")
     :nothing_to_reopen =>
       ("nothing_to_reopen", "the change has no committed changeover still to come")
+    :feeds_later_group(Feed { part, day, fed, group_day }) => (
+      "splits_group",
+      "the replacement of {part} on {day} feeds {fed}, "
+        + "whose group switches on {group_day}, so reopen that group's change first",
+    )
     :over_quota(limit, what) => ("over_quota", "there's room for {limit.with_commas()} {what}")
   }
 }

@@ -1,5 +1,6 @@
 // These tests break each rule in `State.rules` on purpose. The routes never do, so nothing else
 // would notice if a rule were weakened or removed.
+import random
 import ./parts { Line }
 import ./samples { march }
 
@@ -82,6 +83,78 @@ test "a verdict is out of date after another write, or after midnight" {
   expect state.is_current(verdict, now + 23h) and not state.is_current(verdict, now + 24h)
   state.apply(verdict, "pam", now)
   expect not state.is_current(verdict, now)
+}
+
+// A committed substitution, in a plain model of reopening. Parts are numbers, and `day` is in
+// March.
+data Made { old_part: Int, new_part: Int, change: Int, group: Int, day: Int }
+
+const change_count = 4
+
+// Each part is replaced by a higher one, in any change and on any day. So some groups are split, as
+// they may be in saved data.
+fn any_substitutions(edit rng: random.Rng) -> List<Made> {
+  days = List.filled_by(change_count + 2, _ => 9 + rng.below(4))
+  List.filled_by(10, old_part => {
+    group = rng.below(days.size)
+    new_part = old_part + 1 + rng.below(4)
+    Made { old_part, new_part, change: group % change_count, group, day: days[group] }
+  })
+}
+
+fn stage_and_commit(edit state: State, id: Str, all: [Made], now: Moment) {
+  by_group = all.group_by(made => made.group).values()
+  groups = by_group.map(group => Group {
+    together: samples.group(group.map(made => "{made.old_part}>{made.new_part}").join(", ")),
+  })
+
+  state.stage(id, Change { title: "a change", staged_by: "eve", staged_at: now, groups })
+  state.write(:commit(id, by_group.map(group => march(group[0].day))), "pam", now)
+}
+
+fn becomes(history: [Made], part: Int, other: Int) -> Bool {
+  part == other
+    or history.any(made => made.old_part == part and becomes(history, made.new_part, other))
+}
+
+// `history` is in the order of the commits.
+fn is_built_on(history: [Made], change: Int, today: Int) -> Bool {
+  any at, taken in history {
+    taken.change == change and taken.day >= today and history[at..].any(fed => {
+      fed.change != change
+        and fed.day >= today
+        and history.count(made => made.group == fed.group) >= 2
+        and becomes(history, taken.new_part, fed.old_part)
+    })
+  }
+}
+
+test "a reopening is refused just when it takes a feeder from a later group that has yet to switch" (
+  seed: u64,
+) {
+  var rng = random.new(seed), state = State {}, history = List<Made>()
+  all = any_substitutions(edit rng)
+  for _ in 0..12 {
+    // The clock may stand still, or be set back.
+    now = march(10).start_of_day() + 1h * rng.below(3)
+    change = rng.below(change_count)
+    (id, own) = ("{change}", all.filter(made => made.change == change))
+    if own.is_empty() { continue }
+    if not state.changes.has(id) {
+      stage_and_commit(edit state, id, own, now)
+      history.extend(own)
+      continue
+    }
+
+    verdict = state.judge((_, _) => :reopen(id), "pam", now)
+    if is_built_on(history, change, 10) {
+      expect state.apply(verdict, "pam", now) fails :feeds_later_group(_)
+    } else {
+      state.apply(verdict, "pam", now)
+      history.retain(made => made.change != change or made.day < 10)
+      if own.all(made => made.day >= 10) { state.discard(id) }
+    }
+  }
 }
 
 test "there's room for 100,000 substitutions, and no more" {
