@@ -37,6 +37,8 @@ The spec is a brief, so these were decided without the owner.
    or none.
 7. No audit runs inside a change to the store, where logins would wait for it.
 8. No commit lets a group switch before a substitution that feeds it.
+9. No reopening takes a feeding substitution from a group that was committed on top of it and has yet
+   to switch.
 
 ## Other rules
 - All of a day's builds use the same lists, so a group switches on the first day that its stock
@@ -55,9 +57,11 @@ The spec is a brief, so these were decided without the owner.
 - A change has no proposal if committing it would newly leave a group switching on an earlier day than
   a substitution that feeds it (409 `splits_group`). That goes whichever is committed first, and for a
   change that only links the two. The same day is fine, and no day is moved to avoid it.
-- Any other reason to have no proposal comes before that one. A commit of a change that has no
-  proposal is told why, whatever fingerprint it quotes.
-- A split that's already saved stays as it is, and blocks no write that doesn't make another.
+- Reopening gets `splits_group` if it takes back a substitution that feeds another change's group,
+  where that group was committed after it and switches today or later. Reopen that change first.
+- Any other refusal comes before `splits_group`. But a commit of a change that has no proposal is told
+  why, whatever fingerprint it quotes, since there's none to compare that with.
+- A split that's already saved keeps its lists and proposals, and blocks no unrelated write.
 - Reopening is refused if another committed change would then run short or make a loop. Two changes
   that would each leave the other short can be reopened under a plan with no builds.
 - Within a change, an old part is named once, and isn't also a new part. A later change may replace

@@ -2,14 +2,22 @@
 // together.
 import json { Json }
 import time { Date }
+import server/store
 import ./catalog { Catalog }
 import ./substitutions { Substitution }
 
 pub type Title = Text where 1 <= it.size <= 400
 pub type Together = List<Substitution> where 1 <= it.size <= 1_000
 
-// `by` is the purchasing manager's id.
-pub data Commitment is Json { changeover: Date, by: Text, at: Moment }
+// `by` is the purchasing manager's id. `revision` is the one that the commit made of the data. It
+// keeps commits in order even if the clock doesn't, and is 0 in those from before it was saved.
+pub data Commitment { changeover: Date, by: Text, at: Moment, revision: Int = 0 }
+pub Commitment is Json { skip revision }
+pub Commitment is store.Row
+
+pub fn Commitment.is_after(self, other: Commitment) -> Bool {
+  @revision > other.revision or (@revision == other.revision and @at > other.at)
+}
 
 // A group has one changeover day, which is all that a commit stores. It has no effect until then.
 pub data Group { together: Together, committed: Commitment? = none }
@@ -62,13 +70,13 @@ pub spec fn Change.is_commit_of(self, staged: Change, days: [Date]) -> Bool {
 }
 
 // Gives each group the day at its position, unless it's committed already.
-pub fn Change.commit(edit self, days: [Date], by: Str, at: Moment) {
+pub fn Change.commit(edit self, days: [Date], by: Str, at: Moment, revision: Int) {
   require days.size == @groups.size
   claim @is_commit_of(old self, days)
 
   for position, edit group in @groups {
     if group.committed is none {
-      group.committed = Commitment { changeover: days[position], by, at }
+      group.committed = Commitment { changeover: days[position], by, at, revision }
     }
   }
 }

@@ -3,6 +3,7 @@
 // of the group without that part.
 import time { Date }
 import ./catalog { Catalog, GroupId, PartId }
+import ./changes { Commitment, Group }
 import ./refusals { Feed, Refusal }
 
 // Fails if a group switches before a substitution that feeds it, unless that's so among the
@@ -42,6 +43,35 @@ fn check_feeder(catalog: Catalog, feeder: PartId, committed: Size, divisible: Se
 
     part = next.part
   }
+}
+
+// Fails if reopening a change's `own` groups would take a feeder from another change's group, which
+// was committed after it and has yet to switch. The catalog is from before the reopening.
+pub fn check_reopening(catalog: Catalog, own: [Group], others: [Group], today: Date) {
+  waiting = yet_to_switch(catalog, others.filter(group => group.together.size >= 2), today)
+  for feeder, commitment in yet_to_switch(catalog, own, today) {
+    var part = feeder
+    while catalog.parts[part].successor is some(next) {
+      part = next.part
+      if waiting.get(part) is some(other) and other.is_after(commitment) {
+        fail Refusal.feeds_later_group(feed(catalog, feeder, part))
+      }
+    }
+  }
+}
+
+// The old parts of those groups that are committed for today or later.
+fn yet_to_switch(catalog: Catalog, groups: [Group], today: Date) -> Map<PartId, Commitment> {
+  var found = Map<PartId, Commitment>()
+  for group in groups {
+    if group.committed is some(commitment) and commitment.changeover >= today {
+      for substitution in group.together {
+        found[catalog.id_of(substitution.old_part)] = commitment
+      }
+    }
+  }
+
+  found
 }
 
 fn day_of(catalog: Catalog, old_part: PartId) -> Date {

@@ -1,4 +1,4 @@
-import ./samples
+import ./samples { march }
 
 // Each group comes with its day.
 fn check_groups(committed: [(Str, Int)], proposed: [(Str, Int)]) {
@@ -49,4 +49,27 @@ test "a split that's already saved blocks only a change that makes another" {
     fed: "screw",
     ..,
   })
+}
+
+// Reopens pin>bolt, on which the fasteners rely. Each commit has its revision and its hour.
+fn reopen_pins(pins: (Int, Int), others: (Int, Int)) {
+  groups = [("pin>bolt", pins), (fasteners, others)].map(((together, (revision, hour))) => Group {
+    together: samples.group(together),
+    committed: Commitment {
+      changeover: march(8),
+      by: "pam",
+      at: Moment.epoch() + 1h * hour,
+      revision,
+    },
+  })
+
+  all = samples.catalog([], [("pin>bolt", 8), (fasteners, 8)])
+  check_reopening(all, groups[..1], groups[1..], march(8))
+}
+
+test "commits that were saved with no revision go by their times, before all that have one" {
+  expect reopen_pins((0, 1), (0, 2)) fails :feeds_later_group(_)
+  expect reopen_pins((0, 2), (0, 1)) succeeds
+  expect reopen_pins((0, 2), (7, 1)) fails :feeds_later_group(_)
+  expect reopen_pins((7, 1), (0, 2)) succeeds
 }

@@ -543,7 +543,12 @@ test "a group that was committed on top of a substitution is reopened first" wit
     feeder = stage_group(eve, "pin>bolt")
     expect commit(pam, feeder).status() == 204
     group = stage_group(eve, fasteners)
+
+    // The order of the commits is saved, and doesn't depend on the clock.
+    scenarios.move_clock(-1h)
     expect commit(pam, group).status() == 204
+    scenarios.kill()
+    scenarios.start([])
 
     expect_refusal(
       pam.post("{feeder}/reopen", ""),
@@ -575,6 +580,23 @@ test "a substitution that was committed after the group that it feeds can be reo
     ]
 
     expect pam.post("{feeder}/reopen", "").status() == 204
+  })
+}
+
+test "a reopening's other refusals come before that of a split group" with scenarios {
+  with_server(() => {
+    (eve, pam) = frame_shop("20 nut")
+    expect upload_lists(eve, ["pin: 1 wire"]).status() == 204
+    changes = ["pin>bolt", "wire>rod", fasteners].map(group => {
+      change = stage_group(eve, group)
+      expect commit(pam, change).status() == 204
+      change
+    })
+
+    // Pins would be built again, and there's no wire.
+    expect pam.post("{changes[0]}/reopen", "").text_at("error") == "old_stock_short"
+    expect put_plan(pam, "", "").status() == 204
+    expect pam.post("{changes[0]}/reopen", "").text_at("error") == "splits_group"
   })
 }
 
@@ -702,6 +724,19 @@ test "of two changes that replace the same part, only one is committed" with sce
       () => tasks.map_index(2, i => pam.post("{both[i]}/commit", reviews[i]).status()),
     )
     expect statuses.sorted() == [204, 409]
+  })
+}
+
+test "of a group and a feeder that would be late for it, only one is committed" with scenarios {
+  with_server(() => {
+    (eve, pam) = frame_shop("20 pin, 10 nut")
+    expect upload_lists(eve, ["rack: 1 bolt"]).status() == 204
+    both = [stage_group(eve, "pin>bolt"), stage_group(eve, fasteners)]
+    reviews = both.map(path => review(pam, path))
+    replies =
+      simulate(only: [], () => tasks.map_index(2, i => pam.post("{both[i]}/commit", reviews[i])))
+    refused = replies.filter(reply => reply.status() != 204)
+    expect refused.map(reply => reply.text_at("error")) == ["splits_group"]
   })
 }
 

@@ -7,6 +7,7 @@ import ./access { Role }
 import ./audit
 import ./catalog { Catalog }
 import ./changes { Change, Group }
+import ./feeding
 import ./refusals { Refusal }
 import ./parts { Lines, PartNumber }
 import ./plans { Plan }
@@ -63,12 +64,22 @@ pub fn State.judge(self, decide: Decide, by: Str, now: Moment) -> Verdict {
   outcome: Outcome = {
     update = decide(self, day)
     audit.check(@after(update, by, now))
+    if update is :reopen(id) { @check_reopening(id, day) }  // The audit's refusals come first.
     :passed(update)
   } catch Refusal(refusal) {
     :refused(refusal)
   }
 
   Verdict { revision: @revision, day, outcome }
+}
+
+fn State.check_reopening(self, id: Str, today: Date) {
+  var own = List<Group>(), others = List<Group>()
+  for row in @changes.all() {
+    if row.key() == id { own.extend(row.value().groups) } else { others.extend(row.value().groups) }
+  }
+
+  feeding.check_reopening(@changeovers(), own, others, today)
 }
 
 fn State.after(self, update: Update, by: Str, now: Moment) -> State {
@@ -123,7 +134,10 @@ fn State.write(edit self, update: Update, by: Str, now: Moment) {
   match update {
     :lists(lists) => for (assembly, versions) in lists { @lists.put(assembly, versions) }
     :plan(plan) => @plans.put(plan_key, plan)
-    :commit(id, days) => @update_change(id, change => change.commit(days, by, now))
+    :commit(id, days) => {
+      revision = @revision
+      @update_change(id, change => change.commit(days, by, now, revision))
+    }
     :reopen(id) => @update_change(id, change => change.reopen(time.date(now)))
   }
 }
