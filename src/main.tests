@@ -2,6 +2,7 @@
 // 2027-03-01.
 import json
 import tasks
+import time { Date }
 import server/access_test { Customer }
 import server/request_search
 import server/scenarios { TestClient, anonymous, as_user, Reply, wait }
@@ -597,6 +598,48 @@ test "a reopening's other refusals come before that of a split group" with scena
     expect pam.post("{changes[0]}/reopen", "").text_at("error") == "old_stock_short"
     expect put_plan(pam, "", "").status() == 204
     expect pam.post("{changes[0]}/reopen", "").text_at("error") == "splits_group"
+  })
+}
+
+test "a part that's already in use can't get its first list from a later day" with scenarios {
+  with_server(() => {
+    (eve, pam) = (add_person("eve", "engineer"), add_person("pam", "purchasing_manager"))
+    expect upload_lists(eve, ["bike: 2 wheel, 1 bolt"]).status() == 204
+    var plan = samples.plan("30 bolt", "10 bike@5, 10 bike@12, 10 bike@19, 10 bike@9")
+    plan.builds[3].date = Date { year: 2027, month: 4, day: 9 }
+    expect pam.put("/plan", json.encode(plan)).status() == 204
+    path = "{stage_group(eve, "bolt>screw")}/proposal"
+    bought = pam.get(path)
+    expect outline(bought) == "2027-04-09: 0 left, 10 to buy"
+
+    expect_refusal(
+      upload_lists(eve, ["stand: 1 leg", "wheel: 2 bolt"], from: "2027-03-30"),
+      "used_before_from",
+      "wheel would get its first list from 2027-03-30, but bike uses it before then, "
+        + "so upload it on that day, or without `from` to have it count for every day",
+    )
+    expect eve.get("/lists/wheel").status() == 404 and eve.get("/lists/stand").status() == 404
+    expect pam.get(path).body == bought.body
+
+    expect upload_lists(eve, ["wheel: 2 bolt"]).status() == 204
+    expect outline(pam.get(path)) == "2027-03-05: 30 left, 200 to buy"
+  })
+}
+
+// A proposal's first day, leftover and purchase.
+fn outline(proposal: Reply) -> Text {
+  day = proposal.text_at("groups.0.changeover")
+  left = proposal.int_at("groups.0.together.0.leftover")
+  "{day}: {left} left, {proposal.int_at("purchases.0.to_buy")} to buy"
+}
+
+test "a part can get its first list from the day that it's first used" with scenarios {
+  with_server(() => {
+    eve = add_person("eve", "engineer")
+    expect upload_lists(eve, ["bike: 2 wheel, 1 bolt"]).status() == 204
+    lists = ["bike: 2 wheel, 1 bolt, 1 bell", "bell: 1 dome"]
+    expect upload_lists(eve, lists, from: "2027-03-30").status() == 204
+    expect versions_of(eve, "bell") == ["..: 1 dome"]
   })
 }
 
