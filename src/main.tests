@@ -1,6 +1,7 @@
 // These tests run the real server on a simulated network, disk and clock. Each begins on
 // 2027-03-01.
 import json
+import random
 import tasks
 import time { Date }
 import server/access_test { Customer }
@@ -722,6 +723,76 @@ test "the server agrees with the model, as changes are committed on one day afte
       days = commit_last_group(eve, pam, factory, asked) else return
       expect_lists(eve, factory, days)
       wait(24h)
+    }
+  })
+}
+
+// The lines that are shown for each of these assemblies on a day.
+fn lists_on(client: TestClient, assemblies: [Text], day: Int) -> Map<Text, List<Line>> {
+  var lists = Map<Text, List<Line>>()
+  for assembly in assemblies {
+    lists[assembly] =
+      json.decode<ShownList>(client.get("/lists/{assembly}?on={march(day)}").body).lines
+  }
+
+  lists
+}
+
+// All that goes into a part, written as in "2 wheel (1 hub ()), 1 bolt ()".
+fn exploded(lists: Map<Text, List<Line>>, part: Str) -> Text {
+  lines = lists.get(part) else return ""
+  lines.map(line => "{line.quantity} {line.part} ({exploded(lists, line.part)})").join(", ")
+}
+
+// Gives a bike and a cart some versions and changeovers up to March 7, of parts numbered below 10.
+fn make_any_history(eve: TestClient, pam: TestClient, edit rng: random.Rng) {
+  expect upload_lists(eve, ["idle: 1 tag"]).status() == 204
+  for assembly in ["bike", "cart"] {
+    for from in [1, 2 + rng.below(6)] {
+      expect upload_lists(eve, ["{assembly}: 1 {rng.below(6)}"], from: "{march(from)}").status()
+        == 204
+    }
+  }
+
+  for part in 0..8 {
+    if rng.below(4) == 0 { continue }
+    staged = stage(eve, ["{part}>{part + 1 + rng.below(2)}"])
+    if staged.status() == 409 and staged.text_at("error") == "not_used" { continue }
+
+    // No build needs the old part, so it switches on the day after this one.
+    expect put_plan(pam, "", "1 idle@{1 + rng.below(6)}").status() == 204
+    expect commit(pam, "/changes/{staged.text_at("id")}").status() == 204
+  }
+}
+
+test "an upload for a later day changes no assembly before then, at any depth" (seed: u64)
+    with scenarios {
+  set_time_limit(5m)
+  with_server(() => {
+    (eve, pam) = (add_person("eve", "engineer"), add_person("pam", "purchasing_manager"))
+    var rng = random.new(seed), assemblies: List<Text> = ["bike", "cart"]
+    make_any_history(eve, pam, edit rng)
+    today = 3
+    wait(2 * 24h)
+
+    for part in 0..9 {
+      days = rng.below(6)
+      before = List.filled_by(days, at => lists_on(eve, assemblies, today + at))
+      lists: List<Text> = ["{part}: 1 {part + 1}", "cart: 2 {part}"]
+      sent = lists.first_items(1 + rng.below(2)).map(list => list[..])
+      reply = upload_lists(eve, sent, from: "{march(today + days)}")
+      if reply.status() == 204 { assemblies.push("{part}") }
+      for at, was in before {
+        now = lists_on(eve, assemblies, today + at)
+        for assembly, _ in was { expect exploded(now, assembly) == exploded(was, assembly) }
+      }
+
+      // It's refused only if it has to be.
+      if before.any(was => was.any((_, lines) => lines.any(line => line.part == "{part}"))) {
+        expect reply.text_at("error") == "used_before_from"
+      } else {
+        expect reply.status() == 204
+      }
     }
   })
 }
