@@ -3,9 +3,6 @@
 ## Open questions
 The spec is a brief, so these were decided without the owner.
 
-- **Can a bought part become an assembly on a later day?** No: a first list is in force from the
-  beginning, whatever its `from`, so that no day is without one. Earlier builds then count its old
-  parts, which can bring a changeover forward. The alternative is to buy it until `from`.
 - **Does a planned build of a subassembly supply later builds?** No, it adds nothing to stock. So a
   plan that has both the wheels and their bikes counts the wheels' parts twice, and switches early.
 - **Should old history ever be dropped?** None is, and it all counts toward the quotas. Once 250,000
@@ -39,6 +36,8 @@ The spec is a brief, so these were decided without the owner.
 8. No commit lets a group switch before a substitution that feeds it.
 9. No reopening takes a feeding substitution from a group that was committed on top of it and has yet
    to switch.
+10. An upload for a later day never changes what goes into an existing assembly, at any depth, from
+    today until that day.
 
 ## Other rules
 - All of a day's builds use the same lists, so a group switches on the first day that its stock
@@ -48,6 +47,10 @@ The spec is a brief, so these were decided without the owner.
 - A planned build is always built, even if that assembly is in stock or has been replaced.
 - A build whose day has passed still uses stock, until a new plan leaves it out. If that puts a
   changeover in the past, there's no proposal until a current plan is uploaded.
+- A first list is in force from the beginning, so that no day is without one. So an upload with a later
+  `from` gets 409 `used_before_from` if a part that would get its first list is on any list, as shown
+  before the upload, for a day from today until just before `from`. That comes before any refusal for
+  a loop, for stock or for a quota, and after `unusable_number`.
 - A list that's uploaded for today, and is the same as the one last written for it, makes no version.
 - A committed changeover also applies to lists that are written later.
 - Staged changes don't see each other. Once one is committed, another that replaces the same part, or

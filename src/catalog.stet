@@ -256,6 +256,38 @@ pub fn Catalog.uses_on(self, part: PartId, day: Date) -> List<PartId> {
   list.on(day).map(line => @follow(line, day))
 }
 
+// Looks for one of these parts in the lists of the days from `first` until just before `until`.
+// Returns an assembly, and the part that goes into it.
+pub fn Catalog.find_use(self, wanted: Set<PartId>, first: Date, until: Date) -> (PartId, PartId)? {
+  for assembly, part in @parts {
+    list = part.list else continue
+    for at, version in list.versions {
+      start = if version.from > first { version.from } else { first }
+      end = if list.end_of(at) is some(next) and next < until { next } else { until }
+      for line in version.value {
+        if @find_named(line, wanted, start, end) is some(used) { return (assembly, used) }
+      }
+    }
+  }
+
+  none
+}
+
+// One of these parts that a line names on some day from `start` until just before `end`.
+fn Catalog.find_named(self, line: Use, wanted: Set<PartId>, start: Date, end: Date) -> PartId? {
+  var part = line.part, since = start
+  for _ in 0..@parts.size {
+    if since >= end { return none }
+    if wanted.has(part) and @successor_on(part, since) is none { return part }
+    successor = try @parts[part].successor
+    changeover = try @changeovers[successor.group]
+    if changeover > since { since = changeover }
+    part = successor.part
+  }
+
+  panic("no part replaces itself")
+}
+
 // For each old part, the assemblies whose lists would have it on or after its changeover. This
 // follows every line as far as it ever goes, so it fails if any version has too large a quantity.
 pub fn Catalog.affected_assemblies(self) -> Map<PartId, Set<PartId>> {

@@ -33,8 +33,22 @@ fn upload(engineer: Engineer, request: Request, body: Upload) -> Response {
   saving.save(request, engineer.caller, (state, today) => {
     from = body.from else today
     if from < today { fail Refusal.day_has_passed(from) }
-    :lists(body.lists.map(list => (list.assembly, revised(state, list, from, today))))
+    lists = body.lists.map(list => (list.assembly, revised(state, list, from, today)))
+    check_first_lists(state, body.lists, from, today)
+    :lists(lists)
   })
+}
+
+// A first list also counts for the days before `from`, so its part mustn't be in use on them.
+fn check_first_lists(state: State, lists: [NewList], from: Date, today: Date) {
+  first = lists.map(list => list.assembly).filter(assembly => not state.lists.has(assembly))
+  if from == today or first.is_empty() { return }
+
+  catalog = state.catalog()
+  wanted = Set.of(first.filter_map(assembly => catalog.find(assembly)))
+  if catalog.find_use(wanted, today, from) is some((assembly, part)) {
+    fail Refusal.used_before_from(catalog.parts[part].number, catalog.parts[assembly].number, from)
+  }
 }
 
 // A new assembly's first list is in force on every day, so that no day is without one.

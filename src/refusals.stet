@@ -14,6 +14,7 @@ pub type Refusal =
   | contains_itself(day: Date, path: List<PartNumber>)
   | no_list(assembly: PartNumber)
   | unusable_number(assembly: PartNumber)
+  | used_before_from(part: PartNumber, assembly: PartNumber, from: Date)
   | already_replaced(part: PartNumber, by: PartNumber)
   | replaces_itself(part: PartNumber)
   | too_many(part: PartNumber)
@@ -38,6 +39,11 @@ fn Refusal.code_and_message(self) -> (Str, Text) {
     :no_list(assembly) => ("no_list", "{assembly} has no parts list, so it can't be built")
     :unusable_number(assembly) =>
       ("unusable_number", "{assembly} looks like a relative path, so its list couldn't be read")
+    :used_before_from(part, assembly, from) => (
+      "used_before_from",
+      "{part} would get its first list from {from}, but {assembly} uses it before then, "
+        + "so upload it on that day, or without `from` to have it count for every day",
+    )
     :already_replaced(part, by) => ("already_replaced", "{part} is already replaced by {by}")
     :replaces_itself(part) =>
       ("replaces_itself", "{part} can't replace a part that has replaced it")
