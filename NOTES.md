@@ -1,29 +1,5 @@
 # Notes
 
-## Open questions
-The spec is a brief, so these were decided without the owner.
-
-- **Does a planned build of a subassembly supply later builds?** No, it adds nothing to stock. So a
-  plan that has both the wheels and their bikes counts the wheels' parts twice, and switches early.
-- **Should old history ever be dropped?** None is, and it all counts toward the quotas. Once 250,000
-  lines have been written, no list can be given another version.
-- **What if the old stock outlasts the plan?** The group switches on the day after the plan's last
-  build, or today if that's later, and the proposal shows what would be left over. The alternative
-  is to give no date until the plan is longer.
-- **What if a new plan needs more old stock before a committed changeover than exists?** It's
-  refused, even if the cause is a lower stock count. The purchasing manager reopens the change,
-  uploads the plan and commits again. The service never moves a committed date by itself.
-- **What if one group's switch would put an assembly inside itself, unless another switches too?**
-  There's no proposal, and the refusal names the loop. No day is brought forward to avoid one, so the
-  engineer has to put both substitutions in one group.
-- **Can a replaced part come back?** Not once its changeover day has passed. It needs a new part
-  number, and a list that names the old number is read as naming its replacement.
-- **Are whole quantities enough?** They're assumed to be, so count cable in millimeters. Where a
-  ratio doesn't divide a line evenly, that line is rounded up. Lines that have come to name the same
-  part are one line, and are rounded once.
-- **Do lead times, open orders and several sites matter?** They're assumed not to. A build needs all
-  of its parts on its own day, from one stock, and days are those of UTC.
-
 ## Rules that must always hold
 1. Parts that must change together always switch on the same day, in every list.
 2. No planned build before a changeover needs more old stock than exists.
@@ -40,11 +16,22 @@ The spec is a brief, so these were decided without the owner.
     today until that day.
 
 ## Other rules
+- There's one site, with no lead times or open orders. A build needs all of its parts on its own day,
+  from one stock, and days are those of UTC.
+- Quantities are whole, so count cable in millimeters. Where a ratio doesn't divide a line evenly, that
+  line is rounded up. Lines that have come to name the same part are one line, and are rounded once.
 - All of a day's builds use the same lists, so a group switches on the first day that its stock
   can't cover in full.
+- If its old stock outlasts the plan, a group switches on the day after the last build, or today if
+  that's later, and the proposal shows what would be left over.
+- No day is brought forward to avoid a loop. If one group's switch would put an assembly inside itself
+  unless another switched too, there's no proposal, and the engineer has to put both in one group.
+- A plan that needs more old stock before a committed changeover than exists is refused, even if the
+  cause is a lower stock count. The manager reopens the change, uploads the plan and commits again.
 - A subassembly is taken from stock first, and the rest are built on the day they're needed. An old
   part is only ever taken from stock, even if it's an assembly.
-- A planned build is always built, even if that assembly is in stock or has been replaced.
+- A planned build is always built, even if that assembly is in stock or has been replaced. It adds
+  nothing to stock, so it supplies no later build.
 - A build whose day has passed still uses stock, until a new plan leaves it out. If that puts a
   changeover in the past, there's no proposal until a current plan is uploaded.
 - A first list is in force from the beginning, so that no day is without one. So an upload with a later
@@ -53,6 +40,10 @@ The spec is a brief, so these were decided without the owner.
   a loop, for stock or for a quota, and after `unusable_number`.
 - A list that's uploaded for today, and is the same as the one last written for it, makes no version.
 - A committed changeover also applies to lists that are written later.
+- A replaced part doesn't come back once its changeover day has passed. It needs a new part number, and
+  a list that names the old number is read as naming its replacement.
+- No history is dropped, and it all counts toward the quotas. Once 250,000 lines have been written, no
+  list can be given another version.
 - Staged changes don't see each other. Once one is committed, another that replaces the same part, or
   that would use old stock which the first relies on, has no proposal.
 - A substitution *feeds* a group of two or more if its new part is one of that group's old parts, or

@@ -4,7 +4,7 @@ An HTTP service that replaces components throughout nested parts lists. An engin
 substitutions. The service expands the production plan through the lists, and proposes for each
 group of parts the last changeover day that its old stock allows. A purchasing manager reviews the
 days, the leftover stock and what to buy, and commits, which gives every affected list a new dated
-version. NOTES.md has the rules, and the decisions that the spec left open.
+version. NOTES.md has the rules.
 
 ## Running it
 
@@ -49,20 +49,23 @@ Anyone with an account may read everything. The role `viewer` can do only that.
 
 | Route | Who | What it does |
 |-|-|-|
-| `POST /lists` | engineer | Puts lists in force from the day `from`, or today, until their next version |
+| `POST /lists` | engineer | Puts lists in force from the day `from`, or today, until their next version. A first list counts for every day, so it's refused if its part is in use before a later `from` |
 | `GET /lists/:assembly?on=DAY` | | The list in force on a day, or today. Send a slash in a part number as %2F |
 | `GET /lists/:assembly/versions` | | Its versions. Each is in force on `from`, and no longer on `until` |
-| `PUT /plan` | purchasing manager | Replaces the builds, and the stock on hand before the first of them |
+| `PUT /plan` | purchasing manager | Replaces the builds of what's shipped, and the stock on hand before the first of them |
 | `GET /plan` | | Shows them |
 | `POST /changes` | engineer | Stages substitutions, in groups that must switch together |
 | `GET /changes?old_part=PART`, `GET /changes/:id` | | The changes, newest first, or one of them. The filter is optional |
 | `GET /changes/:id/proposal` | | The days, when each old part would run short, what's left, the lists affected and what to buy |
 | `POST /changes/:id/commit` | purchasing manager | Commits the proposal that has this `fingerprint` |
-| `POST /changes/:id/reopen` | purchasing manager | Takes back the changeovers of today and later, so that they can be proposed again |
+| `POST /changes/:id/reopen` | purchasing manager | Takes back the changeovers of today and later, so that they can be proposed again. If a later change's group relies on them, reopen that first |
 | `DELETE /changes/:id` | engineer | Discards a change's staged groups |
 | `POST /people`, `DELETE /people/:id` | admin | Adds or removes an account |
 | `GET /people`, `POST /login`, `POST /logout` | | Lists the accounts, and begins or ends a session |
 | `POST /password` | | Takes `old_password` and `new_password` |
+
+The plan is for what's shipped: products and spares. A planned build supplies no later build, so
+listing the wheels for the plan's own bikes counts their parts twice.
 
 A long list has a `next`, to pass as `?from=`. A malformed request gets 400, and one that would break
 a rule gets 409 and saves nothing. Both have an `error` code and a `message`. A write can be repeated
