@@ -6,7 +6,7 @@
 part proofs/catalog
 
 import time { Date }
-import ./meaning { has_switched, holds, part_after, part_on }
+import ./meaning { has_switched, holds, holds_between, part_after, part_on }
 import ./parts { Line, Lines, PartNumber, Quantity }
 import ./reading { Reading }
 import ./refusals { Refusal }
@@ -259,12 +259,34 @@ pub fn Catalog.uses_on(self, part: PartId, day: Date) -> List<PartId> {
 // Looks for one of these parts in the lists of the days from `first` until just before `until`.
 // Returns an assembly, and the part that goes into it.
 pub fn Catalog.find_use(self, wanted: Set<PartId>, first: Date, until: Date) -> (PartId, PartId)? {
+  claim if result is some((assembly, used)) {
+    wanted.has(used) and holds_between(self, assembly, used, first, until)
+  } else {
+    every assembly: Int {
+      every used in wanted { not holds_between(self, assembly, used, first, until) }
+    }
+  }
+
   for assembly, part in @parts {
+    invariant every done in 0..assembly {
+      every used in wanted { not holds_between(self, done, used, first, until) }
+    }
+
     list = part.list else continue
     for at, version in list.versions {
+      invariant every day: Date {
+        if first <= day < until and list.position_on(day) < at {
+          every used in wanted { not holds(self, assembly, used, day) }
+        }
+      }
+
       start = if version.from > first { version.from } else { first }
       end = if list.end_of(at) is some(next) and next < until { next } else { until }
-      for line in version.value {
+      for done, line in version.value {
+        invariant every i in 0..done {
+          every used in wanted { not @names_between(version.value[i], used, start, end) }
+        }
+
         if @find_named(line, wanted, start, end) is some(used) { return (assembly, used) }
       }
     }
@@ -275,8 +297,22 @@ pub fn Catalog.find_use(self, wanted: Set<PartId>, first: Date, until: Date) -> 
 
 // One of these parts that a line names on some day from `start` until just before `end`.
 fn Catalog.find_named(self, line: Use, wanted: Set<PartId>, start: Date, end: Date) -> PartId? {
+  claim if result is some(used) {
+    wanted.has(used) and @names_between(line, used, start, end)
+  } else {
+    every used in wanted { not @names_between(line, used, start, end) }
+  }
+
   var part = line.part, since = start
-  for _ in 0..@parts.size {
+  for steps in 0..@parts.size {
+    invariant since >= start and every day: Date {
+      if day >= since {
+        part_after(self, part, day, @parts.size - steps) == part_on(self, line, day)
+      } else if day >= start {
+        every used in wanted { part_on(self, line, day) != used }
+      }
+    }
+
     if since >= end { return none }
     if wanted.has(part) and @successor_on(part, since) is none { return part }
     successor = try @parts[part].successor

@@ -7,6 +7,7 @@ import server/verbs { Verbs }
 import ./access { Engineer }
 import ./catalog { Catalog, PartId }
 import ./dated_lists { DatedList }
+import ./meaning { holds_between }
 import ./parts { Lines, PartNumber }
 import ./timeline { Timeline }
 import ./refusals { Refusal }
@@ -41,6 +42,12 @@ fn upload(engineer: Engineer, request: Request, body: Upload) -> Response {
 
 // A first list also counts for the days before `from`, so its part mustn't be in use on them.
 fn check_first_lists(state: State, lists: [NewList], from: Date, today: Date) {
+  claim fails == any list in lists {
+    state.lists.row(list.assembly) is none
+      and state.catalog().find(list.assembly) is some(part)
+      and any assembly: Int { holds_between(state.catalog(), assembly, part, today, from) }
+  }
+
   first = lists.map(list => list.assembly).filter(assembly => not state.lists.has(assembly))
   if from == today or first.is_empty() { return }
 

@@ -39,6 +39,17 @@ pub spec fn holds(catalog: Catalog, assembly: Int, part: Int, day: Date) -> Bool
   any line in written(catalog, assembly, day) { part_on(catalog, line, day) == part }
 }
 
+// Whether a part goes into an assembly on some day from `first` until just before `until`.
+pub spec fn holds_between(
+  catalog: Catalog,
+  assembly: Int,
+  part: Int,
+  first: Date,
+  until: Date,
+) -> Bool {
+  any day: Date { first <= day < until and holds(catalog, assembly, part, day) }
+}
+
 // How many of a part these lines name.
 pub spec fn named_in(lines: [Use], part: Int) -> Int {
   lines.sum(line => if line.part == part { line.quantity } else { 0 })

@@ -1,4 +1,4 @@
-// Terms for the proofs that adding to a catalog leaves the rest of it alone.
+// Terms for the proofs about adding to a catalog, and searching it.
 part of catalog
 
 // Whether the only difference from an earlier catalog is some more bought parts.
@@ -20,4 +20,8 @@ spec fn Catalog.are_uses_of(self, uses: [Use], lines: [Line]) -> Bool {
       and part.number == lines[at].part
       and used.quantity == lines[at].quantity
   }
+}
+
+spec fn Catalog.names_between(self, line: Use, part: Int, start: Date, end: Date) -> Bool {
+  any day: Date { start <= day < end and part_on(self, line, day) == part }
 }
