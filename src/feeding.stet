@@ -1,21 +1,69 @@
 // A substitution feeds a group of two or more if its new part is one of that group's old parts, or
 // becomes one through further replacements. If the group switched first, a list could get the rest
 // of the group without that part.
+part proofs/feeding
+
 import time { Date }
 import ./catalog { Catalog, GroupId, PartId }
 import ./changes { Commitment, Group }
+import ./meaning {
+  Steps, becomes, becomes_within, group_of, has_several, newly_splits, part_after, splits,
+}
 import ./refusals { Feed, Refusal }
 
 // Fails if a group switches before a substitution that feeds it, unless that's so among the
 // committed groups alone. Those are the first `committed` of the catalog's.
 pub fn check_proposal(catalog: Catalog, committed: Size) {
+  claim fails == any feeder: Int {
+    any fed: Int { newly_splits(catalog, feeder, fed, committed) }
+  }
+
   divisible = groups_of_several(catalog)
-  for part in 0..catalog.parts.size { check_feeder(catalog, part, committed, divisible) }
+  for part in 0..catalog.parts.size {
+    invariant every done in 0..part { is_never_nearest(catalog, done, committed) }
+
+    check_feeder(catalog, part, committed, divisible)
+  }
+
+  proof no_split_is_new(catalog, committed)
+}
+
+// If nothing splits a group, no line gets its half late. One that ever comes to name an old part of
+// the group has done so by the group's day.
+pub proof fn no_line_is_late(catalog: Catalog, part: Int, fed: Int, day: Date, steps: Int) {
+  require group_of(catalog, fed) is some(group)
+    and has_several(catalog, group)
+    and catalog.changeovers.get(group) == some(some(day))
+  require every feeder: Int { not splits(catalog, feeder, fed, catalog.changeovers.size) }
+  require becomes_within(catalog, part, fed, catalog.changeovers.size, steps)
+  claim any taken in 0..steps + 1 { part_after(catalog, part, day, taken) == fed }
+  decreases steps
+
+  if part != fed and catalog.parts.get(part)?.successor is some(next) {
+    prove not splits(catalog, part, fed, catalog.changeovers.size)
+    no_line_is_late(catalog, next.part, fed, day, steps - 1)
+    prove every taken in 0..steps {
+      if part_after(catalog, next.part, day, taken) == fed {
+        any more in 0..steps + 1 { part_after(catalog, part, day, more) == fed }
+      }
+    } by {
+      prove part_after(catalog, part, day, taken + 1) == fed
+    }
+  }
 }
 
 fn groups_of_several(catalog: Catalog) -> Set<GroupId> {
+  claim every group: GroupId { result.has(group) == has_several(catalog, group) }
+
   var seen = Set<GroupId>(), several = Set<GroupId>()
-  for part in catalog.parts {
+  for done, part in catalog.parts {
+    invariant every g: GroupId {
+      seen.has(g) == (any i in 0..done { group_of(catalog, i) == g })
+        and several.has(g) == any j in 0..done {
+          any i in 0..j { group_of(catalog, i) == g and group_of(catalog, j) == g }
+        }
+    }
+
     group = (part.successor else continue).group
     if not seen.add(group) { several.add(group) }
   }
@@ -25,10 +73,36 @@ fn groups_of_several(catalog: Catalog) -> Set<GroupId> {
 
 // Follows a part through its replacements, to each group that it feeds.
 fn check_feeder(catalog: Catalog, feeder: PartId, committed: Size, divisible: Set<GroupId>) {
+  proved require every group: GroupId { divisible.has(group) == has_several(catalog, group) }
+  claim if succeeds { is_never_nearest(catalog, feeder, committed) }
+  claim if fails {
+    any fed: Int { newly_splits(catalog, feeder, fed, committed) }
+  }
+
+  spec all = catalog.changeovers.size
+  proof becomes_by_steps(catalog, feeder, all)
+  proof becomes_by_steps(catalog, feeder, committed)
   first = catalog.parts[feeder].successor else return
   day = day_of(catalog, feeder)
   var part = first.part, is_committed = first.group < committed, already_split = Set<GroupId>()
   while catalog.parts[part].successor is some(next) {
+    invariant leads_on_to(catalog, feeder, part, all)
+    invariant if is_committed { leads_on_to(catalog, feeder, part, committed) }
+    invariant has_new_splits_ahead(catalog, feeder, part, committed)
+    invariant every group in already_split {
+      any fed: Int {
+        group_of(catalog, fed) == group and splits(catalog, feeder, fed, committed)
+      }
+    }
+
+    invariant every fed: Int {
+      if splits(catalog, feeder, fed, committed) and group_of(catalog, fed) is some(group) {
+        already_split.has(group) or (is_committed and becomes(catalog, part, fed, committed))
+      }
+    }
+
+    proof becomes_by_steps(catalog, part, all)
+    proof becomes_by_steps(catalog, part, committed)
     is_earlier = day_of(catalog, part) < day
 
     // This part's own check finds any new split from here on. So a long chain isn't followed to its

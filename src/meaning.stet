@@ -1,7 +1,7 @@
 // What goes into an assembly on a day, written from the spec. Only claims use these, so they're
 // never built. Don't have the code share them, or one slip would change both.
 import time { Date }
-import ./catalog { Catalog, PartId, Successor, Use }
+import ./catalog { Catalog, GroupId, PartId, Successor, Use }
 import ./substitutions { Ratio }
 
 // What has replaced a part by this day. It depends on nothing but the day of the part's group.
@@ -108,5 +108,69 @@ pub spec fn is_top_down(catalog: Catalog, order: [PartId], day: Date) -> Bool {
     every i in 0..j + 1 {
       (i == j or order[i] != order[j]) and not holds(catalog, order[j], order[i], day)
     }
+  }
+}
+
+// The group in which a part is an old part.
+pub spec fn group_of(catalog: Catalog, part: Int) -> GroupId? {
+  (try catalog.parts.get(part)?.successor).group
+}
+
+pub spec fn has_several(catalog: Catalog, group: GroupId) -> Bool {
+  any j in 0..catalog.parts.size {
+    any i in 0..j {
+      group_of(catalog, i) == group and group_of(catalog, j) == group
+    }
+  }
+}
+
+// Whether a part is another, or becomes it in at most this many replacements, on whatever days.
+// Only the catalog's first `groups` count.
+pub spec fn becomes_within(
+  catalog: Catalog,
+  part: Int,
+  other: Int,
+  groups: Int,
+  steps: Int,
+) -> Bool {
+  decreases steps
+
+  if steps < 0 { return false }
+  if part == other { return true }
+  successor = catalog.parts.get(part)?.successor else return false
+  steps > 0
+    and successor.group < groups
+    and becomes_within(catalog, successor.part, other, groups, steps - 1)
+}
+
+// Any number of replacements, where an Int would have a limit.
+pub spec data Steps { count: Int }
+
+pub spec fn becomes(catalog: Catalog, part: Int, other: Int, groups: Int) -> Bool {
+  any steps: Steps { becomes_within(catalog, part, other, groups, steps.count) }
+}
+
+// Whether `fed` is in a group of two or more, which switches before `feeder` does.
+pub spec fn is_too_early(catalog: Catalog, fed: Int, feeder: Int) -> Bool {
+  group_of(catalog, fed) is some(group)
+    and has_several(catalog, group)
+    and catalog.changeovers.get(group) is some(some(day))
+    and group_of(catalog, feeder) is not none
+    and not has_switched(catalog, feeder, day)
+}
+
+// Whether the replacement of `feeder` feeds the group of `fed` too late, among the first `groups`.
+pub spec fn splits(catalog: Catalog, feeder: Int, fed: Int, groups: Int) -> Bool {
+  group_of(catalog, fed) is some(group)
+    and group < groups
+    and becomes(catalog, feeder, fed, groups)
+    and is_too_early(catalog, fed, feeder)
+}
+
+// Whether it does so, but didn't split that group when there were only the `committed` ones.
+pub spec fn newly_splits(catalog: Catalog, feeder: Int, fed: Int, committed: Int) -> Bool {
+  splits(catalog, feeder, fed, catalog.changeovers.size) and every other: Int {
+    not (group_of(catalog, other) == group_of(catalog, fed)
+      and splits(catalog, feeder, other, committed))
   }
 }
