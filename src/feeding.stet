@@ -7,7 +7,8 @@ import time { Date }
 import ./catalog { Catalog, GroupId, PartId }
 import ./changes { Commitment, Group }
 import ./meaning {
-  Steps, becomes, becomes_within, group_of, has_several, newly_splits, part_after, splits,
+  Steps, becomes, becomes_within, group_of, has_several, newly_splits, part_after, relies_on,
+  splits,
 }
 import ./refusals { Feed, Refusal }
 
@@ -122,25 +123,93 @@ fn check_feeder(catalog: Catalog, feeder: PartId, committed: Size, divisible: Se
 // Fails if reopening a change's `own` groups would take a feeder from another change's group, which
 // was committed after it and has yet to switch. The catalog is from before the reopening.
 pub fn check_reopening(catalog: Catalog, own: [Group], others: [Group], today: Date) {
+  proved require every group in own { group.is_in(catalog) }
+  claim fails == any taken in own {
+    any later in others { relies_on(catalog, later, taken, today) }
+  }
+
   waiting = yet_to_switch(catalog, others.filter(group => group.together.size >= 2), today)
-  for feeder, commitment in yet_to_switch(catalog, own, today) {
-    var part = feeder
-    while catalog.parts[part].successor is some(next) {
-      part = next.part
-      if waiting.get(part) is some(other) and other.is_after(commitment) {
-        fail Refusal.feeds_later_group(feed(catalog, feeder, part))
+  feeders = yet_to_switch(catalog, own, today)
+  for feeder, commitment in feeders {
+    if find_fed(catalog, feeder, waiting, commitment) is some(fed) {
+      prove any taken in own { will_switch(catalog, taken, feeder, commitment, today) }
+      prove every part, other in waiting {
+        any later in others {
+          later.together.size >= 2 and will_switch(catalog, later, part, other, today)
+        }
+      }
+
+      fail Refusal.feeds_later_group(feed(catalog, feeder, fed))
+    }
+  }
+
+  prove every feeder, commitment in feeders {
+    not feeds_later(catalog, feeder, waiting, commitment)
+  }
+
+  prove every taken in own { has_old_parts_of(catalog, feeders, taken, today) }
+  prove every later in others {
+    later.together.size < 2 or has_old_parts_of(catalog, waiting, later, today)
+  }
+}
+
+// One of the `waiting` parts that a feeder comes to be, and that was committed after it.
+fn find_fed(
+  catalog: Catalog,
+  feeder: PartId,
+  waiting: Map<PartId, Commitment>,
+  commitment: Commitment,
+) -> PartId? {
+  claim (result is not none) == feeds_later(catalog, feeder, waiting, commitment)
+
+  spec all = catalog.changeovers.size
+  first = try catalog.parts[feeder].successor
+  var part = first.part
+  loop {
+    invariant every fed, other in waiting {
+      if other.is_after(commitment) {
+        becomes(catalog, first.part, fed, all) == becomes(catalog, part, fed, all)
       }
     }
+
+    proof becomes_by_steps(catalog, part, all)
+    if waiting.get(part) is some(other) and other.is_after(commitment) { return part }
+    part = (try catalog.parts[part].successor).part
   }
 }
 
 // The old parts of those groups that are committed for today or later.
 fn yet_to_switch(catalog: Catalog, groups: [Group], today: Date) -> Map<PartId, Commitment> {
+  claim every part: PartId {
+    every commitment: Commitment {
+      (result.get(part) == commitment)
+        == any group in groups { will_switch(catalog, group, part, commitment, today) }
+    }
+  }
+
   var found = Map<PartId, Commitment>()
-  for group in groups {
+  for done, group in groups {
+    invariant every part: PartId {
+      every other: Commitment {
+        (found.get(part) == other)
+          == any i in 0..done { will_switch(catalog, groups[i], part, other, today) }
+      }
+    }
+
+    spec before = found
     if group.committed is some(commitment) and commitment.changeover >= today {
-      for substitution in group.together {
-        found[catalog.id_of(substitution.old_part)] = commitment
+      for at, substitution in group.together {
+        invariant every part: PartId {
+          if any i in 0..at { catalog.find(group.together[i].old_part) == part } {
+            found.get(part) == commitment and not before.has(part)
+          } else {
+            found.get(part) == before.get(part)
+          }
+        }
+
+        if found.put(catalog.id_of(substitution.old_part), commitment) is not none {
+          panic("a part is replaced only once")
+        }
       }
     }
   }

@@ -2,6 +2,7 @@
 // never built. Don't have the code share them, or one slip would change both.
 import time { Date }
 import ./catalog { Catalog, GroupId, PartId, Successor, Use }
+import ./changes { Group }
 import ./substitutions { Ratio }
 
 // What has replaced a part by this day. It depends on nothing but the day of the part's group.
@@ -173,4 +174,22 @@ pub spec fn newly_splits(catalog: Catalog, feeder: Int, fed: Int, committed: Int
     not (group_of(catalog, other) == group_of(catalog, fed)
       and splits(catalog, feeder, other, committed))
   }
+}
+
+// Whether neither group has switched before today, and a substitution of `taken` feeds `later`,
+// which was committed after it.
+pub spec fn relies_on(catalog: Catalog, later: Group, taken: Group, today: Date) -> Bool {
+  taken.committed is some(first)
+    and later.committed is some(second)
+    and first.changeover >= today
+    and second.changeover >= today
+    and (second.revision, second.at) > (first.revision, first.at)
+    and later.together.size >= 2
+    and any feeder in taken.together {
+      any fed in later.together {
+        catalog.find(feeder.new_part) is some(from)
+          and catalog.find(fed.old_part) is some(to)
+          and becomes(catalog, from, to, catalog.changeovers.size)
+      }
+    }
 }

@@ -8,6 +8,7 @@ import ./audit
 import ./catalog { Catalog }
 import ./changes { Change, Group }
 import ./feeding
+import ./meaning { relies_on }
 import ./refusals { Refusal }
 import ./parts { Lines, PartNumber }
 import ./plans { Plan }
@@ -56,6 +57,10 @@ pub fn State.judge(self, decide: Decide, by: Str, now: Moment) -> Verdict {
     audit.keeps_rules(draft.catalog(), draft.plan())
   }
 
+  claim if succeeds and result.outcome is :passed(:reopen(id)) {
+    not @is_relied_on(id, time.date(now))
+  }
+
   claim if succeeds {
     result.revision == @revision and result.day == time.date(now)
   }
@@ -73,10 +78,35 @@ pub fn State.judge(self, decide: Decide, by: Str, now: Moment) -> Verdict {
   Verdict { revision: @revision, day, outcome }
 }
 
-fn State.check_reopening(self, id: Str, today: Date) {
-  var own = List<Group>(), others = List<Group>()
+// Whether another change's group relies on one that reopening this change would take back.
+spec fn State.is_relied_on(self, id: Text, today: Date) -> Bool {
+  @changes.row(id) is some(reopened) and any other: Text {
+    other != id and @changes.row(other) is some(change) and any later in change.groups {
+      any taken in reopened.groups { relies_on(@changeovers(), later, taken, today) }
+    }
+  }
+}
+
+fn State.check_reopening(self, id: Text, today: Date) {
+  claim fails == @is_relied_on(id, today)
+
+  own = @changes.get(id)?.groups else panic("whoever decides on an update has found its change")
+  var others = List<Group>()
   for row in @changes.all() {
-    if row.key() == id { own.extend(row.value().groups) } else { others.extend(row.value().groups) }
+    invariant every group in others {
+      any other: Text {
+        other != id and @changes.row(other) is some(change) and change.groups.has(group)
+      }
+    }
+
+    invariant every other: Text {
+      if other != id and @changes.row(other) is some(change) {
+        (every group in change.groups { others.has(group) }) or _rest.rows_left().has(other)
+      }
+    }
+
+    prove @changes.row(row.key()) == row.value()
+    if row.key() != id { others.extend(row.value().groups) }
   }
 
   feeding.check_reopening(@changeovers(), own, others, today)

@@ -108,3 +108,40 @@ proof fn no_split_is_new(catalog: Catalog, committed: Int) {
     no_split_is_within(catalog, committed, steps.count)
   }
 }
+
+// Whether a group has this old part and this commitment, which is for today or later.
+spec fn will_switch(
+  catalog: Catalog,
+  group: Group,
+  part: PartId,
+  commitment: Commitment,
+  today: Date,
+) -> Bool {
+  group.committed == commitment
+    and commitment.changeover >= today
+    and any substitution in group.together { catalog.find(substitution.old_part) == part }
+}
+
+spec fn has_old_parts_of(
+  catalog: Catalog,
+  found: Map<PartId, Commitment>,
+  group: Group,
+  today: Date,
+) -> Bool {
+  commitment = group.committed else return true
+  commitment.changeover < today or every substitution in group.together {
+    if catalog.find(substitution.old_part) is some(part) { found.get(part) == commitment }
+  }
+}
+
+// Whether a feeder comes to be one of the `waiting` parts that were committed after it.
+spec fn feeds_later(
+  catalog: Catalog,
+  feeder: PartId,
+  waiting: Map<PartId, Commitment>,
+  commitment: Commitment,
+) -> Bool {
+  catalog.parts.get(feeder)?.successor is some(first) and any fed, other in waiting {
+    other.is_after(commitment) and becomes(catalog, first.part, fed, catalog.changeovers.size)
+  }
+}
