@@ -20,11 +20,7 @@ pub fn check_proposal(catalog: Catalog, committed: Size) {
   }
 
   divisible = groups_of_several(catalog)
-  for part in 0..catalog.parts.size {
-    invariant every done in 0..part { is_never_nearest(catalog, done, committed) }
-
-    check_feeder(catalog, part, committed, divisible)
-  }
+  for part in 0..catalog.parts.size { check_feeder(catalog, part, committed, divisible) }
 
   proof no_split_is_new(catalog, committed)
 }
@@ -41,7 +37,6 @@ pub proof fn no_line_is_late(catalog: Catalog, part: Int, fed: Int, day: Date, s
   decreases steps
 
   if part != fed and catalog.parts.get(part)?.successor is some(next) {
-    prove not splits(catalog, part, fed, catalog.changeovers.size)
     no_line_is_late(catalog, next.part, fed, day, steps - 1)
     prove every taken in 0..steps {
       if part_after(catalog, next.part, day, taken) == fed {

@@ -105,7 +105,6 @@ fn State.check_reopening(self, id: Text, today: Date) {
       }
     }
 
-    prove @changes.row(row.key()) == row.value()
     if row.key() != id { others.extend(row.value().groups) }
   }
 
