@@ -39,9 +39,13 @@ fn longest_plan() -> Plan {
 fn main() {
   server = service.start()
   (engineer, manager) = (add_person("engineer"), add_person("purchasing_manager"))
+
+  // First lists for a later day are also looked for in all the lists so far.
+  from = day_of_plan(time.date(Clock.now()), 2)
   for first in 0..assembly_count by lists_per_upload {
     lists = List.filled_by(lists_per_upload, at => list_of(first + at))
-    _ = engineer.post("/lists", :json(json.object().put("lists", lists).finish()))
+    upload = json.object().put("from", "{from}").put("lists", lists).finish()
+    _ = engineer.post("/lists", :json(upload))
   }
 
   plan = longest_plan()
