@@ -103,6 +103,15 @@ routes: that a route sends the proved answer is only tested.
   passes one step's answer to the next, and that the fingerprint covers the days, is only tested.
 - Reopening a change keeps the changeovers whose day has passed, and takes back the rest. Staging and
   discarding leave every committed group, and every other change, alone.
+- The check of a proposal's days fails just when they'd newly leave a group switching before a
+  substitution that feeds it. Unless a group is split like that, every line that ever comes to one of
+  its old parts has done so by its day. That each proposal is given to this check is only tested.
+- No reopening passes if it takes a feeding substitution from another change's group that was committed
+  after it and has yet to switch, and that check refuses no other. That commits are numbered in the
+  order they're made is only tested.
+- The check of an upload's first lists fails just when one is for a part that goes into an assembly on
+  a day from today until just before `from`. That the route makes this check, and that an upload for a
+  later day so changes no assembly before then, at any depth, is only tested.
 
 **Checked on every write by a proved audit.** A list, a plan, a commit or a reopening passes only if,
 in the data that it would leave:
@@ -120,12 +129,13 @@ That the audit refuses no more than it has to is only tested.
 
 **Only tested**
 - The chosen days can't be later, and there's a proposal whenever some days are safe, unless its days
-  would make a loop (NOTES.md). All that a proposal shows is right: the days, the leftovers,
+  would make a loop or split a group. All that a proposal shows is right: the days, the leftovers,
   `runs_short_on`, the lists affected, and what to buy by when. These are compared with a slow model
   that tries every choice of days, also after earlier commits and with builds on past days. So are the
   audit's refusals, and the whole server as it commits one change after another.
 - A commit is saved whole or not at all, through crashes, disk faults and other people's writes at the
   same time.
+- Which refusal comes first, and what its message names.
 - Who may use each route, and the quotas on lists and substitutions.
 - On the built server, by the scripts in test/: the largest change, logins during overlapping audits,
   and the data that needs the most memory.
