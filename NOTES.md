@@ -1,8 +1,12 @@
 # Notes
 
+## Open questions
+- What should `order_by` be if it would come before 0000-01-01, which no date can show? A plan may have
+  builds that early, as with a mistyped year. For now it's null, and `late` still counts those parts.
+
 ## Rules that must always hold
 1. Parts that must change together always switch on the same day, in every list.
-2. No planned build before a changeover needs more old stock than exists.
+2. No planned build before a changeover needs more of an old part than has arrived by its day.
 3. A changeover is no earlier than it has to be, so that the old stock is used up.
 4. Each assembly has exactly one parts list in force on any day, and a past day's never changes.
 5. No assembly contains itself on any day, at any depth.
@@ -14,22 +18,30 @@
    to switch.
 10. An upload for a later day never changes what goes into an existing assembly, at any depth, from
     today until that day.
+11. Cancelling all of a proposal's `cancel`, and receiving each `to_buy` on its `needed_by`, leaves no
+    build short of those parts. With one fewer of any `to_buy`, a build is short.
+12. No change with a late purchase is committed unless the manager accepts that.
 
 ## Other rules
-- There's one site, with no lead times or open orders. A build needs all of its parts on its own day,
-  from one stock, and days are those of UTC.
+- There's one site. A build needs all of its parts on its own day, from one stock, and days are those
+  of UTC.
+- An open order joins stock at the start of its day, and never supplies an earlier build. One whose day
+  has passed still counts, until a new plan leaves it out. `stock` includes no orders.
+- A plan may have orders and lead times for parts that no list uses, as it may have their stock.
 - Quantities are whole, so count cable in millimeters. Where a ratio doesn't divide a line evenly, that
   line is rounded up. Lines that have come to name the same part are one line, and are rounded once.
 - All of a day's builds use the same lists, so a group switches on the first day that its stock
-  can't cover in full.
+  can't cover in full, even if more arrives later. Lead times move no day.
 - If its old stock outlasts the plan, a group switches on the day after the last build, or today if
-  that's later, and the proposal shows what would be left over.
+  that's later, whatever is due after that. The proposal shows what would be left over.
 - No day is brought forward to avoid a loop. If one group's switch would put an assembly inside itself
   unless another switched too, there's no proposal, and the engineer has to put both in one group.
-- A plan that needs more old stock before a committed changeover than exists is refused, even if the
-  cause is a lower stock count. The manager reopens the change, uploads the plan and commits again.
-- A subassembly is taken from stock first, and the rest are built on the day they're needed. An old
-  part is only ever taken from stock, even if it's an assembly.
+- A plan that leaves a build before a committed changeover short of an old part is refused, even if the
+  cause is a lower stock count, or an order that's delayed or dropped. The message has the first day
+  short, and the fewest more that would do. The manager reopens the change, uploads the plan and commits
+  again.
+- A subassembly is taken from stock first, including orders that have arrived, and the rest are built
+  on the day they're needed. An old part is only ever taken from stock, even if it's an assembly.
 - A planned build is always built, even if that assembly is in stock or has been replaced. It adds
   nothing to stock, so it supplies no later build.
 - A build whose day has passed still uses stock, until a new plan leaves it out. If that puts a
@@ -53,21 +65,35 @@
   change that only links the two. The same day is fine, and no day is moved to avoid it.
 - Reopening gets `splits_group` if it takes back a substitution that feeds another change's group,
   where that group was committed after it and switches today or later. Reopen that change first.
-- Any other refusal comes before `splits_group`. But a commit of a change that has no proposal is told
-  why, whatever fingerprint it quotes, since there's none to compare that with.
+- Any other refusal but `arrives_late` comes before `splits_group`. But a commit of a change that has no
+  proposal is told why, whatever fingerprint it quotes, since there's none to compare that with.
 - A split that's already saved keeps its lists and proposals, and blocks no unrelated write.
 - Reopening is refused if another committed change would then run short or make a loop. Two changes
   that would each leave the other short can be reopened under a plan with no builds.
 - Within a change, an old part is named once, and isn't also a new part. A later change may replace
   a new part in its turn.
 - A substitution is staged only if some list uses its old part today or later.
-- `runs_short_on` is when an old part would run short if it alone were kept.
+- `runs_short_on` is when an old part would run short if it alone were kept, counting its orders.
+- `on_order` is the total of a part's orders, whenever they're due. An old part's `leftover` is `stock`
+  plus `on_order`, less `used`.
+- `cancel` is what's ordered of an old part but never used, with one entry for each such day, earliest
+  first. Stock is used first, then the earliest orders. It's advice: committing leaves the plan alone.
 - What to buy covers the whole plan, for each new part or the bought parts inside it, including uses
   that it had already. A part inside it in any version of its list has a row, even if none is needed.
+- `to_buy` is the fewest more that leave no build short, so an order that comes too late doesn't cover
+  it. `needed_by` is the first day short.
+- `order_by` is `needed_by` less the lead time, even if that's past, and is null if either is missing.
+  `late` is how many of `to_buy` are needed before today plus the lead time. Without a lead time it's 0,
+  but with one of 0, what past builds lack is late. The lead time of a part with no row is ignored.
+- A commit with a late purchase gets 409 `arrives_late`, unless it has `"accept_late": true`. The message
+  names the first such part, how many are late, and its `needed_by`. Every other refusal comes first,
+  and `accept_late` overrides none. Lateness refuses nothing else. If a reopened change has kept some
+  groups, their purchases count too.
 - A committed change's proposal keeps its days, and shows its quantities under the current plan.
 - Part numbers are 1 to 64 printable ASCII characters, and case matters. A list has 1 to 1,000 lines,
   and an upload up to 5,000 lists. A quantity is 1 to 10^9, and a part's total at most 10^15.
-  That also goes for what the plan would need of an old part if it were kept.
+  That also goes for what the plan would need of an old part if it were kept, and for a part's stock
+  plus its orders. A lead time is 0 to 3,650 whole calendar days.
 - A new assembly's number can't be `.` or `..`, or have one as a piece between `/`, `\` or `;`, since
   no URL could ask for its list.
 - An admin may remove anyone's account but their own.
