@@ -206,8 +206,14 @@ test "two engineers can't each add half of a loop at the same time" with scenari
   })
 }
 
-fn put_plan(client: TestClient, stock: Str, builds: Str) -> Reply {
-  client.put("/plan", json.encode(samples.plan(stock, builds)))
+fn put_plan(
+  client: TestClient,
+  stock: Str,
+  builds: Str,
+  orders: Str = "",
+  lead_times: Str = "",
+) -> Reply {
+  client.put("/plan", json.encode(samples.plan(stock, builds, orders, lead_times)))
 }
 
 test "a purchasing manager replaces the plan, which may only build assemblies" with scenarios {
@@ -230,7 +236,54 @@ test "a purchasing manager replaces the plan, which may only build assemblies" w
     }
 
     expect eve.get("/plan").body
-      == `{"stock":{"bolt":9},"builds":[{"assembly":"bike","date":"2027-03-05","quantity":3}]}`
+      == `{"stock":{"bolt":9},"builds":[{"assembly":"bike","date":"2027-03-05","quantity":3}],`
+        + `"orders":[],"lead_times":{}}`
+  })
+}
+
+test "orders and lead times are replaced with the rest of the plan" with scenarios {
+  with_server(() => {
+    pam = add_person("pam", "purchasing_manager")
+    empty = `{"stock":{},"builds":[],"orders":[],"lead_times":{}}`
+    expect pam.get("/plan").body == empty
+
+    plan = `{"stock":{"bolt":999999999999997},"builds":[],"orders":[`
+      + `{"part":"bolt","date":"9999-12-31","quantity":2},`
+      + `{"part":"bolt","date":"0000-01-01","quantity":1}],"lead_times":{"screw":3650,"clip":0}}`
+    expect pam.put("/plan", plan).status() == 204
+    expect pam.get("/plan").body == plan
+
+    expect pam.put("/plan", `{"stock":{},"builds":[]}`).status() == 204
+    expect pam.get("/plan").body == empty
+  })
+}
+
+test "a malformed order or lead time leaves the plan as it was" with scenarios {
+  with_server(() => {
+    pam = add_person("pam", "purchasing_manager")
+    expect put_plan(pam, "9 bolt", "", "30 bolt@12", "14 screw").status() == 204
+    before = pam.get("/plan").body
+
+    start = `{"stock":{"bolt":1000000000000000,"nut":999999999999999},"builds":[],`
+    one_nut = `{"part":"nut","date":"2027-03-12","quantity":1}`
+    for malformed in [
+      `"orders":[{"part":"pin","date":"2027-03-12","quantity":0}]`,
+      `"orders":[{"part":"pin","date":"2027-03-12","quantity":1000000001}]`,
+      `"orders":[{"part":"pin ","date":"2027-03-12","quantity":1}]`,
+      `"orders":[{"part":"pin","quantity":1}]`,
+      `"orders":[{"part":"bolt","date":"2027-03-12","quantity":1}]`,
+      `"orders":[` + "{one_nut},{one_nut}]",
+      `"orders":null`,
+      `"lead_times":{"screw":-1}`,
+      `"lead_times":{"screw":1.5}`,
+      `"lead_times":{"screw":3651}`,
+      `"lead_times":{"screw":1,"screw":2}`,
+      `"lead_times":{"":1}`,
+      `"lead_times":null`,
+    ] {
+      expect pam.put("/plan", start + malformed + "}").status() == 400
+      expect pam.get("/plan").body == before
+    }
   })
 }
 
@@ -914,7 +967,13 @@ fn set_up_customer(name: Str) -> Customer {
     "{name}-bike: 2 {name}-wheel",
     "{name}-wheel: 1 {name}-bolt, 1 {name}-nut",
   ])
-  _ = put_plan(pam, "2 {name}-bolt", "1 {name}-bike@2, 1 {name}-bike@4")
+  _ = put_plan(
+    pam,
+    "2 {name}-bolt",
+    "1 {name}-bike@2, 1 {name}-bike@4",
+    orders: "1 {name}-bolt@3, 1 {name}-screw@4",
+    lead_times: "1 {name}-screw, 1 {name}-clip",
+  )
   _ = (viewer.get("/lists/{name}-bike"), viewer.get("/lists/{name}-wheel/versions"))
   change =
     "/changes/{stage(eve, ["{name}-bolt>{name}-screw", "{name}-nut>{name}-clip"]).text_at("id")}"

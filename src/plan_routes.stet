@@ -7,9 +7,12 @@ import ./refusals { Refusal }
 import ./saving
 import ./state { database }
 
+// A plan at all of its limits, with the longest part numbers, takes 60 MiB.
+const plan_request = http.Options { ..saving.large_request, max_body: 64 << 20 }
+
 pub fn add_routes(edit router: http.Router<Text>) {
   // allow(mass-assignment): the purchasing manager is meant to set all of the plan.
-  router.with(saving.large_request, group => group.write("PUT /plan", replace_plan))
+  router.with(plan_request, group => group.write("PUT /plan", replace_plan))
   router.read("GET /plan", show)
 }
 

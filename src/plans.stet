@@ -17,9 +17,35 @@ pub type Builds = List<Build>
 
 pub type Stock = Map<PartNumber, Amount> where it.size <= 250_000, "must have at most 250,000 parts"
 
-// `stock` is what's on hand before the first of the builds, and a part that it leaves out has none.
-// The two are replaced together, since a new count with an old plan would take the parts of a
-// finished build twice.
-pub data Plan is Json { stock: Stock, builds: Builds }
+// An open order joins stock at the start of its day.
+pub data Order is Json { part: PartNumber, date: Date, quantity: Quantity }
+
+pub type Orders = List<Order> where it.size <= 100_000, "must have at most 100,000 orders"
+
+// The calendar days that a new order takes to arrive.
+pub type LeadTime = Int where 0 <= it <= 3_650
+
+pub type LeadTimes = Map<PartNumber, LeadTime>
+  where it.size <= 250_000, "must have at most 250,000 parts"
+
+// `stock` is what's on hand before the first of the builds, without any of the orders, and a part
+// that it leaves out has none. All of these are replaced together, since a new count with an old
+// plan would take the parts of a finished build twice.
+pub data Plan is Json {
+  stock: Stock,
+  builds: Builds,
+  orders: Orders = [],
+  lead_times: LeadTimes = Map(),
+} where totals_fit(stock, orders), "must have at most 10^15 of a part, in stock and on order"
+
+fn totals_fit(stock: Stock, orders: [Order]) -> Bool {
+  var totals = Map<PartNumber, Amount>()
+  for order in orders {
+    edit total = totals.get_or_insert(order.part, stock.get(order.part) else 0)
+    total = Amount.of(total + order.quantity) else return false
+  }
+
+  true
+}
 
 pub fn empty() -> Plan { Plan { stock: Map(), builds: [] } }

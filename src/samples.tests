@@ -1,7 +1,7 @@
 // Short ways to write the tests' data.
 import time { Date }
 import ./catalog { Catalog }
-import ./plans { Amount, Build, Plan }
+import ./plans { Amount, Build, LeadTime, Order, Plan }
 import ./substitutions { Ratio, Substitution }
 import ./timeline { Timeline }
 import ./parts { Line, Lines, PartNumber, Quantity }
@@ -55,14 +55,20 @@ pub fn catalog(lists: [Str], groups: [(Str, Int)] = []) -> Catalog {
   all
 }
 
-// Reads stock such as "9 bolt, 2 hub", and builds such as "3 bike@5", which is on March 5.
-pub fn plan(stock: Str, builds: Str) -> Plan {
+// Reads stock such as "9 bolt, 2 hub", builds or orders such as "3 bike@5", which is on March 5,
+// and lead times such as "14 screw".
+pub fn plan(stock: Str, builds: Str, orders: Str = "", lead_times: Str = "") -> Plan {
   Plan {
     stock: Map.of(lines_in(stock), line => (line.part, Amount(line.quantity))),
     builds: lines_in(builds).map(line => {
       (assembly, some(day)) = line.part.cut('@') else panic("a build has a day")
       Build { assembly, date: march(quantity(day)), quantity: line.quantity }
     }),
+    orders: lines_in(orders).map(line => {
+      (part, some(day)) = line.part.cut('@') else panic("an order has a day")
+      Order { part, date: march(quantity(day)), quantity: line.quantity }
+    }),
+    lead_times: Map.of(lines_in(lead_times), line => (line.part, LeadTime(line.quantity))),
   }
 }
 

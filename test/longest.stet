@@ -1,11 +1,13 @@
 // Takes the data that needs the most memory through the built server: as many assemblies, lines,
-// stock counts and builds as there's room for, all with the longest part numbers.
+// stock counts, builds, orders and lead times as there's room for, all with the longest part
+// numbers.
 import exec
 import json
 import time
 import web
 import ./service {
-  Build, Group, Line, PartsList, Plan, Proposal, Staged, Substitution, add_person, day_of_plan,
+  Build, Group, Line, Order, PartsList, Plan, Proposal, Staged, Substitution, add_person,
+  day_of_plan,
 }
 
 const assembly_count = 50_000
@@ -23,9 +25,10 @@ fn list_of(assembly: Int) -> PartsList {
 }
 
 fn longest_plan() -> Plan {
-  var stock = Map<Text, Int>()
+  var stock = Map<Text, Int>(), lead_times = Map<Text, Int>()
   for part in 0..assembly_count * lines_per_list {
     stock[number("p", part)] = 1_000_000_000_000_000
+    lead_times[number("q", part)] = 3_650
   }
 
   date = day_of_plan(time.date(Clock.now()), 2)
@@ -33,7 +36,9 @@ fn longest_plan() -> Plan {
     Build { assembly: number("a", at % assembly_count), date, quantity: 1_000_000_000 }
   })
 
-  Plan { stock, builds }
+  orders =
+    List.filled_by(100_000, at => Order { part: number("q", at), date, quantity: 1_000_000_000 })
+  Plan { stock, builds, orders, lead_times }
 }
 
 fn main() {
@@ -66,7 +71,7 @@ fn main() {
 
   // This time there's a plan to replace, and a changeover to audit it against.
   _ = manager.request("/plan", put_plan)
-  stored = manager.request("/plan", web.Request { max_body: 32 << 20 })
+  stored = manager.request("/plan", web.Request { max_body: 64 << 20 })
   if json.decode<Plan>(stored.body) != plan { panic("the plan isn't what was sent") }
   _ = manager.post("/changes/{id}/reopen", :json("\{}"))
   if exec.stop(server, :term, 10s) is not :exited(0) { panic("the server didn't stop cleanly") }

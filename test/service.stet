@@ -10,7 +10,15 @@ const password = "a long password"
 pub data Line is Json { part: Text, quantity: Int }
 pub data PartsList is Json { assembly: Text, lines: List<Line> }
 pub data Build is Json { assembly: Text, date: Date, quantity: Int }
-pub data Plan is Json { stock: Map<Text, Int>, builds: List<Build> }
+pub data Order is Json { part: Text, date: Date, quantity: Int }
+
+pub data Plan is Json {
+  stock: Map<Text, Int>,
+  builds: List<Build>,
+  orders: List<Order> = [],
+  lead_times: Map<Text, Int> = Map(),
+}
+
 pub data Substitution is Json { old_part: Text, new_part: Text }
 pub data Group is Json { together: List<Substitution> }
 
