@@ -22,14 +22,14 @@ pub const last_day = 4
 
 pub data Version { assembly: Int, from: Int, lines: List<(Int, Int)> }
 pub data Swap { old_part: Int, new_part: Int, old_units: Int, new_units: Int, group: Int }
-pub data Order { assembly: Int, day: Int, quantity: Int }
+pub data Planned { assembly: Int, day: Int, quantity: Int }
 
 pub data Factory {
   versions: List<Version> = [],
   swaps: List<Swap> = [],
   group_count: Int = 0,
   stock: List<Int> = [],
-  orders: List<Order> = [],
+  builds: List<Planned> = [],
 }
 
 pub fn any_factory(seed: u64) -> Factory {
@@ -60,9 +60,9 @@ pub fn any_factory(seed: u64) -> Factory {
   }
 
   factory.stock = List.filled_by(part_count, _ => rng.below(1 + rng.below(24)))
-  factory.orders = [Order { assembly: 0, day: last_day, quantity: 1 }]
+  factory.builds = [Planned { assembly: 0, day: last_day, quantity: 1 }]
   for _ in 0..rng.below(6) {
-    factory.orders.push(Order {
+    factory.builds.push(Planned {
       assembly: rng.below(2),
       day: 1 + rng.below(last_day),
       quantity: 1 + rng.below(2),
@@ -82,8 +82,8 @@ data Shelf {
 
 fn Factory.run(self, days: [Int]) -> Shelf {
   var shelf = Shelf { left: @stock }
-  for order in @orders.sorted_by(order => order.day) {
-    for _ in 0..order.quantity { @build(order.assembly, order.day, days, edit shelf) }
+  for planned in @builds.sorted_by(planned => planned.day) {
+    for _ in 0..planned.quantity { @build(planned.assembly, planned.day, days, edit shelf) }
   }
 
   shelf
@@ -169,8 +169,8 @@ pub fn Factory.plan(self) -> Plan {
   var stock = Map<parts.PartNumber, Amount>()
   for part, count in @stock { stock["{part}"] = count }
 
-  builds = @orders.map(order => {
-    Build { assembly: "{order.assembly}", date: march(order.day), quantity: order.quantity }
+  builds = @builds.map(planned => {
+    Build { assembly: "{planned.assembly}", date: march(planned.day), quantity: planned.quantity }
   })
 
   Plan { stock, builds }
