@@ -51,6 +51,7 @@ pub fn check_old_stock(catalog: Catalog, nesting: Nesting, plan: Plan) {
     invariant every i in 0..done { totals.schedule[i].date == days[i].date }
 
     if day.date >= last_changeover { break }
+    totals.receive(day.date)
     totals.add(totals.demand_of(day, catalog, nesting), catalog)
   }
 

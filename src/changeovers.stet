@@ -1,7 +1,7 @@
 // Chooses the day on which each group switches.
 //
 // A group switches on the first day whose builds would need more of one of its old parts than is
-// left. An old part is never built, so a switch can only add to what's needed of other parts, as
+// on hand. An old part is never built, so a switch can only add to what's needed of other parts, as
 // when the new part is an assembly that holds another old one. So every switch made here is forced,
 // and no group could be later, whatever was done with the others.
 part proofs/changeovers
@@ -42,13 +42,14 @@ pub fn choose(edit catalog: Catalog, plan: Plan, today: Date) -> Expansion {
     invariant so_far.is_of(plan, catalog) and so_far.schedule.size == done
     invariant every i in 0..done { so_far.schedule[i].date == days[i].date }
 
+    so_far.receive(day.date)
     loop {
       invariant so_far.is_of(plan, catalog)
 
       proof day_is_the_same(old catalog, catalog, today, plan, day)
       demand = so_far.demand_of(day, catalog, nesting)
       short = waiting.filter(
-        old_part => demand.needed[old_part.part] > so_far.balances[old_part.part].leftover()
+        old_part => demand.needed[old_part.part] > so_far.balances[old_part.part].on_hand
       )
       if short.is_empty() {
         so_far.add(demand, catalog)

@@ -5,11 +5,13 @@ import time { Date }
 import ./catalog { Catalog, PartId, Use }
 import ./meaning { count_in, holds, part_on, total_in }
 import ./nesting { Nesting }
+import ./parts { Quantity }
 import ./plans { Amount, Plan }
 import ./reading { Addition, Reading, kept_line_adds_itself }
 import ./refusals { Refusal }
 import ./schedules {
-  Workday, builds_what_is_needed, is_schedule, planned_on, stock_of, used_in, used_on,
+  Workday, arrived_by, brought_by, builds_what_is_needed, is_schedule, planned_on, taken_in,
+  used_in, used_on,
 }
 
 // All of the builds of one day.
@@ -45,20 +47,32 @@ pub fn days_of(plan: Plan, catalog: Catalog) -> List<Day> {
   builds.map((date, uses) => Day { date, builds: uses }).sorted_by(day => day.date)
 }
 
+data Arrival { part: PartId, date: Date, quantity: Quantity }
+
+// The plan's orders, latest first. No build needs a part that isn't in the catalog.
+fn arrivals_of(plan: Plan, catalog: Catalog) -> List<Arrival> {
+  var arrivals = List<Arrival>()
+  for order in plan.orders {
+    part = catalog.find(order.part) else continue
+    arrivals.push(Arrival { part, date: order.date, quantity: order.quantity })
+  }
+
+  arrivals.sorted_by(arrival => arrival.date).reversed()
+}
+
 // One part's totals, over the days so far.
 pub data Balance {
-  stock: Amount,
+  // What's left of the stock, and of the orders that have arrived.
+  on_hand: Amount,
   // How many go into other assemblies.
   needed: Amount = 0,
   // How many more would have, if this part hadn't been replaced.
   spared: Amount = 0,
-  // The first day on which those two come to more than the stock.
+  // The first day on which those two come to more than has arrived.
   short_on: Date? = none,
+  // How many weren't on hand when they were needed. A later order doesn't make up for them.
+  shortfall: Amount = 0,
 }
-
-pub fn Balance.shortfall(self) -> Amount { max(@needed - @stock, 0) }
-
-pub fn Balance.leftover(self) -> Amount { max(@stock - @needed, 0) }
 
 // What one day adds to each Balance. These are plain lists of numbers, by PartId, since the inner
 // loop jumps about in them.
@@ -68,6 +82,8 @@ pub data Demand { date: Date, needed: List<Amount>, spared: List<Amount>, work: 
 pub type Expansion {
   pub readonly balances: List<Balance>,
   is_old: List<Bool>,
+  // The orders that have yet to arrive, latest first.
+  due: List<Arrival>,
   // What's been built on the days so far.
   pub readonly schedule: ProofOnly<List<Workday>> = proof_only([]),
 }
@@ -77,8 +93,8 @@ pub spec fn Expansion.is_of(self, plan: Plan, catalog: Catalog) -> Bool {
   @marks_old_parts(catalog)
     and is_schedule(catalog, plan, @schedule)
     and every id in 0..catalog.parts.size {
-      @balances[id].stock == stock_of(catalog, plan, id)
-        and @balances[id].needed == used_in(catalog, @schedule, id)
+      @balances[id].needed == used_in(catalog, @schedule, id)
+        and @balances[id].needed - @balances[id].shortfall == taken_in(catalog, plan, @schedule, id)
     }
 }
 
@@ -94,12 +110,21 @@ pub fn Expansion.new(catalog: Catalog, plan: Plan) -> Expansion {
 
   Expansion {
     // A part that the plan doesn't count has no stock.
-    balances: catalog.parts.map(part => Balance { stock: plan.stock.get(part.number) else 0 }),
+    balances: catalog.parts.map(part => Balance { on_hand: plan.stock.get(part.number) else 0 }),
     is_old: catalog.parts.map(part => part.successor is not none),
+    due: arrivals_of(plan, catalog),
   }
 }
 
-// What a day's builds would need, if they came after the days so far.
+// Begins a day, by adding to stock the orders that are due by then.
+pub fn Expansion.receive(edit self, date: Date) {
+  while @due.last() is some(arrival) and arrival.date <= date {
+    @balances[arrival.part].on_hand += arrival.quantity
+    _ = @due.pop()
+  }
+}
+
+// What a day's builds would need, if they came after the days so far. Receive its orders first.
 pub fn Expansion.demand_of(self, day: Day, catalog: Catalog, nesting: Nesting) -> Demand {
   proved require nesting.fits(catalog.parts) and @marks_old_parts(catalog)
   claim if succeeds { result.date == day.date and result.work.date == day.date }
@@ -155,7 +180,7 @@ fn planned_counts(builds: [Use], part_count: Size) -> List<Amount> {
 
 // An assembly that goes into others is built once its own stock is gone, unless it's an old part.
 fn Expansion.lacking(self, assembly: PartId, needed: Amount) -> Amount {
-  if @is_old[assembly] { 0 } else { max(needed - @balances[assembly].leftover(), 0) }
+  if @is_old[assembly] { 0 } else { max(needed - @balances[assembly].on_hand, 0) }
 }
 
 // Adds what `count` assemblies take of these lines on a day.
@@ -224,25 +249,29 @@ pub fn Expansion.add(edit self, demand: Demand, catalog: Catalog) {
       Amount.of(balance.needed + demand.needed[part]) else fail too_many(part, catalog)
     balance.spared =
       Amount.of(balance.spared + demand.spared[part]) else fail too_many(part, catalog)
-    if balance.needed + balance.spared > balance.stock and balance.short_on is none {
+    if demand.needed[part] + balance.spared > balance.on_hand and balance.short_on is none {
       balance.short_on = demand.date
     }
+
+    taken = min(demand.needed[part], balance.on_hand)
+    balance.on_hand -= taken
+    balance.shortfall += demand.needed[part] - taken
   }
 }
 
-// Fails if the days so far need more of any old part than there is. Once a part has been replaced
+// Fails if any of the days so far is short of an old part. Once a part has been replaced
 // nothing needs it, so all that it's needed for comes before its changeover.
 pub fn Expansion.check_old_stock(self, catalog: Catalog) {
   require @balances.size == catalog.parts.size
   claim succeeds == every id in 0..catalog.parts.size {
-    catalog.parts[id].successor is none or @balances[id].needed <= @balances[id].stock
+    catalog.parts[id].successor is none or @balances[id].shortfall == 0
   }
 
   for id, part in catalog.parts {
     balance = @balances[id]
-    if part.successor is not none and balance.needed > balance.stock {
+    if part.successor is not none and balance.shortfall > 0 {
       day = balance.short_on else panic("the day is noted as a part runs short")
-      fail Refusal.old_stock_short(part.number, day, balance.shortfall())
+      fail Refusal.old_stock_short(part.number, day, balance.shortfall)
     }
   }
 }

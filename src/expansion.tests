@@ -4,20 +4,21 @@ fn expand(catalog: Catalog, plan: Plan) -> Expansion {
   nesting = Nesting.of(catalog)
   var expansion = Expansion(catalog, plan)
   for day in days_of(plan, catalog) {
+    expansion.receive(day.date)
     expansion.add(expansion.demand_of(day, catalog, nesting), catalog)
   }
 
   expansion
 }
 
-fn balance_of(part: Str, catalog: Catalog, stock: Str, builds: Str) -> Balance {
-  expand(catalog, samples.plan(stock, builds)).balances[catalog.id_of(part)]
+fn balance_of(part: Str, catalog: Catalog, stock: Str, builds: Str, orders: Str = "") -> Balance {
+  expand(catalog, samples.plan(stock, builds, orders)).balances[catalog.id_of(part)]
 }
 
 test "quantities multiply down each path, and add up across paths and days" {
   catalog = samples.catalog(["bike: 2 wheel, 1 hub, 3 bolt", "wheel: 1 hub", "hub: 4 bolt"])
   bolts = balance_of("bolt", catalog, "45 bolt", "2 bike@9, 1 bike@3, 1 bike@3, 1 bike@4")
-  expect bolts.needed == 5 * 15 and bolts.short_on == march(9) and bolts.shortfall() == 30
+  expect bolts.needed == 5 * 15 and bolts.short_on == march(9) and bolts.shortfall == 30
 }
 
 test "a subassembly is taken from stock before more are built, but a planned one is always built" {
@@ -40,6 +41,21 @@ test "the check allows the last of the old stock to be used, and no more" {
   expand(catalog, samples.plan("6 bolt", "3 bike@4, 9 bike@5")).check_old_stock(catalog)
   expect expand(catalog, samples.plan("5 bolt", "3 bike@4"))
     .check_old_stock(catalog) fails :old_stock_short("bolt", Date { day: 4, .. }, 1)
+}
+
+test "a later order doesn't make up for a build that was short" {
+  catalog = samples.catalog(["bike: 2 bolt"], [("bolt>screw", 9)])
+  plan = samples.plan("1 bolt", "1 bike@2, 1 bike@3, 1 bike@5", "90 bolt@4")
+  expect expand(catalog, plan).check_old_stock(catalog) fails :old_stock_short(
+    "bolt",
+    Date { day: 2, .. },
+    3,
+  )
+}
+
+test "subassemblies that arrive after some were built are all there for later builds" {
+  catalog = samples.catalog(["bike: 2 wheel", "wheel: 10 spoke"])
+  expect balance_of("spoke", catalog, "", "1 bike@2, 1 bike@4", "2 wheel@3, 5 bell@1").needed == 20
 }
 
 test "a total that's too large is refused" {

@@ -9,7 +9,7 @@ import server/request_search
 import server/scenarios { TestClient, anonymous, as_user, Reply, wait }
 import ./model { Factory, Review }
 import ./parts { Line }
-import ./proposals { Proposal }
+import ./proposals { OldStock, Proposal, Purchase }
 import ./samples { march }
 import ./substitutions { Substitution }
 
@@ -353,9 +353,9 @@ test "a proposal shows the days, the leftover stock and what to buy" with scenar
     expect proposal.text_at("groups.1.changeover") == "2027-03-16"
     expect proposal.json_at("groups.0.together.1")
       == `{"old_part":"nut","new_part":"clip","ratio":{"old_units":1,"new_units":1},"stock":6,`
-        + `"used":2,"leftover":4,"runs_short_on":"2027-03-23","assemblies":["wheel"]}`
+        + `"on_order":0,"used":2,"leftover":4,"runs_short_on":"2027-03-23","assemblies":["wheel"]}`
     expect proposal.json_at("purchases.2")
-      == `{"part":"screw","needed":30,"stock":0,"to_buy":30,"needed_by":"2027-03-09"}`
+      == `{"part":"screw","needed":30,"stock":0,"on_order":0,"to_buy":30,"needed_by":"2027-03-09"}`
     expect pam.get("/changes/nothing/proposal").status() == 404
 
     wait(9 * 24h)
@@ -694,6 +694,86 @@ test "a part can get its first list from the day that it's first used" with scen
     lists = ["bike: 2 wheel, 1 bolt, 1 bell", "bell: 1 dome"]
     expect upload_lists(eve, lists, from: "2027-03-30").status() == 204
     expect versions_of(eve, "bell") == ["..: 1 dome"]
+  })
+}
+
+// These take 40 bolts and 20 nuts on each of their days.
+const bikes = "10 bike@5, 10 bike@12, 10 bike@19, 10 bike@26"
+
+fn bike_shop(group: Str, stock: Str, orders: Str = "", lead_times: Str = "") -> Workshop {
+  (eve, pam) = (add_person("eve", "engineer"), add_person("pam", "purchasing_manager"))
+  expect upload_lists(eve, ["bike: 2 wheel", "wheel: 2 bolt, 1 nut"]).status() == 204
+  expect put_plan(pam, stock, bikes, orders, lead_times).status() == 204
+  Workshop { eve, pam, change: stage_group(eve, group) }
+}
+
+// The first day, old part and purchase of a change's proposal.
+fn first_rows(client: TestClient, change: Str) -> (Date, OldStock, Purchase) {
+  proposal = json.decode<Proposal>(client.get("{change}/proposal").body)
+  (proposal.groups[0].changeover, proposal.groups[0].together[0], proposal.purchases[0])
+}
+
+test "an order supplies the builds of its own day, and no earlier one" with scenarios {
+  with_server(() => {
+    Workshop { pam, change, .. } = bike_shop("bolt>screw", "50 bolt", "30 bolt@12")
+    (day, bolt, screw) = first_rows(pam, change)
+    expect (day, screw.to_buy) == (march(19), 80)
+    expect (bolt.stock, bolt.on_order, bolt.used, bolt.leftover) == (50, 30, 80, 0)
+  })
+}
+
+test "a group switches on the first day short, even if more arrives the next day" with scenarios {
+  with_server(() => {
+    Workshop { pam, change, .. } = bike_shop("bolt>screw", "50 bolt", "30 bolt@13")
+    (day, bolt, screw) = first_rows(pam, change)
+    expect (day, screw.to_buy) == (march(12), 120)
+    expect (bolt.runs_short_on, bolt.used, bolt.leftover) == (march(12), 40, 40)
+  })
+}
+
+test "ordered subassemblies are taken before any more are built" with scenarios {
+  (orders, changeover) = each(("20 wheel@12", 26), ("100 wheel@20", 19))
+  with_server(() => {
+    Workshop { pam, change, .. } = bike_shop("bolt>screw", "80 bolt", orders)
+    (day, _, screw) = first_rows(pam, change)
+    expect (day, screw.to_buy) == (march(changeover), 40)
+  })
+}
+
+test "an order that comes too late doesn't cover a purchase" with scenarios {
+  with_server(() => {
+    Workshop { pam, change, .. } = bike_shop("bolt>screw", "40 bolt, 10 screw", "500 screw@20")
+    (day, _, screw) = first_rows(pam, change)
+    expect (day, screw.needed, screw.stock, screw.on_order) == (march(12), 120, 10, 500)
+    expect (screw.to_buy, screw.needed_by) == (70, march(12))
+  })
+}
+
+test "an order that comes in time isn't bought again, whatever its lead time" with scenarios {
+  with_server(() => {
+    Workshop { pam, change, .. } =
+      bike_shop("bolt>screw", "40 bolt, 10 screw", "500 screw@12", "60 screw")
+    (day, _, screw) = first_rows(pam, change)
+    expect (day, screw.to_buy, screw.needed_by) == (march(12), 0, none)
+  })
+}
+
+test "a plan can't delay or drop an order that a committed changeover needs" with scenarios {
+  with_server(() => {
+    Workshop { eve, pam, change } = bike_shop("bolt>screw", "50 bolt", "30 bolt@12")
+    expect commit(pam, change).status() == 204
+    for orders in ["30 bolt@13", ""] {
+      expect_refusal(
+        put_plan(pam, "50 bolt", bikes, orders),
+        "old_stock_short",
+        "bolt would run short on 2027-03-12, and by 30 before its committed changeover",
+      )
+    }
+
+    // A new list is checked against the orders too, each from its own day.
+    expect put_plan(pam, "50 bolt", bikes, "900 bolt@12").status() == 204
+    expect upload_lists(eve, ["bike: 2 wheel, 1 bolt"]).status() == 204
+    expect upload_lists(eve, ["bike: 2 wheel, 2 bolt"]).text_at("error") == "old_stock_short"
   })
 }
 

@@ -9,7 +9,7 @@ import ./catalog { Catalog }
 import ./changeovers
 import ./changes { Change, Commitment, Group }
 import ./parts { Line }
-import ./plans { Amount, Build, Plan }
+import ./plans { Amount, Build, Order, Plan }
 import ./proposals { Proposal }
 import ./samples { march }
 import ./substitutions { Ratio, Substitution }
@@ -19,10 +19,12 @@ import ./timeline { Timeline }
 // higher numbers, so there are no loops.
 pub const part_count = 8
 pub const last_day = 4
+const last_delivery_day = last_day + 2
 
 pub data Version { assembly: Int, from: Int, lines: List<(Int, Int)> }
 pub data Swap { old_part: Int, new_part: Int, old_units: Int, new_units: Int, group: Int }
 pub data Planned { assembly: Int, day: Int, quantity: Int }
+pub data Delivery { part: Int, day: Int, quantity: Int }
 
 pub data Factory {
   versions: List<Version> = [],
@@ -30,6 +32,7 @@ pub data Factory {
   group_count: Int = 0,
   stock: List<Int> = [],
   builds: List<Planned> = [],
+  deliveries: List<Delivery> = [],
 }
 
 pub fn any_factory(seed: u64) -> Factory {
@@ -69,21 +72,35 @@ pub fn any_factory(seed: u64) -> Factory {
     })
   }
 
+  // A third have no orders. The others' may be on days with no build, or after the last.
+  factory.deliveries = List.filled_by(8 * rng.below(3), _ => Delivery {
+    part: rng.below(part_count),
+    day: 1 + rng.below(last_delivery_day),
+    quantity: 1 + rng.below(1 + rng.below(16)),
+  })
+
   factory
 }
 
-// What's left on the shelf, how many of each part were wanted when there were none, and the first
-// day on which that happened.
+// What's left on the shelf, what was taken from it, how many of each part were wanted when there
+// were none, and the first day on which that happened.
 data Shelf {
   left: List<Int>,
+  taken: List<Int> = List.filled(part_count, 0),
   missing: List<Int> = List.filled(part_count, 0),
   short_on: Map<Int, Int> = Map(),
 }
 
 fn Factory.run(self, days: [Int]) -> Shelf {
   var shelf = Shelf { left: @stock }
-  for planned in @builds.sorted_by(planned => planned.day) {
-    for _ in 0..planned.quantity { @build(planned.assembly, planned.day, days, edit shelf) }
+  for day in 1..=last_delivery_day {
+    for delivery in @deliveries.filter(delivery => delivery.day == day) {
+      shelf.left[delivery.part] += delivery.quantity
+    }
+
+    for planned in @builds.filter(planned => planned.day == day) {
+      for _ in 0..planned.quantity { @build(planned.assembly, day, days, edit shelf) }
+    }
   }
 
   shelf
@@ -113,6 +130,7 @@ fn Factory.fit(self, part: Int, quantity: Int, day: Int, days: [Int], edit shelf
   for _ in 0..quantity {
     if shelf.left[part] > 0 {
       shelf.left[part] -= 1
+      shelf.taken[part] += 1
     } else {
       shelf.missing[part] += 1
       if not shelf.short_on.has(part) { shelf.short_on[part] = day }
@@ -173,7 +191,16 @@ pub fn Factory.plan(self) -> Plan {
     Build { assembly: "{planned.assembly}", date: march(planned.day), quantity: planned.quantity }
   })
 
-  Plan { stock, builds }
+  orders = @deliveries.map(delivery => {
+    Order { part: "{delivery.part}", date: march(delivery.day), quantity: delivery.quantity }
+  })
+
+  Plan { stock, builds, orders }
+}
+
+// How many of a part are due after a day.
+fn Factory.due_after(self, part: Int, day: Int) -> Int {
+  @deliveries.filter(due => due.part == part and due.day > day).sum(due => due.quantity)
 }
 
 test "the chosen days never run out of old stock, and no group could safely be later" (seed: u64) {
@@ -192,8 +219,9 @@ test "the chosen days never run out of old stock, and no group could safely be l
   shelf = factory.run(days)
   for id in 0..chosen.parts.size {
     number = model_part(chosen, id)
-    expect expansion.balances[id].leftover() == shelf.left[number]
-    expect expansion.balances[id].shortfall() == shelf.missing[number]
+    expect expansion.balances[id].on_hand + factory.due_after(number, last_day)
+      == shelf.left[number]
+    expect expansion.balances[id].shortfall == shelf.missing[number]
   }
 }
 
@@ -326,8 +354,8 @@ pub fn Factory.expect_proposal(self, proposal: Proposal, review: Review, days: [
       == @together(group).map(made => (made.old_part, made.new_part, made.ratio))
     for row_at, row in shown.together {
       part = swaps[row_at].old_part
-      expect (row.stock, row.used, row.leftover)
-        == (@stock[part], @stock[part] - shelf.left[part], shelf.left[part])
+      expect (row.stock, row.on_order, row.used, row.leftover)
+        == (@stock[part], @due_after(part, 0), shelf.taken[part], shelf.left[part])
       expect row.runs_short_on == @short_if_kept(part, days).map(day => march(day))
       expect row.assemblies == @users_of(part, days[group], days).map(assembly => "{assembly}")
     }
@@ -338,8 +366,9 @@ pub fn Factory.expect_proposal(self, proposal: Proposal, review: Review, days: [
     .flat_map(swap => @bought_for(swap.new_part))
   expect proposal.purchases == Set.of(bought).keys().sorted().map(part => proposals.Purchase {
     part: "{part}",
-    needed: @stock[part] - shelf.left[part] + shelf.missing[part],
+    needed: shelf.taken[part] + shelf.missing[part],
     stock: @stock[part],
+    on_order: @due_after(part, 0),
     to_buy: shelf.missing[part],
     needed_by: shelf.short_on.get(part).map(day => march(day)),
   })

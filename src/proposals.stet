@@ -10,7 +10,7 @@ import ./expansion { Balance }
 import ./feeding
 import ./nesting
 import ./parts { PartNumber }
-import ./plans { Amount, Plan }
+import ./plans { Amount, Order, Plan }
 import ./substitutions { Ratio, Substitution }
 
 pub data OldStock {
@@ -18,6 +18,7 @@ pub data OldStock {
   new_part: PartNumber,
   ratio: Ratio,
   stock: Amount,
+  on_order: Amount,
   used: Amount,
   leftover: Amount,
   // When it would run short if this part alone were kept, or none if it would outlast the plan.
@@ -35,6 +36,8 @@ pub data Purchase {
   part: PartNumber,
   needed: Amount,
   stock: Amount,
+  on_order: Amount,
+  // The fewest more that leave no build short.
   to_buy: Amount,
   needed_by: Date?,
 }
@@ -91,19 +94,26 @@ pub fn propose(
   affected = catalog.affected_assemblies()
   feeding.check_proposal(catalog, committed)  // Any other refusal comes first.
 
+  orders = plan.orders.group_by(order => order.part)
   groups = change.groups.map(group => ProposedGroup {
     changeover: catalog.changeover_of(catalog.id_of(group.together[0].old_part))
       else panic("every group has been given a day"),
     is_committed: group.committed is not none,
     together: group.together.map(
-      substitution => old_stock(substitution, catalog, balances, affected)
+      substitution => old_stock(
+        substitution,
+        catalog,
+        balances,
+        affected,
+        supply_of(substitution.old_part, plan, orders),
+      )
     ),
   })
 
   var proposal = Proposal {
     change: id,
     groups,
-    purchases: purchases(change, catalog, balances),
+    purchases: purchases(change, catalog, balances, plan, orders),
     fingerprint: "",
   }
 
@@ -111,11 +121,23 @@ pub fn propose(
   proposal
 }
 
+type OrdersByPart = Map<PartNumber, List<Order>>
+
+// What the plan has of one part, before any is used.
+data Supply { stock: Amount, orders: List<Order> }
+
+fn supply_of(part: Str, plan: Plan, orders: OrdersByPart) -> Supply {
+  Supply { stock: plan.stock.get(part) else 0, orders: orders.get(part) else [] }
+}
+
+fn Supply.on_order(self) -> Amount { @orders.sum(order => order.quantity) }
+
 fn old_stock(
   substitution: Substitution,
   catalog: Catalog,
   balances: [Balance],
   affected: Map<PartId, Set<PartId>>,
+  supply: Supply,
 ) -> OldStock {
   Substitution { old_part, new_part, ratio } = substitution
   id = catalog.id_of(old_part)
@@ -125,9 +147,10 @@ fn old_stock(
     old_part,
     new_part,
     ratio,
-    stock: balance.stock,
+    stock: supply.stock,
+    on_order: supply.on_order(),
     used: balance.needed,
-    leftover: balance.leftover(),
+    leftover: supply.stock + supply.on_order() - balance.needed,
     runs_short_on: balance.short_on,
     assemblies: assemblies.map(assembly => catalog.parts[assembly].number).sorted(),
   }
@@ -135,7 +158,13 @@ fn old_stock(
 
 // A new part that's an assembly is built, so what's bought is the parts inside it. One that has
 // been replaced in its turn is never bought, but its successor is.
-fn purchases(change: Change, catalog: Catalog, balances: [Balance]) -> List<Purchase> {
+fn purchases(
+  change: Change,
+  catalog: Catalog,
+  balances: [Balance],
+  plan: Plan,
+  orders: OrdersByPart,
+) -> List<Purchase> {
   new_parts = change.substitutions().map(substitution => Int(catalog.id_of(substitution.new_part)))
 
   // allow(slow-guard): it runs once for each proposal.
@@ -144,11 +173,13 @@ fn purchases(change: Change, catalog: Catalog, balances: [Balance]) -> List<Purc
   for id, part in catalog.parts {
     if not is_new[id] or part.list is not none or part.successor is not none { continue }
     balance = balances[id]
+    supply = supply_of(part.number, plan, orders)
     found.push(Purchase {
       part: part.number,
       needed: balance.needed,
-      stock: balance.stock,
-      to_buy: balance.shortfall(),
+      stock: supply.stock,
+      on_order: supply.on_order(),
+      to_buy: balance.shortfall,
       needed_by: balance.short_on,
     })
   }

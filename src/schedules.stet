@@ -3,7 +3,7 @@
 import time { Date }
 import ./catalog { Catalog }
 import ./meaning { count_in }
-import ./plans { Build, Plan }
+import ./plans { Build, Order, Plan }
 
 // How many of each assembly are built on one day, by PartId.
 pub spec data Workday { date: Date, built: List<Int> }
@@ -11,6 +11,20 @@ pub spec data Workday { date: Date, built: List<Int> }
 pub spec fn stock_of(catalog: Catalog, plan: Plan, id: Int) -> Int {
   part = catalog.parts.get(id) else return 0
   plan.stock.get(part.number) else 0
+}
+
+// How many of a part an order has brought by the start of a day.
+pub spec fn brought_by(catalog: Catalog, order: Order, id: Int, date: Date) -> Int {
+  if order.date <= date and catalog.find(order.part) is some(found) and found == id {
+    order.quantity
+  } else {
+    0
+  }
+}
+
+// A part's stock, and all of its orders up to and including a day.
+pub spec fn arrived_by(catalog: Catalog, plan: Plan, id: Int, date: Date) -> Int {
+  stock_of(catalog, plan, id) + plan.orders.sum(order => brought_by(catalog, order, id, date))
 }
 
 pub spec fn planned_on(catalog: Catalog, builds: [Build], id: Int, date: Date) -> Int {
@@ -36,8 +50,15 @@ pub spec fn used_in(catalog: Catalog, days: [Workday], part: Int) -> Int {
   days.sum(day => used_on(catalog, day, part))
 }
 
-// Whether a day builds what's planned, and each subassembly that's needed once its stock is gone.
-// An old part is only ever taken from stock.
+// How many of a part these days take from stock. Each takes what it uses, or else all that's there.
+pub spec fn taken_in(catalog: Catalog, plan: Plan, days: [Workday], part: Int) -> Int {
+  day = days.last() else return 0
+  earlier = taken_in(catalog, plan, days[..days.size - 1], part)
+  earlier + min(used_on(catalog, day, part), arrived_by(catalog, plan, part, day.date) - earlier)
+}
+
+// Whether a day builds what's planned, and each subassembly that's needed once all that have
+// arrived are gone. An old part is only ever taken from stock.
 pub spec fn builds_what_is_needed(
   catalog: Catalog,
   plan: Plan,
@@ -45,7 +66,7 @@ pub spec fn builds_what_is_needed(
   day: Workday,
 ) -> Bool {
   day.built.size == catalog.parts.size and every id, part in catalog.parts {
-    left = max(stock_of(catalog, plan, id) - used_in(catalog, earlier, id), 0)
+    left = arrived_by(catalog, plan, id, day.date) - taken_in(catalog, plan, earlier, id)
     lacking = if part.successor is none { max(used_on(catalog, day, id) - left, 0) } else { 0 }
     part.list is none or day.built[id] == planned_on(catalog, plan.builds, id, day.date) + lacking
   }
@@ -67,13 +88,20 @@ pub spec fn reaches_changeovers(catalog: Catalog, plan: Plan, days: [Workday]) -
   }
 }
 
+// How many more of a part have been used than have arrived, by the end of one of these days.
+pub spec fn short_at(catalog: Catalog, plan: Plan, days: [Workday], part: Int, at: Int) -> Int {
+  day = days.get(at) else return 0
+  used_in(catalog, days[..at + 1], part) - arrived_by(catalog, plan, part, day.date)
+}
+
 pub spec fn has_enough_old_stock(catalog: Catalog, plan: Plan, days: [Workday]) -> Bool {
   every id, part in catalog.parts {
-    part.successor is none or used_in(catalog, days, id) <= stock_of(catalog, plan, id)
+    part.successor is none
+      or every at in 0..days.size { short_at(catalog, plan, days, id, at) <= 0 }
   }
 }
 
-// No planned build before a changeover needs more old stock than exists.
+// No planned build before a changeover needs more of an old part than has arrived by its day.
 pub spec fn old_stock_lasts(catalog: Catalog, plan: Plan) -> Bool {
   any days: List<Workday> {
     is_schedule(catalog, plan, days)
