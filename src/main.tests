@@ -353,7 +353,8 @@ test "a proposal shows the days, the leftover stock and what to buy" with scenar
     expect proposal.text_at("groups.1.changeover") == "2027-03-16"
     expect proposal.json_at("groups.0.together.1")
       == `{"old_part":"nut","new_part":"clip","ratio":{"old_units":1,"new_units":1},"stock":6,`
-        + `"on_order":0,"used":2,"leftover":4,"runs_short_on":"2027-03-23","assemblies":["wheel"]}`
+        + `"on_order":0,"used":2,"leftover":4,"cancel":[],`
+        + `"runs_short_on":"2027-03-23","assemblies":["wheel"]}`
     expect proposal.json_at("purchases.2")
       == `{"part":"screw","needed":30,"stock":0,"on_order":0,"to_buy":30,"needed_by":"2027-03-09"}`
     expect pam.get("/changes/nothing/proposal").status() == 404
@@ -719,6 +720,7 @@ test "an order supplies the builds of its own day, and no earlier one" with scen
     (day, bolt, screw) = first_rows(pam, change)
     expect (day, screw.to_buy) == (march(19), 80)
     expect (bolt.stock, bolt.on_order, bolt.used, bolt.leftover) == (50, 30, 80, 0)
+    expect bolt.cancel.is_empty()
   })
 }
 
@@ -728,6 +730,25 @@ test "a group switches on the first day short, even if more arrives the next day
     (day, bolt, screw) = first_rows(pam, change)
     expect (day, screw.to_buy) == (march(12), 120)
     expect (bolt.runs_short_on, bolt.used, bolt.leftover) == (march(12), 40, 40)
+    expect bolt.cancel.map(unused => (unused.quantity, unused.date)) == [(30, march(13))]
+  })
+}
+
+test "a proposal says which orders to cancel, and its commit leaves them in the plan"
+    with scenarios {
+  with_server(() => {
+    (stock, orders) = ("50 bolt, 40 nut", "200 bolt@20, 60 bolt@10, 40 bolt@10")
+    Workshop { pam, change, .. } = bike_shop(fasteners, stock, orders)
+    (day, bolt, _) = first_rows(pam, change)
+    expect (day, bolt.on_order, bolt.used, bolt.leftover) == (march(19), 300, 80, 270)
+    expect bolt.runs_short_on is none
+    expect pam.get("{change}/proposal").json_at("groups.0.together.0.cancel")
+      == `[{"date":"2027-03-10","quantity":70},{"date":"2027-03-20","quantity":200}]`
+
+    expect commit(pam, change).status() == 204
+    scenarios.kill()
+    scenarios.start([])
+    expect pam.get("/plan").body == json.encode(samples.plan(stock, bikes, orders))
   })
 }
 

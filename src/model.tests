@@ -5,6 +5,7 @@ import random
 import ./audit
 import ./dated_lists
 import ./nesting { Nesting }
+import ./cancellations { Cancellation }
 import ./catalog { Catalog }
 import ./changeovers
 import ./changes { Change, Commitment, Group }
@@ -339,6 +340,17 @@ fn Factory.bought_for(self, part: Int) -> List<Int> {
   (inside + successors).flat_map(other => @bought_for(other))
 }
 
+// The oldest parts are taken first, so what's left on the shelf is those that came last.
+fn Factory.never_used(self, part: Int, shelf: Shelf) -> List<Cancellation> {
+  arrivals = @deliveries
+    .filter(delivery => delivery.part == part)
+    .flat_map(delivery => List.filled(delivery.quantity, delivery.day))
+    .sorted()
+  arrivals.last_items(shelf.left[part])
+    .group_by(day => day)
+    .map((day, left) => Cancellation { date: march(day), quantity: left.size })
+}
+
 // Compares all that a proposal shows with what happens in the factory, if it switches on `days`.
 pub fn Factory.expect_proposal(self, proposal: Proposal, review: Review, days: [Int]) {
   expect @has_enough_old_stock(days)
@@ -356,6 +368,7 @@ pub fn Factory.expect_proposal(self, proposal: Proposal, review: Review, days: [
       part = swaps[row_at].old_part
       expect (row.stock, row.on_order, row.used, row.leftover)
         == (@stock[part], @due_after(part, 0), shelf.taken[part], shelf.left[part])
+      expect row.cancel == @never_used(part, shelf)
       expect row.runs_short_on == @short_if_kept(part, days).map(day => march(day))
       expect row.assemblies == @users_of(part, days[group], days).map(assembly => "{assembly}")
     }
@@ -425,6 +438,44 @@ test "a proposal is what the factory would do, after earlier changes and past bu
     expect factory.propose(review) fails :plan_out_of_date(_, _)
   } else {
     expect factory.propose(review) fails :old_stock_short(_, _, _)
+  }
+}
+
+// The same factory, once a proposal's orders have been canceled and its purchases made.
+fn Factory.following(self, proposal: Proposal) -> Factory {
+  var deliveries = copy @deliveries
+  for row in proposal.groups.flat_map(group => group.together) {
+    part = part_numbered(row.old_part)
+    for canceled in row.cancel {
+      deliveries.push(Delivery { part, day: canceled.date.day, quantity: -canceled.quantity })
+    }
+  }
+
+  for purchase in proposal.purchases {
+    date = purchase.needed_by else continue
+    part = part_numbered(purchase.part)
+    deliveries.push(Delivery { part, day: date.day, quantity: purchase.to_buy })
+  }
+
+  Factory { ..self, deliveries }
+}
+
+// This says nothing of how a proposal's numbers are worked out.
+test "doing as a proposal says leaves no build short, but buying one fewer does" (seed: u64) {
+  factory = any_factory(seed)
+  review = factory.any_review(seed)
+  days = factory.latest_days(review) else return
+  if factory.newly_splits(review, days) { return }
+  proposal = factory.propose(review)
+  advised = factory.following(proposal)
+  expect advised.has_enough_old_stock(days)
+  for purchase in proposal.purchases {
+    part = part_numbered(purchase.part)
+    expect advised.run(days).missing[part] == 0
+    expect (purchase.to_buy == 0) == (purchase.needed_by is none)
+    date = purchase.needed_by else continue
+    deliveries = advised.deliveries + [Delivery { part, day: date.day, quantity: -1 }]
+    expect Factory { ..advised, deliveries }.run(days).missing[part] == 1
   }
 }
 
@@ -536,6 +587,6 @@ test "lists are refused just when an assembly would hold itself on some day" (se
   }
 }
 
-fn model_part(all: Catalog, id: Int) -> Int {
-  all.parts[id].number.to_int() else panic("the model's parts are numbers")
-}
+fn model_part(all: Catalog, id: Int) -> Int { part_numbered(all.parts[id].number) }
+
+fn part_numbered(number: Str) -> Int { number.to_int() else panic("the model's parts are numbers") }

@@ -3,6 +3,7 @@ import codec
 import json { Json }
 import sha256
 import time { Date }
+import ./cancellations { Cancellation }
 import ./catalog { Catalog, PartId }
 import ./changeovers
 import ./changes { Change }
@@ -21,6 +22,8 @@ pub data OldStock {
   on_order: Amount,
   used: Amount,
   leftover: Amount,
+  // What's ordered but never used.
+  cancel: List<Cancellation>,
   // When it would run short if this part alone were kept, or none if it would outlast the plan.
   runs_short_on: Date?,
   // The lists that get a new version.
@@ -151,6 +154,7 @@ fn old_stock(
     on_order: supply.on_order(),
     used: balance.needed,
     leftover: supply.stock + supply.on_order() - balance.needed,
+    cancel: cancellations.unused(supply.orders, supply.stock, balance.needed),
     runs_short_on: balance.short_on,
     assemblies: assemblies.map(assembly => catalog.parts[assembly].number).sorted(),
   }
