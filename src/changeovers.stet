@@ -36,7 +36,7 @@ pub fn choose(edit catalog: Catalog, plan: Plan, today: Date) -> Expansion {
 
   days = expansion.days_of(plan, catalog)
   nesting = Nesting.of(catalog)
-  var waiting = waiting_parts(catalog), so_far = Expansion(catalog, plan)
+  var waiting = waiting_parts(catalog), so_far = Expansion(catalog, plan, ordering_on: today)
   for done, day in days {
     invariant only_gives_days(old catalog, catalog, today) and are_waiting(waiting, catalog)
     invariant so_far.is_of(plan, catalog) and so_far.schedule.size == done

@@ -72,6 +72,9 @@ pub data Balance {
   short_on: Date? = none,
   // How many weren't on hand when they were needed. A later order doesn't make up for them.
   shortfall: Amount = 0,
+  // When a new order would arrive, and how much of the shortfall comes before then.
+  soonest_arrival: Date?,
+  late: Amount = 0,
 }
 
 // What one day adds to each Balance. These are plain lists of numbers, by PartId, since the inner
@@ -105,12 +108,21 @@ pub spec fn Demand.is_of(self, plan: Plan, catalog: Catalog, earlier: [Workday])
     and are_used_on(catalog, @work, @needed)
 }
 
-pub fn Expansion.new(catalog: Catalog, plan: Plan) -> Expansion {
+// `ordering_on` is the first day on which more could be ordered. Without it, nothing counts as
+// late.
+pub fn Expansion.new(catalog: Catalog, plan: Plan, ordering_on: Date? = none) -> Expansion {
   claim result.is_of(plan, catalog) and result.schedule.is_empty()
 
   Expansion {
-    // A part that the plan doesn't count has no stock.
-    balances: catalog.parts.map(part => Balance { on_hand: plan.stock.get(part.number) else 0 }),
+    balances: catalog.parts.map(part => Balance {
+      // A part that the plan doesn't count has no stock.
+      on_hand: plan.stock.get(part.number) else 0,
+      soonest_arrival: if ordering_on is some(day) {
+        plan.arrival_day(part.number, day)
+      } else {
+        none
+      },
+    }),
     is_old: catalog.parts.map(part => part.successor is not none),
     due: arrivals_of(plan, catalog),
   }
@@ -256,6 +268,9 @@ pub fn Expansion.add(edit self, demand: Demand, catalog: Catalog) {
     taken = min(demand.needed[part], balance.on_hand)
     balance.on_hand -= taken
     balance.shortfall += demand.needed[part] - taken
+    if balance.soonest_arrival is some(arrival) and demand.date < arrival {
+      balance.late = balance.shortfall
+    }
   }
 }
 

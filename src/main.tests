@@ -356,7 +356,8 @@ test "a proposal shows the days, the leftover stock and what to buy" with scenar
         + `"on_order":0,"used":2,"leftover":4,"cancel":[],`
         + `"runs_short_on":"2027-03-23","assemblies":["wheel"]}`
     expect proposal.json_at("purchases.2")
-      == `{"part":"screw","needed":30,"stock":0,"on_order":0,"to_buy":30,"needed_by":"2027-03-09"}`
+      == `{"part":"screw","needed":30,"stock":0,"on_order":0,"to_buy":30,"needed_by":"2027-03-09",`
+        + `"order_by":null,"late":0}`
     expect pam.get("/changes/nothing/proposal").status() == 404
 
     wait(9 * 24h)
@@ -767,6 +768,7 @@ test "an order that comes too late doesn't cover a purchase" with scenarios {
     (day, _, screw) = first_rows(pam, change)
     expect (day, screw.needed, screw.stock, screw.on_order) == (march(12), 120, 10, 500)
     expect (screw.to_buy, screw.needed_by) == (70, march(12))
+    expect (screw.order_by, screw.late) == (none, 0)
   })
 }
 
@@ -776,6 +778,7 @@ test "an order that comes in time isn't bought again, whatever its lead time" wi
       bike_shop("bolt>screw", "40 bolt, 10 screw", "500 screw@12", "60 screw")
     (day, _, screw) = first_rows(pam, change)
     expect (day, screw.to_buy, screw.needed_by) == (march(12), 0, none)
+    expect (screw.order_by, screw.late) == (none, 0)
   })
 }
 
@@ -795,6 +798,44 @@ test "a plan can't delay or drop an order that a committed changeover needs" wit
     expect put_plan(pam, "50 bolt", bikes, "900 bolt@12").status() == 204
     expect upload_lists(eve, ["bike: 2 wheel, 1 bolt"]).status() == 204
     expect upload_lists(eve, ["bike: 2 wheel, 2 bolt"]).text_at("error") == "old_stock_short"
+  })
+}
+
+test "a lead time says when to order and how many are late, and moves no day" with scenarios {
+  (lead_time, order_by, late) = each(
+    (11, "2027-03-01", 0),
+    (12, "2027-02-28", 30),
+    (18, "2027-02-22", 30),
+    (19, "2027-02-21", 70),
+  )
+
+  with_server(() => {
+    Workshop { pam, change, .. } =
+      bike_shop("bolt>screw", "40 bolt, 10 screw", lead_times: "{lead_time} screw")
+    (day, _, screw) = first_rows(pam, change)
+    expect (day, screw.to_buy) == (march(12), 110)
+    expect (screw.order_by, screw.late) == (Date.parse(order_by), late)
+  })
+}
+
+test "a committed change's proposal just shows that a purchase has become late" with scenarios {
+  with_server(() => {
+    Workshop { pam, change, .. } = bike_shop("bolt>screw", "50 bolt", "30 bolt@12")
+    expect commit(pam, change).status() == 204
+    expect put_plan(pam, "50 bolt", bikes, "30 bolt@12", "60 screw").status() == 204
+    (day, _, screw) = first_rows(pam, change)
+    expect (day, screw.order_by, screw.late) == (march(19), Date.of(2027, 1, 18), 80)
+  })
+}
+
+test "a day to order that would come before the calendar begins is null" with scenarios {
+  with_server(() => {
+    Workshop { pam, change, .. } = bike_shop("bolt>nut", "")
+    var plan = samples.plan("4 bolt", "1 bike@1", lead_times: "2 nut")
+    plan.builds[0].date = Date { year: 0, month: 1, day: 2 }
+    expect pam.put("/plan", json.encode(plan)).status() == 204
+    (_, _, nut) = first_rows(pam, change)
+    expect (nut.needed_by, nut.order_by, nut.late) == (plan.builds[0].date, none, 2)
   })
 }
 

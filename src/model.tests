@@ -2,6 +2,7 @@
 // shares no logic with the code. The model takes parts off a shelf one at a time, and every
 // possible choice of days is tried on it.
 import random
+import time { Date }
 import ./audit
 import ./dated_lists
 import ./nesting { Nesting }
@@ -10,7 +11,7 @@ import ./catalog { Catalog }
 import ./changeovers
 import ./changes { Change, Commitment, Group }
 import ./parts { Line }
-import ./plans { Amount, Build, Order, Plan }
+import ./plans { Amount, Build, LeadTime, Order, Plan }
 import ./proposals { Proposal }
 import ./samples { march }
 import ./substitutions { Ratio, Substitution }
@@ -34,6 +35,7 @@ pub data Factory {
   stock: List<Int> = [],
   builds: List<Planned> = [],
   deliveries: List<Delivery> = [],
+  lead_times: Map<Int, LeadTime> = Map(),
 }
 
 pub fn any_factory(seed: u64) -> Factory {
@@ -79,6 +81,10 @@ pub fn any_factory(seed: u64) -> Factory {
     day: 1 + rng.below(last_delivery_day),
     quantity: 1 + rng.below(1 + rng.below(16)),
   })
+
+  for part in 0..part_count {
+    if rng.below(3) > 0 { factory.lead_times[part] = rng.below(last_day + 2) }
+  }
 
   factory
 }
@@ -196,7 +202,10 @@ pub fn Factory.plan(self) -> Plan {
     Order { part: "{delivery.part}", date: march(delivery.day), quantity: delivery.quantity }
   })
 
-  Plan { stock, builds, orders }
+  var lead_times = Map<parts.PartNumber, LeadTime>()
+  for part, days in @lead_times { lead_times["{part}"] = days }
+
+  Plan { stock, builds, orders, lead_times }
 }
 
 // How many of a part are due after a day.
@@ -351,6 +360,18 @@ fn Factory.never_used(self, part: Int, shelf: Shelf) -> List<Cancellation> {
     .map((day, left) => Cancellation { date: march(day), quantity: left.size })
 }
 
+fn Factory.order_by(self, part: Int, shelf: Shelf) -> Date? {
+  day = (try shelf.short_on.get(part)) - (try @lead_times.get(part))
+  if day >= 1 { march(day) } else { Date { year: 2027, month: 2, day: 28 + day } }
+}
+
+// How many of a part the builds go without, before an order that's placed today could arrive.
+fn Factory.late(self, part: Int, today: Int, days: [Int]) -> Int {
+  lead_time = @lead_times.get(part) else return 0
+  builds = @builds.filter(planned => planned.day < today + lead_time)
+  Factory { ..self, builds }.run(days).missing[part]
+}
+
 // Compares all that a proposal shows with what happens in the factory, if it switches on `days`.
 pub fn Factory.expect_proposal(self, proposal: Proposal, review: Review, days: [Int]) {
   expect @has_enough_old_stock(days)
@@ -384,6 +405,8 @@ pub fn Factory.expect_proposal(self, proposal: Proposal, review: Review, days: [
     on_order: @due_after(part, 0),
     to_buy: shelf.missing[part],
     needed_by: shelf.short_on.get(part).map(day => march(day)),
+    order_by: @order_by(part, shelf),
+    late: @late(part, review.today, days),
   })
 }
 

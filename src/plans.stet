@@ -49,3 +49,16 @@ fn totals_fit(stock: Stock, orders: [Order]) -> Bool {
 }
 
 pub fn empty() -> Plan { Plan { stock: Map(), builds: [] } }
+
+// When a part would arrive if it were ordered on a day, or none if it has no lead time.
+pub fn Plan.arrival_day(self, part: Str, ordered_on: Date) -> Date? {
+  lead_time = try @lead_times.get(part)
+  ordered_on.plus_days(lead_time) else panic("nothing is ordered in the calendar's last ten years")
+}
+
+// The last day on which to order a part that's needed on a day. It's none if the part has no lead
+// time, or if that would be before the calendar begins.
+pub fn Plan.order_day(self, part: Str, needed_by: Date) -> Date? {
+  lead_time = try @lead_times.get(part)
+  needed_by.plus_days(-lead_time)
+}

@@ -43,6 +43,9 @@ pub data Purchase {
   // The fewest more that leave no build short.
   to_buy: Amount,
   needed_by: Date?,
+  order_by: Date?,
+  // How many of `to_buy` are needed before an order that's placed today would arrive.
+  late: Amount,
 }
 
 pub Purchase is Json { writes_null = true }
@@ -185,6 +188,8 @@ fn purchases(
       on_order: supply.on_order(),
       to_buy: balance.shortfall,
       needed_by: balance.short_on,
+      order_by: if balance.short_on is some(day) { plan.order_day(part.number, day) } else { none },
+      late: balance.late,
     })
   }
 
