@@ -121,28 +121,35 @@ fn show_proposal(_: SignedIn<Text>, request: Request, id: Str) -> Response {
   })
 }
 
-data Reviewed is Json { fingerprint: Text }
+data Reviewed is Json { fingerprint: Text, accept_late: Bool = false }
 
 fn commit(manager: PurchasingManager, request: Request, id: Str, reviewed: Reviewed) -> Response {
   saving.save(request, manager.caller, (state, today) => {
-    reviewed_commit(state, id, reviewed.fingerprint, today)
+    reviewed_commit(state, id, reviewed, today)
   })
 }
 
 // The proposal is worked out again, since the plan or the lists may have changed since the review.
-fn reviewed_commit(state: State, id: Str, fingerprint: Str, today: Date) -> Update {
+fn reviewed_commit(state: State, id: Str, reviewed: Reviewed, today: Date) -> Update {
   // The days are those of the proposal that has this fingerprint.
   claim if succeeds {
     proposal_for(state, id, today) returns proposal
-      and proposal.fingerprint == fingerprint
+      and proposal.fingerprint == reviewed.fingerprint
       and result is :commit(committed, days)
       and committed == id
       and days == proposal.groups.map(group => group.changeover)
   }
 
-  // Quoting it is enough, for a change that's still staged.
+  // No purchase is late, unless the manager accepts that.
+  claim if succeeds and not reviewed.accept_late {
+    proposal_for(state, id, today) returns proposal
+      and every purchase in proposal.purchases { purchase.late == 0 }
+  }
+
+  // Those two are enough, for a change that's still staged.
   claim if proposal_for(state, id, today) returns proposal
-      and proposal.fingerprint == fingerprint
+      and proposal.fingerprint == reviewed.fingerprint
+      and (reviewed.accept_late or every purchase in proposal.purchases { purchase.late == 0 })
       and state.changes.row(id) is some(change)
       and change.groups.any(group => group.committed is none) {
     succeeds
@@ -150,7 +157,13 @@ fn reviewed_commit(state: State, id: Str, fingerprint: Str, today: Date) -> Upda
 
   if find(state, id).status() is :committed { fail Refusal.is_committed }
   proposal = proposal_for(state, id, today)
-  if proposal.fingerprint != fingerprint { fail Refusal.proposal_changed }
+  if proposal.fingerprint != reviewed.fingerprint { fail Refusal.proposal_changed }
+  if not reviewed.accept_late
+      and proposal.purchases.first_where(purchase => purchase.late > 0) is some(first) {
+    needed_by = first.needed_by else panic("a part that's late is short on some day")
+    fail Refusal.arrives_late(first.part, first.late, needed_by)
+  }
+
   :commit(id, proposal.groups.map(group => group.changeover))
 }
 

@@ -839,6 +839,74 @@ test "a day to order that would come before the calendar begins is null" with sc
   })
 }
 
+// The same body of a commit, with an answer about late purchases.
+fn with_accept_late(reviewed: Str, answer: Str) -> Text {
+  reviewed.trim_suffix("}") + `,"accept_late":` + answer + "}"
+}
+
+test "a change with a late purchase is committed only if the manager accepts that" with scenarios {
+  with_server(() => {
+    Workshop { eve, pam, change } =
+      bike_shop("bolt>screw", "40 bolt, 10 screw", lead_times: "19 screw")
+    reviewed = review(pam, change)
+    for body in [reviewed, with_accept_late(reviewed, "false")] {
+      expect_refusal(
+        pam.post("{change}/commit", body),
+        "arrives_late",
+        "screw is needed by 2027-03-12, and 70 would arrive late even if ordered today, "
+          + "so send `accept_late` to commit anyway",
+      )
+    }
+
+    expect pam.post("{change}/commit", with_accept_late(reviewed, "1")).status() == 400
+    expect pam.get(change).text_at("status") == "staged"
+    expect versions_of(eve, "wheel") == ["..: 2 bolt, 1 nut"]
+
+    accepted = with_accept_late(reviewed, "true")
+    expect eve.post("{change}/commit", accepted).status() == 403
+    expect pam.post("{change}/commit", accepted).status() == 204
+    for body in [reviewed, accepted] {
+      expect pam.post("{change}/commit", body).text_at("error") == "is_committed"
+    }
+
+    // Lateness refuses nothing else, and has to be accepted again after a reopening.
+    expect upload_lists(eve, ["stand: 1 bolt"]).status() == 204
+    expect pam.post("{change}/reopen", "").status() == 204
+    expect commit(pam, change).text_at("error") == "arrives_late"
+  })
+}
+
+test "the first late purchase is named, and a part with no purchase is never late" with scenarios {
+  with_server(() => {
+    Workshop { pam, change, .. } = bike_shop(fasteners, "")
+    for (lead_times, named) in [("5 screw, 5 clip", "clip"), ("5 screw, 4 clip", "screw")] {
+      expect put_plan(pam, "", bikes, lead_times: lead_times).status() == 204
+      expect commit(pam, change).text_at("message").starts_with("{named} is needed by 2027-03-05")
+    }
+
+    expect put_plan(pam, "", bikes, lead_times: "4 screw, 99 wheel, 99 bolt").status() == 204
+    expect commit(pam, change).status() == 204
+  })
+}
+
+test "a proposal that becomes late overnight has to be reviewed again" with scenarios {
+  with_server(() => {
+    Workshop { pam, change, .. } =
+      bike_shop("bolt>screw", "40 bolt, 10 screw", lead_times: "11 screw")
+    reviewed = review(pam, change)
+    expect pam.post("{change}/commit", reviewed).status() == 204
+    expect pam.post("{change}/reopen", "").status() == 204
+    expect review(pam, change) == reviewed
+
+    wait(24h)
+    for body in [reviewed, with_accept_late(reviewed, "true")] {
+      expect pam.post("{change}/commit", body).text_at("error") == "proposal_changed"
+    }
+
+    expect pam.get("{change}/proposal").int_at("purchases.0.late") == 30
+  })
+}
+
 fn upload_factory(eve: TestClient, pam: TestClient, factory: Factory) {
   for version in factory.versions {
     lines = version.lines.map(((part, quantity)) => "{quantity} {part}").join(", ")
@@ -884,8 +952,15 @@ fn commit_last_group(
     return none
   }
 
-  factory.expect_proposal(json.decode<Proposal>(proposal.body), asked, days)
-  expect commit(pam, change).status() == 204
+  shown = json.decode<Proposal>(proposal.body)
+  factory.expect_proposal(shown, asked, days)
+  var reviewed = review(pam, change)
+  if shown.purchases.any(purchase => purchase.late > 0) {
+    expect pam.post("{change}/commit", reviewed).text_at("error") == "arrives_late"
+    reviewed = with_accept_late(reviewed, "true")
+  }
+
+  expect pam.post("{change}/commit", reviewed).status() == 204
   expect pam.get(change).text_at("groups.0.committed.changeover")
     == "{march(days[asked.first_group])}"
   days
@@ -1001,6 +1076,19 @@ test "of a commit and a plan that would break it, only one is saved" with scenar
     statuses = simulate(only: [], () => tasks.map_index(2, i => {
       if i == 0 { return pam.post("{change}/commit", reviewed).status() }
       put_plan(pam, usual_stock, "{weekly}, 1 bike@8").status()
+    }))
+
+    expect statuses.sorted() == [204, 409]
+  })
+}
+
+test "of a commit and a plan that delays an order that it needs, only one is saved" with scenarios {
+  with_server(() => {
+    Workshop { pam, change, .. } = bike_shop("bolt>screw", "50 bolt", "30 bolt@12")
+    reviewed = with_accept_late(review(pam, change), "true")
+    statuses = simulate(only: [], () => tasks.map_index(2, i => {
+      if i == 0 { return pam.post("{change}/commit", reviewed).status() }
+      put_plan(pam, "50 bolt", bikes, "30 bolt@13").status()
     }))
 
     expect statuses.sorted() == [204, 409]

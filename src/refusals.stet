@@ -25,6 +25,7 @@ pub type Refusal =
   | plan_out_of_date(part: PartNumber, day: Date)
   | splits_group(Feed)
   | proposal_changed
+  | arrives_late(part: PartNumber, late: Int, needed_by: Date)
   | nothing_to_reopen
   | feeds_later_group(Feed)
   | over_quota(limit: Int, what: Text)
@@ -66,6 +67,11 @@ fn Refusal.code_and_message(self) -> (Str, Text) {
     )
     :proposal_changed =>
       ("proposal_changed", "the proposal isn't what was reviewed, so review it again")
+    :arrives_late(part, late, needed_by) => (
+      "arrives_late",
+      "{part} is needed by {needed_by}, and {late} would arrive late even if ordered today, "
+        + "so send `accept_late` to commit anyway",
+    )
     :nothing_to_reopen =>
       ("nothing_to_reopen", "the change has no committed changeover still to come")
     :feeds_later_group(Feed { part, day, fed, group_day }) => (
