@@ -1,12 +1,13 @@
 // Takes the built server through a change at the limits of its quotas, and then kills it: 250,000
-// lines, 100,000 builds on 1,100 days, and 1,000 substitutions that each switch on a different day.
+// lines, 100,000 builds on 1,100 days, 100,000 orders on as many days, and 1,000 substitutions that
+// each switch on a different day.
 import exec
 import json
 import tasks
 import time { Date }
 import web
 import ./service {
-  Build, Group, InForce, Line, PartsList, Plan, Proposal, Staged, Substitution, add_person,
+  Build, Group, InForce, Line, Order, PartsList, Plan, Proposal, Staged, Substitution, add_person,
   day_of_plan, log_in, start,
 }
 
@@ -15,6 +16,7 @@ const lines_per_list = 50
 const old_part_count = 1_000
 const day_count = 1_100
 const build_count = 100_000
+const orders_per_part = 100
 
 // The assemblies are a tree under a0, with five inside each. So each old part is in five lists.
 fn list_of(assembly: Int) -> PartsList {
@@ -26,16 +28,24 @@ fn list_of(assembly: Int) -> PartsList {
   PartsList { assembly: "a{assembly}", lines: parts.map(part => Line { part, quantity: 1 }) }
 }
 
-// Each of the first 1,000 days has 91 builds, and old part n has enough for n of those days.
+// Each of the first 1,000 days has 91 builds, and old part n has enough for n of those days. Its
+// orders come to less than another day's worth.
 fn plan(first: Date) -> Plan {
-  var stock = Map<Text, Int>()
-  for part in 0..old_part_count { stock["old{part}"] = 91 * 5 * part }
+  var stock = Map<Text, Int>(), lead_times = Map<Text, Int>()
+  for part in 0..old_part_count {
+    stock["old{part}"] = 91 * 5 * part
+    lead_times["new{part}"] = 3_650
+  }
 
   builds = List.filled_by(build_count, at => {
     Build { assembly: "a0", date: day_of_plan(first, at % day_count), quantity: 1 }
   })
 
-  Plan { stock, builds }
+  orders = List.filled_by(orders_per_part * old_part_count, at => {
+    Order { part: "old{at % old_part_count}", date: day_of_plan(first, at), quantity: 1 }
+  })
+
+  Plan { stock, builds, orders, lead_times }
 }
 
 fn time_of<E>(work: fn() fails E) -> Duration {
@@ -89,10 +99,16 @@ fn main() {
     panic("a changeover isn't on the day that its stock runs short")
   }
 
-  _ = manager.post(
-    "/changes/{id}/commit",
-    :json(json.object().put("fingerprint", proposal.fingerprint).finish()),
-  )
+  if proposal.groups.any(group => group.together[0].cancel.size != orders_per_part) {
+    panic("an order that's never used isn't to be canceled")
+  }
+
+  if proposal.purchases.any(purchase => purchase.to_buy == 0 or purchase.late != purchase.to_buy) {
+    panic("a purchase that takes ten years isn't late")
+  }
+
+  reviewed = json.object().put("fingerprint", proposal.fingerprint).put("accept_late", true)
+  _ = manager.post("/changes/{id}/commit", :json(reviewed.finish()))
 
   // A year's plan is enough for an audit to take far longer than a login.
   whole = plan(first)

@@ -24,8 +24,17 @@ pub data Group is Json { together: List<Substitution> }
 
 pub data Session is Json { token: Text }
 pub data Staged is Json { id: Text }
-pub data ProposedGroup is Json { changeover: Date }
-pub data Proposal is Json { groups: List<ProposedGroup>, fingerprint: Text }
+pub data Cancellation is Json { quantity: Int }
+pub data OldStock is Json { cancel: List<Cancellation> }
+pub data ProposedGroup is Json { changeover: Date, together: List<OldStock> }
+pub data Purchase is Json { to_buy: Int, late: Int }
+
+pub data Proposal is Json {
+  groups: List<ProposedGroup>,
+  purchases: List<Purchase>,
+  fingerprint: Text,
+}
+
 pub data InForce is Json { from: Date, lines: List<Line> }
 
 pub fn day_of_plan(first: Date, day: Int) -> Date {
