@@ -14,7 +14,7 @@ import ./nesting { Nesting }
 import ./plans { Plan }
 import ./refusals { Refusal }
 import ./schedules {
-  Workday, builds_what_is_needed, has_enough_old_stock, planned_on, used_in, used_on,
+  Workday, builds_what_is_needed, has_enough_old_stock, planned_on, taken_in, used_in, used_on,
 }
 
 // Gives a day to each group that has none, and returns what the whole plan then needs.
@@ -41,10 +41,11 @@ pub fn choose(edit catalog: Catalog, plan: Plan, today: Date) -> Expansion {
     invariant only_gives_days(old catalog, catalog, today) and are_waiting(waiting, catalog)
     invariant so_far.is_of(plan, catalog) and so_far.schedule.size == done
     invariant every i in 0..done { so_far.schedule[i].date == days[i].date }
+    invariant done == days.size or so_far.date <= days[done].date
 
     so_far.receive(day.date)
     loop {
-      invariant so_far.is_of(plan, catalog)
+      invariant so_far.is_of(plan, catalog) and so_far.has_begun(day.date)
 
       proof day_is_the_same(old catalog, catalog, today, plan, day)
       demand = so_far.demand_of(day, catalog, nesting)

@@ -10,9 +10,10 @@ import ./plans { Amount, Plan }
 import ./reading { Addition, Reading, kept_line_adds_itself }
 import ./refusals { Refusal }
 import ./schedules {
-  Workday, arrived_by, brought_by, builds_what_is_needed, is_schedule, planned_on, taken_in,
+  Workday, arrived_by, builds_what_is_needed, is_schedule, delivered_by, planned_on, taken_in,
   used_in, used_on,
 }
+import ./timeline
 
 // All of the builds of one day.
 pub data Day { date: Date, builds: List<Use> }
@@ -51,13 +52,26 @@ data Arrival { part: PartId, date: Date, quantity: Quantity }
 
 // The plan's orders, latest first. No build needs a part that isn't in the catalog.
 fn arrivals_of(plan: Plan, catalog: Catalog) -> List<Arrival> {
+  claim is_latest_first(result)
+  claim every id: Int {
+    every date: Date {
+      due_by(result, id, date) == delivered_by(catalog, plan.orders, id, date)
+    }
+  }
+
   var arrivals = List<Arrival>()
-  for order in plan.orders {
+  for done, order in plan.orders {
+    invariant every id: Int {
+      every date: Date {
+        due_by(arrivals, id, date) == delivered_by(catalog, plan.orders[..done], id, date)
+      }
+    }
+
     part = catalog.find(order.part) else continue
     arrivals.push(Arrival { part, date: order.date, quantity: order.quantity })
   }
 
-  arrivals.sorted_by(arrival => arrival.date).reversed()
+  arrivals.sorted_by(arrival => -arrival.date.day_number())
 }
 
 // One part's totals, over the days so far.
@@ -87,6 +101,8 @@ pub type Expansion {
   is_old: List<Bool>,
   // The orders that have yet to arrive, latest first.
   due: List<Arrival>,
+  // The last day that has begun.
+  pub readonly date: ProofOnly<Date> = proof_only(timeline.beginning),
   // What's been built on the days so far.
   pub readonly schedule: ProofOnly<List<Workday>> = proof_only([]),
 }
@@ -94,11 +110,18 @@ pub type Expansion {
 // Whether the balances are what comes of carrying out the plan on the days so far.
 pub spec fn Expansion.is_of(self, plan: Plan, catalog: Catalog) -> Bool {
   @marks_old_parts(catalog)
+    and is_latest_first(@due)
     and is_schedule(catalog, plan, @schedule)
     and every id in 0..catalog.parts.size {
       @balances[id].needed == used_in(catalog, @schedule, id)
         and @balances[id].needed - @balances[id].shortfall == taken_in(catalog, plan, @schedule, id)
+        and @loses_none_of(id, plan, catalog)
     }
+}
+
+// Whether this day's orders have arrived, and no later ones.
+pub spec fn Expansion.has_begun(self, date: Date) -> Bool {
+  @date == date and every arrival in @due { arrival.date > date }
 }
 
 // Whether this is what a plan needs on a day that follows the earlier ones.
@@ -111,7 +134,9 @@ pub spec fn Demand.is_of(self, plan: Plan, catalog: Catalog, earlier: [Workday])
 // `ordering_on` is the first day on which more could be ordered. Without it, nothing counts as
 // late.
 pub fn Expansion.new(catalog: Catalog, plan: Plan, ordering_on: Date? = none) -> Expansion {
-  claim result.is_of(plan, catalog) and result.schedule.is_empty()
+  claim result.is_of(plan, catalog)
+    and result.schedule.is_empty()
+    and result.date == timeline.beginning
 
   Expansion {
     balances: catalog.parts.map(part => Balance {
@@ -130,7 +155,18 @@ pub fn Expansion.new(catalog: Catalog, plan: Plan, ordering_on: Date? = none) ->
 
 // Begins a day, by adding to stock the orders that are due by then.
 pub fn Expansion.receive(edit self, date: Date) {
+  proved require @date <= date and is_latest_first(@due)
+  claim @has_begun(date) and @schedule == old @schedule
+  claim every plan: Plan {
+    every catalog: Catalog {
+      if (old self).is_of(plan, catalog) { @is_of(plan, catalog) }
+    }
+  }
+
+  @date = proof_only(date)
   while @due.last() is some(arrival) and arrival.date <= date {
+    invariant is_latest_first(@due) and @only_receives(old self, date)
+
     @balances[arrival.part].on_hand += arrival.quantity
     _ = @due.pop()
   }
@@ -141,7 +177,7 @@ pub fn Expansion.demand_of(self, day: Day, catalog: Catalog, nesting: Nesting) -
   proved require nesting.fits(catalog.parts) and @marks_old_parts(catalog)
   claim if succeeds { result.date == day.date and result.work.date == day.date }
   claim every plan: Plan {
-    if succeeds and @is_of(plan, catalog) and day.is_of(plan, catalog) {
+    if succeeds and @is_of(plan, catalog) and @has_begun(day.date) and day.is_of(plan, catalog) {
       result.is_of(plan, catalog, @schedule)
     }
   }
@@ -150,6 +186,7 @@ pub fn Expansion.demand_of(self, day: Day, catalog: Catalog, nesting: Nesting) -
   var needed = List<Amount>.filled(@balances.size, 0), spared = copy needed
   spec var work = Workday { date: day.date, built: needed.map(_ => 0) }
   proof nothing_built_uses_nothing(catalog, work)
+  proof nothing_is_overdue(self, day.date)
 
   // Going from the top down, all that's needed of an assembly is known by the time it's reached.
   order = nesting.top_down(catalog, day.date)
@@ -248,6 +285,7 @@ fn too_many(part: PartId, catalog: Catalog) -> Refusal { :too_many(catalog.parts
 // Days have to be added in order.
 pub fn Expansion.add(edit self, demand: Demand, catalog: Catalog) {
   proved require @schedule.is_empty() or @schedule[@schedule.size - 1].date < demand.date
+  proved require @has_begun(demand.date)
   claim if succeeds { @schedule == old @schedule + [demand.work] }
   claim every plan: Plan {
     if succeeds and (old self).is_of(plan, catalog) and demand.is_of(plan, catalog, old @schedule) {
@@ -255,6 +293,7 @@ pub fn Expansion.add(edit self, demand: Demand, catalog: Catalog) {
     }
   }
 
+  proof nothing_is_overdue(self, demand.date)
   @schedule = proof_only(@schedule + [demand.work])
   for part, edit balance in @balances {
     balance.needed =
@@ -280,6 +319,15 @@ pub fn Expansion.check_old_stock(self, catalog: Catalog) {
   require @balances.size == catalog.parts.size
   claim succeeds == every id in 0..catalog.parts.size {
     catalog.parts[id].successor is none or @balances[id].shortfall == 0
+  }
+
+  // That's just when every day has enough of every old part.
+  claim every plan: Plan {
+    if @is_of(plan, catalog) {
+      succeeds == schedules.has_enough_old_stock(catalog, plan, @schedule)
+    }
+  } by {
+    shortfalls_are_the_worst(catalog, plan, @schedule)
   }
 
   for id, part in catalog.parts {

@@ -13,18 +13,20 @@ pub spec fn stock_of(catalog: Catalog, plan: Plan, id: Int) -> Int {
   plan.stock.get(part.number) else 0
 }
 
-// How many of a part an order has brought by the start of a day.
-pub spec fn brought_by(catalog: Catalog, order: Order, id: Int, date: Date) -> Int {
-  if order.date <= date and catalog.find(order.part) is some(found) and found == id {
-    order.quantity
-  } else {
-    0
-  }
+// How many of a part these orders have brought by the start of a day.
+pub spec fn delivered_by(catalog: Catalog, orders: [Order], id: Int, date: Date) -> Int {
+  orders.sum(order => {
+    if order.date <= date and catalog.find(order.part) is some(found) and found == id {
+      order.quantity
+    } else {
+      0
+    }
+  })
 }
 
 // A part's stock, and all of its orders up to and including a day.
 pub spec fn arrived_by(catalog: Catalog, plan: Plan, id: Int, date: Date) -> Int {
-  stock_of(catalog, plan, id) + plan.orders.sum(order => brought_by(catalog, order, id, date))
+  stock_of(catalog, plan, id) + delivered_by(catalog, plan.orders, id, date)
 }
 
 pub spec fn planned_on(catalog: Catalog, builds: [Build], id: Int, date: Date) -> Int {

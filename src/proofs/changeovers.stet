@@ -75,6 +75,24 @@ proof fn total_is_the_same(
   }
 }
 
+proof fn taken_is_the_same(
+  before: Catalog,
+  after: Catalog,
+  first: Date,
+  plan: Plan,
+  days: [Workday],
+  part: Int,
+) {
+  require only_gives_days(before, after, first) and every day in days { day.date < first }
+  claim taken_in(after, plan, days, part) == taken_in(before, plan, days, part)
+  decreases days.size
+
+  if days.last() is some(day) {
+    taken_is_the_same(before, after, first, plan, days[..days.size - 1], part)
+    use_is_the_same(before, after, first, day, part)
+  }
+}
+
 proof fn builds_are_the_same(
   before: Catalog,
   after: Catalog,
@@ -90,11 +108,13 @@ proof fn builds_are_the_same(
 
   prove every id in 0..after.parts.size {
     used_in(after, earlier, id) == used_in(before, earlier, id)
+      and taken_in(after, plan, earlier, id) == taken_in(before, plan, earlier, id)
       and used_on(after, day, id) == used_on(before, day, id)
       and planned_on(after, plan.builds, id, day.date)
         == planned_on(before, plan.builds, id, day.date)
   } by {
     total_is_the_same(before, after, first, earlier, id)
+    taken_is_the_same(before, after, first, plan, earlier, id)
     use_is_the_same(before, after, first, day, id)
   }
 }

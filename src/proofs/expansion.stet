@@ -37,3 +37,81 @@ proof fn building_uses_parts(catalog: Catalog, day: Workday, assembly: Int, coun
     other => schedules.used_for(catalog, next, other, part),
   )
 }
+
+spec fn is_latest_first(arrivals: [Arrival]) -> Bool {
+  every j in 0..arrivals.size {
+    every i in 0..j { arrivals[i].date >= arrivals[j].date }
+  }
+}
+
+spec fn due_by(arrivals: [Arrival], part: Int, date: Date) -> Int {
+  arrivals.sum(arrival => if arrival.part == part and arrival.date <= date {
+    arrival.quantity
+  } else {
+    0
+  })
+}
+
+// Whether all of a part that arrives has been taken, is on hand or is still due.
+spec fn Expansion.loses_none_of(self, id: Int, plan: Plan, catalog: Catalog) -> Bool {
+  @balances.get(id) is some(balance) and every date: Date {
+    if date >= @date {
+      balance.needed - balance.shortfall + balance.on_hand + due_by(@due, id, date)
+        == arrived_by(catalog, plan, id, date)
+    }
+  }
+}
+
+// Whether the only change to the balances is that some orders which were due by `first` are on
+// hand.
+spec fn Expansion.only_receives(self, before: Expansion, first: Date) -> Bool {
+  @balances.size == before.balances.size and every id, balance in @balances {
+    balance == Balance { ..before.balances[id], on_hand: balance.on_hand } and every date: Date {
+      if date >= first {
+        balance.on_hand + due_by(@due, id, date)
+          == before.balances[id].on_hand + due_by(before.due, id, date)
+      }
+    }
+  }
+}
+
+proof fn nothing_is_overdue(so_far: Expansion, date: Date) {
+  claim if so_far.has_begun(date) {
+    every part: Int { due_by(so_far.due, part, date) == 0 }
+  }
+}
+
+// What couldn't be taken from stock is the most that the days have ever been short by.
+spec fn is_worst(catalog: Catalog, plan: Plan, days: [Workday], part: Int) -> Bool {
+  shortfall = used_in(catalog, days, part) - taken_in(catalog, plan, days, part)
+  shortfall >= 0
+    and (every at in 0..days.size {
+      schedules.short_at(catalog, plan, days, part, at) <= shortfall
+    })
+    and (shortfall == 0 or any at in 0..days.size {
+      schedules.short_at(catalog, plan, days, part, at) == shortfall
+    })
+}
+
+proof fn shortfall_is_the_worst(catalog: Catalog, plan: Plan, days: [Workday], part: Int) {
+  claim is_worst(catalog, plan, days, part)
+  decreases days.size
+
+  if days.size > 0 {
+    earlier = days[..days.size - 1]
+    shortfall_is_the_worst(catalog, plan, earlier, part)
+    prove every at in 0..earlier.size {
+      schedules.short_at(catalog, plan, days, part, at)
+        == schedules.short_at(catalog, plan, earlier, part, at)
+    }
+
+    prove schedules.short_at(catalog, plan, days, part, earlier.size)
+      == used_in(catalog, days, part) - arrived_by(catalog, plan, part, days[earlier.size].date)
+  }
+}
+
+proof fn shortfalls_are_the_worst(catalog: Catalog, plan: Plan, days: [Workday]) {
+  claim every part in 0..catalog.parts.size { is_worst(catalog, plan, days, part) } by {
+    shortfall_is_the_worst(catalog, plan, days, part)
+  }
+}
