@@ -14,7 +14,8 @@ import ./nesting { Nesting }
 import ./plans { Plan }
 import ./refusals { Refusal }
 import ./schedules {
-  Workday, builds_what_is_needed, has_enough_old_stock, planned_on, taken_in, used_in, used_on,
+  Workday, builds_what_is_needed, has_enough_old_stock, planned_on, short_at, taken_in, used_in,
+  used_on,
 }
 
 // Gives a day to each group that has none, and returns what the whole plan then needs.
@@ -23,7 +24,10 @@ pub fn choose(edit catalog: Catalog, plan: Plan, today: Date) -> Expansion {
   claim if succeeds { only_gives_days(old catalog, catalog, today) }
 
   // With those days, these are the totals of the whole plan, and no build is short of an old part.
-  claim if succeeds { result.is_of(plan, catalog) }
+  claim if succeeds {
+    result.is_of(plan, catalog) and result.dates_shortages(plan, catalog, today)
+  }
+
   claim if succeeds {
     every build in plan.builds {
       any day in result.schedule { day.date == build.date }
@@ -42,10 +46,12 @@ pub fn choose(edit catalog: Catalog, plan: Plan, today: Date) -> Expansion {
     invariant so_far.is_of(plan, catalog) and so_far.schedule.size == done
     invariant every i in 0..done { so_far.schedule[i].date == days[i].date }
     invariant done == days.size or so_far.date <= days[done].date
+    invariant so_far.dates_shortages(plan, catalog, today)
 
     so_far.receive(day.date)
     loop {
       invariant so_far.is_of(plan, catalog) and so_far.has_begun(day.date)
+      invariant so_far.dates_shortages(plan, catalog, today)
 
       proof day_is_the_same(old catalog, catalog, today, plan, day)
       demand = so_far.demand_of(day, catalog, nesting)
@@ -64,6 +70,7 @@ pub fn choose(edit catalog: Catalog, plan: Plan, today: Date) -> Expansion {
       spec before = catalog
       switch(edit catalog, short, day.date)
       proof earlier_days_are_the_same(before, catalog, day.date, plan, so_far)
+      proof shortages_are_the_same(before, catalog, day.date, plan, so_far, today)
       waiting.retain(old_part => catalog.changeovers[old_part.group] is none)
     }
   }
@@ -73,6 +80,7 @@ pub fn choose(edit catalog: Catalog, plan: Plan, today: Date) -> Expansion {
   switch(edit catalog, waiting, last_day)
   prove every i in 0..days.size { days[i].date <= days[days.size - 1].date }
   proof earlier_days_are_the_same(before, catalog, last_day, plan, so_far)
+  proof shortages_are_the_same(before, catalog, last_day, plan, so_far, today)
 
   _ = Nesting.of(catalog)  // The new days may close a loop on a day that has no builds.
   so_far.check_old_stock(catalog)

@@ -10,8 +10,8 @@ import ./plans { Amount, Plan }
 import ./reading { Addition, Reading, kept_line_adds_itself }
 import ./refusals { Refusal }
 import ./schedules {
-  Workday, arrived_by, builds_what_is_needed, is_schedule, delivered_by, planned_on, taken_in,
-  used_in, used_on,
+  Workday, arrived_by, builds_what_is_needed, delivered_by, is_late_count, is_schedule, is_too_soon,
+  planned_on, short_at, taken_in, used_in, used_on,
 }
 import ./timeline
 
@@ -91,6 +91,27 @@ pub data Balance {
   late: Amount = 0,
 }
 
+// Whether no day before `short_on` is short, and `late` is what a new order can't bring in time.
+pub spec fn Balance.dates_shortages(
+  self,
+  catalog: Catalog,
+  plan: Plan,
+  days: [Workday],
+  id: Int,
+  today: Date,
+) -> Bool {
+  (every at in 0..days.size {
+    short_at(catalog, plan, days, id, at) <= 0
+      or (@short_on is some(first) and first <= days[at].date)
+  })
+    and (if @short_on is some(first) { days.last() is some(last) and first <= last.date })
+    and is_late_count(catalog, plan, days, id, today, @late)
+    and every date: Date {
+      (@soonest_arrival is some(arrival) and date < arrival)
+        == is_too_soon(catalog, plan, id, today, date)
+    }
+}
+
 // What one day adds to each Balance. These are plain lists of numbers, by PartId, since the inner
 // loop jumps about in them.
 pub data Demand { date: Date, needed: List<Amount>, spared: List<Amount>, work: ProofOnly<Workday> }
@@ -119,6 +140,10 @@ pub spec fn Expansion.is_of(self, plan: Plan, catalog: Catalog) -> Bool {
     }
 }
 
+pub spec fn Expansion.dates_shortages(self, plan: Plan, catalog: Catalog, today: Date) -> Bool {
+  every id, balance in @balances { balance.dates_shortages(catalog, plan, @schedule, id, today) }
+}
+
 // Whether this day's orders have arrived, and no later ones.
 pub spec fn Expansion.has_begun(self, date: Date) -> Bool {
   @date == date and every arrival in @due { arrival.date > date }
@@ -137,6 +162,7 @@ pub fn Expansion.new(catalog: Catalog, plan: Plan, ordering_on: Date? = none) ->
   claim result.is_of(plan, catalog)
     and result.schedule.is_empty()
     and result.date == timeline.beginning
+  claim if ordering_on is some(today) { result.dates_shortages(plan, catalog, today) }
 
   Expansion {
     balances: catalog.parts.map(part => Balance {
@@ -156,7 +182,7 @@ pub fn Expansion.new(catalog: Catalog, plan: Plan, ordering_on: Date? = none) ->
 // Begins a day, by adding to stock the orders that are due by then.
 pub fn Expansion.receive(edit self, date: Date) {
   proved require @date <= date and is_latest_first(@due)
-  claim @has_begun(date) and @schedule == old @schedule
+  claim @has_begun(date) and @schedule == old @schedule and @only_receives(old self, date)
   claim every plan: Plan {
     every catalog: Catalog {
       if (old self).is_of(plan, catalog) { @is_of(plan, catalog) }
@@ -285,7 +311,7 @@ fn too_many(part: PartId, catalog: Catalog) -> Refusal { :too_many(catalog.parts
 // Days have to be added in order.
 pub fn Expansion.add(edit self, demand: Demand, catalog: Catalog) {
   proved require @schedule.is_empty() or @schedule[@schedule.size - 1].date < demand.date
-  proved require @has_begun(demand.date)
+  proved require @has_begun(demand.date) and demand.work.date == demand.date
   claim if succeeds { @schedule == old @schedule + [demand.work] }
   claim every plan: Plan {
     if succeeds and (old self).is_of(plan, catalog) and demand.is_of(plan, catalog, old @schedule) {
@@ -293,9 +319,24 @@ pub fn Expansion.add(edit self, demand: Demand, catalog: Catalog) {
     }
   }
 
+  claim every plan: Plan {
+    every today: Date {
+      if succeeds
+          and (old self).is_of(plan, catalog)
+          and @is_of(plan, catalog)
+          and (old self).dates_shortages(plan, catalog, today) {
+        @dates_shortages(plan, catalog, today)
+      }
+    }
+  } by {
+    shortages_stay_dated(old self, self, plan, catalog, today)
+  }
+
   proof nothing_is_overdue(self, demand.date)
   @schedule = proof_only(@schedule + [demand.work])
   for part, edit balance in @balances {
+    invariant every id in 0..part { @balances[id].follows((old @balances)[id], demand.date) }
+
     balance.needed =
       Amount.of(balance.needed + demand.needed[part]) else fail too_many(part, catalog)
     balance.spared =
@@ -311,6 +352,8 @@ pub fn Expansion.add(edit self, demand: Demand, catalog: Catalog) {
       balance.late = balance.shortfall
     }
   }
+
+  prove @follows(old self)
 }
 
 // Fails if any of the days so far is short of an old part. Once a part has been replaced

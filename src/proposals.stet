@@ -7,11 +7,12 @@ import ./cancellations { Cancellation }
 import ./catalog { Catalog, PartId }
 import ./changeovers
 import ./changes { Change }
-import ./expansion { Balance }
+import ./expansion { Balance, Expansion }
 import ./feeding
 import ./nesting
 import ./parts { PartNumber }
 import ./plans { Amount, Order, Plan }
+import ./schedules { Workday, is_covered, is_late_count }
 import ./substitutions { Ratio, Substitution }
 
 pub data OldStock {
@@ -49,6 +50,21 @@ pub data Purchase {
 }
 
 pub Purchase is Json { writes_null = true }
+
+// Whether receiving `to_buy` on `needed_by` leaves no day short, but one fewer would, and `late`
+// are needed before a new order could arrive.
+spec fn Purchase.is_just_enough(
+  self,
+  catalog: Catalog,
+  plan: Plan,
+  days: [Workday],
+  today: Date,
+) -> Bool {
+  catalog.find(@part) is some(id)
+    and is_covered(catalog, plan, days, id, @to_buy, @needed_by)
+    and (@to_buy == 0 or not is_covered(catalog, plan, days, id, @to_buy - 1, @needed_by))
+    and is_late_count(catalog, plan, days, id, today, @late)
+}
 
 // A commit has to quote `fingerprint`, which is a hash of everything else here.
 pub data Proposal {
@@ -96,7 +112,7 @@ pub fn propose(
     if group.committed is none { _ = catalog.add_group(group.together, none) }
   }
 
-  balances = changeovers.choose(edit catalog, plan, today).balances
+  totals = changeovers.choose(edit catalog, plan, today)
   affected = catalog.affected_assemblies()
   feeding.check_proposal(catalog, committed)  // Any other refusal comes first.
 
@@ -109,7 +125,7 @@ pub fn propose(
       substitution => old_stock(
         substitution,
         catalog,
-        balances,
+        totals.balances,
         affected,
         supply_of(substitution.old_part, plan, orders),
       )
@@ -119,7 +135,7 @@ pub fn propose(
   var proposal = Proposal {
     change: id,
     groups,
-    purchases: purchases(change, catalog, balances, plan, orders),
+    purchases: purchases(change, catalog, totals, plan, orders, proof_only(today)),
     fingerprint: "",
   }
 
@@ -168,18 +184,29 @@ fn old_stock(
 fn purchases(
   change: Change,
   catalog: Catalog,
-  balances: [Balance],
+  totals: Expansion,
   plan: Plan,
   orders: OrdersByPart,
+  today: ProofOnly<Date>,
 ) -> List<Purchase> {
+  proved require totals.is_of(plan, catalog) and totals.dates_shortages(plan, catalog, today)
+  claim every purchase in result {
+    purchase.is_just_enough(catalog, plan, totals.schedule, today)
+  }
+
+  proof expansion.shortfalls_are_the_worst(catalog, plan, totals.schedule)
   new_parts = change.substitutions().map(substitution => Int(catalog.id_of(substitution.new_part)))
 
   // allow(slow-guard): it runs once for each proposal.
   is_new = nesting.uses_on_any_day(catalog).reached(new_parts)
   var found = List<Purchase>()
   for id, part in catalog.parts {
+    invariant every purchase in found {
+      purchase.is_just_enough(catalog, plan, totals.schedule, today)
+    }
+
     if not is_new[id] or part.list is not none or part.successor is not none { continue }
-    balance = balances[id]
+    balance = totals.balances[id]
     supply = supply_of(part.number, plan, orders)
     found.push(Purchase {
       part: part.number,

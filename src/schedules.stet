@@ -111,3 +111,46 @@ pub spec fn old_stock_lasts(catalog: Catalog, plan: Plan) -> Bool {
       and has_enough_old_stock(catalog, plan, days)
   }
 }
+
+// Whether no day is short of a part, if `extra` more of it arrive on the day `from`.
+pub spec fn is_covered(
+  catalog: Catalog,
+  plan: Plan,
+  days: [Workday],
+  part: Int,
+  extra: Int,
+  from: Date?,
+) -> Bool {
+  every at in 0..days.size {
+    short_at(catalog, plan, days, part, at)
+      <= if from is some(date) and date <= days[at].date { extra } else { 0 }
+  }
+}
+
+// Whether a day comes before today plus a part's lead time.
+pub spec fn is_too_soon(catalog: Catalog, plan: Plan, id: Int, today: Date, date: Date) -> Bool {
+  catalog.parts.get(id) is some(part)
+    and plan.lead_times.get(part.number) is some(lead_time)
+    and date.day_number() < today.day_number() + lead_time
+}
+
+// Whether this is the fewest more of a part that would do for the days that are too soon for a new
+// order.
+pub spec fn is_late_count(
+  catalog: Catalog,
+  plan: Plan,
+  days: [Workday],
+  part: Int,
+  today: Date,
+  count: Int,
+) -> Bool {
+  (every at in 0..days.size {
+    if is_too_soon(catalog, plan, part, today, days[at].date) {
+      short_at(catalog, plan, days, part, at) <= count
+    }
+  })
+    and (count == 0 or any at in 0..days.size {
+      is_too_soon(catalog, plan, part, today, days[at].date)
+        and short_at(catalog, plan, days, part, at) == count
+    })
+}

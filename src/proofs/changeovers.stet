@@ -135,3 +135,27 @@ proof fn earlier_days_are_the_same(
     builds_are_the_same(before, after, first, plan, days[..at], days[at])
   }
 }
+
+proof fn shortages_are_the_same(
+  before: Catalog,
+  after: Catalog,
+  first: Date,
+  plan: Plan,
+  so_far: Expansion,
+  today: Date,
+) {
+  require only_gives_days(before, after, first) and so_far.dates_shortages(plan, before, today)
+  require every day in so_far.schedule { day.date < first }
+  claim so_far.dates_shortages(plan, after, today)
+
+  days = so_far.schedule
+  prove every id in 0..so_far.balances.size {
+    so_far.balances[id].dates_shortages(after, plan, days, id, today)
+  } by {
+    prove every at in 0..days.size {
+      short_at(after, plan, days, id, at) == short_at(before, plan, days, id, at)
+    } by {
+      total_is_the_same(before, after, first, days[..at + 1], id)
+    }
+  }
+}

@@ -81,16 +81,17 @@ proof fn nothing_is_overdue(so_far: Expansion, date: Date) {
   }
 }
 
+spec fn lacked_in(catalog: Catalog, plan: Plan, days: [Workday], part: Int) -> Int {
+  used_in(catalog, days, part) - taken_in(catalog, plan, days, part)
+}
+
 // What couldn't be taken from stock is the most that the days have ever been short by.
 spec fn is_worst(catalog: Catalog, plan: Plan, days: [Workday], part: Int) -> Bool {
-  shortfall = used_in(catalog, days, part) - taken_in(catalog, plan, days, part)
+  shortfall = lacked_in(catalog, plan, days, part)
   shortfall >= 0
-    and (every at in 0..days.size {
-      schedules.short_at(catalog, plan, days, part, at) <= shortfall
-    })
-    and (shortfall == 0 or any at in 0..days.size {
-      schedules.short_at(catalog, plan, days, part, at) == shortfall
-    })
+    and (every at in 0..days.size { short_at(catalog, plan, days, part, at) <= shortfall })
+    and (shortfall == 0
+      or any at in 0..days.size { short_at(catalog, plan, days, part, at) == shortfall })
 }
 
 proof fn shortfall_is_the_worst(catalog: Catalog, plan: Plan, days: [Workday], part: Int) {
@@ -101,17 +102,90 @@ proof fn shortfall_is_the_worst(catalog: Catalog, plan: Plan, days: [Workday], p
     earlier = days[..days.size - 1]
     shortfall_is_the_worst(catalog, plan, earlier, part)
     prove every at in 0..earlier.size {
-      schedules.short_at(catalog, plan, days, part, at)
-        == schedules.short_at(catalog, plan, earlier, part, at)
+      short_at(catalog, plan, days, part, at) == short_at(catalog, plan, earlier, part, at)
     }
 
-    prove schedules.short_at(catalog, plan, days, part, earlier.size)
+    prove short_at(catalog, plan, days, part, earlier.size)
       == used_in(catalog, days, part) - arrived_by(catalog, plan, part, days[earlier.size].date)
   }
 }
 
-proof fn shortfalls_are_the_worst(catalog: Catalog, plan: Plan, days: [Workday]) {
+pub proof fn shortfalls_are_the_worst(catalog: Catalog, plan: Plan, days: [Workday]) {
   claim every part in 0..catalog.parts.size { is_worst(catalog, plan, days, part) } by {
     shortfall_is_the_worst(catalog, plan, days, part)
+  }
+}
+
+// How adding a day changes what a Balance says of its shortages.
+spec fn Balance.follows(self, before: Balance, date: Date) -> Bool {
+  @soonest_arrival == before.soonest_arrival
+    and @late
+      == (if @soonest_arrival is some(arrival) and date < arrival {
+        @shortfall
+      } else {
+        before.late
+      })
+    and (@short_on == before.short_on or (before.short_on is none and @short_on == date))
+    and (@shortfall == before.shortfall or @short_on is not none)
+}
+
+spec fn Expansion.follows(self, before: Expansion) -> Bool {
+  @schedule.last() is some(day)
+    and @schedule == before.schedule + [day]
+    and @balances.size == before.balances.size
+    and every id, balance in @balances { balance.follows(before.balances[id], day.date) }
+}
+
+proof fn shortage_stays_dated(
+  before: Balance,
+  after: Balance,
+  catalog: Catalog,
+  plan: Plan,
+  days: [Workday],
+  id: Int,
+  today: Date,
+) {
+  require days.size > 0 and every at in 1..days.size { days[at - 1].date < days[at].date }
+  require after.follows(before, days[days.size - 1].date)
+  require before.dates_shortages(catalog, plan, days[..days.size - 1], id, today)
+  require before.shortfall == lacked_in(catalog, plan, days[..days.size - 1], id)
+  require after.shortfall == lacked_in(catalog, plan, days, id)
+  claim after.dates_shortages(catalog, plan, days, id, today)
+
+  earlier = days[..days.size - 1]
+  shortfall_is_the_worst(catalog, plan, earlier, id)
+  shortfall_is_the_worst(catalog, plan, days, id)
+  prove every at in 0..days.size { days[at].date <= days[earlier.size].date }
+  prove every at in 0..earlier.size {
+    short_at(catalog, plan, days, id, at) == short_at(catalog, plan, earlier, id, at)
+  }
+}
+
+proof fn shortages_stay_dated(
+  before: Expansion,
+  after: Expansion,
+  plan: Plan,
+  catalog: Catalog,
+  today: Date,
+) {
+  claim if after.follows(before)
+      and before.is_of(plan, catalog)
+      and after.is_of(plan, catalog)
+      and before.dates_shortages(plan, catalog, today) {
+    after.dates_shortages(plan, catalog, today)
+  } by {
+    prove every id in 0..after.balances.size {
+      after.balances[id].dates_shortages(catalog, plan, after.schedule, id, today)
+    } by {
+      shortage_stays_dated(
+        before.balances[id],
+        after.balances[id],
+        catalog,
+        plan,
+        after.schedule,
+        id,
+        today,
+      )
+    }
   }
 }
