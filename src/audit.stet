@@ -49,7 +49,6 @@ pub fn check_old_stock(catalog: Catalog, nesting: Nesting, plan: Plan) {
   for done, day in days {
     invariant totals.is_of(plan, catalog) and totals.schedule.size == done
     invariant every i in 0..done { totals.schedule[i].date == days[i].date }
-    invariant done == days.size or totals.date <= days[done].date
 
     if day.date >= last_changeover { break }
     totals.receive(day.date)

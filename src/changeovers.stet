@@ -79,6 +79,8 @@ pub fn choose(edit catalog: Catalog, plan: Plan, today: Date) -> Expansion {
   last_day = day_after(days, today)
   switch(edit catalog, waiting, last_day)
   prove every i in 0..days.size { days[i].date <= days[days.size - 1].date }
+
+  // Every build comes before that day, so the totals still hold.
   proof earlier_days_are_the_same(before, catalog, last_day, plan, so_far)
   proof shortages_are_the_same(before, catalog, last_day, plan, so_far, today)
 

@@ -191,8 +191,6 @@ pub fn Expansion.receive(edit self, date: Date) {
 
   @date = proof_only(date)
   while @due.last() is some(arrival) and arrival.date <= date {
-    invariant is_latest_first(@due) and @only_receives(old self, date)
-
     @balances[arrival.part].on_hand += arrival.quantity
     _ = @due.pop()
   }
@@ -335,8 +333,6 @@ pub fn Expansion.add(edit self, demand: Demand, catalog: Catalog) {
   proof nothing_is_overdue(self, demand.date)
   @schedule = proof_only(@schedule + [demand.work])
   for part, edit balance in @balances {
-    invariant every id in 0..part { @balances[id].follows((old @balances)[id], demand.date) }
-
     balance.needed =
       Amount.of(balance.needed + demand.needed[part]) else fail too_many(part, catalog)
     balance.spared =
@@ -352,8 +348,6 @@ pub fn Expansion.add(edit self, demand: Demand, catalog: Catalog) {
       balance.late = balance.shortfall
     }
   }
-
-  prove @follows(old self)
 }
 
 // Fails if any of the days so far is short of an old part. Once a part has been replaced

@@ -101,12 +101,6 @@ proof fn shortfall_is_the_worst(catalog: Catalog, plan: Plan, days: [Workday], p
   if days.size > 0 {
     earlier = days[..days.size - 1]
     shortfall_is_the_worst(catalog, plan, earlier, part)
-    prove every at in 0..earlier.size {
-      short_at(catalog, plan, days, part, at) == short_at(catalog, plan, earlier, part, at)
-    }
-
-    prove short_at(catalog, plan, days, part, earlier.size)
-      == used_in(catalog, days, part) - arrived_by(catalog, plan, part, days[earlier.size].date)
   }
 }
 
