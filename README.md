@@ -2,9 +2,9 @@
 
 An HTTP service that replaces components throughout nested parts lists. An engineer stages the
 substitutions. The service expands the production plan through the lists, and proposes for each
-group of parts the last changeover day that its old stock allows. A purchasing manager reviews the
-days, the leftover stock and what to buy, and commits, which gives every affected list a new dated
-version. NOTES.md has the rules.
+group of parts the last changeover day that its old stock and open orders allow. A purchasing manager
+reviews the days, the leftover stock, the orders to cancel and what to buy by when, and commits, which
+gives every affected list a new dated version. NOTES.md has the rules.
 
 ## Running it
 
@@ -32,13 +32,19 @@ call $eve /lists --json '{"lists": [
 
 call $pam /plan -X PUT --json '{"stock": {"bolt": 50, "nut": 90}, "builds": [
   {"assembly": "bike", "date": "2035-03-05", "quantity": 10},
-  {"assembly": "bike", "date": "2035-03-12", "quantity": 10}]}'
+  {"assembly": "bike", "date": "2035-03-12", "quantity": 10}],
+  "orders": [
+    {"part": "bolt", "date": "2035-03-13", "quantity": 30},
+    {"part": "screw", "date": "2035-03-12", "quantity": 50}],
+  "lead_times": {"screw": 14}}'
 
 id=$(call $eve /changes --json '{"title": "New fasteners", "groups": [{"together": [
   {"old_part": "bolt", "new_part": "screw", "ratio": {"old_units": 1, "new_units": 2}},
   {"old_part": "nut", "new_part": "clip"}]}]}' | field id)
 
-# Both switch on March 12. That leaves 10 bolts and 70 nuts, and needs 80 screws and 20 clips.
+# Both switch on March 12, since the bolts on order come a day too late. That leaves 70 nuts and
+# 40 bolts, of which 30 can be canceled. There are 20 clips to buy, and 30 more screws, which have to
+# be ordered by February 26.
 proposal=$(call $pam /changes/$id/proposal); echo "$proposal"
 call $pam /changes/$id/commit --json "{\"fingerprint\": \"$(echo "$proposal" | field fingerprint)\"}"
 call $eve /lists/wheel/versions
@@ -52,12 +58,12 @@ Anyone with an account may read everything. The role `viewer` can do only that.
 | `POST /lists` | engineer | Puts lists in force from the day `from`, or today, until their next version. A first list counts for every day, so it's refused if its part is in use before a later `from` |
 | `GET /lists/:assembly?on=DAY` | | The list in force on a day, or today. Send a slash in a part number as %2F |
 | `GET /lists/:assembly/versions` | | Its versions. Each is in force on `from`, and no longer on `until` |
-| `PUT /plan` | purchasing manager | Replaces the builds of what's shipped, and the stock on hand before the first of them |
+| `PUT /plan` | purchasing manager | Replaces the builds of what's shipped, the stock on hand before the first of them, the open `orders`, and the `lead_times` in days. The last two are empty if left out |
 | `GET /plan` | | Shows them |
 | `POST /changes` | engineer | Stages substitutions, in groups that must switch together |
 | `GET /changes?old_part=PART`, `GET /changes/:id` | | The changes, newest first, or one of them. The filter is optional |
-| `GET /changes/:id/proposal` | | The days, when each old part would run short, what's left, the lists affected and what to buy |
-| `POST /changes/:id/commit` | purchasing manager | Commits the proposal that has this `fingerprint` |
+| `GET /changes/:id/proposal` | | The days, when each old part would run short, what's left, what to `cancel`, the lists affected, what to buy, when to order it and how many are `late` |
+| `POST /changes/:id/commit` | purchasing manager | Commits the proposal that has this `fingerprint`. If a purchase is late, it needs `"accept_late": true` too |
 | `POST /changes/:id/reopen` | purchasing manager | Takes back the changeovers of today and later, so that they can be proposed again. If a later change's group relies on them, reopen that first |
 | `DELETE /changes/:id` | engineer | Discards a change's staged groups |
 | `POST /people`, `DELETE /people/:id` | admin | Adds or removes an account |
@@ -73,10 +79,11 @@ safely with an `idempotency-key` header. Lists, plans, commits and reopenings ar
 and each has 3 minutes, including its wait.
 
 There's room for 50,000 assemblies, 250,000 lines over all their versions, and 100,000 substitutions,
-with 1,000 in a change. A plan may have 100,000 builds on 1,100 different days, and the stock of
-250,000 parts. An upload may be 32 MiB. With the lists, the plan and a change all at those limits, a
-proposal took from 2 to 25 s, by the machine and the lists, and a commit twice that. With the longest
-part numbers too, the server took about 500 MB for one request at a time, so give it 2 GB.
+with 1,000 in a change. A plan may have 100,000 builds on 1,100 different days, 100,000 orders on any
+days, and the stock and the lead times of 250,000 parts each. An upload may be 32 MiB, and a plan
+64 MiB. With the lists, the plan and a change all at those limits, a proposal took from 2 to 25 s, by
+the machine and the lists, and a commit twice that. With the longest part numbers too, the server took
+about 700 MB for one request at a time, so give it 2 GB.
 
 ## How sure the rules are
 src/meaning.stet says what goes into an assembly on a day, and src/schedules.stet what it takes to
@@ -98,6 +105,13 @@ routes: that a route sends the proved answer is only tested.
 - Choosing days moves no committed one, and puts no other in the past. With the chosen days, each
   part's total is what the whole plan needs of it, no build is short of an old part, and no assembly
   is inside itself. The last two are checked on every call, and there's no proposal if they fail.
+- Receiving a purchase's `to_buy` on its `needed_by` leaves no build short of that part, and with one
+  fewer a build is short. `late` is the fewest that would do for the builds before today plus the lead
+  time. Which parts have a row, and that `needed_by` is no earlier than it has to be, are only tested.
+- Given an old part's stock, orders and use, `cancel` keeps just the earliest orders that the use needs,
+  and has one entry for each day with any others. That it's given the right ones, and so leaves no build
+  short, is only tested.
+- A commit is decided on only if no purchase in its proposal is late, or the manager accepts that.
 - A commit is decided on only for the fingerprint of the current proposal, and takes that proposal's
   days. Saving it gives each staged group its own day, and touches no other change. That the route
   passes one step's answer to the next, and that the fingerprint covers the days, is only tested.
@@ -115,7 +129,8 @@ routes: that a route sends the proved answer is only tested.
 
 **Checked on every write by a proved audit.** A list, a plan, a commit or a reopening passes only if,
 in the data that it would leave:
-- No planned build before a changeover needs more old stock than exists, at any depth.
+- No planned build before a changeover needs more of an old part than has arrived by its day, at any
+  depth.
 - No assembly contains itself, at any depth, on any day of the calendar. The search for loops comes
   from a library. Its answer is checked on every call, and a wrong one would fail the request.
 
@@ -130,12 +145,13 @@ That the audit refuses no more than it has to is only tested.
 **Only tested**
 - The chosen days can't be later, and there's a proposal whenever some days are safe, unless its days
   would make a loop or split a group. All that a proposal shows is right: the days, the leftovers,
-  `runs_short_on`, the lists affected, and what to buy by when. These are compared with a slow model
-  that tries every choice of days, also after earlier commits and with builds on past days. So are the
-  audit's refusals, and the whole server as it commits one change after another.
+  `runs_short_on`, `on_order`, `cancel`, the lists affected, and what to buy and order by when. These are
+  compared with a slow model that tries every choice of days, also after earlier commits and with builds
+  and orders on past days. So are the audit's refusals, and the whole server as it commits one change
+  after another.
 - A commit is saved whole or not at all, through crashes, disk faults and other people's writes at the
   same time.
 - Which refusal comes first, and what its message names.
-- Who may use each route, and the quotas on lists and substitutions.
+- Who may use each route, and the quotas on lists, substitutions, orders and lead times.
 - On the built server, by the scripts in test/: the largest change, logins during overlapping audits,
   and the data that needs the most memory.
