@@ -1,13 +1,16 @@
 # Notes
 
 ## Open questions
-- What should `order_by` be if it would come before 0000-01-01, which no date can show? A plan may have
-  builds that early, as with a mistyped year. For now it's null, and `late` still counts those parts.
+- Should a `switch_on` on one part of a group move the others? Rule 1 has no exception, so for now the
+  whole group switches on that day, and one that names two different days isn't staged.
+- What if the old stock runs out before a `switch_on`? Rule 2 has no exception, and the day can't move,
+  so for now there's no proposal until the plan has enough.
 
 ## Rules that must always hold
 1. Parts that must change together always switch on the same day, in every list.
 2. No planned build before a changeover needs more of an old part than has arrived by its day.
-3. A changeover is no earlier than it has to be, so that the old stock is used up.
+3. A changeover is no earlier than it has to be, so that the old stock is used up, unless its group has
+   a `switch_on`.
 4. Each assembly has exactly one parts list in force on any day, and a past day's never changes.
 5. No assembly contains itself on any day, at any depth.
 6. Only a purchasing manager commits a change, and what's committed is what they reviewed, all of it
@@ -21,6 +24,7 @@
 11. Cancelling all of a proposal's `cancel`, and receiving each `to_buy` on its `needed_by`, leaves no
     build short of those parts. With one fewer of any `to_buy`, a build is short.
 12. No change with a late purchase is committed unless the manager accepts that.
+13. A part that's committed with a `switch_on` switches on exactly that day.
 
 ## Other rules
 - There's one site. A build needs all of its parts on its own day, from one stock, and days are those
@@ -30,10 +34,17 @@
 - A plan may have orders and lead times for parts that no list uses, as it may have their stock.
 - Quantities are whole, so count cable in millimeters. Where a ratio doesn't divide a line evenly, that
   line is rounded up. Lines that have come to name the same part are one line, and are rounded once.
-- All of a day's builds use the same lists, so a group switches on the first day that its stock
-  can't cover in full, even if more arrives later. Lead times move no day.
-- If its old stock outlasts the plan, a group switches on the day after the last build, or today if
-  that's later, whatever is due after that. The proposal shows what would be left over.
+- All of a day's builds use the same lists, so a group with no `switch_on` switches on the first day
+  that its stock can't cover in full, even if more arrives later. Lead times move no day.
+- If its old stock outlasts the plan, such a group switches on the day after the last build, or today
+  if that's later, whatever is due after that. The proposal shows what would be left over.
+- A `switch_on` is the day of its whole group, though the group's other substitutions still show null.
+  Staging a group that names two different days gets 409 `splits_group`.
+- Staging a `switch_on` before today gets 409 `day_has_passed`. So do the proposal and the commit, once
+  a staged or reopened group's day has passed. The engineer discards it, and stages it with a new day.
+- If a build before a `switch_on` would be short of any of that group's old parts, the change can be
+  staged, but has no proposal (409 `old_stock_short`). Nor has it one if that day makes a loop or splits
+  a group.
 - No day is brought forward to avoid a loop. If one group's switch would put an assembly inside itself
   unless another switched too, there's no proposal, and the engineer has to put both in one group.
 - A plan that leaves a build before a committed changeover short of an old part is refused, even if the
@@ -65,7 +76,7 @@
   change that only links the two. The same day is fine, and no day is moved to avoid it.
 - Reopening gets `splits_group` if it takes back a substitution that feeds another change's group,
   where that group was committed after it and switches today or later. Reopen that change first.
-- Any other refusal but `arrives_late` comes before `splits_group`. But a commit of a change that has no
+- Any other refusal but `arrives_late` comes before those two. But a commit of a change that has no
   proposal is told why, whatever fingerprint it quotes, since there's none to compare that with.
 - A split that's already saved keeps its lists and proposals, and blocks no unrelated write.
 - Reopening is refused if another committed change would then run short or make a loop. Two changes
@@ -82,8 +93,9 @@
   that it had already. A part inside it in any version of its list has a row, even if none is needed.
 - `to_buy` is the fewest more that leave no build short, so an order that comes too late doesn't cover
   it. `needed_by` is the first day short.
-- `order_by` is `needed_by` less the lead time, even if that's past, and is null if either is missing.
-  `late` is how many of `to_buy` are needed before today plus the lead time. Without a lead time it's 0,
+- `order_by` is `needed_by` less the lead time, even if that's past. It's null if either is missing, or
+  if it would come before 0000-01-01, in which case `late` still counts those parts.
+- `late` is how many of `to_buy` are needed before today plus the lead time. Without a lead time it's 0,
   but with one of 0, what past builds lack is late. The lead time of a part with no row is ignored.
 - A commit with a late purchase gets 409 `arrives_late`, unless it has `"accept_late": true`. The message
   names the first such part, how many are late, and its `needed_by`. Every other refusal comes first,
