@@ -352,8 +352,8 @@ test "a proposal shows the days, the leftover stock and what to buy" with scenar
     expect proposal.text_at("groups.0.changeover") == "2027-03-09"
     expect proposal.text_at("groups.1.changeover") == "2027-03-16"
     expect proposal.json_at("groups.0.together.1")
-      == `{"old_part":"nut","new_part":"clip","ratio":{"old_units":1,"new_units":1},"stock":6,`
-        + `"on_order":0,"used":2,"leftover":4,"cancel":[],`
+      == `{"old_part":"nut","new_part":"clip","ratio":{"old_units":1,"new_units":1},`
+        + `"switch_on":null,"stock":6,"on_order":0,"used":2,"leftover":4,"cancel":[],`
         + `"runs_short_on":"2027-03-23","assemblies":["wheel"]}`
     expect proposal.json_at("purchases.2")
       == `{"part":"screw","needed":30,"stock":0,"on_order":0,"to_buy":30,"needed_by":"2027-03-09",`
@@ -904,6 +904,40 @@ test "a proposal that becomes late overnight has to be reviewed again" with scen
     }
 
     expect pam.get("{change}/proposal").int_at("purchases.0.late") == 30
+  })
+}
+
+// Stages bolt>screw, with this JSON after its parts.
+fn stage_bolts(eve: TestClient, more_fields: Str) -> Reply {
+  start = `{"title":"Screws","groups":[{"together":[{"old_part":"bolt","new_part":"screw"`
+  eve.post("/changes", start + more_fields + "}]}]}")
+}
+
+test "a substitution shows its named day, or null, in its change and its proposal" with scenarios {
+  (sent, shown) =
+    each(("", "null"), (`,"switch_on":null`, "null"), (`,"switch_on":"2027-03-26"`, `"2027-03-26"`))
+
+  with_server(() => {
+    Workshop { eve, pam, .. } = bike_shop("bolt>screw", "120 bolt")
+    staged = stage_bolts(eve, sent)
+    change = "/changes/{staged.text_at("id")}"
+    for reply in [staged, pam.get(change), pam.get("{change}/proposal")] {
+      expect reply.json_at("groups.0.together.0.switch_on") == shown
+    }
+
+    expect first_rows(pam, change).0 == march(26)
+  })
+}
+
+test "a named day that isn't a date stages nothing" with scenarios {
+  with_server(() => {
+    eve = add_person("eve", "engineer")
+    expect upload_lists(eve, ["bike: 4 bolt"]).status() == 204
+    for day in [`"2027-02-30"`, "5", `""`, "false", `"2027-3-10"`, `"2027-03-10T00:00:00Z"`] {
+      expect stage_bolts(eve, `,"switch_on":` + day).status() == 400
+    }
+
+    expect eve.get("/changes").int_at("changes.size") == 0
   })
 }
 

@@ -19,6 +19,7 @@ pub data OldStock {
   old_part: PartNumber,
   new_part: PartNumber,
   ratio: Ratio,
+  switch_on: Date?,
   stock: Amount,
   on_order: Amount,
   used: Amount,
@@ -86,6 +87,7 @@ spec fn shows(rows: [OldStock], together: [Substitution]) -> Bool {
     rows[at].old_part == together[at].old_part
       and rows[at].new_part == together[at].new_part
       and rows[at].ratio == together[at].ratio
+      and rows[at].switch_on == together[at].switch_on
   }
 }
 
@@ -161,7 +163,7 @@ fn old_stock(
   affected: Map<PartId, Set<PartId>>,
   supply: Supply,
 ) -> OldStock {
-  Substitution { old_part, new_part, ratio } = substitution
+  Substitution { old_part, new_part, ratio, switch_on } = substitution
   id = catalog.id_of(old_part)
   balance = balances[id]
   assemblies = affected.get(id)?.keys() else []
@@ -169,6 +171,7 @@ fn old_stock(
     old_part,
     new_part,
     ratio,
+    switch_on,
     stock: supply.stock,
     on_order: supply.on_order(),
     used: balance.needed,

@@ -65,6 +65,15 @@ test "a proposal whose only difference is its day has another fingerprint" {
   expect early.hash() == late.fingerprint
 }
 
+test "a proposal whose only difference is that its day was named has another fingerprint" {
+  var chosen = proposal_for(bike, ["nut>clip"], "8 nut", weekly)
+  named = proposal_for(bike, ["nut>clip@24"], "8 nut", weekly)
+  expect chosen.fingerprint != named.fingerprint
+
+  chosen.groups[0].together[0].switch_on = march(24)
+  expect chosen.hash() == named.fingerprint
+}
+
 // Pins become bolts on March 8, in a catalog that has these other committed groups too.
 fn proposal_after_pins(group: Group, others: [(Str, Int)], stock: Str) -> Proposal {
   change = Change {

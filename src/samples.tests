@@ -73,15 +73,18 @@ pub fn plan(stock: Str, builds: Str, orders: Str = "", lead_times: Str = "") -> 
 }
 
 // Reads substitutions such as "bolt>screw 1:2, nut>clip", where one bolt becomes two screws.
+// One such as "bolt>screw@5" names March 5 as its day.
 pub fn group(text: Str) -> List<Substitution> {
   text.split(',').map(item => {
-    (names, units) = item.trim().cut(' ')
+    (replacement, day) = item.trim().cut('@')
+    (names, units) = replacement.cut(' ')
     (old_part, some(new_part)) = names.cut('>') else panic("a substitution has two parts")
     (from, some(to)) = (units else "1:1").cut(':') else panic("a ratio has two numbers")
     Substitution {
       old_part,
       new_part,
       ratio: Ratio { old_units: quantity(from), new_units: quantity(to) },
+      switch_on: day.map(named => march(quantity(named))),
     }
   })
 }

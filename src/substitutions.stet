@@ -1,15 +1,20 @@
 // Replacing one part by another.
 import json { Json }
+import time { Date }
 import ./parts { Count, PartNumber, Quantity }
 
 // `old_units` of the old part do the work of `new_units` of the new one.
 pub data Ratio is Json { old_units: Quantity, new_units: Quantity }
 
-pub data Substitution is Json {
+pub data Substitution {
   old_part: PartNumber,
   new_part: PartNumber,
   ratio: Ratio = Ratio { old_units: 1, new_units: 1 },
+  // The changeover day, if it isn't ours to choose.
+  switch_on: Date? = none,
 }
+
+pub Substitution is Json { writes_null = true }
 
 // How many of the new part take the place of some old ones, or none if that's too many for a line.
 // Rounding up leaves a surplus, of which `old_units` make one new part. It's given the surplus so
