@@ -60,7 +60,9 @@ fn stage(engineer: Engineer, request: Request, new: NewChange) -> Response {
     groups = new.groups.map(group => Group { together: group.together })
     change = Change { title: new.title, staged_by: tx.user_id, staged_at: tx.now, groups }
     {
-      check_old_parts(state, change, time.date(tx.now))
+      today = time.date(tx.now)
+      change.check_named_days(today)
+      check_old_parts(state, change, today)
       state.stage(id, change)
     } catch refusal {
       return refusal.response()

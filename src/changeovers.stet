@@ -1,4 +1,4 @@
-// Chooses the day on which each group switches.
+// Chooses the day on which each group switches, unless it's committed or names its own.
 //
 // A group switches on the first day whose builds would need more of one of its old parts than is
 // on hand. An old part is never built, so a switch can only add to what's needed of other parts, as
@@ -20,7 +20,7 @@ import ./schedules {
 
 // Gives a day to each group that has none, and returns what the whole plan then needs.
 pub fn choose(edit catalog: Catalog, plan: Plan, today: Date) -> Expansion {
-  // No committed day moves, and no other is in the past.
+  // No committed or named day moves, and no other is in the past.
   claim if succeeds { only_gives_days(old catalog, catalog, today) }
 
   // With those days, these are the totals of the whole plan, and no build is short of an old part.

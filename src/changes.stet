@@ -4,6 +4,7 @@ import json { Json }
 import time { Date }
 import server/store
 import ./catalog { Catalog }
+import ./refusals { Refusal }
 import ./substitutions { Substitution }
 
 pub type Title = Text where 1 <= it.size <= 400
@@ -22,6 +23,11 @@ pub fn Commitment.is_after(self, other: Commitment) -> Bool {
 // A group has one changeover day, which is all that a commit stores. It has no effect until then.
 pub data Group { together: Together, committed: Commitment? = none }
 pub Group is Json { writes_null = true }
+
+// The parts of a group switch together, so a day that's named for one is the day of them all.
+pub fn Group.named_day(self) -> Date? {
+  @together.first_where(substitution => substitution.switch_on is not none)?.switch_on
+}
 
 pub fn Group.has_switched_before(self, day: Date) -> Bool {
   @committed is some(commitment) and commitment.changeover < day
@@ -57,6 +63,25 @@ pub fn Change.substitutions(self) -> List<Substitution> {
 
 pub fn Change.replaces(self, part: Str) -> Bool {
   @groups.any(group => group.together.any(substitution => substitution.old_part == part))
+}
+
+// Fails if a staged group names a day that has passed, or two different days.
+pub fn Change.check_named_days(self, today: Date) {
+  for group in @groups {
+    if group.committed is not none { continue }
+    for substitution in group.together {
+      if substitution.switch_on is some(day) and day < today { fail Refusal.day_has_passed(day) }
+    }
+  }
+
+  for group in @groups {
+    first = group.named_day() else continue
+    for substitution in group.together {
+      if substitution.switch_on is some(day) and day != first {
+        fail Refusal.names_another_day(substitution.old_part, day, first)
+      }
+    }
+  }
 }
 
 // Whether this is the staged change with every group committed. One that had no day has the day at

@@ -941,6 +941,146 @@ test "a named day that isn't a date stages nothing" with scenarios {
   })
 }
 
+test "a part switches on its named day, however much of it is left" with scenarios {
+  (named, used, to_buy, needed_by) =
+    each((1, 0, 160, 5), (10, 40, 120, 12), (12, 40, 120, 12), (13, 80, 80, 19))
+  with_server(() => {
+    Workshop { eve, pam, change } = bike_shop("bolt>screw@{named}", "120 bolt")
+    (day, bolt, screw) = first_rows(pam, change)
+    expect (day, bolt.used, bolt.leftover) == (march(named), used, 120 - used)
+    expect bolt.runs_short_on == march(26)
+    expect (screw.to_buy, screw.needed_by) == (to_buy, march(needed_by))
+
+    expect commit(pam, change).status() == 204
+    expect versions_of(eve, "wheel") == ["..{day}: 2 bolt, 1 nut", "{day}..: 2 screw, 1 nut"]
+  })
+}
+
+test "a named day may come after the last build" with scenarios {
+  named = each("2027-04-15", "9999-12-31")
+  with_server(() => {
+    Workshop { eve, pam, change: unnamed } = bike_shop("bolt>screw", "500 bolt")
+    expect first_rows(pam, unnamed).0 == march(27)
+
+    change = "/changes/{stage_bolts(eve, ",\"switch_on\":\"{named}\"").text_at("id")}"
+    (day, bolt, screw) = first_rows(pam, change)
+    expect ("{day}", bolt.used, bolt.leftover) == (named, 160, 340)
+    expect (bolt.runs_short_on, screw.to_buy) == (none, 0)
+
+    expect commit(pam, change).status() == 204
+    expect versions_of(eve, "wheel") == ["..{day}: 2 bolt, 1 nut", "{day}..: 2 screw, 1 nut"]
+  })
+}
+
+test "what to cancel, when to order and what's late follow from the named day" with scenarios {
+  with_server(() => {
+    Workshop { pam, change, .. } = bike_shop("bolt>screw@10", "40 bolt", "80 bolt@8", "14 screw")
+    (_, bolt, screw) = first_rows(pam, change)
+    expect bolt.cancel.map(unused => (unused.quantity, unused.date)) == [(80, march(8))]
+    expect (screw.to_buy, screw.order_by, screw.late) == (120, Date.of(2027, 2, 26), 40)
+
+    reviewed = review(pam, change)
+    refused = pam.post("{change}/commit", reviewed)
+    expect refused.status() == 409 and refused.text_at("error") == "arrives_late"
+    expect pam.post("{change}/commit", with_accept_late(reviewed, "true")).status() == 204
+  })
+}
+
+test "a group that names no day is given one, beside a group that does" with scenarios {
+  with_server(() => {
+    Workshop { eve, pam, .. } = bike_shop("bolt>screw", "120 bolt, 40 nut")
+    id = stage(eve, ["bolt>screw@10", "nut>clip"]).text_at("id")
+    proposal = json.decode<Proposal>(pam.get("/changes/{id}/proposal").body)
+    expect proposal.groups.map(group => group.changeover) == [march(10), march(19)]
+    expect proposal.purchases.map(purchase => "{purchase.to_buy} {purchase.part}")
+      == ["40 clip", "120 screw"]
+  })
+}
+
+test "a day that's named for one part is the day of its whole group" with scenarios {
+  group = each("bolt>screw@10, nut>clip", "bolt>screw, nut>clip@10", "bolt>screw@10, nut>clip@10")
+  with_server(() => {
+    Workshop { eve, pam, change } = bike_shop(group, "120 bolt, 40 nut")
+    proposal = json.decode<Proposal>(pam.get("{change}/proposal").body)
+    expect proposal.groups[0].together.map(row => row.switch_on)
+      == samples.group(group).map(substitution => substitution.switch_on)
+
+    expect commit(pam, change).status() == 204
+    expect versions_of(eve, "wheel")
+      == ["..2027-03-10: 2 bolt, 1 nut", "2027-03-10..: 2 screw, 1 clip"]
+  })
+}
+
+test "a named day outlasts a commit, a restart and a reopening" with scenarios {
+  with_server(() => {
+    Workshop { eve, pam, change } = bike_shop("bolt>screw@10", "120 bolt")
+    expect commit(pam, change).status() == 204
+    scenarios.kill()
+    scenarios.start([])
+    for path in [change, "{change}/proposal"] {
+      expect pam.get(path).text_at("groups.0.together.0.switch_on") == "2027-03-10"
+    }
+
+    expect pam.post("{change}/reopen", "").status() == 204
+    expect pam.get(change).text_at("groups.0.together.0.switch_on") == "2027-03-10"
+    expect versions_of(eve, "wheel") == ["..: 2 bolt, 1 nut"]
+    expect first_rows(pam, change).0 == march(10)
+  })
+}
+
+test "a day that has passed isn't staged, and nor are two days for one group" with scenarios {
+  with_server(() => {
+    eve = add_person("eve", "engineer")
+    expect upload_lists(eve, ["bike: 4 bolt, 4 nut, 1 seat"]).status() == 204
+    expect_refusal(
+      stage_bolts(eve, `,"switch_on":"2027-02-28"`),
+      "day_has_passed",
+      "2027-02-28 has passed, so its lists can't change",
+    )
+    expect_refusal(
+      stage(eve, ["seat>saddle, bolt>screw@10, nut>clip@12"]),
+      "splits_group",
+      "nut can't switch on 2027-03-12, since its group also names 2027-03-10",
+    )
+
+    wait(24h)
+    expect stage(eve, ["bolt>screw@10, nut>clip@1"]).text_at("error") == "day_has_passed"
+    expect eve.get("/changes").int_at("changes.size") == 0
+  })
+}
+
+test "a change has no proposal once its named day has passed, unless it was committed"
+    with scenarios {
+  with_server(() => {
+    Workshop { eve, pam, change } = bike_shop("bolt>screw@2", "120 bolt, 40 nut")
+    other = stage(eve, ["nut>clip@2", "wheel>disc@4"]).text_at("id")
+    expect commit(pam, "/changes/{other}").status() == 204
+    wait(24h)
+    reviewed = review(pam, change)
+
+    wait(24h)
+    for reply in [pam.get("{change}/proposal"), pam.post("{change}/commit", reviewed)] {
+      expect_refusal(reply, "day_has_passed", "2027-03-02 has passed, so its lists can't change")
+    }
+
+    // The nuts have switched, so just the wheels are taken back.
+    expect pam.post("/changes/{other}/reopen", "").status() == 204
+    expect commit(pam, "/changes/{other}").status() == 204
+    expect versions_of(eve, "wheel")
+      == ["..2027-03-02: 2 bolt, 1 nut", "2027-03-02..: 2 bolt, 1 clip"]
+    expect eve.delete(change).status() == 204
+  })
+}
+
+test "a named day can't put a group before a substitution that feeds it" with scenarios {
+  with_server(() => {
+    (eve, pam) = frame_shop("20 pin, 40 nut, 40 bolt")
+    expect commit(pam, stage_group(eve, "pin>bolt@8")).status() == 204
+    expect_split(pam, stage_group(eve, "{fasteners}@7"), 7)
+    expect commit(pam, stage_group(eve, "{fasteners}@8")).status() == 204
+  })
+}
+
 fn upload_factory(eve: TestClient, pam: TestClient, factory: Factory) {
   for version in factory.versions {
     lines = version.lines.map(((part, quantity)) => "{quantity} {part}").join(", ")

@@ -91,8 +91,8 @@ spec fn shows(rows: [OldStock], together: [Substitution]) -> Bool {
   }
 }
 
-// `catalog` has every committed group. Those of this change keep their days, and its others are
-// given one.
+// `catalog` has every committed group. Those of this change keep their days, and its others take
+// the day that they name, or are given one.
 pub fn propose(
   id: Str,
   change: Change,
@@ -109,9 +109,10 @@ pub fn propose(
 
   claim if succeeds { result.change == id and result.fingerprint == result.hash() }
 
+  change.check_named_days(today)
   committed = catalog.changeovers.size
   for group in change.groups {
-    if group.committed is none { _ = catalog.add_group(group.together, none) }
+    if group.committed is none { _ = catalog.add_group(group.together, group.named_day()) }
   }
 
   totals = changeovers.choose(edit catalog, plan, today)

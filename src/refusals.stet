@@ -19,6 +19,7 @@ pub type Refusal =
   | replaces_itself(part: PartNumber)
   | too_many(part: PartNumber)
   | not_used(part: PartNumber)
+  | names_another_day(part: PartNumber, day: Date, group_day: Date)
   | no_such_change
   | is_committed
   | old_stock_short(part: PartNumber, day: Date, missing: Int)
@@ -50,6 +51,8 @@ fn Refusal.code_and_message(self) -> (Str, Text) {
       ("replaces_itself", "{part} can't replace a part that has replaced it")
     :too_many(part) => ("too_many", "the quantity of {part} would be too large")
     :not_used(part) => ("not_used", "no parts list uses {part} today or later")
+    :names_another_day(part, day, group_day) =>
+      ("splits_group", "{part} can't switch on {day}, since its group also names {group_day}")
     :no_such_change => ("not_found", "it wasn't found")
     :is_committed => ("is_committed", "the change has been committed")
     :old_stock_short(part, day, missing) => (
