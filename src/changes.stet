@@ -29,6 +29,10 @@ pub fn Group.named_day(self) -> Date? {
   @together.first_where(substitution => substitution.switch_on is not none)?.switch_on
 }
 
+pub fn Group.replaces(self, part: Str) -> Bool {
+  @together.any(substitution => substitution.old_part == part)
+}
+
 pub fn Group.has_switched_before(self, day: Date) -> Bool {
   @committed is some(commitment) and commitment.changeover < day
 }
@@ -61,9 +65,7 @@ pub fn Change.substitutions(self) -> List<Substitution> {
   @groups.flat_map(group => group.together)
 }
 
-pub fn Change.replaces(self, part: Str) -> Bool {
-  @groups.any(group => group.together.any(substitution => substitution.old_part == part))
-}
+pub fn Change.replaces(self, part: Str) -> Bool { @groups.any(group => group.replaces(part)) }
 
 // Fails if a staged group names a day that has passed, or two different days.
 pub fn Change.check_named_days(self, today: Date) {

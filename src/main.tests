@@ -1072,6 +1072,30 @@ test "a change has no proposal once its named day has passed, unless it was comm
   })
 }
 
+test "a named day has no proposal until all of its group's old stock lasts until then"
+    with scenarios {
+  (stock, short) = each(
+    ("50 bolt, 60 nut", "bolt would run short on 2027-03-12, and by 70"),
+    ("120 bolt, 59 nut", "nut would run short on 2027-03-19, and by 1"),
+  )
+
+  with_server(() => {
+    Workshop { eve, pam, change } = bike_shop("bolt>screw@20, nut>clip", stock)
+    for reply in [pam.get("{change}/proposal"), pam.post("{change}/commit", `{"fingerprint":""}`)] {
+      expect_refusal(reply, "old_stock_short", "{short} before its group's `switch_on`")
+    }
+
+    expect versions_of(eve, "wheel") == ["..: 2 bolt, 1 nut"]
+    expect put_plan(pam, stock, bikes, "70 bolt@12, 1 nut@19").status() == 204
+    expect commit(pam, change).status() == 204
+    expect_refusal(
+      put_plan(pam, stock, bikes),
+      "old_stock_short",
+      "{short} before its committed changeover",
+    )
+  })
+}
+
 test "a named day can't put a group before a substitution that feeds it" with scenarios {
   with_server(() => {
     (eve, pam) = frame_shop("20 pin, 40 nut, 40 bolt")

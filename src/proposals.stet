@@ -12,6 +12,7 @@ import ./feeding
 import ./nesting
 import ./parts { PartNumber }
 import ./plans { Amount, Order, Plan }
+import ./refusals { Refusal }
 import ./schedules { Workday, is_covered, is_late_count }
 import ./substitutions { Ratio, Substitution }
 
@@ -115,7 +116,19 @@ pub fn propose(
     if group.committed is none { _ = catalog.add_group(group.together, group.named_day()) }
   }
 
-  totals = changeovers.choose(edit catalog, plan, today)
+  totals = changeovers.choose(
+    edit catalog,
+    plan,
+    today,
+  ) catch :old_stock_short(part, day, missing) {
+    // A staged group can run short only if it has named its day, and there's no commit to reopen.
+    if change.groups.any(group => group.committed is none and group.replaces(part)) {
+      fail Refusal.short_before_named_day(part, day, missing)
+    }
+
+    fail Refusal.old_stock_short(part, day, missing)
+  }
+
   affected = catalog.affected_assemblies()
   feeding.check_proposal(catalog, committed)  // Any other refusal comes first.
 

@@ -23,6 +23,7 @@ pub type Refusal =
   | no_such_change
   | is_committed
   | old_stock_short(part: PartNumber, day: Date, missing: Int)
+  | short_before_named_day(part: PartNumber, day: Date, missing: Int)
   | plan_out_of_date(part: PartNumber, day: Date)
   | splits_group(Feed)
   | proposal_changed
@@ -58,6 +59,10 @@ fn Refusal.code_and_message(self) -> (Str, Text) {
     :old_stock_short(part, day, missing) => (
       "old_stock_short",
       "{part} would run short on {day}, and by {missing} before its committed changeover",
+    )
+    :short_before_named_day(part, day, missing) => (
+      "old_stock_short",
+      "{part} would run short on {day}, and by {missing} before its group's `switch_on`",
     )
     :plan_out_of_date(part, day) => (
       "plan_out_of_date",
