@@ -39,7 +39,9 @@ pub fn choose(edit catalog: Catalog, plan: Plan, today: Date) -> Expansion {
   }
 
   days = expansion.days_of(plan, catalog)
-  nesting = Nesting.of(catalog)
+
+  // A named day may only seem to make a loop, until an earlier one is chosen for another group.
+  nesting = Nesting.for_any_days(catalog)
   var waiting = waiting_parts(catalog), so_far = Expansion(catalog, plan, ordering_on: today)
   for done, day in days {
     invariant only_gives_days(old catalog, catalog, today) and are_waiting(waiting, catalog)

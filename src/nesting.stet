@@ -49,12 +49,19 @@ pub fn uses_on_any_day(catalog: Catalog) -> Graph {
   })
 }
 
+// This looks for no loops, so it suits a catalog whose days are still being chosen.
+pub fn Nesting.for_any_days(catalog: Catalog) -> Nesting {
+  claim result.fits(catalog.parts)
+
+  Nesting.checked(find_levels(catalog), catalog.parts)
+    else panic("a graph's components are in order")
+}
+
 // Fails if an assembly contains itself on any day.
 pub fn Nesting.of(catalog: Catalog) -> Nesting {
   claim if succeeds { has_no_loop(catalog) and result.fits(catalog.parts) }
 
-  nesting = Nesting.checked(find_levels(catalog), catalog.parts)
-    else panic("a graph's components are in order")
+  nesting = Nesting.for_any_days(catalog)
   for level in nesting.levels {
     if level is :tangle(members) { check_tangle(catalog, members) }
   }

@@ -74,6 +74,29 @@ test "a proposal whose only difference is that its day was named has another fin
   expect chosen.hash() == named.fingerprint
 }
 
+test "a named day makes a loop only if the group that avoids it switches later" {
+  lists = ["bike: 1 hub, 1 axle", "kit: 1 axle", "axle: 1 hub"]
+  groups = ["hub>kit@25", "axle>rod"]
+  for (stock, day) in [("9 hub, 1 axle", 9), ("9 hub, 9 axle", 24)] {
+    expect proposal_for(lists, groups, stock, weekly).groups.map(group => group.changeover)
+      == [march(25), march(day)]
+  }
+
+  for early in ["hub>kit@10", "hub>kit@23"] {
+    expect proposal_for(lists, [early, "axle>rod"], "9 hub, 9 axle", weekly) fails :contains_itself(
+      _, _,
+    )
+  }
+
+  // This loop comes after the last build.
+  expect proposal_for(
+    lists,
+    ["hub>kit@25", "axle>rod@26"],
+    "9 hub, 9 axle",
+    weekly,
+  ) fails :contains_itself(_, _)
+}
+
 // Pins become bolts on March 8, in a catalog that has these other committed groups too.
 fn proposal_after_pins(group: Group, others: [(Str, Int)], stock: Str) -> Proposal {
   change = Change {
