@@ -1132,6 +1132,13 @@ fn commit_last_group(
     return none
   }
 
+  named = factory.named_days(asked.first_group)
+  is_past = named.any(day => day < asked.today)
+  if is_past or named.size > 1 {
+    expect staged.text_at("error") == if is_past { "day_has_passed" } else { "splits_group" }
+    return none
+  }
+
   at_once = asked.committed_days + [asked.today]
   if swaps.any(swap => factory.users_of(swap.old_part, asked.today, at_once).is_empty()) {
     expect staged.text_at("error") == "not_used"
@@ -1167,7 +1174,7 @@ fn commit_last_group(
 // Every list is compared on every day, so a commit that changed a past one would be noticed too.
 fn expect_lists(client: TestClient, factory: Factory, days: [Int]) {
   for assembly in factory.assemblies() {
-    for day in 1..=model.last_day + 1 {
+    for day in 1..=model.last_delivery_day {
       shown = json.decode<ShownList>(client.get("/lists/{assembly}?on={march(day)}").body)
       expect List.filled_by(model.part_count, part => {
         shown.lines.filter(line => line.part == "{part}").sum(line => Int(line.quantity))
@@ -1180,7 +1187,7 @@ test "the server agrees with the model, as changes are committed on one day afte
   seed: u64,
 ) with scenarios {
   set_time_limit(5m)
-  whole = model.any_factory(seed)
+  whole = each(model.any_factory(seed), model.any_factory(seed).naming_days(seed, []))
   with_server(() => {
     (eve, pam) = (add_person("eve", "engineer"), add_person("pam", "purchasing_manager"))
     upload_factory(eve, pam, whole)

@@ -21,10 +21,19 @@ import ./timeline { Timeline }
 // higher numbers, so there are no loops.
 pub const part_count = 8
 pub const last_day = 4
-const last_delivery_day = last_day + 2
+pub const last_delivery_day = last_day + 2
 
 pub data Version { assembly: Int, from: Int, lines: List<(Int, Int)> }
-pub data Swap { old_part: Int, new_part: Int, old_units: Int, new_units: Int, group: Int }
+
+pub data Swap {
+  old_part: Int,
+  new_part: Int,
+  old_units: Int,
+  new_units: Int,
+  group: Int,
+  switch_on: Int? = none,
+}
+
 pub data Planned { assembly: Int, day: Int, quantity: Int }
 pub data Delivery { part: Int, day: Int, quantity: Int }
 
@@ -87,6 +96,25 @@ pub fn any_factory(seed: u64) -> Factory {
   }
 
   factory
+}
+
+// The same factory, in which some swaps name a day, which may be after the last build. Those of one
+// group mostly agree, and the first groups can only name the days that they were committed for.
+pub fn Factory.naming_days(self, seed: u64, committed_days: [Int]) -> Factory {
+  var rng = random.new(seed ^ 3), factory = copy self
+  usual = List.filled_by(@group_count, _ => 1 + rng.below(last_delivery_day))
+  for edit swap in factory.swaps {
+    if rng.below(2) == 0 { continue }
+    day = if rng.below(4) == 0 { 1 + rng.below(last_delivery_day) } else { usual[swap.group] }
+    swap.switch_on = committed_days.get(swap.group) else day
+  }
+
+  factory
+}
+
+// The different days that a group's swaps name.
+pub fn Factory.named_days(self, group: Int) -> List<Int> {
+  Set.of(@swaps.filter(swap => swap.group == group).filter_map(swap => swap.switch_on)).keys()
 }
 
 // What's left on the shelf, what was taken from it, how many of each part were wanted when there
@@ -180,6 +208,7 @@ pub fn Factory.together(self, group: Int) -> List<Substitution> {
     old_part: "{swap.old_part}",
     new_part: "{swap.new_part}",
     ratio: Ratio { old_units: swap.old_units, new_units: swap.new_units },
+    switch_on: swap.switch_on.map(day => march(day)),
   })
 }
 
@@ -297,11 +326,21 @@ fn Factory.propose(self, review: Review) -> Proposal {
   proposals.propose("id", change, all, @plan(), march(review.today))
 }
 
-// The days that keep the committed ones, put no other in the past, and leave no build short. It's
-// none if there are no such days, and otherwise each group is as late as it is in any of them.
+// These days, but with each group that names a day moved to it.
+fn Factory.as_named(self, days: [Int]) -> List<Int> {
+  List.filled_by(@group_count, group => @named_days(group).first() else days[group])
+}
+
+// The days that keep the committed and the named ones, put no other in the past, and leave no build
+// short. It's none if there are no such days, and otherwise each group is as late as it is in any
+// of them.
 pub fn Factory.latest_days(self, review: Review) -> List<Int>? {
   safe = all_choices(@group_count - review.committed_days.size)
-    .map(days => review.committed_days + days.map(day => max(day, review.today)))
+    .map(days => @as_named(review.committed_days + days.map(day => max(day, review.today))))
+    .filter(days => days[review.committed_days.size..].all(day => day >= review.today))
+    .filter(
+      days => @swaps.all(swap => swap.switch_on is none or swap.switch_on == days[swap.group])
+    )
     .filter(days => @has_enough_old_stock(days))
   if safe.is_empty() { return none }
   List.filled_by(
@@ -383,8 +422,8 @@ pub fn Factory.expect_proposal(self, proposal: Proposal, review: Review, days: [
     group = review.first_group + at
     swaps = @swaps.filter(swap => swap.group == group)
     expect shown.is_committed == (group < review.committed_days.size)
-    expect shown.together.map(row => (row.old_part, row.new_part, row.ratio))
-      == @together(group).map(made => (made.old_part, made.new_part, made.ratio))
+    expect shown.together.map(row => (row.old_part, row.new_part, row.ratio, row.switch_on))
+      == @together(group).map(made => (made.old_part, made.new_part, made.ratio, made.switch_on))
     for row_at, row in shown.together {
       part = swaps[row_at].old_part
       expect (row.stock, row.on_order, row.used, row.leftover)
@@ -438,9 +477,15 @@ pub fn Factory.newly_splits(self, review: Review, days: [Int]) -> Bool {
   @splits(@group_count, days).any(split => not already.has(split))
 }
 
-test "a proposal is what the factory would do, after earlier changes and past builds" (seed: u64) {
+// Each test that calls this runs twice: with no named days, and with some.
+fn any_reviewed_factory(seed: u64) -> (Factory, Review) {
   factory = any_factory(seed)
   review = factory.any_review(seed)
+  (each(factory, factory.naming_days(seed, review.committed_days)), review)
+}
+
+test "a proposal is what the factory would do, after earlier changes and past builds" (seed: u64) {
+  (factory, review) = any_reviewed_factory(seed)
   if factory.latest_days(review) is some(days) {
     if factory.newly_splits(review, days) {
       expect factory.propose(review) fails :splits_group(_)
@@ -452,16 +497,37 @@ test "a proposal is what the factory would do, after earlier changes and past bu
 
   // Switching as soon as may be doesn't help a build that's past.
   staged_count = factory.group_count - review.committed_days.size
-  shelf = factory.run(review.committed_days + List.filled(staged_count, review.today))
-  is_too_late = factory.swaps.any(swap => {
-    swap.group >= review.committed_days.size and shelf.short_on.has(swap.old_part)
+  shelf =
+    factory.run(factory.as_named(review.committed_days + List.filled(staged_count, review.today)))
+  staged = factory.swaps.filter(swap => swap.group >= review.committed_days.size)
+  is_too_late = staged.any(swap => {
+    factory.named_days(swap.group).is_empty() and shelf.short_on.has(swap.old_part)
   })
 
-  if is_too_late {
+  if staged.any(swap => swap.switch_on is some(day) and day < review.today) {
+    expect factory.propose(review) fails :day_has_passed(_)
+  } else if staged.any(swap => factory.named_days(swap.group).size > 1) {
+    expect factory.propose(review) fails :names_another_day(_, _, _)
+  } else if is_too_late {
     expect factory.propose(review) fails :plan_out_of_date(_, _)
   } else {
-    expect factory.propose(review) fails :old_stock_short(_, _, _)
+    factory.expect_shortage(review)
   }
+}
+
+// The refusal says whether the part that runs short has a committed day, or just a named one.
+fn Factory.expect_shortage(self, review: Review) {
+  _ = @propose(review) catch refusal {
+    (:old_stock_short(part, _, _) | :short_before_named_day(part, _, _)) = refusal else fail refusal
+    swap = @swaps.first_where(swap => swap.old_part == part_numbered(part))
+      else panic("only an old part runs short")
+    is_committed = swap.group < review.committed_days.size
+    expect (refusal is :old_stock_short(_, _, _)) == is_committed
+    expect is_committed or not @named_days(swap.group).is_empty()
+    return
+  }
+
+  panic("there's a proposal, though no days are safe")
 }
 
 // The same factory, once a proposal's orders have been canceled and its purchases made.
@@ -485,8 +551,7 @@ fn Factory.following(self, proposal: Proposal) -> Factory {
 
 // This says nothing of how a proposal's numbers are worked out.
 test "doing as a proposal says leaves no build short, but buying one fewer does" (seed: u64) {
-  factory = any_factory(seed)
-  review = factory.any_review(seed)
+  (factory, review) = any_reviewed_factory(seed)
   days = factory.latest_days(review) else return
   if factory.newly_splits(review, days) { return }
   proposal = factory.propose(review)
@@ -524,7 +589,7 @@ fn Factory.waits_for(self, group: Int, part: Int, day: Int, days: [Int]) -> List
 
 // This says nothing of what feeds what, so it would notice a mistake in that rule itself.
 test "whatever is committed, no line gets its half of a group late" (seed: u64) {
-  whole = any_factory(seed)
+  whole = each(any_factory(seed), any_factory(seed).naming_days(seed, []))
   var days = List<Int>()
   for group in 0..whole.group_count {
     factory = whole.first_groups(group + 1)
@@ -535,7 +600,7 @@ test "whatever is committed, no line gets its half of a group late" (seed: u64) 
       if factory.together(switched).size == 1 { continue }  // It has no halves.
       for part in 1..part_count {
         expect factory.waits_for(switched, part, day, days)
-          == factory.waits_for(switched, part, last_day + 1, days)
+          == factory.waits_for(switched, part, last_delivery_day, days)
       }
     }
   }
