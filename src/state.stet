@@ -348,6 +348,14 @@ pub State is saved_state.Stored {
 
     tx.guard_rule("no changeover is put on a past day, or taken from one", keeps_changeovers)
 
+    keeps_named_days = staged.all_changes(before.changes, (_, _, later) => {
+      commitments(later).all(group => group.together.all(substitution => {
+        substitution.switch_on is none or substitution.switch_on == group.committed?.changeover
+      }))
+    })
+
+    tx.guard_rule("a part that names its day is committed for no other", keeps_named_days)
+
     // Otherwise a Verdict from before this write would still pass for current.
     is_counted = revision > before.revision
       or (revision == before.revision

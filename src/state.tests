@@ -62,6 +62,16 @@ test "nothing changes the lists of a past day" {
   })
 }
 
+test "a part that names its day is committed for no other" {
+  day = each(11, 12, 13)
+  expect is_allowed(:purchasing_manager, state => {
+    groups = [Group { together: samples.group("pin>peg, hub>axle@12") }]
+    now = Moment.epoch()
+    state.stage("pins", Change { title: "a change", staged_by: "eve", staged_at: now, groups })
+    state.write(:commit("pins", [march(day)]), "pam", now)
+  }) == (day == 12)
+}
+
 test "a write can't leave the revision as it was" {
   (role, update) = each(
     (Role.engineer, Update.lists([("hub", Timeline.new(samples.list("hub: 1 bolt").1))])),
