@@ -142,6 +142,15 @@ fn reviewed_commit(state: State, id: Str, reviewed: Reviewed, today: Date) -> Up
       and days == proposal.groups.map(group => group.changeover)
   }
 
+  // A part that names its day is committed for no other.
+  claim if succeeds and result is :commit(_, days) and state.changes.row(id) is some(change) {
+    every at, group in change.groups {
+      every substitution in group.together {
+        if group.committed is none and substitution.switch_on is some(day) { days.get(at) == day }
+      }
+    }
+  }
+
   // No purchase is late, unless the manager accepts that.
   claim if succeeds and not reviewed.accept_late {
     proposal_for(state, id, today) returns proposal

@@ -26,7 +26,29 @@ pub Group is Json { writes_null = true }
 
 // The parts of a group switch together, so a day that's named for one is the day of them all.
 pub fn Group.named_day(self) -> Date? {
+  claim (result is none) == every substitution in @together { substitution.switch_on is none }
+  claim result is none or any substitution in @together { substitution.switch_on == result }
+
   @together.first_where(substitution => substitution.switch_on is not none)?.switch_on
+}
+
+spec fn Group.names_one_day_at_most(self) -> Bool {
+  every a in @together {
+    every b in @together {
+      a.switch_on is none or b.switch_on is none or a.switch_on == b.switch_on
+    }
+  }
+}
+
+fn Group.check_days_agree(self) {
+  claim succeeds == @names_one_day_at_most()
+
+  first = @named_day() else return
+  for substitution in @together {
+    if substitution.switch_on is some(day) and day != first {
+      fail Refusal.names_another_day(substitution.old_part, day, first)
+    }
+  }
 }
 
 pub fn Group.replaces(self, part: Str) -> Bool {
@@ -67,8 +89,14 @@ pub fn Change.substitutions(self) -> List<Substitution> {
 
 pub fn Change.replaces(self, part: Str) -> Bool { @groups.any(group => group.replaces(part)) }
 
-// Fails if a staged group names a day that has passed, or two different days.
+// Fails if a group names two different days, or is staged and names one that has passed.
 pub fn Change.check_named_days(self, today: Date) {
+  claim succeeds == every group in @groups {
+    group.names_one_day_at_most() and every substitution in group.together {
+      if group.committed is none and substitution.switch_on is some(day) { day >= today }
+    }
+  }
+
   for group in @groups {
     if group.committed is not none { continue }
     for substitution in group.together {
@@ -76,13 +104,10 @@ pub fn Change.check_named_days(self, today: Date) {
     }
   }
 
-  for group in @groups {
-    first = group.named_day() else continue
-    for substitution in group.together {
-      if substitution.switch_on is some(day) and day != first {
-        fail Refusal.names_another_day(substitution.old_part, day, first)
-      }
-    }
+  for done, group in @groups {
+    invariant every i in 0..done { @groups[i].names_one_day_at_most() }
+
+    group.check_days_agree()
   }
 }
 

@@ -6,7 +6,7 @@ import time { Date }
 import ./cancellations { Cancellation }
 import ./catalog { Catalog, PartId }
 import ./changeovers
-import ./changes { Change }
+import ./changes { Change, Group }
 import ./expansion { Balance, Expansion }
 import ./feeding
 import ./nesting
@@ -92,6 +92,15 @@ spec fn shows(rows: [OldStock], together: [Substitution]) -> Bool {
   }
 }
 
+// Whether a catalog has a staged group's named day, if there is one.
+spec fn has_named_day(catalog: Catalog, group: Group) -> Bool {
+  if group.committed is none and group.named_day() is some(day) {
+    catalog.has_substitution(group.together[0], day)
+  } else {
+    true
+  }
+}
+
 // `catalog` has every committed group. Those of this change keep their days, and its others take
 // the day that they name, or are given one.
 pub fn propose(
@@ -108,11 +117,24 @@ pub fn propose(
     }
   }
 
+  // A staged part that names its day is proposed for just that day, which hasn't passed.
+  claim if succeeds {
+    every at, group in change.groups {
+      every substitution in group.together {
+        if group.committed is none and substitution.switch_on is some(day) {
+          result.groups[at].changeover == day and day >= today
+        }
+      }
+    }
+  }
+
   claim if succeeds { result.change == id and result.fingerprint == result.hash() }
 
   change.check_named_days(today)
   committed = catalog.changeovers.size
-  for group in change.groups {
+  for done, group in change.groups {
+    invariant every i in 0..done { has_named_day(catalog, change.groups[i]) }
+
     if group.committed is none { _ = catalog.add_group(group.together, group.named_day()) }
   }
 
@@ -129,6 +151,7 @@ pub fn propose(
     fail Refusal.old_stock_short(part, day, missing)
   }
 
+  prove every group in change.groups { has_named_day(catalog, group) }
   affected = catalog.affected_assemblies()
   feeding.check_proposal(catalog, committed)  // Any other refusal comes first.
 

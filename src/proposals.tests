@@ -1,4 +1,4 @@
-import ./changes { Commitment, Group }
+import ./changes { Commitment }
 import ./samples { march }
 
 fn proposal_for(lists: [Str], groups: [Str], stock: Str, builds: Str) -> Proposal {
