@@ -78,6 +78,23 @@ fn check_that_logins_go_on(engineer: web.Client) {
   })
 }
 
+// The same substitutions, each of which names the day before the one that would be chosen.
+fn check_named_days(engineer: web.Client, first: Date) {
+  days = List.filled_by(old_part_count, part => day_of_plan(first, part - 1))
+  groups = List.filled_by(old_part_count, part => Group {
+    together: [
+      Substitution { old_part: "old{part}", new_part: "new{part}", switch_on: days[part] },
+    ],
+  })
+
+  change = json.object().put("title", "By contract").put("groups", groups).finish()
+  id = engineer.post_json<Staged>("/changes", change).id
+  proposal = engineer.get_json<Proposal>("/changes/{id}/proposal")
+  if proposal.groups.map(group => group.changeover) != days {
+    panic("a changeover isn't on its named day")
+  }
+}
+
 fn main() {
   var server = start()
   (engineer, manager) = (add_person("engineer"), add_person("purchasing_manager"))
@@ -86,6 +103,7 @@ fn main() {
   lists = List.filled_by(assembly_count, assembly => list_of(assembly))
   _ = engineer.post("/lists", :json(json.object().put("lists", lists).finish()))
   _ = manager.request("/plan", web.Request { method: "PUT", body: :json(json.encode(plan(first))) })
+  check_named_days(engineer, first)
 
   groups = List.filled_by(old_part_count, part => {
     Group { together: [Substitution { old_part: "old{part}", new_part: "new{part}" }] }

@@ -57,8 +57,15 @@ fn main() {
   put_plan = web.Request { method: "PUT", body: :json(json.encode(plan)) }
   _ = manager.request("/plan", put_plan)
 
-  groups = List.filled_by(1_000, part => {
-    Group { together: [Substitution { old_part: number("p", part), new_part: number("q", part) }] }
+  // Half of the parts name a day after the builds, and the others are given one.
+  groups = List.filled_by(1_000, part => Group {
+    together: [
+      Substitution {
+        old_part: number("p", part),
+        new_part: number("q", part),
+        switch_on: if part % 2 == 0 { day_of_plan(from, 7 + part) } else { none },
+      },
+    ],
   })
 
   change = json.object().put("title", "Everything").put("groups", groups).finish()

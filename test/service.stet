@@ -19,7 +19,7 @@ pub data Plan is Json {
   lead_times: Map<Text, Int> = Map(),
 }
 
-pub data Substitution is Json { old_part: Text, new_part: Text }
+pub data Substitution is Json { old_part: Text, new_part: Text, switch_on: Date? = none }
 pub data Group is Json { together: List<Substitution> }
 
 pub data Session is Json { token: Text }
