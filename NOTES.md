@@ -76,8 +76,9 @@
   change that only links the two. The same day is fine, and no day is moved to avoid it.
 - Reopening gets `splits_group` if it takes back a substitution that feeds another change's group,
   where that group was committed after it and switches today or later. Reopen that change first.
-- Any other refusal but `arrives_late` comes before those two. But a commit of a change that has no
-  proposal is told why, whatever fingerprint it quotes, since there's none to compare that with.
+- Any other refusal but `arrives_late` comes before a `splits_group` that feeding causes. But a commit of
+  a change that has no proposal is told why, whatever fingerprint it quotes, since there's none to
+  compare that with.
 - A split that's already saved keeps its lists and proposals, and blocks no unrelated write.
 - Reopening is refused if another committed change would then run short or make a loop. Two changes
   that would each leave the other short can be reopened under a plan with no builds.

@@ -2,9 +2,10 @@
 
 An HTTP service that replaces components throughout nested parts lists. An engineer stages the
 substitutions. The service expands the production plan through the lists, and proposes for each
-group of parts the last changeover day that its old stock and open orders allow. A purchasing manager
-reviews the days, the leftover stock, the orders to cancel and what to buy by when, and commits, which
-gives every affected list a new dated version. NOTES.md has the rules.
+group of parts the last changeover day that its old stock and open orders allow, unless the engineer
+has named the day. A purchasing manager reviews the days, the leftover stock, the orders to cancel and
+what to buy by when, and commits, which gives every affected list a new dated version. NOTES.md has the
+rules.
 
 ## Running it
 
@@ -50,6 +51,14 @@ call $pam /changes/$id/commit --json "{\"fingerprint\": \"$(echo "$proposal" | f
 call $eve /lists/wheel/versions
 ```
 
+Where a contract or a regulation fixes the day, give the substitution a `switch_on`:
+
+    {"old_part": "bolt", "new_part": "screw", "switch_on": "2035-03-10"}
+
+Its whole group then switches on that day, and the old stock that's stranded shows in `leftover` and
+`cancel`. The day is never moved, so there's no proposal if the old stock runs short before it, or once
+it has passed. A change and its proposal show each substitution's `switch_on`, or null.
+
 ## Routes
 Anyone with an account may read everything. The role `viewer` can do only that.
 
@@ -60,7 +69,7 @@ Anyone with an account may read everything. The role `viewer` can do only that.
 | `GET /lists/:assembly/versions` | | Its versions. Each is in force on `from`, and no longer on `until` |
 | `PUT /plan` | purchasing manager | Replaces the builds of what's shipped, the stock on hand before the first of them, the open `orders`, and the `lead_times` in days. The last two are empty if left out |
 | `GET /plan` | | Shows them |
-| `POST /changes` | engineer | Stages substitutions, in groups that must switch together |
+| `POST /changes` | engineer | Stages substitutions, in groups that must switch together. One may name its day with `switch_on`, from today on |
 | `GET /changes?old_part=PART`, `GET /changes/:id` | | The changes, newest first, or one of them. The filter is optional |
 | `GET /changes/:id/proposal` | | The days, when each old part would run short, what's left, what to `cancel`, the lists affected, what to buy, when to order it and how many are `late` |
 | `POST /changes/:id/commit` | purchasing manager | Commits the proposal that has this `fingerprint`. If a purchase is late, it needs `"accept_late": true` too |
@@ -102,9 +111,12 @@ routes: that a route sends the proved answer is only tested.
   changeovers, each on its group's day.
 - A ratio gives the fewest whole new parts that do the work of an old part's whole line, including
   what other changes have added to it.
-- Choosing days moves no committed one, and puts no other in the past. With the chosen days, each
+- Choosing days moves no committed or named one, and puts no other in the past. With the chosen days, each
   part's total is what the whole plan needs of it, no build is short of an old part, and no assembly
   is inside itself. The last two are checked on every call, and there's no proposal if they fail.
+- A staged part with a `switch_on` is proposed for just that day, and a commit is decided on for no
+  other. The check of a change's named days fails just when a group names two, or a staged group's has
+  passed. That staging makes this check is only tested.
 - Receiving a purchase's `to_buy` on its `needed_by` leaves no build short of that part, and with one
   fewer a build is short. `late` is the fewest that would do for the builds before today plus the lead
   time. Which parts have a row, and that `needed_by` is no earlier than it has to be, are only tested.
@@ -141,16 +153,18 @@ That the audit refuses no more than it has to is only tested.
 **Checked on every write,** which is refused if it fails
 - Past days keep their lists and changeovers, and only the right role writes a list or a plan, or
   commits.
+- A part with a `switch_on` is committed for no other day.
 
 **Only tested**
 - The chosen days can't be later, and there's a proposal whenever some days are safe, unless its days
   would make a loop or split a group. All that a proposal shows is right: the days, the leftovers,
   `runs_short_on`, `on_order`, `cancel`, the lists affected, and what to buy and order by when. These are
-  compared with a slow model that tries every choice of days, also after earlier commits and with builds
-  and orders on past days. So are the audit's refusals, and the whole server as it commits one change
-  after another.
+  compared with a slow model that tries every choice of days, also with named days, after earlier commits
+  and with builds and orders on past days. So are the audit's refusals, and the whole server as it
+  commits one change after another.
 - A commit is saved whole or not at all, through crashes, disk faults and other people's writes at the
   same time.
+- A `switch_on` is shown, is covered by the fingerprint, and outlasts a restart.
 - Which refusal comes first, and what its message names.
 - Who may use each route, and the quotas on lists, substitutions, orders and lead times.
 - On the built server, by the scripts in test/: the largest change, logins during overlapping audits,
