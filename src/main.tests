@@ -1414,6 +1414,7 @@ fn set_up_customer(name: Str) -> Customer {
     "/changes/{stage(eve, ["{name}-bolt>{name}-screw", "{name}-nut>{name}-clip"]).text_at("id")}"
   _ = (commit(pam, change), pam.post("{change}/reopen", ""), commit(pam, change))
   _ = stage(eve, ["{name}-wheel>{name}-disc"])
+  expect stage(eve, ["{name}-wheel>{name}-rim@2"]).status() == 201
   passwords =
     json.object().put("old_password", "{name}-sam password").put("new_password", "another one")
   _ = add_person("{name}-sam", "viewer").post("/password", passwords.finish())
