@@ -95,73 +95,80 @@ the machine and the lists, and a commit twice that. With the longest part number
 about 700 MB for one request at a time, so give it 2 GB.
 
 ## How sure the rules are
-src/meaning.stet says what goes into an assembly on a day, and src/schedules.stet what it takes to
-carry out a plan. The claims are stated in those terms, so read them to see just what's promised. The
-proofs are about calls that return, and take the store's word for its rows. They stop short of the
-routes: that a route sends the proved answer is only tested.
+The proofs cover the steps below, whenever they give an answer, and trust the store to keep its rows.
+**How the steps are joined is mostly only tested:** that a request reaches each step and check with the
+right data, and that the proved days and quantities are the ones in the reply. For just what's promised,
+read src/meaning.stet, on what goes into an assembly, and src/schedules.stet, on what a plan needs.
 
-**Proved**
-- Exactly one of the versions that engineers wrote of a list is in force on any day, and a new one
-  changes no earlier day, and keeps the versions of later ones. An upload stores just its own lists.
-- The list that's shown for a day has one line for each part that goes into the assembly then, with
-  all of its quantity, and the same goes into it on every day between its dates. All of a group's old
-  parts are replaced from that group's day on, and none sooner. That a version's dates are as wide as
-  they can be is only tested.
-- The catalog that all of this is worked out from has just the stored lists and the committed
-  changeovers, each on its group's day.
+**Proved of lists**
+- Exactly one version of a list is in force on any day. A further version changes no earlier day, and
+  keeps the versions of later days. An upload stores just its own lists.
+- The list for a day has one line for each part that goes into the assembly then, with all of its
+  quantity, and is right for every day between its dates. That those dates are as wide as they can be
+  is only tested.
+- All of a group's old parts are replaced from the group's day on, and none sooner.
 - A ratio gives the fewest whole new parts that do the work of an old part's whole line, including
   what other changes have added to it.
-- Choosing days moves no committed or named one, and puts no other in the past. With the chosen days, each
-  part's total is what the whole plan needs of it, no build is short of an old part, and no assembly
-  is inside itself. The last two are checked on every call, and there's no proposal if they fail.
-- A staged part with a `switch_on` is proposed for just that day, and a commit is decided on for no
-  other. The check of a change's named days fails just when a group names two, or a staged group's has
-  passed. That staging makes this check is only tested.
-- Receiving a purchase's `to_buy` on its `needed_by` leaves no build short of that part, and with one
-  fewer a build is short. `late` is the fewest that would do for the builds before today plus the lead
-  time. Which parts have a row, and that `needed_by` is no earlier than it has to be, are only tested.
-- Given an old part's stock, orders and use, `cancel` keeps just the earliest orders that the use needs,
-  and has one entry for each day with any others. That it's given the right ones, and so leaves no build
-  short, is only tested.
-- A commit is decided on only if no purchase in its proposal is late, or the manager accepts that.
-- A commit is decided on only for the fingerprint of the current proposal, and takes that proposal's
-  days. Saving it gives each staged group its own day, and touches no other change. That the route
-  passes one step's answer to the next, and that the fingerprint covers the days, is only tested.
-- Reopening a change keeps the changeovers whose day has passed, and takes back the rest. Staging and
-  discarding leave every committed group, and every other change, alone.
-- The check of a proposal's days fails just when they'd newly leave a group switching before a
-  substitution that feeds it. Unless a group is split like that, every line that ever comes to one of
-  its old parts has done so by its day. That each proposal is given to this check is only tested.
-- No reopening passes if it takes a feeding substitution from another change's group that was committed
-  after it and has yet to switch, and that check refuses no other. That commits are numbered in the
-  order they're made is only tested.
-- The check of an upload's first lists fails just when one is for a part that goes into an assembly on
-  a day from today until just before `from`. That the route makes this check, and that an upload for a
-  later day so changes no assembly before then, at any depth, is only tested.
+- The check on a first list for a later day refuses it just when some assembly uses its part between
+  today and the day before `from`. That no upload changes an existing assembly on those days, at any
+  depth, is only tested.
 
-**Checked on every write by a proved audit.** A list, a plan, a commit or a reopening passes only if,
+**Proved of proposals**
+- A proposal starts from all of the stored lists and committed changeovers, and no others.
+- Choosing days moves no committed or named day, and puts no other in the past. That the days are late
+  enough to use up the old stock is only tested.
+- With the chosen days, no build is short of an old part, and no assembly is inside itself. Both are
+  checked on every call, and there's no proposal if either fails.
+- If a staged part with a `switch_on` gets a proposal, it's for just that day, and so is its commit.
+  The check on named days refuses just a group that names two, or a staged group whose day has passed.
+- Receiving a purchase's `to_buy` on its `needed_by`, as well as the open orders, leaves no build short
+  of that part, and with one fewer a build is short. `late` is how many the builds before today plus the
+  lead time lack. That every part to buy is listed, and that `needed_by` is no earlier than it has to
+  be, are only tested.
+- `cancel` leaves just the earliest orders that are needed, on top of the stock, to cover what's used.
+  It has one entry for each day with any others. That canceling them leaves no build short is only tested.
+
+**Proved of commits and reopenings**
+- A commit is accepted only with the current proposal's fingerprint, and takes that proposal's days.
+  Saving it gives each staged group its own day, and touches no other change. That different days give
+  a different fingerprint is only tested.
+- A commit is accepted only if its proposal shows no late purchase, or the manager accepts that.
+- Reopening a change picks just its changeovers of today and later to take back. That this is what's
+  saved, and that no other change is touched, is only tested.
+- Staging and discarding leave every committed group, and every other change, alone.
+
+**Proved of keeping groups whole.** A substitution *feeds* a group of two or more if its new part is, or
+later becomes, one of that group's old parts.
+- If no group switches before a substitution that feeds it, then every part that becomes one of a
+  group's old parts does so in time to switch with the group. The check on a proposal refuses just the
+  days that would newly break that order.
+- A reopening can't take a feeding substitution from another change's group that was committed after it
+  and has yet to switch. That check refuses nothing else, so it doesn't protect a group that was
+  committed first.
+
+**Checked on every write by a proved audit.** A list, a plan, a commit or a reopening is saved only if,
 in the data that it would leave:
-- No planned build before a changeover needs more of an old part than has arrived by its day, at any
-  depth.
-- No assembly contains itself, at any depth, on any day of the calendar. The search for loops comes
-  from a library. Its answer is checked on every call, and a wrong one would fail the request.
+- No planned build before a changeover needs more of an old part than the plan's stock and the orders
+  due by its day, at any depth.
+- No assembly contains itself, at any depth, on any day of the calendar.
 
-It's proved that an audit runs on a snapshot, that it's used only on the same day and at the same
-revision, and that every route which writes a list, the plan or a changeover makes a new revision.
-That the audit refuses no more than it has to is only tested.
+It's also proved that no write is saved on an old audit: one from another day, or from before a list,
+the plan or a changeover last changed. That the audit refuses no more than it has to is only tested.
 
 **Checked on every write,** which is refused if it fails
-- Past days keep their lists and changeovers, and only the right role writes a list or a plan, or
-  commits.
+- Past days keep their lists and changeovers. The exception is an assembly's first list, which counts
+  for past days too.
+- Only the right role writes a list or a plan, commits or reopens.
 - A part with a `switch_on` is committed for no other day.
 
 **Only tested**
 - The chosen days can't be later, and there's a proposal whenever some days are safe, unless its days
-  would make a loop or split a group. All that a proposal shows is right: the days, the leftovers,
-  `runs_short_on`, `on_order`, `cancel`, the lists affected, and what to buy and order by when. These are
-  compared with a slow model that tries every choice of days, also with named days, after earlier commits
-  and with builds and orders on past days. So are the audit's refusals, and the whole server as it
-  commits one change after another.
+  would make a loop or split a group. REVIEWS.md has a case where a named day is wrongly refused.
+- All that a proposal shows is right: the days, `used`, the leftovers, `runs_short_on`, `on_order`,
+  `cancel`, the lists affected, and what to buy and order by when. Proposals are compared with a slow
+  model that tries every choice of days, also with named days, after earlier commits and with builds and
+  orders on past days. So are the audit's refusals, and the whole server as it commits one change after
+  another.
 - A commit is saved whole or not at all, through crashes, disk faults and other people's writes at the
   same time.
 - A `switch_on` is shown, is covered by the fingerprint, and outlasts a restart.
