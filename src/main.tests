@@ -129,6 +129,47 @@ test "each version of a list is in force until the next, and the past can't chan
   })
 }
 
+test "a first list keeps its later day, when a list for an earlier one follows it" with scenarios {
+  with_server(() => {
+    (eve, pam) = (add_person("eve", "engineer"), add_person("pam", "purchasing_manager"))
+    expect upload_lists(eve, ["trike: 6 bolt"], from: "2027-06-01").status() == 204
+    expect versions_of(eve, "trike") == ["..2027-06-01: 6 bolt", "2027-06-01..: 6 bolt"]
+
+    scenarios.kill()
+    scenarios.start([])
+    expect upload_lists(eve, ["trike: 4 bolt"], from: "2027-04-01").status() == 204
+    expect versions_of(eve, "trike")
+      == ["..2027-04-01: 6 bolt", "2027-04-01..2027-06-01: 4 bolt", "2027-06-01..: 6 bolt"]
+
+    var plan = samples.plan("50 bolt", "10 trike@10")
+    plan.builds[0].date = Date { year: 2027, month: 6, day: 10 }
+    expect pam.put("/plan", json.encode(plan)).status() == 204
+    (day, bolt, screw) = first_rows(pam, stage_group(eve, "bolt>screw"))
+    expect ("{day}", bolt.used, bolt.leftover, screw.to_buy) == ("2027-06-10", 0, 50, 60)
+  })
+}
+
+test "only an upload for its own day replaces a first list for a later day" with scenarios {
+  with_server(() => {
+    eve = add_person("eve", "engineer")
+    expect upload_lists(eve, ["trike: 6 bolt"], from: "2027-06-01").status() == 204
+    expect upload_lists(eve, ["trike: 4 bolt"]).status() == 204
+    earlier: List<Text> = ["..2027-03-01: 6 bolt", "2027-03-01..2027-06-01: 4 bolt"]
+    expect versions_of(eve, "trike") == earlier + ["2027-06-01..: 6 bolt"]
+    expect upload_lists(eve, ["trike: 7 bolt"], from: "2027-06-01").status() == 204
+    expect versions_of(eve, "trike") == earlier + ["2027-06-01..: 7 bolt"]
+  })
+}
+
+test "a first list for today is one version" with scenarios {
+  with_server(() => {
+    eve = add_person("eve", "engineer")
+    expect upload_lists(eve, ["bike: 4 bolt"]).status() == 204
+    expect upload_lists(eve, ["cart: 4 bolt"], from: "2027-03-01").status() == 204
+    for assembly in ["bike", "cart"] { expect versions_of(eve, assembly) == ["..: 4 bolt"] }
+  })
+}
+
 test "uploading the list that's already in force makes no version" with scenarios {
   with_server(() => {
     eve = add_person("eve", "engineer")
