@@ -60,6 +60,18 @@ fn check_first_lists(state: State, lists: [NewList], from: Date, today: Date) {
 
 // A new assembly's first list is in force on every day, so that no day is without one.
 fn revised(state: State, list: NewList, from: Date, today: Date) -> Timeline<Lines> {
+  // A list for a later day gets a version that begins on that day.
+  claim if succeeds and from > today {
+    any version in result.versions { version.from == from and version.value == list.lines }
+  }
+
+  // Only an upload for its own day replaces a version.
+  claim if succeeds and state.lists.row(list.assembly) is some(before) {
+    every version in before.versions {
+      version.from == from or result.versions.any(kept => identical(kept, version))
+    }
+  }
+
   var versions = state.lists.get(list.assembly) else {
     if not fits_in_url(list.assembly) { fail Refusal.unusable_number(list.assembly) }
     return Timeline.new(list.lines)

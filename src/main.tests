@@ -170,6 +170,23 @@ test "a first list for today is one version" with scenarios {
   })
 }
 
+test "a list for a later day stays that day's, until another is uploaded for it" (seed: u64)
+    with scenarios {
+  set_time_limit(5m)
+  with_server(() => {
+    eve = add_person("eve", "engineer")
+    var rng = random.new(seed), accepted = Map<(Int, Int), Int>()
+    for bolts in 1..=8 {
+      (sent, from) = (rng.below(2), 1 + rng.below(4))
+      expect upload_lists(eve, ["{sent}: {bolts} bolt"], from: "{march(from)}").status() == 204
+      accepted[(sent, from)] = bolts
+      for (assembly, day), quantity in accepted {
+        expect eve.get("/lists/{assembly}?on={march(day)}").int_at("lines.0.quantity") == quantity
+      }
+    }
+  })
+}
+
 test "uploading the list that's already in force makes no version" with scenarios {
   with_server(() => {
     eve = add_person("eve", "engineer")
