@@ -25,6 +25,8 @@
     build short of those parts. With one fewer of any `to_buy`, a build is short.
 12. No change with a late purchase is committed unless the manager accepts that.
 13. A part that's committed with a `switch_on` switches on exactly that day.
+14. A list that's accepted for a later day stays that day's list, changeovers apart, until another is
+    uploaded for that same day.
 
 ## Other rules
 - There's one site. A build needs all of its parts on its own day, from one stock, and days are those
@@ -61,6 +63,8 @@
   `from` gets 409 `used_before_from` if a part that would get its first list is on any list, as shown
   before the upload, for a day from today until just before `from`. That comes before any refusal for
   a loop, for stock or for a quota, and after `unusable_number`.
+- A first list with a later `from` is two versions, which meet on that day, and both count toward the
+  quota.
 - A list that's uploaded for today, and is the same as the one last written for it, makes no version.
 - A committed changeover also applies to lists that are written later.
 - A replaced part doesn't come back once its changeover day has passed. It needs a new part number, and

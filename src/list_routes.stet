@@ -58,7 +58,7 @@ fn check_first_lists(state: State, lists: [NewList], from: Date, today: Date) {
   }
 }
 
-// A new assembly's first list is in force on every day, so that no day is without one.
+// A new assembly's first list is also in force before `from`, so that no day is without one.
 fn revised(state: State, list: NewList, from: Date, today: Date) -> Timeline<Lines> {
   // A list for a later day gets a version that begins on that day.
   claim if succeeds and from > today {
@@ -74,7 +74,7 @@ fn revised(state: State, list: NewList, from: Date, today: Date) -> Timeline<Lin
 
   var versions = state.lists.get(list.assembly) else {
     if not fits_in_url(list.assembly) { fail Refusal.unusable_number(list.assembly) }
-    return Timeline.new(list.lines)
+    Timeline.new(list.lines)
   }
 
   // A nightly upload of every list would soon fill the quota, if each made a version.

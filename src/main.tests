@@ -119,8 +119,12 @@ test "each version of a list is in force until the next, and the past can't chan
     expect upload_lists(eve, ["bike: 1 bolt"], from: "2027-02-28").text_at("error")
       == "day_has_passed"
 
-    expect versions_of(eve, "bike")
-      == ["..2027-03-05: 4 bolt", "2027-03-05..2027-03-09: 5 bolt", "2027-03-09..: 9 bolt"]
+    expect versions_of(eve, "bike") == [
+      "..2027-03-03: 4 bolt",
+      "2027-03-03..2027-03-05: 4 bolt",
+      "2027-03-05..2027-03-09: 5 bolt",
+      "2027-03-09..: 9 bolt",
+    ]
     expect eve.get("/lists/bike").int_at("lines.0.quantity") == 4
     expect eve.get("/lists/bike?on=2027-03-08").int_at("lines.0.quantity") == 5
     expect eve.get("/lists/bike?on=2027-03-09").int_at("lines.0.quantity") == 9
@@ -205,8 +209,8 @@ test "a long history is read in pages, even if the part number has a slash" with
 
     first = eve.get("/lists/A%2F1/versions")
     second = eve.get("/lists/A%2F1/versions?from={first.text_at("next")}")
-    expect first.int_at("versions.size") == 50 and second.int_at("versions.size") == 1
-    expect second.int_at("versions.0.lines.0.quantity") == 2080 and second.json_at("next") == "null"
+    expect first.int_at("versions.size") == 50 and second.int_at("versions.size") == 2
+    expect second.int_at("versions.1.lines.0.quantity") == 2080 and second.json_at("next") == "null"
   })
 }
 
@@ -753,7 +757,7 @@ test "a part can get its first list from the day that it's first used" with scen
     expect upload_lists(eve, ["bike: 2 wheel, 1 bolt"]).status() == 204
     lists = ["bike: 2 wheel, 1 bolt, 1 bell", "bell: 1 dome"]
     expect upload_lists(eve, lists, from: "2027-03-30").status() == 204
-    expect versions_of(eve, "bell") == ["..: 1 dome"]
+    expect versions_of(eve, "bell") == ["..2027-03-30: 1 dome", "2027-03-30..: 1 dome"]
   })
 }
 

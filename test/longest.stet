@@ -41,16 +41,25 @@ fn longest_plan() -> Plan {
   Plan { stock, builds, orders, lead_times }
 }
 
+// First lists for a later day are looked for in all the lists so far, and then count twice.
+fn check_no_room_twice(engineer: web.Client, lists: List<PartsList>, from: time.Date) {
+  upload = json.object().put("from", "{from}").put("lists", lists).finish()
+  :response(response) = engineer.send("/lists", web.Request { method: "POST", body: :json(upload) })
+    else panic("the upload got no answer")
+  if response.status != 409 or not response.body.contains("over_quota") {
+    panic("first lists for a later day didn't count as two versions")
+  }
+}
+
 fn main() {
   server = service.start()
   (engineer, manager) = (add_person("engineer"), add_person("purchasing_manager"))
 
-  // First lists for a later day are also looked for in all the lists so far.
   from = day_of_plan(time.date(Clock.now()), 2)
   for first in 0..assembly_count by lists_per_upload {
     lists = List.filled_by(lists_per_upload, at => list_of(first + at))
-    upload = json.object().put("from", "{from}").put("lists", lists).finish()
-    _ = engineer.post("/lists", :json(upload))
+    if first + lists_per_upload == assembly_count { check_no_room_twice(engineer, lists, from) }
+    _ = engineer.post("/lists", :json(json.object().put("lists", lists).finish()))
   }
 
   plan = longest_plan()
