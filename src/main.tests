@@ -200,6 +200,24 @@ test "uploading the list that's already in force makes no version" with scenario
   })
 }
 
+test "the same lines in another order make no version for today" with scenarios {
+  with_server(() => {
+    eve = add_person("eve", "engineer")
+    for list in ["wheel: 2 bolt, 1 nut", "wheel: 1 nut, 2 bolt"] {
+      expect upload_lists(eve, [list]).status() == 204
+      expect versions_of(eve, "wheel") == ["..: 2 bolt, 1 nut"]
+    }
+
+    expect upload_lists(eve, ["wheel: 1 nut, 2 bolt"], from: "2027-03-10").status() == 204
+    expect upload_lists(eve, ["wheel: 2 nut, 1 bolt"]).status() == 204
+    expect versions_of(eve, "wheel") == [
+      "..2027-03-01: 2 bolt, 1 nut",
+      "2027-03-01..2027-03-10: 2 nut, 1 bolt",
+      "2027-03-10..: 1 nut, 2 bolt",
+    ]
+  })
+}
+
 test "a long history is read in pages, even if the part number has a slash" with scenarios {
   with_server(() => {
     eve = add_person("eve", "engineer")
