@@ -8,7 +8,7 @@ import ./access { Engineer }
 import ./catalog { Catalog, PartId }
 import ./dated_lists { DatedList }
 import ./meaning { holds_between }
-import ./parts { Lines, PartNumber }
+import ./parts { Line, Lines, PartNumber }
 import ./timeline { Timeline }
 import ./refusals { Refusal }
 import ./saving
@@ -69,6 +69,17 @@ fn revised(state: State, list: NewList, from: Date, today: Date) -> Timeline<Lin
   claim if succeeds and state.lists.row(list.assembly) is some(before) {
     every version in before.versions {
       version.from == from or result.versions.any(kept => identical(kept, version))
+    }
+  }
+
+  // A list for today changes nothing if it has today's lines. Any other is put in force.
+  claim if succeeds {
+    if from == today
+        and state.lists.row(list.assembly) is some(before)
+        and every line: Line { before.on(today).has(line) == list.lines.has(line) } {
+      identical(result, before)
+    } else {
+      result.on(from) == list.lines
     }
   }
 
