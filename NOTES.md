@@ -65,7 +65,8 @@
   a loop, for stock or for a quota, and after `unusable_number`.
 - A first list with a later `from` is two versions, which meet on that day, and both count toward the
   quota.
-- A list that's uploaded for today, and is the same as the one last written for it, makes no version.
+- A list that's uploaded for today makes no version if it has the same parts and quantities as the one
+  last written for today, in any order. That one keeps its order.
 - A committed changeover also applies to lists that are written later.
 - A replaced part doesn't come back once its changeover day has passed. It needs a new part number, and
   a list that names the old number is read as naming its replacement.

@@ -89,7 +89,7 @@ fn revised(state: State, list: NewList, from: Date, today: Date) -> Timeline<Lin
   }
 
   // A nightly upload of every list would soon fill the quota, if each made a version.
-  if from == today and versions.on(today) == list.lines { return versions }
+  if from == today and Set.of(versions.on(today)) == Set.of(list.lines) { return versions }
   versions.revise(from, list.lines)
   versions
 }
