@@ -1453,6 +1453,38 @@ test "a commit is audited again if another change is discarded meanwhile" with s
   })
 }
 
+test "no audited write waits for other changes' discards to stop" with scenarios {
+  write = each("upload", "plan", "commit", "reopening")
+  with_server(() => {
+    Workshop { eve, pam, change } = bike_shop("bolt>screw", "120 bolt")
+    reviewed = review(pam, change)
+    if write == "reopening" { expect commit(pam, change).status() == 204 }
+    drafts = List.filled_by(20, _ => stage_group(eve, "nut>clip"))
+
+    // A discard begins each second and takes longer, so every snapshot lacks one.
+    scenarios.set_disk_fault(:slow(2s))
+    tasks.each_index(drafts.size + 1, i => {
+      if drafts.get(i) is some(draft) {
+        wait(1s * i)
+        expect eve.delete(draft).status() == 204
+        return
+      }
+
+      wait(500ms)
+      started = Clock.monotonic()
+      reply = match write {
+        "upload" => upload_lists(eve, ["stand: 1 leg"])
+        "plan" => put_plan(pam, "160 bolt", bikes)
+        "commit" => pam.post("{change}/commit", reviewed)
+        else => pam.post("{change}/reopen", "")
+      }
+
+      expect reply.status() == 204
+      expect Clock.monotonic() - started < 10s
+    })
+  })
+}
+
 // This runs many times, each with a different fault inside `simulate`: a crash, a power loss, a
 // full disk or a failed sync.
 test "whatever fails, a commit is saved whole or not at all, and can be sent again" with scenarios {
