@@ -181,6 +181,19 @@ spec fn State.has_commitments_of(self, other: State) -> Bool {
   }
 }
 
+// Whether each Verdict that was current still is, unless it would write this change.
+spec fn State.keeps_verdicts_of(self, earlier: State, id: Str) -> Bool {
+  every verdict: Verdict {
+    every now: Moment {
+      if earlier.is_current(verdict, now) and not verdict.writes(id) { @is_current(verdict, now) }
+    }
+  }
+}
+
+spec fn Verdict.writes(self, id: Str) -> Bool {
+  @outcome is :passed(:commit(written, _) | :reopen(written)) and written == id
+}
+
 const max_substitutions = 100_000
 
 // A staged change affects no list, so this needs no audit.
@@ -188,6 +201,7 @@ pub fn State.stage(edit self, id: Str, take change: Change) {
   require change.groups.all(group => group.committed is none)
   claim @has_commitments_of(old self) and @changes.differs_only_at(old @changes, id)
   claim if succeeds { @changes.row(id) == change }
+  claim @keeps_verdicts_of(old self, id)
 
   var count = change.substitutions().size
   for row in @changes.all() {
@@ -201,6 +215,7 @@ pub fn State.stage(edit self, id: Str, take change: Change) {
 // Removes a change's staged groups. It still has committed ones if it was reopened after their day.
 pub fn State.discard(edit self, id: Str) {
   claim @has_commitments_of(old self) and @changes.differs_only_at(old @changes, id)
+  claim @keeps_verdicts_of(old self, id)
   claim if succeeds and @changes.row(id) is some(left) {
     left.groups.all(group => group.committed is not none)
   }
