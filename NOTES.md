@@ -27,6 +27,7 @@
 13. A part that's committed with a `switch_on` switches on exactly that day.
 14. A list that's accepted for a later day stays that day's list, changeovers apart, until another is
     uploaded for that same day.
+15. No change is both committed and discarded.
 
 ## Other rules
 - There's one site. A build needs all of its parts on its own day, from one stock, and days are those
@@ -74,6 +75,8 @@
   list can be given another version.
 - Staged changes don't see each other. Once one is committed, another that replaces the same part, or
   that would use old stock which the first relies on, has no proposal.
+- Staging and discarding hold off no upload, plan, commit or reopening, however often they happen. If a
+  change is discarded while it's being committed, just one of the two succeeds.
 - A substitution *feeds* a group of two or more if its new part is one of that group's old parts, or
   becomes one through further committed replacements, on any day, whichever lists use them.
 - A change has no proposal if committing it would newly leave a group switching on an earlier day than

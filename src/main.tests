@@ -1434,13 +1434,13 @@ test "two versions of one list that are sent at the same time are both kept" wit
   })
 }
 
-test "a commit is audited again if another change is discarded meanwhile" with scenarios {
+test "a commit is saved once, if another change is discarded meanwhile" with scenarios {
   with_server(() => {
     Workshop { eve, pam, change } = workshop()
     other = "/changes/{stage(eve, ["bolt>rivet"]).text_at("id")}"
     (sender, reviewed) = (pam.with_header("idempotency-key", "commit"), review(pam, change))
 
-    // The commit's first snapshot is from before the discard, which is still being saved.
+    // The commit's snapshot is from before the discard, which is still being saved.
     scenarios.set_disk_fault(:slow(2s))
     statuses = tasks.map_index(2, i => {
       if i == 0 { return eve.delete(other).status() }
@@ -1450,6 +1450,21 @@ test "a commit is audited again if another change is discarded meanwhile" with s
 
     expect statuses == [204, 204] and versions_of(eve, "bike") == committed_bike
     expect sender.post("{change}/commit", reviewed).status() == 204
+  })
+}
+
+test "a commit changes no list if its own change is discarded during its audit" with scenarios {
+  with_server(() => {
+    Workshop { eve, pam, change } = bike_shop("bolt>screw", "120 bolt")
+    reviewed = review(pam, change)
+    scenarios.set_disk_fault(:slow(2s))
+    statuses = tasks.map_index(2, i => {
+      if i == 0 { return eve.delete(change).status() }
+      wait(500ms)
+      pam.post("{change}/commit", reviewed).status()
+    })
+
+    expect statuses == [204, 404] and versions_of(eve, "wheel") == ["..: 2 bolt, 1 nut"]
   })
 }
 

@@ -31,7 +31,7 @@ pub fn save(request: Request, caller: SignedIn<Text>, decide: Decide) -> Respons
 }
 
 // Judging can take seconds, and every other writer waits for a change, even a login. So it's done
-// on a snapshot, and done again if a change was discarded or the day ended meanwhile.
+// on a snapshot, and done again if its own change was discarded or the day ended meanwhile.
 fn judge_and_save(request: Request, caller: SignedIn<Text>, decide: Decide) -> Response {
   loop {
     now = Clock.now()

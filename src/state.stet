@@ -20,7 +20,8 @@ pub type State {
   pub readonly changes: store.Table<Text, Change> = store.Table(),
   // This has one row at most. A plain field would be copied by every change.
   plans: store.Table<Text, Plan> = store.Table(),
-  // Counts the writes that could make a Verdict wrong.
+  // Counts the writes to lists, the plan and changeovers, each of which could make any Verdict
+  // wrong.
   revision: Int = 0,
 }
 
@@ -43,7 +44,8 @@ pub type Decide = pure fn(State, Date) -> Update fails Refusal
 type Outcome = passed(Update) | refused(Refusal)
 
 // What came of auditing an update, against one revision of the data and on one day.
-pub type Verdict { revision: Int, day: Date, outcome: Outcome }
+// `change` is the one that it would write, as it was then.
+pub type Verdict { revision: Int, day: Date, change: Change?, outcome: Outcome }
 
 // Tries an update on a copy of the data.
 pub fn State.judge(self, decide: Decide, by: Str, now: Moment) -> Verdict {
@@ -65,6 +67,10 @@ pub fn State.judge(self, decide: Decide, by: Str, now: Moment) -> Verdict {
     result.revision == @revision and result.day == time.date(now)
   }
 
+  claim every id: Text {
+    if succeeds and result.writes(id) { result.change == @changes.row(id) }
+  }
+
   day = time.date(now)
   outcome: Outcome = {
     update = decide(self, day)
@@ -75,7 +81,11 @@ pub fn State.judge(self, decide: Decide, by: Str, now: Moment) -> Verdict {
     :refused(refusal)
   }
 
-  Verdict { revision: @revision, day, outcome }
+  Verdict { revision: @revision, day, change: @change_written_by(outcome), outcome }
+}
+
+fn State.change_written_by(self, outcome: Outcome) -> Change? {
+  if outcome is :passed(:commit(id, _) | :reopen(id)) { @changes.get(id) } else { none }
 }
 
 // Whether another change's group relies on one that reopening this change would take back.
@@ -118,7 +128,9 @@ fn State.after(self, update: Update, by: Str, now: Moment) -> State {
 }
 
 pub fn State.is_current(self, verdict: Verdict, now: Moment) -> Bool {
-  verdict.revision == @revision and verdict.day == time.date(now)
+  verdict.revision == @revision
+    and verdict.day == time.date(now)
+    and verdict.change == @change_written_by(verdict.outcome)
 }
 
 pub fn State.apply(edit self, verdict: Verdict, by: Str, now: Moment) {
@@ -220,9 +232,22 @@ pub fn State.discard(edit self, id: Str) {
     left.groups.all(group => group.committed is not none)
   }
 
+  // No commit that was judged before this can be saved after it.
+  claim every verdict: Verdict {
+    every now: Moment {
+      if succeeds and verdict.writes(id) and (old self).is_current(verdict, now) {
+        not @is_current(verdict, now)
+      }
+    }
+  }
+
+  claim if (old @changes).row(id) is some(was)
+      and was.groups.all(group => group.committed is not none) {
+    fails
+  }
+
   var change = error.found(@changes.get(id))
   if change.status() is :committed { fail Refusal.is_committed }
-  @revision += 1
   change.groups.retain(group => group.committed is not none)
   if change.groups.is_empty() { @changes.remove(id) } else { @changes.put(id, change) }
 }
@@ -377,10 +402,11 @@ pub State is saved_state.Stored {
         and lists.all_changes(before.lists, (_, _, _) => false)
         and plan.all_changes(before.plans, (_, _, _) => false)
         and staged.all_changes(before.changes, (_, earlier, later) => {
-          earlier is none and commitments(later).is_empty()
+          commitments(earlier) == commitments(later)
         }))
 
-    kept_count = tx.keeps_rule("every write but staging a change makes a new revision", is_counted)
+    kept_count =
+      tx.keeps_rule("a write to a list, the plan or a changeover makes a new revision", is_counted)
     proved require kept_count
   }
 }

@@ -95,6 +95,16 @@ test "a verdict is out of date after another write, or after midnight" {
   expect not state.is_current(verdict, now)
 }
 
+test "a discard outdates its change's commit, even if some groups have switched and stay" {
+  var state = sample_state()
+  now = march(10).start_of_day()
+  reopen_on(edit state, 10)
+  verdict = state.judge((_, _) => :commit("id", [march(5), march(15)]), "pam", now)
+  expect state.is_current(verdict, now)
+  state.discard("id")
+  expect state.changes.has("id") and not state.is_current(verdict, now)
+}
+
 // A committed substitution, in a plain model of reopening. Parts are numbers, and `day` is in
 // March.
 data Made { old_part: Int, new_part: Int, change: Int, group: Int, day: Int }
