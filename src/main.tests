@@ -1185,6 +1185,35 @@ test "a named day can't put a group before a substitution that feeds it" with sc
   })
 }
 
+// Once hubs are kits, an axle is inside itself, until axles are rods.
+fn axle_shop(hub_group: Str, stock: Str) -> Workshop {
+  (eve, pam) = (add_person("eve", "engineer"), add_person("pam", "purchasing_manager"))
+  expect upload_lists(eve, ["bike: 1 hub, 1 axle", "kit: 1 axle", "axle: 1 hub"]).status() == 204
+  expect put_plan(pam, stock, "1 bike@5, 1 bike@12").status() == 204
+  Workshop { eve, pam, change: "/changes/{stage(eve, [hub_group, "axle>rod"]).text_at("id")}" }
+}
+
+test "there's no loop if the part that would close it runs short that very day" with scenarios {
+  (hub_group, stock, hubs_left, axles_left) = each(
+    ("hub>kit@12", "9 hub, 1 axle", 8, 0),
+    ("hub>kit@12", "9 hub, 2 axle", 8, 1),
+    ("hub>kit", "1 hub, 2 axle", 0, 1),
+  )
+
+  with_server(() => {
+    Workshop { eve, pam, change } = axle_shop(hub_group, stock)
+    reply = pam.get("{change}/proposal")
+    expect reply.status() == 200
+    proposal = json.decode<Proposal>(reply.body)
+    expect proposal.groups.map(group => (group.changeover, group.together[0].leftover))
+      == [(march(12), hubs_left), (march(12), axles_left)]
+    expect proposal.purchases.map(purchase => "{purchase.to_buy} {purchase.part}") == ["2 rod"]
+
+    expect commit(pam, change).status() == 204
+    expect versions_of(eve, "kit") == ["..2027-03-12: 1 axle", "2027-03-12..: 1 rod"]
+  })
+}
+
 fn upload_factory(eve: TestClient, pam: TestClient, factory: Factory) {
   for version in factory.versions {
     lines = version.lines.map(((part, quantity)) => "{quantity} {part}").join(", ")
