@@ -17,8 +17,8 @@ import ./samples { march }
 import ./substitutions { Ratio, Substitution }
 import ./timeline { Timeline }
 
-// Parts are numbers, and days are days of March. A part only holds, or is replaced by, parts with
-// higher numbers, so there are no loops.
+// Parts are numbers, and days are days of March. A part is only replaced by one with a higher
+// number. In `any_factory` it only holds those too, so there are no loops.
 pub const part_count = 8
 pub const last_day = 4
 pub const last_delivery_day = last_day + 2
@@ -124,6 +124,8 @@ data Shelf {
   taken: List<Int> = List.filled(part_count, 0),
   missing: List<Int> = List.filled(part_count, 0),
   short_on: Map<Int, Int> = Map(),
+  // The subassemblies that are half built. None is begun again, or a loop would never end.
+  begun: List<Int> = [],
 }
 
 fn Factory.run(self, days: [Int]) -> Shelf {
@@ -169,7 +171,11 @@ fn Factory.fit(self, part: Int, quantity: Int, day: Int, days: [Int], edit shelf
     } else {
       shelf.missing[part] += 1
       if not shelf.short_on.has(part) { shelf.short_on[part] = day }
-      if swap is none { @build(part, day, days, edit shelf) }
+      if swap is none and not shelf.begun.has(part) {
+        shelf.begun.push(part)
+        @build(part, day, days, edit shelf)
+        _ = shelf.begun.pop()
+      }
     }
   }
 }
@@ -335,13 +341,29 @@ fn Factory.as_named(self, days: [Int]) -> List<Int> {
 // short. It's none if there are no such days, and otherwise each group is as late as it is in any
 // of them.
 pub fn Factory.latest_days(self, review: Review) -> List<Int>? {
+  @latest_days_where(review, days => @has_enough_old_stock(days))
+}
+
+// The same, but a group whose day is committed or named may run short.
+fn Factory.days_from_stock(self, review: Review) -> List<Int>? {
+  free = @swaps.filter(swap => {
+    swap.group >= review.committed_days.size and @named_days(swap.group).is_empty()
+  })
+
+  @latest_days_where(review, days => {
+    shelf = @run(days)
+    free.all(swap => shelf.missing[swap.old_part] == 0)
+  })
+}
+
+fn Factory.latest_days_where(self, review: Review, is_safe: fn([Int]) -> Bool) -> List<Int>? {
   safe = all_choices(@group_count - review.committed_days.size)
     .map(days => @as_named(review.committed_days + days.map(day => max(day, review.today))))
     .filter(days => days[review.committed_days.size..].all(day => day >= review.today))
     .filter(
       days => @swaps.all(swap => swap.switch_on is none or swap.switch_on == days[swap.group])
     )
-    .filter(days => @has_enough_old_stock(days))
+    .filter(days => is_safe(days))
   if safe.is_empty() { return none }
   List.filled_by(
     @group_count,
@@ -379,13 +401,14 @@ pub fn Factory.assemblies(self) -> List<Int> {
 }
 
 // The parts to buy for a new part: itself, or whatever replaces it or is in a list of its own.
-fn Factory.bought_for(self, part: Int) -> List<Int> {
+fn Factory.bought_for(self, part: Int, above: [Int] = []) -> List<Int> {
+  if above.has(part) { return [] }
   inside = @versions
     .filter(version => version.assembly == part)
     .flat_map(version => version.lines.map(line => line.0))
   successors = @swaps.filter(swap => swap.old_part == part).map(swap => swap.new_part)
   if inside.is_empty() and successors.is_empty() { return [part] }
-  (inside + successors).flat_map(other => @bought_for(other))
+  (inside + successors).flat_map(other => @bought_for(other, above + [part]))
 }
 
 // The oldest parts are taken first, so what's left on the shelf is those that came last.
@@ -652,15 +675,19 @@ fn Factory.holds(self, outer: Int, inner: Int, levels: Int, day: Int, days: [Int
   }
 }
 
+fn Factory.first_loop_day(self, days: [Int]) -> Int? {
+  for day in 0..=last_delivery_day {
+    if @assemblies().any(assembly => @holds(assembly, assembly, 5, day, days)) { return day }
+  }
+
+  none
+}
+
 test "lists are refused just when an assembly would hold itself on some day" (seed: u64) {
   factory = tangled_factory(seed)
   days = factory.any_days(seed)
   committed = factory.committed(days)
-  has_loop = any day in 0..last_day + 2 {
-    factory.versions.any(version => factory.holds(version.assembly, version.assembly, 5, day, days))
-  }
-
-  if has_loop {
+  if factory.first_loop_day(days) is not none {
     expect Nesting.of(committed) fails :contains_itself(_, _)
     return
   }
@@ -672,6 +699,52 @@ test "lists are refused just when an assembly would hold itself on some day" (se
     for at, assembly in order {
       expect not order[..at].any(above => factory.holds(assembly, above, 1, day, days))
     }
+  }
+}
+
+// The same factory with its assemblies' numbers shuffled, but not its swaps'. So a new part may be
+// above its old one, and then whether there's a loop depends on the days.
+fn Factory.shuffled(self, seed: u64) -> Factory {
+  var rng = random.new(seed ^ 4), numbers = List.filled_by(part_count, part => part)
+  rng.shuffle(edit numbers[1..part_count - 1])
+  versions = @versions.map(version => Version {
+    assembly: numbers[version.assembly],
+    from: version.from,
+    lines: version.lines.map(((part, quantity)) => (numbers[part], quantity)),
+  })
+
+  builds = @builds.map(planned => Planned { ..planned, assembly: numbers[planned.assembly] })
+  Factory { ..self, versions, builds }
+}
+
+// A seed whose shuffled factory has a loop if just its first group switches, but none if all do.
+fn near_loop_seed(seed: u64) -> u64 {
+  var rng = random.new(seed)
+  loop {
+    drawn = u64(rng.below(1 << 30))
+    factory = any_factory(drawn).shuffled(drawn)
+    if factory.first_loop_day(List.filled(factory.group_count, 1)) is none
+        and factory.first_loop_day([1] + List.filled(factory.group_count - 1, never_day))
+          is not none {
+      return drawn
+    }
+  }
+}
+
+test "a proposal is refused for a loop just when the days from its stock make one" (seed: u64) {
+  set_time_limit(5m)
+  drawn = each(seed, near_loop_seed(seed))
+  (plain, review) = any_reviewed_factory(drawn)
+  factory = plain.shuffled(drawn)
+  days = factory.days_from_stock(review) else return
+  if factory.first_loop_day(days) is not none {
+    expect factory.propose(review) fails :contains_itself(_, _)
+  } else if not factory.has_enough_old_stock(days) {
+    factory.expect_shortage(review)
+  } else if factory.newly_splits(review, days) {
+    expect factory.propose(review) fails :splits_group(_)
+  } else {
+    factory.expect_proposal(factory.propose(review), review, days)
   }
 }
 
