@@ -48,14 +48,16 @@
 - If a build before a `switch_on` would be short of any of that group's old parts, the change can be
   staged, but has no proposal (409 `old_stock_short`). Nor has it one if that day makes a loop or splits
   a group.
-- No day is brought forward to avoid a loop. If one group's switch would put an assembly inside itself
-  unless another switched too, there's no proposal, and the engineer has to put both in one group.
+- Days come from stock and `switch_on` alone, and a proposal gets 409 `contains_itself` only if those
+  days make a loop. None is brought forward to avoid one, so the engineer has to name the days, or put
+  both substitutions in one group.
 - A plan that leaves a build before a committed changeover short of an old part is refused, even if the
   cause is a lower stock count, or an order that's delayed or dropped. The message has the first day
   short, and the fewest more that would do. The manager reopens the change, uploads the plan and commits
   again.
 - A subassembly is taken from stock first, including orders that have arrived, and the rest are built
-  on the day they're needed. An old part is only ever taken from stock, even if it's an assembly.
+  on the day they're needed. An old part is only ever taken from stock, even if it's an assembly, so its
+  own list adds nothing to a day's needs unless it's a planned build.
 - A planned build is always built, even if that assembly is in stock or has been replaced. It adds
   nothing to stock, so it supplies no later build.
 - A build whose day has passed still uses stock, until a new plan leaves it out. If that puts a

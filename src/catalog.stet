@@ -211,6 +211,11 @@ pub fn Catalog.changeover_of(self, part: PartId) -> Date? {
   @changeovers[(try @parts[part].successor).group]
 }
 
+// Whether this is an old part whose day is still being chosen.
+pub fn Catalog.is_waiting(self, part: PartId) -> Bool {
+  @parts[part].successor is not none and @changeover_of(part) is none
+}
+
 // What has replaced a part by this day.
 pub fn Catalog.successor_on(self, part: PartId, day: Date) -> Successor? {
   if @changeover_of(part) is some(changeover) and changeover <= day {

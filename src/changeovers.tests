@@ -57,7 +57,8 @@ test "a loop is refused even if it would come after the last build" {
 
 test "a loop is refused even if an earlier day for another group would avoid it" {
   lists = ["bike: 1 hub", "kit: 1 axle", "axle: 1 hub"]
-  expect days_for(lists, ["hub>kit", "axle>rod"], "", weekly) fails :contains_itself(_, _)
+  expect days_for(lists, ["hub>kit", "axle>rod"], "1 axle", weekly) fails :contains_itself(_, _)
+  expect days_for(lists, ["hub>kit", "axle>rod"], "", weekly) == [2, 2]
   expect days_for(lists, ["hub>kit, axle>rod"], "", weekly) == [2]
 }
 

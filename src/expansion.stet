@@ -213,6 +213,7 @@ pub fn Expansion.demand_of(self, day: Day, catalog: Catalog, nesting: Nesting) -
   proof nothing_is_overdue(self, day.date)
 
   // Going from the top down, all that's needed of an assembly is known by the time it's reached.
+  // An old part may be reached sooner, but only its planned builds are made.
   order = nesting.top_down(catalog, day.date)
   for done, assembly in order {
     invariant work.date == day.date and work.built.size == planned.size
@@ -225,9 +226,7 @@ pub fn Expansion.demand_of(self, day: Day, catalog: Catalog, nesting: Nesting) -
     count = planned[assembly] + @lacking(assembly, needed[assembly])
     if count == 0 { continue }
     list = catalog.parts[assembly].list else panic("an assembly has a list")
-    spec before = needed
     @add_lines(edit needed, edit spared, list.on(day.date), count, catalog, day.date)
-    prove every i in 0..done + 1 { needed.get(order[i]) == before.get(order[i]) }
 
     spec next = with_built(work, assembly, count)
     prove every id in 0..needed.size { needed[id] == used_on(catalog, next, id) } by {

@@ -103,11 +103,24 @@ pub spec fn has_no_loop(catalog: Catalog) -> Bool {
   }
 }
 
-// No part comes twice, and none holds itself or one that comes before it.
-pub spec fn is_top_down(catalog: Catalog, order: [PartId], day: Date) -> Bool {
+// Whether this is an old part whose group has no day yet.
+pub spec fn awaits_day(catalog: Catalog, part: Int) -> Bool {
+  group_of(catalog, part) is some(group) and catalog.changeovers.get(group) is some(none)
+}
+
+// No part comes twice, and none holds itself or one that comes before it. With `except_waiting`,
+// any may hold a part that awaits its day.
+pub spec fn is_top_down(
+  catalog: Catalog,
+  order: [PartId],
+  day: Date,
+  except_waiting: Bool,
+) -> Bool {
   every j in 0..order.size {
     every i in 0..j + 1 {
-      (i == j or order[i] != order[j]) and not holds(catalog, order[j], order[i], day)
+      (i == j or order[i] != order[j])
+        and (not holds(catalog, order[j], order[i], day)
+          or (except_waiting and awaits_day(catalog, order[i])))
     }
   }
 }

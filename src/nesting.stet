@@ -145,10 +145,11 @@ fn Nesting.is_above(self, depth: Size, part: PartId) -> Bool {
     and (depth < other or (depth == other and @levels.get(depth) is some(:tangle(_))))
 }
 
-// Every assembly, each before all that go into it on this day.
+// Every assembly, each before all that go into it on this day. An old part that's waiting for its
+// day may come anywhere, since it may yet switch on this one, and so break a loop that it's in.
 pub fn Nesting.top_down(self, catalog: Catalog, day: Date) -> List<PartId> {
   proved require @fits(catalog.parts)
-  claim if succeeds { is_top_down(catalog, result, day) }
+  claim if succeeds { is_top_down(catalog, result, day, except_waiting: true) }
   claim if succeeds {
     every id, part in catalog.parts { part.list is none or result.has(id) }
   }
@@ -165,7 +166,7 @@ pub fn Nesting.top_down(self, catalog: Catalog, day: Date) -> List<PartId> {
         proof next_level_is_below(catalog, self, above, [part], depth, day)
       }
       :tangle(members) => {
-        sorted = untangle(catalog, members, day)
+        sorted = untangle(catalog, members, day, except_waiting: true)
         proof next_level_is_below(catalog, self, above, sorted, depth, day)
         order.append(sorted)
       }
@@ -180,7 +181,7 @@ fn check_tangle(catalog: Catalog, members: [PartId]) {
   claim if succeeds { is_checked_on_days_of_change(catalog, members) }
 
   for day in days_of_change(catalog, members) {
-    order = untangle(catalog, members, day)
+    order = untangle(catalog, members, day, except_waiting: false)
     proof order_leaves_no_loop(catalog, members, order, day)
   }
 }
@@ -211,12 +212,16 @@ fn days_of_change(catalog: Catalog, members: [PartId]) -> List<Date> {
 }
 
 // Orders a tangle's parts from the top down, as they're nested on one day.
-fn untangle(catalog: Catalog, members: [PartId], day: Date) -> List<PartId> {
+fn untangle(catalog: Catalog, members: [PartId], day: Date, except_waiting: Bool) -> List<PartId> {
   claim if succeeds {
-    is_top_down(catalog, result, day) and have_same_parts(result, members)
+    is_top_down(catalog, result, day, except_waiting) and have_same_parts(result, members)
   }
 
-  edges = edges_among(catalog, members, day)
+  var edges = edges_among(catalog, members, day)
+  if except_waiting {
+    edges.retain(((_, inner)) => not catalog.is_waiting(members[inner]))
+  }
+
   uses = Graph.from_edges(members.size, edges) else panic("an edge joins two members")
   bottom_up = uses.reverse_toposort() catch cycle {
     path = cycle.nodes.map(position => catalog.parts[members[position]].number)
