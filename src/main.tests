@@ -1176,6 +1176,28 @@ test "a named day has no proposal until all of its group's old stock lasts until
   })
 }
 
+test "a refusal names the old part that's short earliest" with scenarios {
+  (stock, short) = each(
+    ("120 bolt, 40 nut", "nut would run short on 2027-03-19, and by 40"),
+    ("80 bolt, 40 nut", "bolt would run short on 2027-03-19, and by 80"),
+  )
+
+  with_server(() => {
+    Workshop { pam, change, .. } = bike_shop("{fasteners}@31", stock)
+    for reply in [pam.get("{change}/proposal"), pam.post("{change}/commit", `{"fingerprint":""}`)] {
+      expect_refusal(reply, "old_stock_short", "{short} before its group's `switch_on`")
+    }
+
+    expect put_plan(pam, "160 bolt, 80 nut", bikes).status() == 204
+    expect commit(pam, change).status() == 204
+    expect_refusal(
+      put_plan(pam, stock, bikes),
+      "old_stock_short",
+      "{short} before its committed changeover",
+    )
+  })
+}
+
 test "a named day can't put a group before a substitution that feeds it" with scenarios {
   with_server(() => {
     (eve, pam) = frame_shop("20 pin, 40 nut, 40 bolt")
