@@ -13,6 +13,7 @@ import ./changes { Change, Commitment, Group }
 import ./parts { Line }
 import ./plans { Amount, Build, LeadTime, Order, Plan }
 import ./proposals { Proposal }
+import ./refusals { Refusal }
 import ./samples { march }
 import ./substitutions { Ratio, Substitution }
 import ./timeline { Timeline }
@@ -185,6 +186,20 @@ fn Factory.has_enough_old_stock(self, days: [Int]) -> Bool {
   @swaps.all(swap => shelf.missing[swap.old_part] == 0)
 }
 
+// The old part that's short earliest, with that day, and how many of it are missing in all.
+fn Factory.first_shortage(self, days: [Int]) -> (Swap, Date, Int) {
+  shelf = @run(days)
+  for day in 1..=last_day {
+    for swap in @swaps.sorted_by(swap => swap.old_part) {
+      if shelf.short_on.get(swap.old_part) == day {
+        return (swap, march(day), shelf.missing[swap.old_part])
+      }
+    }
+  }
+
+  panic("no old part is short")
+}
+
 // Every way to give each group a day, up to the one after the plan.
 fn all_choices(group_count: Int) -> List<List<Int>> {
   if group_count == 0 { return [[]] }
@@ -289,11 +304,9 @@ test "the audit passes committed days just when the old stock lasts until them" 
   if factory.has_enough_old_stock(days) {
     audit.check_old_stock(committed, Nesting.of(committed), factory.plan())
   } else {
-    expect audit.check_old_stock(
-      committed,
-      Nesting.of(committed),
-      factory.plan(),
-    ) fails :old_stock_short(_, _, _)
+    (swap, day, missing) = factory.first_shortage(days)
+    expect audit.check_old_stock(committed, Nesting.of(committed), factory.plan()) fails refusal
+      and refusal == :old_stock_short("{swap.old_part}", day, missing)
   }
 }
 
@@ -540,17 +553,15 @@ test "a proposal is what the factory would do, after earlier changes and past bu
 
 // The refusal says whether the part that runs short has a committed day, or just a named one.
 fn Factory.expect_shortage(self, review: Review) {
-  _ = @propose(review) catch refusal {
-    (:old_stock_short(part, _, _) | :short_before_named_day(part, _, _)) = refusal else fail refusal
-    swap = @swaps.first_where(swap => swap.old_part == part_numbered(part))
-      else panic("only an old part runs short")
-    is_committed = swap.group < review.committed_days.size
-    expect (refusal is :old_stock_short(_, _, _)) == is_committed
-    expect is_committed or not @named_days(swap.group).is_empty()
-    return
+  days = @days_from_stock(review) else panic("only a committed or named day leaves a part short")
+  (swap, day, missing) = @first_shortage(days)
+  expected: Refusal = if swap.group < review.committed_days.size {
+    :old_stock_short("{swap.old_part}", day, missing)
+  } else {
+    :short_before_named_day("{swap.old_part}", day, missing)
   }
 
-  panic("there's a proposal, though no days are safe")
+  expect @propose(review) fails refusal and refusal == expected
 }
 
 // The same factory, once a proposal's orders have been canceled and its purchases made.
