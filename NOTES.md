@@ -52,9 +52,10 @@
   days make a loop. None is brought forward to avoid one, so the engineer has to name the days, or put
   both substitutions in one group.
 - A plan that leaves a build before a committed changeover short of an old part is refused, even if the
-  cause is a lower stock count, or an order that's delayed or dropped. The message has the first day
-  short, and the fewest more that would do. The manager reopens the change, uploads the plan and commits
-  again.
+  cause is a lower stock count, or an order that's delayed or dropped. The manager reopens the change,
+  uploads the plan and commits again.
+- On every route, `old_stock_short` names the old part that's short earliest, that day, and the fewest
+  more of that part that would do. Ties go by part number, as purchases are ordered.
 - A subassembly is taken from stock first, including orders that have arrived, and the rest are built
   on the day they're needed. An old part is only ever taken from stock, even if it's an assembly, so its
   own list adds nothing to a day's needs unless it's a planned build.

@@ -5,7 +5,7 @@ import time { Date }
 import ./catalog { Catalog, PartId, Use }
 import ./meaning { count_in, holds, part_on, total_in }
 import ./nesting { Nesting }
-import ./parts { Quantity }
+import ./parts { PartNumber, Quantity }
 import ./plans { Amount, Plan }
 import ./reading { Addition, Reading, kept_line_adds_itself }
 import ./refusals { Refusal }
@@ -366,11 +366,17 @@ pub fn Expansion.check_old_stock(self, catalog: Catalog) {
     shortfalls_are_the_worst(catalog, plan, @schedule)
   }
 
+  var shortages = List<(Date, PartNumber, Amount)>()
   for id, part in catalog.parts {
     balance = @balances[id]
     if part.successor is not none and balance.shortfall > 0 {
       day = balance.short_on else panic("the day is noted as a part runs short")
-      fail Refusal.old_stock_short(part.number, day, balance.shortfall)
+      shortages.push((day, part.number, balance.shortfall))
     }
+  }
+
+  // The earliest is named, and ties go by part number.
+  if shortages.min() is some((day, part, missing)) {
+    fail Refusal.old_stock_short(part, day, missing)
   }
 }
