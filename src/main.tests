@@ -276,6 +276,25 @@ test "an upload that would put an assembly inside itself saves none of its lists
   })
 }
 
+test "an upload that would make two loops names the one that begins first" with scenarios {
+  (early, late) = each(("a", "b"), ("b", "a"))
+  with_server(() => {
+    eve = add_person("eve", "engineer")
+    expect upload_lists(eve, ["a: 1 bolt", "b: 1 bolt", "c: 1 bolt"]).status() == 204
+    expect upload_lists(eve, ["c: 1 {late}"], from: "2027-03-20").status() == 204
+    expect_refusal(
+      upload_lists(eve, ["{early}: 1 {early}", "{late}: 1 c"], from: "2027-03-10"),
+      "contains_itself",
+      "an assembly would contain itself on 2027-03-10: {early} > {early}",
+    )
+    expect_refusal(
+      upload_lists(eve, ["new: 1 new", "{late}: 1 c"], from: "2027-03-10"),
+      "contains_itself",
+      "an assembly would contain itself: new > new",
+    )
+  })
+}
+
 test "two engineers can't each add half of a loop at the same time" with scenarios {
   with_server(() => {
     eve = add_person("eve", "engineer")
@@ -1233,6 +1252,17 @@ test "there's no loop if the part that would close it runs short that very day" 
 
     expect commit(pam, change).status() == 204
     expect versions_of(eve, "kit") == ["..2027-03-12: 1 axle", "2027-03-12..: 1 rod"]
+  })
+}
+
+test "a proposal names the day on which its loop begins" with scenarios {
+  (named, stock) = each((12, "9 hub, 3 axle"), (10, "9 hub, 1 axle"))
+  with_server(() => {
+    Workshop { pam, change, .. } = axle_shop("hub>kit@{named}", stock)
+    message = "an assembly would contain itself on {march(named)}: kit > axle > kit"
+    for reply in [pam.get("{change}/proposal"), pam.post("{change}/commit", `{"fingerprint":""}`)] {
+      expect_refusal(reply, "contains_itself", message)
+    }
   })
 }
 

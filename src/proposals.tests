@@ -97,6 +97,36 @@ test "a named day makes a loop only if the group that avoids it switches later" 
   ) fails :contains_itself(_, _)
 }
 
+test "a loop that lasts until a build is refused for the day on which it begins" {
+  expect proposal_for(["bike: 1 hub", "kit: 1 hub"], ["hub>kit@10"], "9 hub", weekly) fails refusal
+    and refusal == :contains_itself(march(10), ["kit", "kit"])
+}
+
+test "a refusal doesn't name a loop that a switch on the same day breaks" {
+  lists: List<Str> = ["bike: 1 hub, 1 axle, 1 pin", "kit: 1 axle", "axle: 1 hub", "box: 1 pin"]
+  ordered = each(lists, lists.reversed())
+  expect proposal_for(
+    ordered,
+    ["hub>kit@9", "axle>rod", "pin>box@9"],
+    "9 hub, 1 axle, 9 pin",
+    weekly,
+  ) fails refusal and refusal == :contains_itself(march(9), ["box", "box"])
+}
+
+test "a loop comes before a later total that's too large, but only if it lasts until a build" {
+  lists = ["bike: 1 hub, 1 axle", "kit: 1 axle", "axle: 1 hub", "crate: 1000000000 nail"]
+  (stock, builds) = ("9 hub, 9 axle", "{weekly}, 1000000000 crate@20")
+  for day in [10, 16, 17] {
+    expect proposal_for(lists, ["hub>kit@{day}", "axle>rod"], stock, builds) fails refusal
+      and refusal is :contains_itself(first, _)
+      and first == march(day)
+  }
+
+  for groups in [["hub>kit@10", "axle>rod@11"], ["hub>kit@21", "axle>rod"]] {
+    expect proposal_for(lists, groups, stock, builds) fails :too_many("nail")
+  }
+}
+
 // Pins become bolts on March 8, in a catalog that has these other committed groups too.
 fn proposal_after_pins(group: Group, others: [(Str, Int)], stock: Str) -> Proposal {
   change = Change {
