@@ -694,12 +694,23 @@ fn Factory.first_loop_day(self, days: [Int]) -> Int? {
   none
 }
 
+// Whether a refusal names the first day with a loop, and a loop of that day.
+fn Factory.is_first_loop(self, refusal: Refusal, days: [Int]) -> Bool {
+  :contains_itself(date, numbers) = refusal else return false
+  day = @first_loop_day(days) else return false
+  path = numbers.map(number => part_numbered(number))
+  date == (if day == 0 { timeline.beginning } else { march(day) })
+    and path.size >= 2
+    and path.first() == path.last()
+    and every at in 1..path.size { @contents(path[at - 1], day, days)[path[at]] > 0 }
+}
+
 test "lists are refused just when an assembly would hold itself on some day" (seed: u64) {
   factory = tangled_factory(seed)
   days = factory.any_days(seed)
   committed = factory.committed(days)
   if factory.first_loop_day(days) is not none {
-    expect Nesting.of(committed) fails :contains_itself(_, _)
+    expect Nesting.of(committed) fails refusal and factory.is_first_loop(refusal, days)
     return
   }
 
@@ -749,7 +760,7 @@ test "a proposal is refused for a loop just when the days from its stock make on
   factory = plain.shuffled(drawn)
   days = factory.days_from_stock(review) else return
   if factory.first_loop_day(days) is not none {
-    expect factory.propose(review) fails :contains_itself(_, _)
+    expect factory.propose(review) fails refusal and factory.is_first_loop(refusal, days)
   } else if not factory.has_enough_old_stock(days) {
     factory.expect_shortage(review)
   } else if factory.newly_splits(review, days) {
