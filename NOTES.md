@@ -51,6 +51,9 @@
 - Days come from stock and `switch_on` alone, and a proposal gets 409 `contains_itself` only if those
   days make a loop. None is brought forward to avoid one, so the engineer has to name the days, or put
   both substitutions in one group.
+- On every route, `contains_itself` names the first day with a loop, and a loop of that day. One that's
+  there from the beginning has no day. If a day needs too many of a part to tell which groups switch
+  on it, a proposal gets `too_many`, and not a loop from that day which a switch might break.
 - A plan that leaves a build before a committed changeover short of an old part is refused, even if the
   cause is a lower stock count, or an order that's delayed or dropped. The manager reopens the change,
   uploads the plan and commits again.

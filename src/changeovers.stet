@@ -56,12 +56,18 @@ pub fn choose(edit catalog: Catalog, plan: Plan, today: Date) -> Expansion {
       invariant so_far.dates_shortages(plan, catalog, today)
 
       proof day_is_the_same(old catalog, catalog, today, plan, day)
-      demand = so_far.demand_of(day, catalog, nesting)
+      demand = so_far.demand_of(day, catalog, nesting) catch refusal {
+        fail first_refusal(refusal, days[..done + 1], catalog, nesting, is_settled: false)
+      }
+
       short = waiting.filter(
         old_part => demand.needed[old_part.part] > so_far.balances[old_part.part].on_hand
       )
       if short.is_empty() {
-        so_far.add(demand, catalog)
+        so_far.add(demand, catalog) catch refusal {
+          fail first_refusal(refusal, days[..done + 1], catalog, nesting, is_settled: true)
+        }
+
         break
       }
 
@@ -89,6 +95,25 @@ pub fn choose(edit catalog: Catalog, plan: Plan, today: Date) -> Expansion {
   _ = Nesting.of(catalog)  // The new days may close a loop on a day that has no builds.
   so_far.check_old_stock(catalog)
   so_far
+}
+
+// What to refuse with, when the last of these days has met a refusal. If any of them has a loop,
+// the earliest loop comes first. But one that begins on that last day counts only if it's settled
+// which groups switch then, since another switch might break it.
+fn first_refusal(
+  take refusal: Refusal,
+  days: [Day],
+  catalog: Catalog,
+  nesting: Nesting,
+  is_settled: Bool,
+) -> Refusal {
+  if nesting.first_loop(catalog) is some(first)
+      and (is_settled or first.day < days[days.size - 1].date)
+      and days.any(day => nesting.has_loop_on(catalog, day.date)) {
+    first.refusal()
+  } else {
+    refusal
+  }
 }
 
 // Whether the only difference is that some groups which had no day now have one, from `first` on.

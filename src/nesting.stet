@@ -14,6 +14,7 @@ import ./catalog { Catalog, Part, PartId }
 import ./meaning {
   has_no_loop, holds, is_loop, is_nested, is_top_down, part_after, part_on, replacement, written,
 }
+import ./parts { PartNumber }
 import ./refusals { Refusal }
 import ./timeline
 
@@ -62,12 +63,40 @@ pub fn Nesting.of(catalog: Catalog) -> Nesting {
   claim if succeeds { has_no_loop(catalog) and result.fits(catalog.parts) }
 
   nesting = Nesting.for_any_days(catalog)
-  for level in nesting.levels {
-    if level is :tangle(members) { check_tangle(catalog, members) }
-  }
-
+  if nesting.first_loop(catalog) is some(first) { fail first.refusal() }
   proof untangled_levels_have_no_loop(catalog, nesting)
   nesting
+}
+
+// On this day each part of the path holds the next, and the last is the first again.
+pub data Loop { day: Date, path: List<PartNumber> }
+
+pub fn Loop.refusal(self) -> Refusal { :contains_itself(@day, @path) }
+
+// A loop of the first day that has one.
+pub fn Nesting.first_loop(self, catalog: Catalog) -> Loop? {
+  claim if result is none {
+    every level in @levels { is_untangled(catalog, level) }
+  }
+
+  var loops = List<Loop>()
+  for level in @levels {
+    if level is :tangle(members) {
+      check_tangle(catalog, members) catch found { loops.push(found) }
+    }
+  }
+
+  loops.min_by(found => found.day)
+}
+
+pub fn Nesting.has_loop_on(self, catalog: Catalog, day: Date) -> Bool {
+  for level in @levels {
+    if level is :tangle(members) {
+      _ = untangle(catalog, members, day, except_waiting: false) catch Loop(_) { return true }
+    }
+  }
+
+  false
 }
 
 fn find_levels(catalog: Catalog) -> List<Level> {
@@ -166,7 +195,10 @@ pub fn Nesting.top_down(self, catalog: Catalog, day: Date) -> List<PartId> {
         proof next_level_is_below(catalog, self, above, [part], depth, day)
       }
       :tangle(members) => {
-        sorted = untangle(catalog, members, day, except_waiting: true)
+        sorted = untangle(catalog, members, day, except_waiting: true) catch found {
+          fail found.refusal()
+        }
+
         proof next_level_is_below(catalog, self, above, sorted, depth, day)
         order.append(sorted)
       }
@@ -176,7 +208,7 @@ pub fn Nesting.top_down(self, catalog: Catalog, day: Date) -> List<PartId> {
   order.filter(part => catalog.parts[part].list is not none)
 }
 
-// Fails if the parts of a tangle make a loop on any day.
+// Fails with the earliest loop that the parts of a tangle make.
 fn check_tangle(catalog: Catalog, members: [PartId]) {
   claim if succeeds { is_checked_on_days_of_change(catalog, members) }
 
@@ -225,7 +257,7 @@ fn untangle(catalog: Catalog, members: [PartId], day: Date, except_waiting: Bool
   uses = Graph.from_edges(members.size, edges) else panic("an edge joins two members")
   bottom_up = uses.reverse_toposort() catch cycle {
     path = cycle.nodes.map(position => catalog.parts[members[position]].number)
-    fail Refusal.contains_itself(day, path + [path[0]])
+    fail Loop { day, path: path + [path[0]] }
   }
 
   order = bottom_up.reversed().map(position => Size(position))

@@ -127,6 +127,19 @@ test "a loop comes before a later total that's too large, but only if it lasts u
   }
 }
 
+test "a loop comes before a total that's too large that day, unless the day's switches break it" {
+  lists = ["bike: 1 hub, 1 axle", "kit: 1 axle", "axle: 1 hub", "crate: 1000000000 nail"]
+  groups = ["hub>kit@9", "axle>rod"]
+  (in_all, at_once) = ("{weekly}, 1000000 crate@2, 1 crate@9", "{weekly}, 1000001 crate@9")
+  expect proposal_for(lists, groups, "9 hub, 9 axle", in_all) fails :contains_itself(
+    Date { day: 9, .. },
+    _,
+  )
+  for builds in [in_all, at_once] {
+    expect proposal_for(lists, groups, "9 hub, 1 axle", builds) fails :too_many("nail")
+  }
+}
+
 // Pins become bolts on March 8, in a catalog that has these other committed groups too.
 fn proposal_after_pins(group: Group, others: [(Str, Int)], stock: Str) -> Proposal {
   change = Change {
