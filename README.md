@@ -64,7 +64,7 @@ Anyone with an account may read everything. The role `viewer` can do only that.
 
 | Route | Who | What it does |
 |-|-|-|
-| `POST /lists` | engineer | Puts lists in force from the day `from`, or today, until their next version. A first list counts for every day, so it's refused if its part is in use before a later `from` |
+| `POST /lists` | engineer | Puts lists in force from the day `from`, or today, until their next version. A first list also counts for every earlier day, so it's refused if its part is in use before a later `from` |
 | `GET /lists/:assembly?on=DAY` | | The list in force on a day, or today. Send a slash in a part number as %2F |
 | `GET /lists/:assembly/versions` | | Its versions. Each is in force on `from`, and no longer on `until` |
 | `PUT /plan` | purchasing manager | Replaces the builds of what's shipped, the stock on hand before the first of them, the open `orders`, and the `lead_times` in days. The last two are empty if left out |
@@ -103,6 +103,10 @@ read src/meaning.stet, on what goes into an assembly, and src/schedules.stet, on
 **Proved of lists**
 - Exactly one version of a list is in force on any day. A further version changes no earlier day, and
   keeps the versions of later days. An upload stores just its own lists.
+- A list for a later day gets a version that begins on that day, even if it's a first list, and only an
+  upload for that same day replaces it.
+- A list for today changes nothing if it has the lines last written for today, in any order. Any other
+  is put in force.
 - The list for a day has one line for each part that goes into the assembly then, with all of its
   quantity, and is right for every day between its dates. That those dates are as wide as they can be
   is only tested.
@@ -136,6 +140,9 @@ read src/meaning.stet, on what goes into an assembly, and src/schedules.stet, on
 - Reopening a change picks just its changeovers of today and later to take back. That this is what's
   saved, and that no other change is touched, is only tested.
 - Staging and discarding leave every committed group, and every other change, alone.
+- Staging or discarding a change outdates the audit of no upload or plan, nor of another change's commit
+  or reopening. That those aren't held up is only tested.
+- A discard outdates the audit of its own change's commit, and fails once every group is committed.
 
 **Proved of keeping groups whole.** A substitution *feeds* a group of two or more if its new part is, or
 later becomes, one of that group's old parts.
@@ -163,7 +170,8 @@ the plan or a changeover last changed. That the audit refuses no more than it ha
 
 **Only tested**
 - The chosen days can't be later, and there's a proposal whenever some days are safe, unless its days
-  would make a loop or split a group. REVIEWS.md has a case where a named day is wrongly refused.
+  would make a loop or split a group.
+- A proposal gets `contains_itself` only if the days from its stock and `switch_on` make a loop.
 - All that a proposal shows is right: the days, `used`, the leftovers, `runs_short_on`, `on_order`,
   `cancel`, the lists affected, and what to buy and order by when. Proposals are compared with a slow
   model that tries every choice of days, also with named days, after earlier commits and with builds and
@@ -172,7 +180,8 @@ the plan or a changeover last changed. That the audit refuses no more than it ha
 - A commit is saved whole or not at all, through crashes, disk faults and other people's writes at the
   same time.
 - A `switch_on` is shown, is covered by the fingerprint, and outlasts a restart.
-- Which refusal comes first, and what its message names.
+- Which refusal comes first, and what its message names, such as the old part that's short earliest, or
+  the first day with a loop.
 - Who may use each route, and the quotas on lists, substitutions, orders and lead times.
 - On the built server, by the scripts in test/: the largest change, logins during overlapping audits,
   and the data that needs the most memory.
