@@ -1,10 +1,7 @@
 # Notes
 
 ## Open questions
-- Should a `switch_on` on one part of a group move the others? Rule 1 has no exception, so for now the
-  whole group switches on that day, and one that names two different days isn't staged.
-- What if the old stock runs out before a `switch_on`? Rule 2 has no exception, and the day can't move,
-  so for now there's no proposal until the plan has enough.
+None.
 
 ## Rules that must always hold
 1. Parts that must change together always switch on the same day, in every list.
@@ -123,4 +120,5 @@
   plus its orders. A lead time is 0 to 3,650 whole calendar days.
 - A new assembly's number can't be `.` or `..`, or have one as a piece between `/`, `\` or `;`, since
   no URL could ask for its list.
+- An unknown name in a query is ignored, and an empty `on` means today.
 - An admin may remove anyone's account but their own.

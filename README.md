@@ -79,8 +79,8 @@ Anyone with an account may read everything. The role `viewer` can do only that.
 | `GET /people`, `POST /login`, `POST /logout` | | Lists the accounts, and begins or ends a session |
 | `POST /password` | | Takes `old_password` and `new_password` |
 
-The plan is for what's shipped: products and spares. A planned build supplies no later build, so
-listing the wheels for the plan's own bikes counts their parts twice.
+The plan is for what's shipped: products and spare assemblies. A planned build supplies no later build,
+so listing the wheels for the plan's own bikes counts their parts twice.
 
 A long list has a `next`, to pass as `?from=`. A malformed request gets 400, and one that would break
 a rule gets 409 and saves nothing. Both have an `error` code and a `message`. A write can be repeated
@@ -93,6 +93,27 @@ days, and the stock and the lead times of 250,000 parts each. An upload may be 3
 64 MiB. With the lists, the plan and a change all at those limits, a proposal took from 2 to 25 s, by
 the machine and the lists, and a commit twice that. With the longest part numbers too, the server took
 about 700 MB for one request at a time, so give it 2 GB.
+
+## What to watch for
+- **A mistyped new part is committed without warning.** Once its day has passed, the old number is
+  retired for good.
+- **A plan with no builds strands everything.** A group that names no day is proposed for today, with
+  all of its old stock left over and all of its orders to cancel.
+- **An overdue order counts as arrived,** until a new plan moves or drops it.
+- **A new part that has a list is never late.** It's taken to be built, so its own lead time is ignored,
+  even if you buy it in.
+- **A version for a later day can't be withdrawn,** only overwritten. So it still takes over on its day
+  from any edit for an earlier one.
+- **An engineer can write half of a group.** A list that pairs one of its new parts with another of its
+  old ones is accepted without warning.
+- **What's inside a replaced subassembly is stranded unseen.** The proposal shows no leftover for those
+  parts, and no orders to cancel.
+- **A changeover can come before the `from` of its new part's first list.** It's then planned and bought
+  by that list.
+- **A bought part can't be planned as a spare.** Take any that you'll sell out of `stock`, or a
+  changeover will count on them.
+- **Proposals slow down as replacements pile up.** One that took 2 s at the limits took 33 s once every
+  part had been replaced 20 times.
 
 ## How sure the rules are
 The proofs cover the steps below, whenever they give an answer, and trust the store to keep its rows.

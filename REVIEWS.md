@@ -1,5 +1,8 @@
 # Reviews
 
+The bugs below have since been fixed, and the owner has settled the questions. The program changed for
+21, and stays as it was for the others.
+
 ## 2027-01-08, at 6090ee6
 One small bug: a wrong refusal. I saw no lost data, panic, wrong quantity or breach of access.
 
