@@ -9,7 +9,7 @@ import ./nesting { Nesting }
 import ./cancellations { Cancellation }
 import ./catalog { Catalog }
 import ./changeovers
-import ./changes { Change, Commitment, Group }
+import ./changes { Group }
 import ./parts { Line }
 import ./plans { Amount, Build, LeadTime, Order, Plan }
 import ./proposals { Proposal }
@@ -328,20 +328,12 @@ fn Factory.propose(self, review: Review) -> Proposal {
   var all = @lists()
   for group, day in review.committed_days { _ = all.add_group(@together(group), march(day)) }
 
-  at = Moment.epoch()
   groups = List.filled_by(@group_count, group => Group {
     together: @together(group),
-    committed: review.committed_days.get(group)
-      .map(day => Commitment { changeover: march(day), by: "pam", at }),
+    committed: review.committed_days.get(group).map(day => samples.commitment(day)),
   })
 
-  change = Change {
-    title: "a change",
-    staged_by: "eve",
-    staged_at: at,
-    groups: groups[review.first_group..],
-  }
-
+  change = samples.change(groups[review.first_group..])
   proposals.propose("id", change, all, @plan(), march(review.today))
 }
 

@@ -1,14 +1,7 @@
-import ./changes { Commitment }
 import ./samples { march }
 
 fn proposal_for(lists: [Str], groups: [Str], stock: Str, builds: Str) -> Proposal {
-  change = Change {
-    title: "a change",
-    staged_by: "eve",
-    staged_at: Moment.epoch(),
-    groups: groups.map(group => Group { together: samples.group(group) }),
-  }
-
+  change = samples.change(samples.staged(groups))
   propose("id", change, samples.catalog(lists), samples.plan(stock, builds), march(1))
 }
 
@@ -142,15 +135,8 @@ test "a loop comes before a total that's too large that day, unless the day's sw
 
 // Pins become bolts on March 8, in a catalog that has these other committed groups too.
 fn proposal_after_pins(group: Group, others: [(Str, Int)], stock: Str) -> Proposal {
-  change = Change {
-    title: "a change",
-    staged_by: "eve",
-    staged_at: Moment.epoch(),
-    groups: [group],
-  }
-
   all = samples.catalog(["frame: 2 pin, 1 nut"], others + [("pin>bolt", 8)])
-  propose("id", change, all, samples.plan(stock, "1 frame@5"), march(1))
+  propose("id", samples.change([group]), all, samples.plan(stock, "1 frame@5"), march(1))
 }
 
 test "a proposal's other refusals come before that of a split group" {
@@ -164,7 +150,6 @@ test "a proposal's other refusals come before that of a split group" {
 
 test "a group that was saved with a split still shows its proposal" {
   fasteners = "bolt>screw, nut>clip"
-  committed = Commitment { changeover: march(5), by: "pam", at: Moment.epoch() }
-  group = Group { together: samples.group(fasteners), committed }
+  group = Group { together: samples.group(fasteners), committed: samples.commitment(5) }
   expect proposal_after_pins(group, [(fasteners, 5)], "2 pin").groups[0].changeover == march(5)
 }

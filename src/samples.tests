@@ -1,6 +1,7 @@
 // Short ways to write the tests' data.
 import time { Date }
 import ./catalog { Catalog }
+import ./changes { Change, Commitment, Group }
 import ./plans { Amount, Build, LeadTime, Order, Plan }
 import ./substitutions { Ratio, Substitution }
 import ./timeline { Timeline }
@@ -87,4 +88,15 @@ pub fn group(text: Str) -> List<Substitution> {
       switch_on: day.map(named => march(quantity(named))),
     }
   })
+}
+
+// Reads each group as `group` does.
+pub fn staged(groups: [Str]) -> List<Group> { groups.map(text => Group { together: group(text) }) }
+
+pub fn commitment(day: Int) -> Commitment {
+  Commitment { changeover: march(day), by: "pam", at: Moment.epoch() }
+}
+
+pub fn change(take groups: List<Group>) -> Change {
+  Change { title: "a change", staged_by: "eve", staged_at: Moment.epoch(), groups }
 }

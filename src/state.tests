@@ -8,14 +8,7 @@ import ./samples { march }
 fn sample_state() -> State {
   var state = State {}
   state.lists.put("bike", Timeline.new(samples.list("bike: 1 bolt, 1 nut").1))
-  groups = ["bolt>screw", "nut>clip"].map(group => Group { together: samples.group(group) })
-  state.stage("id", Change {
-    title: "a change",
-    staged_by: "eve",
-    staged_at: Moment.epoch(),
-    groups,
-  })
-
+  state.stage("id", samples.change(samples.staged(["bolt>screw", "nut>clip"])))
   state.write(:commit("id", [march(5), march(15)]), "pam", Moment.epoch())
   state
 }
@@ -65,10 +58,8 @@ test "nothing changes the lists of a past day" {
 test "a part that names its day is committed for no other" {
   day = each(11, 12, 13)
   expect is_allowed(:purchasing_manager, state => {
-    groups = [Group { together: samples.group("pin>peg, hub>axle@12") }]
-    now = Moment.epoch()
-    state.stage("pins", Change { title: "a change", staged_by: "eve", staged_at: now, groups })
-    state.write(:commit("pins", [march(day)]), "pam", now)
+    state.stage("pins", samples.change(samples.staged(["pin>peg, hub>axle@12"])))
+    state.write(:commit("pins", [march(day)]), "pam", Moment.epoch())
   }) == (day == 12)
 }
 
@@ -128,7 +119,7 @@ fn stage_and_commit(edit state: State, id: Str, all: [Made], now: Moment) {
     together: samples.group(group.map(made => "{made.old_part}>{made.new_part}").join(", ")),
   })
 
-  state.stage(id, Change { title: "a change", staged_by: "eve", staged_at: now, groups })
+  state.stage(id, samples.change(groups))
   state.write(:commit(id, by_group.map(group => march(group[0].day))), "pam", now)
 }
 
@@ -180,17 +171,11 @@ test "a reopening is refused just when it takes a feeder from a later group that
 test "there's room for 100,000 substitutions, and no more" {
   set_time_limit(120s)
   together = samples.group(List.filled_by(1_000, at => "old{at}>new{at}").join(", "))
-  change = Change {
-    title: "a change",
-    staged_by: "eve",
-    staged_at: Moment.epoch(),
-    groups: [Group { together }],
-  }
-
+  change = samples.change([Group { together }])
   var state = State {}
   for id in 0..100 { state.stage("{id}", change) }
 
-  one_more = Change { ..change, groups: [Group { together: samples.group("a>b") }] }
+  one_more = samples.change(samples.staged(["a>b"]))
   expect state.stage("last", one_more) fails :over_quota(100_000, _)
 }
 
