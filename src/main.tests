@@ -11,21 +11,9 @@ import ./model { Factory, Review }
 import ./parts { Line }
 import ./proposals { OldStock, Proposal, Purchase }
 import ./samples { march }
-import ./substitutions { Substitution }
-
-fn with_server(scene: fn()) {
-  scenarios.run(main, settings: ["ADMIN_NAME=root", "ADMIN_PASSWORD=root password"], scene)
-}
-
-fn log_in(name: Str) -> TestClient {
-  as_user(name)
-    .with_login(anonymous().post("/login", "name={name}&password={name}+password", :form))
-}
-
-fn add_person(name: Str, role: Str) -> TestClient {
-  person = json.object().put("name", name).put("password", "{name} password").put("role", role)
-  expect log_in("root").post("/people", person.finish()).status() == 201
-  log_in(name)
+import ./scenes/steps {
+  SentGroup, SentList, ShownList, add_person, commit, expect_refusal, first_rows, log_in, put_plan,
+  review, stage, stage_group, upload_lists, versions_of, with_accept_late, with_server,
 }
 
 test "only an admin adds and removes people" with scenarios {
@@ -84,28 +72,6 @@ test "a parts list is accepted only if it's well formed" with scenarios {
     ] {
       expect eve.post("/lists", one_list(lines)).status() == 400
     }
-  })
-}
-
-// Uploads lists that are written as in "bike: 2 wheel, 4 bolt".
-fn upload_lists(client: TestClient, lists: [Str], from: Str? = none) -> Reply {
-  var body = json.object().put("lists", lists.map(list => {
-    (assembly, lines) = samples.list(list)
-    SentList { assembly, lines }
-  }))
-
-  if from is some(day) { body = body.put("from", day) }
-  client.post("/lists", body.finish())
-}
-
-data SentList is json.Json { assembly: Text, lines: List<Line> }
-data ShownList is json.Json { from: Text?, until: Text?, lines: List<Line> }
-
-// An assembly's versions, each written as in "2027-03-05..2027-03-09: 2 wheel, 4 bolt".
-fn versions_of(client: TestClient, assembly: Str) -> List<Text> {
-  versions = client.get("/lists/{assembly}/versions").json_at("versions")
-  json.decode<List<ShownList>>(versions).map(list => {
-    "{list.from else ""}..{list.until else ""}: {samples.text_of(list.lines)}"
   })
 }
 
@@ -305,16 +271,6 @@ test "two engineers can't each add half of a loop at the same time" with scenari
   })
 }
 
-fn put_plan(
-  client: TestClient,
-  stock: Str,
-  builds: Str,
-  orders: Str = "",
-  lead_times: Str = "",
-) -> Reply {
-  client.put("/plan", json.encode(samples.plan(stock, builds, orders, lead_times)))
-}
-
 test "a purchasing manager replaces the plan, which may only build assemblies" with scenarios {
   with_server(() => {
     (eve, pam) = (add_person("eve", "engineer"), add_person("pam", "purchasing_manager"))
@@ -386,14 +342,6 @@ test "a malformed order or lead time leaves the plan as it was" with scenarios {
   })
 }
 
-// Stages groups that are written as in "bolt>screw 1:2, nut>clip".
-fn stage(client: TestClient, groups: [Str]) -> Reply {
-  sent = groups.map(group => SentGroup { together: samples.group(group) })
-  client.post("/changes", json.object().put("title", "New fasteners").put("groups", sent).finish())
-}
-
-data SentGroup is json.Json { together: List<Substitution> }
-
 test "an engineer stages a change, which affects no list, and can discard it" with scenarios {
   with_server(() => {
     (eve, pam) = (add_person("eve", "engineer"), add_person("pam", "purchasing_manager"))
@@ -462,15 +410,6 @@ test "a proposal shows the days, the leftover stock and what to buy" with scenar
     wait(9 * 24h)
     expect log_in("pam").get("{change}/proposal").text_at("error") == "plan_out_of_date"
   })
-}
-
-// The body of a commit of the proposal as it is now.
-fn review(client: TestClient, change: Str) -> Text {
-  json.object().put("fingerprint", client.get("{change}/proposal").text_at("fingerprint")).finish()
-}
-
-fn commit(client: TestClient, change: Str) -> Reply {
-  client.post("{change}/commit", review(client, change))
 }
 
 const committed_bike: List<Text> = [
@@ -629,11 +568,6 @@ test "a repeated commit or reopening gets its first answer, even after a discard
   })
 }
 
-// Stages one group, and returns its change's path.
-fn stage_group(eve: TestClient, group: Str) -> Text {
-  "/changes/{stage(eve, [group]).text_at("id")}"
-}
-
 // Returns an engineer and a purchasing manager, who plan frames of a pin and a nut.
 fn frame_shop(stock: Str) -> (TestClient, TestClient) {
   (eve, pam) = (add_person("eve", "engineer"), add_person("pam", "purchasing_manager"))
@@ -644,12 +578,6 @@ fn frame_shop(stock: Str) -> (TestClient, TestClient) {
 
 const frames = "10 frame@3, 10 frame@5, 10 frame@8, 10 frame@12"
 const fasteners = "bolt>screw, nut>clip"
-
-fn expect_refusal(reply: Reply, code: Str, message: Str) {
-  expect reply.status() == 409
-  expect reply.text_at("error") == code
-  expect reply.text_at("message") == message
-}
 
 // Expects that a change has no proposal, since the bolts' group would switch before the pins.
 fn expect_split(pam: TestClient, change: Str, group_day: Int) {
@@ -808,12 +736,6 @@ fn bike_shop(group: Str, stock: Str, orders: Str = "", lead_times: Str = "") -> 
   Workshop { eve, pam, change: stage_group(eve, group) }
 }
 
-// The first day, old part and purchase of a change's proposal.
-fn first_rows(client: TestClient, change: Str) -> (Date, OldStock, Purchase) {
-  proposal = json.decode<Proposal>(client.get("{change}/proposal").body)
-  (proposal.groups[0].changeover, proposal.groups[0].together[0], proposal.purchases[0])
-}
-
 test "an order supplies the builds of its own day, and no earlier one" with scenarios {
   with_server(() => {
     Workshop { pam, change, .. } = bike_shop("bolt>screw", "50 bolt", "30 bolt@12")
@@ -936,11 +858,6 @@ test "a day to order that would come before the calendar begins is null" with sc
     (_, _, nut) = first_rows(pam, change)
     expect (nut.needed_by, nut.order_by, nut.late) == (plan.builds[0].date, none, 2)
   })
-}
-
-// The same body of a commit, with an answer about late purchases.
-fn with_accept_late(reviewed: Str, answer: Str) -> Text {
-  reviewed.trim_suffix("}") + `,"accept_late":` + answer + "}"
 }
 
 test "a change with a late purchase is committed only if the manager accepts that" with scenarios {
