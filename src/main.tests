@@ -12,8 +12,9 @@ import ./parts { Line }
 import ./proposals { OldStock, Proposal, Purchase }
 import ./samples { march }
 import ./scenes/steps {
-  SentGroup, SentList, ShownList, add_person, commit, expect_refusal, first_rows, log_in, put_plan,
-  review, stage, stage_group, upload_lists, versions_of, with_accept_late, with_server,
+  SentGroup, SentList, add_change, add_person, expect_no_proposal, lines_on, path_of, proposal_of,
+  reopen, restart, commit, expect_refusal, first_rows, log_in, put_plan, review, stage,
+  upload_lists, versions_of, with_accept_late, with_server,
 }
 
 test "only an admin adds and removes people" with scenarios {
@@ -105,8 +106,7 @@ test "a first list keeps its later day, when a list for an earlier one follows i
     expect upload_lists(eve, ["trike: 6 bolt"], from: "2027-06-01").status() == 204
     expect versions_of(eve, "trike") == ["..2027-06-01: 6 bolt", "2027-06-01..: 6 bolt"]
 
-    scenarios.kill()
-    scenarios.start([])
+    restart()
     expect upload_lists(eve, ["trike: 4 bolt"], from: "2027-04-01").status() == 204
     expect versions_of(eve, "trike")
       == ["..2027-04-01: 6 bolt", "2027-04-01..2027-06-01: 4 bolt", "2027-06-01..: 6 bolt"]
@@ -114,7 +114,7 @@ test "a first list keeps its later day, when a list for an earlier one follows i
     var plan = samples.plan("50 bolt", "10 trike@10")
     plan.builds[0].date = Date { year: 2027, month: 6, day: 10 }
     expect pam.put("/plan", json.encode(plan)).status() == 204
-    (day, bolt, screw) = first_rows(pam, stage_group(eve, "bolt>screw"))
+    (day, bolt, screw) = first_rows(pam, add_change(eve, ["bolt>screw"]))
     expect ("{day}", bolt.used, bolt.leftover, screw.to_buy) == ("2027-06-10", 0, 50, 60)
   })
 }
@@ -347,18 +347,18 @@ test "an engineer stages a change, which affects no list, and can discard it" wi
     (eve, pam) = (add_person("eve", "engineer"), add_person("pam", "purchasing_manager"))
     expect upload_lists(eve, ["bike: 4 bolt, 4 nut"]).status() == 204
     expect stage(pam, ["bolt>screw"]).status() == 403
-    first = stage(eve, ["bolt>screw 1:2, nut>clip"]).text_at("id")
+    first = add_change(eve, ["bolt>screw 1:2, nut>clip"])
     second = stage(eve, ["bolt>rivet"]).text_at("id")
 
-    shown = pam.get("/changes/{first}")
+    shown = pam.get(first)
     expect shown.text_at("status") == "staged" and shown.json_at("groups.0.committed") == "null"
     expect shown.int_at("groups.0.together.0.ratio.new_units") == 2
     expect pam.get("/changes").text_at("changes.0.id") == second
     expect versions_of(eve, "bike") == ["..: 4 bolt, 4 nut"]
 
-    expect pam.delete("/changes/{first}").status() == 403
-    expect eve.delete("/changes/{first}").status() == 204
-    expect eve.delete("/changes/{first}").status() == 404
+    expect pam.delete(first).status() == 403
+    expect eve.delete(first).status() == 204
+    expect eve.delete(first).status() == 404
     expect pam.get("/changes").int_at("changes.size") == 1
   })
 }
@@ -385,8 +385,8 @@ fn workshop() -> Workshop {
   expect upload_lists(eve, ["bike: 2 wheel, 1 bolt, 1 seat", "wheel: 2 bolt, 1 nut"]).status()
     == 204
   expect put_plan(pam, usual_stock, weekly).status() == 204
-  id = stage(eve, ["bolt>screw 1:2, nut>clip", "seat>saddle"]).text_at("id")
-  Workshop { eve, pam, change: "/changes/{id}" }
+  change = add_change(eve, ["bolt>screw 1:2, nut>clip", "seat>saddle"])
+  Workshop { eve, pam, change }
 }
 
 const usual_stock = "7 bolt, 6 nut, 2 seat"
@@ -481,9 +481,9 @@ test "a ratio applies to the whole of a line that an earlier change added to" wi
     (eve, pam) = (add_person("eve", "engineer"), add_person("pam", "purchasing_manager"))
     expect upload_lists(eve, ["bike: 1 pin, 1 bolt"]).status() == 204
     expect put_plan(pam, "1 pin, 3 bolt", weekly).status() == 204
-    expect commit(pam, "/changes/{stage(eve, ["pin>bolt"]).text_at("id")}").status() == 204
+    expect commit(pam, add_change(eve, ["pin>bolt"])).status() == 204
 
-    change = "/changes/{stage(eve, ["bolt>clamp 2:1"]).text_at("id")}"
+    change = add_change(eve, ["bolt>clamp 2:1"])
     expect commit(pam, change).status() == 204
     expect versions_of(eve, "bike")[1..]
       == ["2027-03-09..2027-03-16: 2 bolt", "2027-03-16..: 1 clamp"]
@@ -494,13 +494,13 @@ test "a ratio applies to the whole of a line that an earlier change added to" wi
 test "a change is reopened to make way for a busier plan, and committed again" with scenarios {
   with_server(() => {
     Workshop { eve, pam, change } = workshop()
-    expect pam.post("{change}/reopen", "").text_at("error") == "nothing_to_reopen"
+    expect reopen(pam, change).text_at("error") == "nothing_to_reopen"
     expect commit(pam, change).status() == 204
     expect "/changes/{pam.get("/changes?old_part=bolt").text_at("changes.0.id")}" == change
     expect pam.get("/changes?old_part=screw").int_at("changes.size") == 0
 
-    expect eve.post("{change}/reopen", "").status() == 403
-    expect pam.post("{change}/reopen", "").status() == 204
+    expect reopen(eve, change).status() == 403
+    expect reopen(pam, change).status() == 204
     expect versions_of(eve, "wheel") == ["..: 2 bolt, 1 nut"]
     expect put_plan(pam, usual_stock, "{weekly}, 1 bike@8").status() == 204
     expect commit(pam, change).status() == 204
@@ -516,18 +516,19 @@ test "two changes that rely on each other are reopened under a plan with no buil
     expect put_plan(pam, "4 nut", weekly).status() == 204
 
     // Nuts and bolts switch after the plan, so they'd be needed if seats or hubs were built again.
-    first = stage(eve, ["hub>axle", "nut>clip"])
-    second = stage(eve, ["seat>saddle", "bolt>screw"])
-    both = [first, second].map(staged => "/changes/{staged.text_at("id")}")
+    both = [
+      add_change(eve, ["hub>axle", "nut>clip"]),
+      add_change(eve, ["seat>saddle", "bolt>screw"]),
+    ]
     for change in both { expect commit(pam, change).status() == 204 }
 
     expect put_plan(pam, "", weekly).status() == 204
     for change in both {
-      expect pam.post("{change}/reopen", "").text_at("error") == "old_stock_short"
+      expect reopen(pam, change).text_at("error") == "old_stock_short"
     }
 
     expect put_plan(pam, "", "").status() == 204
-    for change in both { expect pam.post("{change}/reopen", "").status() == 204 }
+    for change in both { expect reopen(pam, change).status() == 204 }
   })
 }
 
@@ -537,7 +538,7 @@ test "a changeover whose day has passed outlasts reopening and discarding" with 
     expect commit(pam, change).status() == 204
     wait(9 * 24h)
 
-    expect pam.post("{change}/reopen", "").status() == 204
+    expect reopen(pam, change).status() == 204
     proposal = pam.get("{change}/proposal")
     expect proposal.json_at("groups.0.is_committed") == "true"
     expect proposal.json_at("groups.1.is_committed") == "false"
@@ -546,7 +547,7 @@ test "a changeover whose day has passed outlasts reopening and discarding" with 
     expect pam.get(change).text_at("status") == "committed"
     expect versions_of(eve, "wheel") == committed_wheel
     expect versions_of(eve, "bike").last() == "2027-03-09..: 2 wheel, 2 screw, 1 seat"
-    expect pam.post("{change}/reopen", "").text_at("error") == "nothing_to_reopen"
+    expect reopen(pam, change).text_at("error") == "nothing_to_reopen"
   })
 }
 
@@ -557,12 +558,12 @@ test "a repeated commit or reopening gets its first answer, even after a discard
     (first, second) =
       (pam.with_header("idempotency-key", "1"), pam.with_header("idempotency-key", "2"))
     expect first.post("{change}/commit", reviewed).status() == 204
-    expect second.post("{change}/reopen", "").status() == 204
+    expect reopen(second, change).status() == 204
     expect eve.delete(change).status() == 204
 
     expect first.post("{change}/commit", reviewed).status() == 204
-    expect second.post("{change}/reopen", "").status() == 204
-    for fresh in [pam.post("{change}/commit", reviewed), pam.post("{change}/reopen", "")] {
+    expect reopen(second, change).status() == 204
+    for fresh in [pam.post("{change}/commit", reviewed), reopen(pam, change)] {
       expect fresh.status() == 404 and fresh.body == pam.get(change).body
     }
   })
@@ -583,16 +584,15 @@ const fasteners = "bolt>screw, nut>clip"
 fn expect_split(pam: TestClient, change: Str, group_day: Int) {
   message = "the replacement of pin on 2027-03-08 feeds bolt, "
     + "whose group would switch before it, on {march(group_day)}"
-  expect_refusal(pam.get("{change}/proposal"), "splits_group", message)
-  expect_refusal(pam.post("{change}/commit", `{"fingerprint":""}`), "splits_group", message)
+  expect_no_proposal(pam, change, "splits_group", message)
   expect pam.get(change).text_at("status") == "staged"
 }
 
 test "a group can't switch before a substitution that feeds it" with scenarios {
   with_server(() => {
     (eve, pam) = frame_shop("20 pin, 10 nut")
-    expect commit(pam, stage_group(eve, "pin>bolt")).status() == 204
-    expect_split(pam, stage_group(eve, fasteners), 5)
+    expect commit(pam, add_change(eve, ["pin>bolt"])).status() == 204
+    expect_split(pam, add_change(eve, [fasteners]), 5)
     expect versions_of(eve, "frame")
       == ["..2027-03-08: 1 pin, 1 nut", "2027-03-08..: 1 bolt, 1 nut"]
   })
@@ -603,10 +603,10 @@ test "a substitution feeds a group through further replacements, on any day" wit
     (eve, pam) = frame_shop("20 pin, 10 nut")
     expect upload_lists(eve, ["rack: 1 peg"]).status() == 204
     expect put_plan(pam, "20 pin, 10 nut", "{frames}, 1 rack@3").status() == 204
-    expect commit(pam, stage_group(eve, "pin>peg")).status() == 204
-    expect commit(pam, stage_group(eve, "peg>bolt")).status() == 204
+    expect commit(pam, add_change(eve, ["pin>peg"])).status() == 204
+    expect commit(pam, add_change(eve, ["peg>bolt"])).status() == 204
     expect versions_of(eve, "rack").last() == "2027-03-03..: 1 bolt"
-    expect_split(pam, stage_group(eve, fasteners), 3)
+    expect_split(pam, add_change(eve, [fasteners]), 3)
   })
 }
 
@@ -614,9 +614,9 @@ test "a substitution can't switch after a committed group that it feeds" with sc
   with_server(() => {
     (eve, pam) = frame_shop("20 pin, 10 nut")
     expect upload_lists(eve, ["rack: 1 bolt"]).status() == 204
-    expect commit(pam, stage_group(eve, fasteners)).status() == 204
-    expect_split(pam, stage_group(eve, "pin>bolt"), 5)
-    expect pam.get("{stage_group(eve, "pin>screw")}/proposal").text_at("groups.0.changeover")
+    expect commit(pam, add_change(eve, [fasteners])).status() == 204
+    expect_split(pam, add_change(eve, ["pin>bolt"]), 5)
+    expect pam.get("{add_change(eve, ["pin>screw"])}/proposal").text_at("groups.0.changeover")
       == "2027-03-08"
   })
 }
@@ -624,18 +624,17 @@ test "a substitution can't switch after a committed group that it feeds" with sc
 test "a group that was committed on top of a substitution is reopened first" with scenarios {
   with_server(() => {
     (eve, pam) = frame_shop("20 pin, 20 nut")
-    feeder = stage_group(eve, "pin>bolt")
+    feeder = add_change(eve, ["pin>bolt"])
     expect commit(pam, feeder).status() == 204
-    group = stage_group(eve, fasteners)
+    group = add_change(eve, [fasteners])
 
     // The order of the commits is saved, and doesn't depend on the clock.
     scenarios.move_clock(-1h)
     expect commit(pam, group).status() == 204
-    scenarios.kill()
-    scenarios.start([])
+    restart()
 
     expect_refusal(
-      pam.post("{feeder}/reopen", ""),
+      reopen(pam, feeder),
       "splits_group",
       "the replacement of pin on 2027-03-08 feeds bolt, "
         + "whose group switches on 2027-03-08, so reopen that group's change first",
@@ -643,7 +642,7 @@ test "a group that was committed on top of a substitution is reopened first" wit
     expect versions_of(eve, "frame")
       == ["..2027-03-08: 1 pin, 1 nut", "2027-03-08..: 1 screw, 1 clip"]
 
-    for change in [group, feeder] { expect pam.post("{change}/reopen", "").status() == 204 }
+    for change in [group, feeder] { expect reopen(pam, change).status() == 204 }
 
     expect versions_of(eve, "frame") == ["..: 1 pin, 1 nut"]
   })
@@ -654,8 +653,8 @@ test "a substitution that was committed after the group that it feeds can be reo
   with_server(() => {
     (eve, pam) = frame_shop("20 pin, 30 nut, 10 bolt")
     expect upload_lists(eve, ["rack: 1 bolt"]).status() == 204
-    expect commit(pam, stage_group(eve, fasteners)).status() == 204
-    feeder = stage_group(eve, "pin>bolt")
+    expect commit(pam, add_change(eve, [fasteners])).status() == 204
+    feeder = add_change(eve, ["pin>bolt"])
     expect commit(pam, feeder).status() == 204
     expect versions_of(eve, "frame") == [
       "..2027-03-08: 1 pin, 1 nut",
@@ -663,7 +662,7 @@ test "a substitution that was committed after the group that it feeds can be reo
       "2027-03-12..: 1 screw, 1 clip",
     ]
 
-    expect pam.post("{feeder}/reopen", "").status() == 204
+    expect reopen(pam, feeder).status() == 204
   })
 }
 
@@ -672,15 +671,15 @@ test "a reopening's other refusals come before that of a split group" with scena
     (eve, pam) = frame_shop("20 nut")
     expect upload_lists(eve, ["pin: 1 wire"]).status() == 204
     changes = ["pin>bolt", "wire>rod", fasteners].map(group => {
-      change = stage_group(eve, group)
+      change = add_change(eve, [group])
       expect commit(pam, change).status() == 204
       change
     })
 
     // Pins would be built again, and there's no wire.
-    expect pam.post("{changes[0]}/reopen", "").text_at("error") == "old_stock_short"
+    expect reopen(pam, changes[0]).text_at("error") == "old_stock_short"
     expect put_plan(pam, "", "").status() == 204
-    expect pam.post("{changes[0]}/reopen", "").text_at("error") == "splits_group"
+    expect reopen(pam, changes[0]).text_at("error") == "splits_group"
   })
 }
 
@@ -691,9 +690,10 @@ test "a part that's already in use can't get its first list from a later day" wi
     var plan = samples.plan("30 bolt", "10 bike@5, 10 bike@12, 10 bike@19, 10 bike@9")
     plan.builds[3].date = Date { year: 2027, month: 4, day: 9 }
     expect pam.put("/plan", json.encode(plan)).status() == 204
-    path = "{stage_group(eve, "bolt>screw")}/proposal"
-    bought = pam.get(path)
-    expect outline(bought) == "2027-04-09: 0 left, 10 to buy"
+    change = add_change(eve, ["bolt>screw"])
+    before = proposal_of(pam, change)
+    (day, bolt, screw) = first_rows(pam, change)
+    expect ("{day}", bolt.leftover, screw.to_buy) == ("2027-04-09", 0, 10)
 
     expect_refusal(
       upload_lists(eve, ["stand: 1 leg", "wheel: 2 bolt"], from: "2027-03-30"),
@@ -702,18 +702,12 @@ test "a part that's already in use can't get its first list from a later day" wi
         + "so upload it on that day, or without `from` to have it count for every day",
     )
     expect eve.get("/lists/wheel").status() == 404 and eve.get("/lists/stand").status() == 404
-    expect pam.get(path).body == bought.body
+    expect proposal_of(pam, change) == before
 
     expect upload_lists(eve, ["wheel: 2 bolt"]).status() == 204
-    expect outline(pam.get(path)) == "2027-03-05: 30 left, 200 to buy"
+    (day_after, bolt_after, screw_after) = first_rows(pam, change)
+    expect (day_after, bolt_after.leftover, screw_after.to_buy) == (march(5), 30, 200)
   })
-}
-
-// A proposal's first day, leftover and purchase.
-fn outline(proposal: Reply) -> Text {
-  day = proposal.text_at("groups.0.changeover")
-  left = proposal.int_at("groups.0.together.0.leftover")
-  "{day}: {left} left, {proposal.int_at("purchases.0.to_buy")} to buy"
 }
 
 test "a part can get its first list from the day that it's first used" with scenarios {
@@ -733,7 +727,7 @@ fn bike_shop(group: Str, stock: Str, orders: Str = "", lead_times: Str = "") -> 
   (eve, pam) = (add_person("eve", "engineer"), add_person("pam", "purchasing_manager"))
   expect upload_lists(eve, ["bike: 2 wheel", "wheel: 2 bolt, 1 nut"]).status() == 204
   expect put_plan(pam, stock, bikes, orders, lead_times).status() == 204
-  Workshop { eve, pam, change: stage_group(eve, group) }
+  Workshop { eve, pam, change: add_change(eve, [group]) }
 }
 
 test "an order supplies the builds of its own day, and no earlier one" with scenarios {
@@ -768,8 +762,7 @@ test "a proposal says which orders to cancel, and its commit leaves them in the 
       == `[{"date":"2027-03-10","quantity":70},{"date":"2027-03-20","quantity":200}]`
 
     expect commit(pam, change).status() == 204
-    scenarios.kill()
-    scenarios.start([])
+    restart()
     expect pam.get("/plan").body == json.encode(samples.plan(stock, bikes, orders))
   })
 }
@@ -887,7 +880,7 @@ test "a change with a late purchase is committed only if the manager accepts tha
 
     // Lateness refuses nothing else, and has to be accepted again after a reopening.
     expect upload_lists(eve, ["stand: 1 bolt"]).status() == 204
-    expect pam.post("{change}/reopen", "").status() == 204
+    expect reopen(pam, change).status() == 204
     expect commit(pam, change).text_at("error") == "arrives_late"
   })
 }
@@ -911,7 +904,7 @@ test "a proposal that becomes late overnight has to be reviewed again" with scen
       bike_shop("bolt>screw", "40 bolt, 10 screw", lead_times: "11 screw")
     reviewed = review(pam, change)
     expect pam.post("{change}/commit", reviewed).status() == 204
-    expect pam.post("{change}/reopen", "").status() == 204
+    expect reopen(pam, change).status() == 204
     expect review(pam, change) == reviewed
 
     wait(24h)
@@ -936,7 +929,7 @@ test "a substitution shows its named day, or null, in its change and its proposa
   with_server(() => {
     Workshop { eve, pam, .. } = bike_shop("bolt>screw", "120 bolt")
     staged = stage_bolts(eve, sent)
-    change = "/changes/{staged.text_at("id")}"
+    change = path_of(staged)
     for reply in [staged, pam.get(change), pam.get("{change}/proposal")] {
       expect reply.json_at("groups.0.together.0.switch_on") == shown
     }
@@ -978,7 +971,7 @@ test "a named day may come after the last build" with scenarios {
     Workshop { eve, pam, change: unnamed } = bike_shop("bolt>screw", "500 bolt")
     expect first_rows(pam, unnamed).0 == march(27)
 
-    change = "/changes/{stage_bolts(eve, ",\"switch_on\":\"{named}\"").text_at("id")}"
+    change = path_of(stage_bolts(eve, ",\"switch_on\":\"{named}\""))
     (day, bolt, screw) = first_rows(pam, change)
     expect ("{day}", bolt.used, bolt.leftover) == (named, 160, 340)
     expect (bolt.runs_short_on, screw.to_buy) == (none, 0)
@@ -1005,8 +998,8 @@ test "what to cancel, when to order and what's late follow from the named day" w
 test "a group that names no day is given one, beside a group that does" with scenarios {
   with_server(() => {
     Workshop { eve, pam, .. } = bike_shop("bolt>screw", "120 bolt, 40 nut")
-    id = stage(eve, ["bolt>screw@10", "nut>clip"]).text_at("id")
-    proposal = json.decode<Proposal>(pam.get("/changes/{id}/proposal").body)
+    change = add_change(eve, ["bolt>screw@10", "nut>clip"])
+    proposal = proposal_of(pam, change)
     expect proposal.groups.map(group => group.changeover) == [march(10), march(19)]
     expect proposal.purchases.map(purchase => "{purchase.to_buy} {purchase.part}")
       == ["40 clip", "120 screw"]
@@ -1017,7 +1010,7 @@ test "a day that's named for one part is the day of its whole group" with scenar
   group = each("bolt>screw@10, nut>clip", "bolt>screw, nut>clip@10", "bolt>screw@10, nut>clip@10")
   with_server(() => {
     Workshop { eve, pam, change } = bike_shop(group, "120 bolt, 40 nut")
-    proposal = json.decode<Proposal>(pam.get("{change}/proposal").body)
+    proposal = proposal_of(pam, change)
     expect proposal.groups[0].together.map(row => row.switch_on)
       == samples.group(group).map(substitution => substitution.switch_on)
 
@@ -1031,13 +1024,12 @@ test "a named day outlasts a commit, a restart and a reopening" with scenarios {
   with_server(() => {
     Workshop { eve, pam, change } = bike_shop("bolt>screw@10", "120 bolt")
     expect commit(pam, change).status() == 204
-    scenarios.kill()
-    scenarios.start([])
+    restart()
     for path in [change, "{change}/proposal"] {
       expect pam.get(path).text_at("groups.0.together.0.switch_on") == "2027-03-10"
     }
 
-    expect pam.post("{change}/reopen", "").status() == 204
+    expect reopen(pam, change).status() == 204
     expect pam.get(change).text_at("groups.0.together.0.switch_on") == "2027-03-10"
     expect versions_of(eve, "wheel") == ["..: 2 bolt, 1 nut"]
     expect first_rows(pam, change).0 == march(10)
@@ -1069,8 +1061,8 @@ test "a change has no proposal once its named day has passed, unless it was comm
     with scenarios {
   with_server(() => {
     Workshop { eve, pam, change } = bike_shop("bolt>screw@2", "120 bolt, 40 nut")
-    other = stage(eve, ["nut>clip@2", "wheel>disc@4"]).text_at("id")
-    expect commit(pam, "/changes/{other}").status() == 204
+    other = add_change(eve, ["nut>clip@2", "wheel>disc@4"])
+    expect commit(pam, other).status() == 204
     wait(24h)
     reviewed = review(pam, change)
 
@@ -1080,8 +1072,8 @@ test "a change has no proposal once its named day has passed, unless it was comm
     }
 
     // The nuts have switched, so just the wheels are taken back.
-    expect pam.post("/changes/{other}/reopen", "").status() == 204
-    expect commit(pam, "/changes/{other}").status() == 204
+    expect reopen(pam, other).status() == 204
+    expect commit(pam, other).status() == 204
     expect versions_of(eve, "wheel")
       == ["..2027-03-02: 2 bolt, 1 nut", "2027-03-02..: 2 bolt, 1 clip"]
     expect eve.delete(change).status() == 204
@@ -1097,9 +1089,7 @@ test "a named day has no proposal until all of its group's old stock lasts until
 
   with_server(() => {
     Workshop { eve, pam, change } = bike_shop("bolt>screw@20, nut>clip", stock)
-    for reply in [pam.get("{change}/proposal"), pam.post("{change}/commit", `{"fingerprint":""}`)] {
-      expect_refusal(reply, "old_stock_short", "{short} before its group's `switch_on`")
-    }
+    expect_no_proposal(pam, change, "old_stock_short", "{short} before its group's `switch_on`")
 
     expect versions_of(eve, "wheel") == ["..: 2 bolt, 1 nut"]
     expect put_plan(pam, stock, bikes, "70 bolt@12, 1 nut@19").status() == 204
@@ -1120,9 +1110,7 @@ test "a refusal names the old part that's short earliest" with scenarios {
 
   with_server(() => {
     Workshop { pam, change, .. } = bike_shop("{fasteners}@31", stock)
-    for reply in [pam.get("{change}/proposal"), pam.post("{change}/commit", `{"fingerprint":""}`)] {
-      expect_refusal(reply, "old_stock_short", "{short} before its group's `switch_on`")
-    }
+    expect_no_proposal(pam, change, "old_stock_short", "{short} before its group's `switch_on`")
 
     expect put_plan(pam, "160 bolt, 80 nut", bikes).status() == 204
     expect commit(pam, change).status() == 204
@@ -1137,9 +1125,9 @@ test "a refusal names the old part that's short earliest" with scenarios {
 test "a named day can't put a group before a substitution that feeds it" with scenarios {
   with_server(() => {
     (eve, pam) = frame_shop("20 pin, 40 nut, 40 bolt")
-    expect commit(pam, stage_group(eve, "pin>bolt@8")).status() == 204
-    expect_split(pam, stage_group(eve, "{fasteners}@7"), 7)
-    expect commit(pam, stage_group(eve, "{fasteners}@8")).status() == 204
+    expect commit(pam, add_change(eve, ["pin>bolt@8"])).status() == 204
+    expect_split(pam, add_change(eve, ["{fasteners}@7"]), 7)
+    expect commit(pam, add_change(eve, ["{fasteners}@8"])).status() == 204
   })
 }
 
@@ -1148,7 +1136,7 @@ fn axle_shop(hub_group: Str, stock: Str) -> Workshop {
   (eve, pam) = (add_person("eve", "engineer"), add_person("pam", "purchasing_manager"))
   expect upload_lists(eve, ["bike: 1 hub, 1 axle", "kit: 1 axle", "axle: 1 hub"]).status() == 204
   expect put_plan(pam, stock, "1 bike@5, 1 bike@12").status() == 204
-  Workshop { eve, pam, change: "/changes/{stage(eve, [hub_group, "axle>rod"]).text_at("id")}" }
+  Workshop { eve, pam, change: add_change(eve, [hub_group, "axle>rod"]) }
 }
 
 test "there's no loop if the part that would close it runs short that very day" with scenarios {
@@ -1160,9 +1148,7 @@ test "there's no loop if the part that would close it runs short that very day" 
 
   with_server(() => {
     Workshop { eve, pam, change } = axle_shop(hub_group, stock)
-    reply = pam.get("{change}/proposal")
-    expect reply.status() == 200
-    proposal = json.decode<Proposal>(reply.body)
+    proposal = proposal_of(pam, change)
     expect proposal.groups.map(group => (group.changeover, group.together[0].leftover))
       == [(march(12), hubs_left), (march(12), axles_left)]
     expect proposal.purchases.map(purchase => "{purchase.to_buy} {purchase.part}") == ["2 rod"]
@@ -1177,9 +1163,7 @@ test "a proposal names the day on which its loop begins" with scenarios {
   with_server(() => {
     Workshop { pam, change, .. } = axle_shop("hub>kit@{named}", stock)
     message = "an assembly would contain itself on {march(named)}: kit > axle > kit"
-    for reply in [pam.get("{change}/proposal"), pam.post("{change}/commit", `{"fingerprint":""}`)] {
-      expect_refusal(reply, "contains_itself", message)
-    }
+    expect_no_proposal(pam, change, "contains_itself", message)
   })
 }
 
@@ -1223,7 +1207,7 @@ fn commit_last_group(
     return none
   }
 
-  change = "/changes/{staged.text_at("id")}"
+  change = path_of(staged)
   proposal = pam.get("{change}/proposal")
   days = factory.latest_days(asked) else {
     expect proposal.status() == 409
@@ -1253,9 +1237,9 @@ fn commit_last_group(
 fn expect_lists(client: TestClient, factory: Factory, days: [Int]) {
   for assembly in factory.assemblies() {
     for day in 1..=model.last_delivery_day {
-      shown = json.decode<ShownList>(client.get("/lists/{assembly}?on={march(day)}").body)
+      lines = lines_on(client, "{assembly}", day)
       expect List.filled_by(model.part_count, part => {
-        shown.lines.filter(line => line.part == "{part}").sum(line => Int(line.quantity))
+        lines.filter(line => line.part == "{part}").sum(line => Int(line.quantity))
       }) == factory.contents(assembly, day, days)
     }
   }
@@ -1283,10 +1267,7 @@ test "the server agrees with the model, as changes are committed on one day afte
 // The lines that are shown for each of these assemblies on a day.
 fn lists_on(client: TestClient, assemblies: [Text], day: Int) -> Map<Text, List<Line>> {
   var lists = Map<Text, List<Line>>()
-  for assembly in assemblies {
-    lists[assembly] =
-      json.decode<ShownList>(client.get("/lists/{assembly}?on={march(day)}").body).lines
-  }
+  for assembly in assemblies { lists[assembly] = lines_on(client, assembly, day) }
 
   lists
 }
@@ -1314,7 +1295,7 @@ fn make_any_history(eve: TestClient, pam: TestClient, edit rng: random.Rng) {
 
     // No build needs the old part, so it switches on the day after this one.
     expect put_plan(pam, "", "1 idle@{1 + rng.below(6)}").status() == 204
-    expect commit(pam, "/changes/{staged.text_at("id")}").status() == 204
+    expect commit(pam, path_of(staged)).status() == 204
   }
 }
 
@@ -1397,7 +1378,7 @@ test "of a commit and a discard, only one is saved" with scenarios {
 test "of two changes that replace the same part, only one is committed" with scenarios {
   with_server(() => {
     Workshop { eve, pam, change } = workshop()
-    both = [change, "/changes/{stage(eve, ["bolt>rivet"]).text_at("id")}"]
+    both = [change, add_change(eve, ["bolt>rivet"])]
     reviews = both.map(path => review(pam, path))
     statuses = simulate(
       only: [],
@@ -1411,7 +1392,7 @@ test "of a group and a feeder that would be late for it, only one is committed" 
   with_server(() => {
     (eve, pam) = frame_shop("20 pin, 10 nut")
     expect upload_lists(eve, ["rack: 1 bolt"]).status() == 204
-    both = [stage_group(eve, "pin>bolt"), stage_group(eve, fasteners)]
+    both = [add_change(eve, ["pin>bolt"]), add_change(eve, [fasteners])]
     reviews = both.map(path => review(pam, path))
     replies =
       simulate(only: [], () => tasks.map_index(2, i => pam.post("{both[i]}/commit", reviews[i])))
@@ -1435,7 +1416,7 @@ test "two versions of one list that are sent at the same time are both kept" wit
 test "a commit is saved once, if another change is discarded meanwhile" with scenarios {
   with_server(() => {
     Workshop { eve, pam, change } = workshop()
-    other = "/changes/{stage(eve, ["bolt>rivet"]).text_at("id")}"
+    other = add_change(eve, ["bolt>rivet"])
     (sender, reviewed) = (pam.with_header("idempotency-key", "commit"), review(pam, change))
 
     // The commit's snapshot is from before the discard, which is still being saved.
@@ -1472,7 +1453,7 @@ test "no audited write waits for other changes' discards to stop" with scenarios
     Workshop { eve, pam, change } = bike_shop("bolt>screw", "120 bolt")
     reviewed = review(pam, change)
     if write == "reopening" { expect commit(pam, change).status() == 204 }
-    drafts = List.filled_by(20, _ => stage_group(eve, "nut>clip"))
+    drafts = List.filled_by(20, _ => add_change(eve, ["nut>clip"]))
 
     // A discard begins each second and takes longer, so every snapshot lacks one.
     scenarios.set_disk_fault(:slow(2s))
@@ -1489,7 +1470,7 @@ test "no audited write waits for other changes' discards to stop" with scenarios
         "upload" => upload_lists(eve, ["stand: 1 leg"])
         "plan" => put_plan(pam, "160 bolt", bikes)
         "commit" => pam.post("{change}/commit", reviewed)
-        else => pam.post("{change}/reopen", "")
+        else => reopen(pam, change)
       }
 
       expect reply.status() == 204
@@ -1535,9 +1516,8 @@ fn set_up_customer(name: Str) -> Customer {
     lead_times: "1 {name}-screw, 1 {name}-clip",
   )
   _ = (viewer.get("/lists/{name}-bike"), viewer.get("/lists/{name}-wheel/versions"))
-  change =
-    "/changes/{stage(eve, ["{name}-bolt>{name}-screw", "{name}-nut>{name}-clip"]).text_at("id")}"
-  _ = (commit(pam, change), pam.post("{change}/reopen", ""), commit(pam, change))
+  change = add_change(eve, ["{name}-bolt>{name}-screw", "{name}-nut>{name}-clip"])
+  _ = (commit(pam, change), reopen(pam, change), commit(pam, change))
   _ = stage(eve, ["{name}-wheel>{name}-disc"])
   expect stage(eve, ["{name}-wheel>{name}-rim@2"]).status() == 201
   passwords =

@@ -6,11 +6,16 @@ import server/scenarios { TestClient, anonymous, as_user, Reply }
 import ../main
 import ../parts { Line }
 import ../proposals { OldStock, Proposal, Purchase }
-import ../samples
+import ../samples { march }
 import ../substitutions { Substitution }
 
 pub fn with_server(scene: fn()) {
   scenarios.run(main.main, settings: ["ADMIN_NAME=root", "ADMIN_PASSWORD=root password"], scene)
+}
+
+pub fn restart() {
+  scenarios.kill()
+  scenarios.start([])
 }
 
 pub fn log_in(name: Str) -> TestClient {
@@ -37,7 +42,12 @@ pub fn upload_lists(client: TestClient, lists: [Str], from: Str? = none) -> Repl
   client.post("/lists", body.finish())
 }
 
-pub data ShownList is json.Json { from: Text?, until: Text?, lines: List<Line> }
+data ShownList is json.Json { from: Text?, until: Text?, lines: List<Line> }
+
+// The lines of an assembly on a day of March.
+pub fn lines_on(client: TestClient, assembly: Str, day: Int) -> List<Line> {
+  json.decode<ShownList>(client.get("/lists/{assembly}?on={march(day)}").body).lines
+}
 
 // An assembly's versions, each written as in "2027-03-05..2027-03-09: 2 wheel, 4 bolt".
 pub fn versions_of(client: TestClient, assembly: Str) -> List<Text> {
@@ -65,14 +75,21 @@ pub fn stage(client: TestClient, groups: [Str]) -> Reply {
   client.post("/changes", json.object().put("title", "New fasteners").put("groups", sent).finish())
 }
 
-// Stages one group, and returns its change's path.
-pub fn stage_group(eve: TestClient, group: Str) -> Text {
-  "/changes/{stage(eve, [group]).text_at("id")}"
+// The path of the change that has just been staged.
+pub fn path_of(staged: Reply) -> Text { "/changes/{staged.text_at("id")}" }
+
+// Stages a change, and returns its path. The steps below take that as their `change`.
+pub fn add_change(client: TestClient, groups: [Str]) -> Text { path_of(stage(client, groups)) }
+
+pub fn proposal_of(client: TestClient, change: Str) -> Proposal {
+  reply = client.get("{change}/proposal")
+  expect reply.status() == 200
+  json.decode<Proposal>(reply.body)
 }
 
 // The first day, old part and purchase of a change's proposal.
 pub fn first_rows(client: TestClient, change: Str) -> (Date, OldStock, Purchase) {
-  proposal = json.decode<Proposal>(client.get("{change}/proposal").body)
+  proposal = proposal_of(client, change)
   (proposal.groups[0].changeover, proposal.groups[0].together[0], proposal.purchases[0])
 }
 
@@ -90,8 +107,16 @@ pub fn commit(client: TestClient, change: Str) -> Reply {
   client.post("{change}/commit", review(client, change))
 }
 
+pub fn reopen(client: TestClient, change: Str) -> Reply { client.post("{change}/reopen", "") }
+
 pub fn expect_refusal(reply: Reply, code: Str, message: Str) {
   expect reply.status() == 409
   expect reply.text_at("error") == code
   expect reply.text_at("message") == message
+}
+
+// A commit is told why there's no proposal too, whatever fingerprint it quotes.
+pub fn expect_no_proposal(client: TestClient, change: Str, code: Str, message: Str) {
+  expect_refusal(client.get("{change}/proposal"), code, message)
+  expect_refusal(client.post("{change}/commit", `{"fingerprint":""}`), code, message)
 }
