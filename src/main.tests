@@ -11,6 +11,10 @@ import ./model { Factory, Review }
 import ./parts { Line }
 import ./proposals { OldStock, Proposal, Purchase }
 import ./samples { march }
+import ./scenes/shops {
+  Product, add_staff, bikes, committed_bike, committed_wheel, fasteners, frames, open_shop,
+  seated_bikes, usual_groups, usual_stock, weekly,
+}
 import ./scenes/steps {
   SentGroup, SentList, add_change, add_person, expect_no_proposal, lines_on, path_of, proposal_of,
   reopen, restart, commit, expect_refusal, first_rows, log_in, put_plan, review, stage,
@@ -102,7 +106,7 @@ test "each version of a list is in force until the next, and the past can't chan
 
 test "a first list keeps its later day, when a list for an earlier one follows it" with scenarios {
   with_server(() => {
-    (eve, pam) = (add_person("eve", "engineer"), add_person("pam", "purchasing_manager"))
+    (eve, pam) = add_staff()
     expect upload_lists(eve, ["trike: 6 bolt"], from: "2027-06-01").status() == 204
     expect versions_of(eve, "trike") == ["..2027-06-01: 6 bolt", "2027-06-01..: 6 bolt"]
 
@@ -273,7 +277,7 @@ test "two engineers can't each add half of a loop at the same time" with scenari
 
 test "a purchasing manager replaces the plan, which may only build assemblies" with scenarios {
   with_server(() => {
-    (eve, pam) = (add_person("eve", "engineer"), add_person("pam", "purchasing_manager"))
+    (eve, pam) = add_staff()
     expect pam.get("/plan").int_at("builds.size") == 0
     expect upload_lists(eve, ["bike: 4 bolt"]).status() == 204
     expect put_plan(eve, "9 bolt", "3 bike@5").status() == 403
@@ -344,7 +348,7 @@ test "a malformed order or lead time leaves the plan as it was" with scenarios {
 
 test "an engineer stages a change, which affects no list, and can discard it" with scenarios {
   with_server(() => {
-    (eve, pam) = (add_person("eve", "engineer"), add_person("pam", "purchasing_manager"))
+    (eve, pam) = add_staff()
     expect upload_lists(eve, ["bike: 4 bolt, 4 nut"]).status() == 204
     expect stage(pam, ["bolt>screw"]).status() == 403
     first = add_change(eve, ["bolt>screw 1:2, nut>clip"])
@@ -377,24 +381,10 @@ test "substitutions that are ambiguous or mistyped aren't staged" with scenarios
   })
 }
 
-data Workshop { eve: TestClient, pam: TestClient, change: Text }
-
-// Bolts and nuts change together on March 9, when the bolts run short, and seats on March 16.
-fn workshop() -> Workshop {
-  (eve, pam) = (add_person("eve", "engineer"), add_person("pam", "purchasing_manager"))
-  expect upload_lists(eve, ["bike: 2 wheel, 1 bolt, 1 seat", "wheel: 2 bolt, 1 nut"]).status()
-    == 204
-  expect put_plan(pam, usual_stock, weekly).status() == 204
-  change = add_change(eve, ["bolt>screw 1:2, nut>clip", "seat>saddle"])
-  Workshop { eve, pam, change }
-}
-
-const usual_stock = "7 bolt, 6 nut, 2 seat"
-const weekly = "1 bike@2, 1 bike@9, 1 bike@16, 1 bike@23"
-
 test "a proposal shows the days, the leftover stock and what to buy" with scenarios {
   with_server(() => {
-    Workshop { pam, change, .. } = workshop()
+    (eve, pam) = open_shop(seated_bikes, usual_stock)
+    change = add_change(eve, usual_groups)
     proposal = pam.get("{change}/proposal")
     expect proposal.text_at("groups.0.changeover") == "2027-03-09"
     expect proposal.text_at("groups.1.changeover") == "2027-03-16"
@@ -412,17 +402,10 @@ test "a proposal shows the days, the leftover stock and what to buy" with scenar
   })
 }
 
-const committed_bike: List<Text> = [
-  "..2027-03-09: 2 wheel, 1 bolt, 1 seat",
-  "2027-03-09..2027-03-16: 2 wheel, 2 screw, 1 seat",
-  "2027-03-16..: 2 wheel, 2 screw, 1 saddle",
-]
-
-const committed_wheel: List<Text> = ["..2027-03-09: 2 bolt, 1 nut", "2027-03-09..: 4 screw, 1 clip"]
-
 test "a commit gives every affected list its dated versions, once" with scenarios {
   with_server(() => {
-    Workshop { eve, pam, change } = workshop()
+    (eve, pam) = open_shop(seated_bikes, usual_stock)
+    change = add_change(eve, usual_groups)
     expect commit(eve, change).status() == 403 and commit(log_in("root"), change).status() == 403
     expect commit(pam, change).status() == 204
     expect versions_of(eve, "bike") == committed_bike
@@ -439,7 +422,8 @@ test "a commit gives every affected list its dated versions, once" with scenario
 
 test "a proposal that has changed since its review isn't committed" with scenarios {
   with_server(() => {
-    Workshop { pam, change, .. } = workshop()
+    (eve, pam) = open_shop(seated_bikes, usual_stock)
+    change = add_change(eve, usual_groups)
     reviewed = review(pam, change)
     expect put_plan(pam, "8 bolt, 6 nut, 2 seat", weekly).status() == 204
     expect pam.post("{change}/commit", reviewed).text_at("error") == "proposal_changed"
@@ -449,7 +433,8 @@ test "a proposal that has changed since its review isn't committed" with scenari
 
 test "after a commit, no write may need more old stock than exists" with scenarios {
   with_server(() => {
-    Workshop { eve, pam, change } = workshop()
+    (eve, pam) = open_shop(seated_bikes, usual_stock)
+    change = add_change(eve, usual_groups)
     expect commit(pam, change).status() == 204
 
     expect put_plan(pam, usual_stock, "{weekly}, 1 bike@8").text_at("message")
@@ -465,7 +450,8 @@ test "after a commit, no write may need more old stock than exists" with scenari
 
 test "a list that's written after a commit switches on the same day" with scenarios {
   with_server(() => {
-    Workshop { eve, pam, change } = workshop()
+    (eve, pam) = open_shop(seated_bikes, usual_stock)
+    change = add_change(eve, usual_groups)
     expect commit(pam, change).status() == 204
     expect upload_lists(eve, ["stand: 1 nut, 1 bolt"]).status() == 204
     expect versions_of(eve, "stand")
@@ -478,9 +464,8 @@ test "a list that's written after a commit switches on the same day" with scenar
 
 test "a ratio applies to the whole of a line that an earlier change added to" with scenarios {
   with_server(() => {
-    (eve, pam) = (add_person("eve", "engineer"), add_person("pam", "purchasing_manager"))
-    expect upload_lists(eve, ["bike: 1 pin, 1 bolt"]).status() == 204
-    expect put_plan(pam, "1 pin, 3 bolt", weekly).status() == 204
+    product = Product { lists: ["bike: 1 pin, 1 bolt"], builds: weekly }
+    (eve, pam) = open_shop(product, "1 pin, 3 bolt")
     expect commit(pam, add_change(eve, ["pin>bolt"])).status() == 204
 
     change = add_change(eve, ["bolt>clamp 2:1"])
@@ -493,7 +478,8 @@ test "a ratio applies to the whole of a line that an earlier change added to" wi
 
 test "a change is reopened to make way for a busier plan, and committed again" with scenarios {
   with_server(() => {
-    Workshop { eve, pam, change } = workshop()
+    (eve, pam) = open_shop(seated_bikes, usual_stock)
+    change = add_change(eve, usual_groups)
     expect reopen(pam, change).text_at("error") == "nothing_to_reopen"
     expect commit(pam, change).status() == 204
     expect "/changes/{pam.get("/changes?old_part=bolt").text_at("changes.0.id")}" == change
@@ -511,9 +497,12 @@ test "a change is reopened to make way for a busier plan, and committed again" w
 
 test "two changes that rely on each other are reopened under a plan with no builds" with scenarios {
   with_server(() => {
-    (eve, pam) = (add_person("eve", "engineer"), add_person("pam", "purchasing_manager"))
-    expect upload_lists(eve, ["bike: 1 hub, 1 seat", "hub: 1 bolt", "seat: 1 nut"]).status() == 204
-    expect put_plan(pam, "4 nut", weekly).status() == 204
+    product = Product {
+      lists: ["bike: 1 hub, 1 seat", "hub: 1 bolt", "seat: 1 nut"],
+      builds: weekly,
+    }
+
+    (eve, pam) = open_shop(product, "4 nut")
 
     // Nuts and bolts switch after the plan, so they'd be needed if seats or hubs were built again.
     both = [
@@ -534,7 +523,8 @@ test "two changes that rely on each other are reopened under a plan with no buil
 
 test "a changeover whose day has passed outlasts reopening and discarding" with scenarios {
   with_server(() => {
-    Workshop { eve, pam, change } = workshop()
+    (eve, pam) = open_shop(seated_bikes, usual_stock)
+    change = add_change(eve, usual_groups)
     expect commit(pam, change).status() == 204
     wait(9 * 24h)
 
@@ -553,7 +543,8 @@ test "a changeover whose day has passed outlasts reopening and discarding" with 
 
 test "a repeated commit or reopening gets its first answer, even after a discard" with scenarios {
   with_server(() => {
-    Workshop { eve, pam, change } = workshop()
+    (eve, pam) = open_shop(seated_bikes, usual_stock)
+    change = add_change(eve, usual_groups)
     reviewed = review(pam, change)
     (first, second) =
       (pam.with_header("idempotency-key", "1"), pam.with_header("idempotency-key", "2"))
@@ -569,17 +560,6 @@ test "a repeated commit or reopening gets its first answer, even after a discard
   })
 }
 
-// Returns an engineer and a purchasing manager, who plan frames of a pin and a nut.
-fn frame_shop(stock: Str) -> (TestClient, TestClient) {
-  (eve, pam) = (add_person("eve", "engineer"), add_person("pam", "purchasing_manager"))
-  expect upload_lists(eve, ["frame: 1 pin, 1 nut"]).status() == 204
-  expect put_plan(pam, stock, frames).status() == 204
-  (eve, pam)
-}
-
-const frames = "10 frame@3, 10 frame@5, 10 frame@8, 10 frame@12"
-const fasteners = "bolt>screw, nut>clip"
-
 // Expects that a change has no proposal, since the bolts' group would switch before the pins.
 fn expect_split(pam: TestClient, change: Str, group_day: Int) {
   message = "the replacement of pin on 2027-03-08 feeds bolt, "
@@ -590,7 +570,7 @@ fn expect_split(pam: TestClient, change: Str, group_day: Int) {
 
 test "a group can't switch before a substitution that feeds it" with scenarios {
   with_server(() => {
-    (eve, pam) = frame_shop("20 pin, 10 nut")
+    (eve, pam) = open_shop(frames, "20 pin, 10 nut")
     expect commit(pam, add_change(eve, ["pin>bolt"])).status() == 204
     expect_split(pam, add_change(eve, [fasteners]), 5)
     expect versions_of(eve, "frame")
@@ -600,9 +580,9 @@ test "a group can't switch before a substitution that feeds it" with scenarios {
 
 test "a substitution feeds a group through further replacements, on any day" with scenarios {
   with_server(() => {
-    (eve, pam) = frame_shop("20 pin, 10 nut")
+    (eve, pam) = open_shop(frames, "20 pin, 10 nut")
     expect upload_lists(eve, ["rack: 1 peg"]).status() == 204
-    expect put_plan(pam, "20 pin, 10 nut", "{frames}, 1 rack@3").status() == 204
+    expect put_plan(pam, "20 pin, 10 nut", "{frames.builds}, 1 rack@3").status() == 204
     expect commit(pam, add_change(eve, ["pin>peg"])).status() == 204
     expect commit(pam, add_change(eve, ["peg>bolt"])).status() == 204
     expect versions_of(eve, "rack").last() == "2027-03-03..: 1 bolt"
@@ -612,7 +592,7 @@ test "a substitution feeds a group through further replacements, on any day" wit
 
 test "a substitution can't switch after a committed group that it feeds" with scenarios {
   with_server(() => {
-    (eve, pam) = frame_shop("20 pin, 10 nut")
+    (eve, pam) = open_shop(frames, "20 pin, 10 nut")
     expect upload_lists(eve, ["rack: 1 bolt"]).status() == 204
     expect commit(pam, add_change(eve, [fasteners])).status() == 204
     expect_split(pam, add_change(eve, ["pin>bolt"]), 5)
@@ -623,7 +603,7 @@ test "a substitution can't switch after a committed group that it feeds" with sc
 
 test "a group that was committed on top of a substitution is reopened first" with scenarios {
   with_server(() => {
-    (eve, pam) = frame_shop("20 pin, 20 nut")
+    (eve, pam) = open_shop(frames, "20 pin, 20 nut")
     feeder = add_change(eve, ["pin>bolt"])
     expect commit(pam, feeder).status() == 204
     group = add_change(eve, [fasteners])
@@ -651,7 +631,7 @@ test "a group that was committed on top of a substitution is reopened first" wit
 test "a substitution that was committed after the group that it feeds can be reopened"
     with scenarios {
   with_server(() => {
-    (eve, pam) = frame_shop("20 pin, 30 nut, 10 bolt")
+    (eve, pam) = open_shop(frames, "20 pin, 30 nut, 10 bolt")
     expect upload_lists(eve, ["rack: 1 bolt"]).status() == 204
     expect commit(pam, add_change(eve, [fasteners])).status() == 204
     feeder = add_change(eve, ["pin>bolt"])
@@ -668,7 +648,7 @@ test "a substitution that was committed after the group that it feeds can be reo
 
 test "a reopening's other refusals come before that of a split group" with scenarios {
   with_server(() => {
-    (eve, pam) = frame_shop("20 nut")
+    (eve, pam) = open_shop(frames, "20 nut")
     expect upload_lists(eve, ["pin: 1 wire"]).status() == 204
     changes = ["pin>bolt", "wire>rod", fasteners].map(group => {
       change = add_change(eve, [group])
@@ -685,7 +665,7 @@ test "a reopening's other refusals come before that of a split group" with scena
 
 test "a part that's already in use can't get its first list from a later day" with scenarios {
   with_server(() => {
-    (eve, pam) = (add_person("eve", "engineer"), add_person("pam", "purchasing_manager"))
+    (eve, pam) = add_staff()
     expect upload_lists(eve, ["bike: 2 wheel, 1 bolt"]).status() == 204
     var plan = samples.plan("30 bolt", "10 bike@5, 10 bike@12, 10 bike@19, 10 bike@9")
     plan.builds[3].date = Date { year: 2027, month: 4, day: 9 }
@@ -720,19 +700,10 @@ test "a part can get its first list from the day that it's first used" with scen
   })
 }
 
-// These take 40 bolts and 20 nuts on each of their days.
-const bikes = "10 bike@5, 10 bike@12, 10 bike@19, 10 bike@26"
-
-fn bike_shop(group: Str, stock: Str, orders: Str = "", lead_times: Str = "") -> Workshop {
-  (eve, pam) = (add_person("eve", "engineer"), add_person("pam", "purchasing_manager"))
-  expect upload_lists(eve, ["bike: 2 wheel", "wheel: 2 bolt, 1 nut"]).status() == 204
-  expect put_plan(pam, stock, bikes, orders, lead_times).status() == 204
-  Workshop { eve, pam, change: add_change(eve, [group]) }
-}
-
 test "an order supplies the builds of its own day, and no earlier one" with scenarios {
   with_server(() => {
-    Workshop { pam, change, .. } = bike_shop("bolt>screw", "50 bolt", "30 bolt@12")
+    (eve, pam) = open_shop(bikes, "50 bolt", "30 bolt@12")
+    change = add_change(eve, ["bolt>screw"])
     (day, bolt, screw) = first_rows(pam, change)
     expect (day, screw.to_buy) == (march(19), 80)
     expect (bolt.stock, bolt.on_order, bolt.used, bolt.leftover) == (50, 30, 80, 0)
@@ -742,7 +713,8 @@ test "an order supplies the builds of its own day, and no earlier one" with scen
 
 test "a group switches on the first day short, even if more arrives the next day" with scenarios {
   with_server(() => {
-    Workshop { pam, change, .. } = bike_shop("bolt>screw", "50 bolt", "30 bolt@13")
+    (eve, pam) = open_shop(bikes, "50 bolt", "30 bolt@13")
+    change = add_change(eve, ["bolt>screw"])
     (day, bolt, screw) = first_rows(pam, change)
     expect (day, screw.to_buy) == (march(12), 120)
     expect (bolt.runs_short_on, bolt.used, bolt.leftover) == (march(12), 40, 40)
@@ -754,7 +726,8 @@ test "a proposal says which orders to cancel, and its commit leaves them in the 
     with scenarios {
   with_server(() => {
     (stock, orders) = ("50 bolt, 40 nut", "200 bolt@20, 60 bolt@10, 40 bolt@10")
-    Workshop { pam, change, .. } = bike_shop(fasteners, stock, orders)
+    (eve, pam) = open_shop(bikes, stock, orders)
+    change = add_change(eve, [fasteners])
     (day, bolt, _) = first_rows(pam, change)
     expect (day, bolt.on_order, bolt.used, bolt.leftover) == (march(19), 300, 80, 270)
     expect bolt.runs_short_on is none
@@ -763,14 +736,15 @@ test "a proposal says which orders to cancel, and its commit leaves them in the 
 
     expect commit(pam, change).status() == 204
     restart()
-    expect pam.get("/plan").body == json.encode(samples.plan(stock, bikes, orders))
+    expect pam.get("/plan").body == json.encode(samples.plan(stock, bikes.builds, orders))
   })
 }
 
 test "ordered subassemblies are taken before any more are built" with scenarios {
   (orders, changeover) = each(("20 wheel@12", 26), ("100 wheel@20", 19))
   with_server(() => {
-    Workshop { pam, change, .. } = bike_shop("bolt>screw", "80 bolt", orders)
+    (eve, pam) = open_shop(bikes, "80 bolt", orders)
+    change = add_change(eve, ["bolt>screw"])
     (day, _, screw) = first_rows(pam, change)
     expect (day, screw.to_buy) == (march(changeover), 40)
   })
@@ -778,7 +752,8 @@ test "ordered subassemblies are taken before any more are built" with scenarios 
 
 test "an order that comes too late doesn't cover a purchase" with scenarios {
   with_server(() => {
-    Workshop { pam, change, .. } = bike_shop("bolt>screw", "40 bolt, 10 screw", "500 screw@20")
+    (eve, pam) = open_shop(bikes, "40 bolt, 10 screw", "500 screw@20")
+    change = add_change(eve, ["bolt>screw"])
     (day, _, screw) = first_rows(pam, change)
     expect (day, screw.needed, screw.stock, screw.on_order) == (march(12), 120, 10, 500)
     expect (screw.to_buy, screw.needed_by) == (70, march(12))
@@ -788,8 +763,8 @@ test "an order that comes too late doesn't cover a purchase" with scenarios {
 
 test "an order that comes in time isn't bought again, whatever its lead time" with scenarios {
   with_server(() => {
-    Workshop { pam, change, .. } =
-      bike_shop("bolt>screw", "40 bolt, 10 screw", "500 screw@12", "60 screw")
+    (eve, pam) = open_shop(bikes, "40 bolt, 10 screw", "500 screw@12", "60 screw")
+    change = add_change(eve, ["bolt>screw"])
     (day, _, screw) = first_rows(pam, change)
     expect (day, screw.to_buy, screw.needed_by) == (march(12), 0, none)
     expect (screw.order_by, screw.late) == (none, 0)
@@ -798,18 +773,19 @@ test "an order that comes in time isn't bought again, whatever its lead time" wi
 
 test "a plan can't delay or drop an order that a committed changeover needs" with scenarios {
   with_server(() => {
-    Workshop { eve, pam, change } = bike_shop("bolt>screw", "50 bolt", "30 bolt@12")
+    (eve, pam) = open_shop(bikes, "50 bolt", "30 bolt@12")
+    change = add_change(eve, ["bolt>screw"])
     expect commit(pam, change).status() == 204
     for orders in ["30 bolt@13", ""] {
       expect_refusal(
-        put_plan(pam, "50 bolt", bikes, orders),
+        put_plan(pam, "50 bolt", bikes.builds, orders),
         "old_stock_short",
         "bolt would run short on 2027-03-12, and by 30 before its committed changeover",
       )
     }
 
     // A new list is checked against the orders too, each from its own day.
-    expect put_plan(pam, "50 bolt", bikes, "900 bolt@12").status() == 204
+    expect put_plan(pam, "50 bolt", bikes.builds, "900 bolt@12").status() == 204
     expect upload_lists(eve, ["bike: 2 wheel, 1 bolt"]).status() == 204
     expect upload_lists(eve, ["bike: 2 wheel, 2 bolt"]).text_at("error") == "old_stock_short"
   })
@@ -824,8 +800,8 @@ test "a lead time says when to order and how many are late, and moves no day" wi
   )
 
   with_server(() => {
-    Workshop { pam, change, .. } =
-      bike_shop("bolt>screw", "40 bolt, 10 screw", lead_times: "{lead_time} screw")
+    (eve, pam) = open_shop(bikes, "40 bolt, 10 screw", lead_times: "{lead_time} screw")
+    change = add_change(eve, ["bolt>screw"])
     (day, _, screw) = first_rows(pam, change)
     expect (day, screw.to_buy) == (march(12), 110)
     expect (screw.order_by, screw.late) == (Date.parse(order_by), late)
@@ -834,9 +810,10 @@ test "a lead time says when to order and how many are late, and moves no day" wi
 
 test "a committed change's proposal just shows that a purchase has become late" with scenarios {
   with_server(() => {
-    Workshop { pam, change, .. } = bike_shop("bolt>screw", "50 bolt", "30 bolt@12")
+    (eve, pam) = open_shop(bikes, "50 bolt", "30 bolt@12")
+    change = add_change(eve, ["bolt>screw"])
     expect commit(pam, change).status() == 204
-    expect put_plan(pam, "50 bolt", bikes, "30 bolt@12", "60 screw").status() == 204
+    expect put_plan(pam, "50 bolt", bikes.builds, "30 bolt@12", "60 screw").status() == 204
     (day, _, screw) = first_rows(pam, change)
     expect (day, screw.order_by, screw.late) == (march(19), Date.of(2027, 1, 18), 80)
   })
@@ -844,7 +821,8 @@ test "a committed change's proposal just shows that a purchase has become late" 
 
 test "a day to order that would come before the calendar begins is null" with scenarios {
   with_server(() => {
-    Workshop { pam, change, .. } = bike_shop("bolt>nut", "")
+    (eve, pam) = open_shop(bikes, "")
+    change = add_change(eve, ["bolt>nut"])
     var plan = samples.plan("4 bolt", "1 bike@1", lead_times: "2 nut")
     plan.builds[0].date = Date { year: 0, month: 1, day: 2 }
     expect pam.put("/plan", json.encode(plan)).status() == 204
@@ -855,8 +833,8 @@ test "a day to order that would come before the calendar begins is null" with sc
 
 test "a change with a late purchase is committed only if the manager accepts that" with scenarios {
   with_server(() => {
-    Workshop { eve, pam, change } =
-      bike_shop("bolt>screw", "40 bolt, 10 screw", lead_times: "19 screw")
+    (eve, pam) = open_shop(bikes, "40 bolt, 10 screw", lead_times: "19 screw")
+    change = add_change(eve, ["bolt>screw"])
     reviewed = review(pam, change)
     for body in [reviewed, with_accept_late(reviewed, "false")] {
       expect_refusal(
@@ -887,21 +865,22 @@ test "a change with a late purchase is committed only if the manager accepts tha
 
 test "the first late purchase is named, and a part with no purchase is never late" with scenarios {
   with_server(() => {
-    Workshop { pam, change, .. } = bike_shop(fasteners, "")
+    (eve, pam) = open_shop(bikes, "")
+    change = add_change(eve, [fasteners])
     for (lead_times, named) in [("5 screw, 5 clip", "clip"), ("5 screw, 4 clip", "screw")] {
-      expect put_plan(pam, "", bikes, lead_times: lead_times).status() == 204
+      expect put_plan(pam, "", bikes.builds, lead_times: lead_times).status() == 204
       expect commit(pam, change).text_at("message").starts_with("{named} is needed by 2027-03-05")
     }
 
-    expect put_plan(pam, "", bikes, lead_times: "4 screw, 99 wheel, 99 bolt").status() == 204
+    expect put_plan(pam, "", bikes.builds, lead_times: "4 screw, 99 wheel, 99 bolt").status() == 204
     expect commit(pam, change).status() == 204
   })
 }
 
 test "a proposal that becomes late overnight has to be reviewed again" with scenarios {
   with_server(() => {
-    Workshop { pam, change, .. } =
-      bike_shop("bolt>screw", "40 bolt, 10 screw", lead_times: "11 screw")
+    (eve, pam) = open_shop(bikes, "40 bolt, 10 screw", lead_times: "11 screw")
+    change = add_change(eve, ["bolt>screw"])
     reviewed = review(pam, change)
     expect pam.post("{change}/commit", reviewed).status() == 204
     expect reopen(pam, change).status() == 204
@@ -927,7 +906,7 @@ test "a substitution shows its named day, or null, in its change and its proposa
     each(("", "null"), (`,"switch_on":null`, "null"), (`,"switch_on":"2027-03-26"`, `"2027-03-26"`))
 
   with_server(() => {
-    Workshop { eve, pam, .. } = bike_shop("bolt>screw", "120 bolt")
+    (eve, pam) = open_shop(bikes, "120 bolt")
     staged = stage_bolts(eve, sent)
     change = path_of(staged)
     for reply in [staged, pam.get(change), pam.get("{change}/proposal")] {
@@ -954,7 +933,8 @@ test "a part switches on its named day, however much of it is left" with scenari
   (named, used, to_buy, needed_by) =
     each((1, 0, 160, 5), (10, 40, 120, 12), (12, 40, 120, 12), (13, 80, 80, 19))
   with_server(() => {
-    Workshop { eve, pam, change } = bike_shop("bolt>screw@{named}", "120 bolt")
+    (eve, pam) = open_shop(bikes, "120 bolt")
+    change = add_change(eve, ["bolt>screw@{named}"])
     (day, bolt, screw) = first_rows(pam, change)
     expect (day, bolt.used, bolt.leftover) == (march(named), used, 120 - used)
     expect bolt.runs_short_on == march(26)
@@ -968,7 +948,8 @@ test "a part switches on its named day, however much of it is left" with scenari
 test "a named day may come after the last build" with scenarios {
   named = each("2027-04-15", "9999-12-31")
   with_server(() => {
-    Workshop { eve, pam, change: unnamed } = bike_shop("bolt>screw", "500 bolt")
+    (eve, pam) = open_shop(bikes, "500 bolt")
+    unnamed = add_change(eve, ["bolt>screw"])
     expect first_rows(pam, unnamed).0 == march(27)
 
     change = path_of(stage_bolts(eve, ",\"switch_on\":\"{named}\""))
@@ -983,7 +964,8 @@ test "a named day may come after the last build" with scenarios {
 
 test "what to cancel, when to order and what's late follow from the named day" with scenarios {
   with_server(() => {
-    Workshop { pam, change, .. } = bike_shop("bolt>screw@10", "40 bolt", "80 bolt@8", "14 screw")
+    (eve, pam) = open_shop(bikes, "40 bolt", "80 bolt@8", "14 screw")
+    change = add_change(eve, ["bolt>screw@10"])
     (_, bolt, screw) = first_rows(pam, change)
     expect bolt.cancel.map(unused => (unused.quantity, unused.date)) == [(80, march(8))]
     expect (screw.to_buy, screw.order_by, screw.late) == (120, Date.of(2027, 2, 26), 40)
@@ -997,7 +979,7 @@ test "what to cancel, when to order and what's late follow from the named day" w
 
 test "a group that names no day is given one, beside a group that does" with scenarios {
   with_server(() => {
-    Workshop { eve, pam, .. } = bike_shop("bolt>screw", "120 bolt, 40 nut")
+    (eve, pam) = open_shop(bikes, "120 bolt, 40 nut")
     change = add_change(eve, ["bolt>screw@10", "nut>clip"])
     proposal = proposal_of(pam, change)
     expect proposal.groups.map(group => group.changeover) == [march(10), march(19)]
@@ -1009,7 +991,8 @@ test "a group that names no day is given one, beside a group that does" with sce
 test "a day that's named for one part is the day of its whole group" with scenarios {
   group = each("bolt>screw@10, nut>clip", "bolt>screw, nut>clip@10", "bolt>screw@10, nut>clip@10")
   with_server(() => {
-    Workshop { eve, pam, change } = bike_shop(group, "120 bolt, 40 nut")
+    (eve, pam) = open_shop(bikes, "120 bolt, 40 nut")
+    change = add_change(eve, [group])
     proposal = proposal_of(pam, change)
     expect proposal.groups[0].together.map(row => row.switch_on)
       == samples.group(group).map(substitution => substitution.switch_on)
@@ -1022,7 +1005,8 @@ test "a day that's named for one part is the day of its whole group" with scenar
 
 test "a named day outlasts a commit, a restart and a reopening" with scenarios {
   with_server(() => {
-    Workshop { eve, pam, change } = bike_shop("bolt>screw@10", "120 bolt")
+    (eve, pam) = open_shop(bikes, "120 bolt")
+    change = add_change(eve, ["bolt>screw@10"])
     expect commit(pam, change).status() == 204
     restart()
     for path in [change, "{change}/proposal"] {
@@ -1060,7 +1044,8 @@ test "a day that has passed isn't staged, and nor are two days for one group" wi
 test "a change has no proposal once its named day has passed, unless it was committed"
     with scenarios {
   with_server(() => {
-    Workshop { eve, pam, change } = bike_shop("bolt>screw@2", "120 bolt, 40 nut")
+    (eve, pam) = open_shop(bikes, "120 bolt, 40 nut")
+    change = add_change(eve, ["bolt>screw@2"])
     other = add_change(eve, ["nut>clip@2", "wheel>disc@4"])
     expect commit(pam, other).status() == 204
     wait(24h)
@@ -1088,14 +1073,15 @@ test "a named day has no proposal until all of its group's old stock lasts until
   )
 
   with_server(() => {
-    Workshop { eve, pam, change } = bike_shop("bolt>screw@20, nut>clip", stock)
+    (eve, pam) = open_shop(bikes, stock)
+    change = add_change(eve, ["bolt>screw@20, nut>clip"])
     expect_no_proposal(pam, change, "old_stock_short", "{short} before its group's `switch_on`")
 
     expect versions_of(eve, "wheel") == ["..: 2 bolt, 1 nut"]
-    expect put_plan(pam, stock, bikes, "70 bolt@12, 1 nut@19").status() == 204
+    expect put_plan(pam, stock, bikes.builds, "70 bolt@12, 1 nut@19").status() == 204
     expect commit(pam, change).status() == 204
     expect_refusal(
-      put_plan(pam, stock, bikes),
+      put_plan(pam, stock, bikes.builds),
       "old_stock_short",
       "{short} before its committed changeover",
     )
@@ -1109,13 +1095,14 @@ test "a refusal names the old part that's short earliest" with scenarios {
   )
 
   with_server(() => {
-    Workshop { pam, change, .. } = bike_shop("{fasteners}@31", stock)
+    (eve, pam) = open_shop(bikes, stock)
+    change = add_change(eve, ["{fasteners}@31"])
     expect_no_proposal(pam, change, "old_stock_short", "{short} before its group's `switch_on`")
 
-    expect put_plan(pam, "160 bolt, 80 nut", bikes).status() == 204
+    expect put_plan(pam, "160 bolt, 80 nut", bikes.builds).status() == 204
     expect commit(pam, change).status() == 204
     expect_refusal(
-      put_plan(pam, stock, bikes),
+      put_plan(pam, stock, bikes.builds),
       "old_stock_short",
       "{short} before its committed changeover",
     )
@@ -1124,7 +1111,7 @@ test "a refusal names the old part that's short earliest" with scenarios {
 
 test "a named day can't put a group before a substitution that feeds it" with scenarios {
   with_server(() => {
-    (eve, pam) = frame_shop("20 pin, 40 nut, 40 bolt")
+    (eve, pam) = open_shop(frames, "20 pin, 40 nut, 40 bolt")
     expect commit(pam, add_change(eve, ["pin>bolt@8"])).status() == 204
     expect_split(pam, add_change(eve, ["{fasteners}@7"]), 7)
     expect commit(pam, add_change(eve, ["{fasteners}@8"])).status() == 204
@@ -1132,11 +1119,9 @@ test "a named day can't put a group before a substitution that feeds it" with sc
 }
 
 // Once hubs are kits, an axle is inside itself, until axles are rods.
-fn axle_shop(hub_group: Str, stock: Str) -> Workshop {
-  (eve, pam) = (add_person("eve", "engineer"), add_person("pam", "purchasing_manager"))
-  expect upload_lists(eve, ["bike: 1 hub, 1 axle", "kit: 1 axle", "axle: 1 hub"]).status() == 204
-  expect put_plan(pam, stock, "1 bike@5, 1 bike@12").status() == 204
-  Workshop { eve, pam, change: add_change(eve, [hub_group, "axle>rod"]) }
+const axle_bikes = Product {
+  lists: ["bike: 1 hub, 1 axle", "kit: 1 axle", "axle: 1 hub"],
+  builds: "1 bike@5, 1 bike@12",
 }
 
 test "there's no loop if the part that would close it runs short that very day" with scenarios {
@@ -1147,7 +1132,8 @@ test "there's no loop if the part that would close it runs short that very day" 
   )
 
   with_server(() => {
-    Workshop { eve, pam, change } = axle_shop(hub_group, stock)
+    (eve, pam) = open_shop(axle_bikes, stock)
+    change = add_change(eve, [hub_group, "axle>rod"])
     proposal = proposal_of(pam, change)
     expect proposal.groups.map(group => (group.changeover, group.together[0].leftover))
       == [(march(12), hubs_left), (march(12), axles_left)]
@@ -1161,7 +1147,8 @@ test "there's no loop if the part that would close it runs short that very day" 
 test "a proposal names the day on which its loop begins" with scenarios {
   (named, stock) = each((12, "9 hub, 3 axle"), (10, "9 hub, 1 axle"))
   with_server(() => {
-    Workshop { pam, change, .. } = axle_shop("hub>kit@{named}", stock)
+    (eve, pam) = open_shop(axle_bikes, stock)
+    change = add_change(eve, ["hub>kit@{named}", "axle>rod"])
     message = "an assembly would contain itself on {march(named)}: kit > axle > kit"
     expect_no_proposal(pam, change, "contains_itself", message)
   })
@@ -1251,7 +1238,7 @@ test "the server agrees with the model, as changes are committed on one day afte
   set_time_limit(5m)
   whole = each(model.any_factory(seed), model.any_factory(seed).naming_days(seed, []))
   with_server(() => {
-    (eve, pam) = (add_person("eve", "engineer"), add_person("pam", "purchasing_manager"))
+    (eve, pam) = add_staff()
     upload_factory(eve, pam, whole)
     var days = List<Int>()
     for group in 0..whole.group_count {
@@ -1303,7 +1290,7 @@ test "an upload for a later day changes no assembly before then, at any depth" (
     with scenarios {
   set_time_limit(5m)
   with_server(() => {
-    (eve, pam) = (add_person("eve", "engineer"), add_person("pam", "purchasing_manager"))
+    (eve, pam) = add_staff()
     var rng = random.new(seed), assemblies: List<Text> = ["bike", "cart"]
     make_any_history(eve, pam, edit rng)
     today = 3
@@ -1335,7 +1322,8 @@ test "an upload for a later day changes no assembly before then, at any depth" (
 // server's tasks changes.
 test "of a commit and a plan that would break it, only one is saved" with scenarios {
   with_server(() => {
-    Workshop { pam, change, .. } = workshop()
+    (eve, pam) = open_shop(seated_bikes, usual_stock)
+    change = add_change(eve, usual_groups)
     reviewed = review(pam, change)
     statuses = simulate(only: [], () => tasks.map_index(2, i => {
       if i == 0 { return pam.post("{change}/commit", reviewed).status() }
@@ -1348,11 +1336,12 @@ test "of a commit and a plan that would break it, only one is saved" with scenar
 
 test "of a commit and a plan that delays an order that it needs, only one is saved" with scenarios {
   with_server(() => {
-    Workshop { pam, change, .. } = bike_shop("bolt>screw", "50 bolt", "30 bolt@12")
+    (eve, pam) = open_shop(bikes, "50 bolt", "30 bolt@12")
+    change = add_change(eve, ["bolt>screw"])
     reviewed = with_accept_late(review(pam, change), "true")
     statuses = simulate(only: [], () => tasks.map_index(2, i => {
       if i == 0 { return pam.post("{change}/commit", reviewed).status() }
-      put_plan(pam, "50 bolt", bikes, "30 bolt@13").status()
+      put_plan(pam, "50 bolt", bikes.builds, "30 bolt@13").status()
     }))
 
     expect statuses.sorted() == [204, 409]
@@ -1361,7 +1350,8 @@ test "of a commit and a plan that delays an order that it needs, only one is sav
 
 test "of a commit and a discard, only one is saved" with scenarios {
   with_server(() => {
-    Workshop { eve, pam, change } = workshop()
+    (eve, pam) = open_shop(seated_bikes, usual_stock)
+    change = add_change(eve, usual_groups)
     reviewed = review(pam, change)
     statuses = simulate(only: [], () => tasks.map_index(2, i => {
       if i == 0 {
@@ -1377,7 +1367,8 @@ test "of a commit and a discard, only one is saved" with scenarios {
 
 test "of two changes that replace the same part, only one is committed" with scenarios {
   with_server(() => {
-    Workshop { eve, pam, change } = workshop()
+    (eve, pam) = open_shop(seated_bikes, usual_stock)
+    change = add_change(eve, usual_groups)
     both = [change, add_change(eve, ["bolt>rivet"])]
     reviews = both.map(path => review(pam, path))
     statuses = simulate(
@@ -1390,7 +1381,7 @@ test "of two changes that replace the same part, only one is committed" with sce
 
 test "of a group and a feeder that would be late for it, only one is committed" with scenarios {
   with_server(() => {
-    (eve, pam) = frame_shop("20 pin, 10 nut")
+    (eve, pam) = open_shop(frames, "20 pin, 10 nut")
     expect upload_lists(eve, ["rack: 1 bolt"]).status() == 204
     both = [add_change(eve, ["pin>bolt"]), add_change(eve, [fasteners])]
     reviews = both.map(path => review(pam, path))
@@ -1415,7 +1406,8 @@ test "two versions of one list that are sent at the same time are both kept" wit
 
 test "a commit is saved once, if another change is discarded meanwhile" with scenarios {
   with_server(() => {
-    Workshop { eve, pam, change } = workshop()
+    (eve, pam) = open_shop(seated_bikes, usual_stock)
+    change = add_change(eve, usual_groups)
     other = add_change(eve, ["bolt>rivet"])
     (sender, reviewed) = (pam.with_header("idempotency-key", "commit"), review(pam, change))
 
@@ -1434,7 +1426,8 @@ test "a commit is saved once, if another change is discarded meanwhile" with sce
 
 test "a commit changes no list if its own change is discarded during its audit" with scenarios {
   with_server(() => {
-    Workshop { eve, pam, change } = bike_shop("bolt>screw", "120 bolt")
+    (eve, pam) = open_shop(bikes, "120 bolt")
+    change = add_change(eve, ["bolt>screw"])
     reviewed = review(pam, change)
     scenarios.set_disk_fault(:slow(2s))
     statuses = tasks.map_index(2, i => {
@@ -1450,7 +1443,8 @@ test "a commit changes no list if its own change is discarded during its audit" 
 test "no audited write waits for other changes' discards to stop" with scenarios {
   write = each("upload", "plan", "commit", "reopening")
   with_server(() => {
-    Workshop { eve, pam, change } = bike_shop("bolt>screw", "120 bolt")
+    (eve, pam) = open_shop(bikes, "120 bolt")
+    change = add_change(eve, ["bolt>screw"])
     reviewed = review(pam, change)
     if write == "reopening" { expect commit(pam, change).status() == 204 }
     drafts = List.filled_by(20, _ => add_change(eve, ["nut>clip"]))
@@ -1468,7 +1462,7 @@ test "no audited write waits for other changes' discards to stop" with scenarios
       started = Clock.monotonic()
       reply = match write {
         "upload" => upload_lists(eve, ["stand: 1 leg"])
-        "plan" => put_plan(pam, "160 bolt", bikes)
+        "plan" => put_plan(pam, "160 bolt", bikes.builds)
         "commit" => pam.post("{change}/commit", reviewed)
         else => reopen(pam, change)
       }
@@ -1483,7 +1477,8 @@ test "no audited write waits for other changes' discards to stop" with scenarios
 // full disk or a failed sync.
 test "whatever fails, a commit is saved whole or not at all, and can be sent again" with scenarios {
   with_server(() => {
-    Workshop { eve, pam, change } = workshop()
+    (eve, pam) = open_shop(seated_bikes, usual_stock)
+    change = add_change(eve, usual_groups)
     (bike, wheel) = (versions_of(eve, "bike"), versions_of(eve, "wheel"))
     (sender, reviewed) = (pam.with_header("idempotency-key", "commit"), review(pam, change))
     reply = simulate(() => sender.post("{change}/commit", reviewed))
