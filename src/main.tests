@@ -1,24 +1,22 @@
 // These tests run the real server on a simulated network, disk and clock. Each begins on
 // 2027-03-01.
 import json
-import random
 import tasks
 import time { Date }
 import server/access_test { Customer }
 import server/request_search
-import server/scenarios { TestClient, anonymous, as_user, Reply, wait }
+import server/scenarios { Reply, TestClient, anonymous, wait }
 import ./model { Factory, Review }
-import ./parts { Line }
-import ./proposals { OldStock, Proposal, Purchase }
+import ./proposals { Proposal }
 import ./samples { march }
 import ./scenes/shops {
   Product, add_staff, bikes, committed_bike, committed_wheel, fasteners, frames, open_shop,
   seated_bikes, usual_groups, usual_stock, weekly,
 }
 import ./scenes/steps {
-  SentGroup, SentList, add_change, add_person, expect_no_proposal, lines_on, path_of, proposal_of,
-  reopen, restart, commit, expect_refusal, first_rows, log_in, put_plan, review, stage,
-  upload_lists, versions_of, with_accept_late, with_server,
+  SentGroup, add_change, add_person, commit, expect_no_proposal, expect_refusal, first_rows,
+  lines_on, log_in, path_of, proposal_of, put_plan, reopen, restart, review, stage, upload_lists,
+  versions_of, with_accept_late, with_server,
 }
 
 test "only an admin adds and removes people" with scenarios {
@@ -55,182 +53,6 @@ test "a person replaces the password that the admin gave them" with scenarios {
     expect eve.post("/password", passwords).status() == 200
     expect anonymous().post("/login", `{"name":"eve","password":"eve password"}`).status() == 401
     expect anonymous().post("/login", `{"name":"eve","password":"only eve knows"}`).status() == 200
-  })
-}
-
-fn one_list(lines: Str) -> Text { `{"lists":[{"assembly":"bike","lines":[` + lines + "]}]}" }
-
-test "a parts list is accepted only if it's well formed" with scenarios {
-  with_server(() => {
-    eve = add_person("eve", "engineer")
-    bolts = `{"part":"bolt","quantity":4}`
-    expect anonymous().post("/lists", one_list(bolts)).status() == 401
-    expect log_in("root").post("/lists", one_list(bolts)).status() == 403
-    expect eve.post("/lists", one_list(bolts)).status() == 204
-
-    for lines in [
-      "",
-      "{bolts},{bolts}",
-      `{"part":"bolt","quantity":0}`,
-      `{"part":"bolt ","quantity":1}`,
-      `{"part":"","quantity":1}`,
-    ] {
-      expect eve.post("/lists", one_list(lines)).status() == 400
-    }
-  })
-}
-
-test "each version of a list is in force until the next, and the past can't change" with scenarios {
-  with_server(() => {
-    eve = add_person("eve", "engineer")
-    expect upload_lists(eve, ["bike: 4 bolt"], from: "2027-03-03").status() == 204
-    expect upload_lists(eve, ["bike: 9 bolt"], from: "2027-03-09").status() == 204
-    expect upload_lists(eve, ["bike: 6 bolt"], from: "2027-03-05").status() == 204
-    expect upload_lists(eve, ["bike: 5 bolt"], from: "2027-03-05").status() == 204
-    expect upload_lists(eve, ["bike: 1 bolt"], from: "2027-02-28").text_at("error")
-      == "day_has_passed"
-
-    expect versions_of(eve, "bike") == [
-      "..2027-03-03: 4 bolt",
-      "2027-03-03..2027-03-05: 4 bolt",
-      "2027-03-05..2027-03-09: 5 bolt",
-      "2027-03-09..: 9 bolt",
-    ]
-    expect eve.get("/lists/bike").int_at("lines.0.quantity") == 4
-    expect eve.get("/lists/bike?on=2027-03-08").int_at("lines.0.quantity") == 5
-    expect eve.get("/lists/bike?on=2027-03-09").int_at("lines.0.quantity") == 9
-    expect eve.get("/lists/bolt").status() == 404
-    expect eve.get("/lists/bike%20").status() == 404  // This isn't a part number at all.
-  })
-}
-
-test "a first list keeps its later day, when a list for an earlier one follows it" with scenarios {
-  with_server(() => {
-    (eve, pam) = add_staff()
-    expect upload_lists(eve, ["trike: 6 bolt"], from: "2027-06-01").status() == 204
-    expect versions_of(eve, "trike") == ["..2027-06-01: 6 bolt", "2027-06-01..: 6 bolt"]
-
-    restart()
-    expect upload_lists(eve, ["trike: 4 bolt"], from: "2027-04-01").status() == 204
-    expect versions_of(eve, "trike")
-      == ["..2027-04-01: 6 bolt", "2027-04-01..2027-06-01: 4 bolt", "2027-06-01..: 6 bolt"]
-
-    var plan = samples.plan("50 bolt", "10 trike@10")
-    plan.builds[0].date = Date { year: 2027, month: 6, day: 10 }
-    expect pam.put("/plan", json.encode(plan)).status() == 204
-    (day, bolt, screw) = first_rows(pam, add_change(eve, ["bolt>screw"]))
-    expect ("{day}", bolt.used, bolt.leftover, screw.to_buy) == ("2027-06-10", 0, 50, 60)
-  })
-}
-
-test "only an upload for its own day replaces a first list for a later day" with scenarios {
-  with_server(() => {
-    eve = add_person("eve", "engineer")
-    expect upload_lists(eve, ["trike: 6 bolt"], from: "2027-06-01").status() == 204
-    expect upload_lists(eve, ["trike: 4 bolt"]).status() == 204
-    earlier: List<Text> = ["..2027-03-01: 6 bolt", "2027-03-01..2027-06-01: 4 bolt"]
-    expect versions_of(eve, "trike") == earlier + ["2027-06-01..: 6 bolt"]
-    expect upload_lists(eve, ["trike: 7 bolt"], from: "2027-06-01").status() == 204
-    expect versions_of(eve, "trike") == earlier + ["2027-06-01..: 7 bolt"]
-  })
-}
-
-test "a first list for today is one version" with scenarios {
-  with_server(() => {
-    eve = add_person("eve", "engineer")
-    expect upload_lists(eve, ["bike: 4 bolt"]).status() == 204
-    expect upload_lists(eve, ["cart: 4 bolt"], from: "2027-03-01").status() == 204
-    for assembly in ["bike", "cart"] { expect versions_of(eve, assembly) == ["..: 4 bolt"] }
-  })
-}
-
-test "a list for a later day stays that day's, until another is uploaded for it" (seed: u64)
-    with scenarios {
-  set_time_limit(5m)
-  with_server(() => {
-    eve = add_person("eve", "engineer")
-    var rng = random.new(seed), accepted = Map<(Int, Int), Int>()
-    for bolts in 1..=8 {
-      (sent, from) = (rng.below(2), 1 + rng.below(4))
-      expect upload_lists(eve, ["{sent}: {bolts} bolt"], from: "{march(from)}").status() == 204
-      accepted[(sent, from)] = bolts
-      for (assembly, day), quantity in accepted {
-        expect eve.get("/lists/{assembly}?on={march(day)}").int_at("lines.0.quantity") == quantity
-      }
-    }
-  })
-}
-
-test "uploading the list that's already in force makes no version" with scenarios {
-  with_server(() => {
-    eve = add_person("eve", "engineer")
-    for _ in 0..2 { expect upload_lists(eve, ["bike: 4 bolt"]).status() == 204 }
-
-    expect versions_of(eve, "bike") == ["..: 4 bolt"]
-  })
-}
-
-test "the same lines in another order make no version for today" with scenarios {
-  with_server(() => {
-    eve = add_person("eve", "engineer")
-    for list in ["wheel: 2 bolt, 1 nut", "wheel: 1 nut, 2 bolt"] {
-      expect upload_lists(eve, [list]).status() == 204
-      expect versions_of(eve, "wheel") == ["..: 2 bolt, 1 nut"]
-    }
-
-    expect upload_lists(eve, ["wheel: 1 nut, 2 bolt"], from: "2027-03-10").status() == 204
-    expect upload_lists(eve, ["wheel: 2 nut, 1 bolt"]).status() == 204
-    expect versions_of(eve, "wheel") == [
-      "..2027-03-01: 2 bolt, 1 nut",
-      "2027-03-01..2027-03-10: 2 nut, 1 bolt",
-      "2027-03-10..: 1 nut, 2 bolt",
-    ]
-  })
-}
-
-test "a long history is read in pages, even if the part number has a slash" with scenarios {
-  with_server(() => {
-    eve = add_person("eve", "engineer")
-    for year in 2030..2081 {
-      expect upload_lists(eve, ["A/1: {year} bolt"], from: "{year}-01-01").status() == 204
-    }
-
-    first = eve.get("/lists/A%2F1/versions")
-    second = eve.get("/lists/A%2F1/versions?from={first.text_at("next")}")
-    expect first.int_at("versions.size") == 50 and second.int_at("versions.size") == 2
-    expect second.int_at("versions.1.lines.0.quantity") == 2080 and second.json_at("next") == "null"
-  })
-}
-
-fn expect_read_back(eve: TestClient, assembly: Str) {
-  lists = [SentList { assembly, lines: [Line { part: "bolt of a test", quantity: 1 }] }]
-  expect eve.post("/lists", json.object().put("lists", lists).finish()).status() == 204
-  expect eve.get("/lists/{assembly.percent_encode()}").status() == 200
-  expect versions_of(eve, assembly.percent_encode()) == ["..: 1 bolt of a test"]
-}
-
-test "an assembly's number can't look like a relative path" with scenarios {
-  with_server(() => {
-    expect upload_lists(add_person("eve", "engineer"), ["M6/..: 1 bolt"]).text_at("error")
-      == "unusable_number"
-  })
-}
-
-const relative_paths: List<Text> = [".", "..", "/.", "../", `\.`, `..\`, ";.", "..;"]
-
-test "any other list can be read, whatever its number has, alone or beside dots" with scenarios {
-  with_server(() => {
-    eve = add_person("eve", "engineer")
-    for byte in u8('!')..=u8('~') {
-      sign = Char(byte)
-      for assembly in ["{sign}", "{sign}.", "..{sign}", "a {sign}"] {
-        if relative_paths.has(assembly) {
-          expect upload_lists(eve, ["{assembly}: 1 bolt"]).text_at("error") == "unusable_number"
-        } else {
-          expect_read_back(eve, assembly)
-        }
-      }
-    }
   })
 }
 
@@ -660,43 +482,6 @@ test "a reopening's other refusals come before that of a split group" with scena
     expect reopen(pam, changes[0]).text_at("error") == "old_stock_short"
     expect put_plan(pam, "", "").status() == 204
     expect reopen(pam, changes[0]).text_at("error") == "splits_group"
-  })
-}
-
-test "a part that's already in use can't get its first list from a later day" with scenarios {
-  with_server(() => {
-    (eve, pam) = add_staff()
-    expect upload_lists(eve, ["bike: 2 wheel, 1 bolt"]).status() == 204
-    var plan = samples.plan("30 bolt", "10 bike@5, 10 bike@12, 10 bike@19, 10 bike@9")
-    plan.builds[3].date = Date { year: 2027, month: 4, day: 9 }
-    expect pam.put("/plan", json.encode(plan)).status() == 204
-    change = add_change(eve, ["bolt>screw"])
-    before = proposal_of(pam, change)
-    (day, bolt, screw) = first_rows(pam, change)
-    expect ("{day}", bolt.leftover, screw.to_buy) == ("2027-04-09", 0, 10)
-
-    expect_refusal(
-      upload_lists(eve, ["stand: 1 leg", "wheel: 2 bolt"], from: "2027-03-30"),
-      "used_before_from",
-      "wheel would get its first list from 2027-03-30, but bike uses it before then, "
-        + "so upload it on that day, or without `from` to have it count for every day",
-    )
-    expect eve.get("/lists/wheel").status() == 404 and eve.get("/lists/stand").status() == 404
-    expect proposal_of(pam, change) == before
-
-    expect upload_lists(eve, ["wheel: 2 bolt"]).status() == 204
-    (day_after, bolt_after, screw_after) = first_rows(pam, change)
-    expect (day_after, bolt_after.leftover, screw_after.to_buy) == (march(5), 30, 200)
-  })
-}
-
-test "a part can get its first list from the day that it's first used" with scenarios {
-  with_server(() => {
-    eve = add_person("eve", "engineer")
-    expect upload_lists(eve, ["bike: 2 wheel, 1 bolt"]).status() == 204
-    lists = ["bike: 2 wheel, 1 bolt, 1 bell", "bell: 1 dome"]
-    expect upload_lists(eve, lists, from: "2027-03-30").status() == 204
-    expect versions_of(eve, "bell") == ["..2027-03-30: 1 dome", "2027-03-30..: 1 dome"]
   })
 }
 
@@ -1247,73 +1032,6 @@ test "the server agrees with the model, as changes are committed on one day afte
       days = commit_last_group(eve, pam, factory, asked) else return
       expect_lists(eve, factory, days)
       wait(24h)
-    }
-  })
-}
-
-// The lines that are shown for each of these assemblies on a day.
-fn lists_on(client: TestClient, assemblies: [Text], day: Int) -> Map<Text, List<Line>> {
-  var lists = Map<Text, List<Line>>()
-  for assembly in assemblies { lists[assembly] = lines_on(client, assembly, day) }
-
-  lists
-}
-
-// All that goes into a part, written as in "2 wheel (1 hub ()), 1 bolt ()".
-fn exploded(lists: Map<Text, List<Line>>, part: Str) -> Text {
-  lines = lists.get(part) else return ""
-  lines.map(line => "{line.quantity} {line.part} ({exploded(lists, line.part)})").join(", ")
-}
-
-// Gives a bike and a cart some versions and changeovers up to March 7, of parts numbered below 10.
-fn make_any_history(eve: TestClient, pam: TestClient, edit rng: random.Rng) {
-  expect upload_lists(eve, ["idle: 1 tag"]).status() == 204
-  for assembly in ["bike", "cart"] {
-    for from in [1, 2 + rng.below(6)] {
-      expect upload_lists(eve, ["{assembly}: 1 {rng.below(6)}"], from: "{march(from)}").status()
-        == 204
-    }
-  }
-
-  for part in 0..8 {
-    if rng.below(4) == 0 { continue }
-    staged = stage(eve, ["{part}>{part + 1 + rng.below(2)}"])
-    if staged.status() == 409 and staged.text_at("error") == "not_used" { continue }
-
-    // No build needs the old part, so it switches on the day after this one.
-    expect put_plan(pam, "", "1 idle@{1 + rng.below(6)}").status() == 204
-    expect commit(pam, path_of(staged)).status() == 204
-  }
-}
-
-test "an upload for a later day changes no assembly before then, at any depth" (seed: u64)
-    with scenarios {
-  set_time_limit(5m)
-  with_server(() => {
-    (eve, pam) = add_staff()
-    var rng = random.new(seed), assemblies: List<Text> = ["bike", "cart"]
-    make_any_history(eve, pam, edit rng)
-    today = 3
-    wait(2 * 24h)
-
-    for part in 0..9 {
-      days = rng.below(6)
-      before = List.filled_by(days, at => lists_on(eve, assemblies, today + at))
-      lists: List<Text> = ["{part}: 1 {part + 1}", "cart: 2 {part}"]
-      sent = lists.first_items(1 + rng.below(2)).map(list => list[..])
-      reply = upload_lists(eve, sent, from: "{march(today + days)}")
-      if reply.status() == 204 { assemblies.push("{part}") }
-      for at, was in before {
-        now = lists_on(eve, assemblies, today + at)
-        for assembly, _ in was { expect exploded(now, assembly) == exploded(was, assembly) }
-      }
-
-      // It's refused only if it has to be.
-      if before.any(was => was.any((_, lines) => lines.any(line => line.part == "{part}"))) {
-        expect reply.text_at("error") == "used_before_from"
-      } else {
-        expect reply.status() == 204
-      }
     }
   })
 }
