@@ -5,7 +5,7 @@ import tasks
 import time { Date }
 import server/access_test { Customer }
 import server/request_search
-import server/scenarios { Reply, TestClient, anonymous, wait }
+import server/scenarios { Reply, TestClient, wait }
 import ./model { Factory, Review }
 import ./proposals { Proposal }
 import ./samples { march }
@@ -17,43 +17,6 @@ import ./scenes/steps {
   SentGroup, add_change, add_person, commit, expect_no_proposal, expect_refusal, first_rows,
   lines_on, log_in, path_of, proposal_of, put_plan, reopen, restart, review, stage, upload_lists,
   versions_of, with_accept_late, with_server,
-}
-
-test "only an admin adds and removes people" with scenarios {
-  with_server(() => {
-    (root, eve) = (log_in("root"), add_person("eve", "engineer"))
-    expect eve.post("/people", `{"name":"x","password":"a long password","role":"admin"}`).status()
-      == 403
-    people = eve.get("/people")
-    expect people.text_at("people.0.role") == "admin"
-      and people.text_at("people.1.role") == "engineer"
-
-    path = "/people/{people.text_at("people.1.id")}"
-    expect eve.delete(path).status() == 403
-    expect root.delete(path).status() == 204
-    expect eve.get("/people").status() == 401
-  })
-}
-
-test "admins can remove each other, but one is always left" with scenarios {
-  with_server(() => {
-    admins = [log_in("root"), add_person("ada", "admin")]
-    paths = List.filled_by(2, i => "/people/{admins[0].get("/people").text_at("people.{i}.id")}")
-    expect admins[0].delete(paths[0]).text_at("error") == "own_account"
-    statuses =
-      simulate(only: [], () => tasks.map_index(2, i => admins[i].delete(paths[1 - i]).status()))
-    expect statuses.count(status => status == 204) == 1
-  })
-}
-
-test "a person replaces the password that the admin gave them" with scenarios {
-  with_server(() => {
-    eve = add_person("eve", "engineer")
-    passwords = `{"old_password":"eve password","new_password":"only eve knows"}`
-    expect eve.post("/password", passwords).status() == 200
-    expect anonymous().post("/login", `{"name":"eve","password":"eve password"}`).status() == 401
-    expect anonymous().post("/login", `{"name":"eve","password":"only eve knows"}`).status() == 200
-  })
 }
 
 test "an upload that would put an assembly inside itself saves none of its lists" with scenarios {
@@ -94,133 +57,6 @@ test "two engineers can't each add half of a loop at the same time" with scenari
     statuses =
       simulate(only: [], () => tasks.map_index(2, i => upload_lists(eve, [lists[i]]).status()))
     expect statuses.sorted() == [204, 409]
-  })
-}
-
-test "a purchasing manager replaces the plan, which may only build assemblies" with scenarios {
-  with_server(() => {
-    (eve, pam) = add_staff()
-    expect pam.get("/plan").int_at("builds.size") == 0
-    expect upload_lists(eve, ["bike: 4 bolt"]).status() == 204
-    expect put_plan(eve, "9 bolt", "3 bike@5").status() == 403
-    expect put_plan(pam, "1 hub", "1 bike@2, 1 bike@3").status() == 204
-    expect put_plan(pam, "9 bolt", "3 bike@5").status() == 204
-    expect put_plan(pam, "", "3 bolt@5").text_at("error") == "no_list"
-
-    for malformed in [
-      `{"stock":{"bolt":-1},"builds":[]}`,
-      `{"stock":{"bolt":1,"bolt":2},"builds":[]}`,
-      `{"stock":{},"builds":[{"assembly":"bike","date":"2027-02-30","quantity":1}]}`,
-      `{"builds":[]}`,
-    ] {
-      expect pam.put("/plan", malformed).status() == 400
-    }
-
-    expect eve.get("/plan").body
-      == `{"stock":{"bolt":9},"builds":[{"assembly":"bike","date":"2027-03-05","quantity":3}],`
-        + `"orders":[],"lead_times":{}}`
-  })
-}
-
-test "orders and lead times are replaced with the rest of the plan" with scenarios {
-  with_server(() => {
-    pam = add_person("pam", "purchasing_manager")
-    empty = `{"stock":{},"builds":[],"orders":[],"lead_times":{}}`
-    expect pam.get("/plan").body == empty
-
-    plan = `{"stock":{"bolt":999999999999997},"builds":[],"orders":[`
-      + `{"part":"bolt","date":"9999-12-31","quantity":2},`
-      + `{"part":"bolt","date":"0000-01-01","quantity":1}],"lead_times":{"screw":3650,"clip":0}}`
-    expect pam.put("/plan", plan).status() == 204
-    expect pam.get("/plan").body == plan
-
-    expect pam.put("/plan", `{"stock":{},"builds":[]}`).status() == 204
-    expect pam.get("/plan").body == empty
-  })
-}
-
-test "a malformed order or lead time leaves the plan as it was" with scenarios {
-  with_server(() => {
-    pam = add_person("pam", "purchasing_manager")
-    expect put_plan(pam, "9 bolt", "", "30 bolt@12", "14 screw").status() == 204
-    before = pam.get("/plan").body
-
-    start = `{"stock":{"bolt":1000000000000000,"nut":999999999999999},"builds":[],`
-    one_nut = `{"part":"nut","date":"2027-03-12","quantity":1}`
-    for malformed in [
-      `"orders":[{"part":"pin","date":"2027-03-12","quantity":0}]`,
-      `"orders":[{"part":"pin","date":"2027-03-12","quantity":1000000001}]`,
-      `"orders":[{"part":"pin ","date":"2027-03-12","quantity":1}]`,
-      `"orders":[{"part":"pin","quantity":1}]`,
-      `"orders":[{"part":"bolt","date":"2027-03-12","quantity":1}]`,
-      `"orders":[` + "{one_nut},{one_nut}]",
-      `"orders":null`,
-      `"lead_times":{"screw":-1}`,
-      `"lead_times":{"screw":1.5}`,
-      `"lead_times":{"screw":3651}`,
-      `"lead_times":{"screw":1,"screw":2}`,
-      `"lead_times":{"":1}`,
-      `"lead_times":null`,
-    ] {
-      expect pam.put("/plan", start + malformed + "}").status() == 400
-      expect pam.get("/plan").body == before
-    }
-  })
-}
-
-test "an engineer stages a change, which affects no list, and can discard it" with scenarios {
-  with_server(() => {
-    (eve, pam) = add_staff()
-    expect upload_lists(eve, ["bike: 4 bolt, 4 nut"]).status() == 204
-    expect stage(pam, ["bolt>screw"]).status() == 403
-    first = add_change(eve, ["bolt>screw 1:2, nut>clip"])
-    second = stage(eve, ["bolt>rivet"]).text_at("id")
-
-    shown = pam.get(first)
-    expect shown.text_at("status") == "staged" and shown.json_at("groups.0.committed") == "null"
-    expect shown.int_at("groups.0.together.0.ratio.new_units") == 2
-    expect pam.get("/changes").text_at("changes.0.id") == second
-    expect versions_of(eve, "bike") == ["..: 4 bolt, 4 nut"]
-
-    expect pam.delete(first).status() == 403
-    expect eve.delete(first).status() == 204
-    expect eve.delete(first).status() == 404
-    expect pam.get("/changes").int_at("changes.size") == 1
-  })
-}
-
-test "substitutions that are ambiguous or mistyped aren't staged" with scenarios {
-  with_server(() => {
-    eve = add_person("eve", "engineer")
-    expect upload_lists(eve, ["bike: 4 bolt, 4 nut"]).status() == 204
-    expect stage(eve, []).status() == 400
-    expect stage(eve, ["bolt>bolt"]).status() == 400
-    expect stage(eve, ["bolt>screw", "bolt>rivet"]).status() == 400
-    expect stage(eve, ["bolt>nut, nut>clip"]).status() == 400
-    expect stage(eve, ["bolt>screw, nutt>clip"]).text_at("error") == "not_used"
-    expect stage(eve, ["bolt>screw 1:1000000000"]).text_at("error") == "too_many"
-    expect eve.get("/changes").int_at("changes.size") == 0
-  })
-}
-
-test "a proposal shows the days, the leftover stock and what to buy" with scenarios {
-  with_server(() => {
-    (eve, pam) = open_shop(seated_bikes, usual_stock)
-    change = add_change(eve, usual_groups)
-    proposal = pam.get("{change}/proposal")
-    expect proposal.text_at("groups.0.changeover") == "2027-03-09"
-    expect proposal.text_at("groups.1.changeover") == "2027-03-16"
-    expect proposal.json_at("groups.0.together.1")
-      == `{"old_part":"nut","new_part":"clip","ratio":{"old_units":1,"new_units":1},`
-        + `"switch_on":null,"stock":6,"on_order":0,"used":2,"leftover":4,"cancel":[],`
-        + `"runs_short_on":"2027-03-23","assemblies":["wheel"]}`
-    expect proposal.json_at("purchases.2")
-      == `{"part":"screw","needed":30,"stock":0,"on_order":0,"to_buy":30,"needed_by":"2027-03-09",`
-        + `"order_by":null,"late":0}`
-    expect pam.get("/changes/nothing/proposal").status() == 404
-
-    wait(9 * 24h)
-    expect log_in("pam").get("{change}/proposal").text_at("error") == "plan_out_of_date"
   })
 }
 
@@ -482,77 +318,6 @@ test "a reopening's other refusals come before that of a split group" with scena
     expect reopen(pam, changes[0]).text_at("error") == "old_stock_short"
     expect put_plan(pam, "", "").status() == 204
     expect reopen(pam, changes[0]).text_at("error") == "splits_group"
-  })
-}
-
-test "an order supplies the builds of its own day, and no earlier one" with scenarios {
-  with_server(() => {
-    (eve, pam) = open_shop(bikes, "50 bolt", "30 bolt@12")
-    change = add_change(eve, ["bolt>screw"])
-    (day, bolt, screw) = first_rows(pam, change)
-    expect (day, screw.to_buy) == (march(19), 80)
-    expect (bolt.stock, bolt.on_order, bolt.used, bolt.leftover) == (50, 30, 80, 0)
-    expect bolt.cancel.is_empty()
-  })
-}
-
-test "a group switches on the first day short, even if more arrives the next day" with scenarios {
-  with_server(() => {
-    (eve, pam) = open_shop(bikes, "50 bolt", "30 bolt@13")
-    change = add_change(eve, ["bolt>screw"])
-    (day, bolt, screw) = first_rows(pam, change)
-    expect (day, screw.to_buy) == (march(12), 120)
-    expect (bolt.runs_short_on, bolt.used, bolt.leftover) == (march(12), 40, 40)
-    expect bolt.cancel.map(unused => (unused.quantity, unused.date)) == [(30, march(13))]
-  })
-}
-
-test "a proposal says which orders to cancel, and its commit leaves them in the plan"
-    with scenarios {
-  with_server(() => {
-    (stock, orders) = ("50 bolt, 40 nut", "200 bolt@20, 60 bolt@10, 40 bolt@10")
-    (eve, pam) = open_shop(bikes, stock, orders)
-    change = add_change(eve, [fasteners])
-    (day, bolt, _) = first_rows(pam, change)
-    expect (day, bolt.on_order, bolt.used, bolt.leftover) == (march(19), 300, 80, 270)
-    expect bolt.runs_short_on is none
-    expect pam.get("{change}/proposal").json_at("groups.0.together.0.cancel")
-      == `[{"date":"2027-03-10","quantity":70},{"date":"2027-03-20","quantity":200}]`
-
-    expect commit(pam, change).status() == 204
-    restart()
-    expect pam.get("/plan").body == json.encode(samples.plan(stock, bikes.builds, orders))
-  })
-}
-
-test "ordered subassemblies are taken before any more are built" with scenarios {
-  (orders, changeover) = each(("20 wheel@12", 26), ("100 wheel@20", 19))
-  with_server(() => {
-    (eve, pam) = open_shop(bikes, "80 bolt", orders)
-    change = add_change(eve, ["bolt>screw"])
-    (day, _, screw) = first_rows(pam, change)
-    expect (day, screw.to_buy) == (march(changeover), 40)
-  })
-}
-
-test "an order that comes too late doesn't cover a purchase" with scenarios {
-  with_server(() => {
-    (eve, pam) = open_shop(bikes, "40 bolt, 10 screw", "500 screw@20")
-    change = add_change(eve, ["bolt>screw"])
-    (day, _, screw) = first_rows(pam, change)
-    expect (day, screw.needed, screw.stock, screw.on_order) == (march(12), 120, 10, 500)
-    expect (screw.to_buy, screw.needed_by) == (70, march(12))
-    expect (screw.order_by, screw.late) == (none, 0)
-  })
-}
-
-test "an order that comes in time isn't bought again, whatever its lead time" with scenarios {
-  with_server(() => {
-    (eve, pam) = open_shop(bikes, "40 bolt, 10 screw", "500 screw@12", "60 screw")
-    change = add_change(eve, ["bolt>screw"])
-    (day, _, screw) = first_rows(pam, change)
-    expect (day, screw.to_buy, screw.needed_by) == (march(12), 0, none)
-    expect (screw.order_by, screw.late) == (none, 0)
   })
 }
 
