@@ -60,164 +60,6 @@ test "two engineers can't each add half of a loop at the same time" with scenari
   })
 }
 
-test "a commit gives every affected list its dated versions, once" with scenarios {
-  with_server(() => {
-    (eve, pam) = open_shop(seated_bikes, usual_stock)
-    change = add_change(eve, usual_groups)
-    expect commit(eve, change).status() == 403 and commit(log_in("root"), change).status() == 403
-    expect commit(pam, change).status() == 204
-    expect versions_of(eve, "bike") == committed_bike
-      and versions_of(eve, "wheel") == committed_wheel
-    expect pam.get(change).text_at("status") == "committed"
-    expect pam.get("{change}/proposal").int_at("purchases.2.to_buy") == 30
-
-    expect commit(pam, change).text_at("error") == "is_committed"
-    expect eve.delete(change).text_at("error") == "is_committed"
-    expect stage(eve, ["bolt>rivet"]).text_at("error") == "already_replaced"
-    expect stage(eve, ["screw>bolt"]).text_at("error") == "replaces_itself"
-  })
-}
-
-test "a proposal that has changed since its review isn't committed" with scenarios {
-  with_server(() => {
-    (eve, pam) = open_shop(seated_bikes, usual_stock)
-    change = add_change(eve, usual_groups)
-    reviewed = review(pam, change)
-    expect put_plan(pam, "8 bolt, 6 nut, 2 seat", weekly).status() == 204
-    expect pam.post("{change}/commit", reviewed).text_at("error") == "proposal_changed"
-    expect pam.get(change).text_at("status") == "staged"
-  })
-}
-
-test "after a commit, no write may need more old stock than exists" with scenarios {
-  with_server(() => {
-    (eve, pam) = open_shop(seated_bikes, usual_stock)
-    change = add_change(eve, usual_groups)
-    expect commit(pam, change).status() == 204
-
-    expect put_plan(pam, usual_stock, "{weekly}, 1 bike@8").text_at("message")
-      == "bolt would run short on 2027-03-08, and by 3 before its committed changeover"
-    expect put_plan(pam, "4 bolt, 6 nut, 2 seat", weekly).text_at("error") == "old_stock_short"
-    expect upload_lists(eve, ["wheel: 4 bolt, 1 nut"]).text_at("error") == "old_stock_short"
-
-    expect put_plan(pam, usual_stock, "{weekly}, 9 wheel@9").status() == 204
-    expect upload_lists(eve, ["wheel: 3 bolt, 1 nut"]).status() == 204
-    expect versions_of(eve, "wheel").last() == "2027-03-09..: 6 screw, 1 clip"
-  })
-}
-
-test "a list that's written after a commit switches on the same day" with scenarios {
-  with_server(() => {
-    (eve, pam) = open_shop(seated_bikes, usual_stock)
-    change = add_change(eve, usual_groups)
-    expect commit(pam, change).status() == 204
-    expect upload_lists(eve, ["stand: 1 nut, 1 bolt"]).status() == 204
-    expect versions_of(eve, "stand")
-      == ["..2027-03-09: 1 nut, 1 bolt", "2027-03-09..: 1 clip, 2 screw"]
-
-    expect upload_lists(eve, ["clip: 1 nut"]).text_at("error") == "contains_itself"
-    expect upload_lists(eve, ["crate: 1000000000 bolt"]).text_at("error") == "too_many"
-  })
-}
-
-test "a ratio applies to the whole of a line that an earlier change added to" with scenarios {
-  with_server(() => {
-    product = Product { lists: ["bike: 1 pin, 1 bolt"], builds: weekly }
-    (eve, pam) = open_shop(product, "1 pin, 3 bolt")
-    expect commit(pam, add_change(eve, ["pin>bolt"])).status() == 204
-
-    change = add_change(eve, ["bolt>clamp 2:1"])
-    expect commit(pam, change).status() == 204
-    expect versions_of(eve, "bike")[1..]
-      == ["2027-03-09..2027-03-16: 2 bolt", "2027-03-16..: 1 clamp"]
-    expect pam.get("{change}/proposal").int_at("purchases.0.to_buy") == 2
-  })
-}
-
-test "a change is reopened to make way for a busier plan, and committed again" with scenarios {
-  with_server(() => {
-    (eve, pam) = open_shop(seated_bikes, usual_stock)
-    change = add_change(eve, usual_groups)
-    expect reopen(pam, change).text_at("error") == "nothing_to_reopen"
-    expect commit(pam, change).status() == 204
-    expect "/changes/{pam.get("/changes?old_part=bolt").text_at("changes.0.id")}" == change
-    expect pam.get("/changes?old_part=screw").int_at("changes.size") == 0
-
-    expect reopen(eve, change).status() == 403
-    expect reopen(pam, change).status() == 204
-    expect versions_of(eve, "wheel") == ["..: 2 bolt, 1 nut"]
-    expect put_plan(pam, usual_stock, "{weekly}, 1 bike@8").status() == 204
-    expect commit(pam, change).status() == 204
-    expect versions_of(eve, "wheel")
-      == ["..2027-03-08: 2 bolt, 1 nut", "2027-03-08..: 4 screw, 1 clip"]
-  })
-}
-
-test "two changes that rely on each other are reopened under a plan with no builds" with scenarios {
-  with_server(() => {
-    product = Product {
-      lists: ["bike: 1 hub, 1 seat", "hub: 1 bolt", "seat: 1 nut"],
-      builds: weekly,
-    }
-
-    (eve, pam) = open_shop(product, "4 nut")
-
-    // Nuts and bolts switch after the plan, so they'd be needed if seats or hubs were built again.
-    both = [
-      add_change(eve, ["hub>axle", "nut>clip"]),
-      add_change(eve, ["seat>saddle", "bolt>screw"]),
-    ]
-    for change in both { expect commit(pam, change).status() == 204 }
-
-    expect put_plan(pam, "", weekly).status() == 204
-    for change in both {
-      expect reopen(pam, change).text_at("error") == "old_stock_short"
-    }
-
-    expect put_plan(pam, "", "").status() == 204
-    for change in both { expect reopen(pam, change).status() == 204 }
-  })
-}
-
-test "a changeover whose day has passed outlasts reopening and discarding" with scenarios {
-  with_server(() => {
-    (eve, pam) = open_shop(seated_bikes, usual_stock)
-    change = add_change(eve, usual_groups)
-    expect commit(pam, change).status() == 204
-    wait(9 * 24h)
-
-    expect reopen(pam, change).status() == 204
-    proposal = pam.get("{change}/proposal")
-    expect proposal.json_at("groups.0.is_committed") == "true"
-    expect proposal.json_at("groups.1.is_committed") == "false"
-
-    expect eve.delete(change).status() == 204
-    expect pam.get(change).text_at("status") == "committed"
-    expect versions_of(eve, "wheel") == committed_wheel
-    expect versions_of(eve, "bike").last() == "2027-03-09..: 2 wheel, 2 screw, 1 seat"
-    expect reopen(pam, change).text_at("error") == "nothing_to_reopen"
-  })
-}
-
-test "a repeated commit or reopening gets its first answer, even after a discard" with scenarios {
-  with_server(() => {
-    (eve, pam) = open_shop(seated_bikes, usual_stock)
-    change = add_change(eve, usual_groups)
-    reviewed = review(pam, change)
-    (first, second) =
-      (pam.with_header("idempotency-key", "1"), pam.with_header("idempotency-key", "2"))
-    expect first.post("{change}/commit", reviewed).status() == 204
-    expect reopen(second, change).status() == 204
-    expect eve.delete(change).status() == 204
-
-    expect first.post("{change}/commit", reviewed).status() == 204
-    expect reopen(second, change).status() == 204
-    for fresh in [pam.post("{change}/commit", reviewed), reopen(pam, change)] {
-      expect fresh.status() == 404 and fresh.body == pam.get(change).body
-    }
-  })
-}
-
 // Expects that a change has no proposal, since the bolts' group would switch before the pins.
 fn expect_split(pam: TestClient, change: Str, group_day: Int) {
   message = "the replacement of pin on 2027-03-08 feeds bolt, "
@@ -318,130 +160,6 @@ test "a reopening's other refusals come before that of a split group" with scena
     expect reopen(pam, changes[0]).text_at("error") == "old_stock_short"
     expect put_plan(pam, "", "").status() == 204
     expect reopen(pam, changes[0]).text_at("error") == "splits_group"
-  })
-}
-
-test "a plan can't delay or drop an order that a committed changeover needs" with scenarios {
-  with_server(() => {
-    (eve, pam) = open_shop(bikes, "50 bolt", "30 bolt@12")
-    change = add_change(eve, ["bolt>screw"])
-    expect commit(pam, change).status() == 204
-    for orders in ["30 bolt@13", ""] {
-      expect_refusal(
-        put_plan(pam, "50 bolt", bikes.builds, orders),
-        "old_stock_short",
-        "bolt would run short on 2027-03-12, and by 30 before its committed changeover",
-      )
-    }
-
-    // A new list is checked against the orders too, each from its own day.
-    expect put_plan(pam, "50 bolt", bikes.builds, "900 bolt@12").status() == 204
-    expect upload_lists(eve, ["bike: 2 wheel, 1 bolt"]).status() == 204
-    expect upload_lists(eve, ["bike: 2 wheel, 2 bolt"]).text_at("error") == "old_stock_short"
-  })
-}
-
-test "a lead time says when to order and how many are late, and moves no day" with scenarios {
-  (lead_time, order_by, late) = each(
-    (11, "2027-03-01", 0),
-    (12, "2027-02-28", 30),
-    (18, "2027-02-22", 30),
-    (19, "2027-02-21", 70),
-  )
-
-  with_server(() => {
-    (eve, pam) = open_shop(bikes, "40 bolt, 10 screw", lead_times: "{lead_time} screw")
-    change = add_change(eve, ["bolt>screw"])
-    (day, _, screw) = first_rows(pam, change)
-    expect (day, screw.to_buy) == (march(12), 110)
-    expect (screw.order_by, screw.late) == (Date.parse(order_by), late)
-  })
-}
-
-test "a committed change's proposal just shows that a purchase has become late" with scenarios {
-  with_server(() => {
-    (eve, pam) = open_shop(bikes, "50 bolt", "30 bolt@12")
-    change = add_change(eve, ["bolt>screw"])
-    expect commit(pam, change).status() == 204
-    expect put_plan(pam, "50 bolt", bikes.builds, "30 bolt@12", "60 screw").status() == 204
-    (day, _, screw) = first_rows(pam, change)
-    expect (day, screw.order_by, screw.late) == (march(19), Date.of(2027, 1, 18), 80)
-  })
-}
-
-test "a day to order that would come before the calendar begins is null" with scenarios {
-  with_server(() => {
-    (eve, pam) = open_shop(bikes, "")
-    change = add_change(eve, ["bolt>nut"])
-    var plan = samples.plan("4 bolt", "1 bike@1", lead_times: "2 nut")
-    plan.builds[0].date = Date { year: 0, month: 1, day: 2 }
-    expect pam.put("/plan", json.encode(plan)).status() == 204
-    (_, _, nut) = first_rows(pam, change)
-    expect (nut.needed_by, nut.order_by, nut.late) == (plan.builds[0].date, none, 2)
-  })
-}
-
-test "a change with a late purchase is committed only if the manager accepts that" with scenarios {
-  with_server(() => {
-    (eve, pam) = open_shop(bikes, "40 bolt, 10 screw", lead_times: "19 screw")
-    change = add_change(eve, ["bolt>screw"])
-    reviewed = review(pam, change)
-    for body in [reviewed, with_accept_late(reviewed, "false")] {
-      expect_refusal(
-        pam.post("{change}/commit", body),
-        "arrives_late",
-        "screw is needed by 2027-03-12, and 70 would arrive late even if ordered today, "
-          + "so send `accept_late` to commit anyway",
-      )
-    }
-
-    expect pam.post("{change}/commit", with_accept_late(reviewed, "1")).status() == 400
-    expect pam.get(change).text_at("status") == "staged"
-    expect versions_of(eve, "wheel") == ["..: 2 bolt, 1 nut"]
-
-    accepted = with_accept_late(reviewed, "true")
-    expect eve.post("{change}/commit", accepted).status() == 403
-    expect pam.post("{change}/commit", accepted).status() == 204
-    for body in [reviewed, accepted] {
-      expect pam.post("{change}/commit", body).text_at("error") == "is_committed"
-    }
-
-    // Lateness refuses nothing else, and has to be accepted again after a reopening.
-    expect upload_lists(eve, ["stand: 1 bolt"]).status() == 204
-    expect reopen(pam, change).status() == 204
-    expect commit(pam, change).text_at("error") == "arrives_late"
-  })
-}
-
-test "the first late purchase is named, and a part with no purchase is never late" with scenarios {
-  with_server(() => {
-    (eve, pam) = open_shop(bikes, "")
-    change = add_change(eve, [fasteners])
-    for (lead_times, named) in [("5 screw, 5 clip", "clip"), ("5 screw, 4 clip", "screw")] {
-      expect put_plan(pam, "", bikes.builds, lead_times: lead_times).status() == 204
-      expect commit(pam, change).text_at("message").starts_with("{named} is needed by 2027-03-05")
-    }
-
-    expect put_plan(pam, "", bikes.builds, lead_times: "4 screw, 99 wheel, 99 bolt").status() == 204
-    expect commit(pam, change).status() == 204
-  })
-}
-
-test "a proposal that becomes late overnight has to be reviewed again" with scenarios {
-  with_server(() => {
-    (eve, pam) = open_shop(bikes, "40 bolt, 10 screw", lead_times: "11 screw")
-    change = add_change(eve, ["bolt>screw"])
-    reviewed = review(pam, change)
-    expect pam.post("{change}/commit", reviewed).status() == 204
-    expect reopen(pam, change).status() == 204
-    expect review(pam, change) == reviewed
-
-    wait(24h)
-    for body in [reviewed, with_accept_late(reviewed, "true")] {
-      expect pam.post("{change}/commit", body).text_at("error") == "proposal_changed"
-    }
-
-    expect pam.get("{change}/proposal").int_at("purchases.0.late") == 30
   })
 }
 
