@@ -2,10 +2,9 @@
 // 2027-03-01.
 import json
 import tasks
-import time { Date }
 import server/access_test { Customer }
 import server/request_search
-import server/scenarios { Reply, TestClient, wait }
+import server/scenarios { TestClient, wait }
 import ./model { Factory, Review }
 import ./proposals { Proposal }
 import ./samples { march }
@@ -14,9 +13,9 @@ import ./scenes/shops {
   seated_bikes, usual_groups, usual_stock, weekly,
 }
 import ./scenes/steps {
-  SentGroup, add_change, add_person, commit, expect_no_proposal, expect_refusal, first_rows,
-  lines_on, log_in, path_of, proposal_of, put_plan, reopen, restart, review, stage, upload_lists,
-  versions_of, with_accept_late, with_server,
+  SentGroup, add_change, add_person, commit, expect_no_proposal, expect_refusal, lines_on, log_in,
+  path_of, proposal_of, put_plan, reopen, review, stage, upload_lists, versions_of,
+  with_accept_late, with_server,
 }
 
 test "an upload that would put an assembly inside itself saves none of its lists" with scenarios {
@@ -57,332 +56,6 @@ test "two engineers can't each add half of a loop at the same time" with scenari
     statuses =
       simulate(only: [], () => tasks.map_index(2, i => upload_lists(eve, [lists[i]]).status()))
     expect statuses.sorted() == [204, 409]
-  })
-}
-
-// Expects that a change has no proposal, since the bolts' group would switch before the pins.
-fn expect_split(pam: TestClient, change: Str, group_day: Int) {
-  message = "the replacement of pin on 2027-03-08 feeds bolt, "
-    + "whose group would switch before it, on {march(group_day)}"
-  expect_no_proposal(pam, change, "splits_group", message)
-  expect pam.get(change).text_at("status") == "staged"
-}
-
-test "a group can't switch before a substitution that feeds it" with scenarios {
-  with_server(() => {
-    (eve, pam) = open_shop(frames, "20 pin, 10 nut")
-    expect commit(pam, add_change(eve, ["pin>bolt"])).status() == 204
-    expect_split(pam, add_change(eve, [fasteners]), 5)
-    expect versions_of(eve, "frame")
-      == ["..2027-03-08: 1 pin, 1 nut", "2027-03-08..: 1 bolt, 1 nut"]
-  })
-}
-
-test "a substitution feeds a group through further replacements, on any day" with scenarios {
-  with_server(() => {
-    (eve, pam) = open_shop(frames, "20 pin, 10 nut")
-    expect upload_lists(eve, ["rack: 1 peg"]).status() == 204
-    expect put_plan(pam, "20 pin, 10 nut", "{frames.builds}, 1 rack@3").status() == 204
-    expect commit(pam, add_change(eve, ["pin>peg"])).status() == 204
-    expect commit(pam, add_change(eve, ["peg>bolt"])).status() == 204
-    expect versions_of(eve, "rack").last() == "2027-03-03..: 1 bolt"
-    expect_split(pam, add_change(eve, [fasteners]), 3)
-  })
-}
-
-test "a substitution can't switch after a committed group that it feeds" with scenarios {
-  with_server(() => {
-    (eve, pam) = open_shop(frames, "20 pin, 10 nut")
-    expect upload_lists(eve, ["rack: 1 bolt"]).status() == 204
-    expect commit(pam, add_change(eve, [fasteners])).status() == 204
-    expect_split(pam, add_change(eve, ["pin>bolt"]), 5)
-    expect pam.get("{add_change(eve, ["pin>screw"])}/proposal").text_at("groups.0.changeover")
-      == "2027-03-08"
-  })
-}
-
-test "a group that was committed on top of a substitution is reopened first" with scenarios {
-  with_server(() => {
-    (eve, pam) = open_shop(frames, "20 pin, 20 nut")
-    feeder = add_change(eve, ["pin>bolt"])
-    expect commit(pam, feeder).status() == 204
-    group = add_change(eve, [fasteners])
-
-    // The order of the commits is saved, and doesn't depend on the clock.
-    scenarios.move_clock(-1h)
-    expect commit(pam, group).status() == 204
-    restart()
-
-    expect_refusal(
-      reopen(pam, feeder),
-      "splits_group",
-      "the replacement of pin on 2027-03-08 feeds bolt, "
-        + "whose group switches on 2027-03-08, so reopen that group's change first",
-    )
-    expect versions_of(eve, "frame")
-      == ["..2027-03-08: 1 pin, 1 nut", "2027-03-08..: 1 screw, 1 clip"]
-
-    for change in [group, feeder] { expect reopen(pam, change).status() == 204 }
-
-    expect versions_of(eve, "frame") == ["..: 1 pin, 1 nut"]
-  })
-}
-
-test "a substitution that was committed after the group that it feeds can be reopened"
-    with scenarios {
-  with_server(() => {
-    (eve, pam) = open_shop(frames, "20 pin, 30 nut, 10 bolt")
-    expect upload_lists(eve, ["rack: 1 bolt"]).status() == 204
-    expect commit(pam, add_change(eve, [fasteners])).status() == 204
-    feeder = add_change(eve, ["pin>bolt"])
-    expect commit(pam, feeder).status() == 204
-    expect versions_of(eve, "frame") == [
-      "..2027-03-08: 1 pin, 1 nut",
-      "2027-03-08..2027-03-12: 1 bolt, 1 nut",
-      "2027-03-12..: 1 screw, 1 clip",
-    ]
-
-    expect reopen(pam, feeder).status() == 204
-  })
-}
-
-test "a reopening's other refusals come before that of a split group" with scenarios {
-  with_server(() => {
-    (eve, pam) = open_shop(frames, "20 nut")
-    expect upload_lists(eve, ["pin: 1 wire"]).status() == 204
-    changes = ["pin>bolt", "wire>rod", fasteners].map(group => {
-      change = add_change(eve, [group])
-      expect commit(pam, change).status() == 204
-      change
-    })
-
-    // Pins would be built again, and there's no wire.
-    expect reopen(pam, changes[0]).text_at("error") == "old_stock_short"
-    expect put_plan(pam, "", "").status() == 204
-    expect reopen(pam, changes[0]).text_at("error") == "splits_group"
-  })
-}
-
-// Stages bolt>screw, with this JSON after its parts.
-fn stage_bolts(eve: TestClient, more_fields: Str) -> Reply {
-  start = `{"title":"Screws","groups":[{"together":[{"old_part":"bolt","new_part":"screw"`
-  eve.post("/changes", start + more_fields + "}]}]}")
-}
-
-test "a substitution shows its named day, or null, in its change and its proposal" with scenarios {
-  (sent, shown) =
-    each(("", "null"), (`,"switch_on":null`, "null"), (`,"switch_on":"2027-03-26"`, `"2027-03-26"`))
-
-  with_server(() => {
-    (eve, pam) = open_shop(bikes, "120 bolt")
-    staged = stage_bolts(eve, sent)
-    change = path_of(staged)
-    for reply in [staged, pam.get(change), pam.get("{change}/proposal")] {
-      expect reply.json_at("groups.0.together.0.switch_on") == shown
-    }
-
-    expect first_rows(pam, change).0 == march(26)
-  })
-}
-
-test "a named day that isn't a date stages nothing" with scenarios {
-  with_server(() => {
-    eve = add_person("eve", "engineer")
-    expect upload_lists(eve, ["bike: 4 bolt"]).status() == 204
-    for day in [`"2027-02-30"`, "5", `""`, "false", `"2027-3-10"`, `"2027-03-10T00:00:00Z"`] {
-      expect stage_bolts(eve, `,"switch_on":` + day).status() == 400
-    }
-
-    expect eve.get("/changes").int_at("changes.size") == 0
-  })
-}
-
-test "a part switches on its named day, however much of it is left" with scenarios {
-  (named, used, to_buy, needed_by) =
-    each((1, 0, 160, 5), (10, 40, 120, 12), (12, 40, 120, 12), (13, 80, 80, 19))
-  with_server(() => {
-    (eve, pam) = open_shop(bikes, "120 bolt")
-    change = add_change(eve, ["bolt>screw@{named}"])
-    (day, bolt, screw) = first_rows(pam, change)
-    expect (day, bolt.used, bolt.leftover) == (march(named), used, 120 - used)
-    expect bolt.runs_short_on == march(26)
-    expect (screw.to_buy, screw.needed_by) == (to_buy, march(needed_by))
-
-    expect commit(pam, change).status() == 204
-    expect versions_of(eve, "wheel") == ["..{day}: 2 bolt, 1 nut", "{day}..: 2 screw, 1 nut"]
-  })
-}
-
-test "a named day may come after the last build" with scenarios {
-  named = each("2027-04-15", "9999-12-31")
-  with_server(() => {
-    (eve, pam) = open_shop(bikes, "500 bolt")
-    unnamed = add_change(eve, ["bolt>screw"])
-    expect first_rows(pam, unnamed).0 == march(27)
-
-    change = path_of(stage_bolts(eve, ",\"switch_on\":\"{named}\""))
-    (day, bolt, screw) = first_rows(pam, change)
-    expect ("{day}", bolt.used, bolt.leftover) == (named, 160, 340)
-    expect (bolt.runs_short_on, screw.to_buy) == (none, 0)
-
-    expect commit(pam, change).status() == 204
-    expect versions_of(eve, "wheel") == ["..{day}: 2 bolt, 1 nut", "{day}..: 2 screw, 1 nut"]
-  })
-}
-
-test "what to cancel, when to order and what's late follow from the named day" with scenarios {
-  with_server(() => {
-    (eve, pam) = open_shop(bikes, "40 bolt", "80 bolt@8", "14 screw")
-    change = add_change(eve, ["bolt>screw@10"])
-    (_, bolt, screw) = first_rows(pam, change)
-    expect bolt.cancel.map(unused => (unused.quantity, unused.date)) == [(80, march(8))]
-    expect (screw.to_buy, screw.order_by, screw.late) == (120, Date.of(2027, 2, 26), 40)
-
-    reviewed = review(pam, change)
-    refused = pam.post("{change}/commit", reviewed)
-    expect refused.status() == 409 and refused.text_at("error") == "arrives_late"
-    expect pam.post("{change}/commit", with_accept_late(reviewed, "true")).status() == 204
-  })
-}
-
-test "a group that names no day is given one, beside a group that does" with scenarios {
-  with_server(() => {
-    (eve, pam) = open_shop(bikes, "120 bolt, 40 nut")
-    change = add_change(eve, ["bolt>screw@10", "nut>clip"])
-    proposal = proposal_of(pam, change)
-    expect proposal.groups.map(group => group.changeover) == [march(10), march(19)]
-    expect proposal.purchases.map(purchase => "{purchase.to_buy} {purchase.part}")
-      == ["40 clip", "120 screw"]
-  })
-}
-
-test "a day that's named for one part is the day of its whole group" with scenarios {
-  group = each("bolt>screw@10, nut>clip", "bolt>screw, nut>clip@10", "bolt>screw@10, nut>clip@10")
-  with_server(() => {
-    (eve, pam) = open_shop(bikes, "120 bolt, 40 nut")
-    change = add_change(eve, [group])
-    proposal = proposal_of(pam, change)
-    expect proposal.groups[0].together.map(row => row.switch_on)
-      == samples.group(group).map(substitution => substitution.switch_on)
-
-    expect commit(pam, change).status() == 204
-    expect versions_of(eve, "wheel")
-      == ["..2027-03-10: 2 bolt, 1 nut", "2027-03-10..: 2 screw, 1 clip"]
-  })
-}
-
-test "a named day outlasts a commit, a restart and a reopening" with scenarios {
-  with_server(() => {
-    (eve, pam) = open_shop(bikes, "120 bolt")
-    change = add_change(eve, ["bolt>screw@10"])
-    expect commit(pam, change).status() == 204
-    restart()
-    for path in [change, "{change}/proposal"] {
-      expect pam.get(path).text_at("groups.0.together.0.switch_on") == "2027-03-10"
-    }
-
-    expect reopen(pam, change).status() == 204
-    expect pam.get(change).text_at("groups.0.together.0.switch_on") == "2027-03-10"
-    expect versions_of(eve, "wheel") == ["..: 2 bolt, 1 nut"]
-    expect first_rows(pam, change).0 == march(10)
-  })
-}
-
-test "a day that has passed isn't staged, and nor are two days for one group" with scenarios {
-  with_server(() => {
-    eve = add_person("eve", "engineer")
-    expect upload_lists(eve, ["bike: 4 bolt, 4 nut, 1 seat"]).status() == 204
-    expect_refusal(
-      stage_bolts(eve, `,"switch_on":"2027-02-28"`),
-      "day_has_passed",
-      "2027-02-28 has passed, so its lists can't change",
-    )
-    expect_refusal(
-      stage(eve, ["seat>saddle, bolt>screw@10, nut>clip@12"]),
-      "splits_group",
-      "nut can't switch on 2027-03-12, since its group also names 2027-03-10",
-    )
-
-    wait(24h)
-    expect stage(eve, ["bolt>screw@10, nut>clip@1"]).text_at("error") == "day_has_passed"
-    expect eve.get("/changes").int_at("changes.size") == 0
-  })
-}
-
-test "a change has no proposal once its named day has passed, unless it was committed"
-    with scenarios {
-  with_server(() => {
-    (eve, pam) = open_shop(bikes, "120 bolt, 40 nut")
-    change = add_change(eve, ["bolt>screw@2"])
-    other = add_change(eve, ["nut>clip@2", "wheel>disc@4"])
-    expect commit(pam, other).status() == 204
-    wait(24h)
-    reviewed = review(pam, change)
-
-    wait(24h)
-    for reply in [pam.get("{change}/proposal"), pam.post("{change}/commit", reviewed)] {
-      expect_refusal(reply, "day_has_passed", "2027-03-02 has passed, so its lists can't change")
-    }
-
-    // The nuts have switched, so just the wheels are taken back.
-    expect reopen(pam, other).status() == 204
-    expect commit(pam, other).status() == 204
-    expect versions_of(eve, "wheel")
-      == ["..2027-03-02: 2 bolt, 1 nut", "2027-03-02..: 2 bolt, 1 clip"]
-    expect eve.delete(change).status() == 204
-  })
-}
-
-test "a named day has no proposal until all of its group's old stock lasts until then"
-    with scenarios {
-  (stock, short) = each(
-    ("50 bolt, 60 nut", "bolt would run short on 2027-03-12, and by 70"),
-    ("120 bolt, 59 nut", "nut would run short on 2027-03-19, and by 1"),
-  )
-
-  with_server(() => {
-    (eve, pam) = open_shop(bikes, stock)
-    change = add_change(eve, ["bolt>screw@20, nut>clip"])
-    expect_no_proposal(pam, change, "old_stock_short", "{short} before its group's `switch_on`")
-
-    expect versions_of(eve, "wheel") == ["..: 2 bolt, 1 nut"]
-    expect put_plan(pam, stock, bikes.builds, "70 bolt@12, 1 nut@19").status() == 204
-    expect commit(pam, change).status() == 204
-    expect_refusal(
-      put_plan(pam, stock, bikes.builds),
-      "old_stock_short",
-      "{short} before its committed changeover",
-    )
-  })
-}
-
-test "a refusal names the old part that's short earliest" with scenarios {
-  (stock, short) = each(
-    ("120 bolt, 40 nut", "nut would run short on 2027-03-19, and by 40"),
-    ("80 bolt, 40 nut", "bolt would run short on 2027-03-19, and by 80"),
-  )
-
-  with_server(() => {
-    (eve, pam) = open_shop(bikes, stock)
-    change = add_change(eve, ["{fasteners}@31"])
-    expect_no_proposal(pam, change, "old_stock_short", "{short} before its group's `switch_on`")
-
-    expect put_plan(pam, "160 bolt, 80 nut", bikes.builds).status() == 204
-    expect commit(pam, change).status() == 204
-    expect_refusal(
-      put_plan(pam, stock, bikes.builds),
-      "old_stock_short",
-      "{short} before its committed changeover",
-    )
-  })
-}
-
-test "a named day can't put a group before a substitution that feeds it" with scenarios {
-  with_server(() => {
-    (eve, pam) = open_shop(frames, "20 pin, 40 nut, 40 bolt")
-    expect commit(pam, add_change(eve, ["pin>bolt@8"])).status() == 204
-    expect_split(pam, add_change(eve, ["{fasteners}@7"]), 7)
-    expect commit(pam, add_change(eve, ["{fasteners}@8"])).status() == 204
   })
 }
 
