@@ -9,9 +9,9 @@ import ../proposals { OldStock, Proposal, Purchase }
 import ../samples { march }
 import ../substitutions { Substitution }
 
-pub fn with_server(scene: fn()) {
-  scenarios.run(main.main, settings: ["ADMIN_NAME=root", "ADMIN_PASSWORD=root password"], scene)
-}
+pub const admin_settings: List<Text> = ["ADMIN_NAME=root", "ADMIN_PASSWORD=root password"]
+
+pub fn with_server(scene: fn()) { scenarios.run(main.main, settings: admin_settings, scene) }
 
 pub fn restart() {
   scenarios.kill()
