@@ -1,6 +1,7 @@
 // Accounts and sessions.
 import tasks
 import server/scenarios { anonymous }
+import ./shops { add_staff }
 import ./steps { add_person, log_in, with_server }
 
 with scenarios
@@ -39,5 +40,13 @@ test "a person replaces the password that the admin gave them" {
     expect eve.post("/password", passwords).status() == 200
     expect anonymous().post("/login", `{"name":"eve","password":"eve password"}`).status() == 401
     expect anonymous().post("/login", `{"name":"eve","password":"only eve knows"}`).status() == 200
+  })
+}
+
+test "logging out ends that session, and nobody else's" {
+  with_server(() => {
+    (eve, pam) = add_staff()
+    expect eve.post("/logout", "").status() == 204
+    expect eve.get("/plan").status() == 401 and pam.get("/plan").status() == 200
   })
 }

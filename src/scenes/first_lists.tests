@@ -90,6 +90,26 @@ test "a part can get its first list from the day that it's first used" {
   })
 }
 
+test "an unusable number is refused before a part that's in use, and that before a loop" {
+  with_server(() => {
+    eve = add_person("eve", "engineer")
+    expect upload_lists(eve, ["bike: 2 wheel"]).status() == 204
+    expect_refusal(
+      upload_lists(eve, ["wheel: 1 bike", "M6/..: 1 bolt"], from: "2027-03-10"),
+      "unusable_number",
+      "M6/.. looks like a relative path, so its list couldn't be read",
+    )
+    expect upload_lists(eve, ["wheel: 1 bike"], from: "2027-03-10").text_at("error")
+      == "used_before_from"
+    expect_refusal(
+      upload_lists(eve, ["wheel: 1 bike"]),
+      "contains_itself",
+      "an assembly would contain itself: wheel > bike > wheel",
+    )
+    expect eve.get("/lists/wheel").status() == 404
+  })
+}
+
 // The lines that are shown for each of these assemblies on a day.
 fn lists_on(client: TestClient, assemblies: [Text], day: Int) -> Map<Text, List<Line>> {
   var lists = Map<Text, List<Line>>()

@@ -5,8 +5,8 @@ import server/scenarios { wait }
 import ../samples { march }
 import ./shops { bikes, fasteners, open_shop }
 import ./steps {
-  add_change, commit, expect_refusal, first_rows, put_plan, reopen, review, upload_lists,
-  versions_of, with_accept_late, with_server,
+  add_change, commit, expect_refusal, first_rows, proposal_of, put_plan, reopen, review,
+  upload_lists, versions_of, with_accept_late, with_server,
 }
 
 with scenarios
@@ -94,6 +94,40 @@ test "the first late purchase is named, and a part with no purchase is never lat
 
     expect put_plan(pam, "", bikes.builds, lead_times: "4 screw, 99 wheel, 99 bolt").status() == 204
     expect commit(pam, change).status() == 204
+  })
+}
+
+test "a new part that has a list is built, so its own lead time makes nothing late" {
+  with_server(() => {
+    (eve, pam) = open_shop(bikes, "20 wheel", lead_times: "60 disc")
+    expect upload_lists(eve, ["disc: 3 rivet"]).status() == 204
+    change = add_change(eve, ["wheel>disc"])
+    proposal = proposal_of(pam, change)
+    expect proposal.groups[0].changeover == march(12)
+    expect proposal.purchases.map(row => "{row.to_buy} {row.part}") == ["180 rivet"]
+    expect proposal.purchases[0].order_by is none and proposal.purchases[0].late == 0
+    expect commit(pam, change).status() == 204
+  })
+}
+
+test "the purchases of the groups that a reopened change has kept can be late too" {
+  with_server(() => {
+    (eve, pam) = open_shop(bikes, "40 bolt, 60 nut", lead_times: "7 screw")
+    change = add_change(eve, ["bolt>screw", "nut>clip"])
+    expect commit(pam, change).status() == 204
+
+    wait(12 * 24h)
+    expect reopen(pam, change).status() == 204
+    expect proposal_of(pam, change).groups.map(group => (group.changeover, group.is_committed))
+      == [(march(12), true), (march(26), false)]
+    expect_refusal(
+      commit(pam, change),
+      "arrives_late",
+      "screw is needed by 2027-03-12, and 80 would arrive late even if ordered today, "
+        + "so send `accept_late` to commit anyway",
+    )
+    accepted = with_accept_late(review(pam, change), "true")
+    expect pam.post("{change}/commit", accepted).status() == 204
   })
 }
 

@@ -4,6 +4,7 @@ import random
 import server/scenarios { TestClient, anonymous }
 import ../parts { Line }
 import ../samples { march }
+import ./shops { bikes, open_shop }
 import ./steps { SentList, add_person, log_in, upload_lists, versions_of, with_server }
 
 with scenarios
@@ -30,6 +31,17 @@ test "a parts list is accepted only if it's well formed" {
   })
 }
 
+test "a list may have 1,000 lines, and a part number 64 characters, and no more" {
+  (over, status) = each((0, 204), (1, 400))
+  lines = List.filled_by(1_000 + over, at => json.encode(Line { part: "p{at}", quantity: 1 }))
+  long_line = json.object().put("part", "x".repeat(64 + over)).put("quantity", 1).finish()
+  with_server(() => {
+    (eve, _) = open_shop(bikes, "")
+    expect eve.post("/lists", one_list(lines.join(","))).status() == status
+    expect eve.post("/lists", one_list(long_line)).status() == status
+  })
+}
+
 test "each version of a list is in force until the next, and the past can't change" {
   with_server(() => {
     eve = add_person("eve", "engineer")
@@ -51,6 +63,17 @@ test "each version of a list is in force until the next, and the past can't chan
     expect eve.get("/lists/bike?on=2027-03-09").int_at("lines.0.quantity") == 9
     expect eve.get("/lists/bolt").status() == 404
     expect eve.get("/lists/bike%20").status() == 404  // This isn't a part number at all.
+  })
+}
+
+test "an empty day, or an unknown name in the query, shows today's list" {
+  with_server(() => {
+    (eve, _) = open_shop(bikes, "")
+    expect upload_lists(eve, ["wheel: 3 bolt"], from: "2027-03-10").status() == 204
+    for query in ["on=", "date=2027-03-10"] {
+      expect eve.get("/lists/wheel?{query}").json_at("lines")
+        == `[{"part":"bolt","quantity":2},{"part":"nut","quantity":1}]`
+    }
   })
 }
 

@@ -1,6 +1,9 @@
 // Replacing the production plan, and reading it back.
+import json
 import server/scenarios
-import ./shops { add_staff }
+import ../plans { Build }
+import ../samples { march }
+import ./shops { add_staff, bikes, open_shop }
 import ./steps { add_person, put_plan, upload_lists, with_server }
 
 with scenarios
@@ -73,5 +76,19 @@ test "a malformed order or lead time leaves the plan as it was" {
       expect pam.put("/plan", start + malformed + "}").status() == 400
       expect pam.get("/plan").body == before
     }
+  })
+}
+
+test "a plan may have builds on 1,100 different days, and no more" {
+  (day_count, status) = each((1_100, 204), (1_101, 400))
+  builds = List.filled_by(day_count, at => Build {
+    assembly: "bike",
+    date: march(1).plus_days(at) else panic("that's a date"),
+    quantity: 1,
+  })
+
+  with_server(() => {
+    (_, pam) = open_shop(bikes, "")
+    expect pam.put("/plan", `{"stock":{},"builds":` + json.encode(builds) + "}").status() == status
   })
 }

@@ -28,6 +28,14 @@ test "a proposal shows the days, the leftover stock and what to buy" {
   })
 }
 
+test "stock whose number differs only in case is another part's" {
+  with_server(() => {
+    (eve, pam) = open_shop(bikes, "500 Bolt")
+    (day, bolt, screw) = first_rows(pam, add_change(eve, ["bolt>screw"]))
+    expect (day, bolt.stock, bolt.leftover, screw.to_buy) == (march(5), 0, 0, 160)
+  })
+}
+
 test "an order supplies the builds of its own day, and no earlier one" {
   with_server(() => {
     (eve, pam) = open_shop(bikes, "50 bolt", "30 bolt@12")

@@ -1,6 +1,6 @@
 // Staging, listing and discarding changes.
-import server/scenarios
-import ./shops { add_staff }
+import server/scenarios { Reply }
+import ./shops { add_staff, bikes, open_shop }
 import ./steps { add_change, add_person, stage, upload_lists, versions_of, with_server }
 
 with scenarios
@@ -37,5 +37,23 @@ test "substitutions that are ambiguous or mistyped aren't staged" {
     expect stage(eve, ["bolt>screw, nutt>clip"]).text_at("error") == "not_used"
     expect stage(eve, ["bolt>screw 1:1000000000"]).text_at("error") == "too_many"
     expect eve.get("/changes").int_at("changes.size") == 0
+  })
+}
+
+fn ids_in(page: Reply) -> List<Text> {
+  List.filled_by(page.int_at("changes.size"), at => page.text_at("changes.{at}.id"))
+}
+
+test "changes are listed newest first, a hundred at a time, or by their old part" {
+  with_server(() => {
+    (eve, _) = open_shop(bikes, "")
+    bolts = stage(eve, ["bolt>screw"]).text_at("id")
+    nuts = List.filled_by(100, _ => stage(eve, ["nut>clip"]).text_at("id"))
+
+    first = eve.get("/changes")
+    second = eve.get("/changes?from={first.text_at("next")}")
+    expect ids_in(first) == nuts.reversed()
+    expect ids_in(second) == [bolts] and second.json_at("next") == "null"
+    expect eve.get("/changes?old_part=bolt").body == second.body
   })
 }
