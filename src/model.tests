@@ -1,10 +1,12 @@
 // Compares the chosen days with a slow model of a factory, which is written from the spec and
 // shares no logic with the code. The model takes parts off a shelf one at a time, and every
 // possible choice of days is tried on it.
-import random
 import time { Date }
 import ./audit
 import ./dated_lists
+import ./model/drawing {
+  any_days, any_factory, any_review, naming_days, near_loop_seed, shuffled, tangled_factory,
+}
 import ./nesting { Nesting }
 import ./cancellations { Cancellation }
 import ./catalog { Catalog }
@@ -18,11 +20,14 @@ import ./samples { march }
 import ./substitutions { Ratio, Substitution }
 import ./timeline { Timeline }
 
-// Parts are numbers, and days are days of March. A part is only replaced by one with a higher
-// number. In `any_factory` it only holds those too, so there are no loops.
+// Parts are numbers, and one is only ever replaced by a higher one.
 pub const part_count = 8
+pub const max_assemblies = 5
+
+// Days are days of March, and 0 is the beginning of the calendar. No build is after `last_day`.
 pub const last_day = 4
 pub const last_delivery_day = last_day + 2
+pub const never_day = 31
 
 pub data Version { assembly: Int, from: Int, lines: List<(Int, Int)> }
 
@@ -46,71 +51,6 @@ pub data Factory {
   builds: List<Planned> = [],
   deliveries: List<Delivery> = [],
   lead_times: Map<Int, LeadTime> = Map(),
-}
-
-pub fn any_factory(seed: u64) -> Factory {
-  var rng = random.new(seed), factory = Factory {}
-  for assembly in 0..5 {
-    if assembly > 1 and rng.below(4) == 0 { continue }
-    for from in [0, 2 + rng.below(3)].first_items(1 + rng.below(2)) {
-      var lines: List<(Int, Int)> = [(part_count - 1, 1)]
-      for part in assembly + 1..part_count - 1 {
-        if rng.below(5) < 3 { lines.push((part, 1 + rng.below(3))) }
-      }
-
-      factory.versions.push(Version { assembly, from, lines })
-    }
-  }
-
-  factory.group_count = 1 + rng.below(3)
-  var old_parts = List.filled_by(part_count - 2, at => at + 1)
-  rng.shuffle(edit old_parts)
-  for at, old_part in old_parts.first_items(factory.group_count + rng.below(3)) {
-    factory.swaps.push(Swap {
-      old_part,
-      new_part: old_part + 1 + rng.below(part_count - 1 - old_part),
-      old_units: 1 + rng.below(2),
-      new_units: 1 + rng.below(2),
-      group: at % factory.group_count,
-    })
-  }
-
-  factory.stock = List.filled_by(part_count, _ => rng.below(1 + rng.below(24)))
-  factory.builds = [Planned { assembly: 0, day: last_day, quantity: 1 }]
-  for _ in 0..rng.below(6) {
-    factory.builds.push(Planned {
-      assembly: rng.below(2),
-      day: 1 + rng.below(last_day),
-      quantity: 1 + rng.below(2),
-    })
-  }
-
-  // A third have no orders. The others' may be on days with no build, or after the last.
-  factory.deliveries = List.filled_by(8 * rng.below(3), _ => Delivery {
-    part: rng.below(part_count),
-    day: 1 + rng.below(last_delivery_day),
-    quantity: 1 + rng.below(1 + rng.below(16)),
-  })
-
-  for part in 0..part_count {
-    if rng.below(3) > 0 { factory.lead_times[part] = rng.below(last_day + 2) }
-  }
-
-  factory
-}
-
-// The same factory, in which some swaps name a day, which may be after the last build. Those of one
-// group mostly agree, and the first groups can only name the days that they were committed for.
-pub fn Factory.naming_days(self, seed: u64, committed_days: [Int]) -> Factory {
-  var rng = random.new(seed ^ 3), factory = copy self
-  usual = List.filled_by(@group_count, _ => 1 + rng.below(last_delivery_day))
-  for edit swap in factory.swaps {
-    if rng.below(2) == 0 { continue }
-    day = if rng.below(4) == 0 { 1 + rng.below(last_delivery_day) } else { usual[swap.group] }
-    swap.switch_on = committed_days.get(swap.group) else day
-  }
-
-  factory
 }
 
 // The different days that a group's swaps name.
@@ -285,11 +225,6 @@ test "the chosen days never run out of old stock, and no group could safely be l
   }
 }
 
-fn Factory.any_days(self, seed: u64) -> List<Int> {
-  var rng = random.new(~seed)
-  List.filled_by(@group_count, _ => 1 + rng.below(last_day + 1))
-}
-
 fn Factory.committed(self, days: [Int]) -> Catalog {
   var all = @catalog()
   for group, day in days { all.set_changeover(group, march(day)) }
@@ -299,7 +234,7 @@ fn Factory.committed(self, days: [Int]) -> Catalog {
 
 test "the audit passes committed days just when the old stock lasts until them" (seed: u64) {
   factory = any_factory(seed)
-  days = factory.any_days(seed)
+  days = any_days(factory, seed)
   committed = factory.committed(days)
   if factory.has_enough_old_stock(days) {
     audit.check_old_stock(committed, Nesting.of(committed), factory.plan())
@@ -313,16 +248,6 @@ test "the audit passes committed days just when the old stock lasts until them" 
 // When a proposal is asked for. The first groups have been committed, for `committed_days`. The
 // change has the groups from `first_group` on, so it may have been reopened and kept some of those.
 pub data Review { today: Int, committed_days: List<Int>, first_group: Int }
-
-fn Factory.any_review(self, seed: u64) -> Review {
-  var rng = random.new(seed ^ 2)
-  committed_days = List.filled_by(rng.below(@group_count + 1), _ => 1 + rng.below(last_day))
-  Review {
-    today: 1 + rng.below(1 + rng.below(last_day + 2)),
-    committed_days,
-    first_group: rng.below(min(committed_days.size + 1, @group_count)),
-  }
-}
 
 fn Factory.propose(self, review: Review) -> Proposal {
   var all = @lists()
@@ -384,8 +309,6 @@ fn Factory.with_part_alone(self, old_part: Int) -> Factory {
 
   Factory { ..self, swaps, group_count: @group_count + 1 }
 }
-
-const never_day = 31
 
 // When an old part would run short, if it never switched and the others did.
 fn Factory.short_if_kept(self, old_part: Int, days: [Int]) -> Int? {
@@ -508,8 +431,8 @@ pub fn Factory.newly_splits(self, review: Review, days: [Int]) -> Bool {
 // Each test that calls this runs twice: with no named days, and with some.
 fn any_reviewed_factory(seed: u64) -> (Factory, Review) {
   factory = any_factory(seed)
-  review = factory.any_review(seed)
-  (each(factory, factory.naming_days(seed, review.committed_days)), review)
+  review = any_review(factory, seed)
+  (each(factory, naming_days(factory, seed, review.committed_days)), review)
 }
 
 test "a proposal is what the factory would do, after earlier changes and past builds" (seed: u64) {
@@ -615,7 +538,7 @@ fn Factory.waits_for(self, group: Int, part: Int, day: Int, days: [Int]) -> List
 
 // This says nothing of what feeds what, so it would notice a mistake in that rule itself.
 test "whatever is committed, no line gets its half of a group late" (seed: u64) {
-  whole = each(any_factory(seed), any_factory(seed).naming_days(seed, []))
+  whole = each(any_factory(seed), naming_days(any_factory(seed), seed, []))
   var days = List<Int>()
   for group in 0..whole.group_count {
     factory = whole.first_groups(group + 1)
@@ -636,7 +559,7 @@ test "a version has what goes into its assembly, on each of the days between its
   seed: u64,
 ) {
   factory = any_factory(seed)
-  days = factory.any_days(seed)
+  days = any_days(factory, seed)
   committed = factory.committed(days)
   for assembly in factory.versions.map(version => version.assembly) {
     versions = List.filled_by(last_day + 1, at => {
@@ -658,17 +581,6 @@ test "a version has what goes into its assembly, on each of the days between its
   }
 }
 
-// A factory in which some lists also hold a part from further up, so that there may be loops.
-fn tangled_factory(seed: u64) -> Factory {
-  var factory = any_factory(seed), rng = random.new(seed ^ 1)
-  for edit version in factory.versions {
-    version.lines.retain(((part, _)) => part == part_count - 1 or rng.below(2) == 0)
-    if rng.below(3) == 0 { version.lines.push((rng.below(version.assembly + 1), 1)) }
-  }
-
-  factory
-}
-
 // Whether `inner` is within this many levels of `outer`.
 fn Factory.holds(self, outer: Int, inner: Int, levels: Int, day: Int, days: [Int]) -> Bool {
   if levels == 0 { return false }
@@ -678,9 +590,12 @@ fn Factory.holds(self, outer: Int, inner: Int, levels: Int, day: Int, days: [Int
   }
 }
 
-fn Factory.first_loop_day(self, days: [Int]) -> Int? {
+// The shortest loop passes through no assembly twice, so that's as deep as this has to look.
+pub fn Factory.first_loop_day(self, days: [Int]) -> Int? {
   for day in 0..=last_delivery_day {
-    if @assemblies().any(assembly => @holds(assembly, assembly, 5, day, days)) { return day }
+    if @assemblies().any(assembly => @holds(assembly, assembly, max_assemblies, day, days)) {
+      return day
+    }
   }
 
   none
@@ -699,7 +614,7 @@ fn Factory.is_first_loop(self, refusal: Refusal, days: [Int]) -> Bool {
 
 test "lists are refused just when an assembly would hold itself on some day" (seed: u64) {
   factory = tangled_factory(seed)
-  days = factory.any_days(seed)
+  days = any_days(factory, seed)
   committed = factory.committed(days)
   if factory.first_loop_day(days) is not none {
     expect Nesting.of(committed) fails refusal and factory.is_first_loop(refusal, days)
@@ -716,40 +631,11 @@ test "lists are refused just when an assembly would hold itself on some day" (se
   }
 }
 
-// The same factory with its assemblies' numbers shuffled, but not its swaps'. So a new part may be
-// above its old one, and then whether there's a loop depends on the days.
-fn Factory.shuffled(self, seed: u64) -> Factory {
-  var rng = random.new(seed ^ 4), numbers = List.filled_by(part_count, part => part)
-  rng.shuffle(edit numbers[1..part_count - 1])
-  versions = @versions.map(version => Version {
-    assembly: numbers[version.assembly],
-    from: version.from,
-    lines: version.lines.map(((part, quantity)) => (numbers[part], quantity)),
-  })
-
-  builds = @builds.map(planned => Planned { ..planned, assembly: numbers[planned.assembly] })
-  Factory { ..self, versions, builds }
-}
-
-// A seed whose shuffled factory has a loop if just its first group switches, but none if all do.
-fn near_loop_seed(seed: u64) -> u64 {
-  var rng = random.new(seed)
-  loop {
-    drawn = u64(rng.below(1 << 30))
-    factory = any_factory(drawn).shuffled(drawn)
-    if factory.first_loop_day(List.filled(factory.group_count, 1)) is none
-        and factory.first_loop_day([1] + List.filled(factory.group_count - 1, never_day))
-          is not none {
-      return drawn
-    }
-  }
-}
-
 test "a proposal is refused for a loop just when the days from its stock make one" (seed: u64) {
   set_time_limit(5m)
   drawn = each(seed, near_loop_seed(seed))
   (plain, review) = any_reviewed_factory(drawn)
-  factory = plain.shuffled(drawn)
+  factory = shuffled(plain, drawn)
   days = factory.days_from_stock(review) else return
   if factory.first_loop_day(days) is not none {
     expect factory.propose(review) fails refusal and factory.is_first_loop(refusal, days)

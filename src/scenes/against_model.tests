@@ -2,6 +2,7 @@
 import json
 import server/scenarios { TestClient, wait }
 import ../model { Factory, Review }
+import ../model/drawing { any_factory, naming_days }
 import ../proposals { Proposal }
 import ../samples { march }
 import ./shops { add_staff }
@@ -91,7 +92,7 @@ test "the server agrees with the model, as changes are committed on one day afte
   seed: u64,
 ) {
   set_time_limit(5m)
-  whole = each(model.any_factory(seed), model.any_factory(seed).naming_days(seed, []))
+  whole = each(any_factory(seed), naming_days(any_factory(seed), seed, []))
   with_server(() => {
     (eve, pam) = add_staff()
     upload_factory(eve, pam, whole)
