@@ -4,21 +4,21 @@
 import time { Date }
 import ./audit
 import ./dated_lists
+import ./model/converting {
+  committed_catalog, following, model_part, part_numbered, plan_of, propose, staged_catalog,
+  substitutions_of,
+}
 import ./model/drawing {
   any_days, any_factory, any_review, naming_days, near_loop_seed, shuffled, tangled_factory,
 }
 import ./nesting { Nesting }
 import ./cancellations { Cancellation }
-import ./catalog { Catalog }
 import ./changeovers
-import ./changes { Group }
-import ./parts { Line }
-import ./plans { Amount, Build, LeadTime, Order, Plan }
+import ./plans { LeadTime }
 import ./proposals { Proposal }
 import ./refusals { Refusal }
 import ./samples { march }
-import ./substitutions { Ratio, Substitution }
-import ./timeline { Timeline }
+import ./timeline
 
 // Parts are numbers, and one is only ever replaced by a higher one.
 pub const part_count = 8
@@ -53,9 +53,13 @@ pub data Factory {
   lead_times: Map<Int, LeadTime> = Map(),
 }
 
+pub fn Factory.swaps_in(self, group: Int) -> List<Swap> {
+  @swaps.filter(swap => swap.group == group)
+}
+
 // The different days that a group's swaps name.
 pub fn Factory.named_days(self, group: Int) -> List<Int> {
-  Set.of(@swaps.filter(swap => swap.group == group).filter_map(swap => swap.switch_on)).keys()
+  Set.of(@swaps_in(group).filter_map(swap => swap.switch_on)).keys()
 }
 
 // What's left on the shelf, what was taken from it, how many of each part were wanted when there
@@ -147,57 +151,6 @@ fn all_choices(group_count: Int) -> List<List<Int>> {
     .flat_map(days => List.filled_by(last_day + 1, day => days + [day + 1]))
 }
 
-// A catalog with no groups yet.
-fn Factory.lists(self) -> Catalog {
-  var timelines = Map<Int, Timeline<parts.Lines>>(), all = Catalog()
-  for version in @versions {
-    lines = version.lines.map(((part, quantity)) => Line { part: "{part}", quantity })
-    if edit timelines.get(version.assembly) is some(versions) {
-      versions.revise(march(version.from), lines)
-    } else {
-      timelines[version.assembly] = Timeline.new(lines)
-    }
-  }
-
-  for assembly, versions in timelines { _ = all.add_list("{assembly}", versions) }
-
-  all
-}
-
-pub fn Factory.together(self, group: Int) -> List<Substitution> {
-  @swaps.filter(swap => swap.group == group).map(swap => Substitution {
-    old_part: "{swap.old_part}",
-    new_part: "{swap.new_part}",
-    ratio: Ratio { old_units: swap.old_units, new_units: swap.new_units },
-    switch_on: swap.switch_on.map(day => march(day)),
-  })
-}
-
-fn Factory.catalog(self) -> Catalog {
-  var all = @lists()
-  for group in 0..@group_count { _ = all.add_group(@together(group), none) }
-
-  all
-}
-
-pub fn Factory.plan(self) -> Plan {
-  var stock = Map<parts.PartNumber, Amount>()
-  for part, count in @stock { stock["{part}"] = count }
-
-  builds = @builds.map(planned => {
-    Build { assembly: "{planned.assembly}", date: march(planned.day), quantity: planned.quantity }
-  })
-
-  orders = @deliveries.map(delivery => {
-    Order { part: "{delivery.part}", date: march(delivery.day), quantity: delivery.quantity }
-  })
-
-  var lead_times = Map<parts.PartNumber, LeadTime>()
-  for part, days in @lead_times { lead_times["{part}"] = days }
-
-  Plan { stock, builds, orders, lead_times }
-}
-
 // How many of a part are due after a day.
 fn Factory.due_after(self, part: Int, day: Int) -> Int {
   @deliveries.filter(due => due.part == part and due.day > day).sum(due => due.quantity)
@@ -205,8 +158,8 @@ fn Factory.due_after(self, part: Int, day: Int) -> Int {
 
 test "the chosen days never run out of old stock, and no group could safely be later" (seed: u64) {
   factory = any_factory(seed)
-  var chosen = factory.catalog()
-  expansion = changeovers.choose(edit chosen, factory.plan(), march(1))
+  var chosen = staged_catalog(factory)
+  expansion = changeovers.choose(edit chosen, plan_of(factory), march(1))
   days = chosen.changeovers.map(day => Int((day else panic("every group has a day")).day))
 
   expect factory.has_enough_old_stock(days)
@@ -225,22 +178,15 @@ test "the chosen days never run out of old stock, and no group could safely be l
   }
 }
 
-fn Factory.committed(self, days: [Int]) -> Catalog {
-  var all = @catalog()
-  for group, day in days { all.set_changeover(group, march(day)) }
-
-  all
-}
-
 test "the audit passes committed days just when the old stock lasts until them" (seed: u64) {
   factory = any_factory(seed)
   days = any_days(factory, seed)
-  committed = factory.committed(days)
+  committed = committed_catalog(factory, days)
   if factory.has_enough_old_stock(days) {
-    audit.check_old_stock(committed, Nesting.of(committed), factory.plan())
+    audit.check_old_stock(committed, Nesting.of(committed), plan_of(factory))
   } else {
     (swap, day, missing) = factory.first_shortage(days)
-    expect audit.check_old_stock(committed, Nesting.of(committed), factory.plan()) fails refusal
+    expect audit.check_old_stock(committed, Nesting.of(committed), plan_of(factory)) fails refusal
       and refusal == :old_stock_short("{swap.old_part}", day, missing)
   }
 }
@@ -248,19 +194,6 @@ test "the audit passes committed days just when the old stock lasts until them" 
 // When a proposal is asked for. The first groups have been committed, for `committed_days`. The
 // change has the groups from `first_group` on, so it may have been reopened and kept some of those.
 pub data Review { today: Int, committed_days: List<Int>, first_group: Int }
-
-fn Factory.propose(self, review: Review) -> Proposal {
-  var all = @lists()
-  for group, day in review.committed_days { _ = all.add_group(@together(group), march(day)) }
-
-  groups = List.filled_by(@group_count, group => Group {
-    together: @together(group),
-    committed: review.committed_days.get(group).map(day => samples.commitment(day)),
-  })
-
-  change = samples.change(groups[review.first_group..])
-  proposals.propose("id", change, all, @plan(), march(review.today))
-}
 
 // These days, but with each group that names a day moved to it.
 fn Factory.as_named(self, days: [Int]) -> List<Int> {
@@ -371,10 +304,11 @@ pub fn Factory.expect_proposal(self, proposal: Proposal, review: Review, days: [
   shelf = @run(days)
   for at, shown in proposal.groups {
     group = review.first_group + at
-    swaps = @swaps.filter(swap => swap.group == group)
+    swaps = @swaps_in(group)
     expect shown.is_committed == (group < review.committed_days.size)
     expect shown.together.map(row => (row.old_part, row.new_part, row.ratio, row.switch_on))
-      == @together(group).map(made => (made.old_part, made.new_part, made.ratio, made.switch_on))
+      == substitutions_of(self, group)
+        .map(made => (made.old_part, made.new_part, made.ratio, made.switch_on))
     for row_at, row in shown.together {
       part = swaps[row_at].old_part
       expect (row.stock, row.on_order, row.used, row.leftover)
@@ -407,7 +341,7 @@ pub fn Factory.first_groups(self, group_count: Int) -> Factory {
 // Whether a swap feeds a group, by way of this factory's swaps.
 fn Factory.feeds(self, swap: Swap, group: Int) -> Bool {
   next = @swaps.first_where(other => other.old_part == swap.new_part) else return false
-  if next.group == group { @together(group).size >= 2 } else { @feeds(next, group) }
+  if next.group == group { @swaps_in(group).size >= 2 } else { @feeds(next, group) }
 }
 
 // Each swap, and each group that it feeds and that switches before it, among the first groups.
@@ -439,11 +373,11 @@ test "a proposal is what the factory would do, after earlier changes and past bu
   (factory, review) = any_reviewed_factory(seed)
   if factory.latest_days(review) is some(days) {
     if factory.newly_splits(review, days) {
-      expect factory.propose(review) fails :splits_group(_)
+      expect propose(factory, review) fails :splits_group(_)
       return
     }
 
-    return factory.expect_proposal(factory.propose(review), review, days)
+    return factory.expect_proposal(propose(factory, review), review, days)
   }
 
   // Switching as soon as may be doesn't help a build that's past.
@@ -456,11 +390,11 @@ test "a proposal is what the factory would do, after earlier changes and past bu
   })
 
   if staged.any(swap => swap.switch_on is some(day) and day < review.today) {
-    expect factory.propose(review) fails :day_has_passed(_)
+    expect propose(factory, review) fails :day_has_passed(_)
   } else if staged.any(swap => factory.named_days(swap.group).size > 1) {
-    expect factory.propose(review) fails :names_another_day(_, _, _)
+    expect propose(factory, review) fails :names_another_day(_, _, _)
   } else if is_too_late {
-    expect factory.propose(review) fails :plan_out_of_date(_, _)
+    expect propose(factory, review) fails :plan_out_of_date(_, _)
   } else {
     factory.expect_shortage(review)
   }
@@ -476,26 +410,7 @@ fn Factory.expect_shortage(self, review: Review) {
     :short_before_named_day("{swap.old_part}", day, missing)
   }
 
-  expect @propose(review) fails refusal and refusal == expected
-}
-
-// The same factory, once a proposal's orders have been canceled and its purchases made.
-fn Factory.following(self, proposal: Proposal) -> Factory {
-  var deliveries = copy @deliveries
-  for row in proposal.groups.flat_map(group => group.together) {
-    part = part_numbered(row.old_part)
-    for canceled in row.cancel {
-      deliveries.push(Delivery { part, day: canceled.date.day, quantity: -canceled.quantity })
-    }
-  }
-
-  for purchase in proposal.purchases {
-    date = purchase.needed_by else continue
-    part = part_numbered(purchase.part)
-    deliveries.push(Delivery { part, day: date.day, quantity: purchase.to_buy })
-  }
-
-  Factory { ..self, deliveries }
+  expect propose(self, review) fails refusal and refusal == expected
 }
 
 // This says nothing of how a proposal's numbers are worked out.
@@ -503,8 +418,8 @@ test "doing as a proposal says leaves no build short, but buying one fewer does"
   (factory, review) = any_reviewed_factory(seed)
   days = factory.latest_days(review) else return
   if factory.newly_splits(review, days) { return }
-  proposal = factory.propose(review)
-  advised = factory.following(proposal)
+  proposal = propose(factory, review)
+  advised = following(factory, proposal)
   expect advised.has_enough_old_stock(days)
   for purchase in proposal.purchases {
     part = part_numbered(purchase.part)
@@ -543,10 +458,10 @@ test "whatever is committed, no line gets its half of a group late" (seed: u64) 
   for group in 0..whole.group_count {
     factory = whole.first_groups(group + 1)
     review = Review { today: 1, committed_days: days, first_group: group }
-    proposal = factory.propose(review) catch _ { return }
+    proposal = propose(factory, review) catch _ { return }
     days.push(proposal.groups[0].changeover.day)
     for switched, day in days {
-      if factory.together(switched).size == 1 { continue }  // It has no halves.
+      if factory.swaps_in(switched).size == 1 { continue }  // It has no halves.
       for part in 1..part_count {
         expect factory.waits_for(switched, part, day, days)
           == factory.waits_for(switched, part, last_delivery_day, days)
@@ -560,7 +475,7 @@ test "a version has what goes into its assembly, on each of the days between its
 ) {
   factory = any_factory(seed)
   days = any_days(factory, seed)
-  committed = factory.committed(days)
+  committed = committed_catalog(factory, days)
   for assembly in factory.versions.map(version => version.assembly) {
     versions = List.filled_by(last_day + 1, at => {
       dated_lists.in_force(committed, committed.id_of("{assembly}"), march(at + 1))
@@ -615,7 +530,7 @@ fn Factory.is_first_loop(self, refusal: Refusal, days: [Int]) -> Bool {
 test "lists are refused just when an assembly would hold itself on some day" (seed: u64) {
   factory = tangled_factory(seed)
   days = any_days(factory, seed)
-  committed = factory.committed(days)
+  committed = committed_catalog(factory, days)
   if factory.first_loop_day(days) is not none {
     expect Nesting.of(committed) fails refusal and factory.is_first_loop(refusal, days)
     return
@@ -638,16 +553,12 @@ test "a proposal is refused for a loop just when the days from its stock make on
   factory = shuffled(plain, drawn)
   days = factory.days_from_stock(review) else return
   if factory.first_loop_day(days) is not none {
-    expect factory.propose(review) fails refusal and factory.is_first_loop(refusal, days)
+    expect propose(factory, review) fails refusal and factory.is_first_loop(refusal, days)
   } else if not factory.has_enough_old_stock(days) {
     factory.expect_shortage(review)
   } else if factory.newly_splits(review, days) {
-    expect factory.propose(review) fails :splits_group(_)
+    expect propose(factory, review) fails :splits_group(_)
   } else {
-    factory.expect_proposal(factory.propose(review), review, days)
+    factory.expect_proposal(propose(factory, review), review, days)
   }
 }
-
-fn model_part(all: Catalog, id: Int) -> Int { part_numbered(all.parts[id].number) }
-
-fn part_numbered(number: Str) -> Int { number.to_int() else panic("the model's parts are numbers") }

@@ -2,6 +2,7 @@
 import json
 import server/scenarios { TestClient, wait }
 import ../model { Factory, Review }
+import ../model/converting { plan_of, substitutions_of }
 import ../model/drawing { any_factory, naming_days }
 import ../proposals { Proposal }
 import ../samples { march }
@@ -17,7 +18,7 @@ fn upload_factory(eve: TestClient, pam: TestClient, factory: Factory) {
     expect upload_lists(eve, ["{version.assembly}: {lines}"], from: "{from}").status() == 204
   }
 
-  expect pam.put("/plan", json.encode(factory.plan())).status() == 204
+  expect pam.put("/plan", json.encode(plan_of(factory))).status() == 204
 }
 
 // Stages and commits the factory's last group, which follows the committed ones. It returns the
@@ -28,7 +29,7 @@ fn commit_last_group(
   factory: Factory,
   asked: Review,
 ) -> List<Int>? {
-  together = factory.together(asked.first_group)
+  together = substitutions_of(factory, asked.first_group)
   groups = [SentGroup { together }]
   staged = eve.post("/changes", json.object().put("title", "A").put("groups", groups).finish())
   swaps = factory.swaps.filter(swap => swap.group == asked.first_group)
