@@ -1,4 +1,5 @@
 // Converts between the model's factories and the program's types.
+import time { Date }
 import ../catalog { Catalog }
 import ../changes { Group }
 import ../model { Delivery, Factory, Review }
@@ -89,6 +90,10 @@ pub fn part_numbered(number: Str) -> Int {
 }
 
 pub fn model_part(all: Catalog, id: Int) -> Int { part_numbered(all.parts[id].number) }
+
+pub fn march_or_before(day: Int) -> Date {
+  if day >= 1 { march(day) } else { Date { year: 2027, month: 2, day: 28 + day } }
+}
 
 // The same factory, once a proposal's orders have been canceled and its purchases made.
 pub fn following(factory: Factory, proposal: Proposal) -> Factory {

@@ -2,6 +2,7 @@
 import json
 import server/scenarios { TestClient, wait }
 import ../model { Factory, Review }
+import ../model/comparisons { expect_proposal }
 import ../model/converting { plan_of, substitutions_of }
 import ../model/drawing { any_factory, naming_days }
 import ../proposals { Proposal }
@@ -64,7 +65,7 @@ fn commit_last_group(
   }
 
   shown = json.decode<Proposal>(proposal.body)
-  factory.expect_proposal(shown, asked, days)
+  expect_proposal(factory, shown, asked, days)
   var reviewed = review(pam, change)
   if shown.purchases.any(purchase => purchase.late > 0) {
     expect pam.post("{change}/commit", reviewed).text_at("error") == "arrives_late"
