@@ -42,7 +42,7 @@ pub State is saved_state.Stored {
   // This runs after every change, whichever route made it. If a rule is broken, nothing is saved.
   fn rules(before: State, after: State, edit tx: Tx) {
     // A new table won't compile until it's listed here.
-    State { lists, changes: staged, plans: plan, revision } = after
+    State { lists, changes: change_rows, plans: plan_rows, revision } = after
 
     today = time.date(tx.now)
     is_past_kept = lists.all_changes(before.lists, (_, earlier, later) => match (earlier, later) {
@@ -57,24 +57,25 @@ pub State is saved_state.Stored {
     tx.guard_rule("only an engineer writes a list", by_engineer)
 
     by_manager =
-      plan.all_changes(before.plans, (_, _, _) => tx.role == Role.purchasing_manager.number)
+      plan_rows.all_changes(before.plans, (_, _, _) => tx.role == Role.purchasing_manager.number)
     tx.guard_rule("only a purchasing manager writes the plan", by_manager)
 
-    commits_by_manager = staged.all_changes(before.changes, (_, earlier, later) => {
-      tx.role == Role.purchasing_manager.number or commitments(earlier) == commitments(later)
+    commits_by_manager = change_rows.all_changes(before.changes, (_, earlier, later) => {
+      tx.role == Role.purchasing_manager.number
+        or committed_groups(earlier) == committed_groups(later)
     })
 
     tx.guard_rule("only a purchasing manager commits or reopens", commits_by_manager)
 
-    keeps_changeovers = staged.all_changes(before.changes, (_, earlier, later) => {
-      commitments(earlier).filter(group => group.has_switched_before(today))
-        == commitments(later).filter(group => group.has_switched_before(today))
+    keeps_changeovers = change_rows.all_changes(before.changes, (_, earlier, later) => {
+      committed_groups(earlier).filter(group => group.has_switched_before(today))
+        == committed_groups(later).filter(group => group.has_switched_before(today))
     })
 
     tx.guard_rule("no changeover is put on a past day, or taken from one", keeps_changeovers)
 
-    keeps_named_days = staged.all_changes(before.changes, (_, _, later) => {
-      commitments(later).all(group => group.together.all(substitution => {
+    keeps_named_days = change_rows.all_changes(before.changes, (_, _, later) => {
+      committed_groups(later).all(group => group.together.all(substitution => {
         substitution.switch_on is none or substitution.switch_on == group.committed?.changeover
       }))
     })
@@ -85,9 +86,9 @@ pub State is saved_state.Stored {
     is_counted = revision > before.revision
       or (revision == before.revision
         and lists.all_changes(before.lists, (_, _, _) => false)
-        and plan.all_changes(before.plans, (_, _, _) => false)
-        and staged.all_changes(before.changes, (_, earlier, later) => {
-          commitments(earlier) == commitments(later)
+        and plan_rows.all_changes(before.plans, (_, _, _) => false)
+        and change_rows.all_changes(before.changes, (_, earlier, later) => {
+          committed_groups(earlier) == committed_groups(later)
         }))
 
     kept_count =
@@ -96,6 +97,6 @@ pub State is saved_state.Stored {
   }
 }
 
-fn commitments(change: Change?) -> List<Group> {
+fn committed_groups(change: Change?) -> List<Group> {
   (change else return []).groups.filter(group => group.committed is not none)
 }

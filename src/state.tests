@@ -1,5 +1,6 @@
-// These tests break each rule in `State.rules` on purpose. The routes never do, so nothing else
-// would notice if a rule were weakened or removed.
+// The first of these tests break each rule in `State.rules` on purpose. The routes never do, so
+// nothing else would notice if a rule were weakened or removed. The rest are about verdicts,
+// reopening and the quotas.
 import random
 import ./parts { Line }
 import ./samples { march }

@@ -3,15 +3,15 @@ part of state
 
 const max_substitutions = 100_000
 
-spec fn State.has_commitments_of(self, other: State) -> Bool {
+spec fn State.has_committed_groups_of(self, other: State) -> Bool {
   every id: Text {
-    commitments(@changes.row(id)) == commitments(other.changes.row(id))
+    committed_groups(@changes.row(id)) == committed_groups(other.changes.row(id))
   }
 }
 
 pub fn State.stage(edit self, id: Str, take change: Change) {
   require change.groups.all(group => group.committed is none)
-  claim @has_commitments_of(old self) and @changes.differs_only_at(old @changes, id)
+  claim @has_committed_groups_of(old self) and @changes.differs_only_at(old @changes, id)
   claim if succeeds { @changes.row(id) == change }
   claim @keeps_verdicts_of(old self, id)
 
@@ -26,7 +26,7 @@ pub fn State.stage(edit self, id: Str, take change: Change) {
 
 // Removes a change's staged groups. It still has committed ones if it was reopened after their day.
 pub fn State.discard(edit self, id: Str) {
-  claim @has_commitments_of(old self) and @changes.differs_only_at(old @changes, id)
+  claim @has_committed_groups_of(old self) and @changes.differs_only_at(old @changes, id)
   claim @keeps_verdicts_of(old self, id)
   claim if succeeds and @changes.row(id) is some(left) {
     left.groups.all(group => group.committed is not none)
