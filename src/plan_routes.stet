@@ -3,9 +3,9 @@ import server/http { Request, Response, SignedIn }
 import server/verbs { Verbs }
 import ./access { PurchasingManager }
 import ./plans { Plan }
-import ./refusals { Refusal }
 import ./saving
 import ./state { database }
+import ./uploads
 
 // A plan at all of its limits, with the longest part numbers, takes 60 MiB.
 const plan_request = http.Options { ..saving.large_request, max_body: 64 << 20 }
@@ -17,13 +17,7 @@ pub fn add_routes(edit router: http.Router<Text>) {
 }
 
 fn replace_plan(manager: PurchasingManager, request: Request, plan: Plan) -> Response {
-  saving.save(request, manager.caller, (state, _) => {
-    if plan.builds.first_where(build => not state.lists.has(build.assembly)) is some(build) {
-      fail Refusal.no_list(build.assembly)
-    }
-
-    :plan(plan)
-  })
+  saving.save(request, manager.caller, (state, _) => uploads.plan_update(state, plan))
 }
 
 fn show(_: SignedIn<Text>, request: Request) -> Response {
