@@ -1,16 +1,16 @@
 // The routes for changes.
 import error
 import json { Json }
-import time { Date }
+import time
 import server/http { Created, Reply, Request, Response, SignedIn }
 import server/verbs { Verbs }
 import ./access { Engineer, PurchasingManager }
-import ./changes { Change, Group, Status, Title, Together }
+import ./change_control { NewChange, Reviewed }
+import ./changes { Change, Group, Status }
 import ./parts { PartNumber }
-import ./proposals { Proposal }
 import ./refusals { Refusal }
 import ./saving
-import ./state { database, State, Update }
+import ./state { database }
 
 pub fn add_routes(edit router: http.Router<Text>) {
   router.read("GET /changes", list)
@@ -41,28 +41,13 @@ fn view(id: Str, change: Change) -> ChangeView {
   ChangeView { id, title, status: change.status(), staged_by, staged_at, groups }
 }
 
-data NewGroup is Json { together: Together }
-
-type NewGroups = List<NewGroup>
-  where are_valid(it),
-    "must have 1 to 1,000 substitutions in all, in which each old part is named only once"
-
-fn are_valid(groups: [NewGroup]) -> Bool {
-  all = groups.flat_map(group => group.together)
-  1 <= all.size <= 1_000 and changes.is_unambiguous(all)
-}
-
-data NewChange is Json { title: Title, groups: NewGroups }
-
 fn stage(engineer: Engineer, request: Request, new: NewChange) -> Response {
   database.write(request, engineer.caller, (state, tx) => {
     id = tx.new_id()
     groups = new.groups.map(group => Group { together: group.together })
     change = Change { title: new.title, staged_by: tx.user_id, staged_at: tx.now, groups }
     {
-      today = time.date(tx.now)
-      change.check_named_days(today)
-      check_old_parts(state, change, today)
+      change_control.check_staging(state, change, time.date(tx.now))
       state.stage(id, change)
     } catch refusal {
       return refusal.response()
@@ -70,19 +55,6 @@ fn stage(engineer: Engineer, request: Request, new: NewChange) -> Response {
 
     Created(view(id, change)).respond()
   })
-}
-
-// A mistyped old part would change nothing, and leave the rest of its group to switch without it.
-fn check_old_parts(state: State, change: Change, today: Date) {
-  var catalog = state.catalog()
-  for group in change.groups { _ = catalog.add_group(group.together, today) }
-
-  affected = catalog.affected_assemblies()
-  for substitution in change.substitutions() {
-    if not affected.has(catalog.id_of(substitution.old_part)) {
-      fail Refusal.not_used(substitution.old_part)
-    }
-  }
 }
 
 data ChangeSummary is Json { id: Text, title: Text, status: Status }
@@ -110,78 +82,26 @@ fn show(_: SignedIn<Text>, request: Request, id: Str) -> ChangeView {
   database.read(request, state => view(id, error.found(state.changes.get(id))))
 }
 
-fn find(state: State, id: Str) -> Change { state.changes.get(id) else fail Refusal.no_such_change }
-
-fn proposal_for(state: State, id: Str, today: Date) -> Proposal {
-  proposals.propose(id, find(state, id), state.catalog(), state.plan(), today)
-}
-
 fn show_proposal(_: SignedIn<Text>, request: Request, id: Str) -> Response {
   today = time.date(Clock.now())
   database.read(request, state => {
-    http.json_of(200, proposal_for(state, id, today)) catch Refusal(refusal) { refusal.response() }
+    proposal = change_control.proposal_for(state, id, today) catch refusal {
+      return refusal.response()
+    }
+
+    http.json_of(200, proposal)
   })
 }
-
-data Reviewed is Json { fingerprint: Text, accept_late: Bool = false }
 
 fn commit(manager: PurchasingManager, request: Request, id: Str, reviewed: Reviewed) -> Response {
   saving.save(request, manager.caller, (state, today) => {
-    reviewed_commit(state, id, reviewed, today)
+    change_control.reviewed_commit(state, id, reviewed, today)
   })
-}
-
-// The proposal is worked out again, since the plan or the lists may have changed since the review.
-fn reviewed_commit(state: State, id: Str, reviewed: Reviewed, today: Date) -> Update {
-  // The days are those of the proposal that has this fingerprint.
-  claim if succeeds {
-    proposal_for(state, id, today) returns proposal
-      and proposal.fingerprint == reviewed.fingerprint
-      and result is :commit(committed, days)
-      and committed == id
-      and days == proposal.groups.map(group => group.changeover)
-  }
-
-  // A part that names its day is committed for no other.
-  claim if succeeds and result is :commit(_, days) and state.changes.row(id) is some(change) {
-    every at, group in change.groups {
-      every substitution in group.together {
-        if group.committed is none and substitution.switch_on is some(day) { days.get(at) == day }
-      }
-    }
-  }
-
-  // No purchase is late, unless the manager accepts that.
-  claim if succeeds and not reviewed.accept_late {
-    proposal_for(state, id, today) returns proposal
-      and every purchase in proposal.purchases { purchase.late == 0 }
-  }
-
-  // Those two are enough, for a change that's still staged.
-  claim if proposal_for(state, id, today) returns proposal
-      and proposal.fingerprint == reviewed.fingerprint
-      and (reviewed.accept_late or every purchase in proposal.purchases { purchase.late == 0 })
-      and state.changes.row(id) is some(change)
-      and change.groups.any(group => group.committed is none) {
-    succeeds
-  }
-
-  if find(state, id).status() is :committed { fail Refusal.is_committed }
-  proposal = proposal_for(state, id, today)
-  if proposal.fingerprint != reviewed.fingerprint { fail Refusal.proposal_changed }
-  if not reviewed.accept_late
-      and proposal.purchases.first_where(purchase => purchase.late > 0) is some(first) {
-    needed_by = first.needed_by else panic("a part that's late is short on some day")
-    fail Refusal.arrives_late(first.part, first.late, needed_by)
-  }
-
-  :commit(id, proposal.groups.map(group => group.changeover))
 }
 
 fn reopen(manager: PurchasingManager, request: Request, id: Str) -> Response {
   saving.save(request, manager.caller, (state, today) => {
-    if not find(state, id).can_reopen(today) { fail Refusal.nothing_to_reopen }
-    :reopen(id)
+    change_control.reopening(state, id, today)
   })
 }
 
