@@ -7,9 +7,9 @@
 part proofs/changeovers
 
 import time { Date }
-import ./catalog { Catalog, GroupId, PartId, Use }
+import ./catalog { Catalog, PartId, Use }
 import ./expansion { Day, Expansion }
-import ./meaning { count_in, has_no_loop, line_of, replacement }
+import ./meaning { awaits_day, count_in, has_no_loop, line_of, replacement }
 import ./nesting { Nesting }
 import ./plans { Plan }
 import ./refusals { Refusal }
@@ -60,9 +60,7 @@ pub fn choose(edit catalog: Catalog, plan: Plan, today: Date) -> Expansion {
         fail first_refusal(refusal, days[..done + 1], catalog, nesting, is_settled: false)
       }
 
-      short = waiting.filter(
-        old_part => demand.needed[old_part.part] > so_far.balances[old_part.part].on_hand
-      )
+      short = waiting.filter(part => demand.needed[part] > so_far.balances[part].on_hand)
       if short.is_empty() {
         so_far.add(demand, catalog) catch refusal {
           fail first_refusal(refusal, days[..done + 1], catalog, nesting, is_settled: true)
@@ -72,14 +70,14 @@ pub fn choose(edit catalog: Catalog, plan: Plan, today: Date) -> Expansion {
       }
 
       if day.date < today {
-        fail Refusal.plan_out_of_date(catalog.parts[short[0].part].number, day.date)
+        fail Refusal.plan_out_of_date(catalog.parts[short[0]].number, day.date)
       }
 
       spec before = catalog
       switch(edit catalog, short, day.date)
       proof earlier_days_are_the_same(before, catalog, day.date, plan, so_far)
       proof shortages_are_the_same(before, catalog, day.date, plan, so_far, today)
-      waiting.retain(old_part => catalog.changeovers[old_part.group] is none)
+      waiting.retain(part => catalog.is_waiting(part))
     }
   }
 
@@ -126,24 +124,22 @@ pub spec fn only_gives_days(before: Catalog, after: Catalog, first: Date) -> Boo
     }
 }
 
-fn switch(edit catalog: Catalog, old_parts: [Waiting], day: Date) {
+fn switch(edit catalog: Catalog, old_parts: [PartId], day: Date) {
   proved require are_waiting(old_parts, catalog)
   claim only_gives_days(old catalog, catalog, day)
 
-  for old_part in old_parts { catalog.set_changeover(old_part.group, day) }
+  for part in old_parts {
+    group = catalog.parts[part].successor?.group else panic("only an old part waits for a day")
+    catalog.set_changeover(group, day)
+  }
 }
 
-// An old part whose group has no day yet.
-data Waiting { part: PartId, group: GroupId }
-
-fn waiting_parts(catalog: Catalog) -> List<Waiting> {
+fn waiting_parts(catalog: Catalog) -> List<PartId> {
   claim are_waiting(result, catalog)
 
-  var waiting = List<Waiting>()
-  for id, part in catalog.parts {
-    if part.successor is some(successor) and catalog.changeovers[successor.group] is none {
-      waiting.push(Waiting { part: id, group: successor.group })
-    }
+  var waiting = List<PartId>()
+  for part in 0..catalog.parts.size {
+    if catalog.is_waiting(part) { waiting.push(part) }
   }
 
   waiting

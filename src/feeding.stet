@@ -123,12 +123,12 @@ pub fn check_reopening(catalog: Catalog, own: [Group], others: [Group], today: D
     any later in others { relies_on(catalog, later, taken, today) }
   }
 
-  waiting = yet_to_switch(catalog, others.filter(group => group.together.size >= 2), today)
+  upcoming = yet_to_switch(catalog, others.filter(group => group.together.size >= 2), today)
   feeders = yet_to_switch(catalog, own, today)
   for feeder, commitment in feeders {
-    if find_fed(catalog, feeder, waiting, commitment) is some(fed) {
+    if find_fed(catalog, feeder, upcoming, commitment) is some(fed) {
       prove any taken in own { will_switch(catalog, taken, feeder, commitment, today) }
-      prove every part, other in waiting {
+      prove every part, other in upcoming {
         any later in others {
           later.together.size >= 2 and will_switch(catalog, later, part, other, today)
         }
@@ -139,36 +139,36 @@ pub fn check_reopening(catalog: Catalog, own: [Group], others: [Group], today: D
   }
 
   prove every feeder, commitment in feeders {
-    not feeds_later(catalog, feeder, waiting, commitment)
+    not feeds_later(catalog, feeder, upcoming, commitment)
   }
 
   prove every taken in own { has_old_parts_of(catalog, feeders, taken, today) }
   prove every later in others {
-    later.together.size < 2 or has_old_parts_of(catalog, waiting, later, today)
+    later.together.size < 2 or has_old_parts_of(catalog, upcoming, later, today)
   }
 }
 
-// One of the `waiting` parts that a feeder comes to be, and that was committed after it.
+// One of the `upcoming` parts that a feeder comes to be, and that was committed after it.
 fn find_fed(
   catalog: Catalog,
   feeder: PartId,
-  waiting: Map<PartId, Commitment>,
+  upcoming: Map<PartId, Commitment>,
   commitment: Commitment,
 ) -> PartId? {
-  claim (result is not none) == feeds_later(catalog, feeder, waiting, commitment)
+  claim (result is not none) == feeds_later(catalog, feeder, upcoming, commitment)
 
   spec all = catalog.changeovers.size
   first = try catalog.parts[feeder].successor
   var part = first.part
   loop {
-    invariant every fed, other in waiting {
+    invariant every fed, other in upcoming {
       if other.is_after(commitment) {
         becomes(catalog, first.part, fed, all) == becomes(catalog, part, fed, all)
       }
     }
 
     proof becomes_by_steps(catalog, part, all)
-    if waiting.get(part) is some(other) and other.is_after(commitment) { return part }
+    if upcoming.get(part) is some(other) and other.is_after(commitment) { return part }
     part = (try catalog.parts[part].successor).part
   }
 }

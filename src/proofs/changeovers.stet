@@ -1,8 +1,8 @@
 // Why the totals so far are still right after a group is given a day: they're all for earlier days.
 part of changeovers
 
-spec fn are_waiting(old_parts: [Waiting], catalog: Catalog) -> Bool {
-  every old_part in old_parts { catalog.changeovers.get(old_part.group) is some(none) }
+spec fn are_waiting(old_parts: [PartId], catalog: Catalog) -> Bool {
+  every part in old_parts { awaits_day(catalog, part) }
 }
 
 proof fn day_is_the_same(before: Catalog, after: Catalog, first: Date, plan: Plan, day: Day) {

@@ -134,14 +134,14 @@ spec fn has_old_parts_of(
   }
 }
 
-// Whether a feeder comes to be one of the `waiting` parts that were committed after it.
+// Whether a feeder comes to be one of the `upcoming` parts that were committed after it.
 spec fn feeds_later(
   catalog: Catalog,
   feeder: PartId,
-  waiting: Map<PartId, Commitment>,
+  upcoming: Map<PartId, Commitment>,
   commitment: Commitment,
 ) -> Bool {
-  catalog.parts.get(feeder)?.successor is some(first) and any fed, other in waiting {
+  catalog.parts.get(feeder)?.successor is some(first) and any fed, other in upcoming {
     other.is_after(commitment) and becomes(catalog, first.part, fed, catalog.changeovers.size)
   }
 }
