@@ -108,19 +108,21 @@ pub spec fn awaits_day(catalog: Catalog, part: Int) -> Bool {
   group_of(catalog, part) is some(group) and catalog.changeovers.get(group) is some(none)
 }
 
-// No part comes twice, and none holds itself or one that comes before it. With `except_waiting`,
-// any may hold a part that awaits its day.
-pub spec fn is_top_down(
-  catalog: Catalog,
-  order: [PartId],
-  day: Date,
-  except_waiting: Bool,
-) -> Bool {
+// No part comes twice, and none holds itself or one that comes before it.
+pub spec fn is_top_down(catalog: Catalog, order: [PartId], day: Date) -> Bool {
+  every j in 0..order.size {
+    every i in 0..j + 1 {
+      (i == j or order[i] != order[j]) and not holds(catalog, order[j], order[i], day)
+    }
+  }
+}
+
+// The same, but any may hold a part that awaits its day.
+pub spec fn is_top_down_around_waiting(catalog: Catalog, order: [PartId], day: Date) -> Bool {
   every j in 0..order.size {
     every i in 0..j + 1 {
       (i == j or order[i] != order[j])
-        and (not holds(catalog, order[j], order[i], day)
-          or (except_waiting and awaits_day(catalog, order[i])))
+        and (not holds(catalog, order[j], order[i], day) or awaits_day(catalog, order[i]))
     }
   }
 }

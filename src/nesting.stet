@@ -12,7 +12,8 @@ import graph { Graph }
 import time { Date }
 import ./catalog { Catalog, Part, PartId }
 import ./meaning {
-  has_no_loop, holds, is_loop, is_nested, is_top_down, part_after, part_on, replacement, written,
+  has_no_loop, holds, is_loop, is_nested, is_top_down, is_top_down_around_waiting, part_after,
+  part_on, replacement, written,
 }
 import ./parts { PartNumber }
 import ./refusals { Refusal }
@@ -92,7 +93,7 @@ pub fn Nesting.first_loop(self, catalog: Catalog) -> Loop? {
 pub fn Nesting.has_loop_on(self, catalog: Catalog, day: Date) -> Bool {
   for level in @levels {
     if level is :tangle(members) {
-      _ = untangle(catalog, members, day, except_waiting: false) catch Loop(_) { return true }
+      _ = untangle(catalog, members, day) catch Loop(_) { return true }
     }
   }
 
@@ -178,7 +179,7 @@ fn Nesting.is_above(self, depth: Size, part: PartId) -> Bool {
 // day may come anywhere, since it may yet switch on this one, and so break a loop that it's in.
 pub fn Nesting.top_down(self, catalog: Catalog, day: Date) -> List<PartId> {
   proved require @fits(catalog.parts)
-  claim if succeeds { is_top_down(catalog, result, day, except_waiting: true) }
+  claim if succeeds { is_top_down_around_waiting(catalog, result, day) }
   claim if succeeds {
     every id, part in catalog.parts { part.list is none or result.has(id) }
   }
@@ -195,9 +196,7 @@ pub fn Nesting.top_down(self, catalog: Catalog, day: Date) -> List<PartId> {
         proof next_level_is_below(catalog, self, above, [part], depth, day)
       }
       :tangle(members) => {
-        sorted = untangle(catalog, members, day, except_waiting: true) catch found {
-          fail found.refusal()
-        }
+        sorted = untangle_around_waiting(catalog, members, day) catch found { fail found.refusal() }
 
         proof next_level_is_below(catalog, self, above, sorted, depth, day)
         order.append(sorted)
@@ -213,7 +212,7 @@ fn check_tangle(catalog: Catalog, members: [PartId]) {
   claim if succeeds { is_checked_on_days_of_change(catalog, members) }
 
   for day in days_of_change(catalog, members) {
-    order = untangle(catalog, members, day, except_waiting: false)
+    order = untangle(catalog, members, day)
     proof order_leaves_no_loop(catalog, members, order, day)
   }
 }
@@ -244,16 +243,33 @@ fn days_of_change(catalog: Catalog, members: [PartId]) -> List<Date> {
 }
 
 // Orders a tangle's parts from the top down, as they're nested on one day.
-fn untangle(catalog: Catalog, members: [PartId], day: Date, except_waiting: Bool) -> List<PartId> {
+fn untangle(catalog: Catalog, members: [PartId], day: Date) -> List<PartId> {
   claim if succeeds {
-    is_top_down(catalog, result, day, except_waiting) and have_same_parts(result, members)
+    is_top_down(catalog, result, day) and have_same_parts(result, members)
+  }
+
+  edges = edges_among(catalog, members, day)
+  sorted_positions(catalog, members, edges, day).map(position => members[position])
+}
+
+// The same, but an old part that's waiting for its day may come above those that hold it.
+fn untangle_around_waiting(catalog: Catalog, members: [PartId], day: Date) -> List<PartId> {
+  claim if succeeds {
+    is_top_down_around_waiting(catalog, result, day) and have_same_parts(result, members)
   }
 
   var edges = edges_among(catalog, members, day)
-  if except_waiting {
-    edges.retain(((_, inner)) => not catalog.is_waiting(members[inner]))
-  }
+  edges.retain(((_, inner)) => not catalog.is_waiting(members[inner]))
+  sorted_positions(catalog, members, edges, day).map(position => members[position])
+}
 
+// The positions in `members`, each before all that its edges lead to. Fails if those make a loop.
+fn sorted_positions(
+  catalog: Catalog,
+  members: [PartId],
+  edges: [(Int, Int)],
+  day: Date,
+) -> List<Size> {
   uses = Graph.from_edges(members.size, edges) else panic("an edge joins two members")
   bottom_up = uses.reverse_toposort() catch cycle {
     path = cycle.nodes.map(position => catalog.parts[members[position]].number)
@@ -262,7 +278,7 @@ fn untangle(catalog: Catalog, members: [PartId], day: Date, except_waiting: Bool
 
   order = bottom_up.reversed().map(position => Size(position))
   if not follows_edges(order, members.size, edges) { panic("a toposort is in order") }
-  order.map(position => members[position])
+  order
 }
 
 // Pairs of positions in `members`, of which the first holds the second on this day.

@@ -43,7 +43,7 @@ spec fn Nesting.orders_levels(
   depth: Int,
   day: Date,
 ) -> Bool {
-  is_top_down(catalog, order, day, except_waiting: true)
+  is_top_down_around_waiting(catalog, order, day)
     and (every part in order { @depth_of(part) < depth })
     and every id in 0..@depths.size { @depths[id] >= depth or order.has(id) }
 }
@@ -136,7 +136,7 @@ proof fn next_level_is_below(
   require match nesting.levels[depth] {
     :single(part) => level == [part]
     :tangle(members) =>
-      is_top_down(catalog, level, day, except_waiting: true) and have_same_parts(level, members)
+      is_top_down_around_waiting(catalog, level, day) and have_same_parts(level, members)
   }
 
   claim nesting.orders_levels(catalog, above + level, depth + 1, day)
@@ -161,8 +161,7 @@ spec fn rank(order: [PartId], part: Int) -> Int {
 }
 
 proof fn order_leaves_no_loop(catalog: Catalog, members: [PartId], order: [PartId], day: Date) {
-  require is_top_down(catalog, order, day, except_waiting: false)
-    and have_same_parts(order, members)
+  require is_top_down(catalog, order, day) and have_same_parts(order, members)
   claim has_no_loop_among(catalog, members, day)
 
   prove every path: List<Int> {
