@@ -105,10 +105,10 @@ fn first_refusal(
   nesting: Nesting,
   is_settled: Bool,
 ) -> Refusal {
-  if nesting.first_loop(catalog) is some(first)
-      and (is_settled or first.day < days[days.size - 1].date)
+  if nesting.first_loop(catalog) is some((first_day, first_loop))
+      and (is_settled or first_day < days[days.size - 1].date)
       and days.any(day => nesting.has_loop_on(catalog, day.date)) {
-    first.refusal()
+    first_loop
   } else {
     refusal
   }

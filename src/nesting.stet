@@ -15,7 +15,6 @@ import ./meaning {
   has_no_loop, holds, is_loop, is_nested, is_top_down, is_top_down_around_waiting, part_after,
   part_on, replacement, written,
 }
-import ./parts { PartNumber }
 import ./refusals { Refusal }
 import ./timeline
 
@@ -64,36 +63,31 @@ pub fn Nesting.of(catalog: Catalog) -> Nesting {
   claim if succeeds { has_no_loop(catalog) and result.fits(catalog.parts) }
 
   nesting = Nesting.for_any_days(catalog)
-  if nesting.first_loop(catalog) is some(first) { fail first.refusal() }
+  if nesting.first_loop(catalog) is some((_, refusal)) { fail refusal }
   proof untangled_levels_have_no_loop(catalog, nesting)
   nesting
 }
 
-// On this day each part of the path holds the next, and the last is the first again.
-pub data Loop { day: Date, path: List<PartNumber> }
-
-pub fn Loop.refusal(self) -> Refusal { :contains_itself(@day, @path) }
-
-// A loop of the first day that has one.
-pub fn Nesting.first_loop(self, catalog: Catalog) -> Loop? {
+// The first day that has a loop, and the refusal that names one.
+pub fn Nesting.first_loop(self, catalog: Catalog) -> (Date, Refusal)? {
   claim if result is none {
     every level in @levels { is_untangled(catalog, level) }
   }
 
-  var loops = List<Loop>()
+  var loops = List<(Date, Refusal)>()
   for level in @levels {
-    if level is :tangle(members) {
-      check_tangle(catalog, members) catch found { loops.push(found) }
+    if level is :tangle(members) and first_loop_among(catalog, members) is some(found) {
+      loops.push(found)
     }
   }
 
-  loops.min_by(found => found.day)
+  loops.min_by(((day, _)) => day)
 }
 
 pub fn Nesting.has_loop_on(self, catalog: Catalog, day: Date) -> Bool {
   for level in @levels {
     if level is :tangle(members) {
-      _ = untangle(catalog, members, day) catch Loop(_) { return true }
+      _ = untangle(catalog, members, day) catch _ { return true }
     }
   }
 
@@ -196,8 +190,7 @@ pub fn Nesting.top_down(self, catalog: Catalog, day: Date) -> List<PartId> {
         proof next_level_is_below(catalog, self, above, [part], depth, day)
       }
       :tangle(members) => {
-        sorted = untangle_around_waiting(catalog, members, day) catch found { fail found.refusal() }
-
+        sorted = untangle_around_waiting(catalog, members, day)
         proof next_level_is_below(catalog, self, above, sorted, depth, day)
         order.append(sorted)
       }
@@ -207,14 +200,15 @@ pub fn Nesting.top_down(self, catalog: Catalog, day: Date) -> List<PartId> {
   order.filter(part => catalog.parts[part].list is not none)
 }
 
-// Fails with the earliest loop that the parts of a tangle make.
-fn check_tangle(catalog: Catalog, members: [PartId]) {
-  claim if succeeds { is_checked_on_days_of_change(catalog, members) }
+fn first_loop_among(catalog: Catalog, members: [PartId]) -> (Date, Refusal)? {
+  claim if result is none { is_checked_on_days_of_change(catalog, members) }
 
   for day in days_of_change(catalog, members) {
-    order = untangle(catalog, members, day)
+    order = untangle(catalog, members, day) catch refusal { return (day, refusal) }
     proof order_leaves_no_loop(catalog, members, order, day)
   }
+
+  none
 }
 
 // The days on which any of these parts may begin to go into another of them.
@@ -273,7 +267,7 @@ fn sorted_positions(
   uses = Graph.from_edges(members.size, edges) else panic("an edge joins two members")
   bottom_up = uses.reverse_toposort() catch cycle {
     path = cycle.nodes.map(position => catalog.parts[members[position]].number)
-    fail Loop { day, path: path + [path[0]] }
+    fail Refusal.contains_itself(day, path + [path[0]])
   }
 
   order = bottom_up.reversed().map(position => Size(position))

@@ -11,6 +11,7 @@ pub data Feed { part: PartNumber, day: Date, fed: PartNumber, group_day: Date }
 
 pub type Refusal =
   | day_has_passed(day: Date)
+  // On this day each part of the path holds the next, and the last is the first again.
   | contains_itself(day: Date, path: List<PartNumber>)
   | no_list(assembly: PartNumber)
   | unusable_number(assembly: PartNumber)
