@@ -1,6 +1,6 @@
 // The rules that span many rows. They're checked on the data as each write would leave it.
 import ./catalog { Catalog }
-import ./expansion { Expansion }
+import ./expansion { Expansion, Shortage }
 import ./meaning
 import ./nesting { Nesting }
 import ./plans { Plan }
@@ -55,6 +55,9 @@ pub fn check_old_stock(catalog: Catalog, nesting: Nesting, plan: Plan) {
     totals.add(totals.demand_of(day, catalog, nesting), catalog)
   }
 
-  totals.check_old_stock(catalog)
+  if totals.first_shortage(catalog) is some(Shortage { part, day, missing }) {
+    fail Refusal.old_stock_short(part, day, missing)
+  }
+
   prove schedules.reaches_changeovers(catalog, plan, totals.schedule)
 }

@@ -9,21 +9,38 @@ part proofs/changeovers
 import time { Date }
 import ./catalog { Catalog, PartId, Use }
 import ./expansion { Day, Expansion }
-import ./meaning { awaits_day, count_in, has_no_loop, line_of, replacement }
+import ./meaning { awaits_day, count_in, line_of, replacement }
 import ./nesting { Nesting }
 import ./plans { Plan }
 import ./refusals { Refusal }
 import ./schedules {
-  Workday, builds_what_is_needed, has_enough_old_stock, planned_on, short_at, taken_in, used_in,
-  used_on,
+  Workday, builds_what_is_needed, planned_on, short_at, taken_in, used_in, used_on,
+}
+import ./timeline
+
+// How far through the plan `choose` has got.
+pub data Progress {
+  // The days whose builds it has begun to expand.
+  build_days: List<Date> = [],
+  // No more groups will switch before this day, so the lists of earlier days are final.
+  settled_until: Date = timeline.beginning,
 }
 
-// Gives a day to each group that has none, and returns what the whole plan then needs.
-pub fn choose(edit catalog: Catalog, plan: Plan, today: Date) -> Expansion {
+// Gives a day to each group that has none, and returns what the whole plan then needs. Whether
+// those days will do is for feasibility.stet to say.
+pub fn choose(
+  edit catalog: Catalog,
+  nesting: Nesting,
+  plan: Plan,
+  today: Date,
+  edit progress: Progress,
+) -> Expansion {
+  proved require nesting.fits(catalog.parts)
+
   // No committed or named day moves, and no other is in the past.
   claim if succeeds { only_gives_days(old catalog, catalog, today) }
 
-  // With those days, these are the totals of the whole plan, and no build is short of an old part.
+  // With those days, these are the totals of the whole plan.
   claim if succeeds {
     result.is_of(plan, catalog) and result.dates_shortages(plan, catalog, today)
   }
@@ -34,14 +51,7 @@ pub fn choose(edit catalog: Catalog, plan: Plan, today: Date) -> Expansion {
     }
   }
 
-  claim if succeeds {
-    has_enough_old_stock(catalog, plan, result.schedule) and has_no_loop(catalog)
-  }
-
   days = expansion.days_of(plan, catalog)
-
-  // A named day may only seem to make a loop, until an earlier one is chosen for another group.
-  nesting = Nesting.for_any_days(catalog)
   var waiting = waiting_parts(catalog), so_far = Expansion(catalog, plan, ordering_on: today)
   for done, day in days {
     invariant only_gives_days(old catalog, catalog, today) and are_waiting(waiting, catalog)
@@ -50,22 +60,19 @@ pub fn choose(edit catalog: Catalog, plan: Plan, today: Date) -> Expansion {
     invariant done == days.size or so_far.date <= days[done].date
     invariant so_far.dates_shortages(plan, catalog, today)
 
+    progress.build_days.push(day.date)
+    progress.settled_until = day.date
     so_far.receive(day.date)
     loop {
       invariant so_far.is_of(plan, catalog) and so_far.has_begun(day.date)
       invariant so_far.dates_shortages(plan, catalog, today)
 
       proof day_is_the_same(old catalog, catalog, today, plan, day)
-      demand = so_far.demand_of(day, catalog, nesting) catch refusal {
-        fail first_refusal(refusal, days[..done + 1], catalog, nesting, is_settled: false)
-      }
-
+      demand = so_far.demand_of(day, catalog, nesting)
       short = waiting.filter(part => demand.needed[part] > so_far.balances[part].on_hand)
       if short.is_empty() {
-        so_far.add(demand, catalog) catch refusal {
-          fail first_refusal(refusal, days[..done + 1], catalog, nesting, is_settled: true)
-        }
-
+        progress.settled_until = day_after(day)
+        so_far.add(demand, catalog)
         break
       }
 
@@ -82,7 +89,7 @@ pub fn choose(edit catalog: Catalog, plan: Plan, today: Date) -> Expansion {
   }
 
   spec before = catalog
-  last_day = day_after(days, today)
+  last_day = day_after_plan(days, today)
   switch(edit catalog, waiting, last_day)
   prove every i in 0..days.size { days[i].date <= days[days.size - 1].date }
 
@@ -90,28 +97,7 @@ pub fn choose(edit catalog: Catalog, plan: Plan, today: Date) -> Expansion {
   proof earlier_days_are_the_same(before, catalog, last_day, plan, so_far)
   proof shortages_are_the_same(before, catalog, last_day, plan, so_far, today)
 
-  _ = Nesting.of(catalog)  // The new days may close a loop on a day that has no builds.
-  so_far.check_old_stock(catalog)
   so_far
-}
-
-// What to refuse with, when the last of these days has met a refusal. If any of them has a loop,
-// the earliest loop comes first. But one that begins on that last day counts only if it's settled
-// which groups switch then, since another switch might break it.
-fn first_refusal(
-  take refusal: Refusal,
-  days: [Day],
-  catalog: Catalog,
-  nesting: Nesting,
-  is_settled: Bool,
-) -> Refusal {
-  if nesting.first_loop(catalog) is some((first_day, first_loop))
-      and (is_settled or first_day < days[days.size - 1].date)
-      and days.any(day => nesting.has_loop_on(catalog, day.date)) {
-    first_loop
-  } else {
-    refusal
-  }
 }
 
 // Whether the only difference is that some groups which had no day now have one, from `first` on.
@@ -146,10 +132,13 @@ fn waiting_parts(catalog: Catalog) -> List<PartId> {
 }
 
 // The day for a group whose old stock outlasts the plan.
-fn day_after(days: [Day], today: Date) -> Date {
+fn day_after_plan(days: [Day], today: Date) -> Date {
   claim result >= today and (if days.last() is some(last) { result > last.date })
 
-  last = days.last() else return today
-  next = last.date.plus_days(1) else panic("no build is on the calendar's last day")
+  next = day_after(days.last() else return today)
   if next > today { next } else { today }
+}
+
+fn day_after(day: Day) -> Date {
+  day.date.plus_days(1) else panic("no build is on the calendar's last day")
 }

@@ -1,11 +1,11 @@
+import ./feasibility
 import ./samples { march }
 
 // The day of March that's chosen for each group, if today is the 2nd.
 fn days_for(lists: [Str], groups: [Str], stock: Str, builds: Str) -> List<Int> {
   var catalog = samples.catalog(lists)
-  for group in groups { _ = catalog.add_group(samples.group(group), none) }
-
-  _ = choose(edit catalog, samples.plan(stock, builds), march(2))
+  change = samples.change(samples.staged(groups))
+  _ = feasibility.check(change, edit catalog, samples.plan(stock, builds), march(2))
   catalog.changeovers.map(day => Int((day else panic("every group has a day")).day))
 }
 
@@ -64,8 +64,8 @@ test "a loop is refused even if an earlier day for another group would avoid it"
 
 test "a change can't take the old stock that a committed changeover relies on" {
   var catalog = samples.catalog(["bike: 1 bolt, 1 pin"], [("bolt>screw", 16)])
-  _ = catalog.add_group(samples.group("pin>bolt"), none)
-  expect choose(edit catalog, samples.plan("2 bolt", weekly), march(2)) fails :old_stock_short(
+  (change, plan) = (samples.change(samples.staged(["pin>bolt"])), samples.plan("2 bolt", weekly))
+  expect feasibility.check(change, edit catalog, plan, march(2)) fails :old_stock_short(
     "bolt",
     _,
     2,

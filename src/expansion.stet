@@ -349,34 +349,34 @@ pub fn Expansion.add(edit self, demand: Demand, catalog: Catalog) {
   }
 }
 
-// Fails if any of the days so far is short of an old part. Once a part has been replaced
-// nothing needs it, so all that it's needed for comes before its changeover.
-pub fn Expansion.check_old_stock(self, catalog: Catalog) {
+// An old part is first short on `day`, and `missing` more of it would do.
+pub data Shortage { part: PartNumber, day: Date, missing: Amount }
+
+// The old part that's short earliest on the days so far. Ties go by part number. Once a part has
+// been replaced nothing needs it, so all that it's needed for comes before its changeover.
+pub fn Expansion.first_shortage(self, catalog: Catalog) -> Shortage? {
   require @balances.size == catalog.parts.size
-  claim succeeds == every id in 0..catalog.parts.size {
+  claim (result is none) == every id in 0..catalog.parts.size {
     catalog.parts[id].successor is none or @balances[id].shortfall == 0
   }
 
   // That's just when every day has enough of every old part.
   claim every plan: Plan {
     if @is_of(plan, catalog) {
-      succeeds == schedules.has_enough_old_stock(catalog, plan, @schedule)
+      (result is none) == schedules.has_enough_old_stock(catalog, plan, @schedule)
     }
   } by {
     shortfalls_are_the_worst(catalog, plan, @schedule)
   }
 
-  var shortages = List<(Date, PartNumber, Amount)>()
+  var shortages = List<Shortage>()
   for id, part in catalog.parts {
     balance = @balances[id]
     if part.successor is not none and balance.shortfall > 0 {
       day = balance.short_on else panic("the day is noted as a part runs short")
-      shortages.push((day, part.number, balance.shortfall))
+      shortages.push(Shortage { part: part.number, day, missing: balance.shortfall })
     }
   }
 
-  // The earliest is named, and ties go by part number.
-  if shortages.min() is some((day, part, missing)) {
-    fail Refusal.old_stock_short(part, day, missing)
-  }
+  shortages.min_by(shortage => (shortage.day, shortage.part[..]))
 }

@@ -38,19 +38,17 @@ test "each build uses the lists in force on its day" {
 
 test "the check allows the last of the old stock to be used, and no more" {
   catalog = samples.catalog(["bike: 2 bolt"], [("bolt>screw", 5)])
-  expand(catalog, samples.plan("6 bolt", "3 bike@4, 9 bike@5")).check_old_stock(catalog)
-  expect expand(catalog, samples.plan("5 bolt", "3 bike@4"))
-    .check_old_stock(catalog) fails :old_stock_short("bolt", Date { day: 4, .. }, 1)
+  expect expand(catalog, samples.plan("6 bolt", "3 bike@4, 9 bike@5")).first_shortage(catalog)
+    is none
+  expect expand(catalog, samples.plan("5 bolt", "3 bike@4")).first_shortage(catalog)
+    == Shortage { part: "bolt", day: march(4), missing: 1 }
 }
 
 test "a later order doesn't make up for a build that was short" {
   catalog = samples.catalog(["bike: 2 bolt"], [("bolt>screw", 9)])
   plan = samples.plan("1 bolt", "1 bike@2, 1 bike@3, 1 bike@5", "90 bolt@4")
-  expect expand(catalog, plan).check_old_stock(catalog) fails :old_stock_short(
-    "bolt",
-    Date { day: 2, .. },
-    3,
-  )
+  expect expand(catalog, plan).first_shortage(catalog)
+    == Shortage { part: "bolt", day: march(2), missing: 3 }
 }
 
 test "subassemblies that arrive after some were built are all there for later builds" {

@@ -63,9 +63,16 @@ pub fn Nesting.of(catalog: Catalog) -> Nesting {
   claim if succeeds { has_no_loop(catalog) and result.fits(catalog.parts) }
 
   nesting = Nesting.for_any_days(catalog)
-  if nesting.first_loop(catalog) is some((_, refusal)) { fail refusal }
-  proof untangled_levels_have_no_loop(catalog, nesting)
+  nesting.check_no_loop(catalog)
   nesting
+}
+
+pub fn Nesting.check_no_loop(self, catalog: Catalog) {
+  proved require @fits(catalog.parts)
+  claim if succeeds { has_no_loop(catalog) }
+
+  if @first_loop(catalog) is some((_, refusal)) { fail refusal }
+  proof untangled_levels_have_no_loop(catalog, self)
 }
 
 // The first day that has a loop, and the refusal that names one.

@@ -5,14 +5,12 @@ import sha256
 import time { Date }
 import ./cancellations { Cancellation }
 import ./catalog { Catalog, PartId }
-import ./changeovers
-import ./changes { Change, Group }
+import ./changes { Change }
 import ./expansion { Balance, Expansion }
-import ./feeding
+import ./feasibility { Findings }
 import ./nesting
 import ./parts { PartNumber }
 import ./plans { Amount, Order, Plan }
-import ./refusals { Refusal }
 import ./schedules { Workday, is_covered, is_late_count }
 import ./substitutions { Ratio, Substitution }
 
@@ -92,17 +90,7 @@ spec fn shows(rows: [OldStock], together: [Substitution]) -> Bool {
   }
 }
 
-// Whether a catalog has a staged group's named day, if there is one.
-spec fn has_named_day(catalog: Catalog, group: Group) -> Bool {
-  if group.committed is none and group.named_day() is some(day) {
-    catalog.has_substitution(group.together[0], day)
-  } else {
-    true
-  }
-}
-
-// `catalog` has every committed group. Those of this change keep their days, and its others take
-// the day that they name, or are given one.
+// `catalog` has every committed group. feasibility.stet says when this fails.
 pub fn propose(
   id: Str,
   change: Change,
@@ -130,31 +118,7 @@ pub fn propose(
 
   claim if succeeds { result.change == id and result.fingerprint == result.hash() }
 
-  change.check_named_days(today)
-  committed = catalog.changeovers.size
-  for done, group in change.groups {
-    invariant every i in 0..done { has_named_day(catalog, change.groups[i]) }
-
-    if group.committed is none { _ = catalog.add_group(group.together, group.named_day()) }
-  }
-
-  totals = changeovers.choose(
-    edit catalog,
-    plan,
-    today,
-  ) catch :old_stock_short(part, day, missing) {
-    // A staged group can run short only if it has named its day, and there's no commit to reopen.
-    if change.groups.any(group => group.committed is none and group.replaces(part)) {
-      fail Refusal.short_before_named_day(part, day, missing)
-    }
-
-    fail Refusal.old_stock_short(part, day, missing)
-  }
-
-  prove every group in change.groups { has_named_day(catalog, group) }
-  affected = catalog.affected_assemblies()
-  feeding.check_proposal(catalog, committed)  // Any other refusal comes first.
-
+  Findings { totals, affected } = feasibility.check(change, edit catalog, plan, today)
   orders = plan.orders.group_by(order => order.part)
   groups = change.groups.map(group => ProposedGroup {
     changeover: catalog.changeover_of(catalog.id_of(group.together[0].old_part))

@@ -1,3 +1,4 @@
+import ./changes { Group }
 import ./samples { march }
 
 fn proposal_for(lists: [Str], groups: [Str], stock: Str, builds: Str) -> Proposal {

@@ -151,8 +151,10 @@ test "the audit passes committed days just when the old stock lasts until them" 
 
 test "the chosen days never run out of old stock, and no group could safely be later" (seed: u64) {
   factory = any_factory(seed)
-  var chosen = staged_catalog(factory)
-  expansion = changeovers.choose(edit chosen, plan_of(factory), march(1))
+  var chosen = staged_catalog(factory), progress = changeovers.Progress {}
+  nesting = Nesting.for_any_days(chosen)
+  expansion = changeovers.choose(edit chosen, nesting, plan_of(factory), march(1), edit progress)
+  expect nesting.first_loop(chosen) is none and expansion.first_shortage(chosen) is none
   days = chosen.changeovers.map(day => Int((day else panic("every group has a day")).day))
 
   expect factory.has_enough_old_stock(days)
