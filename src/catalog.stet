@@ -143,19 +143,15 @@ fn Catalog.uses_of(edit self, lines: [Line]) -> List<Use> {
   uses
 }
 
-spec fn Catalog.group_of(self, number: Str) -> Int? {
-  (try (try @parts.get(try @ids.get(number))).successor).group
-}
-
-// Adds substitutions that must change together.
-pub fn Catalog.add_group(edit self, together: [Substitution], changeover: Date?) -> GroupId {
+// Adds substitutions that must change together, as the last group.
+pub fn Catalog.add_group(edit self, together: [Substitution], changeover: Date?) {
   claim if succeeds {
-    every substitution in together { @group_of(substitution.old_part) == result }
+    every substitution in together {
+      @group_replacing(substitution.old_part) == (old @changeovers).size
+    }
   }
 
-  claim if succeeds {
-    @changeovers == old @changeovers + [changeover] and result == (old @changeovers).size
-  }
+  claim if succeeds { @changeovers == old @changeovers + [changeover] }
 
   claim if succeeds {
     every substitution in together { @has_substitution(substitution, changeover) }
@@ -173,7 +169,7 @@ pub fn Catalog.add_group(edit self, together: [Substitution], changeover: Date?)
   group = @changeovers.size
   @changeovers.push(changeover)
   for at, substitution in together {
-    invariant every done in together[..at] { @group_of(done.old_part) == group }
+    invariant every done in together[..at] { @group_replacing(done.old_part) == group }
     invariant every i in 0..at { @has_substitution(together[i], changeover) }
     invariant @keeps_substitutions_of(old self)
     invariant every other: PartNumber {
@@ -190,8 +186,6 @@ pub fn Catalog.add_group(edit self, together: [Substitution], changeover: Date?)
     if @last_successor(to) == from { fail Refusal.replaces_itself(substitution.old_part) }
     @parts[from].successor = Successor { part: to, ratio: substitution.ratio, group }
   }
-
-  group
 }
 
 pub spec fn Catalog.has_parts_of(self, other: Catalog) -> Bool {

@@ -28,7 +28,7 @@ pub fn check_staging(state: State, change: Change, today: Date) {
 // A mistyped old part would change nothing, and leave the rest of its group to switch without it.
 fn check_old_parts(state: State, change: Change, today: Date) {
   var catalog = state.catalog()
-  for group in change.groups { _ = catalog.add_group(group.together, today) }
+  for group in change.groups { catalog.add_group(group.together, today) }
 
   affected = catalog.affected_assemblies()
   for substitution in change.substitutions() {

@@ -39,7 +39,8 @@ test "a new part can be replaced in its turn, before or after it comes in" {
   expect versions(["bike: 1 a"], [("a>b 1:2", 8), ("b>c 1:3", 5)]) == ["..8: 1 a", "8..: 6 c"]
 }
 
-test "a group doesn't wait for an earlier change to bring in one of its old parts" {
+// No commit can make this split now, but data from before that rule may have one.
+test "a split that's already saved is read with each change on its own day" {
   expect versions(["bike: 1 pin, 1 nut"], [("pin>bolt", 8), ("bolt>screw, nut>clip", 5)])
     == ["..5: 1 pin, 1 nut", "5..8: 1 pin, 1 clip", "8..: 1 screw, 1 clip"]
 }

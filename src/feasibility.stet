@@ -54,7 +54,7 @@ pub fn check(change: Change, edit catalog: Catalog, plan: Plan, today: Date) -> 
   for done, group in change.groups {
     invariant every i in 0..done { has_named_day(catalog, change.groups[i]) }
 
-    if group.committed is none { _ = catalog.add_group(group.together, group.named_day()) }
+    if group.committed is none { catalog.add_group(group.together, group.named_day()) }
   }
 
   // The plan is out of date, or a build meets a loop, or needs too many of a part. Looking for

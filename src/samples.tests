@@ -51,7 +51,7 @@ pub fn catalog(lists: [Str], groups: [(Str, Int)] = []) -> Catalog {
   var all = Catalog()
   for assembly, versions in timelines { _ = all.add_list(assembly, versions) }
 
-  for (together, day) in groups { _ = all.add_group(group(together), march(day)) }
+  for (together, day) in groups { all.add_group(group(together), march(day)) }
 
   all
 }

@@ -39,7 +39,7 @@ pub fn substitutions_of(factory: Factory, group: Int) -> List<Substitution> {
 // A catalog in which no group has a day yet.
 pub fn staged_catalog(factory: Factory) -> Catalog {
   var all = lists_of(factory)
-  for group in 0..factory.group_count { _ = all.add_group(substitutions_of(factory, group), none) }
+  for group in 0..factory.group_count { all.add_group(substitutions_of(factory, group), none) }
 
   all
 }
@@ -73,7 +73,7 @@ pub fn plan_of(factory: Factory) -> Plan {
 pub fn propose(factory: Factory, review: Review) -> Proposal {
   var all = lists_of(factory)
   for group, day in review.committed_days {
-    _ = all.add_group(substitutions_of(factory, group), march(day))
+    all.add_group(substitutions_of(factory, group), march(day))
   }
 
   groups = List.filled_by(factory.group_count, group => Group {

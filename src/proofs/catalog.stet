@@ -25,3 +25,8 @@ spec fn Catalog.are_uses_of(self, uses: [Use], lines: [Line]) -> Bool {
 spec fn Catalog.names_between(self, line: Use, part: Int, start: Date, end: Date) -> Bool {
   any day: Date { start <= day < end and part_on(self, line, day) == part }
 }
+
+// The group that replaces the part with this number.
+spec fn Catalog.group_replacing(self, number: Str) -> Int? {
+  (try (try @parts.get(try @ids.get(number))).successor).group
+}

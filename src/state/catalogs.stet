@@ -91,7 +91,7 @@ fn add_committed(edit catalog: Catalog, groups: [Group]) {
     }
 
     if group.committed is some(commitment) {
-      _ = catalog.add_group(group.together, commitment.changeover) catch _ {
+      catalog.add_group(group.together, commitment.changeover) catch _ {
         panic("each commit's proposal has added its groups to the others")
       }
     }
