@@ -219,18 +219,8 @@ pub fn Catalog.successor_on(self, part: PartId, day: Date) -> Successor? {
   }
 }
 
-// There's no day on which a list has switched one part of a group and kept another.
-pub proof fn groups_switch_together(catalog: Catalog, a: Use, b: Use, day: Date) {
-  require a.part < catalog.parts.size and b.part < catalog.parts.size
-  require catalog.parts[a.part].successor is some(first)
-    and catalog.parts[b.part].successor is some(second)
-    and first.group == second.group
-  claim if catalog.follow(a, day) returns a_then and catalog.follow(b, day) returns b_then {
-    (a_then == a.part) == (b_then == b.part)
-  }
-}
-
-// The part that a line has come to name by this day.
+// The part that a line has come to name by this day. This is for the search for loops, which needs
+// no quantities. Lists and builds go through `Reading.add`.
 fn Catalog.follow(self, line: Use, day: Date) -> PartId {
   // No line keeps an old part from its changeover on, and none loses it any sooner.
   claim not has_switched(self, result, day)

@@ -3,7 +3,7 @@
 import json { Json }
 import time { Date }
 import ./catalog { Catalog, PartId, Use }
-import ./meaning { count_in, has_switched, holds, part_on, total_in, written }
+import ./meaning { count_in, group_of, has_switched, holds, part_on, total_in, written }
 import ./parts { PartNumber }
 import ./reading { Reading, totals_last }
 import ./timeline { Version }
@@ -114,6 +114,28 @@ pub fn in_force(catalog: Catalog, assembly: PartId, day: Date) -> DatedList? {
     from: if from == timeline.beginning { none } else { from },
     until,
     lines: entries(totals, catalog),
+  }
+}
+
+spec fn DatedList.shows(self, catalog: Catalog, part: PartId) -> Bool {
+  any entry in @lines { catalog.find(entry.part) == part }
+}
+
+// There's no day on which one list has lost an old part of a group, while that list or any other
+// has kept another. `a` is a line of the assembly `in_a`, and `b` is one of `in_b`.
+pub proof fn groups_switch_together(
+  catalog: Catalog,
+  a: Use,
+  in_a: PartId,
+  b: Use,
+  in_b: PartId,
+  day: Date,
+) {
+  require written(catalog, in_a, day).has(a) and written(catalog, in_b, day).has(b)
+  require group_of(catalog, a.part) is some(group) and group_of(catalog, b.part) == group
+  claim if in_force(catalog, in_a, day) returns some(first)
+      and in_force(catalog, in_b, day) returns some(second) {
+    first.shows(catalog, a.part) == second.shows(catalog, b.part)
   }
 }
 
