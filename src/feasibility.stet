@@ -26,22 +26,24 @@ spec fn has_named_day(catalog: Catalog, group: Group) -> Bool {
 // Adds a change's staged groups to a catalog that has every committed one. Each takes the day that
 // it names, or is given one. The refusals come in the order of the steps here.
 pub fn check(change: Change, edit catalog: Catalog, plan: Plan, today: Date) -> Findings {
+  // Each named day is a valid one, and is kept.
   claim if succeeds {
     change.check_named_days(today) succeeds
       and every group in change.groups { has_named_day(catalog, group) }
   }
 
+  // The totals are those of the whole plan.
   claim if succeeds {
     result.totals.is_of(plan, catalog) and result.totals.dates_shortages(plan, catalog, today)
   }
 
-  // With those days, no build is short of an old part, and no assembly is inside itself.
   claim if succeeds {
     every build in plan.builds {
       any day in result.totals.schedule { day.date == build.date }
     }
   }
 
+  // With those days, no build is short of an old part, and no assembly is inside itself.
   claim if succeeds {
     has_enough_old_stock(catalog, plan, result.totals.schedule) and has_no_loop(catalog)
   }

@@ -148,6 +148,7 @@ fn depths_in(levels: [Level], part_count: Size) -> List<Size>? {
         members[i] < part_count and earlier[members[i]] == levels.size
       }
 
+      // Just the members so far have been given this depth.
       invariant every id in 0..part_count {
         depths[id] == if members[..done].has(id) { depth } else { earlier[id] }
       }

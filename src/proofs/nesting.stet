@@ -287,7 +287,7 @@ proof fn path_is_no_loop(catalog: Catalog, nesting: Nesting, path: [Int], day: D
   parts_are_below(catalog, nesting, path[0], path[1], day)
   if nesting.levels[depth] is :tangle(members) {
     prove every at in 0..path.size { nesting.levels[depth].has(path[at]) }
-    prove are_among(path, members)
+    prove are_among(path, members)  // So the whole loop lies within this tangle.
     days = members.flat_map(member => days_of(catalog, member))
     earlier = latest(days, timeline.beginning, day)
     prove changes_on(catalog, path[0], timeline.beginning)

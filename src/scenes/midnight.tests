@@ -29,8 +29,8 @@ fn main_with_turning_clock() -> u8 {
 
 fn turn_calls() -> Int { saving.Turn.handle.calls.size }
 
-// A write takes its turn, and then reads the clock for its audit. Midnight comes just after that
-// reading, for the first write that follows `after_calls`.
+// A write takes its turn, and then reads the clock for its audit. So midnight comes just after the
+// first reading at which `turn_calls` has passed `after_calls`.
 shared type DuringAudit { after_calls: Int? = none, has_begun: Bool = false }
 
 DuringAudit is Midnight {
